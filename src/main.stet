@@ -1,0 +1,2 @@
+// Revises a reservoir's spill orders as inflow forecasts arrive.
+fn main() {}
