@@ -1,0 +1,18 @@
+// Values that several files' tests use.
+import ./gates { Gate, Millimeters }
+import ./schedules { Schedule }
+
+// A test's clock starts at 2027-03-01T09:00:00Z.
+pub fn minute(number: Int) -> Moment { Moment.from_seconds(1_803_891_600) + 1m * number }
+
+pub fn left_gate() -> Gate {
+  Gate { name: "left", travel_mm: 1000, band_mm: 100, hold_minutes: 60, full_flow_m3s: 40.0 }
+}
+
+// Returns the schedule of a gate that has long been closed, and then makes these moves. Each is a
+// minute and an opening.
+pub fn schedule_with(moves: [(Int, Millimeters)], gate: Gate = left_gate()) -> Schedule {
+  var schedule = Schedule.standing(gate, 0, minute(-20_000)) else panic("closed is a notch")
+  for (at, opening) in moves { expect schedule.try_move(minute(at), opening) }
+  schedule
+}

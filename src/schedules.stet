@@ -1,0 +1,109 @@
+// One gate's orders. The rules for the machinery are claims on the Schedule type, so they hold for
+// whatever the planner makes and whatever is read from the order file.
+import json { Json }
+import ./gates { Gate, Millimeters }
+
+// `stand` is no move. It records where the operators said that the gate stood. Nobody knows which
+// way the gate went before that, so a move in either direction waits for the hold.
+pub type Action = stand | open | close
+
+pub data Order { at: Moment, action: Action, opening_mm: Millimeters }
+pub Order is Json
+
+// The first order is where the gate was left by any earlier ones, which have been forgotten.
+pub type Schedule { pub readonly gate: Gate, pub readonly orders: List<Order> }
+  claim @orders.size > 0
+  claim every order in @orders { @gate.is_notch(order.opening_mm) }
+  claim every i in 1..@orders.size { may_follow(@gate, @orders[i - 1], @orders[i]) }
+
+fn may_follow(gate: Gate, last: Order, next: Order) -> Bool {
+  is_labeled = match next.action {
+    :stand => false
+    :open => next.opening_mm > last.opening_mm
+    :close => next.opening_mm < last.opening_mm
+  }
+
+  is_labeled
+    and next.at > last.at
+    and (next.action == last.action or next.at - last.at >= gate.hold())
+}
+
+// Returns none if the orders break one of this gate's rules.
+pub fn Schedule.of(gate: Gate, orders: [Order]) -> Schedule? {
+  claim if result is some(schedule) { identical(schedule.gate, gate) and schedule.orders == orders }
+
+  if orders.is_empty() or not orders.all(order => gate.is_notch(order.opening_mm)) { return none }
+  if not every i in 1..orders.size { may_follow(gate, orders[i - 1], orders[i]) } { return none }
+  Schedule { gate, orders }
+}
+
+// Returns none unless the opening is one of the gate's notches.
+pub fn Schedule.standing(gate: Gate, opening_mm: Millimeters, since: Moment) -> Schedule? {
+  Schedule.of(gate, [Order { at: since, action: :stand, opening_mm }])
+}
+
+pub fn Schedule.last(self) -> Order { @orders[@orders.size - 1] }
+
+// Returns the position of the order that's in force. The first also covers all earlier times.
+fn Schedule.position_at(self, time: Moment) -> Size {
+  claim result < @orders.size
+  claim result == 0 or @orders[result].at <= time
+  claim result == @orders.size - 1 or time < @orders[result + 1].at
+
+  max(@orders.partition_point(order => order.at <= time) - 1, 0)
+}
+
+pub fn Schedule.order_at(self, time: Moment) -> Order { @orders[@position_at(time)] }
+pub fn Schedule.opening_at(self, time: Moment) -> Millimeters { @order_at(time).opening_mm }
+
+// Adds a move to this notch and returns true, or returns false if the gate may not make it yet.
+pub fn Schedule.try_move(edit self, at: Moment, opening_mm: Millimeters) -> Bool {
+  require @gate.is_notch(opening_mm) and opening_mm != @last().opening_mm
+  claim identical(@gate, old @gate)
+  claim @orders == if result { old @orders + [@last()] } else { old @orders }
+  claim if result { @last().at == at and @last().opening_mm == opening_mm }
+
+  // Nothing is refused once the hold is over.
+  claim if at - (old self).last().at > @gate.hold() { result }
+
+  action: Action = if opening_mm > @last().opening_mm { :open } else { :close }
+  order = Order { at, action, opening_mm }
+  if not may_follow(@gate, @last(), order) { return false }
+  @orders.push(order)
+  true
+}
+
+// Forgets the orders that had been replaced by this time. The last move is always kept, for its
+// hold.
+pub fn Schedule.since(self, time: Moment) -> Schedule {
+  claim identical(result.gate, @gate)
+  claim result.orders == @orders[@orders.size - result.orders.size..]
+  claim result.orders.size == @orders.size or result.orders[0].at <= time
+
+  Schedule { gate: @gate, orders: @orders[@position_at(time)..] }
+}
+
+// The proofs below word the rules as the spec does, by openings and times alone.
+
+pub proof fn stays_within_travel(schedule: Schedule) {
+  claim every order in schedule.orders { 0 <= order.opening_mm <= schedule.gate.travel_mm }
+}
+
+// However a gate's schedule is revised, its opening at any time stays or changes by a band or more.
+pub proof fn changes_by_a_band(pending: Schedule, revised: Schedule, time: Moment) {
+  require identical(pending.gate, revised.gate)
+  claim pending.opening_at(time) == revised.opening_at(time)
+    or (pending.opening_at(time) - revised.opening_at(time)).abs() >= pending.gate.band_mm
+
+  gates.notches_are_a_band_apart(pending.gate, pending.opening_at(time), revised.opening_at(time))
+}
+
+pub proof fn reverses_only_after_the_hold(schedule: Schedule, i: Size) {
+  require 2 <= i < schedule.orders.size
+  claim {
+    (start, last, next) = (schedule.orders[i - 2], schedule.orders[i - 1], schedule.orders[i])
+    if (last.opening_mm - start.opening_mm).sign() != (next.opening_mm - last.opening_mm).sign() {
+      next.at.seconds() - last.at.seconds() >= 60 * schedule.gate.hold_minutes
+    }
+  }
+}
