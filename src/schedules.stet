@@ -83,6 +83,26 @@ pub fn Schedule.since(self, time: Moment) -> Schedule {
   Schedule { gate: @gate, orders: @orders[@position_at(time)..] }
 }
 
+// Drops the orders from this time on, apart from the first, which says where the gate stands.
+pub fn Schedule.before(self, time: Moment) -> Schedule {
+  claim result.revises(self, time)
+
+  count = max(@orders.partition_point(order => order.at < time), 1)
+  Schedule { gate: @gate, orders: @orders[..count] }
+}
+
+// True if both are for one gate, and differ only in their orders from `start` on.
+pub spec fn Schedule.revises(self, pending: Schedule, start: Moment) -> Bool {
+  identical(@gate, pending.gate)
+    and @orders[0] == pending.orders[0]
+    and every i, order in pending.orders {
+      if order.at < start { i < @orders.size and @orders[i] == order }
+    }
+    and every i, order in @orders {
+      if order.at < start { i < pending.orders.size and pending.orders[i] == order }
+    }
+}
+
 // The proofs below word the rules as the spec does, by openings and times alone.
 
 pub proof fn stays_within_travel(schedule: Schedule) {

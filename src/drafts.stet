@@ -1,0 +1,64 @@
+// A revision of one gate's schedule, in the making. The planner says what opening it wants at each
+// time, and the draft decides what the gate is really ordered to do.
+import ./gates { Millimeters }
+import ./schedules { Schedule }
+
+pub table Outcome | verdict: LogLine | reason: LogLine {
+  applied         | "applied"        | "it keeps the pool closer to its targets"
+  below_band      | "held"           | "it's less than the hysteresis band"
+  within_hold     | "refused"        | "the gate would reverse within its minimum hold"
+}
+
+// What became of a wish for another opening than the pending one, or of a pending one that the gate
+// can no longer reach.
+pub data Decision {
+  at: Moment,
+  outcome: Outcome,
+  pending_mm: Millimeters,
+  wanted_mm: Millimeters,
+  ordered_mm: Millimeters,
+}
+
+// Only the orders from `start` on may differ between the two schedules.
+pub type Draft {
+  pub readonly pending: Schedule,
+  pub readonly revised: Schedule,
+  pub readonly start: Moment,
+  pub readonly decisions: List<Decision> = [],
+}
+  claim @revised.revises(@pending, @start)
+
+pub fn Draft.new(pending: Schedule, start: Moment) -> Draft {
+  claim identical(result.pending, pending) and result.start == start
+
+  Draft { pending, revised: pending.before(start), start }
+}
+
+// Orders the gate as near to `wanted_mm` as its rules allow. Call this in order of time.
+pub fn Draft.steer(edit self, at: Moment, wanted_mm: Millimeters) {
+  require at >= @start and wanted_mm <= @pending.gate.travel_mm
+  claim identical(@pending, old @pending) and @start == old @start
+
+  // A wish within the band never takes the gate anywhere but to its pending opening.
+  claim if (wanted_mm - @pending.opening_at(at)).abs() < @pending.gate.band_mm {
+    identical(@revised.orders, old @revised.orders)
+      or @revised.last().opening_mm == @pending.opening_at(at)
+  }
+
+  pending_mm = @pending.opening_at(at)
+  is_below_band = (wanted_mm - pending_mm).abs() < @pending.gate.band_mm
+  target = if is_below_band { pending_mm } else { @pending.gate.nearest_notch(wanted_mm) }
+  is_reached = target == @revised.last().opening_mm or @revised.try_move(at, target)
+  if is_reached and wanted_mm == pending_mm { return }
+
+  outcome: Outcome = if not is_reached {
+    :within_hold
+  } else if is_below_band {
+    :below_band
+  } else {
+    :applied
+  }
+
+  ordered_mm = @revised.last().opening_mm
+  @decisions.push(Decision { at, outcome, pending_mm, wanted_mm, ordered_mm })
+}
