@@ -1,9 +1,15 @@
 // Values that several files' tests use.
+import json
 import ./gates { Gate, Millimeters }
+import ./reservoirs { Reservoir }
 import ./schedules { Schedule }
 
 // A test's clock starts at 2027-03-01T09:00:00Z.
 pub fn minute(number: Int) -> Moment { Moment.from_seconds(1_803_891_600) + 1m * number }
+
+pub const reservoir_file: [u8] = embed "../example/reservoir.json"
+
+pub fn example_reservoir() -> Reservoir { json.decode_strict<Reservoir>(reservoir_file) }
 
 pub fn left_gate() -> Gate {
   Gate { name: "left", travel_mm: 1000, band_mm: 100, hold_minutes: 60, full_flow_m3s: 40.0 }

@@ -1,0 +1,48 @@
+// An inflow forecast, and whether it's fit to use.
+import json { Json }
+import ./gates { Flow }
+import ./reservoirs { Level }
+
+// How far the forecaster's clock may be ahead of ours.
+const max_clock_skew = 5m
+
+pub data Forecast {
+  issued_at: Moment,
+  level_m: Level,              // the pool's level at that time
+  hourly_inflow_m3s: Inflows,  // the mean inflow in each hour from that time on
+}
+
+pub Forecast is Json
+
+pub type Inflows = List<Flow> where it.size > 0, "can't be empty"
+
+pub table Unfit   | reason: LogLine {
+  from_the_future | "its issue time is in the future"
+  superseded      | "a later forecast has already been used"
+  expired         | "it ends before a new order could take effect"
+}
+
+pub fn Forecast.ends_at(self) -> Moment { @issued_at + 1h * @hourly_inflow_m3s.size }
+
+// `start` is the earliest time for a new order, and `latest` is the issue time of the last forecast
+// that was used. One with that same time is a correction, or is being retried after a crash.
+pub fn Forecast.unfit(self, now: Moment, start: Moment, latest: Moment?) -> Unfit? {
+  if @issued_at > now + max_clock_skew { return :from_the_future }
+  if latest is some(used) and @issued_at < used { return :superseded }
+  if @ends_at() <= start { :expired } else { none }
+}
+
+// Returns the cubic meters that flow in between two times that the forecast covers.
+pub fn Forecast.volume(self, from: Moment, until: Moment) -> F64 {
+  require @issued_at <= from <= until <= @ends_at()
+
+  var total = 0.0, at = from
+  while at < until {
+    hour = (at - @issued_at).seconds() / 3600
+    next = min(@issued_at + 1h * (hour + 1), until)
+    total += @hourly_inflow_m3s[hour] * (next - at).float_seconds()
+    at = next
+  }
+
+  total
+}

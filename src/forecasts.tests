@@ -1,0 +1,35 @@
+import ./samples { minute }
+
+const sample =
+  `{"issued_at": "2027-03-01T10:00:00+01:00", "level_m": 101, "hourly_inflow_m3s": [1, 2.5]}`
+
+fn two_hours() -> Forecast { json.decode<Forecast>(sample) }
+
+expect two_hours().ends_at() == minute(120)
+expect two_hours().volume(minute(0), minute(120)) == 3.5 * 3600.0
+expect two_hours().volume(minute(50), minute(70)) == 3.5 * 600.0
+
+test "a forecast with a missing or impossible number isn't read" {
+  (good, bad) = each(
+    ("101", "-9999"),
+    ("101", "null"),
+    ("2.5", "-1"),
+    ("2.5", "1e300"),
+    ("1, 2.5", ""),
+    ("+01:00", ""),
+  )
+  expect json.try_decode<Forecast>(sample.replace(good, bad)) is none
+}
+
+test "no part of a forecast passes for a whole one" {
+  expect json.try_decode<Forecast>(sample[..each(0..sample.size)]) is none
+}
+
+test "a forecast is fit from just before its issue until it ends or a later one is used" {
+  forecast = two_hours()
+  expect forecast.unfit(minute(-6), minute(0), none) == :from_the_future
+  expect forecast.unfit(minute(-5), minute(0), none) is none
+  expect forecast.unfit(minute(100), minute(105), minute(0)) is none
+  expect forecast.unfit(minute(100), minute(105), minute(1)) == :superseded
+  expect forecast.unfit(minute(110), minute(120), none) == :expired
+}
