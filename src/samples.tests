@@ -1,7 +1,8 @@
 // Values that several files' tests use.
 import json
+import ./forecasts { Forecast, Inflows }
 import ./gates { Gate, Millimeters }
-import ./reservoirs { Reservoir }
+import ./reservoirs { Level, Reservoir }
 import ./schedules { Schedule }
 
 // A test's clock starts at 2027-03-01T09:00:00Z.
@@ -21,4 +22,8 @@ pub fn schedule_with(moves: [(Int, Millimeters)], gate: Gate = left_gate()) -> S
   var schedule = Schedule.standing(gate, 0, minute(-20_000)) else panic("closed is a notch")
   for (at, opening) in moves { expect schedule.try_move(minute(at), opening) }
   schedule
+}
+
+pub fn forecast_of(level_m: Level, hourly_inflow_m3s: Inflows, issued: Int = 0) -> Forecast {
+  Forecast { issued_at: minute(issued), level_m, hourly_inflow_m3s }
 }

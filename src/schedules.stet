@@ -55,6 +55,7 @@ fn Schedule.position_at(self, time: Moment) -> Size {
 
 pub fn Schedule.order_at(self, time: Moment) -> Order { @orders[@position_at(time)] }
 pub fn Schedule.opening_at(self, time: Moment) -> Millimeters { @order_at(time).opening_mm }
+pub fn Schedule.flow_at(self, time: Moment) -> F64 { @gate.flow(@opening_at(time)) }
 
 // Adds a move to this notch and returns true, or returns false if the gate may not make it yet.
 pub fn Schedule.try_move(edit self, at: Moment, opening_mm: Millimeters) -> Bool {

@@ -1,0 +1,30 @@
+import ./samples { forecast_of, left_gate, minute, schedule_with }
+
+// A net inflow of 1 m3/s raises this pool by 1 m in an hour.
+fn pond() -> Reservoir {
+  Reservoir {
+    area_m2: 3600.0,
+    low_m: 0.0,
+    high_m: 20.0,
+    other_outflow_m3s: 2.0,
+    gates: [left_gate()],
+  }
+}
+
+test "a forecast is cut at the quarter hours, whenever it was issued" {
+  steps = steps_of(pond(), forecast_of(0.0, [3.0], issued: 5))
+  expect steps.map(step => step.at) == [5, 15, 30, 45, 60].map(number => minute(number))
+  expect steps.map(step => step.net_inflow_m3) == [600.0, 900.0, 900.0, 900.0, 300.0]
+}
+
+test "the level follows the inflow, less what's spilled and what leaves by other ways" {
+  // The gate passes 20 m3/s for the second hour.
+  orders = schedule_with([(60, 500), (120, 0)])
+  expect outlook(pond(), forecast_of(10.0, [10.0, 6.0, 4.0]), [orders])
+    == Outlook { lowest_m: 2.0, highest_m: 18.0, miss: 0.0 }
+}
+
+test "a level beyond either target is a miss" {
+  (level, inflow) = each((17.0, 6.0), (1.5, 0.0))
+  expect outlook(pond(), forecast_of(level, [inflow]), [schedule_with([])]).miss > 0.0
+}
