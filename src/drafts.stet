@@ -45,10 +45,22 @@ pub fn Draft.steer(edit self, at: Moment, wanted_mm: Millimeters) {
       or @revised.last().opening_mm == @pending.opening_at(at)
   }
 
+  gate = @pending.gate
   pending_mm = @pending.opening_at(at)
-  is_below_band = (wanted_mm - pending_mm).abs() < @pending.gate.band_mm
-  target = if is_below_band { pending_mm } else { @pending.gate.nearest_notch(wanted_mm) }
-  is_reached = target == @revised.last().opening_mm or @revised.try_move(at, target)
+  standing_mm = @revised.last().opening_mm
+  is_below_band = gate.is_below_band(wanted_mm - pending_mm)
+
+  // The band also applies to where the gate stands, or a wish that hovers between two notches would
+  // flip it from one to the other.
+  target = if is_below_band {
+    pending_mm
+  } else if gate.is_below_band(wanted_mm - standing_mm) {
+    standing_mm
+  } else {
+    gate.nearest_notch(wanted_mm)
+  }
+
+  is_reached = target == standing_mm or @revised.try_move(at, target)
   if is_reached and wanted_mm == pending_mm { return }
 
   outcome: Outcome = if not is_reached {

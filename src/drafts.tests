@@ -39,3 +39,9 @@ test "a move that's withdrawn before it's made starts no hold" {
   draft.steer(minute(0), 200)
   expect draft.revised.orders == schedule_with([(-120, 500), (0, 200)]).orders
 }
+
+test "a wish that hovers between two notches doesn't flip the gate" {
+  var draft = Draft.new(schedule_with([]), minute(0))
+  for i, wanted in [540, 560, 440, 560] { draft.steer(minute(120 * i), wanted) }
+  expect draft.revised.orders == schedule_with([(0, 500)]).orders
+}

@@ -8,18 +8,20 @@ import json { Json }
 pub type Millimeters = Int where 0 <= it <= 100_000
 pub type HoldMinutes = Int where 0 <= it <= 10_080
 pub type Flow = F64 where 0.0 <= it <= 1_000_000.0  // in cubic meters a second
+pub type FullFlow = Flow where it >= 0.001
 
 pub data Gate {
   name: Text,
   travel_mm: Millimeters,
   band_mm: Millimeters,
   hold_minutes: HoldMinutes,
-  full_flow_m3s: Flow,
+  full_flow_m3s: FullFlow,
 } where 1 <= band_mm <= travel_mm, "band_mm must be from 1 to travel_mm"
 
 pub Gate is Json
 
 pub fn Gate.hold(self) -> Duration { 1m * @hold_minutes }
+pub fn Gate.is_below_band(self, change_mm: Int) -> Bool { change_mm.abs() < @band_mm }
 
 // The notches are the multiples of the band, and full travel. Where the band doesn't divide the
 // travel, the last multiple is left out, since it's less than a band from the top.

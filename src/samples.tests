@@ -1,7 +1,7 @@
 // Values that several files' tests use.
 import json
 import ./forecasts { Forecast, Inflows }
-import ./gates { Gate, Millimeters }
+import ./gates { Flow, Gate, Millimeters }
 import ./reservoirs { Level, Reservoir }
 import ./schedules { Schedule }
 
@@ -26,4 +26,18 @@ pub fn schedule_with(moves: [(Int, Millimeters)], gate: Gate = left_gate()) -> S
 
 pub fn forecast_of(level_m: Level, hourly_inflow_m3s: Inflows, issued: Int = 0) -> Forecast {
   Forecast { issued_at: minute(issued), level_m, hourly_inflow_m3s }
+}
+
+// Returns two days of inflows, which rise from `base` to `peak` at that hour and fall back.
+pub fn storm(base: F64, peak: F64, hour: Int = 14, width: Int = 4) -> List<Flow> {
+  var flows = List<Flow>()
+  for at in 0..48 {
+    flows.push(base + (peak - base) * (-(F64(at - hour) / F64(width)).powi(2)).exp())
+  }
+
+  flows
+}
+
+pub fn closed_gates(reservoir: Reservoir) -> List<Schedule> {
+  reservoir.gates.map(gate => schedule_with([], gate))
 }

@@ -1,0 +1,140 @@
+// Works out the openings that keep the pool between its targets.
+//
+// The operating rule is to spill the mean inflow of the coming hours, plus what would bring the
+// pool to its aim in that time, but only as far as that keeps the pool inside a safe corridor. A
+// long view gives few moves, and a short one follows a sharp flood. So the planner tries several,
+// and takes the calmest of those that do best by the pool.
+import ./drafts { Draft }
+import ./forecasts { Forecast }
+import ./gates { Gate, Millimeters }
+import ./pool { Outlook, Step, step_length }
+import ./reservoirs { Reservoir }
+import ./schedules { Schedule }
+
+// `look_ahead` is how far ahead the rule aims, and `guard` is how far it watches the corridor.
+data Rule { look_ahead: Duration, guard: Duration }
+
+const look_aheads = [24h, 12h, 8h, 4h, 2h]
+const guards = [12h, 4h, 1h]
+
+// The corridor stays this share of the targets' range away from each, as room for forecast noise.
+const margin = 0.1
+
+pub data Proposal { drafts: List<Draft>, outlook: Outlook }
+
+pub fn Proposal.schedules(self) -> List<Schedule> { @drafts.map(draft => draft.revised) }
+
+pub fn propose(
+  reservoir: Reservoir,
+  forecast: Forecast,
+  pending: [Schedule],
+  start: Moment,
+) -> Proposal {
+  course = Course.new(reservoir, forecast)
+  var best: Proposal? = none
+  for look_ahead in look_aheads {
+    for guard in guards {
+      other = follow(course, Rule { look_ahead, guard }, pending, start)
+      if best is none or (best is some(leader) and other.rank() < leader.rank()) { best = other }
+    }
+  }
+
+  best else panic("there's at least one rule")
+}
+
+fn Proposal.rank(self) -> (F64, Int) {
+  (@outlook.miss, @drafts.sum(draft => draft.revised.orders.size))
+}
+
+// What the operating rule needs to know of a forecast. `corridor` has an entry for the end of each
+// step, and `totals_m3` has the net inflow before each step and after the last.
+type Course {
+  reservoir: Reservoir,
+  forecast: Forecast,
+  steps: List<Step>,
+  corridor: List<Levels>,
+  totals_m3: List<F64>,
+}
+
+data Levels { floor_m: F64, aim_m: F64, ceiling_m: F64 }
+
+fn Course.new(reservoir: Reservoir, forecast: Forecast) -> Course {
+  steps = pool.steps_of(reservoir, forecast)
+  var totals_m3: List<F64> = [0.0]
+  for i, step in steps { totals_m3.push(totals_m3[i] + step.net_inflow_m3) }
+  Course { reservoir, forecast, corridor: corridor_of(reservoir, steps), steps, totals_m3 }
+}
+
+// The ceiling drops before a flood that's more than the gates can pass, and the floor rises before
+// the pool would drain with them closed. The aim is midway between the targets, where those allow.
+fn corridor_of(reservoir: Reservoir, steps: [Step]) -> List<Levels> {
+  room = (reservoir.high_m - reservoir.low_m) * margin
+  bottom = reservoir.low_m + room
+  top = reservoir.high_m - room
+  var corridor = List<Levels>(), ceiling_m = top, floor_m = bottom
+  for step in reverse steps {
+    aim_m = ((bottom + top) / 2.0).clamp(floor_m, ceiling_m)
+    corridor.push(Levels { floor_m, aim_m, ceiling_m })
+    ceiling_m = (ceiling_m - step.rise(reservoir, reservoir.capacity())).clamp(bottom, top)
+    floor_m = (floor_m - step.rise(reservoir, 0.0)).clamp(bottom, ceiling_m)
+  }
+
+  corridor.reversed()
+}
+
+// Returns the last of the steps that lie within `span` of step `first`.
+fn Course.last_step(self, first: Size, span: Duration) -> Size {
+  min(first + span.seconds() / step_length.seconds(), @steps.size) - 1
+}
+
+// Returns the steady spill from step `first` through `last` that lowers the pool by `drop_m`.
+fn Course.flow_to_drop(self, first: Size, last: Size, drop_m: F64) -> F64 {
+  seconds = (@steps[last].at - @steps[first].at).float_seconds() + @steps[last].seconds
+  (@totals_m3[last + 1] - @totals_m3[first] + drop_m * @reservoir.area_m2) / seconds
+}
+
+// Returns the flow that the operating rule would spill in step `i`, from this level.
+fn Course.wanted_flow(self, i: Size, level_m: F64, rule: Rule) -> F64 {
+  last = @last_step(i, rule.look_ahead)
+  excess_m3 = (level_m - @corridor[last].aim_m) * @reservoir.area_m2
+  steady = @flow_to_drop(i, last, 0.0) + excess_m3 / rule.look_ahead.float_seconds()
+
+  // Narrow the flows to those that stay in the corridor, for as long as any one flow does.
+  var least = -F64.infinity(), most = F64.infinity()
+  for j in i..=@last_step(i, rule.guard) {
+    needed = @flow_to_drop(i, j, level_m - @corridor[j].ceiling_m)
+    allowed = @flow_to_drop(i, j, level_m - @corridor[j].floor_m)
+    if needed > most { return most }
+    if allowed < least { return least }
+    least = max(least, needed)
+    most = min(most, allowed)
+  }
+
+  steady.clamp(least, most)
+}
+
+// Every gate opens by the same share of its travel, as far as it can.
+fn opening_for(gate: Gate, flow: F64, capacity: F64) -> Millimeters {
+  (flow / capacity * F64(gate.travel_mm)).round().to_int_clamped(0, gate.travel_mm)
+}
+
+// Applies the operating rule step by step. The level follows what the gates are really ordered to
+// do, so later steps make up for a change that was held or refused.
+fn follow(course: Course, rule: Rule, pending: [Schedule], start: Moment) -> Proposal {
+  reservoir = course.reservoir
+  var drafts = pending.map(schedule => Draft.new(schedule, start))
+  var level: F64 = course.forecast.level_m
+  for i, step in course.steps {
+    if step.at >= start {
+      flow = course.wanted_flow(i, level, rule)
+      for edit draft in drafts {
+        draft.steer(step.at, opening_for(draft.pending.gate, flow, reservoir.capacity()))
+      }
+    }
+
+    level += step.rise(reservoir, drafts.sum(draft => draft.revised.flow_at(step.at)))
+  }
+
+  outlook = pool.outlook(reservoir, course.forecast, drafts.map(draft => draft.revised))
+  Proposal { drafts, outlook }
+}

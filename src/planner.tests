@@ -1,0 +1,59 @@
+import ./samples { closed_gates, example_reservoir, forecast_of, minute, storm }
+
+fn from_closed(forecast: Forecast, reservoir: Reservoir = example_reservoir()) -> Proposal {
+  propose(reservoir, forecast, closed_gates(reservoir), minute(15))
+}
+
+test "a steady inflow takes one move of each gate" {
+  proposal = from_closed(forecast_of(101.0, storm(30.0, 30.0)))
+  expect proposal.outlook.miss == 0.0
+  expect proposal.schedules().map(schedule => schedule.orders.size) == [2, 2]
+}
+
+test "the pool is drawn down before a flood that's more than the gates can pass" {
+  proposal = from_closed(forecast_of(101.8, storm(30.0, 150.0)))
+  expect proposal.outlook.miss == 0.0 and proposal.outlook.lowest_m < 100.5
+}
+
+test "a flood that can't be held opens every gate fully, without draining the pool first" {
+  proposal = from_closed(forecast_of(101.0, storm(30.0, 250.0)))
+  expect proposal.outlook.highest_m > 102.0 and proposal.outlook.lowest_m >= 100.0
+  expect proposal.schedules().map(schedule => schedule.opening_at(minute(14 * 60))) == [1000, 1500]
+}
+
+test "a pool that's too low stays shut" {
+  proposal = from_closed(forecast_of(99.0, storm(3.0, 3.0)))
+  expect proposal.schedules().all(schedule => schedule.orders.size == 1)
+}
+
+// True if gates with no band and no hold could keep the pool 20 cm inside its targets, once they
+// may move. It follows the range of levels that can be reached, a quarter hour at a time.
+fn can_be_held(reservoir: Reservoir, forecast: Forecast) -> Bool {
+  var lowest: F64 = forecast.level_m, highest: F64 = forecast.level_m
+  for quarter in 0..4 * forecast.hourly_inflow_m3s.size {
+    inflow = forecast.hourly_inflow_m3s[quarter / 4] - 2.0
+    capacity = if quarter == 0 { 0.0 } else { 100.0 }
+    lowest = max(lowest + (inflow - capacity) * 900.0 / reservoir.area_m2, 100.2)
+    highest = min(highest + inflow * 900.0 / reservoir.area_m2, 101.8)
+    if lowest > highest { return false }
+  }
+
+  true
+}
+
+test "the pool stays between its targets in each of these storms that leaves room to" {
+  reservoir = Reservoir { ..example_reservoir(), area_m2: each(100_000.0, 400_000.0, 2e6) }
+  var tried = 0
+  for level in [100.3, 101.0, 101.7] {
+    for peak in [20.0, 60.0, 95.0, 130.0] {
+      for (base, hour, width) in [(5.0, 3, 2), (5.0, 20, 8), (30.0, 10, 1), (30.0, 40, 4)] {
+        forecast = forecast_of(level, storm(base, peak, hour, width))
+        if not can_be_held(reservoir, forecast) { continue }
+        expect from_closed(forecast, reservoir).outlook.miss == 0.0
+        tried += 1
+      }
+    }
+  }
+
+  expect tried >= 30
+}
