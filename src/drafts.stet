@@ -6,6 +6,7 @@ import ./schedules { Schedule }
 pub table Outcome | verdict: LogLine | reason: LogLine {
   applied         | "applied"        | "it keeps the pool closer to its targets"
   below_band      | "held"           | "it's less than the hysteresis band"
+  no_gain         | "held"           | "it wouldn't keep the pool any closer to its targets"
   within_hold     | "refused"        | "the gate would reverse within its minimum hold"
 }
 

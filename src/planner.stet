@@ -30,6 +30,8 @@ pub fn propose(
   pending: [Schedule],
   start: Moment,
 ) -> Proposal {
+  claim are_drafts_of(result.drafts, pending, start)
+
   course = Course.new(reservoir, forecast)
   var best: Proposal? = none
   for look_ahead in look_aheads {
@@ -40,6 +42,12 @@ pub fn propose(
   }
 
   best else panic("there's at least one rule")
+}
+
+pub spec fn are_drafts_of(drafts: [Draft], pending: [Schedule], start: Moment) -> Bool {
+  drafts.size == pending.size and every i, draft in drafts {
+    identical(draft.pending, pending[i]) and draft.start == start
+  }
 }
 
 fn Proposal.rank(self) -> (F64, Int) {
@@ -121,6 +129,8 @@ fn opening_for(gate: Gate, flow: F64, capacity: F64) -> Millimeters {
 // Applies the operating rule step by step. The level follows what the gates are really ordered to
 // do, so later steps make up for a change that was held or refused.
 fn follow(course: Course, rule: Rule, pending: [Schedule], start: Moment) -> Proposal {
+  claim are_drafts_of(result.drafts, pending, start)
+
   reservoir = course.reservoir
   var drafts = pending.map(schedule => Draft.new(schedule, start))
   var level: F64 = course.forecast.level_m
@@ -135,6 +145,22 @@ fn follow(course: Course, rule: Rule, pending: [Schedule], start: Moment) -> Pro
     level += step.rise(reservoir, drafts.sum(draft => draft.revised.flow_at(step.at)))
   }
 
+  for edit draft in drafts { keep_later_orders(edit draft, course.forecast.ends_at()) }
+
   outlook = pool.outlook(reservoir, course.forecast, drafts.map(draft => draft.revised))
   Proposal { drafts, outlook }
+}
+
+// An earlier, longer forecast may have left orders beyond this one's end. They're kept, though one
+// may now have to wait for a hold.
+fn keep_later_orders(edit draft: Draft, end: Moment) {
+  claim identical(draft.pending, old draft.pending) and draft.start == old draft.start
+
+  first = draft.pending.orders.first_where(order => order.at >= end) else return
+  until = draft.pending.last().at + draft.pending.gate.hold() + step_length
+  var at = first.at
+  while at < until {
+    draft.steer(at, draft.pending.opening_at(at))
+    at += step_length
+  }
 }

@@ -1,0 +1,71 @@
+// Decides whether a forecast is worth new orders, and says what became of each change.
+import ./drafts { Decision, Draft }
+import ./forecasts { Forecast }
+import ./planner
+import ./pool { Outlook, step_length }
+import ./reservoirs { Reservoir }
+import ./schedules { Schedule }
+
+// A run of like decisions about one gate. `first` is the earliest, and stands for them all.
+pub data Change { gate: Text, first: Decision, until: Moment }
+
+// `schedules` is none if the pending orders stand. `outlook` is for the orders that are now in
+// force.
+pub data Revision { schedules: List<Schedule>?, changes: List<Change>, outlook: Outlook }
+
+// Revises the pending orders from `start` on.
+pub fn revise(
+  reservoir: Reservoir,
+  forecast: Forecast,
+  pending: [Schedule],
+  start: Moment,
+) -> Revision {
+  claim if result.schedules is some(revised) {
+    revised.size == pending.size
+      and every i, schedule in revised { schedule.revises(pending[i], start) }
+  }
+
+  claim if result.schedules is some(revised) {
+    pool.outlook(reservoir, forecast, revised).miss
+      < pool.outlook(reservoir, forecast, pending).miss
+  }
+
+  as_is = pool.outlook(reservoir, forecast, pending)
+  proposal = planner.propose(reservoir, forecast, pending, start)
+  revised = proposal.schedules()
+  outlook = pool.outlook(reservoir, forecast, revised)
+  is_better = outlook.miss < as_is.miss
+  changes = proposal.drafts.flat_map(draft => changes_in(draft, is_used: is_better))
+  if is_better {
+    Revision { schedules: revised, changes, outlook }
+  } else {
+    Revision { schedules: none, changes, outlook: as_is }
+  }
+}
+
+fn changes_in(draft: Draft, is_used: Bool) -> List<Change> {
+  var changes = List<Change>(), has_diverged = false
+  for made in draft.decisions {
+    // Once an unused draft has left the pending orders, its refusals are about moves that won't be
+    // made either.
+    has_diverged = has_diverged or made.outcome is :applied
+    decision = if not is_used and has_diverged and made.outcome is not :below_band {
+      Decision { ..made, outcome: :no_gain, ordered_mm: made.pending_mm }
+    } else {
+      made
+    }
+
+    until = decision.at + step_length
+    if changes.last() is some(last) and last.is_continued_by(decision) {
+      changes[changes.size - 1].until = until
+    } else {
+      changes.push(Change { gate: draft.pending.gate.name, first: decision, until })
+    }
+  }
+
+  changes
+}
+
+fn Change.is_continued_by(self, next: Decision) -> Bool {
+  next == Decision { ..@first, at: @until, wanted_mm: next.wanted_mm }
+}

@@ -1,0 +1,122 @@
+import random
+import ./drafts { Outcome }
+import ./gates { Flow, Gate, Millimeters }
+import ./samples {
+  closed_gates, example_reservoir, forecast_of, left_gate, minute, schedule_with, storm,
+}
+
+fn one_gate() -> Reservoir { Reservoir { ..example_reservoir(), gates: [left_gate()] } }
+
+fn revised(forecast: Forecast, moves: [(Int, Millimeters)]) -> Revision {
+  revise(one_gate(), forecast, [schedule_with(moves)], minute(15))
+}
+
+fn outcomes(revision: Revision) -> List<Outcome> {
+  revision.changes.map(change => change.first.outcome)
+}
+
+test "a little more inflow is held, as one change" {
+  revision = revised(forecast_of(101.0, [23.0, 23.0]), [(-120, 500)])
+  expect revision.schedules is none
+  expect revision.changes == [
+    Change {
+      gate: "left",
+      first: Decision {
+        at: minute(15),
+        outcome: :below_band,
+        pending_mm: 500,
+        wanted_mm: 525,
+        ordered_mm: 500,
+      },
+      until: minute(120),
+    },
+  ]
+}
+
+test "a large change is held while the pending orders keep the pool between its targets" {
+  revision = revised(forecast_of(101.0, [35.0, 35.0]), [(-120, 500)])
+  expect revision.schedules is none and outcomes(revision) == [:no_gain]
+}
+
+test "a gate that has just closed waits for its hold, even before a flood" {
+  revision = revised(forecast_of(101.9, storm(45.0, 45.0)), [(-120, 500), (0, 0)])
+  expect outcomes(revision) == [:within_hold, :applied] and revision.outlook.highest_m > 102.0
+  expect revision.schedules is some([schedule])
+    and schedule.orders == schedule_with([(-120, 500), (0, 0), (60, 1000)]).orders
+}
+
+test "orders beyond a short forecast are kept, after any hold" {
+  revision = revised(forecast_of(102.5, [45.0]), [(60, 300), (600, 500)])
+  expect revision.schedules is some([schedule])
+    and schedule.orders == schedule_with([(15, 1000), (75, 300), (600, 500)]).orders
+}
+
+test "a noisy forecast every three hours keeps the pool in range, and seldom rewrites the orders" {
+  reservoir = example_reservoir()
+  truth = storm(10.0, 10.0) + storm(10.0, 110.0) + storm(10.0, 10.0)
+  var rng = random.new(each(1, 2, 3))
+  var pending = closed_gates(reservoir)
+  var level = 101.0
+  var rewrites = 0
+  for hour in 0..96 by 3 {
+    var noisy = List<Flow>()
+    for flow in truth[hour..hour + 24] { noisy.push(flow * (0.9 + 0.2 * rng.float())) }
+    forecast = forecast_of(level, noisy, issued: 60 * hour)
+    if revise(reservoir, forecast, pending, minute(60 * hour + 15)).schedules is some(next) {
+      pending = next
+      rewrites += 1
+    }
+
+    for quarter in 4 * hour..4 * (hour + 3) {
+      spill = pending.sum(schedule => schedule.flow_at(minute(15 * quarter)))
+      level += (truth[quarter / 4] - 2.0 - spill) * 900.0 / 400_000.0
+      expect 100.0 <= level <= 102.0
+    }
+  }
+
+  expect rewrites <= 12  // There were 32 forecasts.
+}
+
+type Small = Int where 0 <= it <= 60
+
+data Arrival {
+  quarters_later: Small,
+  level: Small,
+  inflow: Small,
+  later_inflows: [Small; 3],
+  hours: Small,
+}
+
+// This plays the desk, which knows only the spec's rules and the opening at each quarter hour.
+test "whatever forecasts arrive, the gate's real moves keep its rules" (
+  band: Small,
+  hold: Small,
+  arrivals: [Arrival; 6],
+) {
+  gate = Gate { ..left_gate(), band_mm: 1 + 7 * band, hold_minutes: 5 * hold }
+  reservoir = Reservoir { ..one_gate(), area_m2: 50_000.0, gates: [gate] }
+  var pending = schedule_with([], gate), now = 0, opening = 0, direction = 0, moved = -20_000
+  for arrival in arrivals {
+    var inflows: List<Flow> = [F64(arrival.inflow)]
+    for hour in 0..arrival.hours % 8 { inflows.push(F64(arrival.later_inflows[hour % 3])) }
+    forecast = forecast_of(99.5 + F64(arrival.level) / 20.0, inflows, issued: now)
+    if revise(reservoir, forecast, [pending], minute(now + 15)).schedules is some([next]) {
+      expect next.opening_at(minute(now)) == opening
+      for at in now..now + 1440 by 15 {
+        change = (next.opening_at(minute(at)) - pending.opening_at(minute(at))).abs()
+        expect change == 0 or change >= gate.band_mm
+      }
+
+      pending = next.since(minute(now))
+    }
+
+    for _ in 0..arrival.quarters_later % 10 {
+      now += 15
+      ordered = pending.opening_at(minute(now))
+      if ordered == opening { continue }
+      expect 0 <= ordered <= 1000
+      expect (ordered - opening).sign() == direction or now - moved >= gate.hold_minutes
+      (direction, opening, moved) = ((ordered - opening).sign(), ordered, now)
+    }
+  }
+}
