@@ -3,7 +3,7 @@
 import ./gates { Millimeters }
 import ./schedules { Schedule }
 
-pub table Outcome | verdict: LogLine | reason: LogLine {
+pub table Outcome | verdict: LogLine | reason: Str {
   applied         | "applied"        | "it keeps the pool closer to its targets"
   below_band      | "held"           | "it's less than the hysteresis band"
   no_gain         | "held"           | "it wouldn't keep the pool any closer to its targets"

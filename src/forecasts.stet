@@ -16,7 +16,7 @@ pub Forecast is Json
 
 pub type Inflows = List<Flow> where it.size > 0, "can't be empty"
 
-pub table Unfit   | reason: LogLine {
+pub table Unfit   | reason: Str {
   from_the_future | "its issue time is in the future"
   superseded      | "a later forecast has already been used"
   expired         | "it ends before a new order could take effect"

@@ -2,9 +2,13 @@
 import error
 import io
 import json
+import time
 import ./order_file
 import ./reservoirs { Reservoir }
 import ./schedules { Schedule }
+
+// A forecast of a whole year is some 100 KB, so a file that's larger than this is something else.
+pub const max_forecast_bytes = 1 << 20
 
 // Only one process has a Site at a time. The system frees the lock however that process ends.
 pub type Site { top: Path, pub readonly reservoir: Reservoir, lock: io.Lock }
@@ -14,7 +18,7 @@ pub fn Site.open(top: Path) -> Site {
     fail error.other("reservoir.json: {e}")
   }
 
-  io.make_folders("{top}/work")
+  io.make_folders("{top}/work/taken")
   lock = io.lock("{top}/work/lock", 0s) catch io.Error { reason: :busy, .. } {
     fail error.other("another spill-orders is using {top.display()}")
   }
@@ -22,6 +26,8 @@ pub fn Site.open(top: Path) -> Site {
   io.make_folders("{top}/desk")
   Site { top, reservoir, lock }
 }
+
+// ## Orders
 
 fn Site.orders_path(self) -> Path { "{@top}/desk/orders.json" }
 
@@ -32,4 +38,81 @@ pub fn Site.create_orders(self, standing: [Schedule], now: Moment) {
   ) catch io.Error { reason: :exists, .. } {
     fail error.other("desk/orders.json already exists. Remove it to start afresh")
   }
+}
+
+pub fn Site.load_orders(self) -> List<Schedule> {
+  contents = io.read(@orders_path()) catch io.Error { reason: :missing, .. } {
+    fail error.other("desk/orders.json is missing. Run init to say where the gates stand")
+  }
+
+  order_file.decode(contents, @reservoir.gates) catch e {
+    fail error.other("desk/orders.json: {e}")
+  }
+}
+
+// Replaces the order file in one step. If the disk is so slow that the deadline passes first, the
+// desk may have begun an order that these would withdraw, so the old file stays.
+pub fn Site.save_orders(self, revised: [Schedule], now: Moment, deadline: Moment) {
+  draft: Path = "{@top}/work/orders.draft"
+  io.remove(draft)
+  io.stage(@orders_path(), order_file.encode(revised, now), at: draft)
+  if Clock.now() > deadline { fail error.other("the orders took too long to write") }
+  io.rename(draft, @orders_path())
+}
+
+// An earlier try may have been killed after it replaced the order file, but before that was
+// durable.
+pub fn Site.sync_orders(self) { io.sync_parent(@orders_path()) }
+
+// ## Forecasts
+// A forecast is renamed from drop/ to work/taken/, and from there to archive/ or rejected/. So it's
+// always in one of them, and a newer file of the same name is never archived in its place.
+
+pub fn Site.drop_folder(self) -> Path { "{@top}/drop" }
+fn Site.taken_folder(self) -> Path { "{@top}/work/taken" }
+
+pub fn Site.take_forecast(self, name: Str) {
+  io.rename_new("{@drop_folder()}/{name}", "{@taken_folder()}/{name}")
+}
+
+pub fn Site.taken_names(self) -> List<Text> { io.list_names(@taken_folder()) }
+
+pub fn Site.read_taken(self, name: Str) -> List<u8> {
+  io.Folder.open_to_read(@taken_folder()).read(name, max_forecast_bytes)
+}
+
+pub fn Site.archive(self, name: Str) { @file_away(name, "{@top}/archive") }
+pub fn Site.reject(self, name: Str) { @file_away(name, "{@top}/rejected") }
+
+// The new name begins with the time and a number, since senders often reuse one name.
+fn Site.file_away(self, name: Str, folder: Path) {
+  io.make_folders(folder)
+  stamp = time.Timestamp.of(Clock.now()).format_fixed(0).replace(":", "")
+  var number = 1
+  loop {
+    kept_as = "{stamp}-{number}-{name.last_bytes(200)}"  // A name may have 255 bytes.
+    io.rename_new(
+      "{@taken_folder()}/{name}",
+      "{folder}/{kept_as}",
+    ) catch io.Error { reason: :exists, .. } {
+      number += 1
+      continue
+    }
+
+    return
+  }
+}
+
+// Returns the issue time of the last forecast that was used. The order file can't record it, since
+// most forecasts leave that alone.
+pub fn Site.latest_issue(self) -> Moment? {
+  saved = io.read("{@top}/work/latest-issue") catch io.Error { reason: :missing, .. } {
+    return none
+  }
+
+  time.parse(saved.trim()) else fail error.other("work/latest-issue doesn't hold a time")
+}
+
+pub fn Site.save_latest_issue(self, issued_at: Moment) {
+  io.save("{@top}/work/latest-issue", "{issued_at}\n")
 }

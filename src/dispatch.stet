@@ -1,0 +1,99 @@
+// Takes one forecast from its file to the control desk's orders, and on to the archive.
+import io
+import json
+import logging
+import time
+import ./forecasts { Forecast }
+import ./pool { step_length }
+import ./revisions { Revision }
+import ./sites { Site }
+
+// Orders that are due sooner than this are left as they are.
+const notice = 5m
+
+// A new order file is in place at least this long before the first order that it changes.
+const desk_reading_time = 1m
+
+// If this fails, the forecast stays where it is, and it's safe to try again.
+pub fn use_forecast(site: Site, name: Str) {
+  // A forecast is archived only once any orders that came of it have been saved.
+  claim before Site.archive(_, _) {
+    last revisions.revise returned revision
+      and (revision.schedules is none or Site.save_orders returned _)
+  }
+
+  // The order file is left alone unless the orders were revised.
+  claim before Site.save_orders(_, _, _, _) {
+    last revisions.revise returned revision and revision.schedules is not none
+  }
+
+  forecast = read_forecast(site, name) catch Unusable(unusable) {
+    return reject(site, name, unusable.reason)
+  }
+
+  now = Clock.now()
+  start = (now + notice).round_up(step_length)
+  if forecast.unfit(now, start, site.latest_issue()) is some(unfit) {
+    return reject(site, name, unfit.reason)
+  }
+
+  revision = revisions.revise(site.reservoir, forecast, site.load_orders(), start)
+  site.save_latest_issue(forecast.issued_at)
+  if revision.schedules is some(revised) {
+    // The next forecast is issued no earlier than this one, and needs what was spilled since then.
+    kept = revised.map(schedule => schedule.since(min(now, forecast.issued_at)))
+    site.save_orders(kept, now, deadline: start - desk_reading_time)
+  } else {
+    site.sync_orders()
+  }
+
+  log_revision(name, revision)
+  site.archive(name)
+  logging.info("archived", [("forecast", "{name}")])
+}
+
+// Something is wrong with the file itself, so another try wouldn't help.
+data Unusable { reason: Text }
+
+fn read_forecast(site: Site, name: Str) -> Forecast {
+  contents = site.read_taken(name) catch e {
+    if e.reason is not :denied | :too_large | :link | :is_folder | :not_file { fail e }
+    fail Unusable { reason: "{e.reason}" }
+  }
+
+  json.decode<Forecast>(contents) catch e { fail Unusable { reason: "{e}" } }
+}
+
+fn reject(site: Site, name: Str, reason: Str) {
+  logging.warn("rejected", [("forecast", "{name}"), ("reason", "{reason}")])
+  site.reject(name)
+}
+
+fn log_revision(name: Str, revision: Revision) {
+  for change in revision.changes {
+    decision = change.first
+    logging.log(
+      if decision.outcome is :within_hold { :warn } else { :info },
+      decision.outcome.verdict,
+      fields: [
+        ("gate", "{change.gate}"),
+        ("from", "{time.Timestamp.of(decision.at)}"),
+        ("until", "{time.Timestamp.of(change.until)}"),
+        ("reason", "{decision.outcome.reason}"),
+      ],
+      numbers: [
+        ("pending_mm", decision.pending_mm),
+        ("wanted_mm", decision.wanted_mm),
+        ("ordered_mm", decision.ordered_mm),
+      ],
+    )
+  }
+
+  fields: List<(LogLine, LogLine)> = [
+    ("forecast", "{name}"),
+    ("lowest_m", "{revision.outlook.lowest_m.to_fixed(2)}"),
+    ("highest_m", "{revision.outlook.highest_m.to_fixed(2)}"),
+  ]
+  logging.info(if revision.schedules is none { "orders stand" } else { "orders revised" }, fields)
+  if revision.outlook.miss > 0.0 { logging.warn("the pool will be outside its targets", fields) }
+}
