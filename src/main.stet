@@ -1,11 +1,16 @@
 // spill-orders init SITE GATE=MM...
+// spill-orders watch SITE
 import cli
+import sockets
+import tasks
 import ./setup
 import ./sites { Site }
+import ./watcher
 
 // Revises a reservoir's spill orders as inflow forecasts arrive.
 type Command =
   | init(site: cli.File, positions: List<Text>)  // record where each gate stands, as GATE=MM
+  | watch(site: cli.File)  // revise the orders whenever a forecast lands in SITE/drop
 
 Command is cli.Cli
 
@@ -15,10 +20,25 @@ fn init(top: Path, positions: [Text]) {
   site.create_orders(setup.standing_schedules(site.reservoir.gates, positions, now), now)
 }
 
+fn watch(top: Path) {
+  site = Site.open(top)
+  _ = site.load_orders()  // A bad order file should show now, and not when a flood is forecast.
+
+  // A signal cancels the work, and so makes its file calls fail. Any step is safe to stop at.
+  (_, received) = sockets.until_signal([:int, :term, :hup], 5s, () => {
+    watcher.run(site) catch e {
+      if not tasks.is_canceled() { fail e }
+    }
+  })
+
+  if received is some(signal) { Signals.exit_with_signal(signal) }
+}
+
 fn main() -> u8 {
   command = cli.read<Command>("spill-orders") catch e { return cli.report(e) }
   match command {
     :init(site, positions) => init(site.path(), positions)
+    :watch(site) => watch(site.path())
   }
 
   0

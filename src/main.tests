@@ -1,9 +1,11 @@
 // These tests run the real main on a simulated machine.
 import server/scenarios {
-  CommandResult, check_all_or_nothing, check_concurrent, read_file, run_command, write_file,
+  CommandResult, becomes_true, check_all_or_nothing, check_concurrent, consistently, main_host,
+  power_loss, read_file, remove_file, run_command, send_sigterm, start, wait, write_file,
 }
+import json
 import ./order_file
-import ./samples { example_reservoir, minute, reservoir_file }
+import ./samples { example_reservoir, minute, reservoir_file, closed_gates, forecast_of, storm }
 import ./schedules { Schedule }
 
 fn with_site(scene: fn()) {
@@ -58,4 +60,115 @@ test "two inits at once act as if one ran after the other" with scenarios {
   with_site(() => check_concurrent("init dam left=0 right=0", "init dam left=100 right=0", busy: [
     "another spill-orders",
   ]))
+}
+
+// Starts with closed gates whose holds are over, at minute 0.
+fn with_idle_site(scene: fn()) {
+  with_site(() => {
+    write_file(
+      "dam/desk/orders.json",
+      order_file.encode(closed_gates(example_reservoir()), minute(0)),
+    )
+    scene()
+  })
+}
+
+fn with_watcher(scene: fn()) {
+  with_idle_site(() => {
+    start(["watch", "dam"])
+    wait(1s)
+    scene()
+  })
+}
+
+fn flood(issued: Int = 0) -> Text { json.encode(forecast_of(101.8, storm(90.0, 90.0), issued)) }
+fn drought(issued: Int = 0) -> Text { json.encode(forecast_of(100.3, storm(2.0, 2.0), issued)) }
+
+fn names_in(folder: Str) -> List<Text> {
+  var names = List<Text>()
+  main_host().edit_disk(disk => {
+    for path, _ in disk.files {
+      if path.strip_prefix("dam/{folder}/") is some(name) { names.push(name) }
+    }
+  })
+
+  names.sorted()
+}
+
+test "a forecast that lands is used at once" with scenarios {
+  with_watcher(() => {
+    contents = each("", "\u{feff}") + flood()  // Some Windows programs add a byte-order mark.
+    write_file("dam/drop/flood.json", contents)
+    expect becomes_true(2s, () => names_in("archive").size == 1)
+    expect openings_at(15) == [1000, 1500] and names_in("drop").is_empty()
+    expect read_file("dam/archive/{names_in("archive")[0]}") == contents
+  })
+}
+
+test "waiting forecasts are used at the start, and the latest issue wins" with scenarios {
+  with_idle_site(() => {
+    (first, second) = each(("a", "b"), ("b", "a"))
+    write_file("dam/drop/{first}", flood(issued: -10))
+    write_file("dam/drop/{second}", drought())
+    start(["watch", "dam"])
+    wait(5s)
+    expect openings_at(15) == [0, 0]
+    expect names_in("archive").size + names_in("rejected").size == 2
+  })
+}
+
+test "a forecast that's half written is left until it's whole" with scenarios {
+  with_watcher(() => {
+    write_file("dam/drop/slow", flood()[..60])
+    wait(4m)
+    write_file("dam/drop/slow", flood()[..70])
+    wait(4m)
+    expect names_in("drop") == ["slow"]
+    write_file("dam/drop/slow", flood())
+    expect becomes_true(2s, () => names_in("archive").size == 1)
+  })
+}
+
+test "a file that never becomes a forecast is rejected, and holds up no other" with scenarios {
+  with_watcher(() => {
+    write_file("dam/drop/a-photo", each("", "not JSON"))
+    for name in [".hidden", "backup~", "folder/inside"] { write_file("dam/drop/{name}", drought()) }
+    write_file("dam/drop/flood", flood())
+    expect becomes_true(2s, () => names_in("archive").size == 1)
+    wait(6m)
+    expect names_in("rejected").size == 1
+    expect names_in("drop") == [".hidden", "backup~", "folder/inside"]
+  })
+}
+
+test "a forecast that the system doesn't report is found within half a minute" with scenarios {
+  with_watcher(() => {
+    main_host().edit_disk(disk => disk.files["dam/drop/remote"] = copy flood().bytes)
+    expect consistently(10s, () => names_in("archive").is_empty())
+    expect becomes_true(22s, () => names_in("archive").size == 1)
+  })
+}
+
+test "a hold outlasts a restart" with scenarios {
+  with_watcher(() => {
+    write_file("dam/drop/a", flood())
+    wait(20m)
+    power_loss()
+    start(["watch", "dam"])
+    write_file("dam/drop/b", drought(issued: 20))
+    expect becomes_true(2s, () => names_in("archive").size == 2)
+    expect [74, 75, 134, 135].map(at => openings_at(at))
+      == [[1000, 1500], [0, 1500], [0, 1500], [0, 0]]
+  })
+}
+
+test "the watcher won't start without a sound order file, or beside another" with scenarios {
+  with_watcher(() => {
+    fails_with("watch dam", "another spill-orders is using dam")
+    send_sigterm()
+    write_file("dam/reservoir.json", reservoir_file.replace("left", "west"))
+    fails_with("watch dam", "desk/orders.json: its gates aren't those in reservoir.json")
+    remove_file("dam/desk/orders.json")
+    fails_with("watch dam", "desk/orders.json is missing. Run init to say where the gates stand")
+  })
 }

@@ -1,0 +1,54 @@
+// Tells which files in the drop folder have finished arriving.
+//
+// The system's events can't: on a network share there may be none, and none says what was going on
+// before the program started. But no part of a JSON object is valid JSON, so the contents can.
+import io
+import json
+import system
+import ./sites { max_forecast_bytes }
+
+// A file that isn't whole is given up on once it has been left alone for this long.
+const patience = 5m
+
+pub type Inbox { folder: Path, unfinished: Map<Text, Sighting> = Map() }
+
+// A file has looked like this since then.
+data Sighting { stat: io.Stat, since: MonotonicTime }
+
+pub fn Inbox.new(folder: Path) -> Inbox { Inbox { folder } }
+
+// Lists the regular files, oldest first. Senders often give a file a name that begins with a dot or
+// ends in ~ until it's complete, so those are left out.
+pub fn Inbox.list(edit self) -> List<io.Entry> {
+  files = io.Folder.open_to_read(@folder)
+    .list()
+    .filter(
+      entry => entry.stat.kind is :file
+        and not entry.name.starts_with(".")
+        and not entry.name.ends_with("~")
+    )
+  names = Set.of(files.map(file => file.name))
+  @unfinished.retain((name, _) => names.has(name))
+  files.sorted_by(file => file.stat.modified)
+}
+
+// True if the file is whole, or seems unlikely ever to be.
+pub fn Inbox.has_landed(edit self, file: io.Entry) -> Bool {
+  folder = io.Folder.open_to_read(@folder)
+  if is_whole(folder, file.name) { return true }
+
+  now = Clock.monotonic()
+  if @unfinished.get(file.name) is some(seen) and seen.stat == file.stat {
+    return now - seen.since >= patience and folder.is_open_for_writing(file.name) != true
+  }
+
+  @unfinished[file.name] = Sighting { stat: file.stat, since: now }
+  false
+}
+
+// A file that can't be read yet may be once its sender has set its permissions. If it never is, the
+// reason is logged when it's rejected.
+fn is_whole(folder: io.Folder, name: Str) -> Bool {
+  _ = json.decode<json.RawJson>(folder.read(name, max_forecast_bytes)) catch _ { return false }
+  true
+}

@@ -1,0 +1,58 @@
+// The event loop, which uses each forecast as it lands.
+import file_watch
+import io
+import logging
+import tasks
+import ./dispatch
+import ./inbox { Inbox }
+import ./sites { Site }
+
+// The folder is also read this often, to retry after a failure, and because Linux doesn't report
+// what another machine writes to a network share.
+const sweep_interval = 30s
+
+// A file that's being written causes a stream of events, which needn't each start a sweep.
+const settling_time = 100ms
+
+// Runs until the task is canceled.
+pub fn run(site: Site) {
+  var arrivals = Inbox.new(site.drop_folder())
+  while not tasks.is_canceled() { watch_folder(site, edit arrivals) }
+}
+
+// Also returns if the drop folder is removed or replaced, which ends its watch.
+fn watch_folder(site: Site, edit arrivals: Inbox) {
+  io.make_folders(site.drop_folder())
+
+  // The watch begins before the first sweep, so that no file can land unseen between the two.
+  var watch = file_watch.watch_tree(site.drop_folder(), [])
+  logging.info("watching", [("folder", "{site.drop_folder().display()}")])
+  while not tasks.is_canceled() {
+    sweep(site, edit arrivals) catch e {
+      if not tasks.is_canceled() { logging.error("will try again", [("reason", "{e}")]) }
+    }
+
+    changes = tasks.limit_waits(sweep_interval, () => watch.next()) else continue
+    if changes.any(change => change.kind is :watch_ended) { return }
+    _ = tasks.sleep(settling_time)
+  }
+}
+
+fn sweep(site: Site, edit arrivals: Inbox) {
+  // A forecast that a failure or a crash left unfinished goes before any that came after it.
+  for name in site.taken_names() { dispatch.use_forecast(site, name) }
+
+  for file in arrivals.list() {
+    if tasks.is_canceled() { return }
+    if not arrivals.has_landed(file) { continue }
+    site.take_forecast(file.name) catch e {
+      // One file that can't be moved mustn't keep the others waiting. A move that failed partway
+      // may have happened, and then it's that file's turn.
+      if site.taken_names().has(file.name) { fail e }
+      logging.error("can't take a forecast", [("forecast", "{file.name}"), ("reason", "{e}")])
+      continue
+    }
+
+    dispatch.use_forecast(site, file.name)
+  }
+}
