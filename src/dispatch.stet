@@ -22,6 +22,12 @@ pub fn use_forecast(site: Site, name: Str) {
       and (revision.schedules is none or Site.save_orders returned _)
   }
 
+  // The revision starts from what the desk has, and leaves it five minutes' notice.
+  claim before revisions.revise(_, _, pending, from) {
+    (last Site.load_orders returned loaded and identical(loaded, pending))
+      and (last Clock.now returned time_now and from >= time_now + 5m)
+  }
+
   // The order file is left alone unless the orders were revised.
   claim before Site.save_orders(_, _, _, _) {
     last revisions.revise returned revision and revision.schedules is not none

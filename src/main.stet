@@ -3,9 +3,15 @@
 import cli
 import sockets
 import tasks
+import ./dispatch
 import ./setup
 import ./sites { Site }
 import ./watcher
+
+// The claims on `use_forecast` cover every archiving and every revision, since nothing else does
+// them.
+claim never uses Site.archive except [dispatch.use_forecast]
+claim never uses Site.save_orders except [dispatch.use_forecast]
 
 // Revises a reservoir's spill orders as inflow forecasts arrive.
 type Command =

@@ -1,7 +1,8 @@
 // These tests run the real main on a simulated machine.
 import server/scenarios {
-  CommandResult, becomes_true, check_all_or_nothing, check_concurrent, consistently, main_host,
-  power_loss, read_file, remove_file, run_command, send_sigterm, start, wait, write_file,
+  CommandResult, becomes_true, check_all_or_nothing, check_concurrent, checkpoint, consistently,
+  main_host, power_loss, read_file, remove_file, run_command, send_sigterm, set_disk_fault, start,
+  wait, write_file,
 }
 import json
 import ./order_file
@@ -170,5 +171,73 @@ test "the watcher won't start without a sound order file, or beside another" wit
     fails_with("watch dam", "desk/orders.json: its gates aren't those in reservoir.json")
     remove_file("dam/desk/orders.json")
     fails_with("watch dam", "desk/orders.json is missing. Run init to say where the gates stand")
+  })
+}
+
+fn count_of_forecasts() -> Int {
+  ["drop", "work/taken", "archive"].sum(folder => names_in(folder).size)
+}
+
+test "whatever fails, a forecast isn't lost, or archived before its orders are on the disk"
+    with scenarios {
+  with_idle_site(() => {
+    write_file("dam/drop/flood", flood())
+    main_host().edit_disk(disk => disk.restart(0))
+    simulate(() => {
+      start(["watch", "dam"])
+      wait(2s)
+    })
+
+    power_loss()
+
+    // A rename whose sync failed may leave both names after a power loss. Then both get archived.
+    copies = count_of_forecasts()
+    expect copies >= 1
+    if not names_in("archive").is_empty() { expect openings_at(15) == [1000, 1500] }
+
+    start(["watch", "dam"])
+    wait(5s)
+    expect openings_at(15) == [1000, 1500]
+    expect count_of_forecasts() == copies and names_in("archive").size == copies
+  })
+}
+
+test "a full disk delays a forecast until there's room" with scenarios {
+  with_watcher(() => {
+    since = checkpoint()
+    write_file("dam/drop/flood", flood())
+    set_disk_fault(:full)
+    wait(2m)
+    expect since.was_logged("will try again") and names_in("archive").is_empty()
+    set_disk_fault(:ok)
+    expect becomes_true(32s, () => names_in("archive").size == 1)
+    expect openings_at(15) == [1000, 1500]
+  })
+}
+
+test "orders that took too long to write are planned again, and never dated in the past"
+    with scenarios {
+  with_watcher(() => {
+    since = checkpoint()
+    set_disk_fault(:slow(4m))
+    write_file("dam/drop/flood", flood())
+    expect becomes_true(1h, () => since.was_logged("the orders took too long to write"))
+    expect orders().all(schedule => schedule.orders.size == 1)
+
+    set_disk_fault(:ok)
+    recovered = Moment.from_ms(checkpoint().at)
+    expect becomes_true(5m, () => names_in("archive").size == 1)
+    expect orders().all(schedule => schedule.orders[1].at > recovered)
+  })
+}
+
+test "a forecast that replaces another of its name at any moment is used too" with scenarios {
+  with_watcher(() => {
+    write_file("dam/drop/latest", drought(issued: -1))
+    wait(1ms * each(0..40) * 8)
+    write_file("dam/drop/latest", flood())
+    wait(2s)
+    expect openings_at(15) == [1000, 1500] and names_in("drop").is_empty()
+    expect names_in("archive").any(name => read_file("dam/archive/{name}") == flood())
   })
 }
