@@ -67,7 +67,8 @@ fn read_forecast(site: Site, name: Str) -> Forecast {
     fail Unusable { reason: "{e.reason}" }
   }
 
-  json.decode<Forecast>(contents) catch e { fail Unusable { reason: "{e}" } }
+  // The log would escape the quotes around a field's name.
+  json.decode<Forecast>(contents) catch e { fail Unusable { reason: "{e}".replace("\"", "") } }
 }
 
 fn reject(site: Site, name: Str, reason: Str) {

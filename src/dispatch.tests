@@ -99,7 +99,7 @@ test "an unfit forecast is rejected with the reason, and changes nothing" {
     (json.encode(flood(issued: -121)), "a later forecast has already been used"),
     (json.encode(flood(issued: 60)), "its issue time is in the future"),
     (json.encode(forecast_of(103.0, [90.0], issued: -50)), "it ends before a new order"),
-    (json.encode(flood()).replace("101.8", "-9999"), "level_m"),
+    (json.encode(flood()).replace("101.8", "-9999"), `reason="level_m: must be`),
     (json.encode(flood()) + " ".repeat(1 << 20), "too large"),
   )
   io.save("dam/work/taken/bad", contents)

@@ -2,7 +2,6 @@
 // spill-orders watch SITE
 import cli
 import sockets
-import tasks
 import ./dispatch
 import ./setup
 import ./sites { Site }
@@ -30,13 +29,8 @@ fn watch(top: Path) {
   site = Site.open(top)
   _ = site.load_orders()  // A bad order file should show now, and not when a flood is forecast.
 
-  // A signal cancels the work, and so makes its file calls fail. Any step is safe to stop at.
-  (_, received) = sockets.until_signal([:int, :term, :hup], 5s, () => {
-    watcher.run(site) catch e {
-      if not tasks.is_canceled() { fail e }
-    }
-  })
-
+  // A signal cancels the work, and any step of it is safe to stop at.
+  (_, received) = sockets.until_signal([:int, :term, :hup], 5s, () => watcher.run(site))
   if received is some(signal) { Signals.exit_with_signal(signal) }
 }
 

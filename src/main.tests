@@ -241,3 +241,15 @@ test "a forecast that replaces another of its name at any moment is used too" wi
     expect names_in("archive").any(name => read_file("dam/archive/{name}") == flood())
   })
 }
+
+test "forecasts are still used when the system has no watches left" with scenarios {
+  with_idle_site(() => {
+    since = checkpoint()
+    main_host().edit_disk(disk => disk.max_watches = 0)
+    start(["watch", "dam"])
+    wait(1s)
+    write_file("dam/drop/flood", flood())
+    expect becomes_true(32s, () => names_in("archive").size == 1)
+    expect since.was_logged("can't watch the drop folder")
+  })
+}

@@ -17,7 +17,14 @@ const settling_time = 100ms
 // Runs until the task is canceled.
 pub fn run(site: Site) {
   var arrivals = Inbox.new(site.drop_folder())
-  while not tasks.is_canceled() { watch_folder(site, edit arrivals) }
+  while not tasks.is_canceled() {
+    // Forecasts still have to be used if the system has run out of watches.
+    watch_folder(site, edit arrivals) catch e {
+      report("can't watch the drop folder", "{e}")
+      try_sweep(site, edit arrivals)
+      _ = tasks.sleep(sweep_interval)
+    }
+  }
 }
 
 // Also returns if the drop folder is removed or replaced, which ends its watch.
@@ -28,14 +35,20 @@ fn watch_folder(site: Site, edit arrivals: Inbox) {
   var watch = file_watch.watch_tree(site.drop_folder(), [])
   logging.info("watching", [("folder", "{site.drop_folder().display()}")])
   while not tasks.is_canceled() {
-    sweep(site, edit arrivals) catch e {
-      if not tasks.is_canceled() { logging.error("will try again", [("reason", "{e}")]) }
-    }
-
+    try_sweep(site, edit arrivals)
     changes = tasks.limit_waits(sweep_interval, () => watch.next()) else continue
     if changes.any(change => change.kind is :watch_ended) { return }
     _ = tasks.sleep(settling_time)
   }
+}
+
+fn try_sweep(site: Site, edit arrivals: Inbox) {
+  sweep(site, edit arrivals) catch e { report("will try again", "{e}") }
+}
+
+// Canceling the task makes its file calls fail, which isn't worth reporting.
+fn report(message: LogLine, reason: LogLine) {
+  if not tasks.is_canceled() { logging.error(message, [("reason", reason)]) }
 }
 
 fn sweep(site: Site, edit arrivals: Inbox) {
