@@ -28,9 +28,12 @@ pub fn use_forecast(site: Site, name: Str) {
       and (last Clock.now returned time_now and from >= time_now + 5m)
   }
 
-  // The order file is left alone unless the orders were revised.
-  claim before Site.save_orders(_, _, _, _) {
-    last revisions.revise returned revision and revision.schedules is not none
+  // The order file is only written after a revision, and with that revision's latest orders.
+  claim before Site.save_orders(_, saved, _, _) {
+    last revisions.revise returned revision
+      and revision.schedules is some(all_revised)
+      and saved.size == all_revised.size
+      and every i, schedule in saved { schedule.is_end_of(all_revised[i]) }
   }
 
   forecast = read_forecast(site, name) catch Unusable(unusable) {

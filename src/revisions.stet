@@ -33,6 +33,8 @@ pub fn revise(
   as_is = pool.outlook(reservoir, forecast, pending)
   proposal = planner.propose(reservoir, forecast, pending, start)
   revised = proposal.schedules()
+
+  // This is worked out afresh, so that the decision doesn't rest on the planner's word.
   outlook = pool.outlook(reservoir, forecast, revised)
   is_better = outlook.miss < as_is.miss
   changes = proposal.drafts.flat_map(draft => changes_in(draft, is_used: is_better))

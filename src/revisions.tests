@@ -120,3 +120,14 @@ test "whatever forecasts arrive, the gate's real moves keep its rules" (
     }
   }
 }
+
+// A panic would leave the forecast to be tried again at every start.
+test "any reservoir and forecast that can be read can be planned for" (
+  reservoir: Reservoir,
+  generated: Forecast,
+  age_micros: u32,
+) {
+  forecast = Forecast { ..generated, issued_at: minute(0) - 1us * (age_micros % 2_000_000_000) }
+  outlook = revise(reservoir, forecast, closed_gates(reservoir), minute(15)).outlook
+  expect outlook.miss >= 0.0 and outlook.lowest_m <= outlook.highest_m
+}

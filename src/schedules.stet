@@ -77,11 +77,16 @@ pub fn Schedule.try_move(edit self, at: Moment, opening_mm: Millimeters) -> Bool
 // Forgets the orders that had been replaced by this time. The last move is always kept, for its
 // hold.
 pub fn Schedule.since(self, time: Moment) -> Schedule {
-  claim identical(result.gate, @gate)
-  claim result.orders == @orders[@orders.size - result.orders.size..]
+  claim result.is_end_of(self)
   claim result.orders.size == @orders.size or result.orders[0].at <= time
 
   Schedule { gate: @gate, orders: @orders[@position_at(time)..] }
+}
+
+pub spec fn Schedule.is_end_of(self, whole: Schedule) -> Bool {
+  identical(@gate, whole.gate)
+    and @orders.size <= whole.orders.size
+    and @orders == whole.orders[whole.orders.size - @orders.size..]
 }
 
 // Drops the orders from this time on, apart from the first, which says where the gate stands.
