@@ -13,3 +13,18 @@
 4. The revised order file is written before its forecast is archived, and no forecast is lost.
 5. An order that the desk may already be carrying out is never changed.
 6. The order file is only rewritten for a change that keeps the pool closer to its targets.
+
+## Other rules
+- Orders fall on the quarter hours, and all gates aim for the same share of their travel.
+- While the pending orders keep the pool between its targets, every change is held, however large.
+- A plan aims to stay a tenth of the range inside each target. It doesn't draw the pool below the low target on purpose, even before a flood that can't be held.
+- After `init`, a gate waits for its hold before it moves either way, since its last move is unknown.
+- A gate stays at its last opening until a new order. Pending orders beyond a shorter forecast's end are kept.
+- A forecast is rejected if it's issued over 5 minutes in the future or before the last one that was used, or if it ends before a new order could take effect. One with the same issue time is a correction, and is used.
+- A file is rejected if it has over 1 MiB, or a number outside the ranges in src/gates.stet and src/reservoirs.stet, such as a negative inflow or a level of -9999.
+- A file that isn't whole JSON, or can't be read, is rejected once it has been unchanged for 5 minutes and isn't known to be open for writing.
+- Folders, links, pipes and names that begin with a dot or end in ~ stay in drop/.
+- drop/ is also read every 30 seconds, since Linux doesn't report what another machine writes to a share.
+- If the disk fails or the order file is damaged while the watcher runs, it logs the error and tries again at each reading of drop/. Later forecasts wait their turn.
+- A kept file's name is the time, a number and the last 200 bytes of its own name. Nothing in archive/ or rejected/ is ever replaced or removed.
+- After a crash, a forecast may be used again. After a failed sync and a power loss, it may be archived twice.

@@ -1,2 +1,57 @@
 # spill-orders
-Revises a reservoir's spill orders as inflow forecasts arrive. SPEC.md describes it.
+Watches a folder for inflow forecasts, and revises a reservoir's pending spill orders to keep the pool between its target levels. It holds changes below a gate's hysteresis band, and never reverses a gate within its minimum hold. It runs on Linux.
+
+## Running it
+Build it with `stet build`. Then describe the reservoir, say where its gates stand, and start the watcher:
+
+    mkdir -p dam/drop
+    cp example/reservoir.json dam/
+    tmp/main init dam left=0 right=0
+    tmp/main watch dam &
+
+Drop a forecast. It gives the pool's level at its issue time, and the mean inflow in each hour from then on.
+
+    cat > dam/drop/storm.json <<END
+    {"issued_at": "$(date -u +%FT%TZ)", "level_m": 101.2,
+     "hourly_inflow_m3s": [10, 15, 30, 60, 90, 90, 70, 40, 20, 10]}
+    END
+    sleep 1
+    cat dam/desk/orders.json
+
+Standard error logs each change as `applied`, `held` or `refused`, with its reason, and warns if the pool will be outside its targets. SIGTERM or Ctrl-C stops the watcher.
+
+| In the site's folder | What it is |
+|-|-|
+| reservoir.json | The pool's area and targets, and each gate's travel, band, hold and flow when fully open. It's read at the start |
+| drop/ | Where forecasts land |
+| desk/orders.json | Each gate's orders, in order of time |
+| archive/, rejected/ | Forecasts that were used, and files that couldn't be |
+| work/ | The program's own files |
+
+These folders have to be on one file system.
+
+**The desk** should read orders.json within the minute before each quarter hour, and move each gate to the `opening_mm` of the order that's due. A list begins with orders that are already past. The desk mustn't change or remove the file, which is also the program's record of the gates.
+
+**Openings are notches:** the multiples of the gate's band, and its full travel. A multiple that's less than a band from the top is left out.
+
+**After a gate is moved by hand,** stop the watcher, remove desk/orders.json, run `init` again, and drop the latest forecast again. Do the same if the watcher says that the orders don't fit an edited reservoir.json.
+
+## What's proved
+For every schedule that the program plans or accepts from the order file:
+- Every opening lies between zero and the gate's full travel.
+- A gate's opening at any time either stays as it was, or changes by at least its band.
+- A gate never reverses within its hold after its last move.
+
+For every forecast:
+- A revision starts from the orders in the file, and neither adds nor changes one that's due within five minutes of the clock's reading.
+- The order file is only written after a revision, and with that revision's orders, less some of the oldest.
+- The forecast is archived only after the saving of any revised orders has succeeded.
+
+## What's checked on every forecast
+A revision is only used if the program's model of the pool says that it does better than the pending orders.
+
+## What's only tested
+- The model of the pool, and how well the plans keep it between its targets. The planner is a heuristic, and may miss a plan that only just fits.
+- That only orders which are past get dropped from the file, that its JSON reads back, and so that a hold outlasts a restart.
+- That a slow disk can't deliver an order late, and that a kill, a power loss or a disk fault loses no forecast and archives none ahead of its orders.
+- Noticing files, waiting for half-written ones, rejecting unfit ones, and the log.
