@@ -121,6 +121,7 @@ pub proof fn changes_by_a_band(pending: Schedule, revised: Schedule, time: Momen
   claim pending.opening_at(time) == revised.opening_at(time)
     or (pending.opening_at(time) - revised.opening_at(time)).abs() >= pending.gate.band_mm
 
+  // Both openings are notches of the one gate.
   gates.notches_are_a_band_apart(pending.gate, pending.opening_at(time), revised.opening_at(time))
 }
 
