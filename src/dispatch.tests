@@ -1,6 +1,10 @@
 import system { Disks, FakeDisk, FakeLog }
 import tasks
-import ./samples { closed_gates, forecast_of, minute, reservoir_file, storm }
+import ./gates { Millimeters }
+import ./reservoirs { Area, Reservoir }
+import ./samples {
+  closed_gates, forecast_of, left_gate, minute, reservoir_file, schedule_with, storm,
+}
 
 with Fs, Disk, Disks, FileInfo, FileControl = FakeDisk.new(), Log = FakeLog.new()
 
@@ -114,4 +118,90 @@ test "forecasts of one name, however long, are all kept" {
   name = each("latest.json", "n".repeat(255))
   for _ in 0..3 { use(site, name, flood()) }
   expect names_in("archive").size == 3
+}
+
+// ## Meaningful changes
+
+// Uses the forecast a minute from now. The log then shows only what that did.
+fn use_next(site: Site, name: Str, forecast: Forecast) {
+  _ = tasks.sleep(1m)
+  Log.lines.clear()
+  use(site, name, forecast)
+}
+
+fn expect_held(site: Site, forecast: Forecast, reason: Str) {
+  (orders, writes) = (order_text(), Fs.rename.calls.size)
+  use_next(site, "held", forecast)
+  expect Fs.rename.calls.size == writes and order_text() == orders
+  expect was_logged("orders stand") and not was_logged("applied")
+  expect Log.lines.any(line => line.starts_with("info: held") and line.contains(reason))
+  expect names_in("archive").count(name => name.ends_with("-held")) == 1
+}
+
+const no_gain = "it wouldn't keep the pool any closer to its targets"
+const small_gain = "it would gain too little for the pool to be worth new orders"
+
+test "a flood that's forecast again leaves the orders alone, if new ones would gain nothing" {
+  site = open_site()
+  forecast = forecast_of(101.5, [
+    10.0, 10.0, 10.0, 10.0, 10.0, 10.0, 10.0, 10.0, 180.0, 180.0, 180.0, 10.0, 10.0, 10.0,
+  ])
+  use_next(site, "first", forecast)
+  expect was_logged("orders revised") and was_logged(`highest_m="102.30"`)
+
+  expect_held(site, forecast, no_gain)
+  expect was_logged("the pool will be outside its targets") and was_logged(`highest_m="102.30"`)
+  expect names_in("archive").size == 2
+}
+
+test "a flood that's forecast again leaves the orders alone, if new ones would gain 1.8 mm" {
+  site = open_site()
+  forecast =
+    forecast_of(100.5, [20.0, 20.0, 20.0, 20.0, 20.0, 20.0, 20.0, 180.0, 180.0, 180.0, 180.0, 20.0])
+  use_next(site, "first", forecast)
+  expect was_logged("orders revised")
+  expect_held(site, forecast, small_gain)
+}
+
+test "orders that bring the pool back sooner are used, though its highest level is the same" {
+  site = open_site()
+  use_next(site, "a", forecast_of(102.5, [2.0, 2.0, 2.0, 2.0, 2.0, 2.0]))
+  expect was_logged("orders revised") and was_logged(`highest_m="102.50"`)
+  expect site.load_orders().all(schedule => schedule.order_at(minute(15)).action is :open)
+}
+
+test "orders that keep the pool between its targets are used, though they gain only 8 mm" {
+  site = open_site()
+  use_next(site, "a", forecast_of(101.99, [3.0, 3.0]))
+  expect was_logged("orders revised") and not was_logged("outside its targets")
+}
+
+// Shut gates bring the pool exactly to its high target, which the sum of its steps overshoots.
+test "a pool that's only outside its targets by rounding gets no new orders, and no warning" {
+  expect_held(open_site(), forecast_of(101.982, [3.0, 3.0]), no_gain)
+  expect not was_logged("outside its targets")
+}
+
+fn open_one_gate_site(area_m2: Area, opening_mm: Millimeters) -> Site {
+  reservoir = Reservoir { area_m2, low_m: 100.0, high_m: 102.0, gates: [left_gate()] }
+  Fs.files["dam/reservoir.json"] = json.encode(reservoir).into_bytes()
+  site = Site.open("dam")
+  site.create_orders(
+    [schedule_with(if opening_mm > 0 { [(-120, opening_mm)] } else { [] })],
+    minute(0),
+  )
+  site
+}
+
+test "a gain of 9 mm is held, and the logged level is that of the orders that stand" {
+  expect_held(open_one_gate_site(1_200_000.0, 900), forecast_of(103.0, [40.0]), small_gain)
+  expect was_logged(`orders stand forecast="held" lowest_m="103.00" highest_m="103.01"`)
+}
+
+test "a gain of 10.8 mm is used, and so is one of 5.4 mm where the limit is 1.8 mm" {
+  (area_m2, opening_mm) = each((1_000_000.0, 900), (20_000_000.0, 0))
+  site = open_one_gate_site(area_m2, opening_mm)
+  use_next(site, "a", forecast_of(103.0, [40.0]))
+  expect site.load_orders()[0].last().at == minute(15)
+  expect site.load_orders()[0].last().opening_mm == 1000
 }
