@@ -1,3 +1,5 @@
+import ./exact_pool { Case, Worth, close_cases }
+import ./revisions
 import ./samples { closed_gates, example_reservoir, forecast_of, minute, storm }
 
 fn from_closed(forecast: Forecast, reservoir: Reservoir = example_reservoir()) -> Proposal {
@@ -56,4 +58,26 @@ test "the pool stays between its targets in each of these storms that leaves roo
   }
 
   expect tried >= 30
+}
+
+// Returns what the plan of each operating rule is worth.
+fn worths_found(case: Case) -> List<Worth> {
+  course = Course.new(case.reservoir, case.forecast)
+  var worths = List<Worth>()
+  for look_ahead in look_aheads {
+    for guard in guards {
+      plan = follow(course, Rule { look_ahead, guard }, case.pending, minute(15))
+      worths.push(case.worth(plan.schedules()))
+    }
+  }
+
+  worths
+}
+
+test "the orders only stand if no rule's plan is meaningful in exact arithmetic" (seed: u32) {
+  for case in close_cases(seed, 20) {
+    if revisions.revise(case.reservoir, case.forecast, case.pending, minute(15)).schedules is none {
+      expect not worths_found(case).has(:meaningful)
+    }
+  }
 }

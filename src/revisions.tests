@@ -1,5 +1,6 @@
 import random
 import ./drafts { Outcome }
+import ./exact_pool { close_cases }
 import ./gates { Flow, Gate, Millimeters }
 import ./samples {
   closed_gates, example_reservoir, forecast_of, left_gate, minute, schedule_with, storm,
@@ -75,6 +76,14 @@ test "a noisy forecast every three hours keeps the pool in range, and seldom rew
   }
 
   expect rewrites <= 12  // There were 32 forecasts.
+}
+
+test "orders are only revised for a change that's meaningful in exact arithmetic" (seed: u32) {
+  for case in close_cases(seed, 20) {
+    if revise(case.reservoir, case.forecast, case.pending, minute(15)).schedules is some(next) {
+      expect case.worth(next) is :meaningful | :at_limit
+    }
+  }
 }
 
 type Small = Int where 0 <= it <= 60

@@ -1,0 +1,134 @@
+// Says whether a change is meaningful, from the owner's words and in whole numbers, so that nothing
+// is rounded. It shares no code with the program's model of the pool.
+import random
+import ./forecasts { Forecast }
+import ./gates { Flow, Gate }
+import ./planner
+import ./reservoirs { Reservoir }
+import ./samples { closed_gates, example_reservoir, forecast_of, minute, schedule_with }
+import ./schedules { Schedule }
+
+// Levels are whole millimeters, areas and flows are whole numbers, and times are whole minutes.
+pub data Case { reservoir: Reservoir, forecast: Forecast, pending: List<Schedule> }
+
+// `at_limit` is a gain that's too near the limit to tell, from a look at every second.
+pub type Worth = no_better | too_small | at_limit | meaningful
+
+// Water is counted in drops. There are so many to a cubic meter that the example's gates pass a
+// whole number each second, at any opening.
+const drops_per_m3 = 3000
+
+fn whole(number: F64) -> Int {
+  expect (number - number.round()).abs() < 1e-6
+  number.round().to_int() else panic("the cases are small")
+}
+
+fn drops(m3: F64) -> Int { whole(m3) * drops_per_m3 }
+
+fn Case.drops_at(self, level_m: F64) -> Int {
+  whole(level_m * 1000.0) * drops(@reservoir.area_m2) / 1000
+}
+
+// Returns the water in the pool at each minute of the forecast, both ends included.
+fn Case.contents(self, orders: [Schedule]) -> List<Int> {
+  var contents: List<Int> = [@drops_at(@forecast.level_m)]
+  for hour, inflow in @forecast.hourly_inflow_m3s {
+    net = drops(inflow) - drops(@reservoir.other_outflow_m3s)
+    for elapsed in 60 * hour..60 * (hour + 1) {
+      spill = orders.sum(schedule => {
+        opening = schedule.opening_at(@forecast.issued_at + 1m * elapsed)
+        drops(schedule.gate.full_flow_m3s) * opening / schedule.gate.travel_mm
+      })
+
+      contents.push(contents[elapsed] + 60 * (net - spill))
+    }
+  }
+
+  contents
+}
+
+data Targets { low: Int, high: Int }
+
+fn Targets.excess(self, water: Int) -> Int { max(max(water - @high, @low - water), 0) }
+
+// Adds up the squared excess at each quarter hour and at the end, times the time since the last.
+fn Case.overall(self, targets: Targets, contents: [Int]) -> i128 {
+  var total: i128 = 0, counted = 0
+  for elapsed, water in contents {
+    if (@forecast.issued_at.seconds() / 60 + elapsed) % 15 == 0 or elapsed == contents.size - 1 {
+      excess: i128 = targets.excess(water)
+      total += excess * excess * (elapsed - counted)
+      counted = elapsed
+    }
+  }
+
+  total
+}
+
+pub fn Case.worth(self, revised: [Schedule]) -> Worth {
+  targets = Targets { low: @drops_at(@reservoir.low_m), high: @drops_at(@reservoir.high_m) }
+  (as_is, changed) = (@contents(@pending), @contents(revised))
+  if @overall(targets, changed) >= @overall(targets, as_is) { return :no_better }
+  if changed.all(water => targets.excess(water) == 0) { return :meaningful }
+
+  limit = min(@drops_at(0.01), 900 * @reservoir.gates.sum(gate => drops(gate.full_flow_m3s)))
+  var worth: Worth = :too_small
+  for i in 1..as_is.size {
+    (rise, new_rise) = ((as_is[i] - as_is[i - 1]) / 60, (changed[i] - changed[i - 1]) / 60)
+    for second in 0..=60 {
+      gain = targets.excess(as_is[i - 1] + rise * second)
+        - targets.excess(changed[i - 1] + new_rise * second)
+      if gain > limit { return :meaningful }
+      if gain + (rise - new_rise).abs() >= limit { worth = :at_limit }
+    }
+  }
+
+  worth
+}
+
+// Returns cases in which new orders often gain little or nothing.
+pub fn close_cases(seed: Int, count: Int) -> List<Case> {
+  var rng = random.new(seed)
+  List.filled_by(count, i => if i % 2 == 0 {
+    repeated_flood(edit rng)
+  } else {
+    near_a_target(edit rng)
+  })
+}
+
+fn pick(edit rng: random.Rng, choices: [F64]) -> F64 { choices[rng.below(choices.size)] }
+
+// The pending orders were planned for this flood, from the same level or nearly.
+fn repeated_flood(edit rng: random.Rng) -> Case {
+  reservoir = Reservoir { ..example_reservoir(), area_m2: pick(edit rng, [2e5, 4e5, 1e6]) }
+  var inflows = List<Flow>()
+  for flow in [10 * rng.below(4), 110 + 10 * rng.below(10), 10 * rng.below(4)] {
+    inflows.grow_by(1 + rng.below(7), F64(flow))
+  }
+
+  first = forecast_of(100.5 + F64(rng.below(16)) / 10.0, inflows, issued: -7 * rng.below(2))
+  Case {
+    reservoir,
+    forecast: Forecast {
+      ..first,
+      level_m: first.level_m + pick(edit rng, [0.0, 0.0, 0.004, -0.02]),
+    },
+    pending: planner.propose(reservoir, first, closed_gates(reservoir), minute(15)).schedules(),
+  }
+}
+
+// The pool starts within 3 cm of a target, and the gates pass about what flows in.
+fn near_a_target(edit rng: random.Rng) -> Case {
+  reservoir = Reservoir { ..example_reservoir(), area_m2: pick(edit rng, [4e5, 2e6, 9e6, 3e7]) }
+  tenths = rng.below(11)
+  pending = reservoir.gates.map(gate => standing_near(gate, gate.travel_mm * tenths / 10))
+  var inflows = List<Flow>()
+  for _ in 0..=rng.below(3) { inflows.push(F64(max(10 * tenths + rng.below(31) - 13, 0))) }
+  level_m = pick(edit rng, [100.0, 102.0]) + F64(rng.below(61) - 30) / 1000.0
+  Case { reservoir, forecast: forecast_of(level_m, inflows, issued: -rng.below(15)), pending }
+}
+
+fn standing_near(gate: Gate, opening_mm: Int) -> Schedule {
+  notch = gate.nearest_notch(opening_mm)
+  schedule_with(if notch > 0 { [(-600, notch)] } else { [] }, gate)
+}
