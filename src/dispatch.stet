@@ -105,5 +105,7 @@ fn log_revision(name: Str, revision: Revision) {
     ("highest_m", "{revision.outlook.highest_m.to_fixed(2)}"),
   ]
   logging.info(if revision.schedules is none { "orders stand" } else { "orders revised" }, fields)
-  if revision.outlook.miss > 0.0 { logging.warn("the pool will be outside its targets", fields) }
+  if revision.outlook.is_outside_targets() {
+    logging.warn("the pool will be outside its targets", fields)
+  }
 }

@@ -7,6 +7,7 @@ pub table Outcome | verdict: LogLine | reason: Str {
   applied         | "applied"        | "it keeps the pool closer to its targets"
   below_band      | "held"           | "it's less than the hysteresis band"
   no_gain         | "held"           | "it wouldn't keep the pool any closer to its targets"
+  small_gain      | "held"           | "it would gain too little for the pool to be worth new orders"
   within_hold     | "refused"        | "the gate would reverse within its minimum hold"
 }
 

@@ -24,6 +24,11 @@ pub table Unfit   | reason: Str {
 
 pub fn Forecast.ends_at(self) -> Moment { @issued_at + 1h * @hourly_inflow_m3s.size }
 
+// Returns when the forecast's hour that this time is in ends.
+pub fn Forecast.hour_end(self, time: Moment) -> Moment {
+  @issued_at + 1h * ((time - @issued_at).seconds() / 3600 + 1)
+}
+
 // `start` is the earliest time for a new order, and `latest` is the issue time of the last forecast
 // that was used. One with that same time is a correction, or is being retried after a crash.
 pub fn Forecast.unfit(self, now: Moment, start: Moment, latest: Moment?) -> Unfit? {

@@ -3,9 +3,11 @@
 // The operating rule is to spill the mean inflow of the coming hours, plus what would bring the
 // pool to its aim in that time, but only as far as that keeps the pool inside a safe corridor. A
 // long view gives few moves, and a short one follows a sharp flood. So the planner tries several,
-// and takes the calmest of those that do best by the pool.
+// and takes the calmest of those that do best by the pool. A plan that's a meaningful change goes
+// before any that isn't, since that one would be held.
 import ./drafts { Draft }
 import ./forecasts { Forecast }
+import ./gains { Baseline, Gain }
 import ./gates { Gate, Millimeters }
 import ./pool { Outlook, Step, step_length }
 import ./reservoirs { Reservoir }
@@ -20,7 +22,7 @@ const guards = [12h, 4h, 1h]
 // The corridor stays this share of the targets' range away from each, as room for forecast noise.
 const margin = 0.1
 
-pub data Proposal { drafts: List<Draft>, outlook: Outlook }
+pub data Proposal { drafts: List<Draft>, outlook: Outlook, gain: Gain }
 
 pub fn Proposal.schedules(self) -> List<Schedule> { @drafts.map(draft => draft.revised) }
 
@@ -32,11 +34,17 @@ pub fn propose(
 ) -> Proposal {
   claim are_drafts_of(result.drafts, pending, start)
 
+  // No meaningful plan is passed over for one that would be held.
+  claim after follow(_, _, _, _) returned tried {
+    if tried.gain is :meaningful { result.gain is :meaningful }
+  }
+
   course = Course.new(reservoir, forecast)
+  as_is = Baseline.new(reservoir, forecast, pending)
   var best: Proposal? = none
   for look_ahead in look_aheads {
     for guard in guards {
-      other = follow(course, Rule { look_ahead, guard }, pending, start)
+      other = follow(course, Rule { look_ahead, guard }, as_is, start)
       if best is none or (best is some(leader) and other.rank() < leader.rank()) { best = other }
     }
   }
@@ -50,8 +58,8 @@ pub spec fn are_drafts_of(drafts: [Draft], pending: [Schedule], start: Moment) -
   }
 }
 
-fn Proposal.rank(self) -> (F64, Int) {
-  (@outlook.miss, @drafts.sum(draft => draft.revised.orders.size))
+fn Proposal.rank(self) -> (Bool, F64, Int) {
+  (@gain is not :meaningful, @outlook.miss, @drafts.sum(draft => draft.revised.orders.size))
 }
 
 // What the operating rule needs to know of a forecast. `corridor` has an entry for the end of each
@@ -128,11 +136,12 @@ fn opening_for(gate: Gate, flow: F64, capacity: F64) -> Millimeters {
 
 // Applies the operating rule step by step. The level follows what the gates are really ordered to
 // do, so later steps make up for a change that was held or refused.
-fn follow(course: Course, rule: Rule, pending: [Schedule], start: Moment) -> Proposal {
-  claim are_drafts_of(result.drafts, pending, start)
+fn follow(course: Course, rule: Rule, as_is: Baseline, start: Moment) -> Proposal {
+  claim are_drafts_of(result.drafts, as_is.pending, start)
+  claim (result.gain is :meaningful) == as_is.is_meaningful(result.schedules())
 
   reservoir = course.reservoir
-  var drafts = pending.map(schedule => Draft.new(schedule, start))
+  var drafts = as_is.pending.map(schedule => Draft.new(schedule, start))
   var level: F64 = course.forecast.level_m
   for i, step in course.steps {
     if step.at >= start {
@@ -147,8 +156,8 @@ fn follow(course: Course, rule: Rule, pending: [Schedule], start: Moment) -> Pro
 
   for edit draft in drafts { keep_later_orders(edit draft, course.forecast.ends_at()) }
 
-  outlook = pool.outlook(reservoir, course.forecast, drafts.map(draft => draft.revised))
-  Proposal { drafts, outlook }
+  (outlook, gain) = as_is.judge(drafts.map(draft => draft.revised))
+  Proposal { drafts, outlook, gain }
 }
 
 // An earlier, longer forecast may have left orders beyond this one's end. They're kept, though one

@@ -1,4 +1,5 @@
-import ./exact_pool { Case, Worth, close_cases }
+import ./exact_pool { Case, close_cases }
+import ./gates { Flow }
 import ./revisions
 import ./samples { closed_gates, example_reservoir, forecast_of, minute, storm }
 
@@ -60,24 +61,36 @@ test "the pool stays between its targets in each of these storms that leaves roo
   expect tried >= 30
 }
 
-// Returns what the plan of each operating rule is worth.
-fn worths_found(case: Case) -> List<Worth> {
+// Returns the plan of each operating rule.
+fn plans_for(case: Case) -> List<Proposal> {
   course = Course.new(case.reservoir, case.forecast)
-  var worths = List<Worth>()
+  as_is = Baseline.new(case.reservoir, case.forecast, case.pending)
+  var plans = List<Proposal>()
   for look_ahead in look_aheads {
     for guard in guards {
-      plan = follow(course, Rule { look_ahead, guard }, case.pending, minute(15))
-      worths.push(case.worth(plan.schedules()))
+      plans.push(follow(course, Rule { look_ahead, guard }, as_is, minute(15)))
     }
   }
 
-  worths
+  plans
 }
 
 test "the orders only stand if no rule's plan is meaningful in exact arithmetic" (seed: u32) {
   for case in close_cases(seed, 20) {
     if revisions.revise(case.reservoir, case.forecast, case.pending, minute(15)).schedules is none {
-      expect not worths_found(case).has(:meaningful)
+      expect plans_for(case).all(plan => case.worth(plan.schedules()) is not :meaningful)
     }
   }
+}
+
+test "a meaningful plan is used, though one that gains too little does better overall" {
+  reservoir = example_reservoir()
+  var inflows = List<Flow>()
+  for (hours, flow) in [(7, 10.0), (6, 200.0), (5, 20.0)] { inflows.grow_by(hours, flow) }
+  pending = from_closed(forecast_of(101.2, inflows)).schedules()
+  case = Case { reservoir, forecast: forecast_of(101.204, inflows), pending }
+  expect plans_for(case).min_by(plan => plan.outlook.miss) is some(best)
+    and case.worth(best.schedules()) is :too_small
+  expect revisions.revise(reservoir, case.forecast, pending, minute(15)).schedules is some(next)
+    and case.worth(next) is :meaningful
 }

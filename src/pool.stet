@@ -13,14 +13,18 @@ pub data Step { at: Moment, seconds: F64, net_inflow_m3: F64 }
 pub fn steps_of(reservoir: Reservoir, forecast: Forecast) -> List<Step> {
   var steps = List<Step>(), at = forecast.issued_at
   while at < forecast.ends_at() {
-    next = min(at.round_down(step_length) + step_length, forecast.ends_at())
-    seconds = (next - at).float_seconds()
-    net_inflow_m3 = forecast.volume(at, next) - reservoir.other_outflow_m3s * seconds
-    steps.push(Step { at, seconds, net_inflow_m3 })
+    next = min(next_quarter_hour(at), forecast.ends_at())
+    steps.push(step_between(reservoir, forecast, at, next))
     at = next
   }
 
   steps
+}
+
+pub fn step_between(reservoir: Reservoir, forecast: Forecast, at: Moment, until: Moment) -> Step {
+  seconds = (until - at).float_seconds()
+  net_inflow_m3 = forecast.volume(at, until) - reservoir.other_outflow_m3s * seconds
+  Step { at, seconds, net_inflow_m3 }
 }
 
 // Returns how many meters the pool rises in this step while the gates spill this flow.
@@ -28,18 +32,53 @@ pub fn Step.rise(self, reservoir: Reservoir, spill_m3s: F64) -> F64 {
   (@net_inflow_m3 - spill_m3s * @seconds) / reservoir.area_m2
 }
 
+// Returns the next quarter hour, or the end of the forecast's hour if that's sooner. No flow
+// changes until then, so the level moves in a straight line.
+pub fn steady_until(forecast: Forecast, at: Moment) -> Moment {
+  min(next_quarter_hour(at), forecast.hour_end(at))
+}
+
+fn next_quarter_hour(at: Moment) -> Moment { at.round_down(step_length) + step_length }
+
+pub fn spill_at(schedules: [Schedule], time: Moment) -> F64 {
+  schedules.sum(schedule => schedule.flow_at(time))
+}
+
 // `miss` is 0 if the pool stays between its targets. Otherwise it grows with the time that's spent
 // beyond them, and with the square of the distance, so that a high peak counts most.
-pub data Outlook { lowest_m: F64, highest_m: F64, miss: F64 }
+//
+// Two plans that pass the same water in different ways get sums that differ in their last digits.
+// `rounding_m` is how far that may have moved a level, and `miss_rounding` is the same for `miss`.
+pub data Outlook { lowest_m: F64, highest_m: F64, miss: F64, rounding_m: F64, miss_rounding: F64 }
+
+pub fn Outlook.is_outside_targets(self) -> Bool { @miss > @miss_rounding }
+
+pub fn Outlook.is_better_than(self, other: Outlook) -> Bool {
+  @miss < other.miss and other.miss - @miss > @miss_rounding + other.miss_rounding
+}
 
 pub fn outlook(reservoir: Reservoir, forecast: Forecast, schedules: [Schedule]) -> Outlook {
   var level: F64 = forecast.level_m
-  var seen = Outlook { lowest_m: level, highest_m: level, miss: 0.0 }
+  var seen = Outlook {
+    lowest_m: level,
+    highest_m: level,
+    miss: 0.0,
+    rounding_m: F64.epsilon() * max(reservoir.low_m.abs(), reservoir.high_m.abs()),
+    miss_rounding: 0.0,
+  }
+
   for step in steps_of(reservoir, forecast) {
-    level += step.rise(reservoir, schedules.sum(schedule => schedule.flow_at(step.at)))
+    spill_m3s = spill_at(schedules, step.at)
+    level += step.rise(reservoir, spill_m3s)
     seen.lowest_m = min(seen.lowest_m, level)
     seen.highest_m = max(seen.highest_m, level)
     seen.miss += reservoir.miss(level).powi(2) * step.seconds
+
+    // A step rounds the level once, and the water that comes and goes a few times.
+    moved_m3 = step.net_inflow_m3.abs() + (reservoir.other_outflow_m3s + spill_m3s) * step.seconds
+    seen.rounding_m += F64.epsilon() * (level.abs() + 4.0 * moved_m3 / reservoir.area_m2)
+    seen.miss_rounding += 2.0 * reservoir.miss(level) * seen.rounding_m * step.seconds
+      + F64.epsilon() * seen.miss
   }
 
   seen

@@ -20,8 +20,8 @@ test "a forecast is cut at the quarter hours, whenever it was issued" {
 test "the level follows the inflow, less what's spilled and what leaves by other ways" {
   // The gate passes 20 m3/s for the second hour.
   orders = schedule_with([(60, 500), (120, 0)])
-  expect outlook(pond(), forecast_of(10.0, [10.0, 6.0, 4.0]), [orders])
-    == Outlook { lowest_m: 2.0, highest_m: 18.0, miss: 0.0 }
+  seen = outlook(pond(), forecast_of(10.0, [10.0, 6.0, 4.0]), [orders])
+  expect (seen.lowest_m, seen.highest_m, seen.miss) == (2.0, 18.0, 0.0)
 }
 
 test "a level beyond either target is a miss" {

@@ -1,6 +1,7 @@
 // Decides whether a forecast is worth new orders, and says what became of each change.
-import ./drafts { Decision, Draft }
+import ./drafts { Decision, Draft, Outcome }
 import ./forecasts { Forecast }
+import ./gains { Baseline, Gain }
 import ./planner
 import ./pool { Outlook, step_length }
 import ./reservoirs { Reservoir }
@@ -30,29 +31,42 @@ pub fn revise(
       < pool.outlook(reservoir, forecast, pending).miss
   }
 
-  as_is = pool.outlook(reservoir, forecast, pending)
+  // Only a meaningful change is used, and the one that the planner proposes is never held.
+  claim if result.schedules is some(revised) {
+    Baseline.new(reservoir, forecast, pending).is_meaningful(revised)
+  } else {
+    not Baseline.new(reservoir, forecast, pending)
+      .is_meaningful(planner.propose(reservoir, forecast, pending, start).schedules())
+  }
+
+  as_is = Baseline.new(reservoir, forecast, pending)
   proposal = planner.propose(reservoir, forecast, pending, start)
   revised = proposal.schedules()
 
   // This is worked out afresh, so that the decision doesn't rest on the planner's word.
-  outlook = pool.outlook(reservoir, forecast, revised)
-  is_better = outlook.miss < as_is.miss
-  changes = proposal.drafts.flat_map(draft => changes_in(draft, is_used: is_better))
-  if is_better {
+  (outlook, gain) = as_is.judge(revised)
+  changes = proposal.drafts.flat_map(draft => changes_in(draft, gain))
+  if gain is :meaningful {
     Revision { schedules: revised, changes, outlook }
   } else {
-    Revision { schedules: none, changes, outlook: as_is }
+    Revision { schedules: none, changes, outlook: as_is.outlook }
   }
 }
 
-fn changes_in(draft: Draft, is_used: Bool) -> List<Change> {
+table held_as(gain: Gain) -> Outcome? {
+  :no_better  => :no_gain
+  :too_small  => :small_gain
+  :meaningful => none
+}
+
+fn changes_in(draft: Draft, gain: Gain) -> List<Change> {
   var changes = List<Change>(), has_diverged = false
   for made in draft.decisions {
     // Once an unused draft has left the pending orders, its refusals are about moves that won't be
     // made either.
     has_diverged = has_diverged or made.outcome is :applied
-    decision = if not is_used and has_diverged and made.outcome is not :below_band {
-      Decision { ..made, outcome: :no_gain, ordered_mm: made.pending_mm }
+    decision = if held_as(gain) is some(held) and has_diverged and made.outcome is not :below_band {
+      Decision { ..made, outcome: held, ordered_mm: made.pending_mm }
     } else {
       made
     }
