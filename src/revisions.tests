@@ -46,6 +46,14 @@ test "a gate that has just closed waits for its hold, even before a flood" {
     and schedule.orders == schedule_with([(-120, 500), (0, 0), (60, 1000)]).orders
 }
 
+// The plan would close the gate, and withdraws the pending move while it waits for the hold.
+test "a pending move that stands isn't logged as withdrawn" {
+  revision = revised(forecast_of(100.5, [12.0]), [(0, 500), (30, 600)])
+  expect revision.schedules is none
+  expect revision.changes.map(change => (change.first.outcome, Int(change.first.ordered_mm)))
+    == [(:within_hold, 500), (:no_gain, 600)]
+}
+
 test "orders beyond a short forecast are kept, after any hold" {
   revision = revised(forecast_of(102.5, [45.0]), [(60, 300), (600, 500)])
   expect revision.schedules is some([schedule])
