@@ -94,6 +94,19 @@ test "orders are only revised for a change that's meaningful in exact arithmetic
   }
 }
 
+test "every change is logged with the opening that's really ordered" (seed: u32) {
+  for case in close_cases(seed, 20) {
+    revision = revise(case.reservoir, case.forecast, case.pending, minute(15))
+    for schedule in revision.schedules else case.pending {
+      for change in revision.changes.filter(each => each.gate == schedule.gate.name) {
+        expect change.first.ordered_mm == schedule.opening_at(change.first.at)
+        expect change.first.ordered_mm == schedule.opening_at(change.until - step_length)
+        if revision.schedules is none { expect change.first.outcome is not :applied }
+      }
+    }
+  }
+}
+
 type Small = Int where 0 <= it <= 60
 
 data Arrival {
