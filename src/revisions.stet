@@ -64,7 +64,7 @@ fn changes_in(draft: Draft, gain: Gain) -> List<Change> {
   for made in draft.decisions {
     // Once an unused draft has left the pending orders, its refusals are about moves that won't be
     // made either.
-    has_diverged = has_diverged or made.outcome is :applied
+    has_diverged = has_diverged or made.ordered_mm != made.pending_mm
     decision = if held_as(gain) is some(held) and has_diverged and made.outcome is not :below_band {
       Decision { ..made, outcome: held, ordered_mm: made.pending_mm }
     } else {
