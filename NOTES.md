@@ -1,10 +1,7 @@
 # Notes
 
 ## Open questions
-- **Does the desk carry out every order on time?** The spec has no feedback from the gates, so the program assumes that it does. After a gate is moved by hand, the operators have to say where it stands.
-- **Is a simple pool good enough?** The spec gives no hydraulics. The pool has one surface area, and a gate's flow is in proportion to its opening, whatever the level.
-- **May a flood override a gate's hold?** The spec says "never", so it doesn't. The program warns that the pool will leave its targets.
-- **Does the hold start when a move starts or ends?** It counts from the order's time, so it should include the time that the gate takes to travel.
+- **Does "between its targets throughout" include the level that the forecast starts from?** The program takes it to. So if the pool starts even a millimeter outside its targets, new orders have to gain the limit in README.md.
 
 ## Rules that must always hold
 1. A pending opening is never changed by less than the gate's hysteresis band.
@@ -12,11 +9,20 @@
 3. Every ordered opening lies between zero and the gate's full travel.
 4. The revised order file is written before its forecast is archived, and no forecast is lost.
 5. An order that the desk may already be carrying out is never changed.
-6. The order file is only rewritten for a change that keeps the pool closer to its targets.
+6. The order file is rewritten only for a meaningful change, as README.md defines it, and never for a difference in rounding.
+7. A meaningful change that the program finds is never held as too small.
 
 ## Other rules
+- The desk is assumed to carry out every order on time, since there's no feedback from the gates.
+- The pool has one surface area, and a gate's flow is in proportion to its opening, whatever the level.
+- No flood overrides a gate's hold.
+- A hold counts from the order's time, so it should include the time that the gate takes to travel.
 - Orders fall on the quarter hours, and all gates aim for the same share of their travel.
 - While the pending orders keep the pool between its targets, every change is held, however large.
+- Doing better overall means a smaller sum, over time, of the squared distance outside the targets. That sum, the logged levels and the warning go by the level at each quarter hour and at the forecast's end. The gain and "throughout" go by every moment.
+- Of the plans that the planner tries, it uses the best that's meaningful, even if one that gains too little does better overall.
+- A repeated forecast is judged like any other, so it can still revise the orders.
+- A pool that's outside its targets only by rounding gets no warning.
 - A plan aims to stay a tenth of the range inside each target. It doesn't draw the pool below the low target on purpose, even before a flood that can't be held.
 - After `init`, a gate waits for its hold before it moves either way, since its last move is unknown.
 - A gate stays at its last opening until a new order. Pending orders beyond a shorter forecast's end are kept.

@@ -32,6 +32,8 @@ These folders have to be on one file system.
 
 **The desk** should read orders.json within the minute before each quarter hour, and move each gate to the `opening_mm` of the order that's due. A list begins with orders that are already past. The desk mustn't change or remove the file, which is also the program's record of the gates.
 
+**The order file is only rewritten for a meaningful change.** New orders have to do better by the pool overall, by more than rounding. If they keep the pool between its targets throughout the forecast, that's enough. Otherwise, at some time they also have to leave it at least **1 cm** less far outside its targets than the pending orders would. Where all the gates, fully open, pass less than 1 cm of the pool's depth in a quarter hour, that smaller depth is the limit. Any other change is logged as held, the logged levels and the warning are those of the orders that stand, and the forecast is archived.
+
 **Openings are notches:** the multiples of the gate's band, and its full travel. A multiple that's less than a band from the top is left out.
 
 **After a gate is moved by hand,** stop the watcher, remove desk/orders.json, run `init` again, and drop the latest forecast again. Do the same if the watcher says that the orders don't fit an edited reservoir.json.
@@ -48,10 +50,11 @@ For every forecast:
 - The forecast is archived only after the saving of any revised orders has succeeded.
 
 ## What's checked on every forecast
-A revision is only used if the program's model of the pool says that it does better than the pending orders.
+A revision is only used if the program's model of the pool says that it does better than the pending orders, and that the change is meaningful. It's proved that this check decides, and that a plan which passes it is never passed over for one that doesn't.
 
 ## What's only tested
 - The model of the pool, and how well the plans keep it between its targets. The planner is a heuristic, and may miss a plan that only just fits.
+- That the check for a meaningful change follows the rule above, and isn't swayed by rounding. It's compared with a model in exact arithmetic, on drawn cases.
 - That only orders which are past get dropped from the file, that its JSON reads back, and so that a hold outlasts a restart.
 - That a slow disk can't deliver an order late, and that a kill, a power loss or a disk fault loses no forecast and archives none ahead of its orders.
 - Noticing files, waiting for half-written ones, rejecting unfit ones, and the log.
