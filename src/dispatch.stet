@@ -28,12 +28,17 @@ pub fn use_forecast(site: Site, name: Str) {
       and (last Clock.now returned time_now and from >= time_now + 5m)
   }
 
-  // The order file is only written after a revision, and with that revision's latest orders.
+  // The order file is only written after a revision, and with that revision's orders. It only
+  // leaves out those that had been replaced both by now and when the forecast was issued.
   claim before Site.save_orders(_, saved, _, _) {
-    last revisions.revise returned revision
+    last revisions.revise(_, used, _, _) returned revision
+      and last Clock.now returned time_now
       and revision.schedules is some(all_revised)
       and saved.size == all_revised.size
-      and every i, schedule in saved { schedule.is_end_of(all_revised[i]) }
+      and every i, schedule in saved {
+        schedule.forgets_only_before(all_revised[i], time_now)
+          and schedule.forgets_only_before(all_revised[i], used.issued_at)
+      }
   }
 
   forecast = read_forecast(site, name) catch Unusable(unusable) {

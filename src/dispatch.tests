@@ -96,6 +96,22 @@ test "old orders are forgotten, apart from those that a later forecast may need"
   expect site.load_orders()[0].orders[0].at == minute(15)
 }
 
+// The second forecast is used at 09:14:59 or 09:15:01, and the first one's orders are due at 09:15.
+test "an order is only forgotten once it's replaced, both now and at the forecast's issue" {
+  site = open_site()
+  use(site, "a", flood())
+  (pause, issued, oldest) = each(
+    (15m - 1s, minute(15) - 1s, minute(-20_000)),
+    (15m - 1s, minute(19), minute(-20_000)),
+    (15m + 1s, minute(15) - 1s, minute(-20_000)),
+    (15m + 1s, minute(15), minute(15)),
+  )
+  _ = tasks.sleep(pause)
+  use(site, "b", Forecast { ..forecast_of(100.3, storm(2.0, 2.0)), issued_at: issued })
+  expect Fs.rename.calls.size == 2
+  expect site.load_orders().map(schedule => schedule.orders[0].at) == [oldest, oldest]
+}
+
 test "an unfit forecast is rejected with the reason, and changes nothing" {
   site = open_site()
   use(site, "calm", forecast_of(101.0, [2.0, 2.0, 2.0], issued: -120))

@@ -77,8 +77,8 @@ pub fn Schedule.try_move(edit self, at: Moment, opening_mm: Millimeters) -> Bool
 // Forgets the orders that had been replaced by this time. The last move is always kept, for its
 // hold.
 pub fn Schedule.since(self, time: Moment) -> Schedule {
-  claim result.is_end_of(self)
-  claim result.orders.size == @orders.size or result.orders[0].at <= time
+  claim result.forgets_only_before(self, time)
+  claim result.orders.size == 1 or time < result.orders[1].at
 
   Schedule { gate: @gate, orders: @orders[@position_at(time)..] }
 }
@@ -87,6 +87,11 @@ pub spec fn Schedule.is_end_of(self, whole: Schedule) -> Bool {
   identical(@gate, whole.gate)
     and @orders.size <= whole.orders.size
     and @orders == whole.orders[whole.orders.size - @orders.size..]
+}
+
+// True if any orders of `whole` that are missing here had been replaced by this time.
+pub spec fn Schedule.forgets_only_before(self, whole: Schedule, time: Moment) -> Bool {
+  @is_end_of(whole) and (@orders.size == whole.orders.size or @orders[0].at <= time)
 }
 
 // Drops the orders from this time on, apart from the first, which says where the gate stands.
@@ -123,6 +128,28 @@ pub proof fn changes_by_a_band(pending: Schedule, revised: Schedule, time: Momen
 
   // Both openings are notches of the one gate.
   gates.notches_are_a_band_apart(pending.gate, pending.opening_at(time), revised.opening_at(time))
+}
+
+// Forgetting old orders changes no opening from the time of the cut on.
+pub proof fn forgetting_changes_nothing(
+  whole: Schedule,
+  kept: Schedule,
+  cut: Moment,
+  time: Moment,
+) {
+  require kept.forgets_only_before(whole, cut) and time >= cut
+  claim kept.order_at(time) == whole.order_at(time)
+}
+
+// Nor does a revision change any opening before its start.
+pub proof fn revising_leaves_the_past(
+  pending: Schedule,
+  revised: Schedule,
+  start: Moment,
+  time: Moment,
+) {
+  require revised.revises(pending, start) and time < start
+  claim revised.order_at(time) == pending.order_at(time)
 }
 
 pub proof fn reverses_only_after_the_hold(schedule: Schedule, i: Size) {
