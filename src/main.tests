@@ -163,6 +163,26 @@ test "a hold outlasts a restart" with scenarios {
   })
 }
 
+test "a hold outlasts a restart, when the move is the oldest order that's kept" with scenarios {
+  with_watcher(() => {
+    write_file("dam/drop/a", flood())
+    wait(20m)
+    write_file("dam/drop/b", drought(issued: 20))
+    wait(1m)
+    write_file("dam/drop/c", flood(issued: 21))
+    wait(1m)
+    expect orders().all(schedule => schedule.orders[0].at == minute(15))
+    expect openings_at(75) == [1000, 1500]
+
+    power_loss()
+    start(["watch", "dam"])
+    write_file("dam/drop/d", drought(issued: 22))
+    expect becomes_true(2s, () => names_in("archive").size == 4)
+    expect [74, 75, 134, 135].map(at => openings_at(at))
+      == [[1000, 1500], [0, 1500], [0, 1500], [0, 0]]
+  })
+}
+
 test "the watcher won't start without a sound order file, or beside another" with scenarios {
   with_watcher(() => {
     fails_with("watch dam", "another spill-orders is using dam")

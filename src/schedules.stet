@@ -161,3 +161,54 @@ pub proof fn reverses_only_after_the_hold(schedule: Schedule, i: Size) {
     }
   }
 }
+
+// The oldest order that's kept has no earlier opening to go by, only its action. If that's `stand`,
+// a move either way waits.
+pub proof fn holds_after_the_oldest_order(schedule: Schedule) {
+  require schedule.orders.size >= 2
+  claim {
+    (oldest, next) = (schedule.orders[0], schedule.orders[1])
+    goes_on = (oldest.action is :open and next.opening_mm > oldest.opening_mm)
+      or (oldest.action is :close and next.opening_mm < oldest.opening_mm)
+    goes_on or next.at.seconds() - oldest.at.seconds() >= 60 * schedule.gate.hold_minutes
+  }
+}
+
+// `history` is every order since `init`, and `kept` is the part that's still in the order file.
+// However that part is revised, the forgotten orders and the revised ones make a schedule again,
+// which ends in the revised ones. So this applies to the next revision too, and the proofs above
+// hold for the gate's whole life.
+pub proof fn history_stays_a_schedule(
+  history: Schedule,
+  kept: Schedule,
+  revised: Schedule,
+  start: Moment,
+) {
+  require kept.is_end_of(history) and revised.revises(kept, start)
+  require history.orders.size + revised.orders.size <= Size.max_items()
+  claim {
+    forgotten = history.orders[..history.orders.size - kept.orders.size]
+    Schedule.of(history.gate, forgotten + revised.orders) is some(longer)
+      and revised.is_end_of(longer)
+  }
+}
+
+// A gate doesn't reverse within the hold of the oldest order that's kept, though the order before
+// that one, which shows which way the gate went, has been forgotten.
+pub proof fn hold_outlasts_forgetting(
+  history: Schedule,
+  kept: Schedule,
+  revised: Schedule,
+  start: Moment,
+) {
+  require kept.is_end_of(history) and revised.revises(kept, start)
+  require kept.orders.size < history.orders.size and revised.orders.size >= 2
+  claim {
+    forgotten = history.orders[history.orders.size - kept.orders.size - 1]
+    (last, next) = (kept.orders[0], revised.orders[1])
+    if (last.opening_mm - forgotten.opening_mm).sign()
+        != (next.opening_mm - last.opening_mm).sign() {
+      next.at.seconds() - last.at.seconds() >= 60 * history.gate.hold_minutes
+    }
+  }
+}
