@@ -41,6 +41,11 @@ pub fn use_forecast(site: Site, name: Str) {
       }
   }
 
+  // The deadline for saving is at least a minute before any order that may have changed.
+  claim before Site.save_orders(_, _, _, deadline) {
+    last revisions.revise(_, _, _, from) returned _ and deadline <= from - 1m
+  }
+
   forecast = read_forecast(site, name) catch Unusable(unusable) {
     return reject(site, name, unusable.reason)
   }

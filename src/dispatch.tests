@@ -36,7 +36,7 @@ test "the order file is written before its forecast is archived" {
   }
 
   expect Fs.rename.calls.size == 1
-    and Fs.rename.calls[0].args.to is :in_parent(_, path)
+    and Fs.rename.calls[0].args.to is :path(path)
     and path.display() == "dam/desk/orders.json"
   expect names_in("archive") == ["2027-03-01T090000Z-1-flood.json"]
   expect site.load_orders().map(schedule => schedule.opening_at(minute(15))) == [1000, 1500]

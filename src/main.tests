@@ -24,6 +24,8 @@ fn openings_at(number: Int) -> List<Int> {
   orders().map(schedule => Int(schedule.opening_at(minute(number))))
 }
 
+fn now() -> Moment { Moment.from_ms(checkpoint().at) }
+
 fn fails_with(arguments: Str, message: Str) {
   expect run_command(arguments) == CommandResult { exit_code: 1, stderr: "error: {message}\n" }
 }
@@ -245,9 +247,26 @@ test "orders that took too long to write are planned again, and never dated in t
     expect orders().all(schedule => schedule.orders.size == 1)
 
     set_disk_fault(:ok)
-    recovered = Moment.from_ms(checkpoint().at)
+    recovered = now()
     expect becomes_true(5m, () => names_in("archive").size == 1)
     expect orders().all(schedule => schedule.orders[1].at > recovered)
+  })
+}
+
+// The desk may read the file for 09:15 from 09:14 on. With these delays for each sync, the writing
+// ends on either side of that.
+test "however slow the disk, no order reaches the desk less than a minute before it's due"
+    with scenarios {
+  with_watcher(() => {
+    delay = 1s * each(60..=130)
+    idle = read_file("dam/desk/orders.json")
+    write_file("dam/drop/flood", flood())
+    set_disk_fault(:slow(delay))
+    while now() < minute(20) and read_file("dam/desk/orders.json") == idle { wait(1s) }
+
+    first = orders()[0].orders.get(1)
+    if delay == 60s { expect first?.at == minute(15) }
+    if first is some(order) { expect now() <= order.at - 59s }  // The file is polled each second.
   })
 }
 

@@ -53,15 +53,25 @@ pub fn Site.load_orders(self) -> List<Schedule> {
 // Replaces the order file in one step. If the disk is so slow that the deadline passes first, the
 // desk may have begun an order that these would withdraw, so the old file stays.
 pub fn Site.save_orders(self, revised: [Schedule], now: Moment, deadline: Moment) {
+  // The clock is read once the draft is written, and the rename then waits for no sync.
+  claim before io.rename(_, _, waits_for_sync) {
+    not waits_for_sync
+      and io.stage returned _
+      and after io.stage returned _ { last Clock.now returned time_now and time_now <= deadline }
+  }
+
   draft: Path = "{@top}/work/orders.draft"
   io.remove(draft)
   io.stage(@orders_path(), order_file.encode(revised, now), at: draft)
   if Clock.now() > deadline { fail error.other("the orders took too long to write") }
-  io.rename(draft, @orders_path())
+
+  // A durable rename would first sync the draft again, and that could outlast the deadline.
+  io.rename(draft, @orders_path(), durable: false)
+  @sync_orders()
 }
 
-// An earlier try may have been killed after it replaced the order file, but before that was
-// durable.
+// Makes the latest replacement of the order file durable. That's also needed when the orders stand,
+// since an earlier try may have been killed just before this.
 pub fn Site.sync_orders(self) { io.sync_parent(@orders_path()) }
 
 // ## Forecasts
