@@ -34,6 +34,14 @@ pub fn Inbox.list(edit self) -> List<io.Entry> {
 
 // True if the file is whole, or seems unlikely ever to be.
 pub fn Inbox.has_landed(edit self, file: io.Entry) -> Bool {
+  // A file that isn't whole is only given up on if it's not known to be open for writing.
+  claim if succeeds and result {
+    is_whole(name: file.name) returned true
+      or last io.Folder.is_open_for_writing(_, name) returned is_open
+        and name == file.name
+        and is_open != true
+  }
+
   folder = io.Folder.open_to_read(@folder)
   if is_whole(folder, file.name) { return true }
 

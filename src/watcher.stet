@@ -52,6 +52,10 @@ fn report(message: LogLine, reason: LogLine) {
 }
 
 fn sweep(site: Site, edit arrivals: Inbox) {
+  claim before Site.take_forecast(_, name) {
+    last Inbox.has_landed(_, file) returned true and file.name == name
+  }
+
   // A forecast that a failure or a crash left unfinished goes before any that came after it.
   for name in site.taken_names() { dispatch.use_forecast(site, name) }
 
