@@ -29,6 +29,7 @@
 - A forecast is rejected if it's issued over 5 minutes in the future or before the last one that was used, or if it ends before a new order could take effect. One with the same issue time is a correction, and is used.
 - A file is rejected if it has over 1 MiB, or a number outside the ranges in src/gates.stet and src/reservoirs.stet, such as a negative inflow or a level of -9999.
 - A file that isn't whole JSON, or can't be read, is rejected once it has been unchanged for 5 minutes and isn't known to be open for writing.
+- A file that turns out to be half written once it's in work/taken/ goes back to drop/ to wait. If a newer file has its name there, it's rejected at once.
 - Folders, links, pipes and names that begin with a dot or end in ~ stay in drop/.
 - drop/ is also read every 30 seconds, since Linux doesn't report what another machine writes to a share.
 - If the disk fails or the order file is damaged while the watcher runs, it logs the error and tries again at each reading of drop/. Later forecasts wait their turn.

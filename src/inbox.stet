@@ -54,9 +54,27 @@ pub fn Inbox.has_landed(edit self, file: io.Entry) -> Bool {
   false
 }
 
+// A sender that reuses a name may begin to overwrite a file just after it was seen to have landed.
+// True if the file, which has since been moved to `moved_to`, isn't whole and wasn't given up on.
+pub fn Inbox.was_taken_early(self, moved_to: Path, name: Str) -> Bool {
+  folder = io.Folder.open_to_read(moved_to)
+
+  // Whoever uses the file finds out why it can't be read.
+  contents = folder.read(name, max_forecast_bytes) catch _ { return false }
+  if is_json(contents) { return false }
+
+  seen = @unfinished.get(name) else return true
+  folder.stat(name) is some(stat)
+    and (stat.size, stat.modified) != (seen.stat.size, seen.stat.modified)
+}
+
 // A file that can't be read yet may be once its sender has set its permissions. If it never is, the
 // reason is logged when it's rejected.
 fn is_whole(folder: io.Folder, name: Str) -> Bool {
-  _ = json.decode<json.RawJson>(folder.read(name, max_forecast_bytes)) catch _ { return false }
+  is_json(folder.read(name, max_forecast_bytes)) catch _ { false }
+}
+
+fn is_json(contents: [u8]) -> Bool {
+  _ = json.decode<json.RawJson>(contents) catch _ { return false }
   true
 }

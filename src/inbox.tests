@@ -58,6 +58,16 @@ test "the five minutes start again when a file changes, even to one of the same 
   expect inbox.landed_after(1s) == ["a"]
 }
 
+test "a file that changes just as it's given up on was taken early, unless it's now whole" {
+  var inbox = inbox_with("a", half)
+  expect inbox.landed_after(0s).is_empty() and inbox.landed_after(5m) == ["a"]
+  (added, is_early) = each(("", false), ("0", true), (rest, false))
+  if not added.is_empty() { io.open_to_write("drop/a").add(added) }
+  io.make_folders("taken")
+  io.rename("drop/a", "taken/a")
+  expect inbox.was_taken_early("taken", "a") == is_early
+}
+
 test "files land oldest first, whatever their names" {
   var inbox = Inbox.new("drop")
   for name in ["b", "c", "a"] {

@@ -4,6 +4,7 @@ import server/scenarios {
   main_host, power_loss, read_file, remove_file, run_command, send_sigterm, set_disk_fault, start,
   wait, write_file,
 }
+import io
 import json
 import ./order_file
 import ./samples { example_reservoir, minute, reservoir_file, closed_gates, forecast_of, storm }
@@ -129,6 +130,41 @@ test "a forecast that's half written is left until it's whole" with scenarios {
     expect names_in("drop") == ["slow"]
     write_file("dam/drop/slow", flood())
     expect becomes_true(2s, () => names_in("archive").size == 1)
+  })
+}
+
+// The slow disk widens the gap between the watcher's look at a file and its move.
+test "a forecast that begins to overwrite a whole one as that's taken is waited for"
+    with scenarios {
+  with_watcher(() => {
+    write_file("dam/drop/latest", drought(issued: -1))
+    set_disk_fault(:slow(1s))
+    wait(500ms)
+    main_host().run_function(() => {
+      sender = io.open_to_write("dam/drop/latest")
+      sender.resize(0)
+      sender.add(flood()[..60])
+      wait(10m)
+      sender.add(flood()[60..])
+    })
+
+    expect becomes_true(1m, () => names_in("archive").size == 1)
+    expect openings_at(30) == [1000, 1500] and names_in("rejected").is_empty()
+  })
+}
+
+test "a half-written file that a crash left taken is waited for, unless it's been replaced"
+    with scenarios {
+  with_idle_site(() => {
+    is_replaced = each(false, true)
+    write_file("dam/work/taken/latest", drought()[..60])
+    if is_replaced { write_file("dam/drop/latest", flood()) }
+    start(["watch", "dam"])
+    wait(4m)
+    expect ["drop", "archive", "rejected"].map(folder => names_in(folder).size)
+      == if is_replaced { [0, 1, 1] } else { [1, 0, 0] }
+    wait(2m)
+    expect names_in("rejected").size == 1
   })
 }
 

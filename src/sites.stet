@@ -79,10 +79,22 @@ pub fn Site.sync_orders(self) { io.sync_parent(@orders_path()) }
 // always in one of them, and a newer file of the same name is never archived in its place.
 
 pub fn Site.drop_folder(self) -> Path { "{@top}/drop" }
-fn Site.taken_folder(self) -> Path { "{@top}/work/taken" }
+pub fn Site.taken_folder(self) -> Path { "{@top}/work/taken" }
 
 pub fn Site.take_forecast(self, name: Str) {
   io.rename_new("{@drop_folder()}/{name}", "{@taken_folder()}/{name}")
+}
+
+// Returns false, and leaves the file where it is, if a newer one has its name in drop/.
+pub fn Site.put_back(self, name: Str) -> Bool {
+  io.rename_new(
+    "{@taken_folder()}/{name}",
+    "{@drop_folder()}/{name}",
+  ) catch io.Error { reason: :exists, .. } {
+    return false
+  }
+
+  true
 }
 
 pub fn Site.taken_names(self) -> List<Text> { io.list_names(@taken_folder()) }

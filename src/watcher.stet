@@ -57,7 +57,7 @@ fn sweep(site: Site, edit arrivals: Inbox) {
   }
 
   // A forecast that a failure or a crash left unfinished goes before any that came after it.
-  for name in site.taken_names() { dispatch.use_forecast(site, name) }
+  for name in site.taken_names() { use_taken(site, arrivals, name) }
 
   for file in arrivals.list() {
     if tasks.is_canceled() { return }
@@ -70,6 +70,11 @@ fn sweep(site: Site, edit arrivals: Inbox) {
       continue
     }
 
-    dispatch.use_forecast(site, file.name)
+    use_taken(site, arrivals, file.name)
   }
+}
+
+fn use_taken(site: Site, arrivals: Inbox, name: Str) {
+  if arrivals.was_taken_early(site.taken_folder(), name) and site.put_back(name) { return }
+  dispatch.use_forecast(site, name)
 }
