@@ -16,10 +16,28 @@ const desk_reading_time = 1m
 
 // If this fails, the forecast stays where it is, and it's safe to try again.
 pub fn use_forecast(site: Site, name: Str) {
-  // A forecast is archived only once any orders that came of it have been saved.
-  claim before Site.archive(_, _) {
-    last revisions.revise returned revision
-      and (revision.schedules is none or Site.save_orders returned _)
+  // A forecast is archived only once any orders that came of it have been saved, or the orders that
+  // stand have been synced.
+  claim before Site.archive(_, archived) {
+    archived == name
+      and last revisions.revise returned revision
+      and if revision.schedules is none {
+        Site.sync_orders returned _
+      } else {
+        Site.save_orders returned _
+      }
+  }
+
+  // Every forecast is archived or rejected, and none is rejected once it's been planned for.
+  claim if succeeds { Site.archive returned _ or Site.reject returned _ }
+  claim before Site.reject(_, rejected) { rejected == name and revisions.revise never called }
+
+  // The revision is for this file's forecast, and this site's reservoir.
+  claim before revisions.revise(reservoir, used, _, _) {
+    identical(reservoir, site.reservoir)
+      and last read_forecast(_, file) returned forecast_in_file
+      and file == name
+      and identical(forecast_in_file, used)
   }
 
   // The revision starts from what the desk has, and leaves it five minutes' notice.

@@ -1,6 +1,7 @@
 // spill-orders init SITE GATE=MM...
 // spill-orders watch SITE
 import cli
+import io
 import sockets
 import ./dispatch
 import ./setup
@@ -11,6 +12,21 @@ import ./watcher
 // them.
 claim never uses Site.archive except [dispatch.use_forecast]
 claim never uses Site.save_orders except [dispatch.use_forecast]
+claim never uses Site.create_orders except [init]
+
+// Only these functions write, move or remove a file, and each has claims that say how.
+claim never uses files except [
+  files.read,
+  io.make_folders,
+  Site.open,
+  Site.create_orders,
+  Site.save_orders,
+  Site.sync_orders,
+  Site.take_forecast,
+  Site.put_back,
+  Site.file_away,
+  Site.save_latest_issue,
+]
 
 // Revises a reservoir's spill orders as inflow forecasts arrive.
 type Command =

@@ -14,6 +14,8 @@ pub const max_forecast_bytes = 1 << 20
 pub type Site { top: Path, pub readonly reservoir: Reservoir, lock: io.Lock }
 
 pub fn Site.open(top: Path) -> Site {
+  claim never uses files except [files.read, io.make_folders, io.lock]
+
   reservoir = json.decode_strict<Reservoir>(io.read("{top}/reservoir.json")) catch json.Error(e) {
     fail error.other("reservoir.json: {e}")
   }
@@ -30,8 +32,11 @@ pub fn Site.open(top: Path) -> Site {
 // ## Orders
 
 fn Site.orders_path(self) -> Path { "{@top}/desk/orders.json" }
+fn Site.draft_path(self) -> Path { "{@top}/work/orders.draft" }
 
 pub fn Site.create_orders(self, standing: [Schedule], now: Moment) {
+  claim never uses files except [io.save_new]
+
   io.save_new(
     @orders_path(),
     order_file.encode(standing, now),
@@ -53,6 +58,21 @@ pub fn Site.load_orders(self) -> List<Schedule> {
 // Replaces the order file in one step. If the disk is so slow that the deadline passes first, the
 // desk may have begun an order that these would withdraw, so the old file stays.
 pub fn Site.save_orders(self, revised: [Schedule], now: Moment, deadline: Moment) {
+  claim never uses files except [io.remove, io.stage, io.rename, Site.sync_orders]
+  claim before io.remove(path, _) { path == @draft_path() }
+
+  // What replaces the order file is a draft of these orders, and nothing else.
+  claim before io.stage(_, contents, at, is_durable) {
+    contents == order_file.encode(revised, now).bytes and at == @draft_path() and is_durable
+  }
+
+  claim before io.rename(from, to, _) { from == @draft_path() and to == @orders_path() }
+
+  // Success means that the file has been replaced, and that's been synced.
+  claim if succeeds {
+    io.rename returned _ and after io.rename returned _ { Site.sync_orders returned _ }
+  }
+
   // The clock is read once the draft is written, and the rename then waits for no sync.
   claim before io.rename(_, _, waits_for_sync) {
     not waits_for_sync
@@ -60,7 +80,7 @@ pub fn Site.save_orders(self, revised: [Schedule], now: Moment, deadline: Moment
       and after io.stage returned _ { last Clock.now returned time_now and time_now <= deadline }
   }
 
-  draft: Path = "{@top}/work/orders.draft"
+  draft = @draft_path()
   io.remove(draft)
   io.stage(@orders_path(), order_file.encode(revised, now), at: draft)
   if Clock.now() > deadline { fail error.other("the orders took too long to write") }
@@ -72,7 +92,12 @@ pub fn Site.save_orders(self, revised: [Schedule], now: Moment, deadline: Moment
 
 // Makes the latest replacement of the order file durable. That's also needed when the orders stand,
 // since an earlier try may have been killed just before this.
-pub fn Site.sync_orders(self) { io.sync_parent(@orders_path()) }
+pub fn Site.sync_orders(self) {
+  claim never uses files except [io.sync_parent]
+  claim if succeeds { io.sync_parent(@orders_path()) returned _ }
+
+  io.sync_parent(@orders_path())
+}
 
 // ## Forecasts
 // A forecast is renamed from drop/ to work/taken/, and from there to archive/ or rejected/. So it's
@@ -82,11 +107,15 @@ pub fn Site.drop_folder(self) -> Path { "{@top}/drop" }
 pub fn Site.taken_folder(self) -> Path { "{@top}/work/taken" }
 
 pub fn Site.take_forecast(self, name: Str) {
+  claim never uses files except [io.rename_new]
+
   io.rename_new("{@drop_folder()}/{name}", "{@taken_folder()}/{name}")
 }
 
 // Returns false, and leaves the file where it is, if a newer one has its name in drop/.
 pub fn Site.put_back(self, name: Str) -> Bool {
+  claim never uses files except [io.rename_new]
+
   io.rename_new(
     "{@taken_folder()}/{name}",
     "{@drop_folder()}/{name}",
@@ -108,6 +137,8 @@ pub fn Site.reject(self, name: Str) { @file_away(name, "{@top}/rejected") }
 
 // The new name begins with the time and a number, since senders often reuse one name.
 fn Site.file_away(self, name: Str, folder: Path) {
+  claim never uses files except [io.make_folders, io.rename_new]
+
   io.make_folders(folder)
   stamp = time.Timestamp.of(Clock.now()).format_fixed(0).replace(":", "")
   var number = 1
@@ -125,16 +156,19 @@ fn Site.file_away(self, name: Str, folder: Path) {
   }
 }
 
+fn Site.latest_issue_path(self) -> Path { "{@top}/work/latest-issue" }
+
 // Returns the issue time of the last forecast that was used. The order file can't record it, since
 // most forecasts leave that alone.
 pub fn Site.latest_issue(self) -> Moment? {
-  saved = io.read("{@top}/work/latest-issue") catch io.Error { reason: :missing, .. } {
-    return none
-  }
+  saved = io.read(@latest_issue_path()) catch io.Error { reason: :missing, .. } { return none }
 
   time.parse(saved.trim()) else fail error.other("work/latest-issue doesn't hold a time")
 }
 
 pub fn Site.save_latest_issue(self, issued_at: Moment) {
-  io.save("{@top}/work/latest-issue", "{issued_at}\n")
+  claim never uses files except [io.save]
+  claim before io.save(path, _, _) { path == @latest_issue_path() }
+
+  io.save(@latest_issue_path(), "{issued_at}\n")
 }
