@@ -2,6 +2,7 @@
 // two can't disagree after a crash.
 import json { Json }
 import ./gates { Gate }
+import ./reservoirs { Gates }
 import ./schedules { Order, Schedule }
 
 data OrderFile { revised_at: Moment, gates: List<GateOrders> }
@@ -22,17 +23,45 @@ pub Mismatch is Shown {
 }
 
 pub fn encode(in_force: [Schedule], revised_at: Moment) -> Text {
+  claim json.decode_saved<OrderFile>(result) == file_of(in_force, revised_at)
+
+  json.pretty(json.encode(file_of(in_force, revised_at))) + "\n"
+}
+
+fn file_of(in_force: [Schedule], revised_at: Moment) -> OrderFile {
   listed =
     in_force.map(schedule => GateOrders { name: schedule.gate.name, orders: schedule.orders })
-  json.pretty(json.encode(OrderFile { revised_at, gates: listed })) + "\n"
+  OrderFile { revised_at, gates: listed }
 }
 
 // Returns a schedule for each of these gates, in their order.
 pub fn decode(contents: [u8], expected: [Gate]) -> List<Schedule> {
-  file = json.decode_saved<OrderFile>(contents)
-  if file.gates.size != expected.size { fail Mismatch.other_gates }
+  claim if succeeds {
+    result.size == expected.size
+      and every i, schedule in result { identical(schedule.gate, expected[i]) }
+  }
+
+  json.decode_saved<OrderFile>(contents).schedules_of(expected)
+}
+
+fn OrderFile.schedules_of(self, expected: [Gate]) -> List<Schedule> {
+  if @gates.size != expected.size { fail Mismatch.other_gates }
   expected.map(gate => {
-    listed = file.gates.first_where(each => each.name == gate.name) else fail Mismatch.other_gates
+    listed = @gates.first_where(each => each.name == gate.name) else fail Mismatch.other_gates
     Schedule.of(gate, listed.orders) else fail Mismatch.breaks_rules(gate.name)
   })
+}
+
+// So a restart, or the next revision, starts from just the orders that were saved.
+pub proof fn reads_back(saved: [Schedule], gates: Gates, revised_at: Moment) {
+  require gates.size == saved.size and every i, gate in gates { identical(gate, saved[i].gate) }
+  claim decode(encode(saved, revised_at), gates) returns loaded
+    and every i, schedule in loaded { schedule.orders == saved[i].orders }
+
+  prove every i in 0..gates.size {
+    every j in 0..i { gates[i].name != gates[j].name }
+  }
+
+  prove file_of(saved, revised_at).schedules_of(gates) returns loaded
+    and every i, schedule in loaded { schedule.orders == saved[i].orders }
 }

@@ -27,3 +27,9 @@ test "orders that a gate's new limits rule out are refused" {
   )
   expect decode(sample(), [changed, right_gate()]) fails Mismatch.breaks_rules("left")
 }
+
+test "the file has the names and the form that the desk reads" {
+  expect encode([schedule_with([(0, 300)]).since(minute(0))], minute(-10)).words().list().join("")
+    == `{"revised_at":"2027-03-01T08:50:00.000Z","gates":[{"name":"left","orders":`
+      + `[{"at":"2027-03-01T09:00:00.000Z","action":"open","opening_mm":300}]}]}`
+}

@@ -46,6 +46,15 @@ pub fn Site.create_orders(self, standing: [Schedule], now: Moment) {
 }
 
 pub fn Site.load_orders(self) -> List<Schedule> {
+  claim if succeeds {
+    last io.read(path, _) returned bytes
+      and path == @orders_path()
+      and last order_file.decode(decoded, gates) returned loaded
+      and decoded == bytes
+      and identical(gates, @reservoir.gates)
+      and identical(loaded, result)
+  }
+
   contents = io.read(@orders_path()) catch io.Error { reason: :missing, .. } {
     fail error.other("desk/orders.json is missing. Run init to say where the gates stand")
   }
