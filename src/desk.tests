@@ -1,0 +1,99 @@
+// Plays the control desk over a run of forecasts, with a restart before each. The desk knows only
+// the spec's rules and the order file's JSON, and shares no code with the program's schedules.
+import io
+import json { Json }
+import random
+import system { Disks, FakeDisk, FakeLog }
+import tasks
+import ./dispatch
+import ./forecasts { Forecast }
+import ./gates { Flow, Gate }
+import ./reservoirs { Reservoir }
+import ./samples { left_gate, minute }
+import ./setup
+import ./sites { Site }
+
+with Fs, Disk, Disks, FileInfo, FileControl = FakeDisk.new(), Log = FakeLog.new()
+
+data Sheet { gates: List<Column> }
+data Column { orders: List<Line> }
+data Line { at: Moment, opening_mm: Int }
+
+Sheet is Json
+
+fn read_sheet() -> Sheet { json.decode<Sheet>(io.read("dam/desk/orders.json")) }
+
+fn Column.due(self, time: Moment) -> Int? {
+  @orders.last_where(line => line.at <= time)?.opening_mm
+}
+
+// A real gate. `direction` is 0 until it first moves, and `moved` is then the time of `init`.
+data Machine { gate: Gate, opening_mm: Int, direction: Int = 0, moved: Moment }
+
+fn Machine.carry_out(edit self, column: Column, time: Moment) {
+  ordered = column.due(time) else panic("a list begins with an order that's past")
+  expect 0 <= ordered <= @gate.travel_mm
+  if ordered == @opening_mm { return }
+
+  direction = (ordered - @opening_mm).sign()
+  expect direction == @direction or time - @moved >= 1m * @gate.hold_minutes
+  (@opening_mm, @direction, @moved) = (ordered, direction, time)
+}
+
+// The desk reads the file as early as it may, a minute before each quarter hour.
+data Desk { machines: List<Machine>, next_quarter: Moment }
+
+fn Desk.work_until(edit self, time: Moment) {
+  while @next_quarter - 1m <= time {
+    for i, column in read_sheet().gates { @machines[i].carry_out(column, @next_quarter) }
+    @next_quarter += 15m
+  }
+
+  _ = tasks.sleep(time - Clock.now())
+}
+
+fn expect_fair_revision(gate: Gate, was: Column, now_is: Column, now: Moment) {
+  expect now_is.due(now) == was.due(now) and now_is.due(now + 5m - 1us) == was.due(now + 5m - 1us)
+  expect now_is.orders.all(line => line.at.seconds() % 900 == 0)
+  for line in was.orders + now_is.orders {
+    if line.at < now { continue }
+    (some(from), some(to)) = (was.due(line.at), now_is.due(line.at)) else panic("now is covered")
+    expect from == to or (to - from).abs() >= gate.band_mm
+  }
+}
+
+fn drawn_gate(edit rng: random.Rng, name: Str) -> Gate {
+  Gate { ..left_gate(), name, band_mm: 1 + rng.below(400), hold_minutes: rng.below(150) }
+}
+
+// The pool is near or beyond either target, so that most forecasts call for new orders.
+fn drawn_forecast(edit rng: random.Rng, now: Moment) -> Forecast {
+  var hourly_inflow_m3s = List<Flow>()
+  for _ in 0..2 + rng.below(6) { hourly_inflow_m3s.push(F64(rng.below(90))) }
+  level_m = 99.8 + 2.0 * F64(rng.below(2)) + 0.4 * rng.float()
+  Forecast { issued_at: now + 1s * (300 - rng.below(900)), level_m, hourly_inflow_m3s }
+}
+
+test "whatever forecasts arrive and when, the desk's gates keep their rules" (seed: u32) {
+  var rng = random.new(seed)
+  gates = [drawn_gate(edit rng, "a"), drawn_gate(edit rng, "b")]
+  reservoir = Reservoir { area_m2: 100_000.0, low_m: 100.0, high_m: 102.0, gates }
+  Fs.files["dam/reservoir.json"] = json.encode(reservoir).into_bytes()
+  Site.open("dam")
+    .create_orders(setup.standing_schedules(gates, ["a=0", "b=0"], minute(0)), minute(0))
+
+  machines = gates.map(gate => Machine { gate, opening_mm: 0, moved: minute(0) })
+  var desk = Desk { machines, next_quarter: minute(15) }
+  for _ in 0..20 {
+    desk.work_until(Clock.now() + 1s * rng.below(2400))
+    (now, was) = (Clock.now(), read_sheet())
+    io.save("dam/work/taken/latest", json.encode(drawn_forecast(edit rng, now)))
+    dispatch.use_forecast(Site.open("dam"), "latest")
+    for i, column in read_sheet().gates {
+      expect_fair_revision(gates[i], was.gates[i], column, now)
+    }
+  }
+
+  desk.work_until(Clock.now() + 12h)
+  expect desk.machines.any(machine => machine.direction != 0)
+}
