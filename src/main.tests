@@ -221,6 +221,28 @@ test "a hold outlasts a restart, when the move is the oldest order that's kept" 
   })
 }
 
+test "after init, each gate waits for its hold" with scenarios {
+  with_site(() => {
+    expect run_command("init dam left=0 right=0") == CommandResult {}
+    start(["watch", "dam"])
+    write_file("dam/drop/flood", flood())
+    expect becomes_true(2s, () => names_in("archive").size == 1)
+
+    // The init was just after minute 0.
+    expect orders().map(schedule => schedule.orders[1].at) == [minute(75), minute(135)]
+  })
+}
+
+test "a misspelled setting in reservoir.json is refused, and not left at its default"
+    with scenarios {
+  with_idle_site(() => {
+    write_file("dam/reservoir.json", reservoir_file.replace("other_outflow_m3s", "other_outflow"))
+    result = run_command("watch dam")
+    expect result.exit_code == 1 and result.stderr.starts_with("error: reservoir.json: ")
+    expect result.stderr.contains("other_outflow")
+  })
+}
+
 test "the watcher won't start without a sound order file, or beside another" with scenarios {
   with_watcher(() => {
     fails_with("watch dam", "another spill-orders is using dam")
