@@ -295,6 +295,29 @@ test "a full disk delays a forecast until there's room" with scenarios {
   })
 }
 
+test "while a file of the site's is damaged, forecasts wait their turn" with scenarios {
+  with_watcher(() => {
+    write_file("dam/drop/calm", drought(issued: -2))
+    wait(1s)
+    path = each("dam/desk/orders.json", "dam/work/latest-issue")
+    sound = read_file(path) else ""
+    write_file(path, "damaged")
+    since = checkpoint()
+    main_host().edit_disk(disk => {
+      disk.write_file("dam/drop/first", drought(issued: -1))
+      disk.write_file("dam/drop/second", flood())
+    })
+
+    wait(2m)
+    expect since.was_logged("will try again") and read_file(path) == "damaged"
+    expect names_in("work/taken") == ["first"] and names_in("drop") == ["second"]
+
+    write_file(path, sound)
+    expect becomes_true(32s, () => names_in("archive").size == 3)
+    expect openings_at(15) == [1000, 1500]
+  })
+}
+
 test "orders that took too long to write are planned again, and never dated in the past"
     with scenarios {
   with_watcher(() => {

@@ -52,6 +52,10 @@ fn report(message: LogLine, reason: LogLine) {
 }
 
 fn sweep(site: Site, edit arrivals: Inbox) {
+  // No forecast is taken or used after one that has failed and has to be tried again.
+  claim before Site.take_forecast(_, _) { dispatch.use_forecast never failed }
+  claim before dispatch.use_forecast(_, _) { dispatch.use_forecast never failed }
+
   claim before Site.take_forecast(_, name) {
     last Inbox.has_landed(_, file) returned true and file.name == name
   }

@@ -1,0 +1,39 @@
+import json
+import system { Disks, FakeDisk, FakeLog }
+import ./samples { closed_gates, forecast_of, minute, reservoir_file }
+
+with Fs, Disk, Disks, FileInfo, FileControl = FakeDisk.new(), Log = FakeLog.new()
+
+fn site_with_two_forecasts() -> Site {
+  Fs.files["dam/reservoir.json"] = copy reservoir_file
+  site = Site.open("dam")
+  site.create_orders(closed_gates(site.reservoir), minute(0))
+  io.make_folders("dam/drop")
+  for name in ["a", "b"] {
+    io.save("dam/drop/{name}", json.encode(forecast_of(101.0, [3.0])))
+  }
+
+  site
+}
+
+test "a file that can't be moved holds up no other" {
+  site = site_with_two_forecasts()
+  var arrivals = Inbox.new(site.drop_folder())
+  FileControl.rename_new_in.answer_next(:failed(:denied))
+  sweep(site, edit arrivals)
+  expect io.list_names("dam/drop") == ["a"] and io.list_names("dam/archive").size == 1
+  expect Log.lines[0].starts_with(`error: can't take a forecast forecast="a"`)
+}
+
+// The first sync is of the file, before it's moved. The next is of the folder that it's moved to.
+test "a file whose move fails partway keeps its turn" {
+  site = site_with_two_forecasts()
+  var arrivals = Inbox.new(site.drop_folder())
+  Fs.syncs_before_failure = 1
+  expect sweep(site, edit arrivals) fails _
+  expect site.taken_names() == ["a"] and io.list_names("dam/drop") == ["b"]
+
+  Fs.syncs_before_failure = none
+  sweep(site, edit arrivals)
+  expect io.list_names("dam/archive").size == 2
+}
