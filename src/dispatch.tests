@@ -1,3 +1,4 @@
+import file_details
 import system { Disks, FakeDisk, FakeLog }
 import tasks
 import ./gates { Millimeters }
@@ -68,7 +69,9 @@ test "applied, refused and held changes are logged with their reasons" {
       + `reason="it's less than the hysteresis band" pending_mm=0 wanted_mm=10 ordered_mm=0`
 
   use(site, "b", flood())
-  expect was_logged(`reason="it keeps the pool closer to its targets" pending_mm=0 wanted_mm=1000`)
+  expect was_logged(
+    `reason="it keeps the pool closer to its targets" pending_mm=0 wanted_mm=1000 ordered_mm=1000`
+  )
 
   _ = tasks.sleep(20m)
   use(site, "c", forecast_of(100.1, [0.0, 0.0, 0.0], issued: 20))
@@ -119,6 +122,7 @@ test "an unfit forecast is rejected with the reason, and changes nothing" {
     (json.encode(flood(issued: -121)), "a later forecast has already been used"),
     (json.encode(flood(issued: 60)), "its issue time is in the future"),
     (json.encode(forecast_of(103.0, [90.0], issued: -50)), "it ends before a new order"),
+    (json.encode(forecast_of(103.0, [90.0], issued: -45)), "it ends before a new order"),
     (json.encode(flood()).replace("101.8", "-9999"), `reason="level_m: must be`),
     (json.encode(flood()) + " ".repeat(1 << 20), "too large"),
   )
@@ -127,6 +131,27 @@ test "an unfit forecast is rejected with the reason, and changes nothing" {
   expect Fs.rename never called
   expect names_in("rejected").size == 1 and names_in("archive").size == 1 and was_logged(reason)
   expect site.latest_issue() == minute(-120)
+}
+
+test "a file of 1 MiB is used, and one that's a byte larger is rejected" {
+  site = open_site()
+  (size, folder) = each((1 << 20, "archive"), ((1 << 20) + 1, "rejected"))
+  io.save("dam/work/taken/a", json.encode(flood()).pad_end(size))
+  use_forecast(site, "a")
+  expect names_in(folder).size == 1
+}
+
+test "a file that may not be read is rejected, so that it holds up no other" {
+  site = open_site()
+  io.save("dam/work/taken/a", json.encode(flood()))
+  file_details.chmod("dam/work/taken/a", 0)
+  use_forecast(site, "a")
+  expect names_in("rejected").size == 1 and site.taken_names().is_empty()
+}
+
+test "a long name is kept by its end" {
+  use(open_site(), "n".repeat(250) + ".json", flood())
+  expect names_in("archive") == ["2027-03-01T090000Z-1-{"n".repeat(195)}.json"]
 }
 
 test "forecasts of one name, however long, are all kept" {
@@ -196,6 +221,11 @@ test "orders that keep the pool between its targets are used, though they gain o
 test "a pool that's only outside its targets by rounding gets no new orders, and no warning" {
   expect_held(open_site(), forecast_of(101.982, [3.0, 3.0]), no_gain)
   expect not was_logged("outside its targets")
+}
+
+test "a pool that is 2 mm outside its targets for an hour gets a warning" {
+  use_next(open_site(), "a", forecast_of(99.998, [2.0, 30.0]))
+  expect was_logged("the pool will be outside its targets")
 }
 
 fn open_one_gate_site(area_m2: Area, opening_mm: Millimeters) -> Site {

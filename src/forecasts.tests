@@ -28,6 +28,7 @@ test "no part of a forecast passes for a whole one" {
 test "a forecast is fit from just before its issue until it ends or a later one is used" {
   forecast = two_hours()
   expect forecast.unfit(minute(-6), minute(0), none) == :from_the_future
+  expect forecast.unfit(minute(-5) - 1us, minute(0), none) == :from_the_future
   expect forecast.unfit(minute(-5), minute(0), none) is none
   expect forecast.unfit(minute(100), minute(105), minute(0)) is none
   expect forecast.unfit(minute(100), minute(105), minute(1)) == :superseded

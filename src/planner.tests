@@ -75,6 +75,16 @@ fn plans_for(case: Case) -> List<Proposal> {
   plans
 }
 
+fn move_count(plan: Proposal) -> Int { plan.schedules().sum(schedule => schedule.orders.size) }
+
+test "of the plans that keep the pool between its targets, the one with fewest moves is used" {
+  reservoir = example_reservoir()
+  forecast = forecast_of(each(100.5, 101.5), storm(10.0, each(60.0, 95.0, 130.0)))
+  plans = plans_for(Case { reservoir, forecast, pending: closed_gates(reservoir) })
+  counts = plans.filter(plan => plan.outlook.miss == 0.0).map(plan => move_count(plan))
+  expect counts.min() == move_count(from_closed(forecast))
+}
+
 test "the orders only stand if no rule's plan is meaningful in exact arithmetic" (seed: u32) {
   for case in close_cases(seed, 20) {
     if revisions.revise(case.reservoir, case.forecast, case.pending, minute(15)).schedules is none {

@@ -28,3 +28,8 @@ test "a level beyond either target is a miss" {
   (level, inflow) = each((17.0, 6.0), (1.5, 0.0))
   expect outlook(pond(), forecast_of(level, [inflow]), [schedule_with([])]).miss > 0.0
 }
+
+test "a miss is the squared distance outside the targets, times how long it lasts" {
+  forecast = forecast_of(each(23.0, -3.0), [2.0], issued: each(0, 5))
+  expect outlook(pond(), forecast, [schedule_with([])]).miss == 9.0 * 3600.0
+}

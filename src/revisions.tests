@@ -60,6 +60,12 @@ test "orders beyond a short forecast are kept, after any hold" {
     and schedule.orders == schedule_with([(15, 1000), (75, 300), (600, 500)]).orders
 }
 
+test "the last order beyond a short forecast is kept too, though it has to wait for a hold" {
+  revision = revised(forecast_of(102.5, [45.0], issued: -30), [(30, 300)])
+  expect revision.schedules is some([schedule])
+    and schedule.orders == schedule_with([(15, 1000), (75, 300)]).orders
+}
+
 test "a noisy forecast every three hours keeps the pool in range, and seldom rewrites the orders" {
   reservoir = example_reservoir()
   truth = storm(10.0, 10.0) + storm(10.0, 110.0) + storm(10.0, 10.0)
