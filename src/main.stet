@@ -12,6 +12,8 @@ import ./watcher
 // them.
 claim never uses Site.archive except [dispatch.use_forecast]
 claim never uses Site.save_orders except [dispatch.use_forecast]
+claim never uses Site.reject except [dispatch.use_forecast]
+claim never uses Site.file_away except [Site.archive, Site.reject]
 claim never uses Site.create_orders except [init]
 
 // Only these functions write, move or remove a file, and each has claims that say how.
