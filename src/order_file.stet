@@ -58,10 +58,6 @@ pub proof fn reads_back(saved: [Schedule], gates: Gates, revised_at: Moment) {
   claim decode(encode(saved, revised_at), gates) returns loaded
     and every i, schedule in loaded { schedule.orders == saved[i].orders }
 
-  prove every i in 0..gates.size {
-    every j in 0..i { gates[i].name != gates[j].name }
-  }
-
   prove file_of(saved, revised_at).schedules_of(gates) returns loaded
     and every i, schedule in loaded { schedule.orders == saved[i].orders }
 }
