@@ -8,12 +8,14 @@
 2. A gate never reverses within its minimum hold after its last move, even across revisions and restarts.
 3. Every ordered opening lies between zero and the gate's full travel.
 4. The revised order file is written before its forecast is archived, and no forecast is lost.
-5. An order that the desk may already be carrying out is never changed.
+5. An order that the desk may already be carrying out is never changed, and no order is forgotten until a later one has replaced it.
 6. The order file is rewritten only for a meaningful change, as README.md defines it, and never for a difference in rounding.
 7. A meaningful change that the program finds is never held as too small.
 
 ## Other rules
 - The desk is assumed to carry out every order on time, since there's no feedback from the gates.
+- The clock is assumed to agree with the desk's. If it's set back, orders that were carried out count as pending again.
+- New orders that aren't written by a minute before the first quarter hour that they could change are dropped, and the forecast is planned again.
 - The pool has one surface area, and a gate's flow is in proportion to its opening, whatever the level.
 - No flood overrides a gate's hold.
 - A hold counts from the order's time, so it should include the time that the gate takes to travel.

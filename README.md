@@ -42,19 +42,29 @@ These folders have to be on one file system.
 For every schedule that the program plans or accepts from the order file:
 - Every opening lies between zero and the gate's full travel.
 - A gate's opening at any time either stays as it was, or changes by at least its band.
-- A gate never reverses within its hold after its last move.
+- A gate never reverses within its hold after its last move. That includes the oldest order in the file: the forgotten orders and any revision of the kept ones keep the rules together.
+- The order file's text reads back as the very orders that were saved. So a hold outlasts revisions and restarts.
 
 For every forecast:
-- A revision starts from the orders in the file, and neither adds nor changes one that's due within five minutes of the clock's reading.
-- The order file is only written after a revision, and with that revision's orders, less some of the oldest.
-- The forecast is archived only after the saving of any revised orders has succeeded.
+- A revision starts from the orders in the file, and neither adds nor changes one that's due in less than five minutes by the clock.
+- The order file is only replaced after a revision, and with that revision's orders. It only leaves out orders that had been replaced, both by the clock and at the forecast's issue time.
+- The new file is only moved into place if, once it's written, the clock still shows at least a minute until any order that changed.
+- The forecast is archived only after any revised orders have been saved and synced. If the orders stand, they're synced first too.
+- A file is only taken from drop/ if it was seen to be whole JSON, or wasn't known to be open for writing.
+- Once the use of a forecast fails, that reading of drop/ takes and uses no other.
+- The program removes no file but its draft of the orders, and replaces none but the order file and work/latest-issue.
+
+**Where the proofs stop.** They're about orders, and not about what a gate really does. They take it that the clock agrees with the desk's, and that nobody else edits the order file or changes a gate in reservoir.json. They say which file calls are made and in what order, and not what a crash leaves. Nothing limits how long the last rename itself takes: if a hung disk holds that up for over a minute, an order can be late.
 
 ## What's checked on every forecast
 A revision is only used if the program's model of the pool says that it does better than the pending orders, and that the change is meaningful. It's proved that this check decides, and that a plan which passes it is never passed over for one that doesn't.
 
+The order file is checked against each gate's travel, band and hold whenever it's read.
+
 ## What's only tested
 - The model of the pool, and how well the plans keep it between its targets. The planner is a heuristic, and may miss a plan that only just fits.
 - That the check for a meaningful change follows the rule above, and isn't swayed by rounding. It's compared with a model in exact arithmetic, on drawn cases.
-- That only orders which are past get dropped from the file, that its JSON reads back, and so that a hold outlasts a restart.
-- That a slow disk can't deliver an order late, and that a kill, a power loss or a disk fault loses no forecast and archives none ahead of its orders.
-- Noticing files, waiting for half-written ones, rejecting unfit ones, and the log.
+- That the proved parts add up at the desk, that orders fall on the quarter hours, and the names in the order file. A test plays the desk against that file, over drawn forecasts and restarts.
+- That `init` records the given openings and the time, from which the first hold counts.
+- That slow syncs can't deliver an order late, and that a kill, a power loss or a disk fault loses no forecast and archives none ahead of its orders.
+- Noticing files, the five minutes' wait for a half-written one, putting back one that's overwritten as it's taken, rejecting unfit ones, which folder each goes to, and the log.
