@@ -233,6 +233,22 @@ test "after init, each gate waits for its hold" with scenarios {
   })
 }
 
+// The gates were shut until they were opened by hand at minute 300, so the pool is then at 103.2 m.
+// Had they been open since the forecast's issue, it would be at 98.8 m.
+test "a forecast from before the gates were opened by hand doesn't shut them again" with scenarios {
+  with_idle_site(() => {
+    wait(5h)
+    remove_file("dam/desk/orders.json")
+    expect run_command("init dam left=1000 right=1500") == CommandResult {}
+    since = checkpoint()
+    start(["watch", "dam"])
+    write_file("dam/drop/latest", json.encode(forecast_of(101.5, storm(40.0, 90.0, hour: 10))))
+    wait(2s)
+    expect orders().all(schedule => schedule.orders.size == 1)
+    expect names_in("rejected").size == 1 and since.was_logged("it was issued before init")
+  })
+}
+
 test "a misspelled setting in reservoir.json is refused, and not left at its default"
     with scenarios {
   with_idle_site(() => {
