@@ -46,6 +46,12 @@ pub fn use_forecast(site: Site, name: Str) {
       and (last Clock.now returned time_now and from >= time_now + 5m)
   }
 
+  // The pool's level is worked out from the forecast's issue on, so the orders have to say where
+  // each gate has stood since then, give or take the five minutes by which two clocks may differ.
+  claim before revisions.revise(_, used, pending, _) {
+    every schedule in pending { schedule.orders[0].at <= used.issued_at + 5m }
+  }
+
   // The order file is only written after a revision, and with that revision's orders. It only
   // leaves out those that had been replaced both by now and when the forecast was issued.
   claim before Site.save_orders(_, saved, _, _) {
