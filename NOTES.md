@@ -2,6 +2,7 @@
 
 ## Open questions
 - **Does "between its targets throughout" include the level that the forecast starts from?** The program takes it to. So if the pool starts even a millimeter outside its targets, new orders have to gain the limit in README.md.
+- **Should a forecast from before `init` be usable?** It's rejected, even if no gate has moved since its issue, so there are no new orders until a fresh one comes. To use it safely, `init` would have to be told how long each gate has stood where it is.
 
 ## Rules that must always hold
 1. A pending opening is never changed by less than the gate's hysteresis band.

@@ -36,7 +36,7 @@ These folders have to be on one file system.
 
 **Openings are notches:** the multiples of the gate's band, and its full travel. A multiple that's less than a band from the top is left out.
 
-**After a gate is moved by hand,** stop the watcher, remove desk/orders.json, run `init` again, and drop the latest forecast again. Do the same if the watcher says that the orders don't fit an edited reservoir.json.
+**After a gate is moved by hand,** stop the watcher, remove desk/orders.json, run `init` again, and drop a new forecast, with the pool's present level. One that was issued over five minutes before `init` is rejected, since the program can't tell what the gates have spilled since then. Do the same if the watcher says that the orders don't fit an edited reservoir.json.
 
 ## What's proved
 For every schedule that the program plans or accepts from the order file:
@@ -47,6 +47,7 @@ For every schedule that the program plans or accepts from the order file:
 
 For every forecast:
 - A revision starts from the orders in the file, and neither adds nor changes one that's due in less than five minutes by the clock.
+- A forecast is only planned for if those orders say where each gate has stood since five minutes after its issue, or earlier.
 - The order file is only replaced after a revision, and with that revision's orders. It only leaves out orders that had been replaced, both by the clock and at the forecast's issue time.
 - The new file is only moved into place if, once it's written, the clock still shows at least a minute until any order that changed.
 - The forecast is archived only after any revised orders have been saved and synced. If the orders stand, they're synced first too.

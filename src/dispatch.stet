@@ -74,13 +74,14 @@ pub fn use_forecast(site: Site, name: Str) {
     return reject(site, name, unusable.reason)
   }
 
+  pending = site.load_orders()
   now = Clock.now()
   start = (now + notice).round_up(step_length)
-  if forecast.unfit(now, start, site.latest_issue()) is some(unfit) {
+  if forecast.unfit(now, start, site.latest_issue(), pending) is some(unfit) {
     return reject(site, name, unfit.reason)
   }
 
-  revision = revisions.revise(site.reservoir, forecast, site.load_orders(), start)
+  revision = revisions.revise(site.reservoir, forecast, pending, start)
   site.save_latest_issue(forecast.issued_at)
   if revision.schedules is some(revised) {
     // The next forecast is issued no earlier than this one, and needs what was spilled since then.

@@ -2,6 +2,7 @@
 import json { Json }
 import ./gates { Flow }
 import ./reservoirs { Level }
+import ./schedules { Schedule }
 
 // How far the forecaster's clock may be ahead of ours.
 const max_clock_skew = 5m
@@ -20,6 +21,7 @@ pub table Unfit   | reason: Str {
   from_the_future | "its issue time is in the future"
   superseded      | "a later forecast has already been used"
   expired         | "it ends before a new order could take effect"
+  before_init     | "it was issued before init, and where the gates stood until then isn't known"
 }
 
 pub fn Forecast.ends_at(self) -> Moment { @issued_at + 1h * @hourly_inflow_m3s.size }
@@ -31,10 +33,23 @@ pub fn Forecast.hour_end(self, time: Moment) -> Moment {
 
 // `start` is the earliest time for a new order, and `latest` is the issue time of the last forecast
 // that was used. One with that same time is a correction, or is being retried after a crash.
-pub fn Forecast.unfit(self, now: Moment, start: Moment, latest: Moment?) -> Unfit? {
+pub fn Forecast.unfit(
+  self,
+  now: Moment,
+  start: Moment,
+  latest: Moment?,
+  pending: [Schedule],
+) -> Unfit? {
   if @issued_at > now + max_clock_skew { return :from_the_future }
   if latest is some(used) and @issued_at < used { return :superseded }
-  if @ends_at() <= start { :expired } else { none }
+  if @ends_at() <= start { return :expired }
+
+  // The pool's level now depends on what the gates have spilled since the forecast's issue.
+  if pending.any(schedule => schedule.orders[0].at > @issued_at + max_clock_skew) {
+    return :before_init
+  }
+
+  none
 }
 
 // Returns the cubic meters that flow in between two times that the forecast covers.
