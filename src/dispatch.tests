@@ -251,3 +251,17 @@ test "a gain of 10.8 mm is used, and so is one of 5.4 mm where the limit is 1.8 
   expect site.load_orders()[0].last().at == minute(15)
   expect site.load_orders()[0].last().opening_mm == 1000
 }
+
+// ## Peaks between two quarter hours
+// These forecasts' inflow stops at 09:53. The pool is between its targets at 09:45 and at 10:00.
+
+test "a brief peak that the gate could prevent gets new orders" {
+  site = open_one_gate_site(400_000.0, 500)
+  use_next(site, "a", forecast_of(101.658, [60.0, 0.0], issued: -7))
+  expect was_logged("orders revised") and not was_logged("outside its targets")
+}
+
+test "a brief peak that can't be prevented gets a warning, with its true level" {
+  use_next(open_one_gate_site(400_000.0, 1000), "a", forecast_of(101.32, [120.0, 0.0], issued: -7))
+  expect was_logged(`outside its targets forecast="a" lowest_m="101.32" highest_m="102.04"`)
+}
