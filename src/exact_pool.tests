@@ -47,6 +47,11 @@ fn Case.contents(self, orders: [Schedule]) -> List<Int> {
   contents
 }
 
+// Returns the pool's level at each minute of the forecast, both ends included.
+pub fn Case.levels(self, orders: [Schedule]) -> List<F64> {
+  @contents(orders).map(water => F64(water) / F64(drops(@reservoir.area_m2)))
+}
+
 data Targets { low: Int, high: Int }
 
 fn Targets.excess(self, water: Int) -> Int { max(max(water - @high, @low - water), 0) }

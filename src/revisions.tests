@@ -100,6 +100,20 @@ test "orders are only revised for a change that's meaningful in exact arithmetic
   }
 }
 
+test "the logged levels and the warning go by every moment of the forecast" (seed: u32) {
+  for case in close_cases(seed, 20) {
+    revision = revise(case.reservoir, case.forecast, case.pending, minute(15))
+    levels = case.levels(revision.schedules else case.pending)
+    (some(lowest), some(highest)) = (levels.min_by(level => level), levels.max_by(level => level))
+      else panic("a forecast has a start")
+    expect (revision.outlook.lowest_m - lowest).abs() < 1e-9
+    expect (revision.outlook.highest_m - highest).abs() < 1e-9
+    if 100.0 <= case.forecast.level_m <= 102.0 {
+      expect revision.outlook.is_outside_targets() == (lowest < 100.0 or highest > 102.0)
+    }
+  }
+}
+
 test "every change is logged with the opening that's really ordered" (seed: u32) {
   for case in close_cases(seed, 20) {
     revision = revise(case.reservoir, case.forecast, case.pending, minute(15))
