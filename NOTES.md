@@ -22,10 +22,10 @@
 - A hold counts from the order's time, so it should include the time that the gate takes to travel.
 - Orders fall on the quarter hours, and all gates aim for the same share of their travel.
 - While the pending orders keep the pool between its targets, every change is held, however large.
-- Doing better overall means a smaller sum, over time, of the squared distance outside the targets. That sum, the logged levels and the warning go by the level at each quarter hour and at the forecast's end. The gain and "throughout" go by every moment.
+- Doing better overall means a smaller sum, over time, of the squared distance outside the targets. That sum goes by the level at each quarter hour and at the end of each of the forecast's hours. The gain, "throughout" and the logged levels go by every moment.
 - Of the plans that the planner tries, it uses the best that's meaningful, even if one that gains too little does better overall.
 - A repeated forecast is judged like any other, so it can still revise the orders.
-- A pool that's outside its targets only by rounding gets no warning.
+- A pool that's outside its targets only by rounding gets no warning. Nor does one that starts outside them and is back by the first quarter hour.
 - A plan aims to stay a tenth of the range inside each target. It doesn't draw the pool below the low target on purpose, even before a flood that can't be held.
 - After `init`, a gate waits for its hold before it moves either way, since its last move is unknown.
 - A gate stays at its last opening until a new order. Pending orders beyond a shorter forecast's end are kept.

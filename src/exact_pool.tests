@@ -56,11 +56,12 @@ data Targets { low: Int, high: Int }
 
 fn Targets.excess(self, water: Int) -> Int { max(max(water - @high, @low - water), 0) }
 
-// Adds up the squared excess at each quarter hour and at the end, times the time since the last.
+// Adds up the squared excess at each quarter hour and at the end of each of the forecast's hours,
+// times the time since the last.
 fn Case.overall(self, targets: Targets, contents: [Int]) -> i128 {
   var total: i128 = 0, counted = 0
   for elapsed, water in contents {
-    if (@forecast.issued_at.seconds() / 60 + elapsed) % 15 == 0 or elapsed == contents.size - 1 {
+    if (@forecast.issued_at.seconds() / 60 + elapsed) % 15 == 0 or elapsed % 60 == 0 {
       excess: i128 = targets.excess(water)
       total += excess * excess * (elapsed - counted)
       counted = elapsed

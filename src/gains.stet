@@ -36,21 +36,18 @@ fn Baseline.gain_of(self, revised: [Schedule], outlook: Outlook) -> Gain {
   if not outlook.is_better_than(@outlook) { return :no_better }
 
   enough_m = least_gain(@reservoir) - outlook.rounding_m - @outlook.rounding_m
-  var at = @forecast.issued_at
   var levels = Levels { pending_m: @forecast.level_m, revised_m: @forecast.level_m }
   var furthest_outside_m = @reservoir.miss(@forecast.level_m)
-  while at < @forecast.ends_at() {
-    until = pool.steady_until(@forecast, at)
-    step = pool.step_between(@reservoir, @forecast, at, until)
+  for step in pool.steady_steps_of(@reservoir, @forecast) {
     next = Levels {
-      pending_m: levels.pending_m + step.rise(@reservoir, pool.spill_at(@pending, at)),
-      revised_m: levels.revised_m + step.rise(@reservoir, pool.spill_at(revised, at)),
+      pending_m: levels.pending_m + step.rise(@reservoir, pool.spill_at(@pending, step.at)),
+      revised_m: levels.revised_m + step.rise(@reservoir, pool.spill_at(revised, step.at)),
     }
 
     if largest_gain(@reservoir, levels, next) >= enough_m { return :meaningful }
 
     furthest_outside_m = max(furthest_outside_m, @reservoir.miss(next.revised_m))
-    (at, levels) = (until, next)
+    levels = next
   }
 
   if furthest_outside_m <= outlook.rounding_m { :meaningful } else { :too_small }

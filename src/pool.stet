@@ -11,9 +11,19 @@ pub data Step { at: Moment, seconds: F64, net_inflow_m3: F64 }
 
 // Cuts the forecast at each quarter hour. The first and last steps may be short.
 pub fn steps_of(reservoir: Reservoir, forecast: Forecast) -> List<Step> {
+  cut(reservoir, forecast, at => min(next_quarter_hour(at), forecast.ends_at()))
+}
+
+// Also cuts it at the end of each of its own hours. No flow changes within these steps, so the
+// level moves in a straight line, and is at its highest and lowest where they meet.
+pub fn steady_steps_of(reservoir: Reservoir, forecast: Forecast) -> List<Step> {
+  cut(reservoir, forecast, at => min(next_quarter_hour(at), forecast.hour_end(at)))
+}
+
+fn cut(reservoir: Reservoir, forecast: Forecast, step_end: fn(Moment) -> Moment) -> List<Step> {
   var steps = List<Step>(), at = forecast.issued_at
   while at < forecast.ends_at() {
-    next = min(next_quarter_hour(at), forecast.ends_at())
+    next = step_end(at)
     steps.push(step_between(reservoir, forecast, at, next))
     at = next
   }
@@ -21,7 +31,7 @@ pub fn steps_of(reservoir: Reservoir, forecast: Forecast) -> List<Step> {
   steps
 }
 
-pub fn step_between(reservoir: Reservoir, forecast: Forecast, at: Moment, until: Moment) -> Step {
+fn step_between(reservoir: Reservoir, forecast: Forecast, at: Moment, until: Moment) -> Step {
   seconds = (until - at).float_seconds()
   net_inflow_m3 = forecast.volume(at, until) - reservoir.other_outflow_m3s * seconds
   Step { at, seconds, net_inflow_m3 }
@@ -30,12 +40,6 @@ pub fn step_between(reservoir: Reservoir, forecast: Forecast, at: Moment, until:
 // Returns how many meters the pool rises in this step while the gates spill this flow.
 pub fn Step.rise(self, reservoir: Reservoir, spill_m3s: F64) -> F64 {
   (@net_inflow_m3 - spill_m3s * @seconds) / reservoir.area_m2
-}
-
-// Returns the next quarter hour, or the end of the forecast's hour if that's sooner. No flow
-// changes until then, so the level moves in a straight line.
-pub fn steady_until(forecast: Forecast, at: Moment) -> Moment {
-  min(next_quarter_hour(at), forecast.hour_end(at))
 }
 
 fn next_quarter_hour(at: Moment) -> Moment { at.round_down(step_length) + step_length }
@@ -67,7 +71,7 @@ pub fn outlook(reservoir: Reservoir, forecast: Forecast, schedules: [Schedule]) 
     miss_rounding: 0.0,
   }
 
-  for step in steps_of(reservoir, forecast) {
+  for step in steady_steps_of(reservoir, forecast) {
     spill_m3s = spill_at(schedules, step.at)
     level += step.rise(reservoir, spill_m3s)
     seen.lowest_m = min(seen.lowest_m, level)
