@@ -1,7 +1,7 @@
 import ./exact_pool { Case, close_cases }
-import ./gates { Flow }
+import ./gates { Flow, Gate }
 import ./revisions
-import ./samples { closed_gates, example_reservoir, forecast_of, minute, storm }
+import ./samples { closed_gates, example_reservoir, forecast_of, minute, schedule_with, storm }
 
 fn from_closed(forecast: Forecast, reservoir: Reservoir = example_reservoir()) -> Proposal {
   propose(reservoir, forecast, closed_gates(reservoir), minute(15))
@@ -103,4 +103,32 @@ test "a meaningful plan is used, though one that gains too little does better ov
     and case.worth(best.schedules()) is :too_small
   expect revisions.revise(reservoir, case.forecast, pending, minute(15)).schedules is some(next)
     and case.worth(next) is :meaningful
+}
+
+// ## Long holds and wide bands
+
+fn stays_inside(case: Case, orders: [Schedule], by_m: F64) -> Bool {
+  case.levels(orders).all(level => 100.0 + by_m <= level <= 102.0 - by_m)
+}
+
+fn orders_after(case: Case) -> List<Schedule> {
+  revisions.revise(case.reservoir, case.forecast, case.pending, minute(15)).schedules
+    else case.pending
+}
+
+test "a short flood doesn't leave the gates held open until the pool has drained" {
+  gates = example_reservoir().gates.map(gate => Gate { ..gate, hold_minutes: 240 })
+  inflows: List<Flow> = [40.0, 40.0, 41.0, 49.0, 101.0, 98.0, 48.0, 40.0, 40.0, 40.0, 40.0, 40.0]
+  case = Case {
+    reservoir: Reservoir { ..example_reservoir(), area_m2: 100_000.0, gates },
+    forecast: forecast_of(101.4, inflows, issued: -15),
+    pending: [schedule_with([(-600, 400)], gates[0]), schedule_with([(-600, 560)], gates[1])],
+  }
+
+  two_moves = [
+    schedule_with([(-600, 400), (165, 800), (420, 400)], gates[0]),
+    schedule_with([(-600, 560), (165, 1120), (420, 560)], gates[1]),
+  ]
+  expect stays_inside(case, two_moves, by_m: 0.15)
+  expect stays_inside(case, orders_after(case), by_m: 0.0)
 }
