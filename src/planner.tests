@@ -1,3 +1,4 @@
+import random
 import ./exact_pool { Case, close_cases }
 import ./gates { Flow, Gate }
 import ./revisions
@@ -131,4 +132,59 @@ test "a short flood doesn't leave the gates held open until the pool has drained
   ]
   expect stays_inside(case, two_moves, by_m: 0.15)
   expect stays_inside(case, orders_after(case), by_m: 0.0)
+}
+
+fn drawn_gate(edit rng: random.Rng, like: Gate) -> Gate {
+  Gate { ..like, band_mm: 20 + rng.below(480), hold_minutes: rng.below(600) }
+}
+
+// Returns orders that move the gates together every so often, from this minute on.
+fn drawn_orders(edit rng: random.Rng, standing: [Schedule], from: Int) -> List<Schedule> {
+  hold = standing.map(schedule => schedule.gate.hold_minutes).max() else panic("there are gates")
+  var orders = copy standing, at = from + hold.round_up(15) + 15 * rng.below(8)
+  while at < 1440 {
+    tenths = rng.below(11)
+    for edit schedule in orders {
+      notch = schedule.gate.nearest_notch(schedule.gate.travel_mm * tenths / 10)
+      if notch != schedule.last().opening_mm { expect schedule.try_move(minute(at), notch) }
+    }
+
+    at += hold.round_up(15) + 15 * (1 + rng.below(16))
+  }
+
+  orders
+}
+
+// Returns a forecast under which these orders take the pool to a drawn level in each hour.
+fn forecast_to_suit(edit rng: random.Rng, reservoir: Reservoir, orders: [Schedule]) -> Forecast {
+  (issued, first_m) = (-rng.below(15), 100.2 + F64(rng.below(17)) / 10.0)
+  var inflows = List<Flow>(), level_m = first_m
+  for hour in 0..=rng.below(24) {
+    var outflow = 0.0
+    for elapsed in 60 * hour..60 * (hour + 1) {
+      outflow += (pool.spill_at(orders, minute(issued + elapsed)) + 2.0) / 60.0
+    }
+
+    rise_m = 100.2 + 1.6 * rng.float() - level_m
+    inflow = max(outflow + rise_m * reservoir.area_m2 / 3600.0, 0.0).round()
+    inflows.push(inflow)
+    level_m += (inflow - outflow) * 3600.0 / reservoir.area_m2
+  }
+
+  forecast_of(first_m, inflows, issued)
+}
+
+// Each forecast is built from a known answer. The gates may still be in the hold that follows init.
+test "the pool is kept between its targets if moving the gates together can do that" (seed: u32) {
+  var rng = random.new(seed), tried = 0
+  while tried < 5 {
+    gates = example_reservoir().gates.map(gate => drawn_gate(edit rng, gate))
+    reservoir = Reservoir { ..example_reservoir(), area_m2: 1e5 * F64(1 + rng.below(4)), gates }
+    pending = gates.map(gate => Schedule.standing(gate, 0, minute(0)) else panic("0 is a notch"))
+    answer = drawn_orders(edit rng, pending, from: 15)
+    case = Case { reservoir, forecast: forecast_to_suit(edit rng, reservoir, answer), pending }
+    if not stays_inside(case, answer, by_m: 0.01) { continue }
+    expect stays_inside(case, orders_after(case), by_m: 0.0)
+    tried += 1
+  }
 }
