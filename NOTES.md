@@ -26,7 +26,7 @@
 - Of the plans that the planner tries, it uses the best that's meaningful, even if one that gains too little does better overall.
 - A repeated forecast is judged like any other, so it can still revise the orders.
 - A pool that's outside its targets only by rounding gets no warning. Nor does one that starts outside them and is back by the first quarter hour.
-- A plan aims to stay a tenth of the range inside each target. It doesn't draw the pool below the low target on purpose, even before a flood that can't be held.
+- A plan aims to stay a tenth of the range inside each target, and goes nearer if the holds or the notches leave no other way. It doesn't draw the pool below the low target on purpose, even before a flood that can't be held.
 - After `init`, a gate waits for its hold before it moves either way, since its last move is unknown.
 - A gate stays at its last opening until a new order. Pending orders beyond a shorter forecast's end are kept.
 - A forecast is rejected if it's issued over 5 minutes in the future or before the last one that was used, or if it ends before a new order could take effect. One with the same issue time is a correction, and is used.

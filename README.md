@@ -63,7 +63,7 @@ A revision is only used if the program's model of the pool says that it does bet
 The order file is checked against each gate's travel, band and hold whenever it's read.
 
 ## What's only tested
-- The model of the pool, and how well the plans keep it between its targets. The planner is a heuristic, and may miss a plan that only just fits.
+- The model of the pool, and how well the plans keep it between its targets. On drawn cases, the planner keeps it between them whenever that can be done, with 1 cm to spare, by moving the gates together and a whole hold apart. It may miss a plan that moves them separately. If the pool can't be kept between its targets, the plan is a heuristic's, and with long holds it may be far from the best.
 - That the check for a meaningful change follows the rule above, and isn't swayed by rounding. It's compared with a model in exact arithmetic, on drawn cases.
 - That the proved parts add up at the desk, that orders fall on the quarter hours, and the names in the order file. A test plays the desk against that file, over drawn forecasts and restarts.
 - That `init` records the given openings and the time, from which the first hold counts.

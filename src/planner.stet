@@ -5,6 +5,9 @@
 // long view gives few moves, and a short one follows a sharp flood. So the planner tries several,
 // and takes the calmest of those that do best by the pool. A plan that's a meaningful change goes
 // before any that isn't, since that one would be held.
+//
+// The rule doesn't foresee that a move starts a hold. So if all its plans take the pool outside its
+// targets, the planner searches for one that doesn't.
 import ./drafts { Draft }
 import ./forecasts { Forecast }
 import ./gains { Baseline, Gain }
@@ -12,9 +15,13 @@ import ./gates { Gate, Millimeters }
 import ./pool { Outlook, Step, step_length }
 import ./reservoirs { Reservoir }
 import ./schedules { Schedule }
+import ./search { Setting }
 
 // `look_ahead` is how far ahead the rule aims, and `guard` is how far it watches the corridor.
 data Rule { look_ahead: Duration, guard: Duration }
+
+// What a plan follows. `settings` has an entry for each step from the first that may be revised.
+type Guide = rule(Rule) | settings(List<Setting>)
 
 const look_aheads = [24h, 12h, 8h, 4h, 2h]
 const guards = [12h, 4h, 1h]
@@ -44,12 +51,17 @@ pub fn propose(
   var best: Proposal? = none
   for look_ahead in look_aheads {
     for guard in guards {
-      other = follow(course, Rule { look_ahead, guard }, as_is, start)
+      other = follow(course, :rule(Rule { look_ahead, guard }), as_is, start)
       if best is none or (best is some(leader) and other.rank() < leader.rank()) { best = other }
     }
   }
 
-  best else panic("there's at least one rule")
+  by_rule = best else panic("there's at least one rule")
+  if not by_rule.outlook.is_outside_targets() { return by_rule }
+
+  settings = search.plan(reservoir, forecast, pending, start) else return by_rule
+  searched = follow(course, :settings(settings), as_is, start)
+  if searched.rank() < by_rule.rank() { searched } else { by_rule }
 }
 
 pub spec fn are_drafts_of(drafts: [Draft], pending: [Schedule], start: Moment) -> Bool {
@@ -134,9 +146,27 @@ fn opening_for(gate: Gate, flow: F64, capacity: F64) -> Millimeters {
   (flow / capacity * F64(gate.travel_mm)).round().to_int_clamped(0, gate.travel_mm)
 }
 
-// Applies the operating rule step by step. The level follows what the gates are really ordered to
-// do, so later steps make up for a change that was held or refused.
-fn follow(course: Course, rule: Rule, as_is: Baseline, start: Moment) -> Proposal {
+// Returns the opening that the guide wants of each gate in step `i`, from this level.
+fn Course.wanted_openings(
+  self,
+  i: Size,
+  level_m: F64,
+  guide: Guide,
+  start: Moment,
+) -> List<Millimeters> {
+  match guide {
+    :rule(rule) => {
+      flow = @wanted_flow(i, level_m, rule)
+      @reservoir.gates.map(gate => opening_for(gate, flow, @reservoir.capacity()))
+    }
+    :settings(settings) =>
+      settings[(@steps[i].at - start).seconds() / step_length.seconds()].openings
+  }
+}
+
+// Follows the guide step by step. The level follows what the gates are really ordered to do, so a
+// rule's later steps make up for a change that was held or refused.
+fn follow(course: Course, guide: Guide, as_is: Baseline, start: Moment) -> Proposal {
   claim are_drafts_of(result.drafts, as_is.pending, start)
   claim (result.gain is :meaningful) == as_is.is_meaningful(result.schedules())
 
@@ -145,10 +175,8 @@ fn follow(course: Course, rule: Rule, as_is: Baseline, start: Moment) -> Proposa
   var level: F64 = course.forecast.level_m
   for i, step in course.steps {
     if step.at >= start {
-      flow = course.wanted_flow(i, level, rule)
-      for edit draft in drafts {
-        draft.steer(step.at, opening_for(draft.pending.gate, flow, reservoir.capacity()))
-      }
+      wanted = course.wanted_openings(i, level, guide, start)
+      for number, edit draft in drafts { draft.steer(step.at, wanted[number]) }
     }
 
     level += step.rise(reservoir, drafts.sum(draft => draft.revised.flow_at(step.at)))

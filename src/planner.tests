@@ -69,7 +69,7 @@ fn plans_for(case: Case) -> List<Proposal> {
   var plans = List<Proposal>()
   for look_ahead in look_aheads {
     for guard in guards {
-      plans.push(follow(course, Rule { look_ahead, guard }, as_is, minute(15)))
+      plans.push(follow(course, :rule(Rule { look_ahead, guard }), as_is, minute(15)))
     }
   }
 

@@ -57,6 +57,15 @@ pub fn Schedule.order_at(self, time: Moment) -> Order { @orders[@position_at(tim
 pub fn Schedule.opening_at(self, time: Moment) -> Millimeters { @order_at(time).opening_mm }
 pub fn Schedule.flow_at(self, time: Moment) -> F64 { @gate.flow(@opening_at(time)) }
 
+fn Schedule.move_to(self, at: Moment, opening_mm: Millimeters) -> Order {
+  Order { at, action: if opening_mm > @last().opening_mm { :open } else { :close }, opening_mm }
+}
+
+// True if the last order leaves the gate at this opening, or it may move there at this time.
+pub fn Schedule.may_be_at(self, at: Moment, opening_mm: Millimeters) -> Bool {
+  opening_mm == @last().opening_mm or may_follow(@gate, @last(), @move_to(at, opening_mm))
+}
+
 // Adds a move to this notch and returns true, or returns false if the gate may not make it yet.
 pub fn Schedule.try_move(edit self, at: Moment, opening_mm: Millimeters) -> Bool {
   require @gate.is_notch(opening_mm) and opening_mm != @last().opening_mm
@@ -67,8 +76,7 @@ pub fn Schedule.try_move(edit self, at: Moment, opening_mm: Millimeters) -> Bool
   // Nothing is refused once the hold is over.
   claim if at - (old self).last().at > @gate.hold() { result }
 
-  action: Action = if opening_mm > @last().opening_mm { :open } else { :close }
-  order = Order { at, action, opening_mm }
+  order = @move_to(at, opening_mm)
   if not may_follow(@gate, @last(), order) { return false }
   @orders.push(order)
   true

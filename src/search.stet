@@ -1,0 +1,219 @@
+// Searches for a plan that keeps the pool between its targets, with the holds and notches in mind.
+//
+// It covers the plans that move all the gates to one share of their travel, and then leave them for
+// the longest of their holds. Going back from the forecast's end, it finds the levels from which
+// such a move can save the pool at each quarter hour. Going forward, it then makes each move as
+// late as it can.
+import ./forecasts { Forecast }
+import ./gates { Millimeters }
+import ./pool { Step, step_length }
+import ./reservoirs { Reservoir }
+import ./schedules { Schedule }
+
+// The gates open in twentieths of their travel, or as near to that as their notches are.
+const shares = 20
+
+// The plan stays the first of these shares of the targets' range inside each target that it can.
+const margins = [0.1, 0.05, 0.02, 0.001]
+
+// Going back and going forward round a level differently, though by far less than this.
+const rounding_m = 1e-7
+
+// An opening for each gate, and what they spill together.
+pub data Setting { openings: List<Millimeters>, flow: F64 }
+
+// Returns a setting for each quarter hour from `start` on, or none if no such plan will do.
+pub fn plan(
+  reservoir: Reservoir,
+  forecast: Forecast,
+  pending: [Schedule],
+  start: Moment,
+) -> List<Setting>? {
+  var level_m: F64 = forecast.level_m
+  var quarters = List<List<Step>>()
+  for step in pool.steady_steps_of(reservoir, forecast) {
+    if step.at < start {
+      level_m += step.rise(reservoir, pool.spill_at(pending, step.at))
+    } else if step.at == step.at.round_down(step_length) {
+      quarters.push([step])
+    } else {
+      quarters[quarters.size - 1].push(step)
+    }
+  }
+
+  longest = reservoir.gates.map(gate => gate.hold()).max() else panic("a reservoir has a gate")
+  hold = max(quarters_in(longest), 1)
+  settings = settings_of(reservoir)
+  choices = first_choices(pending.map(schedule => schedule.before(start)), start, settings, hold)
+  for margin in margins {
+    room = (reservoir.high_m - reservoir.low_m) * margin
+    allowed = Range { low_m: reservoir.low_m + room, high_m: reservoir.high_m - room }
+    search = Search { reservoir, quarters, settings, hold, allowed }
+    if search.plan_from(level_m, choices) is some(found) { return found }
+  }
+
+  none
+}
+
+fn quarters_in(span: Duration) -> Int { span.micros().ceil_div(step_length.micros()) }
+
+fn settings_of(reservoir: Reservoir) -> List<Setting> {
+  var settings = List<Setting>()
+  for share in 0..=shares {
+    openings = reservoir.gates.map(gate => gate.nearest_notch(gate.travel_mm * share / shares))
+    var flow = 0.0
+    for i, gate in reservoir.gates { flow += gate.flow(openings[i]) }
+    settings.push_unique(Setting { openings, flow })
+  }
+
+  settings
+}
+
+// A setting, and the fewest quarter hours that it has to be kept for.
+data Choice { setting: Setting, quarters: Int }
+
+// At the start, the gates may wait where they are for their holds to end, or make any move that
+// those holds allow.
+fn first_choices(past: [Schedule], start: Moment, settings: [Setting], hold: Int) -> List<Choice> {
+  var wait = 1
+  for schedule in past {
+    wait = max(wait, quarters_in(schedule.last().at + schedule.gate.hold() - start))
+  }
+
+  standing = Setting {
+    openings: past.map(schedule => schedule.last().opening_mm),
+    flow: pool.spill_at(past, start),
+  }
+
+  var choices: List<Choice> = [Choice { setting: standing, quarters: wait }]
+  for setting in settings {
+    if every i, schedule in past { schedule.may_be_at(start, setting.openings[i]) } {
+      choices.push(Choice { setting, quarters: hold })
+    }
+  }
+
+  choices
+}
+
+data Range { low_m: F64, high_m: F64 }
+
+fn Range.has(self, level_m: F64) -> Bool { @low_m - rounding_m <= level_m <= @high_m + rounding_m }
+
+// Joins the ranges that overlap.
+fn merge(edit ranges: List<Range>) {
+  ranges.sort_by(range => range.low_m)
+  var apart = List<Range>()
+  for range in ranges {
+    if apart.last() is some(last) and range.low_m <= last.high_m {
+      apart[apart.size - 1].high_m = max(last.high_m, range.high_m)
+    } else {
+      apart.push(range)
+    }
+  }
+
+  ranges = apart
+}
+
+// `hold` is in quarter hours. The pool has to be in `allowed` at the end of every step.
+type Search {
+  reservoir: read Reservoir,
+  quarters: [List<Step>],
+  settings: [Setting],
+  hold: Int,
+  allowed: Range,
+}
+
+// Returns the levels from which this flow takes the pool to one of `ends`, over these quarter
+// hours. Slivers are left out, since there could be any number of them.
+fn Search.back_from(self, ends: [Range], flow: F64, first: Int, end: Int) -> List<Range> {
+  sliver_m = (@allowed.high_m - @allowed.low_m) / 1000.0
+  var rise_m = 0.0, low_m = -F64.infinity(), high_m = F64.infinity()
+  for steps in @quarters[first..end] {
+    if ends.is_empty() or low_m > high_m { return [] }
+    for step in steps {
+      rise_m += step.rise(@reservoir, flow)
+      low_m = max(low_m, @allowed.low_m - rise_m)
+      high_m = min(high_m, @allowed.high_m - rise_m)
+    }
+  }
+
+  ends
+    .map(range => Range {
+      low_m: max(range.low_m - rise_m, low_m),
+      high_m: min(range.high_m - rise_m, high_m),
+    })
+    .filter(range => range.high_m - range.low_m >= sliver_m)
+}
+
+// Returns, for each quarter hour and for the forecast's end, the levels from which a move then can
+// keep the pool in range for the rest of the forecast.
+fn Search.savable_levels(self) -> List<List<Range>> {
+  end = @quarters.size
+  var savable = List.filled(end, List<Range>())
+  savable.push([@allowed])
+
+  // For each setting, the levels that are safe at the time in hand, if no hold is left by then.
+  var safe = List.filled(@settings.size, List<Range>())
+  for at in reverse 0..=end {
+    merge(edit savable[at])
+    for i, setting in @settings {
+      if at < end { safe[i] = @back_from(safe[i], setting.flow, at, at + 1) }
+      safe[i].extend(savable[at])
+      merge(edit safe[i])
+
+      // These are the moves whose holds end now. The forecast's end cuts the last ones short.
+      last = if at == end { end - 1 } else { at - @hold }
+      for moved in max(at - @hold, 0)..=last {
+        savable[moved].append(@back_from(safe[i], setting.flow, moved, at))
+      }
+    }
+  }
+
+  savable
+}
+
+// A setting that's kept until the quarter hour `end`, and the level that it leaves.
+data Stretch { setting: Setting, end: Int, level_m: F64 }
+
+fn Search.plan_from(self, level_m: F64, first_choices: [Choice]) -> List<Setting>? {
+  savable = @savable_levels()
+  middle_m = (@allowed.low_m + @allowed.high_m) / 2.0
+  later_choices = @settings.map(setting => Choice { setting, quarters: @hold })
+  var planned = List<Setting>(), reached_m = level_m
+  while planned.size < @quarters.size {
+    choices = if planned.is_empty() { first_choices } else { later_choices[..] }
+    stretches =
+      choices.filter_map(choice => @longest_stretch(choice, planned.size, reached_m, savable))
+    best = try stretches.max_by(stretch => (stretch.end, -(stretch.level_m - middle_m).abs()))
+    planned.grow_to(best.end, best.setting)
+    reached_m = best.level_m
+  }
+
+  planned
+}
+
+// Returns the longest that this choice can be kept, and still leave a pool that can be saved.
+fn Search.longest_stretch(
+  self,
+  choice: Choice,
+  first: Int,
+  from_m: F64,
+  savable: [List<Range>],
+) -> Stretch? {
+  earliest = min(first + choice.quarters, @quarters.size)
+  var longest: (Int, F64)? = none, level_m = from_m
+  for end in first + 1..=@quarters.size {
+    var is_allowed = true
+    for step in @quarters[end - 1] {
+      level_m += step.rise(@reservoir, choice.setting.flow)
+      is_allowed = is_allowed and @allowed.has(level_m)
+    }
+
+    if not is_allowed { break }
+    if end >= earliest and savable[end].any(range => range.has(level_m)) {
+      longest = (end, level_m)
+    }
+  }
+
+  longest.map(((end, left_m)) => Stretch { setting: choice.setting, end, level_m: left_m })
+}
