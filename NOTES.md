@@ -3,6 +3,11 @@
 ## Open questions
 - **Does "between its targets throughout" include the level that the forecast starts from?** The program takes it to. So if the pool starts even a millimeter outside its targets, new orders have to gain the limit in README.md.
 - **Should a forecast from before `init` be usable?** It's rejected, even if no gate has moved since its issue, so there are no new orders until a fresh one comes. To use it safely, `init` would have to be told how long each gate has stood where it is.
+- **After a short forecast ends, should a gate go back to the opening that a longer one had planned?** It stays where the short one left it until its next pending order. So a calm three-hour forecast can leave the gates shut for hours of a flood that the longer one foresaw, and nothing is logged about those hours.
+- **Can the clock be relied on?** If it's set back past an order that was carried out, that order can be withdrawn, and the gate then reverses within its hold. While the clock is behind, fresh forecasts are also rejected as from the future. The program can't tell which time is right, so it needs a clock that's synchronized before it starts.
+- **Can the desk report what it has carried out?** If a hung disk holds up the last rename past an order's time, the desk makes that move late, while its hold still counts from the order's time. Only the desk can know.
+- **Should a forecast that can't be filed away hold up later ones?** It does, so a stray file and an unusable rejected/ keep a flood's forecast waiting, with an error logged at each try.
+- **Does any sender keep its file open between forecasts?** A whole file is taken even if it's still open. Whatever is written to it later overwrites the archived forecast and is never used. Waiting for it to close would hold up such a sender's first forecast instead.
 
 ## Rules that must always hold
 1. A pending opening is never changed by less than the gate's hysteresis band.
@@ -15,7 +20,6 @@
 
 ## Other rules
 - The desk is assumed to carry out every order on time, since there's no feedback from the gates.
-- The clock is assumed to agree with the desk's. If it's set back, orders that were carried out count as pending again.
 - New orders that aren't written by a minute before the first quarter hour that they could change are dropped, and the forecast is planned again.
 - The pool has one surface area, and a gate's flow is in proportion to its opening, whatever the level.
 - No flood overrides a gate's hold.
@@ -31,7 +35,7 @@
 - A gate stays at its last opening until a new order. Pending orders beyond a shorter forecast's end are kept.
 - A forecast is rejected if it's issued over 5 minutes in the future or before the last one that was used, or if it ends before a new order could take effect. One with the same issue time is a correction, and is used.
 - A file is rejected if it has over 1 MiB, or a number outside the ranges in src/gates.stet and src/reservoirs.stet, such as a negative inflow or a level of -9999.
-- A file that isn't whole JSON, or can't be read, is rejected once it has been unchanged for 5 minutes and isn't known to be open for writing.
+- A file that isn't whole JSON, or can't be read, is rejected once it has been unchanged for 5 minutes and isn't known to be open for writing. That's only known on a local disk, and for the program's own user's files unless it runs as root.
 - A file that turns out to be half written once it's in work/taken/ goes back to drop/ to wait. If a newer file has its name there, it's rejected at once.
 - Folders, links, pipes and names that begin with a dot or end in ~ stay in drop/.
 - drop/ is also read every 30 seconds, since Linux doesn't report what another machine writes to a share.

@@ -28,7 +28,7 @@ Standard error logs each change as `applied`, `held` or `refused`, with its reas
 | archive/, rejected/ | Forecasts that were used, and files that couldn't be |
 | work/ | The program's own files |
 
-These folders have to be on one file system.
+These folders have to be on one file system. A sender has to open its file afresh for each forecast.
 
 **The desk** should read orders.json within the minute before each quarter hour, and move each gate to the `opening_mm` of the order that's due. A list begins with orders that are already past. The desk mustn't change or remove the file, which is also the program's record of the gates.
 
