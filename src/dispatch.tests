@@ -54,6 +54,17 @@ test "a forecast whose orders can't be written stays for another try" {
   expect order_text() != before_flood and names_in("archive").size == 1
 }
 
+// The clock is read for the plan, and just before and after the rename. The orders are for 09:15.
+test "orders that a slow rename delivers after their deadline are reported" {
+  site = open_site()
+  io.save("dam/work/taken/a", json.encode(flood()))
+  (delivered, is_late) = each((minute(14), false), (minute(14) + 1s, true))
+  for reading in [minute(0), minute(0), delivered] { Clock.now.answer_next(reading) }
+  use_forecast(site, "a")
+  expect was_logged("error: the desk may have got the new orders late") == is_late
+  expect site.load_orders()[0].opening_at(minute(15)) == 1000 and names_in("archive").size == 1
+}
+
 test "a forecast that changes nothing is archived, and the order file isn't written" {
   site = open_site()
   use(site, "a", forecast_of(101.0, [3.0]))
