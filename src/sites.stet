@@ -2,6 +2,7 @@
 import error
 import io
 import json
+import logging
 import time
 import ./order_file
 import ./reservoirs { Reservoir }
@@ -87,6 +88,13 @@ pub fn Site.save_orders(self, revised: [Schedule], now: Moment, deadline: Moment
     not waits_for_sync
       and io.stage returned _
       and after io.stage returned _ { last Clock.now returned time_now and time_now <= deadline }
+  }
+
+  // If the rename itself outlasts the deadline, that's reported before anything else can fail.
+  claim before Site.sync_orders(_) {
+    after io.rename returned _ {
+      last Clock.now returned time_now and (time_now <= deadline or logging.error called)
+    }
   }
 
   draft = @draft_path()
