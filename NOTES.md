@@ -5,7 +5,7 @@
 - **Should a forecast from before `init` be usable?** It's rejected, even if no gate has moved since its issue, so there are no new orders until a fresh one comes. To use it safely, `init` would have to be told how long each gate has stood where it is.
 - **After a short forecast ends, should a gate go back to the opening that a longer one had planned?** It stays where the short one left it until its next pending order. So a calm three-hour forecast can leave the gates shut for hours of a flood that the longer one foresaw, and nothing is logged about those hours.
 - **Can the clock be relied on?** If it's set back past an order that was carried out, that order can be withdrawn, and the gate then reverses within its hold. While the clock is behind, fresh forecasts are also rejected as from the future. The program can't tell which time is right, so it needs a clock that's synchronized before it starts.
-- **Can the desk report what it has carried out?** If a hung disk holds up the last rename past an order's time, the desk makes that move late, while its hold still counts from the order's time. Only the desk can know.
+- **Can the desk report what it has carried out?** If a hung disk holds up the last rename past an order's time, the desk makes that move late, while its hold still counts from the order's time. The program logs an error, but can't tell what the desk did.
 - **Should a forecast that can't be filed away hold up later ones?** It does, so a stray file and an unusable rejected/ keep a flood's forecast waiting, with an error logged at each try.
 - **Does any sender keep its file open between forecasts?** A whole file is taken even if it's still open. Whatever is written to it later overwrites the archived forecast and is never used. Waiting for it to close would hold up such a sender's first forecast instead.
 

@@ -49,13 +49,13 @@ For every forecast:
 - A revision starts from the orders in the file, and neither adds nor changes one that's due in less than five minutes by the clock.
 - A forecast is only planned for if those orders say where each gate has stood since five minutes after its issue, or earlier.
 - The order file is only replaced after a revision, and with that revision's orders. It only leaves out orders that had been replaced, both by the clock and at the forecast's issue time.
-- The new file is only moved into place if, once it's written, the clock still shows at least a minute until any order that changed.
+- The new file is only moved into place if, once it's written, the clock still shows at least a minute until any order that changed. If it no longer does once the file has been moved, an error is logged.
 - The forecast is archived only after any revised orders have been saved and synced. If the orders stand, they're synced first too.
 - A file is only taken from drop/ if it was seen to be whole JSON, or wasn't known to be open for writing.
 - Once the use of a forecast fails, that reading of drop/ takes and uses no other.
 - The program removes no file but its draft of the orders, and replaces none but the order file and work/latest-issue.
 
-**Where the proofs stop.** They're about orders, and not about what a gate really does. They take it that the clock agrees with the desk's, and that nobody else edits the order file or changes a gate in reservoir.json. They say which file calls are made and in what order, and not what a crash leaves. Nothing limits how long the last rename itself takes: if a hung disk holds that up for over a minute, an order can be late.
+**Where the proofs stop.** They're about orders, and not about what a gate really does. They take it that the clock agrees with the desk's, and that nobody else edits the order file or changes a gate in reservoir.json. They say which file calls are made and in what order, and not what a crash leaves. Nothing limits how long the last rename itself takes: if a hung disk holds that up for over a minute, an order can be late. The log then has an error, and the gates should be checked against the order file.
 
 ## What's checked on every forecast
 A revision is only used if the program's model of the pool says that it does better than the pending orders, and that the change is meaningful. It's proved that this check decides, and that a plan which passes it is never passed over for one that doesn't.

@@ -104,6 +104,12 @@ pub fn Site.save_orders(self, revised: [Schedule], now: Moment, deadline: Moment
 
   // A durable rename would first sync the draft again, and that could outlast the deadline.
   io.rename(draft, @orders_path(), durable: false)
+  if Clock.now() > deadline {
+    logging.error("the desk may have got the new orders late", [
+      ("deadline", "{time.Timestamp.of(deadline)}"),
+    ])
+  }
+
   @sync_orders()
 }
 
