@@ -276,3 +276,33 @@ test "a brief peak that can't be prevented gets a warning, with its true level" 
   use_next(open_one_gate_site(400_000.0, 1000), "a", forecast_of(101.32, [120.0, 0.0], issued: -7))
   expect was_logged(`outside its targets forecast="a" lowest_m="101.32" highest_m="102.04"`)
 }
+
+// ## Short forecasts
+
+test "a short calm forecast doesn't withdraw the orders for the rest of a flood" {
+  site = open_site()
+  use(site, "flood", forecast_of(101.0, List.filled(12, 60.0)))
+  expect site.load_orders().map(schedule => schedule.opening_at(minute(15))) == [600, 880]
+
+  _ = tasks.sleep(1m)
+  use_next(site, "calm", forecast_of(101.0, [10.0, 10.0, 10.0], issued: 2))
+  expect was_logged("orders revised") and not was_logged("outside its targets")
+
+  orders = site.load_orders()
+  var level_m = 101.0
+  for at in 2..12 * 60 {
+    inflow = if at < 182 { 10.0 } else { 60.0 }
+    spill = orders.sum(schedule => schedule.flow_at(minute(at)))
+    level_m += (inflow - 2.0 - spill) * 60.0 / 400_000.0
+    expect 100.0 <= level_m <= 102.0
+  }
+}
+
+test "an earlier forecast counts if it was issued at most 48 hours before the new one" {
+  site = open_site()
+  use(site, "long", forecast_of(101.0, List.filled(59, 2.0) + [12.0]))
+  (age, highest) = each((48h, "101.09"), (48h + 1us, "101.00"), (48h + 15m, "101.00"))
+  _ = tasks.sleep(age - 1m)
+  use_next(site, "short", Forecast { ..forecast_of(101.0, [2.0]), issued_at: minute(0) + age })
+  expect was_logged("orders stand") and was_logged("highest_m=\"{highest}\"")
+}

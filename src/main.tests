@@ -6,6 +6,7 @@ import server/scenarios {
 }
 import io
 import json
+import ./forecasts { Forecast }
 import ./order_file
 import ./samples { example_reservoir, minute, reservoir_file, closed_gates, forecast_of, storm }
 import ./schedules { Schedule }
@@ -387,5 +388,37 @@ test "forecasts are still used when the system has no watches left" with scenari
     write_file("dam/drop/flood", flood())
     expect becomes_true(32s, () => names_in("archive").size == 1)
     expect since.was_logged("can't watch the drop folder")
+  })
+}
+
+// ## Short forecasts
+
+fn expect_orders_stand(forecast: Forecast, highest_m: Str) {
+  since = checkpoint()
+  write_file("dam/drop/latest", json.encode(forecast))
+  wait(2s)
+  expect since.log_lines()
+    .any(line => line.contains("orders stand") and line.contains("highest_m=\"{highest_m}\""))
+}
+
+// The last forecast is followed by an inflow of 22 from 11:00 to 11:30, and 12 from 13:00 to 15:00.
+test "what's been forecast outlasts a restart, a crash, init and an emptied archive"
+    with scenarios {
+  with_watcher(() => {
+    expect_orders_stand(forecast_of(100.5, [2.0, 2.0, 2.0, 2.0, 12.0, 12.0]), "100.68")
+    wait(30m)
+    expect_orders_stand(forecast_of(100.6, [2.0, 22.0], issued: 30), "100.96")
+    wait(30m)
+
+    (is_crash, is_reset) = (each(false, true), each(false, true))
+    if is_crash { power_loss() } else { send_sigterm() }
+    if is_reset {
+      for name in names_in("archive") { remove_file("dam/archive/{name}") }
+      remove_file("dam/desk/orders.json")
+      expect run_command("init dam left=0 right=0") == CommandResult {}
+    }
+
+    start(["watch", "dam"])
+    expect_orders_stand(forecast_of(100.6, [2.0], issued: 60), "100.87")
   })
 }
