@@ -9,7 +9,13 @@ import ./samples { closed_gates, example_reservoir, forecast_of, minute, schedul
 import ./schedules { Schedule }
 
 // Levels are whole millimeters, areas and flows are whole numbers, and times are whole minutes.
-pub data Case { reservoir: Reservoir, forecast: Forecast, pending: List<Schedule> }
+// `earlier` has every forecast that was used before this one, in order of use.
+pub data Case {
+  reservoir: Reservoir,
+  forecast: Forecast,
+  pending: List<Schedule>,
+  earlier: List<Forecast> = [],
+}
 
 // `at_limit` is a gain that's too near the limit to tell, from a look at every second.
 pub type Worth = no_better | too_small | at_limit | meaningful
@@ -29,25 +35,41 @@ fn Case.drops_at(self, level_m: F64) -> Int {
   whole(level_m * 1000.0) * drops(@reservoir.area_m2) / 1000
 }
 
-// Returns the water in the pool at each minute of the forecast, both ends included.
+// One hour of one forecast. `source` is that forecast's place in the order of use.
+data Hour { source: Int, number: Int, inflow: Flow }
+
+// Returns the hour that gives the inflow in each minute, until the end of the last that counts.
+fn Case.hours(self) -> List<Hour> {
+  used = @earlier + [@forecast]
+  var hours = List<Hour>()
+  loop {
+    time = @forecast.issued_at + 1m * hours.size
+    source = used.find_last_where(
+      each => @forecast.issued_at - each.issued_at <= 48h
+        and each.issued_at <= time < each.issued_at + 1h * each.hourly_inflow_m3s.size
+    ) else return hours
+    number = (time - used[source].issued_at).seconds() / 3600
+    hours.push(Hour { source, number, inflow: used[source].hourly_inflow_m3s[number] })
+  }
+}
+
+// Returns the water in the pool at each minute that's forecast, both ends included.
 fn Case.contents(self, orders: [Schedule]) -> List<Int> {
   var contents: List<Int> = [@drops_at(@forecast.level_m)]
-  for hour, inflow in @forecast.hourly_inflow_m3s {
-    net = drops(inflow) - drops(@reservoir.other_outflow_m3s)
-    for elapsed in 60 * hour..60 * (hour + 1) {
-      spill = orders.sum(schedule => {
-        opening = schedule.opening_at(@forecast.issued_at + 1m * elapsed)
-        drops(schedule.gate.full_flow_m3s) * opening / schedule.gate.travel_mm
-      })
+  for elapsed, hour in @hours() {
+    net = drops(hour.inflow) - drops(@reservoir.other_outflow_m3s)
+    spill = orders.sum(schedule => {
+      opening = schedule.opening_at(@forecast.issued_at + 1m * elapsed)
+      drops(schedule.gate.full_flow_m3s) * opening / schedule.gate.travel_mm
+    })
 
-      contents.push(contents[elapsed] + 60 * (net - spill))
-    }
+    contents.push(contents[elapsed] + 60 * (net - spill))
   }
 
   contents
 }
 
-// Returns the pool's level at each minute of the forecast, both ends included.
+// Returns the pool's level at each minute that's forecast, both ends included.
 pub fn Case.levels(self, orders: [Schedule]) -> List<F64> {
   @contents(orders).map(water => F64(water) / F64(drops(@reservoir.area_m2)))
 }
@@ -56,12 +78,14 @@ data Targets { low: Int, high: Int }
 
 fn Targets.excess(self, water: Int) -> Int { max(max(water - @high, @low - water), 0) }
 
-// Adds up the squared excess at each quarter hour and at the end of each of the forecast's hours,
+// Adds up the squared excess at each quarter hour and at the end of each forecast hour that counts,
 // times the time since the last.
 fn Case.overall(self, targets: Targets, contents: [Int]) -> i128 {
+  hours = @hours()
   var total: i128 = 0, counted = 0
   for elapsed, water in contents {
-    if (@forecast.issued_at.seconds() / 60 + elapsed) % 15 == 0 or elapsed % 60 == 0 {
+    is_quarter_hour = (@forecast.issued_at.seconds() / 60 + elapsed) % 15 == 0
+    if is_quarter_hour or hours.get(elapsed) != hours.get(elapsed - 1) {
       excess: i128 = targets.excess(water)
       total += excess * excess * (elapsed - counted)
       counted = elapsed

@@ -1,0 +1,77 @@
+// Uses a run of forecasts, with a restart before each, and checks what comes of each against the
+// exact model of the pool. That model keeps every forecast that was used, whole.
+import io
+import json
+import random
+import system { Disks, FakeDisk, FakeLog }
+import tasks
+import ./dispatch
+import ./exact_pool { Case }
+import ./forecasts { Forecast }
+import ./gates { Flow }
+import ./samples { closed_gates, example_reservoir, minute, reservoir_file }
+import ./schedules { Schedule }
+import ./sites { Site }
+
+with Fs, Disk, Disks, FileInfo, FileControl = FakeDisk.new(), Log = FakeLog.new()
+
+fn use(forecast: Forecast) {
+  Log.lines.clear()
+  io.save("dam/work/taken/latest", json.encode(forecast))
+  dispatch.use_forecast(Site.open("dam"), "latest")
+}
+
+fn was_logged(text: Str) -> Bool { Log.lines.any(line => line.contains(text)) }
+
+fn logged_level(name: Str) -> F64 {
+  line = Log.lines.first_where(each => each.contains(name)) else panic("both levels are logged")
+  (line.cut_text("{name}=\"").1 else "").cut('"').0.to_float() else panic("a level is a number")
+}
+
+// Most are a few hours long, and some outlast the 48 hours for which they count.
+fn drawn_forecast(edit rng: random.Rng, issued_at: Moment) -> Forecast {
+  var hourly_inflow_m3s = List<Flow>()
+  for _ in 0..=rng.below([3, 12, 70][rng.below(3)]) { hourly_inflow_m3s.push(F64(rng.below(90))) }
+  Forecast { issued_at, level_m: 100.0 + F64(rng.below(21)) / 10.0, hourly_inflow_m3s }
+}
+
+// It may be a correction, or come within a minute of 48 hours after an earlier one.
+fn drawn_issue(edit rng: random.Rng, used: [Forecast]) -> Moment {
+  earlier = rng.choice(used) else return Clock.now()
+  match rng.below(6) {
+    0 => Clock.now()
+    1 => max(Clock.now(), earlier.issued_at + 48h + 1m * (rng.below(3) - 1))
+    else => Clock.now() + 1m * rng.below(240)
+  }
+}
+
+fn expect_judged_by_all_that_counts(case: Case, in_force: [Schedule]) {
+  levels = case.levels(in_force)
+  (some(lowest), some(highest)) = (levels.min_by(level => level), levels.max_by(level => level))
+    else panic("a forecast has a start")
+  expect (logged_level("lowest_m") - lowest).abs() < 0.00501  // The log has two places.
+  expect (logged_level("highest_m") - highest).abs() < 0.00501
+  expect was_logged("outside its targets") == (lowest < 100.0 or highest > 102.0)
+  if was_logged("orders revised") { expect case.worth(in_force) is :meaningful | :at_limit }
+}
+
+test "the inflow at each moment is that of the last forecast used that covers it" (seed: u32) {
+  Fs.files["dam/reservoir.json"] = copy reservoir_file
+  reservoir = example_reservoir()
+  Site.open("dam").create_orders(closed_gates(reservoir), minute(0))
+
+  var rng = random.new(seed), used = List<Forecast>()
+  for _ in 0..8 {
+    forecast = drawn_forecast(edit rng, drawn_issue(edit rng, used))
+    _ = tasks.sleep(forecast.issued_at - Clock.now())
+    pending = Site.open("dam").load_orders()
+    use(forecast)
+    case = Case { reservoir, forecast, pending, earlier: used }
+    expect_judged_by_all_that_counts(case, Site.open("dam").load_orders())
+    used.push(forecast)
+
+    // One that's superseded, or from the future, never counts.
+    use(drawn_forecast(edit rng, Clock.now() + [-1m, 6m, 49h][rng.below(3)]))
+    expect was_logged("warn: rejected")
+  }
+}
