@@ -4,6 +4,7 @@ import json
 import logging
 import time
 import ./forecasts { Forecast }
+import ./horizons { Horizon }
 import ./pool { step_length }
 import ./revisions { Revision }
 import ./sites { Site }
@@ -33,11 +34,11 @@ pub fn use_forecast(site: Site, name: Str) {
   claim before Site.reject(_, rejected) { rejected == name and revisions.revise never called }
 
   // The revision is for this file's forecast, and this site's reservoir.
-  claim before revisions.revise(reservoir, used, _, _) {
+  claim before revisions.revise(reservoir, horizon, _, _) {
     identical(reservoir, site.reservoir)
-      and last read_forecast(_, file) returned forecast_in_file
+      and last read_forecast(_, file) returned used
       and file == name
-      and identical(forecast_in_file, used)
+      and identical(horizon, Horizon.of(used))
   }
 
   // The revision starts from what the desk has, and leaves it five minutes' notice.
@@ -48,14 +49,16 @@ pub fn use_forecast(site: Site, name: Str) {
 
   // The pool's level is worked out from the forecast's issue on, so the orders have to say where
   // each gate has stood since then, give or take the five minutes by which two clocks may differ.
-  claim before revisions.revise(_, used, pending, _) {
-    every schedule in pending { schedule.orders[0].at <= used.issued_at + 5m }
+  claim before revisions.revise(_, _, pending, _) {
+    last read_forecast returned used
+      and every schedule in pending { schedule.orders[0].at <= used.issued_at + 5m }
   }
 
   // The order file is only written after a revision, and with that revision's orders. It only
   // leaves out those that had been replaced both by now and when the forecast was issued.
   claim before Site.save_orders(_, saved, _, _) {
-    last revisions.revise(_, used, _, _) returned revision
+    last revisions.revise returned revision
+      and last read_forecast returned used
       and last Clock.now returned time_now
       and revision.schedules is some(all_revised)
       and saved.size == all_revised.size
@@ -81,7 +84,7 @@ pub fn use_forecast(site: Site, name: Str) {
     return reject(site, name, unfit.reason)
   }
 
-  revision = revisions.revise(site.reservoir, forecast, pending, start)
+  revision = revisions.revise(site.reservoir, Horizon.of(forecast), pending, start)
   site.save_latest_issue(forecast.issued_at)
   if revision.schedules is some(revised) {
     // The next forecast is issued no earlier than this one, and needs what was spilled since then.

@@ -3,6 +3,7 @@
 import random
 import ./forecasts { Forecast }
 import ./gates { Flow, Gate }
+import ./horizons { Horizon }
 import ./planner
 import ./reservoirs { Reservoir }
 import ./samples { closed_gates, example_reservoir, forecast_of, minute, schedule_with }
@@ -116,6 +117,13 @@ pub fn Case.worth(self, revised: [Schedule]) -> Worth {
   worth
 }
 
+// Returns what the program plans for, in a case with no earlier forecasts.
+pub fn Case.horizon(self) -> Horizon {
+  require @earlier.is_empty()
+
+  Horizon.of(@forecast)
+}
+
 // Returns cases in which new orders often gain little or nothing.
 pub fn close_cases(seed: Int, count: Int) -> List<Case> {
   var rng = random.new(seed)
@@ -143,7 +151,8 @@ fn repeated_flood(edit rng: random.Rng) -> Case {
       ..first,
       level_m: first.level_m + pick(edit rng, [0.0, 0.0, 0.004, -0.02]),
     },
-    pending: planner.propose(reservoir, first, closed_gates(reservoir), minute(15)).schedules(),
+    pending: planner.propose(reservoir, Horizon.of(first), closed_gates(reservoir), minute(15))
+      .schedules(),
   }
 }
 

@@ -26,11 +26,6 @@ pub table Unfit   | reason: Str {
 
 pub fn Forecast.ends_at(self) -> Moment { @issued_at + 1h * @hourly_inflow_m3s.size }
 
-// Returns when the forecast's hour that this time is in ends.
-pub fn Forecast.hour_end(self, time: Moment) -> Moment {
-  @issued_at + 1h * ((time - @issued_at).seconds() / 3600 + 1)
-}
-
 // `start` is the earliest time for a new order, and `latest` is the issue time of the last forecast
 // that was used. One with that same time is a correction, or is being retried after a crash.
 pub fn Forecast.unfit(
@@ -50,19 +45,4 @@ pub fn Forecast.unfit(
   }
 
   none
-}
-
-// Returns the cubic meters that flow in between two times that the forecast covers.
-pub fn Forecast.volume(self, from: Moment, until: Moment) -> F64 {
-  require @issued_at <= from <= until <= @ends_at()
-
-  var total = 0.0, at = from
-  while at < until {
-    hour = (at - @issued_at).seconds() / 3600
-    next = min(@issued_at + 1h * (hour + 1), until)
-    total += @hourly_inflow_m3s[hour] * (next - at).float_seconds()
-    at = next
-  }
-
-  total
 }

@@ -6,8 +6,6 @@ const sample =
 fn two_hours() -> Forecast { json.decode<Forecast>(sample) }
 
 expect two_hours().ends_at() == minute(120)
-expect two_hours().volume(minute(0), minute(120)) == 3.5 * 3600.0
-expect two_hours().volume(minute(50), minute(70)) == 3.5 * 600.0
 
 test "a forecast with a missing or impossible number isn't read" {
   (good, bad) = each(

@@ -1,5 +1,5 @@
 // Says whether new orders gain enough for the pool to be worth the desk's time.
-import ./forecasts { Forecast }
+import ./horizons { Horizon }
 import ./pool { Outlook, step_length }
 import ./reservoirs { Reservoir }
 import ./schedules { Schedule }
@@ -10,18 +10,18 @@ pub type Gain = no_better | too_small | meaningful
 // The pending orders and what they would do to the pool, which new ones are measured against.
 pub type Baseline {
   reservoir: Reservoir,
-  forecast: Forecast,
+  horizon: Horizon,
   pub readonly pending: List<Schedule>,
   pub readonly outlook: Outlook,
 }
 
-pub fn Baseline.new(reservoir: Reservoir, forecast: Forecast, pending: [Schedule]) -> Baseline {
-  Baseline { reservoir, forecast, pending, outlook: pool.outlook(reservoir, forecast, pending) }
+pub fn Baseline.new(reservoir: Reservoir, horizon: Horizon, pending: [Schedule]) -> Baseline {
+  Baseline { reservoir, horizon, pending, outlook: pool.outlook(reservoir, horizon, pending) }
 }
 
 // Returns what the revised orders would do to the pool, and what that gains.
 pub fn Baseline.judge(self, revised: [Schedule]) -> (Outlook, Gain) {
-  outlook = pool.outlook(@reservoir, @forecast, revised)
+  outlook = pool.outlook(@reservoir, @horizon, revised)
   (outlook, @gain_of(revised, outlook))
 }
 
@@ -36,9 +36,9 @@ fn Baseline.gain_of(self, revised: [Schedule], outlook: Outlook) -> Gain {
   if not outlook.is_better_than(@outlook) { return :no_better }
 
   enough_m = least_gain(@reservoir) - outlook.rounding_m - @outlook.rounding_m
-  var levels = Levels { pending_m: @forecast.level_m, revised_m: @forecast.level_m }
-  var furthest_outside_m = @reservoir.miss(@forecast.level_m)
-  for step in pool.steady_steps_of(@reservoir, @forecast) {
+  var levels = Levels { pending_m: @horizon.level_m, revised_m: @horizon.level_m }
+  var furthest_outside_m = @reservoir.miss(@horizon.level_m)
+  for step in pool.steady_steps_of(@reservoir, @horizon) {
     next = Levels {
       pending_m: levels.pending_m + step.rise(@reservoir, pool.spill_at(@pending, step.at)),
       revised_m: levels.revised_m + step.rise(@reservoir, pool.spill_at(revised, step.at)),

@@ -9,9 +9,9 @@
 // The rule doesn't foresee that a move starts a hold. So if all its plans take the pool outside its
 // targets, the planner searches for one that doesn't.
 import ./drafts { Draft }
-import ./forecasts { Forecast }
 import ./gains { Baseline, Gain }
 import ./gates { Gate, Millimeters }
+import ./horizons { Horizon }
 import ./pool { Outlook, Step, step_length }
 import ./reservoirs { Reservoir }
 import ./schedules { Schedule }
@@ -35,7 +35,7 @@ pub fn Proposal.schedules(self) -> List<Schedule> { @drafts.map(draft => draft.r
 
 pub fn propose(
   reservoir: Reservoir,
-  forecast: Forecast,
+  horizon: Horizon,
   pending: [Schedule],
   start: Moment,
 ) -> Proposal {
@@ -46,8 +46,8 @@ pub fn propose(
     if tried.gain is :meaningful { result.gain is :meaningful }
   }
 
-  course = Course.new(reservoir, forecast)
-  as_is = Baseline.new(reservoir, forecast, pending)
+  course = Course.new(reservoir, horizon)
+  as_is = Baseline.new(reservoir, horizon, pending)
   var best: Proposal? = none
   for look_ahead in look_aheads {
     for guard in guards {
@@ -59,7 +59,7 @@ pub fn propose(
   by_rule = best else panic("there's at least one rule")
   if not by_rule.outlook.is_outside_targets() { return by_rule }
 
-  settings = search.plan(reservoir, forecast, pending, start) else return by_rule
+  settings = search.plan(reservoir, horizon, pending, start) else return by_rule
   searched = follow(course, :settings(settings), as_is, start)
   if searched.rank() < by_rule.rank() { searched } else { by_rule }
 }
@@ -74,11 +74,11 @@ fn Proposal.rank(self) -> (Bool, F64, Int) {
   (@gain is not :meaningful, @outlook.miss, @drafts.sum(draft => draft.revised.orders.size))
 }
 
-// What the operating rule needs to know of a forecast. `corridor` has an entry for the end of each
+// What the operating rule needs to know of a horizon. `corridor` has an entry for the end of each
 // step, and `totals_m3` has the net inflow before each step and after the last.
 type Course {
   reservoir: Reservoir,
-  forecast: Forecast,
+  horizon: Horizon,
   steps: List<Step>,
   corridor: List<Levels>,
   totals_m3: List<F64>,
@@ -86,11 +86,11 @@ type Course {
 
 data Levels { floor_m: F64, aim_m: F64, ceiling_m: F64 }
 
-fn Course.new(reservoir: Reservoir, forecast: Forecast) -> Course {
-  steps = pool.steps_of(reservoir, forecast)
+fn Course.new(reservoir: Reservoir, horizon: Horizon) -> Course {
+  steps = pool.steps_of(reservoir, horizon)
   var totals_m3: List<F64> = [0.0]
   for i, step in steps { totals_m3.push(totals_m3[i] + step.net_inflow_m3) }
-  Course { reservoir, forecast, corridor: corridor_of(reservoir, steps), steps, totals_m3 }
+  Course { reservoir, horizon, corridor: corridor_of(reservoir, steps), steps, totals_m3 }
 }
 
 // The ceiling drops before a flood that's more than the gates can pass, and the floor rises before
@@ -172,7 +172,7 @@ fn follow(course: Course, guide: Guide, as_is: Baseline, start: Moment) -> Propo
 
   reservoir = course.reservoir
   var drafts = as_is.pending.map(schedule => Draft.new(schedule, start))
-  var level: F64 = course.forecast.level_m
+  var level: F64 = course.horizon.level_m
   for i, step in course.steps {
     if step.at >= start {
       wanted = course.wanted_openings(i, level, guide, start)
@@ -182,13 +182,13 @@ fn follow(course: Course, guide: Guide, as_is: Baseline, start: Moment) -> Propo
     level += step.rise(reservoir, drafts.sum(draft => draft.revised.flow_at(step.at)))
   }
 
-  for edit draft in drafts { keep_later_orders(edit draft, course.forecast.ends_at()) }
+  for edit draft in drafts { keep_later_orders(edit draft, course.horizon.ends_at()) }
 
   (outlook, gain) = as_is.judge(drafts.map(draft => draft.revised))
   Proposal { drafts, outlook, gain }
 }
 
-// An earlier, longer forecast may have left orders beyond this one's end. They're kept, though one
+// An earlier, longer forecast may have left orders beyond the horizon. They're kept, though one
 // may now have to wait for a hold.
 fn keep_later_orders(edit draft: Draft, end: Moment) {
   claim identical(draft.pending, old draft.pending) and draft.start == old draft.start

@@ -1,11 +1,12 @@
 import random
 import ./exact_pool { Case, close_cases }
+import ./forecasts { Forecast }
 import ./gates { Flow, Gate }
 import ./revisions
 import ./samples { closed_gates, example_reservoir, forecast_of, minute, schedule_with, storm }
 
 fn from_closed(forecast: Forecast, reservoir: Reservoir = example_reservoir()) -> Proposal {
-  propose(reservoir, forecast, closed_gates(reservoir), minute(15))
+  propose(reservoir, Horizon.of(forecast), closed_gates(reservoir), minute(15))
 }
 
 test "a steady inflow takes one move of each gate" {
@@ -64,8 +65,8 @@ test "the pool stays between its targets in each of these storms that leaves roo
 
 // Returns the plan of each operating rule.
 fn plans_for(case: Case) -> List<Proposal> {
-  course = Course.new(case.reservoir, case.forecast)
-  as_is = Baseline.new(case.reservoir, case.forecast, case.pending)
+  course = Course.new(case.reservoir, case.horizon())
+  as_is = Baseline.new(case.reservoir, case.horizon(), case.pending)
   var plans = List<Proposal>()
   for look_ahead in look_aheads {
     for guard in guards {
@@ -88,7 +89,8 @@ test "of the plans that keep the pool between its targets, the one with fewest m
 
 test "the orders only stand if no rule's plan is meaningful in exact arithmetic" (seed: u32) {
   for case in close_cases(seed, 20) {
-    if revisions.revise(case.reservoir, case.forecast, case.pending, minute(15)).schedules is none {
+    if revisions.revise(case.reservoir, case.horizon(), case.pending, minute(15)).schedules
+        is none {
       expect plans_for(case).all(plan => case.worth(plan.schedules()) is not :meaningful)
     }
   }
@@ -102,7 +104,7 @@ test "a meaningful plan is used, though one that gains too little does better ov
   case = Case { reservoir, forecast: forecast_of(101.204, inflows), pending }
   expect plans_for(case).min_by(plan => plan.outlook.miss) is some(best)
     and case.worth(best.schedules()) is :too_small
-  expect revisions.revise(reservoir, case.forecast, pending, minute(15)).schedules is some(next)
+  expect revisions.revise(reservoir, case.horizon(), pending, minute(15)).schedules is some(next)
     and case.worth(next) is :meaningful
 }
 
@@ -113,7 +115,7 @@ fn stays_inside(case: Case, orders: [Schedule], by_m: F64) -> Bool {
 }
 
 fn orders_after(case: Case) -> List<Schedule> {
-  revisions.revise(case.reservoir, case.forecast, case.pending, minute(15)).schedules
+  revisions.revise(case.reservoir, case.horizon(), case.pending, minute(15)).schedules
     else case.pending
 }
 

@@ -1,5 +1,5 @@
-// The pool's water balance: where its level goes, given a forecast and the gates' orders.
-import ./forecasts { Forecast }
+// The pool's water balance: where its level goes, given its inflow and the gates' orders.
+import ./horizons { Horizon }
 import ./reservoirs { Reservoir }
 import ./schedules { Schedule }
 
@@ -9,32 +9,38 @@ pub const step_length = 15m
 // `net_inflow_m3` is what the pool would gain with its gates closed.
 pub data Step { at: Moment, seconds: F64, net_inflow_m3: F64 }
 
-// Cuts the forecast at each quarter hour. The first and last steps may be short.
-pub fn steps_of(reservoir: Reservoir, forecast: Forecast) -> List<Step> {
-  cut(reservoir, forecast, at => min(next_quarter_hour(at), forecast.ends_at()))
-}
-
-// Also cuts it at the end of each of its own hours. No flow changes within these steps, so the
-// level moves in a straight line, and is at its highest and lowest where they meet.
-pub fn steady_steps_of(reservoir: Reservoir, forecast: Forecast) -> List<Step> {
-  cut(reservoir, forecast, at => min(next_quarter_hour(at), forecast.hour_end(at)))
-}
-
-fn cut(reservoir: Reservoir, forecast: Forecast, step_end: fn(Moment) -> Moment) -> List<Step> {
-  var steps = List<Step>(), at = forecast.issued_at
-  while at < forecast.ends_at() {
-    next = step_end(at)
-    steps.push(step_between(reservoir, forecast, at, next))
-    at = next
+// Cuts the horizon at each quarter hour. The first and last steps may be short.
+pub fn steps_of(reservoir: Reservoir, horizon: Horizon) -> List<Step> {
+  var steps = List<Step>()
+  for step in steady_steps_of(reservoir, horizon) {
+    if steps.is_empty() or step.at == step.at.round_down(step_length) {
+      steps.push(step)
+    } else {
+      edit last = steps[steps.size - 1]
+      last.seconds += step.seconds
+      last.net_inflow_m3 += step.net_inflow_m3
+    }
   }
 
   steps
 }
 
-fn step_between(reservoir: Reservoir, forecast: Forecast, at: Moment, until: Moment) -> Step {
-  seconds = (until - at).float_seconds()
-  net_inflow_m3 = forecast.volume(at, until) - reservoir.other_outflow_m3s * seconds
-  Step { at, seconds, net_inflow_m3 }
+// Also cuts it at the end of each of its periods. No flow changes within these steps, so the level
+// moves in a straight line, and is at its highest and lowest where they meet.
+pub fn steady_steps_of(reservoir: Reservoir, horizon: Horizon) -> List<Step> {
+  var steps = List<Step>()
+  for period in horizon.periods {
+    var at = period.from
+    while at < period.until {
+      next = min(next_quarter_hour(at), period.until)
+      seconds = (next - at).float_seconds()
+      net_inflow_m3 = period.inflow_m3s * seconds - reservoir.other_outflow_m3s * seconds
+      steps.push(Step { at, seconds, net_inflow_m3 })
+      at = next
+    }
+  }
+
+  steps
 }
 
 // Returns how many meters the pool rises in this step while the gates spill this flow.
@@ -61,8 +67,8 @@ pub fn Outlook.is_better_than(self, other: Outlook) -> Bool {
   @miss < other.miss and other.miss - @miss > @miss_rounding + other.miss_rounding
 }
 
-pub fn outlook(reservoir: Reservoir, forecast: Forecast, schedules: [Schedule]) -> Outlook {
-  var level: F64 = forecast.level_m
+pub fn outlook(reservoir: Reservoir, horizon: Horizon, schedules: [Schedule]) -> Outlook {
+  var level: F64 = horizon.level_m
   var seen = Outlook {
     lowest_m: level,
     highest_m: level,
@@ -71,7 +77,7 @@ pub fn outlook(reservoir: Reservoir, forecast: Forecast, schedules: [Schedule]) 
     miss_rounding: 0.0,
   }
 
-  for step in steady_steps_of(reservoir, forecast) {
+  for step in steady_steps_of(reservoir, horizon) {
     spill_m3s = spill_at(schedules, step.at)
     level += step.rise(reservoir, spill_m3s)
     seen.lowest_m = min(seen.lowest_m, level)

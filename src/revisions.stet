@@ -1,6 +1,6 @@
 // Decides whether a forecast is worth new orders, and says what became of each change.
 import ./drafts { Decision, Draft, Outcome }
-import ./forecasts { Forecast }
+import ./horizons { Horizon }
 import ./gains { Baseline, Gain }
 import ./planner
 import ./pool { Outlook, step_length }
@@ -17,7 +17,7 @@ pub data Revision { schedules: List<Schedule>?, changes: List<Change>, outlook: 
 // Revises the pending orders from `start` on.
 pub fn revise(
   reservoir: Reservoir,
-  forecast: Forecast,
+  horizon: Horizon,
   pending: [Schedule],
   start: Moment,
 ) -> Revision {
@@ -27,20 +27,19 @@ pub fn revise(
   }
 
   claim if result.schedules is some(revised) {
-    pool.outlook(reservoir, forecast, revised).miss
-      < pool.outlook(reservoir, forecast, pending).miss
+    pool.outlook(reservoir, horizon, revised).miss < pool.outlook(reservoir, horizon, pending).miss
   }
 
   // Only a meaningful change is used, and the one that the planner proposes is never held.
   claim if result.schedules is some(revised) {
-    Baseline.new(reservoir, forecast, pending).is_meaningful(revised)
+    Baseline.new(reservoir, horizon, pending).is_meaningful(revised)
   } else {
-    not Baseline.new(reservoir, forecast, pending)
-      .is_meaningful(planner.propose(reservoir, forecast, pending, start).schedules())
+    not Baseline.new(reservoir, horizon, pending)
+      .is_meaningful(planner.propose(reservoir, horizon, pending, start).schedules())
   }
 
-  as_is = Baseline.new(reservoir, forecast, pending)
-  proposal = planner.propose(reservoir, forecast, pending, start)
+  as_is = Baseline.new(reservoir, horizon, pending)
+  proposal = planner.propose(reservoir, horizon, pending, start)
   revised = proposal.schedules()
 
   // This is worked out afresh, so that the decision doesn't rest on the planner's word.

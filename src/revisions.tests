@@ -1,15 +1,16 @@
 import random
 import ./drafts { Outcome }
 import ./exact_pool { close_cases }
+import ./forecasts { Forecast }
 import ./gates { Flow, Gate, Millimeters }
 import ./samples {
-  closed_gates, example_reservoir, forecast_of, left_gate, minute, schedule_with, storm,
+  closed_gates, example_reservoir, horizon_of, left_gate, minute, schedule_with, storm,
 }
 
 fn one_gate() -> Reservoir { Reservoir { ..example_reservoir(), gates: [left_gate()] } }
 
-fn revised(forecast: Forecast, moves: [(Int, Millimeters)]) -> Revision {
-  revise(one_gate(), forecast, [schedule_with(moves)], minute(15))
+fn revised(horizon: Horizon, moves: [(Int, Millimeters)]) -> Revision {
+  revise(one_gate(), horizon, [schedule_with(moves)], minute(15))
 }
 
 fn outcomes(revision: Revision) -> List<Outcome> {
@@ -17,7 +18,7 @@ fn outcomes(revision: Revision) -> List<Outcome> {
 }
 
 test "a little more inflow is held, as one change" {
-  revision = revised(forecast_of(101.0, [23.0, 23.0]), [(-120, 500)])
+  revision = revised(horizon_of(101.0, [23.0, 23.0]), [(-120, 500)])
   expect revision.schedules is none
   expect revision.changes == [
     Change {
@@ -35,12 +36,12 @@ test "a little more inflow is held, as one change" {
 }
 
 test "a large change is held while the pending orders keep the pool between its targets" {
-  revision = revised(forecast_of(101.0, [35.0, 35.0]), [(-120, 500)])
+  revision = revised(horizon_of(101.0, [35.0, 35.0]), [(-120, 500)])
   expect revision.schedules is none and outcomes(revision) == [:no_gain]
 }
 
 test "a gate that has just closed waits for its hold, even before a flood" {
-  revision = revised(forecast_of(101.9, storm(45.0, 45.0)), [(-120, 500), (0, 0)])
+  revision = revised(horizon_of(101.9, storm(45.0, 45.0)), [(-120, 500), (0, 0)])
   expect outcomes(revision) == [:within_hold, :applied] and revision.outlook.highest_m > 102.0
   expect revision.schedules is some([schedule])
     and schedule.orders == schedule_with([(-120, 500), (0, 0), (60, 1000)]).orders
@@ -48,20 +49,20 @@ test "a gate that has just closed waits for its hold, even before a flood" {
 
 // The plan would close the gate, and withdraws the pending move while it waits for the hold.
 test "a pending move that stands isn't logged as withdrawn" {
-  revision = revised(forecast_of(100.5, [12.0]), [(0, 500), (30, 600)])
+  revision = revised(horizon_of(100.5, [12.0]), [(0, 500), (30, 600)])
   expect revision.schedules is none
   expect revision.changes.map(change => (change.first.outcome, Int(change.first.ordered_mm)))
     == [(:within_hold, 500), (:no_gain, 600)]
 }
 
 test "orders beyond a short forecast are kept, after any hold" {
-  revision = revised(forecast_of(102.5, [45.0]), [(60, 300), (600, 500)])
+  revision = revised(horizon_of(102.5, [45.0]), [(60, 300), (600, 500)])
   expect revision.schedules is some([schedule])
     and schedule.orders == schedule_with([(15, 1000), (75, 300), (600, 500)]).orders
 }
 
 test "the last order beyond a short forecast is kept too, though it has to wait for a hold" {
-  revision = revised(forecast_of(102.5, [45.0], issued: -30), [(30, 300)])
+  revision = revised(horizon_of(102.5, [45.0], issued: -30), [(30, 300)])
   expect revision.schedules is some([schedule])
     and schedule.orders == schedule_with([(15, 1000), (75, 300)]).orders
 }
@@ -76,8 +77,8 @@ test "a noisy forecast every three hours keeps the pool in range, and seldom rew
   for hour in 0..96 by 3 {
     var noisy = List<Flow>()
     for flow in truth[hour..hour + 24] { noisy.push(flow * (0.9 + 0.2 * rng.float())) }
-    forecast = forecast_of(level, noisy, issued: 60 * hour)
-    if revise(reservoir, forecast, pending, minute(60 * hour + 15)).schedules is some(next) {
+    horizon = horizon_of(level, noisy, issued: 60 * hour)
+    if revise(reservoir, horizon, pending, minute(60 * hour + 15)).schedules is some(next) {
       pending = next
       rewrites += 1
     }
@@ -94,7 +95,7 @@ test "a noisy forecast every three hours keeps the pool in range, and seldom rew
 
 test "orders are only revised for a change that's meaningful in exact arithmetic" (seed: u32) {
   for case in close_cases(seed, 20) {
-    if revise(case.reservoir, case.forecast, case.pending, minute(15)).schedules is some(next) {
+    if revise(case.reservoir, case.horizon(), case.pending, minute(15)).schedules is some(next) {
       expect case.worth(next) is :meaningful | :at_limit
     }
   }
@@ -102,7 +103,7 @@ test "orders are only revised for a change that's meaningful in exact arithmetic
 
 test "the logged levels and the warning go by every moment of the forecast" (seed: u32) {
   for case in close_cases(seed, 20) {
-    revision = revise(case.reservoir, case.forecast, case.pending, minute(15))
+    revision = revise(case.reservoir, case.horizon(), case.pending, minute(15))
     levels = case.levels(revision.schedules else case.pending)
     (some(lowest), some(highest)) = (levels.min_by(level => level), levels.max_by(level => level))
       else panic("a forecast has a start")
@@ -116,7 +117,7 @@ test "the logged levels and the warning go by every moment of the forecast" (see
 
 test "every change is logged with the opening that's really ordered" (seed: u32) {
   for case in close_cases(seed, 20) {
-    revision = revise(case.reservoir, case.forecast, case.pending, minute(15))
+    revision = revise(case.reservoir, case.horizon(), case.pending, minute(15))
     for schedule in revision.schedules else case.pending {
       for change in revision.changes.filter(each => each.gate == schedule.gate.name) {
         expect change.first.ordered_mm == schedule.opening_at(change.first.at)
@@ -149,8 +150,8 @@ test "whatever forecasts arrive, the gate's real moves keep its rules" (
   for arrival in arrivals {
     var inflows: List<Flow> = [F64(arrival.inflow)]
     for hour in 0..arrival.hours % 8 { inflows.push(F64(arrival.later_inflows[hour % 3])) }
-    forecast = forecast_of(99.5 + F64(arrival.level) / 20.0, inflows, issued: now)
-    if revise(reservoir, forecast, [pending], minute(now + 15)).schedules is some([next]) {
+    horizon = horizon_of(99.5 + F64(arrival.level) / 20.0, inflows, issued: now)
+    if revise(reservoir, horizon, [pending], minute(now + 15)).schedules is some([next]) {
       expect next.opening_at(minute(now)) == opening
       for at in now..now + 1440 by 15 {
         change = (next.opening_at(minute(at)) - pending.opening_at(minute(at))).abs()
@@ -178,6 +179,6 @@ test "any reservoir and forecast that can be read can be planned for" (
   age_micros: u32,
 ) {
   forecast = Forecast { ..generated, issued_at: minute(0) - 1us * (age_micros % 2_000_000_000) }
-  outlook = revise(reservoir, forecast, closed_gates(reservoir), minute(15)).outlook
+  outlook = revise(reservoir, Horizon.of(forecast), closed_gates(reservoir), minute(15)).outlook
   expect outlook.miss >= 0.0 and outlook.lowest_m <= outlook.highest_m
 }

@@ -2,6 +2,7 @@
 import json
 import ./forecasts { Forecast, Inflows }
 import ./gates { Flow, Gate, Millimeters }
+import ./horizons { Horizon }
 import ./reservoirs { Level, Reservoir }
 import ./schedules { Schedule }
 
@@ -26,6 +27,10 @@ pub fn schedule_with(moves: [(Int, Millimeters)], gate: Gate = left_gate()) -> S
 
 pub fn forecast_of(level_m: Level, hourly_inflow_m3s: Inflows, issued: Int = 0) -> Forecast {
   Forecast { issued_at: minute(issued), level_m, hourly_inflow_m3s }
+}
+
+pub fn horizon_of(level_m: Level, hourly_inflow_m3s: Inflows, issued: Int = 0) -> Horizon {
+  Horizon.of(forecast_of(level_m, hourly_inflow_m3s, issued))
 }
 
 // Returns two days of inflows, which rise from `base` to `peak` at that hour and fall back.

@@ -1,11 +1,11 @@
 // Searches for a plan that keeps the pool between its targets, with the holds and notches in mind.
 //
 // It covers the plans that move all the gates to one share of their travel, and then leave them for
-// the longest of their holds. Going back from the forecast's end, it finds the levels from which
+// the longest of their holds. Going back from the horizon's end, it finds the levels from which
 // such a move can save the pool at each quarter hour. Going forward, it then makes each move as
 // late as it can.
-import ./forecasts { Forecast }
 import ./gates { Millimeters }
+import ./horizons { Horizon }
 import ./pool { Step, step_length }
 import ./reservoirs { Reservoir }
 import ./schedules { Schedule }
@@ -25,13 +25,13 @@ pub data Setting { openings: List<Millimeters>, flow: F64 }
 // Returns a setting for each quarter hour from `start` on, or none if no such plan will do.
 pub fn plan(
   reservoir: Reservoir,
-  forecast: Forecast,
+  horizon: Horizon,
   pending: [Schedule],
   start: Moment,
 ) -> List<Setting>? {
-  var level_m: F64 = forecast.level_m
+  var level_m: F64 = horizon.level_m
   var quarters = List<List<Step>>()
-  for step in pool.steady_steps_of(reservoir, forecast) {
+  for step in pool.steady_steps_of(reservoir, horizon) {
     if step.at < start {
       level_m += step.rise(reservoir, pool.spill_at(pending, step.at))
     } else if step.at == step.at.round_down(step_length) {
@@ -145,8 +145,8 @@ fn Search.back_from(self, ends: [Range], flow: F64, first: Int, end: Int) -> Lis
     .filter(range => range.high_m - range.low_m >= sliver_m)
 }
 
-// Returns, for each quarter hour and for the forecast's end, the levels from which a move then can
-// keep the pool in range for the rest of the forecast.
+// Returns, for each quarter hour and for the horizon's end, the levels from which a move then can
+// keep the pool in range for the rest of the horizon.
 fn Search.savable_levels(self) -> List<List<Range>> {
   end = @quarters.size
   var savable = List.filled(end, List<Range>())
@@ -161,7 +161,7 @@ fn Search.savable_levels(self) -> List<List<Range>> {
       safe[i].extend(savable[at])
       merge(edit safe[i])
 
-      // These are the moves whose holds end now. The forecast's end cuts the last ones short.
+      // These are the moves whose holds end now. The horizon's end cuts the last ones short.
       last = if at == end { end - 1 } else { at - @hold }
       for moved in max(at - @hold, 0)..=last {
         savable[moved].append(@back_from(safe[i], setting.flow, moved, at))
