@@ -3,7 +3,6 @@
 ## Open questions
 - **Does "between its targets throughout" include the level that the forecast starts from?** The program takes it to. So if the pool starts even a millimeter outside its targets, new orders have to gain the limit in README.md.
 - **Should a forecast from before `init` be usable?** It's rejected, even if no gate has moved since its issue, so there are no new orders until a fresh one comes. To use it safely, `init` would have to be told how long each gate has stood where it is.
-- **After a short forecast ends, should a gate go back to the opening that a longer one had planned?** It stays where the short one left it until its next pending order. So a calm three-hour forecast can leave the gates shut for hours of a flood that the longer one foresaw, and nothing is logged about those hours.
 - **Can the clock be relied on?** If it's set back past an order that was carried out, that order can be withdrawn, and the gate then reverses within its hold. While the clock is behind, fresh forecasts are also rejected as from the future. The program can't tell which time is right, so it needs a clock that's synchronized before it starts.
 - **Can the desk report what it has carried out?** If a hung disk holds up the last rename past an order's time, the desk makes that move late, while its hold still counts from the order's time. The program logs an error, but can't tell what the desk did.
 - **Should a forecast that can't be filed away hold up later ones?** It does, so a stray file and an unusable rejected/ keep a flood's forecast waiting, with an error logged at each try.
@@ -17,6 +16,7 @@
 5. An order that the desk may already be carrying out is never changed, and no order is forgotten until a later one has replaced it.
 6. The order file is rewritten only for a meaningful change, as README.md defines it, and never for a difference in rounding.
 7. A meaningful change that the program finds is never held as too small.
+8. A forecast that's been used is never forgotten for a time that no later one covers, until one issued over 48 hours after it is used.
 
 ## Other rules
 - The desk is assumed to carry out every order on time, since there's no feedback from the gates.
@@ -26,19 +26,21 @@
 - A hold counts from the order's time, so it should include the time that the gate takes to travel.
 - Orders fall on the quarter hours, and all gates aim for the same share of their travel.
 - While the pending orders keep the pool between its targets, every change is held, however large.
-- Doing better overall means a smaller sum, over time, of the squared distance outside the targets. That sum goes by the level at each quarter hour and at the end of each of the forecast's hours. The gain, "throughout" and the logged levels go by every moment.
+- Doing better overall means a smaller sum, over time, of the squared distance outside the targets. That sum goes by the level at each quarter hour and at the end of each forecast hour that counts. The gain, "throughout" and the logged levels go by every moment.
 - Of the plans that the planner tries, it uses the best that's meaningful, even if one that gains too little does better overall.
 - A repeated forecast is judged like any other, so it can still revise the orders.
 - A pool that's outside its targets only by rounding gets no warning. Nor does one that starts outside them and is back by the first quarter hour.
 - A plan aims to stay a tenth of the range inside each target, and goes nearer if the holds or the notches leave no other way. It doesn't draw the pool below the low target on purpose, even before a flood that can't be held.
 - After `init`, a gate waits for its hold before it moves either way, since its last move is unknown.
-- A gate stays at its last opening until a new order. Pending orders beyond a shorter forecast's end are kept.
-- A forecast is rejected if it's issued over 5 minutes in the future or before the last one that was used, or if it ends before a new order could take effect. One with the same issue time is a correction, and is used.
+- A gate stays at its last opening until a new order. Pending orders beyond the last hour that counts are kept.
+- A correction replaces only the times that it covers, and a rejected file never counts. But a forecast is used once its orders are in force. If its archiving then fails, it still counts, even if it's unfit by its next try and goes to rejected/.
+- What's been forecast is kept in work/timeline. Forecasts that were used before the program kept that file don't count.
+- A forecast is rejected if it's issued over 5 minutes in the future or before the last one that was used, or if its own hours end before a new order could take effect. One with the same issue time is a correction, and is used.
 - A file is rejected if it has over 1 MiB, or a number outside the ranges in src/gates.stet and src/reservoirs.stet, such as a negative inflow or a level of -9999.
 - A file that isn't whole JSON, or can't be read, is rejected once it has been unchanged for 5 minutes and isn't known to be open for writing. That's only known on a local disk, and for the program's own user's files unless it runs as root.
 - A file that turns out to be half written once it's in work/taken/ goes back to drop/ to wait. If a newer file has its name there, it's rejected at once.
 - Folders, links, pipes and names that begin with a dot or end in ~ stay in drop/.
 - drop/ is also read every 30 seconds, since Linux doesn't report what another machine writes to a share.
-- If the disk fails or the order file is damaged while the watcher runs, it logs the error and tries again at each reading of drop/. Later forecasts wait their turn.
+- If the disk fails, or the order file or a record in work/ is damaged, while the watcher runs, it logs the error and tries again at each reading of drop/. Later forecasts wait their turn.
 - A kept file's name is the time, a number and the last 200 bytes of its own name. Nothing in archive/ or rejected/ is ever replaced or removed.
 - After a crash, a forecast may be used again. After a failed sync and a power loss, it may be archived twice.

@@ -18,6 +18,8 @@ Drop a forecast. It gives the pool's level at its issue time, and the mean inflo
     sleep 1
     cat dam/desk/orders.json
 
+**A forecast replaces only the times that it covers.** After its end, the inflow at each moment is that of the last forecast used that covers that moment, if that was issued at most 48 hours before the new one. The plan, the logged levels and the warning run to the end of the last hour that counts. What's been forecast outlasts restarts and `init`, and doesn't depend on archive/.
+
 Standard error logs each change as `applied`, `held` or `refused`, with its reason, and warns if the pool will be outside its targets. SIGTERM or Ctrl-C stops the watcher.
 
 | In the site's folder | What it is |
@@ -32,7 +34,7 @@ These folders have to be on one file system. A sender has to open its file afres
 
 **The desk** should read orders.json within the minute before each quarter hour, and move each gate to the `opening_mm` of the order that's due. A list begins with orders that are already past. The desk mustn't change or remove the file, which is also the program's record of the gates.
 
-**The order file is only rewritten for a meaningful change.** New orders have to do better by the pool overall, by more than rounding. If they keep the pool between its targets throughout the forecast, that's enough. Otherwise, at some time they also have to leave it at least **1 cm** less far outside its targets than the pending orders would. Where all the gates, fully open, pass less than 1 cm of the pool's depth in a quarter hour, that smaller depth is the limit. Any other change is logged as held, the logged levels and the warning are those of the orders that stand, and the forecast is archived.
+**The order file is only rewritten for a meaningful change.** New orders have to do better by the pool overall, by more than rounding. If they keep the pool between its targets throughout, from the forecast's own level to the end of the last hour that counts, that's enough. Otherwise, at some time they also have to leave it at least **1 cm** less far outside its targets than the pending orders would. Where all the gates, fully open, pass less than 1 cm of the pool's depth in a quarter hour, that smaller depth is the limit. Any other change is logged as held, the logged levels and the warning are those of the orders that stand, and the forecast is archived.
 
 **Openings are notches:** the multiples of the gate's band, and its full travel. A multiple that's less than a band from the top is left out.
 
@@ -48,12 +50,14 @@ For every schedule that the program plans or accepts from the order file:
 For every forecast:
 - A revision starts from the orders in the file, and neither adds nor changes one that's due in less than five minutes by the clock.
 - A forecast is only planned for if those orders say where each gate has stood since five minutes after its issue, or earlier.
+- The plan is for the forecast's own level and hours, and then for what's recorded of earlier ones, for as long as that follows on.
+- A forecast is recorded once its orders are synced, and before it's archived. The record keeps all of its hours, and of earlier forecasts just the times that it doesn't cover, unless they were issued over 48 hours before it. The record reads back as it was saved.
 - The order file is only replaced after a revision, and with that revision's orders. It only leaves out orders that had been replaced, both by the clock and at the forecast's issue time.
 - The new file is only moved into place if, once it's written, the clock still shows at least a minute until any order that changed. If it no longer does once the file has been moved, an error is logged.
 - The forecast is archived only after any revised orders have been saved and synced. If the orders stand, they're synced first too.
 - A file is only taken from drop/ if it was seen to be whole JSON, or wasn't known to be open for writing.
 - Once the use of a forecast fails, that reading of drop/ takes and uses no other.
-- The program removes no file but its draft of the orders, and replaces none but the order file and work/latest-issue.
+- The program removes no file but its draft of the orders, and replaces none but the order file, work/latest-issue and work/timeline.
 
 **Where the proofs stop.** They're about orders, and not about what a gate really does. They take it that the clock agrees with the desk's, and that nobody else edits the order file or changes a gate in reservoir.json. They say which file calls are made and in what order, and not what a crash leaves. Nothing limits how long the last rename itself takes: if a hung disk holds that up for over a minute, an order can be late. The log then has an error, and the gates should be checked against the order file.
 
@@ -65,6 +69,7 @@ The order file is checked against each gate's travel, band and hold whenever it'
 ## What's only tested
 - The model of the pool, and how well the plans keep it between its targets. On drawn cases, the planner keeps it between them whenever that can be done, with 1 cm to spare, by moving the gates together and a whole hold apart. It may miss a plan that moves them separately. If the pool can't be kept between its targets, the plan is a heuristic's, and with long holds it may be far from the best.
 - That the check for a meaningful change follows the rule above, and isn't swayed by rounding. It's compared with a model in exact arithmetic, on drawn cases.
+- That the logged levels and the warning follow from all the forecasts that count. Drawn runs of forecasts are compared with that model.
 - That the proved parts add up at the desk, that orders fall on the quarter hours, and the names in the order file. A test plays the desk against that file, over drawn forecasts and restarts.
 - That `init` records the given openings and the time, from which the first hold counts.
 - That slow syncs can't deliver an order late, and that a kill, a power loss or a disk fault loses no forecast and archives none ahead of its orders.

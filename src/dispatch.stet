@@ -33,13 +33,25 @@ pub fn use_forecast(site: Site, name: Str) {
   claim if succeeds { Site.archive returned _ or Site.reject returned _ }
   claim before Site.reject(_, rejected) { rejected == name and revisions.revise never called }
 
-  // The revision is for this file's forecast, and this site's reservoir.
+  // The revision is for this file's forecast, what earlier ones say of the times after it, and this
+  // site's reservoir.
   claim before revisions.revise(reservoir, horizon, _, _) {
     identical(reservoir, site.reservoir)
       and last read_forecast(_, file) returned used
       and file == name
-      and identical(horizon, Horizon.of(used))
+      and last Site.load_timeline returned earlier
+      and identical(horizon, Horizon.of(used, earlier.updated(used).periods))
   }
+
+  // A forecast is added to the timeline once its orders are in force, and before it's archived.
+  claim before Site.save_timeline(_, saved) {
+    Site.sync_orders returned _
+      and last read_forecast returned used
+      and last Site.load_timeline returned earlier
+      and identical(saved, earlier.updated(used))
+  }
+
+  claim before Site.archive(_, _) { Site.save_timeline returned _ }
 
   // The revision starts from what the desk has, and leaves it five minutes' notice.
   claim before revisions.revise(_, _, pending, from) {
@@ -84,7 +96,9 @@ pub fn use_forecast(site: Site, name: Str) {
     return reject(site, name, unfit.reason)
   }
 
-  revision = revisions.revise(site.reservoir, Horizon.of(forecast), pending, start)
+  timeline = site.load_timeline().updated(forecast)
+  revision =
+    revisions.revise(site.reservoir, Horizon.of(forecast, timeline.periods), pending, start)
   site.save_latest_issue(forecast.issued_at)
   if revision.schedules is some(revised) {
     // The next forecast is issued no earlier than this one, and needs what was spilled since then.
@@ -95,6 +109,9 @@ pub fn use_forecast(site: Site, name: Str) {
   }
 
   log_revision(name, revision)
+
+  // This comes after the orders, since a forecast whose orders fail may yet be rejected.
+  site.save_timeline(timeline)
   site.archive(name)
   logging.info("archived", [("forecast", "{name}")])
 }

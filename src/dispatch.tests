@@ -6,6 +6,7 @@ import ./reservoirs { Area, Reservoir }
 import ./samples {
   closed_gates, forecast_of, left_gate, minute, reservoir_file, schedule_with, storm,
 }
+import ./setup
 
 with Fs, Disk, Disks, FileInfo, FileControl = FakeDisk.new(), Log = FakeLog.new()
 
@@ -278,6 +279,23 @@ test "a brief peak that can't be prevented gets a warning, with its true level" 
 }
 
 // ## Short forecasts
+
+test "a forecast whose orders failed, and that's rejected at its next try, doesn't count" {
+  site = open_site()
+  Fs.rename.answer_next(:failed(:full))
+  expect use(site, "flood", flood()) fails io.Error { reason: :full, .. }
+
+  _ = tasks.sleep(10m)
+  io.remove("dam/desk/orders.json")
+  site.create_orders(
+    setup.standing_schedules(site.reservoir.gates, ["left=0", "right=0"], minute(10)),
+    minute(10),
+  )
+  use_forecast(site, "flood")
+  expect was_logged("it was issued before init")
+  use_next(site, "calm", forecast_of(101.0, [2.0], issued: 11))
+  expect was_logged(`orders stand forecast="calm" lowest_m="101.00" highest_m="101.00"`)
+}
 
 test "a short calm forecast doesn't withdraw the orders for the rest of a flood" {
   site = open_site()

@@ -8,6 +8,7 @@ import ./planner
 import ./reservoirs { Reservoir }
 import ./samples { closed_gates, example_reservoir, forecast_of, minute, schedule_with }
 import ./schedules { Schedule }
+import ./timelines { Timeline }
 
 // Levels are whole millimeters, areas and flows are whole numbers, and times are whole minutes.
 // `earlier` has every forecast that was used before this one, in order of use.
@@ -117,11 +118,11 @@ pub fn Case.worth(self, revised: [Schedule]) -> Worth {
   worth
 }
 
-// Returns what the program plans for, in a case with no earlier forecasts.
+// Returns what the program plans for.
 pub fn Case.horizon(self) -> Horizon {
-  require @earlier.is_empty()
-
-  Horizon.of(@forecast)
+  var timeline = Timeline.empty()
+  for used in @earlier + [@forecast] { timeline = timeline.updated(used) }
+  Horizon.of(@forecast, timeline.periods)
 }
 
 // Returns cases in which new orders often gain little or nothing.
@@ -161,10 +162,20 @@ fn near_a_target(edit rng: random.Rng) -> Case {
   reservoir = Reservoir { ..example_reservoir(), area_m2: pick(edit rng, [4e5, 2e6, 9e6, 3e7]) }
   tenths = rng.below(11)
   pending = reservoir.gates.map(gate => standing_near(gate, gate.travel_mm * tenths / 10))
-  var inflows = List<Flow>()
-  for _ in 0..=rng.below(3) { inflows.push(F64(max(10 * tenths + rng.below(31) - 13, 0))) }
+  inflows = inflows_near(edit rng, 10 * tenths, most_hours: 3)
   level_m = pick(edit rng, [100.0, 102.0]) + F64(rng.below(61) - 30) / 1000.0
-  Case { reservoir, forecast: forecast_of(level_m, inflows, issued: -rng.below(15)), pending }
+  forecast = forecast_of(level_m, inflows, issued: -rng.below(15))
+  earlier = List.filled_by(rng.below(2), _ => {
+    forecast_of(101.0, inflows_near(edit rng, 10 * tenths, most_hours: 6), -15 - rng.below(60))
+  })
+
+  Case { reservoir, forecast, pending, earlier }
+}
+
+fn inflows_near(edit rng: random.Rng, flow: Int, most_hours: Int) -> List<Flow> {
+  var inflows = List<Flow>()
+  for _ in 0..=rng.below(most_hours) { inflows.push(F64(max(flow + rng.below(31) - 13, 0))) }
+  inflows
 }
 
 fn standing_near(gate: Gate, opening_mm: Int) -> Schedule {

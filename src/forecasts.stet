@@ -26,6 +26,10 @@ pub table Unfit   | reason: Str {
 
 pub fn Forecast.ends_at(self) -> Moment { @issued_at + 1h * @hourly_inflow_m3s.size }
 
+pub spec fn Forecast.covers(self, time: Moment) -> Bool {
+  @issued_at <= time < @issued_at + 1h * @hourly_inflow_m3s.size
+}
+
 // `start` is the earliest time for a new order, and `latest` is the issue time of the last forecast
 // that was used. One with that same time is a correction, or is being retried after a crash.
 pub fn Forecast.unfit(

@@ -12,6 +12,7 @@ import ./watcher
 // them.
 claim never uses Site.archive except [dispatch.use_forecast]
 claim never uses Site.save_orders except [dispatch.use_forecast]
+claim never uses Site.save_timeline except [dispatch.use_forecast]
 claim never uses Site.reject except [dispatch.use_forecast]
 claim never uses Site.file_away except [Site.archive, Site.reject]
 claim never uses Site.create_orders except [init]
@@ -28,6 +29,7 @@ claim never uses files except [
   Site.put_back,
   Site.file_away,
   Site.save_latest_issue,
+  Site.save_timeline,
 ]
 
 // Revises a reservoir's spill orders as inflow forecasts arrive.

@@ -1,8 +1,8 @@
 // These tests run the real main on a simulated machine.
 import server/scenarios {
   CommandResult, becomes_true, check_all_or_nothing, check_concurrent, checkpoint, consistently,
-  main_host, power_loss, read_file, remove_file, run_command, send_sigterm, set_disk_fault, start,
-  wait, write_file,
+  main_host, power_loss, read_file, read_file_bytes, remove_file, run_command, send_sigterm,
+  set_disk_fault, start, wait, write_file,
 }
 import io
 import json
@@ -316,8 +316,8 @@ test "while a file of the site's is damaged, forecasts wait their turn" with sce
   with_watcher(() => {
     write_file("dam/drop/calm", drought(issued: -2))
     wait(1s)
-    path = each("dam/desk/orders.json", "dam/work/latest-issue")
-    sound = read_file(path) else ""
+    path = each("dam/desk/orders.json", "dam/work/latest-issue", "dam/work/timeline")
+    sound = read_file_bytes(path) else []
     write_file(path, "damaged")
     since = checkpoint()
     main_host().edit_disk(disk => {

@@ -1,4 +1,5 @@
 // The folder that holds one reservoir's files.
+import bytes
 import error
 import io
 import json
@@ -7,6 +8,7 @@ import time
 import ./order_file
 import ./reservoirs { Reservoir }
 import ./schedules { Schedule }
+import ./timelines { Timeline }
 
 // A forecast of a whole year is some 100 KB, so a file that's larger than this is something else.
 pub const max_forecast_bytes = 1 << 20
@@ -48,10 +50,10 @@ pub fn Site.create_orders(self, standing: [Schedule], now: Moment) {
 
 pub fn Site.load_orders(self) -> List<Schedule> {
   claim if succeeds {
-    last io.read(path, _) returned bytes
+    last io.read(path, _) returned text
       and path == @orders_path()
       and last order_file.decode(decoded, gates) returned loaded
-      and decoded == bytes
+      and decoded == text
       and identical(gates, @reservoir.gates)
       and identical(loaded, result)
   }
@@ -194,4 +196,30 @@ pub fn Site.save_latest_issue(self, issued_at: Moment) {
   claim before io.save(path, _, _) { path == @latest_issue_path() }
 
   io.save(@latest_issue_path(), "{issued_at}\n")
+}
+
+fn Site.timeline_path(self) -> Path { "{@top}/work/timeline" }
+
+pub fn Site.load_timeline(self) -> Timeline {
+  claim if succeeds {
+    io.read(@timeline_path()) failed io.Error { reason: :missing, .. }
+      or last io.read(path, _) returned contents
+        and path == @timeline_path()
+        and identical(bytes.try_decode<Timeline>(contents), result)
+  }
+
+  saved = io.read(@timeline_path()) catch io.Error { reason: :missing, .. } {
+    return Timeline.empty()
+  }
+
+  bytes.try_decode<Timeline>(saved) else fail error.other("work/timeline is damaged")
+}
+
+pub fn Site.save_timeline(self, timeline: Timeline) {
+  claim never uses files except [io.save]
+  claim before io.save(path, contents, is_durable) {
+    path == @timeline_path() and contents == bytes.encode(timeline) and is_durable
+  }
+
+  io.save(@timeline_path(), bytes.encode(timeline))
 }
