@@ -1,13 +1,14 @@
 // These tests run the real main on a simulated machine.
 import server/scenarios {
   CommandResult, becomes_true, check_all_or_nothing, check_concurrent, checkpoint, consistently,
-  main_host, power_loss, read_file, read_file_bytes, remove_file, run_command, send_sigterm,
-  set_disk_fault, start, wait, write_file,
+  main_host, move_clock, power_loss, read_file, read_file_bytes, remove_file, run_command,
+  send_sigterm, set_disk_fault, start, wait, write_file,
 }
 import io
 import json
 import ./forecasts { Forecast }
 import ./order_file
+import ./reservoirs { Level }
 import ./samples { example_reservoir, minute, reservoir_file, closed_gates, forecast_of, storm }
 import ./schedules { Schedule }
 
@@ -420,5 +421,85 @@ test "what's been forecast outlasts a restart, a crash, init and an emptied arch
 
     start(["watch", "dam"])
     expect_orders_stand(forecast_of(100.6, [2.0], issued: 60), "100.87")
+  })
+}
+
+// ## A clock that's wrong
+
+// Six hours in which the pool stays at this level, if the gates are shut.
+fn steady(level_m: Level, issued: Int) -> Text {
+  json.encode(forecast_of(level_m, List.filled(6, 2.0), issued))
+}
+
+test "a clock that's set back doesn't withdraw an order that was carried out" with scenarios {
+  with_watcher(() => {
+    write_file("dam/drop/high", steady(102.5, issued: 0))
+    wait(20m)
+    expect openings_at(15) == [1000, 1500]
+    at_the_desk = read_file("dam/desk/orders.json")
+
+    is_restarted = each(false, true)
+    if is_restarted { send_sigterm() }
+    move_clock(-15m)
+    since = checkpoint()
+    if is_restarted { start(["watch", "dam"]) }
+    write_file("dam/drop/low", steady(100.2, issued: 5))
+    wait(13m)
+    expect names_in("drop") == ["low"] and read_file("dam/desk/orders.json") == at_the_desk
+
+    refusals = since.log_lines().filter(line => line.contains("the clock is behind"))
+    expect refusals.size >= 26 and refusals.all(line => line.starts_with("error: "))
+    expect refusals[0].contains("2027-03-01T09:05:") and refusals[0].contains("2027-03-01T09:20:")
+
+    expect becomes_true(3m - 1s, () => names_in("archive").size == 2)
+    expect [15, 74, 75, 134, 135].map(at => openings_at(at))
+      == [[1000, 1500], [1000, 1500], [0, 1500], [0, 1500], [0, 0]]
+  })
+}
+
+test "a forecast waits, and isn't rejected, while the clock is a day behind" with scenarios {
+  with_watcher(() => {
+    send_sigterm()
+    move_clock(-24h)
+    start(["watch", "dam"])
+    wait(5m)
+    write_file("dam/drop/flood", flood(issued: 5))
+    write_file("dam/drop/stray", `{"hello": 1}`)
+    wait(5m)
+    expect names_in("drop") == ["flood", "stray"]
+
+    move_clock(24h)
+    expect becomes_true(32s, () => names_in("drop").is_empty())
+    wait(1s)
+    expect names_in("archive").size == 1 and names_in("rejected").size == 1
+  })
+}
+
+const minutes_in_a_year = 365 * 24 * 60
+
+test "a successful init is the way out after a clock that ran far ahead" with scenarios {
+  with_watcher(() => {
+    move_clock(1m * minutes_in_a_year)
+    if each(false, true) {
+      write_file("dam/drop/ahead", flood(issued: minutes_in_a_year))
+    }
+
+    wait(2m)
+    archived = names_in("archive").size
+    move_clock(-1m * minutes_in_a_year)
+
+    send_sigterm()
+    expect run_command("init dam left=0 right=0").exit_code == 1
+    start(["watch", "dam"])
+    write_file("dam/drop/waiting", steady(101.0, issued: 2))
+    wait(10m)
+    expect names_in("drop") == ["waiting"]
+
+    send_sigterm()
+    remove_file("dam/desk/orders.json")
+    expect run_command("init dam left=0 right=0") == CommandResult {}
+    start(["watch", "dam"])
+    expect_orders_stand(forecast_of(101.0, [3.0], issued: 12), "101.01")
+    expect names_in("archive").size == archived + 1
   })
 }
