@@ -6,6 +6,7 @@ import server/scenarios {
 }
 import io
 import json
+import random
 import ./forecasts { Forecast }
 import ./order_file
 import ./reservoirs { Level }
@@ -501,5 +502,60 @@ test "a successful init is the way out after a clock that ran far ahead" with sc
     start(["watch", "dam"])
     expect_orders_stand(forecast_of(101.0, [3.0], issued: 12), "101.01")
     expect names_in("archive").size == archived + 1
+  })
+}
+
+// What a test knows of the watcher's clock, which is `offset` ahead of the true time. The watcher
+// has surely seen `seen`, and nothing after `highest`.
+data Dial { offset: Duration = 0s, seen: Moment, highest: Moment }
+
+fn Dial.time(self) -> Moment { now() + @offset }
+
+// Lets time pass, and checks the rules. The watcher reads drop/ at least every half minute.
+fn Dial.run_for(edit self, span: Duration) {
+  (was, waiting, since) = (orders(), names_in("drop"), checkpoint())
+  is_caught_up = @time() >= @highest - 1m
+  wait(span)
+  for i, schedule in orders() {
+    expect schedule.orders.filter(order => order.at <= @seen)
+      == was[i].orders.filter(order => order.at <= @seen)
+  }
+
+  if @time() < @seen - 1m {
+    expect orders() == was and names_in("drop") == waiting
+    expect since.was_logged("error: ")
+  }
+
+  if is_caught_up {
+    expect names_in("drop").is_empty() and not since.was_logged("error: ")
+  }
+
+  (@seen, @highest) = (max(@seen, @time() - 31s), max(@highest, @time()))
+}
+
+// The forecasts share an issue time, so none is superseded, and no order is forgotten.
+test "whatever the clock does, an order whose time has been seen to pass is never changed" (
+  seed: u32,
+) with scenarios {
+  with_watcher(() => {
+    var rng = random.new(seed), dial = Dial { seen: minute(0), highest: now() }
+    for number in 0..10 {
+      is_restarted = rng.below(3) == 0
+      if is_restarted { power_loss() }
+
+      // The clock is put right, or moved by up to two minutes, or by up to half an hour.
+      most = [0, 120, 1800][rng.below(3)]
+      jump = if most == 0 { 0s - dial.offset } else { 1s * (rng.below(2 * most) - most) }
+      move_clock(jump)
+      dial.offset += jump
+
+      if is_restarted { start(["watch", "dam"]) }
+      (level_m, inflow) = if number % 2 == 0 { (102.5, 60.0) } else { (100.2, 2.0) }
+      write_file("dam/drop/{number}", json.encode(forecast_of(level_m, List.filled(8, inflow))))
+      dial.run_for(32s)
+      dial.run_for(32s + 1s * rng.below(500))
+    }
+
+    expect names_in("rejected").is_empty()
   })
 }
