@@ -3,7 +3,7 @@
 ## Open questions
 - **Does "between its targets throughout" include the level that the forecast starts from?** The program takes it to. So if the pool starts even a millimeter outside its targets, new orders have to gain the limit in README.md.
 - **Should a forecast from before `init` be usable?** It's rejected, even if no gate has moved since its issue, so there are no new orders until a fresh one comes. To use it safely, `init` would have to be told how long each gate has stood where it is.
-- **Can the clock be relied on?** If it's set back past an order that was carried out, that order can be withdrawn, and the gate then reverses within its hold. While the clock is behind, fresh forecasts are also rejected as from the future. The program can't tell which time is right, so it needs a clock that's synchronized before it starts.
+- **Should `init` forget a forecast that was issued by a clock that ran ahead?** The ticket has forecasts outlast `init`, so it's kept, but no longer supersedes fresh ones. It counts once their hours reach its issue time, even if that's a year later. To forget every forecast, remove work/timeline.
 - **Can the desk report what it has carried out?** If a hung disk holds up the last rename past an order's time, the desk makes that move late, while its hold still counts from the order's time. The program logs an error, but can't tell what the desk did.
 - **Should a forecast that can't be filed away hold up later ones?** It does, so a stray file and an unusable rejected/ keep a flood's forecast waiting, with an error logged at each try.
 - **Does any sender keep its file open between forecasts?** A whole file is taken even if it's still open. Whatever is written to it later overwrites the archived forecast and is never used. Waiting for it to close would hold up such a sender's first forecast instead.
@@ -17,6 +17,7 @@
 6. The order file is rewritten only for a meaningful change, as README.md defines it, and never for a difference in rounding.
 7. A meaningful change that the program finds is never held as too small.
 8. A forecast that's been used is never forgotten for a time that no later one covers, until one issued over 48 hours after it is used.
+9. An order whose time the watcher has seen pass is never changed, whatever the clock does afterwards.
 
 ## Other rules
 - The desk is assumed to carry out every order on time, since there's no feedback from the gates.
@@ -33,14 +34,16 @@
 - A plan aims to stay a tenth of the range inside each target, and goes nearer if the holds or the notches leave no other way. It doesn't draw the pool below the low target on purpose, even before a flood that can't be held.
 - After `init`, a gate waits for its hold before it moves either way, since its last move is unknown.
 - A gate stays at its last opening until a new order. Pending orders beyond the last hour that counts are kept.
+- A plan ends at the first time that no forecast covers.
 - A correction replaces only the times that it covers, and a rejected file never counts. But a forecast is used once its orders are in force. If its archiving then fails, it still counts, even if it's unfit by its next try and goes to rejected/.
 - What's been forecast is kept in work/timeline. Forecasts that were used before the program kept that file don't count.
-- A forecast is rejected if it's issued over 5 minutes in the future or before the last one that was used, or if its own hours end before a new order could take effect. One with the same issue time is a correction, and is used.
+- A forecast is rejected if it's issued over 5 minutes in the future or before the last one that was used, or if its own hours end before a new order could take effect. One with the same issue time is a correction, and is used. After `init`, a used forecast that was issued over 5 minutes in the future supersedes no other.
 - A file is rejected if it has over 1 MiB, or a number outside the ranges in src/gates.stet and src/reservoirs.stet, such as a negative inflow or a level of -9999.
 - A file that isn't whole JSON, or can't be read, is rejected once it has been unchanged for 5 minutes and isn't known to be open for writing. That's only known on a local disk, and for the program's own user's files unless it runs as root.
 - A file that turns out to be half written once it's in work/taken/ goes back to drop/ to wait. If a newer file has its name there, it's rejected at once.
 - Folders, links, pipes and names that begin with a dot or end in ~ stay in drop/.
 - drop/ is also read every 30 seconds, since Linux doesn't report what another machine writes to a share.
 - If the disk fails, or the order file or a record in work/ is damaged, while the watcher runs, it logs the error and tries again at each reading of drop/. Later forecasts wait their turn.
+- Forecasts also wait while the time can't be saved. If work/latest-time is damaged, the watcher won't start until it's removed, as `init` does.
 - A kept file's name is the time, a number and the last 200 bytes of its own name. Nothing in archive/ or rejected/ is ever replaced or removed.
 - After a crash, a forecast may be used again. After a failed sync and a power loss, it may be archived twice.

@@ -40,6 +40,8 @@ These folders have to be on one file system. A sender has to open its file afres
 
 **After a gate is moved by hand,** stop the watcher, remove desk/orders.json, run `init` again, and drop a new forecast, with the pool's present level. One that was issued over five minutes before `init` is rejected, since the program can't tell what the gates have spilled since then. Do the same if the watcher says that the orders don't fit an edited reservoir.json.
 
+**While the clock is over a minute behind** the latest time that the watcher has seen, forecasts wait, the order file is untouched, and each reading of drop/ logs an error with both times. The watcher remembers that time across restarts, and goes on once the clock has caught up. **After a clock that ran far ahead,** put it right, and then do as after a move by hand: a successful `init` starts this memory afresh. The program knows nothing of the time that passed while it was stopped, or of the desk's own clock. So if the clock is set back during a stop, but not to before that stop, an order that the desk has carried out can still be withdrawn.
+
 ## What's proved
 For every schedule that the program plans or accepts from the order file:
 - Every opening lies between zero and the gate's full travel.
@@ -48,7 +50,8 @@ For every schedule that the program plans or accepts from the order file:
 - The order file's text reads back as the very orders that were saved. So a hold outlasts revisions and restarts.
 
 For every forecast:
-- A revision starts from the orders in the file, and neither adds nor changes one that's due in less than five minutes by the clock.
+- A revision starts from the orders in the file, and neither adds nor changes one that's due in less than five minutes by the clock, or by four minutes after the latest time that the watcher has seen.
+- A file is only judged, and the order file only replaced, if the clock is at most a minute behind that latest time. The time is saved before a file is judged.
 - A forecast is only planned for if those orders say where each gate has stood since five minutes after its issue, or earlier.
 - The plan is for the forecast's own level and hours, and then for what's recorded of earlier ones, for as long as that follows on.
 - A forecast is recorded once its orders are synced, and before it's archived. The record keeps all of its hours, and of earlier forecasts just the times that it doesn't cover, unless they were issued over 48 hours before it. The record reads back as it was saved.
@@ -57,7 +60,7 @@ For every forecast:
 - The forecast is archived only after any revised orders have been saved and synced. If the orders stand, they're synced first too.
 - A file is only taken from drop/ if it was seen to be whole JSON, or wasn't known to be open for writing.
 - Once the use of a forecast fails, that reading of drop/ takes and uses no other.
-- The program removes no file but its draft of the orders, and replaces none but the order file, work/latest-issue and work/timeline.
+- The watcher removes no file but its draft of the orders, and replaces none but the order file, work/latest-issue, work/latest-time and work/timeline. `init` removes only work/latest-time and work/latest-issue, and only once it has written the order file.
 
 **Where the proofs stop.** They're about orders, and not about what a gate really does. They take it that the clock agrees with the desk's, and that nobody else edits the order file or changes a gate in reservoir.json. They say which file calls are made and in what order, and not what a crash leaves. Nothing limits how long the last rename itself takes: if a hung disk holds that up for over a minute, an order can be late. The log then has an error, and the gates should be checked against the order file.
 
@@ -71,6 +74,7 @@ The order file is checked against each gate's travel, band and hold whenever it'
 - That the check for a meaningful change follows the rule above, and isn't swayed by rounding. It's compared with a model in exact arithmetic, on drawn cases.
 - That the logged levels and the warning follow from all the forecasts that count. Drawn runs of forecasts are compared with that model.
 - That the proved parts add up at the desk, that orders fall on the quarter hours, and the names in the order file. A test plays the desk against that file, over drawn forecasts and restarts.
+- That the latest time outlasts a restart or a full disk, and that `init` is the way out. A test moves the clock at random under the watcher.
 - That `init` records the given openings and the time, from which the first hold counts.
 - That slow syncs can't deliver an order late, and that a kill, a power loss or a disk fault loses no forecast and archives none ahead of its orders.
 - Noticing files, the five minutes' wait for a half-written one, putting back one that's overwritten as it's taken, rejecting unfit ones, which folder each goes to, and the log.

@@ -88,7 +88,9 @@ test "whatever forecasts arrive and when, the desk's gates keep their rules" (se
     desk.work_until(Clock.now() + 1s * rng.below(2400))
     (now, was) = (Clock.now(), read_sheet())
     io.save("dam/work/taken/latest", json.encode(drawn_forecast(edit rng, now)))
-    dispatch.use_forecast(Site.open("dam"), "latest")
+    site = Site.open("dam")
+    var clock = site.load_timekeeper()
+    dispatch.use_forecast(site, "latest", edit clock)
     for i, column in read_sheet().gates {
       expect_fair_revision(gates[i], was.gates[i], column, now)
     }

@@ -8,6 +8,7 @@ import ./horizons { Horizon }
 import ./pool { step_length }
 import ./revisions { Revision }
 import ./sites { Site }
+import ./timekeeping { Timekeeper }
 
 // Orders that are due sooner than this are left as they are.
 const notice = 5m
@@ -16,7 +17,7 @@ const notice = 5m
 const desk_reading_time = 1m
 
 // If this fails, the forecast stays where it is, and it's safe to try again.
-pub fn use_forecast(site: Site, name: Str) {
+pub fn use_forecast(site: Site, name: Str, edit clock: Timekeeper) {
   // A forecast is archived only once any orders that came of it have been saved, or the orders that
   // stand have been synced.
   claim before Site.archive(_, archived) {
@@ -59,6 +60,19 @@ pub fn use_forecast(site: Site, name: Str) {
       and (last Clock.now returned time_now and from >= time_now + 5m)
   }
 
+  // Whatever the clock shows now, no order is revised whose time has been seen to pass.
+  claim before revisions.revise(_, _, _, from) { from >= (old clock).latest + 4m }
+  claim clock.latest >= (old clock).latest
+
+  // A file is only judged if the clock isn't over a minute behind, and that time has been saved.
+  claim before read_forecast(_, _) {
+    last Clock.now returned time_now
+      and (old clock).latest - time_now <= 1m
+      and after Clock.now returned _ { Timekeeper.save returned _ }
+  }
+
+  claim before Site.reject(_, _) { read_forecast called }
+
   // The pool's level is worked out from the forecast's issue on, so the orders have to say where
   // each gate has stood since then, give or take the five minutes by which two clocks may differ.
   claim before revisions.revise(_, _, pending, _) {
@@ -68,7 +82,7 @@ pub fn use_forecast(site: Site, name: Str) {
 
   // The order file is only written after a revision, and with that revision's orders. It only
   // leaves out those that had been replaced both by now and when the forecast was issued.
-  claim before Site.save_orders(_, saved, _, _) {
+  claim before Site.save_orders(_, saved, _, _, _) {
     last revisions.revise returned revision
       and last read_forecast returned used
       and last Clock.now returned time_now
@@ -81,16 +95,18 @@ pub fn use_forecast(site: Site, name: Str) {
   }
 
   // The deadline for saving is at least a minute before any order that may have changed.
-  claim before Site.save_orders(_, _, _, deadline) {
+  claim before Site.save_orders(_, _, _, deadline, _) {
     last revisions.revise(_, _, _, from) returned _ and deadline <= from - 1m
   }
+
+  now = clock.now()
+  clock.save()
 
   forecast = read_forecast(site, name) catch Unusable(unusable) {
     return reject(site, name, unusable.reason)
   }
 
   pending = site.load_orders()
-  now = Clock.now()
   start = (now + notice).round_up(step_length)
   if forecast.unfit(now, start, site.latest_issue(), pending) is some(unfit) {
     return reject(site, name, unfit.reason)
@@ -103,7 +119,7 @@ pub fn use_forecast(site: Site, name: Str) {
   if revision.schedules is some(revised) {
     // The next forecast is issued no earlier than this one, and needs what was spilled since then.
     kept = revised.map(schedule => schedule.since(min(now, forecast.issued_at)))
-    site.save_orders(kept, now, deadline: start - desk_reading_time)
+    site.save_orders(kept, now, deadline: start - desk_reading_time, edit clock)
   } else {
     site.sync_orders()
   }

@@ -17,9 +17,14 @@ fn open_site() -> Site {
   site
 }
 
+fn use_taken(site: Site, name: Str) {
+  var clock = site.load_timekeeper()
+  use_forecast(site, name, edit clock)
+}
+
 fn use(site: Site, name: Str, forecast: Forecast) {
   io.save("dam/work/taken/{name}", json.encode(forecast))
-  use_forecast(site, name)
+  use_taken(site, name)
 }
 
 fn flood(issued: Int = 0) -> Forecast { forecast_of(101.8, storm(90.0, 90.0), issued) }
@@ -51,7 +56,7 @@ test "a forecast whose orders can't be written stays for another try" {
   expect use(site, "a", flood()) fails io.Error { reason: :full, .. }
   expect order_text() == before_flood and site.taken_names() == ["a"] and not was_logged("applied")
 
-  use_forecast(site, "a")
+  use_taken(site, "a")
   expect order_text() != before_flood and names_in("archive").size == 1
 }
 
@@ -61,9 +66,19 @@ test "orders that a slow rename delivers after their deadline are reported" {
   io.save("dam/work/taken/a", json.encode(flood()))
   (delivered, is_late) = each((minute(14), false), (minute(14) + 1s, true))
   for reading in [minute(0), minute(0), delivered] { Clock.now.answer_next(reading) }
-  use_forecast(site, "a")
+  use_taken(site, "a")
   expect was_logged("error: the desk may have got the new orders late") == is_late
   expect site.load_orders()[0].opening_at(minute(15)) == 1000 and names_in("archive").size == 1
+}
+
+// The clock is read for the plan at 09:05, and again once the orders are written.
+test "the order file is untouched if the clock is set back over a minute during the planning" {
+  site = open_site()
+  before_flood = order_text()
+  io.save("dam/work/taken/a", json.encode(flood()))
+  for reading in [minute(5), minute(4) - 1us] { Clock.now.answer_next(reading) }
+  expect use_taken(site, "a") fails timekeeping.ClockBehind { .. }
+  expect order_text() == before_flood and site.taken_names() == ["a"]
 }
 
 test "a forecast that changes nothing is archived, and the order file isn't written" {
@@ -139,7 +154,7 @@ test "an unfit forecast is rejected with the reason, and changes nothing" {
     (json.encode(flood()) + " ".repeat(1 << 20), "too large"),
   )
   io.save("dam/work/taken/bad", contents)
-  use_forecast(site, "bad")
+  use_taken(site, "bad")
   expect Fs.rename never called
   expect names_in("rejected").size == 1 and names_in("archive").size == 1 and was_logged(reason)
   expect site.latest_issue() == minute(-120)
@@ -149,7 +164,7 @@ test "a file of 1 MiB is used, and one that's a byte larger is rejected" {
   site = open_site()
   (size, folder) = each((1 << 20, "archive"), ((1 << 20) + 1, "rejected"))
   io.save("dam/work/taken/a", json.encode(flood()).pad_end(size))
-  use_forecast(site, "a")
+  use_taken(site, "a")
   expect names_in(folder).size == 1
 }
 
@@ -157,7 +172,7 @@ test "a file that may not be read is rejected, so that it holds up no other" {
   site = open_site()
   io.save("dam/work/taken/a", json.encode(flood()))
   file_details.chmod("dam/work/taken/a", 0)
-  use_forecast(site, "a")
+  use_taken(site, "a")
   expect names_in("rejected").size == 1 and site.taken_names().is_empty()
 }
 
@@ -291,7 +306,7 @@ test "a forecast whose orders failed, and that's rejected at its next try, doesn
     setup.standing_schedules(site.reservoir.gates, ["left=0", "right=0"], minute(10)),
     minute(10),
   )
-  use_forecast(site, "flood")
+  use_taken(site, "flood")
   expect was_logged("it was issued before init")
   use_next(site, "calm", forecast_of(101.0, [2.0], issued: 11))
   expect was_logged(`orders stand forecast="calm" lowest_m="101.00" highest_m="101.00"`)
@@ -314,6 +329,17 @@ test "a short calm forecast doesn't withdraw the orders for the rest of a flood"
     level_m += (inflow - 2.0 - spill) * 60.0 / 400_000.0
     expect 100.0 <= level_m <= 102.0
   }
+}
+
+// The clock was a day ahead for the second forecast, which covers none of the first one's hours.
+test "a forecast from a clock that ran ahead makes the program forget no other" {
+  site = open_site()
+  use(site, "rain", forecast_of(101.0, [2.0, 2.0, 12.0]))
+  Clock.now.answer_next(minute(24 * 60))
+  use(site, "ahead", forecast_of(101.0, [22.0], issued: 24 * 60))
+  site.restart_time(Clock.now())
+  use_next(site, "fresh", forecast_of(101.0, [2.0], issued: 1))
+  expect was_logged(`orders stand forecast="fresh" lowest_m="101.00" highest_m="101.09"`)
 }
 
 test "an earlier forecast counts if it was issued at most 48 hours before the new one" {

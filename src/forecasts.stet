@@ -5,7 +5,7 @@ import ./reservoirs { Level }
 import ./schedules { Schedule }
 
 // How far the forecaster's clock may be ahead of ours.
-const max_clock_skew = 5m
+pub const max_clock_skew = 5m
 
 pub data Forecast {
   issued_at: Moment,

@@ -6,6 +6,7 @@ import sockets
 import ./dispatch
 import ./setup
 import ./sites { Site }
+import ./timekeeping { Timekeeper }
 import ./watcher
 
 // The claims on `use_forecast` cover every archiving and every revision, since nothing else does
@@ -16,6 +17,10 @@ claim never uses Site.save_timeline except [dispatch.use_forecast]
 claim never uses Site.reject except [dispatch.use_forecast]
 claim never uses Site.file_away except [Site.archive, Site.reject]
 claim never uses Site.create_orders except [init]
+claim never uses Site.restart_time except [init]
+
+// The watcher's Timekeeper sees every time that it acts on. `file_away` only puts one in a name.
+claim never uses Clock.now except [Timekeeper.glance, Site.file_away, init]
 
 // Only these functions write, move or remove a file, and each has claims that say how.
 claim never uses files except [
@@ -30,6 +35,8 @@ claim never uses files except [
   Site.file_away,
   Site.save_latest_issue,
   Site.save_timeline,
+  Site.restart_time,
+  Timekeeper.save,
 ]
 
 // Revises a reservoir's spill orders as inflow forecasts arrive.
@@ -40,17 +47,22 @@ type Command =
 Command is cli.Cli
 
 fn init(top: Path, positions: [Text]) {
+  claim before Site.restart_time(_, _) { Site.create_orders returned _ }
+  claim if succeeds { Site.restart_time returned _ }
+
   site = Site.open(top)
   now = Clock.now()
   site.create_orders(setup.standing_schedules(site.reservoir.gates, positions, now), now)
+  site.restart_time(now)
 }
 
 fn watch(top: Path) {
   site = Site.open(top)
   _ = site.load_orders()  // A bad order file should show now, and not when a flood is forecast.
+  clock = site.load_timekeeper()
 
   // A signal cancels the work, and any step of it is safe to stop at.
-  (_, received) = sockets.until_signal([:int, :term, :hup], 5s, () => watcher.run(site))
+  (_, received) = sockets.until_signal([:int, :term, :hup], 5s, () => watcher.run(site, clock))
   if received is some(signal) { Signals.exit_with_signal(signal) }
 }
 

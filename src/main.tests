@@ -435,7 +435,7 @@ fn steady(level_m: Level, issued: Int) -> Text {
 test "a clock that's set back doesn't withdraw an order that was carried out" with scenarios {
   with_watcher(() => {
     write_file("dam/drop/high", steady(102.5, issued: 0))
-    wait(20m)
+    wait(20m + 10s)  // This includes the first reading of drop/ after 09:20.
     expect openings_at(15) == [1000, 1500]
     at_the_desk = read_file("dam/desk/orders.json")
 
@@ -476,6 +476,21 @@ test "a forecast waits, and isn't rejected, while the clock is a day behind" wit
   })
 }
 
+test "a time that was seen while the disk was full isn't forgotten" with scenarios {
+  with_watcher(() => {
+    set_disk_fault(:full)
+    wait(10m)
+    move_clock(-9m)
+    set_disk_fault(:ok)
+    wait(31s)
+    power_loss()
+    start(["watch", "dam"])
+    write_file("dam/drop/flood", flood())
+    expect consistently(6m, () => names_in("drop") == ["flood"])
+    expect becomes_true(3m, () => names_in("archive").size == 1)
+  })
+}
+
 const minutes_in_a_year = 365 * 24 * 60
 
 test "a successful init is the way out after a clock that ran far ahead" with scenarios {
@@ -505,23 +520,33 @@ test "a successful init is the way out after a clock that ran far ahead" with sc
   })
 }
 
-// What a test knows of the watcher's clock, which is `offset` ahead of the true time. The watcher
-// has surely seen `seen`, and nothing after `highest`.
-data Dial { offset: Duration = 0s, seen: Moment, highest: Moment }
+test "a forecast that's older than the last one used is still rejected after init" with scenarios {
+  with_watcher(() => {
+    expect_orders_stand(forecast_of(101.0, [2.0], issued: 5), "101.00")
+    send_sigterm()
+    remove_file("dam/desk/orders.json")
+    expect run_command("init dam left=0 right=0") == CommandResult {}
+    since = checkpoint()
+    start(["watch", "dam"])
+    write_file("dam/drop/older", flood())
+    expect becomes_true(2s, () => since.was_logged("a later forecast has already been used"))
+  })
+}
 
-fn Dial.time(self) -> Moment { now() + @offset }
+// The watcher has surely seen the time `seen` on its clock, and nothing after `highest`.
+data Dial { seen: Moment, highest: Moment }
 
 // Lets time pass, and checks the rules. The watcher reads drop/ at least every half minute.
 fn Dial.run_for(edit self, span: Duration) {
   (was, waiting, since) = (orders(), names_in("drop"), checkpoint())
-  is_caught_up = @time() >= @highest - 1m
+  is_caught_up = now() >= @highest - 1m
   wait(span)
   for i, schedule in orders() {
     expect schedule.orders.filter(order => order.at <= @seen)
       == was[i].orders.filter(order => order.at <= @seen)
   }
 
-  if @time() < @seen - 1m {
+  if now() < @seen - 1m {
     expect orders() == was and names_in("drop") == waiting
     expect since.was_logged("error: ")
   }
@@ -530,7 +555,7 @@ fn Dial.run_for(edit self, span: Duration) {
     expect names_in("drop").is_empty() and not since.was_logged("error: ")
   }
 
-  (@seen, @highest) = (max(@seen, @time() - 31s), max(@highest, @time()))
+  (@seen, @highest) = (max(@seen, now() - 31s), max(@highest, now()))
 }
 
 // The forecasts share an issue time, so none is superseded, and no order is forgotten.
@@ -538,16 +563,16 @@ test "whatever the clock does, an order whose time has been seen to pass is neve
   seed: u32,
 ) with scenarios {
   with_watcher(() => {
-    var rng = random.new(seed), dial = Dial { seen: minute(0), highest: now() }
+    var rng = random.new(seed), dial = Dial { seen: minute(0), highest: now() }, offset = 0s
     for number in 0..10 {
       is_restarted = rng.below(3) == 0
       if is_restarted { power_loss() }
 
       // The clock is put right, or moved by up to two minutes, or by up to half an hour.
       most = [0, 120, 1800][rng.below(3)]
-      jump = if most == 0 { 0s - dial.offset } else { 1s * (rng.below(2 * most) - most) }
+      jump = if most == 0 { 0s - offset } else { 1s * (rng.below(2 * most) - most) }
       move_clock(jump)
-      dial.offset += jump
+      offset += jump
 
       if is_restarted { start(["watch", "dam"]) }
       (level_m, inflow) = if number % 2 == 0 { (102.5, 60.0) } else { (100.2, 2.0) }

@@ -5,9 +5,11 @@ import io
 import json
 import logging
 import time
+import ./forecasts { max_clock_skew }
 import ./order_file
 import ./reservoirs { Reservoir }
 import ./schedules { Schedule }
+import ./timekeeping { Timekeeper }
 import ./timelines { Timeline }
 
 // A forecast of a whole year is some 100 KB, so a file that's larger than this is something else.
@@ -68,8 +70,15 @@ pub fn Site.load_orders(self) -> List<Schedule> {
 }
 
 // Replaces the order file in one step. If the disk is so slow that the deadline passes first, the
-// desk may have begun an order that these would withdraw, so the old file stays.
-pub fn Site.save_orders(self, revised: [Schedule], now: Moment, deadline: Moment) {
+// desk may have begun an order that these would withdraw, so the old file stays. It also stays if
+// the clock has been set back meanwhile.
+pub fn Site.save_orders(
+  self,
+  revised: [Schedule],
+  now: Moment,
+  deadline: Moment,
+  edit clock: Timekeeper,
+) {
   claim never uses files except [io.remove, io.stage, io.rename, Site.sync_orders]
   claim before io.remove(path, _) { path == @draft_path() }
 
@@ -87,9 +96,9 @@ pub fn Site.save_orders(self, revised: [Schedule], now: Moment, deadline: Moment
 
   // The clock is read once the draft is written, and the rename then waits for no sync.
   claim before io.rename(_, _, waits_for_sync) {
-    not waits_for_sync
-      and io.stage returned _
-      and after io.stage returned _ { last Clock.now returned time_now and time_now <= deadline }
+    not waits_for_sync and io.stage returned _ and after io.stage returned _ {
+      last Clock.now returned time_now and (old clock).latest - 1m <= time_now <= deadline
+    }
   }
 
   // If the rename itself outlasts the deadline, that's reported before anything else can fail.
@@ -102,11 +111,11 @@ pub fn Site.save_orders(self, revised: [Schedule], now: Moment, deadline: Moment
   draft = @draft_path()
   io.remove(draft)
   io.stage(@orders_path(), order_file.encode(revised, now), at: draft)
-  if Clock.now() > deadline { fail error.other("the orders took too long to write") }
+  if clock.now() > deadline { fail error.other("the orders took too long to write") }
 
   // A durable rename would first sync the draft again, and that could outlast the deadline.
   io.rename(draft, @orders_path(), durable: false)
-  if Clock.now() > deadline {
+  if clock.glance() > deadline {
     logging.error("the desk may have got the new orders late", [
       ("deadline", "{time.Timestamp.of(deadline)}"),
     ])
@@ -181,6 +190,8 @@ fn Site.file_away(self, name: Str, folder: Path) {
   }
 }
 
+// ## Records
+
 fn Site.latest_issue_path(self) -> Path { "{@top}/work/latest-issue" }
 
 // Returns the issue time of the last forecast that was used. The order file can't record it, since
@@ -196,6 +207,24 @@ pub fn Site.save_latest_issue(self, issued_at: Moment) {
   claim before io.save(path, _, _) { path == @latest_issue_path() }
 
   io.save(@latest_issue_path(), "{issued_at}\n")
+}
+
+fn Site.latest_time_path(self) -> Path { "{@top}/work/latest-time" }
+pub fn Site.load_timekeeper(self) -> Timekeeper { Timekeeper.load(@latest_time_path()) }
+
+// Forgets the latest time that was seen. If the clock had run ahead, the last forecast may be from
+// the future too, and would supersede every fresh one.
+pub fn Site.restart_time(self, now: Moment) {
+  claim never uses files except [files.read, io.remove]
+  claim before io.remove(path, _) { path == @latest_time_path() or path == @latest_issue_path() }
+
+  io.remove(@latest_time_path())
+
+  // A damaged record is for the watcher to report.
+  latest = @latest_issue() catch error.Error(_) { return }
+  if latest is some(issued_at) and issued_at > now + max_clock_skew {
+    io.remove(@latest_issue_path())
+  }
 }
 
 fn Site.timeline_path(self) -> Path { "{@top}/work/timeline" }

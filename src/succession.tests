@@ -18,7 +18,9 @@ with Fs, Disk, Disks, FileInfo, FileControl = FakeDisk.new(), Log = FakeLog.new(
 fn use(forecast: Forecast) {
   Log.lines.clear()
   io.save("dam/work/taken/latest", json.encode(forecast))
-  dispatch.use_forecast(Site.open("dam"), "latest")
+  site = Site.open("dam")
+  var clock = site.load_timekeeper()
+  dispatch.use_forecast(site, "latest", edit clock)
 }
 
 fn was_logged(text: Str) -> Bool { Log.lines.any(line => line.contains(text)) }
@@ -35,13 +37,14 @@ fn drawn_forecast(edit rng: random.Rng, issued_at: Moment) -> Forecast {
   Forecast { issued_at, level_m: 100.0 + F64(rng.below(21)) / 10.0, hourly_inflow_m3s }
 }
 
-// It may be a correction, or come within a minute of 48 hours after an earlier one.
+// It may be a correction, or come within a minute of 48 hours after an earlier one. The model needs
+// whole minutes.
 fn drawn_issue(edit rng: random.Rng, used: [Forecast]) -> Moment {
-  earlier = rng.choice(used) else return Clock.now()
+  (some(latest), some(earlier)) = (used.last(), rng.choice(used)) else return minute(0)
   match rng.below(6) {
-    0 => Clock.now()
-    1 => max(Clock.now(), earlier.issued_at + 48h + 1m * (rng.below(3) - 1))
-    else => Clock.now() + 1m * rng.below(240)
+    0 => latest.issued_at
+    1 => max(latest.issued_at, earlier.issued_at + 48h + 1m * (rng.below(3) - 1))
+    else => latest.issued_at + 1m * rng.below(240)
   }
 }
 
@@ -71,7 +74,7 @@ test "the inflow at each moment is that of the last forecast used that covers it
     used.push(forecast)
 
     // One that's superseded, or from the future, never counts.
-    use(drawn_forecast(edit rng, Clock.now() + [-1m, 6m, 49h][rng.below(3)]))
+    use(drawn_forecast(edit rng, forecast.issued_at + [-1m, 6m, 49h][rng.below(3)]))
     expect was_logged("warn: rejected")
   }
 }

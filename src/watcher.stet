@@ -6,6 +6,7 @@ import tasks
 import ./dispatch
 import ./inbox { Inbox }
 import ./sites { Site }
+import ./timekeeping { Timekeeper }
 
 // The folder is also read this often, to retry after a failure, and because Linux doesn't report
 // what another machine writes to a network share.
@@ -15,35 +16,40 @@ const sweep_interval = 30s
 const settling_time = 100ms
 
 // Runs until the task is canceled.
-pub fn run(site: Site) {
+pub fn run(site: Site, take clock: Timekeeper) {
+  claim never uses Timekeeper.load
+
   var arrivals = Inbox.new(site.drop_folder())
   while not tasks.is_canceled() {
     // Forecasts still have to be used if the system has run out of watches.
-    watch_folder(site, edit arrivals) catch e {
+    watch_folder(site, edit arrivals, edit clock) catch e {
       report("can't watch the drop folder", "{e}")
-      try_sweep(site, edit arrivals)
+      try_sweep(site, edit arrivals, edit clock)
       _ = tasks.sleep(sweep_interval)
     }
   }
 }
 
 // Also returns if the drop folder is removed or replaced, which ends its watch.
-fn watch_folder(site: Site, edit arrivals: Inbox) {
+fn watch_folder(site: Site, edit arrivals: Inbox, edit clock: Timekeeper) {
   io.make_folders(site.drop_folder())
 
   // The watch begins before the first sweep, so that no file can land unseen between the two.
   var watch = file_watch.watch_tree(site.drop_folder(), [])
   logging.info("watching", [("folder", "{site.drop_folder().display()}")])
   while not tasks.is_canceled() {
-    try_sweep(site, edit arrivals)
+    try_sweep(site, edit arrivals, edit clock)
     changes = tasks.limit_waits(sweep_interval, () => watch.next()) else continue
     if changes.any(change => change.kind is :watch_ended) { return }
     _ = tasks.sleep(settling_time)
   }
 }
 
-fn try_sweep(site: Site, edit arrivals: Inbox) {
-  sweep(site, edit arrivals) catch e { report("will try again", "{e}") }
+fn try_sweep(site: Site, edit arrivals: Inbox, edit clock: Timekeeper) {
+  claim after Clock.now returned _ { Timekeeper.save called }
+
+  sweep(site, edit arrivals, edit clock) catch e { report("will try again", "{e}") }
+  clock.save() catch e { report("can't record the time", "{e}") }
 }
 
 // Canceling the task makes its file calls fail, which isn't worth reporting.
@@ -51,17 +57,23 @@ fn report(message: LogLine, reason: LogLine) {
   if not tasks.is_canceled() { logging.error(message, [("reason", reason)]) }
 }
 
-fn sweep(site: Site, edit arrivals: Inbox) {
+fn sweep(site: Site, edit arrivals: Inbox, edit clock: Timekeeper) {
   // No forecast is taken or used after one that has failed and has to be tried again.
   claim before Site.take_forecast(_, _) { dispatch.use_forecast never failed }
-  claim before dispatch.use_forecast(_, _) { dispatch.use_forecast never failed }
+  claim before dispatch.use_forecast(_, _, _) { dispatch.use_forecast never failed }
 
   claim before Site.take_forecast(_, name) {
     last Inbox.has_landed(_, file) returned true and file.name == name
   }
 
+  // Every reading sees the time, and no file is taken while the clock is behind.
+  claim Timekeeper.now called
+  claim before Site.take_forecast(_, _) { Timekeeper.now never failed }
+
+  _ = clock.now()
+
   // A forecast that a failure or a crash left unfinished goes before any that came after it.
-  for name in site.taken_names() { use_taken(site, arrivals, name) }
+  for name in site.taken_names() { use_taken(site, arrivals, name, edit clock) }
 
   for file in arrivals.list() {
     if tasks.is_canceled() { return }
@@ -74,11 +86,11 @@ fn sweep(site: Site, edit arrivals: Inbox) {
       continue
     }
 
-    use_taken(site, arrivals, file.name)
+    use_taken(site, arrivals, file.name, edit clock)
   }
 }
 
-fn use_taken(site: Site, arrivals: Inbox, name: Str) {
+fn use_taken(site: Site, arrivals: Inbox, name: Str, edit clock: Timekeeper) {
   if arrivals.was_taken_early(site.taken_folder(), name) and site.put_back(name) { return }
-  dispatch.use_forecast(site, name)
+  dispatch.use_forecast(site, name, edit clock)
 }
