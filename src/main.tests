@@ -584,3 +584,39 @@ test "whatever the clock does, an order whose time has been seen to pass is neve
     expect names_in("rejected").is_empty()
   })
 }
+
+// ## An unusable rejected/
+
+fn contents_of(folder: Str) -> List<Text> {
+  names_in(folder).map(name => read_file("dam/{folder}/{name}") else panic("it's listed")).sorted()
+}
+
+test "a bad file that can't go to rejected/ holds up no forecast, even one of its name"
+    with scenarios {
+  with_watcher(() => {
+    // The second would be fit by the time that rejected/ can be used.
+    bad = each(`{"hello": 1}`, drought(issued: 6))
+    since = checkpoint()
+    write_file("dam/rejected", "")
+    write_file("dam/drop/latest.json", bad)
+    wait(2s)
+    write_file("dam/drop/latest.json", steady(102.5, issued: 0))
+    wait(2s)
+    expect contents_of("archive") == [steady(102.5, issued: 0)]
+    expect openings_at(15) == [1000, 1500] and since.was_logged("error: ")
+
+    if each(false, true) {
+      power_loss()
+      start(["watch", "dam"])
+    }
+
+    later = checkpoint()
+    wait(2m)
+    expect later.log_lines().count(line => line.starts_with("error: ")) >= 4
+
+    remove_file("dam/rejected")
+    expect becomes_true(32s, () => contents_of("rejected") == [bad])
+    expect names_in("rejected")[0].ends_with("Z-1-latest.json")
+    expect names_in("archive").size == 1 and openings_at(15) == [1000, 1500]
+  })
+}
