@@ -620,3 +620,36 @@ test "a bad file that can't go to rejected/ holds up no forecast, even one of it
     expect names_in("archive").size == 1 and openings_at(15) == [1000, 1500]
   })
 }
+
+// There's one of each kind that's rejected. The last is from the future, but only for a minute.
+fn bad_files(number: Int) -> List<Text> {
+  [
+    "not JSON {number}",
+    "[{number}]",
+    steady(101.0, issued: -400 - number),
+    json.encode(Forecast { ..forecast_of(103.0, [90.0]), issued_at: now() + 6m }),
+  ]
+}
+
+test "whatever bad files come, each good one is used at once, and none is lost" (seed: u32)
+    with scenarios {
+  with_watcher(() => {
+    var rng = random.new(seed), good = List<Text>(), bad = List<Text>()
+    for number in 0..12 {
+      is_usable = rng.below(3) == 0
+      main_host().edit_disk(disk => disk.denied = if is_usable { [] } else { ["dam/rejected"] })
+      if rng.below(4) == 0 {
+        power_loss()
+        start(["watch", "dam"])
+      }
+
+      is_good = rng.below(2) == 0
+      contents = if is_good { steady(101.0, issued: 0) } else { bad_files(number)[rng.below(4)] }
+      if is_good { good.push(contents) } else { bad.push(contents) }
+      write_file("dam/drop/{["a", "1-a", "n".repeat(255)][rng.below(3)]}", contents)
+      wait(if contents.starts_with("not JSON") { 6m } else { 32s })
+      expect names_in("drop").is_empty() and contents_of("archive") == good
+      if is_usable { expect contents_of("rejected") == bad.sorted() }
+    }
+  })
+}
