@@ -5,7 +5,6 @@
 - **Should a forecast from before `init` be usable?** It's rejected, even if no gate has moved since its issue, so there are no new orders until a fresh one comes. To use it safely, `init` would have to be told how long each gate has stood where it is.
 - **Should `init` forget a forecast that was issued by a clock that ran ahead?** The ticket has forecasts outlast `init`, so it's kept, but no longer supersedes fresh ones. It counts once their hours reach its issue time, even if that's a year later. To forget every forecast, remove work/timeline.
 - **Can the desk report what it has carried out?** If a hung disk holds up the last rename past an order's time, the desk makes that move late, while its hold still counts from the order's time. The program logs an error, but can't tell what the desk did.
-- **Should a forecast that can't be filed away hold up later ones?** It does, so a stray file and an unusable rejected/ keep a flood's forecast waiting, with an error logged at each try.
 - **Does any sender keep its file open between forecasts?** A whole file is taken even if it's still open. Whatever is written to it later overwrites the archived forecast and is never used. Waiting for it to close would hold up such a sender's first forecast instead.
 
 ## Rules that must always hold
@@ -18,6 +17,7 @@
 7. A meaningful change that the program finds is never held as too small.
 8. A forecast that's been used is never forgotten for a time that no later one covers, until one issued over 48 hours after it is used.
 9. An order whose time the watcher has seen pass is never changed, whatever the clock does afterwards.
+10. A bad file is never lost, and never keeps a good forecast from being used.
 
 ## Other rules
 - The desk is assumed to carry out every order on time, since there's no feedback from the gates.
@@ -41,6 +41,7 @@
 - A file is rejected if it has over 1 MiB, or a number outside the ranges in src/gates.stet and src/reservoirs.stet, such as a negative inflow or a level of -9999.
 - A file that isn't whole JSON, or can't be read, is rejected once it has been unchanged for 5 minutes and isn't known to be open for writing. That's only known on a local disk, and for the program's own user's files unless it runs as root.
 - A file that turns out to be half written once it's in work/taken/ goes back to drop/ to wait. If a newer file has its name there, it's rejected at once.
+- A bad file that can't go to rejected/ is tried again at each reading of drop/ that isn't refused for the clock, with an error each time. A good forecast whose orders or archiving failed holds up later ones.
 - Folders, links, pipes and names that begin with a dot or end in ~ stay in drop/.
 - drop/ is also read every 30 seconds, since Linux doesn't report what another machine writes to a share.
 - If the disk fails, or the order file or a record in work/ is damaged, while the watcher runs, it logs the error and tries again at each reading of drop/. Later forecasts wait their turn.

@@ -28,7 +28,7 @@ Standard error logs each change as `applied`, `held` or `refused`, with its reas
 | drop/ | Where forecasts land |
 | desk/orders.json | Each gate's orders, in order of time |
 | archive/, rejected/ | Forecasts that were used, and files that couldn't be |
-| work/ | The program's own files |
+| work/ | The program's own files. A bad file waits in work/set-aside/ for as long as rejected/ can't be used |
 
 These folders have to be on one file system. A sender has to open its file afresh for each forecast.
 
@@ -59,7 +59,7 @@ For every forecast:
 - The new file is only moved into place if, once it's written, the clock still shows at least a minute until any order that changed. If it no longer does once the file has been moved, an error is logged.
 - The forecast is archived only after any revised orders have been saved and synced. If the orders stand, they're synced first too.
 - A file is only taken from drop/ if it was seen to be whole JSON, or wasn't known to be open for writing.
-- Once the use of a forecast fails, that reading of drop/ takes and uses no other.
+- Once the use of a forecast fails, that reading of drop/ takes and uses no other. A failure to move a bad file to rejected/ is only logged, and fails nothing.
 - The watcher removes no file but its draft of the orders, and replaces none but the order file, work/latest-issue, work/latest-time and work/timeline. `init` removes only work/latest-time and work/latest-issue, and only once it has written the order file.
 
 **Where the proofs stop.** They're about orders, and not about what a gate really does. They take it that the clock agrees with the desk's, and that nobody else edits the order file or changes a gate in reservoir.json. They say which file calls are made and in what order, and not what a crash leaves. Nothing limits how long the last rename itself takes: if a hung disk holds that up for over a minute, an order can be late. The log then has an error, and the gates should be checked against the order file.
@@ -77,4 +77,5 @@ The order file is checked against each gate's travel, band and hold whenever it'
 - That the latest time outlasts a restart or a full disk, and that `init` is the way out. A test moves the clock at random under the watcher.
 - That `init` records the given openings and the time, from which the first hold counts.
 - That slow syncs can't deliver an order late, and that a kill, a power loss or a disk fault loses no forecast and archives none ahead of its orders.
+- That a bad file is never used, lost or in the way of a good forecast, and gets to rejected/ once it can.
 - Noticing files, the five minutes' wait for a half-written one, putting back one that's overwritten as it's taken, rejecting unfit ones, which folder each goes to, and the log.

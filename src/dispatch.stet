@@ -30,9 +30,9 @@ pub fn use_forecast(site: Site, name: Str, edit clock: Timekeeper) {
       }
   }
 
-  // Every forecast is archived or rejected, and none is rejected once it's been planned for.
-  claim if succeeds { Site.archive returned _ or Site.reject returned _ }
-  claim before Site.reject(_, rejected) { rejected == name and revisions.revise never called }
+  // Every forecast is archived or set aside, and none is set aside once it's been planned for.
+  claim if succeeds { Site.archive returned _ or Site.set_aside returned _ }
+  claim before Site.set_aside(_, rejected) { rejected == name and revisions.revise never called }
 
   // The revision is for this file's forecast, what earlier ones say of the times after it, and this
   // site's reservoir.
@@ -71,7 +71,7 @@ pub fn use_forecast(site: Site, name: Str, edit clock: Timekeeper) {
       and after Clock.now returned _ { Timekeeper.save returned _ }
   }
 
-  claim before Site.reject(_, _) { read_forecast called }
+  claim before Site.set_aside(_, _) { read_forecast called }
 
   // The pool's level is worked out from the forecast's issue on, so the orders have to say where
   // each gate has stood since then, give or take the five minutes by which two clocks may differ.
@@ -147,7 +147,17 @@ fn read_forecast(site: Site, name: Str) -> Forecast {
 
 fn reject(site: Site, name: Str, reason: Str) {
   logging.warn("rejected", [("forecast", "{name}"), ("reason", "{reason}")])
-  site.reject(name)
+  try_rejecting(site, site.set_aside(name))
+}
+
+// Moves a file that was set aside on to rejected/. If that can't be done yet, nothing waits for it.
+pub fn try_rejecting(site: Site, kept_as: Str) {
+  claim succeeds
+  claim Site.reject returned _ or logging.error called
+
+  site.reject(kept_as) catch e {
+    logging.error("can't move a file to rejected/", [("file", "{kept_as}"), ("reason", "{e}")])
+  }
 }
 
 fn log_revision(name: Str, revision: Revision) {

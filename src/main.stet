@@ -14,13 +14,14 @@ import ./watcher
 claim never uses Site.archive except [dispatch.use_forecast]
 claim never uses Site.save_orders except [dispatch.use_forecast]
 claim never uses Site.save_timeline except [dispatch.use_forecast]
-claim never uses Site.reject except [dispatch.use_forecast]
-claim never uses Site.file_away except [Site.archive, Site.reject]
+claim never uses Site.set_aside except [dispatch.use_forecast]
+claim never uses Site.reject except [dispatch.try_rejecting]
+claim never uses sites.file_away except [Site.archive, Site.set_aside, Site.reject]
 claim never uses Site.create_orders except [init]
 claim never uses Site.restart_time except [init]
 
 // The watcher's Timekeeper sees every time that it acts on. `file_away` only puts one in a name.
-claim never uses Clock.now except [Timekeeper.glance, Site.file_away, init]
+claim never uses Clock.now except [Timekeeper.glance, sites.file_away, init]
 
 // Only these functions write, move or remove a file, and each has claims that say how.
 claim never uses files except [
@@ -32,7 +33,7 @@ claim never uses files except [
   Site.sync_orders,
   Site.take_forecast,
   Site.put_back,
-  Site.file_away,
+  sites.file_away,
   Site.save_latest_issue,
   Site.save_timeline,
   Site.restart_time,

@@ -611,7 +611,7 @@ test "a bad file that can't go to rejected/ holds up no forecast, even one of it
     }
 
     later = checkpoint()
-    wait(2m)
+    wait(2m + 5s)  // This has four readings of drop/.
     expect later.log_lines().count(line => line.starts_with("error: ")) >= 4
 
     remove_file("dam/rejected")

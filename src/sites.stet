@@ -134,8 +134,9 @@ pub fn Site.sync_orders(self) {
 }
 
 // ## Forecasts
-// A forecast is renamed from drop/ to work/taken/, and from there to archive/ or rejected/. So it's
-// always in one of them, and a newer file of the same name is never archived in its place.
+// A forecast is renamed from drop/ to work/taken/, and from there to archive/, or by way of
+// work/set-aside/ to rejected/. So it's always in one of them, and a newer file of the same name is
+// never archived in its place.
 
 pub fn Site.drop_folder(self) -> Path { "{@top}/drop" }
 pub fn Site.taken_folder(self) -> Path { "{@top}/work/taken" }
@@ -166,11 +167,29 @@ pub fn Site.read_taken(self, name: Str) -> List<u8> {
   io.Folder.open_to_read(@taken_folder()).read(name, max_forecast_bytes)
 }
 
-pub fn Site.archive(self, name: Str) { @file_away(name, "{@top}/archive") }
-pub fn Site.reject(self, name: Str) { @file_away(name, "{@top}/rejected") }
+pub fn Site.archive(self, name: Str) {
+  _ = file_away("{@taken_folder()}/{name}", name, "{@top}/archive")
+}
 
-// The new name begins with the time and a number, since senders often reuse one name.
-fn Site.file_away(self, name: Str, folder: Path) {
+fn Site.set_aside_folder(self) -> Path { "{@top}/work/set-aside" }
+
+// Moves a bad file to where it's never read again, and frees its name. Returns its name there.
+pub fn Site.set_aside(self, name: Str) -> Text {
+  file_away("{@taken_folder()}/{name}", name, @set_aside_folder())
+}
+
+pub fn Site.set_aside_names(self) -> List<Text> {
+  io.list_names(@set_aside_folder()) catch io.Error { reason: :missing, .. } { [] }
+}
+
+// Moves a file that was set aside on to rejected/.
+pub fn Site.reject(self, kept_as: Str) {
+  name = own_name(kept_as) else kept_as
+  _ = file_away("{@set_aside_folder()}/{kept_as}", name, "{@top}/rejected")
+}
+
+// Returns the new name. That begins with the time and a number, since senders often reuse one name.
+fn file_away(file: Path, name: Str, folder: Path) -> Text {
   claim never uses files except [io.make_folders, io.rename_new]
 
   io.make_folders(folder)
@@ -178,17 +197,17 @@ fn Site.file_away(self, name: Str, folder: Path) {
   var number = 1
   loop {
     kept_as = "{stamp}-{number}-{name.last_bytes(200)}"  // A name may have 255 bytes.
-    io.rename_new(
-      "{@taken_folder()}/{name}",
-      "{folder}/{kept_as}",
-    ) catch io.Error { reason: :exists, .. } {
+    io.rename_new(file, "{folder}/{kept_as}") catch io.Error { reason: :exists, .. } {
       number += 1
       continue
     }
 
-    return
+    return kept_as
   }
 }
+
+// Takes off the time and the number that `file_away` added.
+fn own_name(kept_as: Str) -> Str? { (try kept_as.cut_text("Z-").1).cut('-').1 }
 
 // ## Records
 

@@ -71,6 +71,7 @@ fn sweep(site: Site, edit arrivals: Inbox, edit clock: Timekeeper) {
   claim before Site.take_forecast(_, _) { Timekeeper.now never failed }
 
   _ = clock.now()
+  for kept_as in site.set_aside_names() { dispatch.try_rejecting(site, kept_as) }
 
   // A forecast that a failure or a crash left unfinished goes before any that came after it.
   for name in site.taken_names() { use_taken(site, arrivals, name, edit clock) }
