@@ -37,3 +37,21 @@ test "a file whose move fails partway keeps its turn" {
   sweep(site, edit arrivals, edit clock)
   expect io.list_names("dam/archive").size == 2
 }
+
+// Reads drop/ after this pause, and the disk fails so many reads of files.
+fn sweep_after(site: Site, edit arrivals: Inbox, pause: Duration, failing_reads: Int) {
+  _ = tasks.sleep(pause)
+  var clock = site.load_timekeeper()
+  for _ in 0..failing_reads { Fs.read.answer_next(:failed(:other)) }
+  try_sweep(site, edit arrivals, edit clock)
+}
+
+// In work/taken/, it would be tried again forever, ahead of every later forecast.
+test "a file that the disk can't read stays in drop/" {
+  site = site_with_two_forecasts()
+  io.remove("dam/drop/b")
+  var arrivals = Inbox.new(site.drop_folder())
+  sweep_after(site, edit arrivals, 0s, failing_reads: 1)
+  sweep_after(site, edit arrivals, 5m, failing_reads: 3)
+  expect site.taken_names().is_empty() and io.list_names("dam/drop") == ["a"]
+}
