@@ -7,7 +7,7 @@ import ./forecasts { Forecast }
 import ./horizons { Horizon }
 import ./pool { step_length }
 import ./revisions { Revision }
-import ./sites { Site }
+import ./sites { Site, shows_bad_file }
 import ./timekeeping { Timekeeper }
 
 // Orders that are due sooner than this are left as they are.
@@ -137,7 +137,7 @@ data Unusable { reason: Text }
 
 fn read_forecast(site: Site, name: Str) -> Forecast {
   contents = site.read_taken(name) catch e {
-    if e.reason is not :denied | :too_large | :link | :is_folder | :not_file { fail e }
+    if not shows_bad_file(e) { fail e }
     fail Unusable { reason: "{e.reason}" }
   }
 

@@ -5,7 +5,7 @@
 import io
 import json
 import system
-import ./sites { max_forecast_bytes }
+import ./sites { max_forecast_bytes, shows_bad_file }
 
 // A file that isn't whole is given up on once it has been left alone for this long.
 const patience = 5m
@@ -40,6 +40,13 @@ pub fn Inbox.has_landed(edit self, file: io.Entry) -> Bool {
       or last io.Folder.is_open_for_writing(_, name) returned is_open
         and name == file.name
         and is_open != true
+  }
+
+  // A file only lands if it can be used or rejected, since any other would keep its turn forever.
+  claim if succeeds and result {
+    io.Folder.read(_, file.name) returned _ or any io.Folder.read(_, name, _) failed failure {
+      name == file.name and shows_bad_file(failure)
+    }
   }
 
   folder = io.Folder.open_to_read(@folder)

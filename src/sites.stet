@@ -167,6 +167,11 @@ pub fn Site.read_taken(self, name: Str) -> List<u8> {
   io.Folder.open_to_read(@taken_folder()).read(name, max_forecast_bytes)
 }
 
+// True if this failure to read a file is grounds to reject it. Any other may be the disk's fault.
+pub fn shows_bad_file(failure: io.Error) -> Bool {
+  failure.reason is :denied | :too_large | :link | :is_folder | :not_file
+}
+
 pub fn Site.archive(self, name: Str) {
   _ = file_away("{@taken_folder()}/{name}", name, "{@top}/archive")
 }
