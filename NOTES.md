@@ -39,7 +39,8 @@
 - What's been forecast is kept in work/timeline. Forecasts that were used before the program kept that file don't count.
 - A forecast is rejected if it's issued over 5 minutes in the future or before the last one that was used, or if its own hours end before a new order could take effect. One with the same issue time is a correction, and is used. After `init`, a used forecast that was issued over 5 minutes in the future supersedes no other.
 - A file is rejected if it has over 1 MiB, or a number outside the ranges in src/gates.stet and src/reservoirs.stet, such as a negative inflow or a level of -9999.
-- A file that isn't whole JSON, or can't be read, is rejected once it has been unchanged for 5 minutes and isn't known to be open for writing. That's only known on a local disk, and for the program's own user's files unless it runs as root.
+- A file that isn't whole JSON, or may not be read, is rejected once it has been unchanged for 5 minutes and isn't known to be open for writing. That's only known on a local disk, and for the program's own user's files unless it runs as root.
+- A file that the disk fails to read stays in drop/ and holds up no other. After those 5 minutes, an error is logged at each try.
 - A file that turns out to be half written once it's in work/taken/ goes back to drop/ to wait. If a newer file has its name there, it's rejected at once.
 - A bad file that can't go to rejected/ is tried again at each reading of drop/ that isn't refused for the clock, with an error each time. A good forecast whose orders or archiving failed holds up later ones.
 - Folders, links, pipes and names that begin with a dot or end in ~ stay in drop/.

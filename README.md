@@ -58,7 +58,7 @@ For every forecast:
 - The order file is only replaced after a revision, and with that revision's orders. It only leaves out orders that had been replaced, both by the clock and at the forecast's issue time.
 - The new file is only moved into place if, once it's written, the clock still shows at least a minute until any order that changed. If it no longer does once the file has been moved, an error is logged.
 - The forecast is archived only after any revised orders have been saved and synced. If the orders stand, they're synced first too.
-- A file is only taken from drop/ if it was seen to be whole JSON, or wasn't known to be open for writing.
+- A file is only taken from drop/ if it was seen to be whole JSON, or wasn't known to be open for writing. It has also just been read, or was unreadable for a reason that gets it rejected.
 - Once the use of a forecast fails, that reading of drop/ takes and uses no other. A failure to move a bad file to rejected/ is only logged, and fails nothing.
 - The watcher removes no file but its draft of the orders, and replaces none but the order file, work/latest-issue, work/latest-time and work/timeline. `init` removes only work/latest-time and work/latest-issue, and only once it has written the order file.
 

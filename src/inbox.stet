@@ -32,7 +32,7 @@ pub fn Inbox.list(edit self) -> List<io.Entry> {
   files.sorted_by(file => file.stat.modified)
 }
 
-// True if the file is whole, or seems unlikely ever to be.
+// True if the file is whole, or seems unlikely ever to be. Fails if the disk still can't read it.
 pub fn Inbox.has_landed(edit self, file: io.Entry) -> Bool {
   // A file that isn't whole is only given up on if it's not known to be open for writing.
   claim if succeeds and result {
@@ -54,7 +54,12 @@ pub fn Inbox.has_landed(edit self, file: io.Entry) -> Bool {
 
   now = Clock.monotonic()
   if @unfinished.get(file.name) is some(seen) and seen.stat == file.stat {
-    return now - seen.since >= patience and folder.is_open_for_writing(file.name) != true
+    if now - seen.since < patience or folder.is_open_for_writing(file.name) == true { return false }
+    _ = folder.read(file.name, max_forecast_bytes) catch e {
+      if not shows_bad_file(e) { fail e }
+    }
+
+    return true
   }
 
   @unfinished[file.name] = Sighting { stat: file.stat, since: now }

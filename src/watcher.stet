@@ -78,10 +78,12 @@ fn sweep(site: Site, edit arrivals: Inbox, edit clock: Timekeeper) {
 
   for file in arrivals.list() {
     if tasks.is_canceled() { return }
-    if not arrivals.has_landed(file) { continue }
-    site.take_forecast(file.name) catch e {
-      // One file that can't be moved mustn't keep the others waiting. A move that failed partway
-      // may have happened, and then it's that file's turn.
+    {
+      if not arrivals.has_landed(file) { continue }
+      site.take_forecast(file.name)
+    } catch e {
+      // One file that can't be read or moved mustn't keep the others waiting. A move that failed
+      // partway may have happened, and then it's that file's turn.
       if site.taken_names().has(file.name) { fail e }
       logging.error("can't take a forecast", [("forecast", "{file.name}"), ("reason", "{e}")])
       continue

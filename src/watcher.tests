@@ -47,11 +47,11 @@ fn sweep_after(site: Site, edit arrivals: Inbox, pause: Duration, failing_reads:
 }
 
 // In work/taken/, it would be tried again forever, ahead of every later forecast.
-test "a file that the disk can't read stays in drop/" {
+test "a file that the disk can't read stays in drop/, and holds up no other" {
   site = site_with_two_forecasts()
-  io.remove("dam/drop/b")
   var arrivals = Inbox.new(site.drop_folder())
-  sweep_after(site, edit arrivals, 0s, failing_reads: 1)
-  sweep_after(site, edit arrivals, 5m, failing_reads: 3)
-  expect site.taken_names().is_empty() and io.list_names("dam/drop") == ["a"]
+  sweep_after(site, edit arrivals, 0s, failing_reads: 2)
+  sweep_after(site, edit arrivals, 5m, failing_reads: 2)
+  expect io.list_names("dam/drop") == ["a"] and io.list_names("dam/archive").size == 1
+  expect Log.lines[0].starts_with(`error: can't take a forecast forecast="a"`)
 }
