@@ -4,6 +4,7 @@ import server/scenarios {
   main_host, move_clock, power_loss, read_file, read_file_bytes, remove_file, run_command,
   send_sigterm, set_disk_fault, start, wait, write_file,
 }
+import bytes
 import io
 import json
 import random
@@ -12,6 +13,7 @@ import ./order_file
 import ./reservoirs { Level }
 import ./samples { example_reservoir, minute, reservoir_file, closed_gates, forecast_of, storm }
 import ./schedules { Schedule }
+import ./timelines { Timeline }
 
 fn with_site(scene: fn()) {
   scenarios.run(main, autostart: false, () => {
@@ -292,7 +294,11 @@ test "whatever fails, a forecast isn't lost, or archived before its orders are o
     // A rename whose sync failed may leave both names after a power loss. Then both get archived.
     copies = count_of_forecasts()
     expect copies >= 1
-    if not names_in("archive").is_empty() { expect openings_at(15) == [1000, 1500] }
+    if not names_in("archive").is_empty() {
+      expect openings_at(15) == [1000, 1500]
+      timeline = bytes.try_decode<Timeline>(read_file_bytes("dam/work/timeline") else [])
+      expect timeline?.periods.size == 48
+    }
 
     start(["watch", "dam"])
     wait(5s)

@@ -80,6 +80,20 @@ forecast 101 "$(seq 8760 | awk '{ printf "%s%d", (NR > 1 ? "," : ""), 50 + 45 * 
   > dam/drop/year
 wait_for logged 'archived forecast="year"'
 
+# A bad file that can't go to rejected/ doesn't hold up a short forecast, which the rest of that
+# year follows.
+rm -r dam/rejected
+touch dam/rejected
+echo '{"hello": 1}' > dam/drop/latest
+wait_for logged "can't move a file to rejected/"
+forecast 101 5 > dam/drop/latest
+wait_for logged 'archived forecast="latest"'
+
+rm dam/rejected
+touch dam/drop/.nudge
+has_rejected_it() { grep -qs hello dam/rejected/*-latest; }
+wait_for has_rejected_it
+
 kill -TERM $watcher
 status=0
 wait $watcher || status=$?
