@@ -1,11 +1,7 @@
 # Notes
 
 ## Open questions
-- **Does "between its targets throughout" include the level that the forecast starts from?** The program takes it to. So if the pool starts even a millimeter outside its targets, new orders have to gain the limit in README.md.
-- **Should a forecast from before `init` be usable?** It's rejected, even if no gate has moved since its issue, so there are no new orders until a fresh one comes. To use it safely, `init` would have to be told how long each gate has stood where it is.
 - **Should `init` forget a forecast that was issued by a clock that ran ahead?** The ticket has forecasts outlast `init`, so it's kept, but no longer supersedes fresh ones. It counts once their hours reach its issue time, even if that's a year later. To forget every forecast, remove work/timeline.
-- **Can the desk report what it has carried out?** If a hung disk holds up the last rename past an order's time, the desk makes that move late, while its hold still counts from the order's time. The program logs an error, but can't tell what the desk did.
-- **Does any sender keep its file open between forecasts?** A whole file is taken even if it's still open. Whatever is written to it later overwrites the archived forecast and is never used. Waiting for it to close would hold up such a sender's first forecast instead.
 
 ## Rules that must always hold
 1. A pending opening is never changed by less than the gate's hysteresis band.
@@ -20,7 +16,7 @@
 10. A bad file is never lost, and never keeps a good forecast from being used.
 
 ## Other rules
-- The desk is assumed to carry out every order on time, since there's no feedback from the gates.
+- The desk is assumed to carry out every order on time, since it reports nothing back. A hold counts from the order's time even if a hung disk delivers that order late.
 - New orders that aren't written by a minute before the first quarter hour that they could change are dropped, and the forecast is planned again.
 - The pool has one surface area, and a gate's flow is in proportion to its opening, whatever the level.
 - No flood overrides a gate's hold.
@@ -28,19 +24,22 @@
 - Orders fall on the quarter hours, and all gates aim for the same share of their travel.
 - While the pending orders keep the pool between its targets, every change is held, however large.
 - Doing better overall means a smaller sum, over time, of the squared distance outside the targets. That sum goes by the level at each quarter hour and at the end of each forecast hour that counts. The gain, "throughout" and the logged levels go by every moment.
+- "Throughout" includes the level that a forecast starts from. If that's even a millimeter outside the targets, new orders have to gain the limit in README.md.
 - Of the plans that the planner tries, it uses the best that's meaningful, even if one that gains too little does better overall.
 - A repeated forecast is judged like any other, so it can still revise the orders.
 - A pool that's outside its targets only by rounding gets no warning. Nor does one that starts outside them and is back by the first quarter hour.
 - A plan aims to stay a tenth of the range inside each target, and goes nearer if the holds or the notches leave no other way. It doesn't draw the pool below the low target on purpose, even before a flood that can't be held.
 - After `init`, a gate waits for its hold before it moves either way, since its last move is unknown.
+- A forecast from before `init` is rejected even if no gate has moved since its issue.
 - A gate stays at its last opening until a new order. Pending orders beyond the last hour that counts are kept.
 - A plan ends at the first time that no forecast covers.
 - A correction replaces only the times that it covers, and a rejected file never counts. But a forecast is used once its orders are in force. If its archiving then fails, it still counts, even if it's unfit by its next try and goes to rejected/.
-- What's been forecast is kept in work/timeline. Forecasts that were used before the program kept that file don't count.
+- What's been forecast is kept in work/timeline alone. If that's missing, no earlier forecast counts.
 - A forecast is rejected if it's issued over 5 minutes in the future or before the last one that was used, or if its own hours end before a new order could take effect. One with the same issue time is a correction, and is used. After `init`, a used forecast that was issued over 5 minutes in the future supersedes no other.
 - A file is rejected if it has over 1 MiB, or a number outside the ranges in src/gates.stet and src/reservoirs.stet, such as a negative inflow or a level of -9999.
 - A file that isn't whole JSON, or may not be read, is rejected once it has been unchanged for 5 minutes and isn't known to be open for writing. That's only known on a local disk, and for the program's own user's files unless it runs as root.
 - A file that the disk fails to read stays in drop/ and holds up no other. After those 5 minutes, an error is logged at each try.
+- A whole file is taken even if it's still open. Whatever is written to it later overwrites the archived forecast, and is never used.
 - A file that turns out to be half written once it's in work/taken/ goes back to drop/ to wait. If a newer file has its name there, it's rejected at once.
 - A bad file that can't go to rejected/ is tried again at each reading of drop/ that isn't refused for the clock, with an error each time. A good forecast whose orders or archiving failed holds up later ones.
 - Folders, links, pipes and names that begin with a dot or end in ~ stay in drop/.
