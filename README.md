@@ -50,7 +50,7 @@ For every schedule that the program plans or accepts from the order file:
 - The order file's text reads back as the very orders that were saved. So a hold outlasts revisions and restarts.
 
 For every forecast:
-- A revision starts from the orders in the file, and neither adds nor changes one that's due in less than five minutes by the clock, or by four minutes after the latest time that the watcher has seen.
+- A revision starts from the orders in the file, and neither adds nor changes one that's due in less than five minutes by the clock. Whatever the clock shows, it never reaches back to the latest time that the watcher has seen.
 - A file is only judged, and the order file only replaced, if the clock is at most a minute behind that latest time. The time is saved before a file is judged.
 - A forecast is only planned for if those orders say where each gate has stood since five minutes after its issue, or earlier.
 - The plan is for the forecast's own level and hours, and then for what's recorded of earlier ones, for as long as that follows on.
