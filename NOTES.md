@@ -1,7 +1,7 @@
 # Notes
 
 ## Open questions
-- **Should `init` forget a forecast that was issued by a clock that ran ahead?** The ticket has forecasts outlast `init`, so it's kept, but no longer supersedes fresh ones. It counts once their hours reach its issue time, even if that's a year later. To forget every forecast, remove work/timeline.
+None.
 
 ## Rules that must always hold
 1. A pending opening is never changed by less than the gate's hysteresis band.
@@ -9,11 +9,14 @@
 3. Every ordered opening lies between zero and the gate's full travel.
 4. The revised order file is written before its forecast is archived, and no forecast is lost.
 5. An order that the desk may already be carrying out is never changed, and no order is forgotten until a later one has replaced it.
-6. The order file is rewritten only for a meaningful change, as README.md defines it, and never for a difference in rounding.
+6. The order file is rewritten only for a meaningful change, as README.md defines it, and never for a difference in rounding. The exception is pending orders that break the rise limit.
 7. A meaningful change that the program finds is never held as too small.
 8. A forecast that's been used is never forgotten for a time that no later one covers, until one issued over 48 hours after it is used.
 9. An order whose time the watcher has seen pass is never changed, whatever the clock does afterwards.
 10. A bad file is never lost, and never keeps a good forecast from being used.
+11. No new order raises the outflow by more than the rise limit within an hour, whatever is forecast, revised or restarted.
+12. New orders never do worse overall by the river than the pending ones, except to do better by the flood top or to keep the rise limit.
+13. The program never chooses a plan that goes over the banks if it has found one within them that keeps the pool at or under the flood top.
 
 ## Other rules
 - The desk is assumed to carry out every order on time, since it reports nothing back. A hold counts from the order's time even if a hung disk delivers that order late.
@@ -22,7 +25,7 @@
 - No flood overrides a gate's hold.
 - A hold counts from the order's time, so it should include the time that the gate takes to travel.
 - Orders fall on the quarter hours, and all gates aim for the same share of their travel.
-- While the pending orders keep the pool between its targets, every change is held, however large.
+- While the pending orders keep the pool between its targets, and keep any river's limits, every change is held, however large.
 - Doing better overall means a smaller sum, over time, of the squared distance outside the targets. That sum goes by the level at each quarter hour and at the end of each forecast hour that counts. The gain, "throughout" and the logged levels go by every moment.
 - "Throughout" includes the level that a forecast starts from. If that's even a millimeter outside the targets, new orders have to gain the limit in README.md.
 - Of the plans that the planner tries, it uses the best that's meaningful, even if one that gains too little does better overall.
@@ -32,6 +35,7 @@
 - After `init`, a gate waits for its hold before it moves either way, since its last move is unknown.
 - A forecast from before `init` is rejected even if no gate has moved since its issue.
 - A gate stays at its last opening until a new order. Pending orders beyond the last hour that counts are kept.
+- `init` keeps every forecast, even one from a clock that ran ahead. To forget them all, remove work/timeline.
 - A plan ends at the first time that no forecast covers.
 - A correction replaces only the times that it covers, and a rejected file never counts. But a forecast is used once its orders are in force. If its archiving then fails, it still counts, even if it's unfit by its next try and goes to rejected/.
 - What's been forecast is kept in work/timeline alone. If that's missing, no earlier forecast counts.
@@ -48,3 +52,12 @@
 - Forecasts also wait while the time can't be saved. If work/latest-time is damaged, the watcher won't start until it's removed, as `init` does.
 - A kept file's name is the time, a number and the last 200 bytes of its own name. Nothing in archive/ or rejected/ is ever replaced or removed.
 - After a crash, a forecast may be used again. After a failed sync and a power loss, it may be archived twice.
+
+## With a river
+- The outflow is the gates' flow plus the other outflow. Exactly reaching a limit is allowed, whatever the rounding.
+- Orders at one time count together for the rise, and so do past ones. Before `init`, the gates are taken to have stood as given. Falls aren't limited, and no flood overrides the limit.
+- A flood is stored in the pool up to the flood top. Beyond that, the outflow goes over the banks, with the lowest peak that's found. If no peak will do, the pool is kept as low as it can be.
+- A change has to be meaningful by the flood top, the banks or the targets, and no worse overall by an earlier one of those. The least gain for the banks is a tenth of `bank_m3s`.
+- Pending orders that break the rise limit get a warning at the start, and the next forecast revises those that can still change.
+- The log gives the highest outflow, a warning of when it first goes over the banks, and an error if the pool will be over the flood top.
+- A river is refused if its banks aren't above the other outflow, its flood top is below the high target, or its rise is less than some gate's step between two notches.
