@@ -52,3 +52,7 @@ pub fn Gate.nearest_notch(self, wanted: Millimeters) -> Millimeters {
 pub fn Gate.flow(self, opening: Millimeters) -> F64 {
   @full_flow_m3s * F64(opening) / F64(@travel_mm)
 }
+
+// No two notches are further apart than this one and full travel.
+pub fn Gate.last_notch_but_one(self) -> Millimeters { (@travel_mm / @band_mm - 1) * @band_mm }
+pub fn Gate.last_step_m3s(self) -> F64 { @flow(@travel_mm - @last_notch_but_one()) }

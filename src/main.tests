@@ -659,3 +659,39 @@ test "whatever bad files come, each good one is used at once, and none is lost" 
     }
   })
 }
+
+// ## The river
+
+fn describe_river(fields: Str = `"rise_m3s": 20, "bank_m3s": 70, "flood_top_m": 103`) {
+  write_file(
+    "dam/reservoir.json",
+    reservoir_file.replace(`"gates"`, "\"river\": \{{fields}}, \"gates\""),
+  )
+}
+
+test "init and watch refuse a river that makes no sense, with the reason" with scenarios {
+  with_site(() => {
+    (fields, reason) = each(
+      (
+        `"rise_m3s": 5, "bank_m3s": 70, "flood_top_m": 103`,
+        "rise_m3s is too small for gate right: 1360 to 1500 mm passes 5.6",
+      ),
+      (`"rise_m3s": 20, "bank_m3s": 2, "flood_top_m": 103`, "bank_m3s must be above other_outflow"),
+      (`"rise_m3s": 20, "bank_m3s": 70, "flood_top_m": 101.9`, "flood_top_m can't be below high_m"),
+      (`"bank_m3s": 70, "flood_top_m": 103`, "rise_m3s"),
+      (`"rise_m3s": 20, "flood_top_m": 103`, "bank_m3s"),
+      (`"rise_m3s": 20, "bank_m3s": 70`, "flood_top_m"),
+    )
+    describe_river(fields)
+    result = run_command(each("init dam left=0 right=0", "watch dam"))
+    expect result.exit_code == 1 and result.stderr.starts_with("error: reservoir.json: ")
+    expect result.stderr.contains(reason) and read_file("dam/desk/orders.json") is none
+  })
+}
+
+test "a river may be exactly at its limits" with scenarios {
+  with_site(() => {
+    describe_river(`"rise_m3s": 5.6, "bank_m3s": 2.001, "flood_top_m": 102`)
+    expect run_command("init dam left=0 right=0") == CommandResult {}
+  })
+}

@@ -12,7 +12,16 @@ pub data Reservoir {
   high_m: Level,
   other_outflow_m3s: Flow = 0.0,  // what leaves by other ways than the gates
   gates: Gates,
-} where low_m < high_m, "low_m must be below high_m"
+  river: River? = none,
+}
+  where low_m < high_m, "low_m must be below high_m",
+    river is not some(below) or below.bank_m3s > other_outflow_m3s,
+    "bank_m3s must be above other_outflow_m3s",
+    river is not some(below) or below.flood_top_m >= high_m, "flood_top_m can't be below high_m"
+
+// The river below the dam. The outflow may rise by `rise_m3s` in an hour, and goes over the banks
+// above `bank_m3s`. To prevent that, the pool may store a flood up to `flood_top_m`.
+pub data River { rise_m3s: Flow, bank_m3s: Flow, flood_top_m: Level }
 
 pub Reservoir is Json
 
@@ -25,6 +34,15 @@ fn has_unique_names(list: [Gate]) -> Bool {
 
 // Returns the flow through the gates when they're all fully open.
 pub fn Reservoir.capacity(self) -> F64 { @gates.sum(gate => gate.full_flow_m3s) }
+
+// Returns more than rounding can add to an outflow, which may reach a limit exactly.
+pub fn Reservoir.rounding_m3s(self) -> F64 { 1e-12 * (@capacity() + @other_outflow_m3s) }
+
+// Returns a gate that the rise limit would never let open fully.
+pub fn Reservoir.stuck_gate(self) -> read Gate? {
+  river = try @river
+  @gates.first_where(gate => gate.last_step_m3s() > river.rise_m3s + @rounding_m3s() / 2.0)
+}
 
 // Returns how many meters the level is beyond its targets, or 0 if it's between them.
 pub fn Reservoir.miss(self, level: F64) -> F64 {

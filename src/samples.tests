@@ -3,7 +3,7 @@ import json
 import ./forecasts { Forecast, Inflows }
 import ./gates { Flow, Gate, Millimeters }
 import ./horizons { Horizon }
-import ./reservoirs { Level, Reservoir }
+import ./reservoirs { Level, Reservoir, River }
 import ./schedules { Schedule }
 
 // A test's clock starts at 2027-03-01T09:00:00Z.
@@ -12,6 +12,12 @@ pub fn minute(number: Int) -> Moment { Moment.from_seconds(1_803_891_600) + 1m *
 pub const reservoir_file: [u8] = embed "../example/reservoir.json"
 
 pub fn example_reservoir() -> Reservoir { json.decode_strict<Reservoir>(reservoir_file) }
+
+pub const example_river = River { rise_m3s: 20.0, bank_m3s: 70.0, flood_top_m: 103.0 }
+
+pub fn river_reservoir(river: River = example_river) -> Reservoir {
+  Reservoir { ..example_reservoir(), river }
+}
 
 pub fn left_gate() -> Gate {
   Gate { name: "left", travel_mm: 1000, band_mm: 100, hold_minutes: 60, full_flow_m3s: 40.0 }

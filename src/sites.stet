@@ -25,6 +25,13 @@ pub fn Site.open(top: Path) -> Site {
     fail error.other("reservoir.json: {e}")
   }
 
+  if reservoir.stuck_gate() is some(gate) {
+    (from, to, flow) = (gate.last_notch_but_one(), gate.travel_mm, gate.last_step_m3s())
+    fail error.other(
+      "reservoir.json: rise_m3s is too small for gate {gate.name}: {from} to {to} mm passes {flow}"
+    )
+  }
+
   io.make_folders("{top}/work/taken")
   lock = io.lock("{top}/work/lock", 0s) catch io.Error { reason: :busy, .. } {
     fail error.other("another spill-orders is using {top.display()}")
