@@ -180,13 +180,28 @@ fn log_revision(name: Str, revision: Revision) {
     )
   }
 
-  fields: List<(LogLine, LogLine)> = [
+  log_outlook(name, revision)
+}
+
+fn log_outlook(name: Str, revision: Revision) {
+  var fields: List<(LogLine, LogLine)> = [
     ("forecast", "{name}"),
     ("lowest_m", "{revision.outlook.lowest_m.to_fixed(2)}"),
     ("highest_m", "{revision.outlook.highest_m.to_fixed(2)}"),
   ]
+  if revision.flooding is some(flooding) {
+    fields.push(("highest_outflow_m3s", "{flooding.highest_m3s.to_fixed(2)}"))
+  }
+
   logging.info(if revision.schedules is none { "orders stand" } else { "orders revised" }, fields)
   if revision.outlook.is_outside_targets() {
     logging.warn("the pool will be outside its targets", fields)
+  }
+
+  flooding = revision.flooding else return
+  if flooding.is_over_top { logging.error("the pool will be over its flood top", fields) }
+  if flooding.over_banks_from is some(from) {
+    fields.push(("from", "{time.Timestamp.of(from)}"))
+    logging.warn("the outflow will be over the banks", fields)
   }
 }

@@ -38,6 +38,12 @@ pub fn Reservoir.capacity(self) -> F64 { @gates.sum(gate => gate.full_flow_m3s) 
 // Returns more than rounding can add to an outflow, which may reach a limit exactly.
 pub fn Reservoir.rounding_m3s(self) -> F64 { 1e-12 * (@capacity() + @other_outflow_m3s) }
 
+// Returns how far the outflow is over the banks, or 0 if it's within them.
+pub fn Reservoir.over_banks(self, outflow_m3s: F64) -> F64 {
+  river = @river else return 0.0
+  if outflow_m3s - river.bank_m3s > @rounding_m3s() { outflow_m3s - river.bank_m3s } else { 0.0 }
+}
+
 // Returns a gate that the rise limit would never let open fully.
 pub fn Reservoir.stuck_gate(self) -> read Gate? {
   river = try @river

@@ -1,5 +1,6 @@
 // Decides whether a forecast is worth new orders, and says what became of each change.
 import ./drafts { Decision, Draft, Outcome }
+import ./flooding { Flooding }
 import ./horizons { Horizon }
 import ./gains { Baseline, Gain }
 import ./planner
@@ -10,9 +11,14 @@ import ./schedules { Schedule }
 // A run of like decisions about one gate. `first` is the earliest, and stands for them all.
 pub data Change { gate: Text, first: Decision, until: Moment }
 
-// `schedules` is none if the pending orders stand. `outlook` is for the orders that are now in
-// force.
-pub data Revision { schedules: List<Schedule>?, changes: List<Change>, outlook: Outlook }
+// `schedules` is none if the pending orders stand. `outlook` and `flooding` are for the orders that
+// are now in force.
+pub data Revision {
+  schedules: List<Schedule>?,
+  changes: List<Change>,
+  outlook: Outlook,
+  flooding: Flooding?,
+}
 
 // Revises the pending orders from `start` on.
 pub fn revise(
@@ -46,9 +52,19 @@ pub fn revise(
   (outlook, gain) = as_is.judge(revised)
   changes = proposal.drafts.flat_map(draft => changes_in(draft, gain))
   if gain is :meaningful {
-    Revision { schedules: revised, changes, outlook }
+    Revision {
+      schedules: revised,
+      changes,
+      outlook,
+      flooding: Flooding.of(reservoir, horizon, revised),
+    }
   } else {
-    Revision { schedules: none, changes, outlook: as_is.outlook }
+    Revision {
+      schedules: none,
+      changes,
+      outlook: as_is.outlook,
+      flooding: Flooding.of(reservoir, horizon, pending),
+    }
   }
 }
 

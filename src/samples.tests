@@ -52,3 +52,10 @@ pub fn storm(base: F64, peak: F64, hour: Int = 14, width: Int = 4) -> List<Flow>
 pub fn closed_gates(reservoir: Reservoir) -> List<Schedule> {
   reservoir.gates.map(gate => schedule_with([], gate))
 }
+
+// Returns the schedules of gates that have long stood at these openings.
+pub fn standing_at(reservoir: Reservoir, openings: [Int]) -> List<Schedule> {
+  List.filled_by(openings.size, i => {
+    Schedule.standing(reservoir.gates[i], openings[i], minute(-20_000)) else panic("not a notch")
+  })
+}

@@ -1,0 +1,85 @@
+// Uses forecasts at a site with a river, with a restart before each, and reads what the desk and
+// the operators get.
+import io
+import json
+import system { Disks, FakeDisk, FakeLog }
+import ./dispatch
+import ./forecasts { Forecast }
+import ./gates { Flow }
+import ./reservoirs { Reservoir, River }
+import ./samples {
+  example_reservoir, example_river, forecast_of, minute, river_reservoir, standing_at,
+}
+import ./sites { Site }
+
+with Fs, Disk, Disks, FileInfo, FileControl = FakeDisk.new(), Log = FakeLog.new()
+
+fn describe(reservoir: Reservoir) {
+  Fs.files["dam/reservoir.json"] = json.encode(reservoir).into_bytes()
+}
+
+// The gates have long stood at these openings.
+fn init(reservoir: Reservoir = river_reservoir(), left: Int = 0, right: Int = 0) {
+  describe(reservoir)
+  Site.open("dam").create_orders(standing_at(reservoir, [left, right]), minute(0))
+}
+
+// The log then shows only what this forecast did.
+fn use(forecast: Forecast) {
+  Log.lines.clear()
+  io.save("dam/work/taken/a", json.encode(forecast))
+  site = Site.open("dam")
+  var clock = site.load_timekeeper()
+  dispatch.use_forecast(site, "a", edit clock)
+  expect was_logged("info: archived")
+}
+
+fn hours(count: Size, inflow: Flow) -> List<Flow> { List.filled(count, inflow) }
+fn was_logged(text: Str) -> Bool { Log.lines.any(line => line.contains(text)) }
+
+fn logged(message: Str, field: Str) -> Text? {
+  line = try Log.lines.first_where(each => each.starts_with(message))
+  (try line.cut_text(" {field}=\"").1).cut('"').0
+}
+
+const banks_warning = "warn: the outflow will be over the banks"
+const top_error = "error: the pool will be over its flood top"
+
+// ## The log
+
+test "a flood that can't be held is logged with its highest outflow and level, and archived" {
+  init(left: 1000, right: 1500)
+  use(forecast_of(103.0, hours(2, 202.0)))
+  expect logged("info: orders stand", "highest_outflow_m3s") == "102.00"
+  expect logged(banks_warning, "from") == "2027-03-01T09:00:00Z"
+  expect logged(top_error, "highest_m") == "104.80"
+}
+
+test "without a river, the log says nothing of one" {
+  init(example_reservoir(), left: 1000, right: 1500)
+  use(forecast_of(103.0, hours(2, 202.0)))
+  expect Log.lines[..2] == [
+    `info: orders stand forecast="a" lowest_m="103.00" highest_m="104.80"`,
+    `warn: the pool will be outside its targets forecast="a" lowest_m="103.00" highest_m="104.80"`,
+  ]
+  expect Log.lines.size == 3
+}
+
+test "an outflow that's exactly at the banks gets no warning, however it's rounded" {
+  (left, right) = (each(0..=10), each(1..=17))
+  tenths = 20 + 40 * left + 32 * right
+  init(
+    river_reservoir(River { ..example_river, bank_m3s: F64(tenths) / 10.0 }),
+    100 * left,
+    80 * right,
+  )
+  use(forecast_of(101.0, hours(2, F64(tenths) / 10.0)))
+  expect was_logged("orders stand") and not was_logged("warn")
+}
+
+test "a pool that's exactly at its flood top gets no error, however it's rounded" {
+  init(left: 1000, right: 1500)
+  count = each(1..=20)
+  use(forecast_of(F64(103_000 - 9 * count) / 1000.0, hours(count, 103.0)))
+  expect logged("info: orders stand", "highest_m") == "103.00" and not was_logged("error")
+}
