@@ -8,7 +8,7 @@ import tasks
 import ./dispatch
 import ./forecasts { Forecast }
 import ./gates { Flow, Gate }
-import ./reservoirs { Reservoir }
+import ./reservoirs { Reservoir, River }
 import ./samples { left_gate, minute }
 import ./setup
 import ./sites { Site }
@@ -40,13 +40,21 @@ fn Machine.carry_out(edit self, column: Column, time: Moment) {
   (@opening_mm, @direction, @moved) = (ordered, direction, time)
 }
 
-// The desk reads the file as early as it may, a minute before each quarter hour.
-data Desk { machines: List<Machine>, next_quarter: Moment }
+// The desk reads the file as early as it may, a minute before each quarter hour. `spills` has what
+// the gates passed in each quarter hour so far, and in the hour before `init`.
+data Desk {
+  machines: List<Machine>,
+  next_quarter: Moment,
+  spills: List<F64> = [0.0, 0.0, 0.0, 0.0],
+}
 
 fn Desk.work_until(edit self, time: Moment) {
   while @next_quarter - 1m <= time {
     for i, column in read_sheet().gates { @machines[i].carry_out(column, @next_quarter) }
     @next_quarter += 15m
+    @spills.push(@machines.sum(machine => {
+      machine.gate.full_flow_m3s * F64(machine.opening_mm) / F64(machine.gate.travel_mm)
+    }))
   }
 
   _ = tasks.sleep(time - Clock.now())
@@ -74,10 +82,13 @@ fn drawn_forecast(edit rng: random.Rng, now: Moment) -> Forecast {
   Forecast { issued_at: now + 1s * (300 - rng.below(900)), level_m, hourly_inflow_m3s }
 }
 
-test "whatever forecasts arrive and when, the desk's gates keep their rules" (seed: u32) {
-  var rng = random.new(seed)
+fn drawn_reservoir(edit rng: random.Rng) -> Reservoir {
   gates = [drawn_gate(edit rng, "a"), drawn_gate(edit rng, "b")]
-  reservoir = Reservoir { area_m2: 100_000.0, low_m: 100.0, high_m: 102.0, gates }
+  Reservoir { area_m2: 100_000.0, low_m: 100.0, high_m: 102.0, gates }
+}
+
+fn desk_after_forecasts(edit rng: random.Rng, reservoir: Reservoir) -> Desk {
+  gates = reservoir.gates
   Fs.files["dam/reservoir.json"] = json.encode(reservoir).into_bytes()
   Site.open("dam")
     .create_orders(setup.standing_schedules(gates, ["a=0", "b=0"], minute(0)), minute(0))
@@ -98,4 +109,27 @@ test "whatever forecasts arrive and when, the desk's gates keep their rules" (se
 
   desk.work_until(Clock.now() + 12h)
   expect desk.machines.any(machine => machine.direction != 0)
+  desk
+}
+
+test "whatever forecasts arrive and when, the desk's gates keep their rules" (seed: u32) {
+  var rng = random.new(seed)
+  reservoir = drawn_reservoir(edit rng)
+  _ = desk_after_forecasts(edit rng, reservoir)
+}
+
+test "whatever forecasts arrive and when, the river never rises too fast" (seed: u32) {
+  var rng = random.new(seed)
+  plain = drawn_reservoir(edit rng)
+  river = River {
+    rise_m3s: plain.gates.sum(gate => gate.last_step_m3s()) + F64(rng.below(10)),
+    bank_m3s: F64(30 + rng.below(60)),
+    flood_top_m: 102.0 + F64(rng.below(10)) / 10.0,
+  }
+
+  spills = desk_after_forecasts(edit rng, Reservoir { ..plain, river }).spills
+  for i in 4..spills.size {
+    expect spills[i] <= spills[i - 1] + 1e-9
+      or spills[i - 4..i].all(earlier => spills[i] - earlier <= river.rise_m3s + 1e-9)
+  }
 }

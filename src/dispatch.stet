@@ -7,6 +7,7 @@ import ./forecasts { Forecast }
 import ./horizons { Horizon }
 import ./pool { step_length }
 import ./revisions { Revision }
+import ./rises
 import ./sites { Site, shows_bad_file }
 import ./timekeeping { Timekeeper }
 
@@ -81,7 +82,8 @@ pub fn use_forecast(site: Site, name: Str, edit clock: Timekeeper) {
   }
 
   // The order file is only written after a revision, and with that revision's orders. It only
-  // leaves out those that had been replaced both by now and when the forecast was issued.
+  // leaves out those that had been replaced both by now and when the forecast was issued, and with
+  // a river, an hour ago.
   claim before Site.save_orders(_, saved, _, _, _) {
     last revisions.revise returned revision
       and last read_forecast returned used
@@ -91,6 +93,8 @@ pub fn use_forecast(site: Site, name: Str, edit clock: Timekeeper) {
       and every i, schedule in saved {
         schedule.forgets_only_before(all_revised[i], time_now)
           and schedule.forgets_only_before(all_revised[i], used.issued_at)
+          and (site.reservoir.river is none
+            or schedule.forgets_only_before(all_revised[i], time_now - 1h))
       }
   }
 
@@ -118,7 +122,9 @@ pub fn use_forecast(site: Site, name: Str, edit clock: Timekeeper) {
   site.save_latest_issue(forecast.issued_at)
   if revision.schedules is some(revised) {
     // The next forecast is issued no earlier than this one, and needs what was spilled since then.
-    kept = revised.map(schedule => schedule.since(min(now, forecast.issued_at)))
+    // A rise limit also needs the last hour's orders.
+    needed_from = if site.reservoir.river is none { now } else { now - rises.window }
+    kept = revised.map(schedule => schedule.since(min(needed_from, forecast.issued_at)))
     site.save_orders(kept, now, deadline: start - desk_reading_time, edit clock)
   } else {
     site.sync_orders()
@@ -164,7 +170,7 @@ fn log_revision(name: Str, revision: Revision) {
   for change in revision.changes {
     decision = change.first
     logging.log(
-      if decision.outcome is :within_hold { :warn } else { :info },
+      if decision.outcome is :within_hold | :too_fast { :warn } else { :info },
       decision.outcome.verdict,
       fields: [
         ("gate", "{change.gate}"),

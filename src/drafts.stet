@@ -9,6 +9,7 @@ pub table Outcome | verdict: LogLine | reason: Str {
   no_gain         | "held"           | "it wouldn't keep the pool any closer to its targets"
   small_gain      | "held"           | "it would gain too little for the pool to be worth new orders"
   within_hold     | "refused"        | "the gate would reverse within its minimum hold"
+  too_fast        | "refused"        | "the outflow would rise by more than its limit in an hour"
 }
 
 // What became of a wish for another opening than the pending one, or of a pending one that the gate
@@ -47,27 +48,14 @@ pub fn Draft.steer(edit self, at: Moment, wanted_mm: Millimeters) {
       or @revised.last().opening_mm == @pending.opening_at(at)
   }
 
-  gate = @pending.gate
   pending_mm = @pending.opening_at(at)
-  standing_mm = @revised.last().opening_mm
-  is_below_band = gate.is_below_band(wanted_mm - pending_mm)
-
-  // The band also applies to where the gate stands, or a wish that hovers between two notches would
-  // flip it from one to the other.
-  target = if is_below_band {
-    pending_mm
-  } else if gate.is_below_band(wanted_mm - standing_mm) {
-    standing_mm
-  } else {
-    gate.nearest_notch(wanted_mm)
-  }
-
-  is_reached = target == standing_mm or @revised.try_move(at, target)
+  target = @target(pending_mm, wanted_mm)
+  is_reached = target == @revised.last().opening_mm or @revised.try_move(at, target)
   if is_reached and wanted_mm == pending_mm { return }
 
   outcome: Outcome = if not is_reached {
     :within_hold
-  } else if is_below_band {
+  } else if @pending.gate.is_below_band(wanted_mm - pending_mm) {
     :below_band
   } else {
     :applied
@@ -75,4 +63,36 @@ pub fn Draft.steer(edit self, at: Moment, wanted_mm: Millimeters) {
 
   ordered_mm = @revised.last().opening_mm
   @decisions.push(Decision { at, outcome, pending_mm, wanted_mm, ordered_mm })
+}
+
+// The band also applies to where the gate stands, or a wish that hovers between two notches would
+// flip it from one to the other.
+fn Draft.target(self, pending_mm: Millimeters, wanted_mm: Millimeters) -> Millimeters {
+  gate = @pending.gate
+  standing_mm = @revised.last().opening_mm
+  if gate.is_below_band(wanted_mm - pending_mm) {
+    pending_mm
+  } else if gate.is_below_band(wanted_mm - standing_mm) {
+    standing_mm
+  } else {
+    gate.nearest_notch(wanted_mm)
+  }
+}
+
+// Returns the opening at which `steer` would leave the gate.
+pub fn Draft.reachable(self, at: Moment, wanted_mm: Millimeters) -> Millimeters {
+  @revised.reachable(at, @target(@pending.opening_at(at), wanted_mm))
+}
+
+// Takes the place of `steer` when the rise limit only lets the gate open as far as `ordered_mm`.
+pub fn Draft.cut_short(edit self, at: Moment, wanted_mm: Millimeters, ordered_mm: Millimeters) {
+  require at >= @start and @pending.gate.is_notch(ordered_mm)
+  claim identical(@pending, old @pending) and @start == old @start
+
+  if ordered_mm != @revised.last().opening_mm and not @revised.try_move(at, ordered_mm) {
+    panic("a gate that may open may also open less far")
+  }
+
+  pending_mm = @pending.opening_at(at)
+  @decisions.push(Decision { at, outcome: :too_fast, pending_mm, wanted_mm, ordered_mm })
 }

@@ -2,6 +2,7 @@
 import ./horizons { Horizon }
 import ./pool { Outlook, step_length }
 import ./reservoirs { Reservoir }
+import ./rises
 import ./schedules { Schedule }
 
 // `no_better` is for orders that don't do better by the pool overall, or only by rounding.
@@ -11,12 +12,25 @@ pub type Gain = no_better | too_small | meaningful
 pub type Baseline {
   reservoir: Reservoir,
   horizon: Horizon,
+  start: Moment,
   pub readonly pending: List<Schedule>,
   pub readonly outlook: Outlook,
 }
 
-pub fn Baseline.new(reservoir: Reservoir, horizon: Horizon, pending: [Schedule]) -> Baseline {
-  Baseline { reservoir, horizon, pending, outlook: pool.outlook(reservoir, horizon, pending) }
+// `start` is the first time that new orders may change.
+pub fn Baseline.new(
+  reservoir: Reservoir,
+  horizon: Horizon,
+  pending: [Schedule],
+  start: Moment,
+) -> Baseline {
+  Baseline {
+    reservoir,
+    horizon,
+    start,
+    pending,
+    outlook: pool.outlook(reservoir, horizon, pending),
+  }
 }
 
 // Returns what the revised orders would do to the pool, and what that gains.
@@ -33,6 +47,7 @@ pub spec fn Baseline.is_meaningful(self, revised: [Schedule]) -> Bool {
 data Levels { pending_m: F64, revised_m: F64 }
 
 fn Baseline.gain_of(self, revised: [Schedule], outlook: Outlook) -> Gain {
+  if rises.first_breach(@reservoir, revised, @start) is not none { return :no_better }
   if not outlook.is_better_than(@outlook) { return :no_better }
 
   enough_m = least_gain(@reservoir) - outlook.rounding_m - @outlook.rounding_m

@@ -1,6 +1,6 @@
 import ./gates { Millimeters }
 import ./reservoirs { Area }
-import ./samples { horizon_of, left_gate, schedule_with }
+import ./samples { horizon_of, left_gate, minute, schedule_with }
 
 // The one gate passes 4 m3/s for each 100 mm.
 fn gain_of(
@@ -10,7 +10,8 @@ fn gain_of(
   revised: [(Int, Millimeters)],
 ) -> Gain {
   reservoir = Reservoir { area_m2, low_m: 100.0, high_m: 102.0, gates: [left_gate()] }
-  Baseline.new(reservoir, horizon, [schedule_with(pending)]).judge([schedule_with(revised)]).1
+  Baseline.new(reservoir, horizon, [schedule_with(pending)], minute(0))
+    .judge([schedule_with(revised)]).1
 }
 
 // At the quarter hour, either change gains 3 mm. When the pool comes back to its target, the larger

@@ -49,6 +49,17 @@ pub fn Gate.nearest_notch(self, wanted: Millimeters) -> Millimeters {
   if wanted - below < above - wanted { below } else { above }
 }
 
+// Returns the widest notch that's no more than `most`.
+pub fn Gate.notch_within(self, most: Millimeters) -> Millimeters {
+  claim @is_notch(result) and result <= most
+
+  if most >= @travel_mm {
+    @travel_mm
+  } else {
+    min(most / @band_mm * @band_mm, @last_notch_but_one())
+  }
+}
+
 pub fn Gate.flow(self, opening: Millimeters) -> F64 {
   @full_flow_m3s * F64(opening) / F64(@travel_mm)
 }

@@ -14,6 +14,7 @@ import ./gates { Gate, Millimeters }
 import ./horizons { Horizon }
 import ./pool { Outlook, Step, step_length }
 import ./reservoirs { Reservoir }
+import ./rises { Ramp }
 import ./schedules { Schedule }
 import ./search { Setting }
 
@@ -47,7 +48,7 @@ pub fn propose(
   }
 
   course = Course.new(reservoir, horizon)
-  as_is = Baseline.new(reservoir, horizon, pending)
+  as_is = Baseline.new(reservoir, horizon, pending, start)
   var best: Proposal? = none
   for look_ahead in look_aheads {
     for guard in guards {
@@ -172,17 +173,26 @@ fn follow(course: Course, guide: Guide, as_is: Baseline, start: Moment) -> Propo
 
   reservoir = course.reservoir
   var drafts = as_is.pending.map(schedule => Draft.new(schedule, start))
+  var ramp = Ramp.at(reservoir, as_is.pending, start)
   var level: F64 = course.horizon.level_m
   for i, step in course.steps {
     if step.at >= start {
       wanted = course.wanted_openings(i, level, guide, start)
-      for number, edit draft in drafts { draft.steer(step.at, wanted[number]) }
+      if edit ramp is some(limit) {
+        steer_within(edit limit, edit drafts, step.at, wanted)
+      } else {
+        for number, edit draft in drafts { draft.steer(step.at, wanted[number]) }
+      }
     }
 
     level += step.rise(reservoir, drafts.sum(draft => draft.revised.flow_at(step.at)))
   }
 
-  for edit draft in drafts { keep_later_orders(edit draft, course.horizon.ends_at()) }
+  if edit ramp is some(limit) {
+    rejoin_later_orders(reservoir, edit limit, edit drafts, course.horizon.ends_at())
+  } else {
+    for edit draft in drafts { keep_later_orders(edit draft, course.horizon.ends_at()) }
+  }
 
   (outlook, gain) = as_is.judge(drafts.map(draft => draft.revised))
   Proposal { drafts, outlook, gain }
@@ -200,4 +210,61 @@ fn keep_later_orders(edit draft: Draft, end: Moment) {
     draft.steer(at, draft.pending.opening_at(at))
     at += step_length
   }
+}
+
+// ## With a river
+
+spec fn are_like(drafts: [Draft], earlier: [Draft]) -> Bool {
+  drafts.size == earlier.size and every i, draft in drafts {
+    identical(draft.pending, earlier[i].pending) and draft.start == earlier[i].start
+  }
+}
+
+// Steers each gate, and cuts short any openings that would raise the outflow too fast.
+fn steer_within(edit ramp: Ramp, edit drafts: List<Draft>, at: Moment, wanted: [Millimeters]) {
+  claim are_like(drafts, old drafts)
+
+  reachable = List.filled_by(drafts.size, i => drafts[i].reachable(at, wanted[i]))
+  allowed = ramp.allowed(at, reachable)
+  ramp.record(at, allowed)
+  for i, edit draft in drafts {
+    if allowed[i] == reachable[i] {
+      draft.steer(at, wanted[i])
+    } else {
+      draft.cut_short(at, wanted[i], allowed[i])
+    }
+  }
+}
+
+// Keeps the orders beyond the horizon. The gates go back to their pending openings together, since
+// one's old opening and another's new one could add up to more than the banks hold.
+fn rejoin_later_orders(
+  reservoir: Reservoir,
+  edit ramp: Ramp,
+  edit drafts: List<Draft>,
+  end: Moment,
+) {
+  claim are_like(drafts, old drafts)
+
+  firsts =
+    drafts.filter_map(draft => draft.pending.orders.first_where(order => order.at >= end)?.at)
+  var at = firsts.min() else return
+  while drafts.any(draft => at <= settled_at(draft)) {
+    var wanted = drafts.map(draft => draft.pending.opening_at(at))
+    reachable = List.filled_by(drafts.size, i => drafts[i].reachable(at, wanted[i]))
+    is_held_open = any i, opening in reachable { opening > wanted[i] }
+    if is_held_open and reservoir.over_banks(reservoir.outflow(reachable)) > 0.0 {
+      for i, edit opening in wanted { opening = min(opening, ramp.openings[i]) }
+    }
+
+    steer_within(edit ramp, edit drafts, at, wanted)
+    at += step_length
+  }
+}
+
+// Returns when the gate has no order left to follow, and no hold or rise to wait for.
+fn settled_at(draft: Draft) -> Moment {
+  max(draft.pending.last().at, draft.revised.last().at)
+    + max(draft.pending.gate.hold(), rises.window)
+    + step_length
 }

@@ -66,7 +66,7 @@ test "the pool stays between its targets in each of these storms that leaves roo
 // Returns the plan of each operating rule.
 fn plans_for(case: Case) -> List<Proposal> {
   course = Course.new(case.reservoir, case.horizon())
-  as_is = Baseline.new(case.reservoir, case.horizon(), case.pending)
+  as_is = Baseline.new(case.reservoir, case.horizon(), case.pending, minute(15))
   var plans = List<Proposal>()
   for look_ahead in look_aheads {
     for guard in guards {

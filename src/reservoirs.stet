@@ -1,6 +1,6 @@
 // What the operators say about their reservoir.
 import json { Json }
-import ./gates { Flow, Gate }
+import ./gates { Flow, Gate, Millimeters }
 
 // In meters above any datum. The range leaves out -9999, which gauges send for "no reading".
 pub type Level = F64 where -1000.0 <= it <= 9000.0
@@ -34,6 +34,17 @@ fn has_unique_names(list: [Gate]) -> Bool {
 
 // Returns the flow through the gates when they're all fully open.
 pub fn Reservoir.capacity(self) -> F64 { @gates.sum(gate => gate.full_flow_m3s) }
+
+// Returns the flow through the gates at these openings.
+pub fn Reservoir.spill(self, openings: [Millimeters]) -> F64 {
+  var total_m3s = 0.0
+  for i, gate in @gates { total_m3s += gate.flow(openings[i]) }
+  total_m3s
+}
+
+pub fn Reservoir.outflow(self, openings: [Millimeters]) -> F64 {
+  @spill(openings) + @other_outflow_m3s
+}
 
 // Returns more than rounding can add to an outflow, which may reach a limit exactly.
 pub fn Reservoir.rounding_m3s(self) -> F64 { 1e-12 * (@capacity() + @other_outflow_m3s) }

@@ -6,6 +6,7 @@ import ./gains { Baseline, Gain }
 import ./planner
 import ./pool { Outlook, step_length }
 import ./reservoirs { Reservoir }
+import ./rises
 import ./schedules { Schedule }
 
 // A run of like decisions about one gate. `first` is the earliest, and stands for them all.
@@ -36,15 +37,19 @@ pub fn revise(
     pool.outlook(reservoir, horizon, revised).miss < pool.outlook(reservoir, horizon, pending).miss
   }
 
+  claim if result.schedules is some(revised) {
+    rises.first_breach(reservoir, revised, start) is none
+  }
+
   // Only a meaningful change is used, and the one that the planner proposes is never held.
   claim if result.schedules is some(revised) {
-    Baseline.new(reservoir, horizon, pending).is_meaningful(revised)
+    Baseline.new(reservoir, horizon, pending, start).is_meaningful(revised)
   } else {
-    not Baseline.new(reservoir, horizon, pending)
+    not Baseline.new(reservoir, horizon, pending, start)
       .is_meaningful(planner.propose(reservoir, horizon, pending, start).schedules())
   }
 
-  as_is = Baseline.new(reservoir, horizon, pending)
+  as_is = Baseline.new(reservoir, horizon, pending, start)
   proposal = planner.propose(reservoir, horizon, pending, start)
   revised = proposal.schedules()
 

@@ -3,8 +3,10 @@ import ./drafts { Outcome }
 import ./exact_pool { close_cases }
 import ./forecasts { Forecast }
 import ./gates { Flow, Gate, Millimeters }
+import ./reservoirs { River }
 import ./samples {
-  closed_gates, example_reservoir, horizon_of, left_gate, minute, schedule_with, storm,
+  closed_gates, example_reservoir, horizon_of, left_gate, minute, river_reservoir, schedule_with,
+  storm,
 }
 
 fn one_gate() -> Reservoir { Reservoir { ..example_reservoir(), gates: [left_gate()] } }
@@ -65,6 +67,25 @@ test "the last order beyond a short forecast is kept too, though it has to wait 
   revision = revised(horizon_of(102.5, [45.0], issued: -30), [(30, 300)])
   expect revision.schedules is some([schedule])
     and schedule.orders == schedule_with([(15, 1000), (75, 300)]).orders
+}
+
+test "with a river, orders beyond a short forecast wait for the rise limit, and are all kept" {
+  reservoir = Reservoir { ..river_reservoir(), gates: [left_gate()] }
+  pending = schedule_with([(-120, 1000), (600, 900)])
+  revision = revise(reservoir, horizon_of(100.1, [2.0, 2.0]), [pending], minute(15))
+  expect revision.schedules is some([schedule])
+    and schedule.orders == schedule_with([(-120, 1000), (15, 0), (600, 500), (660, 900)]).orders
+}
+
+// The right gate opens for the forecast, and is in its hold when the left one is due to open.
+test "orders beyond a short forecast don't add up with new ones to more than the banks hold" {
+  reservoir = river_reservoir(River { rise_m3s: 100.0, bank_m3s: 50.0, flood_top_m: 103.0 })
+  pending = [schedule_with([(60, 1000)], reservoir.gates[0]), schedule_with([], reservoir.gates[1])]
+  orders = revise(reservoir, horizon_of(101.9, [30.0]), pending, minute(15)).schedules else pending
+  expect orders[1].opening_at(minute(60)) >= 320
+  most_m3s = max(pool.spill_at(orders, minute(59)), 48.0) + 1e-9
+  expect every at in 60..600 { pool.spill_at(orders, minute(at)) <= most_m3s }
+  expect orders.map(schedule => schedule.last().opening_mm) == [1000, 0]
 }
 
 test "a noisy forecast every three hours keeps the pool in range, and seldom rewrites the orders" {

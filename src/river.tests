@@ -3,6 +3,7 @@
 import io
 import json
 import system { Disks, FakeDisk, FakeLog }
+import tasks
 import ./dispatch
 import ./forecasts { Forecast }
 import ./gates { Flow }
@@ -82,4 +83,60 @@ test "a pool that's exactly at its flood top gets no error, however it's rounded
   count = each(1..=20)
   use(forecast_of(F64(103_000 - 9 * count) / 1000.0, hours(count, 103.0)))
   expect logged("info: orders stand", "highest_m") == "103.00" and not was_logged("error")
+}
+
+// ## The rise
+
+// Returns the outflow in each of these minutes, under the orders in the file.
+fn outflows(from: Int, until: Int) -> List<F64> {
+  orders = Site.open("dam").load_orders()
+  List.filled_by(until - from, i => 2.0 + orders.sum(each => each.flow_at(minute(from + i))))
+}
+
+fn is_at_most(from: Int, until: Int, outflow_m3s: F64) -> Bool {
+  outflows(from, until).all(each => each <= outflow_m3s + 1e-9)
+}
+
+fn wait_until(number: Int) { _ = tasks.sleep(minute(number) - Clock.now()) }
+
+test "in the worst of floods, the gates open as fast as the rise limit allows, and no faster" {
+  init()
+  use(forecast_of(104.0, hours(12, 150.0)))
+  expect outflows(14, 16)[0] == 2.0 and outflows(14, 16)[1] > 2.0
+  expect every hour in 1..=4 { is_at_most(0, 15 + 60 * hour, 2.0 + 20.0 * F64(hour)) }
+  expect outflows(315, 316) == [102.0]
+  expect logged("warn: refused", "reason")
+    == "the outflow would rise by more than its limit in an hour"
+  expect logged("info: orders revised", "highest_outflow_m3s") == "102.00"
+  expect was_logged(banks_warning) and was_logged(top_error)
+}
+
+test "a rise that's been made still counts after a revision and a restart" {
+  init()
+  use(forecast_of(104.0, hours(12, 150.0)))
+  wait_until(20)
+  use(forecast_of(101.0, hours(12, 20.0), issued: 20))
+  expect was_logged("orders revised")
+
+  wait_until(35)
+  use(forecast_of(104.0, hours(12, 150.0), issued: 35))
+  expect is_at_most(35, 75, 22.0) and not is_at_most(75, 76, 22.0)
+}
+
+test "the last hour's orders are kept, so that a rise may go on from what was really spilled" {
+  init(left: 500, right: 720)
+  use(forecast_of(104.0, hours(12, 150.0)))
+  wait_until(20)
+  use(forecast_of(101.0, hours(12, 20.0), issued: 20))
+  expect Site.open("dam").load_orders().all(schedule => schedule.orders[0].action is :stand)
+}
+
+test "the least rise limit opens the gates by one notch of one gate at a time" {
+  init(river_reservoir(River { ..example_river, rise_m3s: 5.6 }))
+  use(forecast_of(104.0, hours(48, 150.0)))
+  orders = Site.open("dam").load_orders()
+  expect orders.map(schedule => schedule.orders.size - 1) == [10, 18]  // all of their notches
+  times = orders.flat_map(schedule => schedule.orders[1..].map(order => order.at)).sorted()
+  expect every i in 1..times.size { times[i] - times[i - 1] >= 1h }
+  expect outflows(1755, 1756) == [102.0]
 }

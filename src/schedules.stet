@@ -66,6 +66,11 @@ pub fn Schedule.may_be_at(self, at: Moment, opening_mm: Millimeters) -> Bool {
   opening_mm == @last().opening_mm or may_follow(@gate, @last(), @move_to(at, opening_mm))
 }
 
+// Returns this opening, or the one that the gate's hold keeps it at.
+pub fn Schedule.reachable(self, at: Moment, opening_mm: Millimeters) -> Millimeters {
+  if @may_be_at(at, opening_mm) { opening_mm } else { @last().opening_mm }
+}
+
 // Adds a move to this notch and returns true, or returns false if the gate may not make it yet.
 pub fn Schedule.try_move(edit self, at: Moment, opening_mm: Millimeters) -> Bool {
   require @gate.is_notch(opening_mm) and opening_mm != @last().opening_mm
