@@ -5,7 +5,7 @@ import ./forecasts { Forecast }
 import ./gates { Flow, Gate }
 import ./horizons { Horizon }
 import ./planner
-import ./reservoirs { Reservoir }
+import ./reservoirs { Reservoir, River }
 import ./samples { closed_gates, example_reservoir, forecast_of, minute, schedule_with }
 import ./schedules { Schedule }
 import ./timelines { Timeline }
@@ -20,7 +20,7 @@ pub data Case {
 }
 
 // `at_limit` is a gain that's too near the limit to tell, from a look at every second.
-pub type Worth = no_better | too_small | at_limit | meaningful
+pub type Worth = worse | no_better | too_small | at_limit | meaningful
 
 // Water is counted in drops. There are so many to a cubic meter that the example's gates pass a
 // whole number each second, at any opening.
@@ -35,6 +35,10 @@ fn drops(m3: F64) -> Int { whole(m3) * drops_per_m3 }
 
 fn Case.drops_at(self, level_m: F64) -> Int {
   whole(level_m * 1000.0) * drops(@reservoir.area_m2) / 1000
+}
+
+fn spill_at(orders: [Schedule], time: Moment) -> Int {
+  orders.sum(each => drops(each.gate.full_flow_m3s) * each.opening_at(time) / each.gate.travel_mm)
 }
 
 // One hour of one forecast. `source` is that forecast's place in the order of use.
@@ -60,11 +64,7 @@ fn Case.contents(self, orders: [Schedule]) -> List<Int> {
   var contents: List<Int> = [@drops_at(@forecast.level_m)]
   for elapsed, hour in @hours() {
     net = drops(hour.inflow) - drops(@reservoir.other_outflow_m3s)
-    spill = orders.sum(schedule => {
-      opening = schedule.opening_at(@forecast.issued_at + 1m * elapsed)
-      drops(schedule.gate.full_flow_m3s) * opening / schedule.gate.travel_mm
-    })
-
+    spill = spill_at(orders, @forecast.issued_at + 1m * elapsed)
     contents.push(contents[elapsed] + 60 * (net - spill))
   }
 
@@ -97,10 +97,45 @@ fn Case.overall(self, targets: Targets, contents: [Int]) -> i128 {
   total
 }
 
+// New orders have to be meaningful by one measure, and no worse by any earlier one.
 pub fn Case.worth(self, revised: [Schedule]) -> Worth {
   targets = Targets { low: @drops_at(@reservoir.low_m), high: @drops_at(@reservoir.high_m) }
+  var worths: List<Worth> = [@worth_to_pool(targets, revised)]
+  if @reservoir.river is some(river) {
+    under_top = Targets { low: 0, high: @drops_at(river.flood_top_m) }
+    worths = [@worth_to_pool(under_top, revised), @worth_to_river(river, revised), worths[0]]
+  }
+
+  counted = worths[..worths.find(:worse) else worths.size]
+  counted.max_by(worth => Int(worth)) else :worse
+}
+
+// Returns the drops that leave the dam each second, in each minute that's forecast.
+fn Case.outflows(self, orders: [Schedule]) -> List<Int> {
+  List.filled_by(@hours().size, elapsed => {
+    drops(@reservoir.other_outflow_m3s) + spill_at(orders, @forecast.issued_at + 1m * elapsed)
+  })
+}
+
+// The first quarter hour that can change is at minute 15.
+fn Case.worth_to_river(self, river: River, revised: [Schedule]) -> Worth {
+  bank = drops(river.bank_m3s)
+  first = (minute(15) - @forecast.issued_at).seconds() / 60
+  as_is = @outflows(@pending)[first..].map(outflow => max(outflow - bank, 0))
+  changed = @outflows(revised)[first..].map(outflow => max(outflow - bank, 0))
+  gain = as_is.sum(over => over * over) - changed.sum(over => over * over)
+  if gain <= 0 {
+    return if gain < 0 { :worse } else { :no_better }
+  }
+
+  if changed.all(over => over == 0) { return :meaningful }
+  if any i, over in changed { 10 * (as_is[i] - over) >= bank } { :meaningful } else { :too_small }
+}
+
+fn Case.worth_to_pool(self, targets: Targets, revised: [Schedule]) -> Worth {
   (as_is, changed) = (@contents(@pending), @contents(revised))
-  if @overall(targets, changed) >= @overall(targets, as_is) { return :no_better }
+  if @overall(targets, changed) > @overall(targets, as_is) { return :worse }
+  if @overall(targets, changed) == @overall(targets, as_is) { return :no_better }
   if changed.all(water => targets.excess(water) == 0) { return :meaningful }
 
   limit = min(@drops_at(0.01), 900 * @reservoir.gates.sum(gate => drops(gate.full_flow_m3s)))

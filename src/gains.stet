@@ -1,20 +1,29 @@
-// Says whether new orders gain enough for the pool to be worth the desk's time.
+// Says whether new orders gain enough for the pool or the river to be worth the desk's time.
+import ./flooding { Flooding, Overflow, outflow_at }
 import ./horizons { Horizon }
 import ./pool { Outlook, step_length }
-import ./reservoirs { Reservoir }
+import ./reservoirs { Bounds, Reservoir, River }
 import ./rises
 import ./schedules { Schedule }
 
-// `no_better` is for orders that don't do better by the pool overall, or only by rounding.
-pub type Gain = no_better | too_small | meaningful
+// `no_better` is for orders that don't do better overall, or only by rounding.
+pub type Gain = worse | no_better | too_small | meaningful
 
-// The pending orders and what they would do to the pool, which new ones are measured against.
+// What orders are judged by, in order of importance. Without a river, only the last applies.
+pub type Measure = rise_limit | flood_top | banks | targets
+
+// What orders would do, and what that gains by the measure that decides.
+pub data Judgement { outlook: Outlook, flooding: Flooding?, measure: Measure, gain: Gain }
+
+// The pending orders and what they would do, which new ones are measured against.
 pub type Baseline {
   reservoir: Reservoir,
   horizon: Horizon,
   start: Moment,
+  breaks_rise_limit: Bool,
   pub readonly pending: List<Schedule>,
   pub readonly outlook: Outlook,
+  pub readonly flooding: Flooding?,
 }
 
 // `start` is the first time that new orders may change.
@@ -28,44 +37,100 @@ pub fn Baseline.new(
     reservoir,
     horizon,
     start,
+    breaks_rise_limit: rises.first_breach(reservoir, pending, start) is not none,
     pending,
     outlook: pool.outlook(reservoir, horizon, pending),
+    flooding: Flooding.of(reservoir, horizon, pending, start),
   }
 }
 
-// Returns what the revised orders would do to the pool, and what that gains.
-pub fn Baseline.judge(self, revised: [Schedule]) -> (Outlook, Gain) {
+pub fn Baseline.judge(self, revised: [Schedule]) -> Judgement {
   outlook = pool.outlook(@reservoir, @horizon, revised)
-  (outlook, @gain_of(revised, outlook))
+  flooding = Flooding.of(@reservoir, @horizon, revised, @start)
+  (measure, gain) = @decide(revised, outlook, flooding)
+  Judgement { outlook, flooding, measure, gain }
 }
 
 pub spec fn Baseline.is_meaningful(self, revised: [Schedule]) -> Bool {
-  @judge(revised).1 is :meaningful
+  @judge(revised).gain is :meaningful
+}
+
+// The first measure by which the orders are meaningful or worse decides.
+fn Baseline.decide(
+  self,
+  revised: [Schedule],
+  outlook: Outlook,
+  flooding: Flooding?,
+) -> (Measure, Gain) {
+  by_targets = @pool_gain(@reservoir.targets(), revised, outlook, @outlook)
+  (some(river), some(new), some(as_is)) =
+    (@reservoir.river, flooding, @flooding) else return (:targets, by_targets)
+
+  if rises.first_breach(@reservoir, revised, @start) is not none { return (:rise_limit, :worse) }
+  if @breaks_rise_limit { return (:rise_limit, :meaningful) }
+
+  by_top = @pool_gain(river.under_top(), revised, new.top, as_is.top)
+  if by_top is :meaningful | :worse { return (:flood_top, by_top) }
+
+  by_banks = @river_gain(river, revised, new.overflow, as_is.overflow)
+  if by_banks is :meaningful | :worse { return (:banks, by_banks) }
+
+  if by_targets is :meaningful { return (:targets, by_targets) }
+  if by_top is :too_small { return (:flood_top, by_top) }
+  if by_banks is :too_small { return (:banks, by_banks) }
+  (:targets, by_targets)
+}
+
+fn Baseline.river_gain(
+  self,
+  river: River,
+  revised: [Schedule],
+  new: Overflow,
+  as_is: Overflow,
+) -> Gain {
+  if as_is.is_better_than(new) { return :worse }
+  if not new.is_better_than(as_is) { return :no_better }
+  if new.peak_m3s == 0.0 { return :meaningful }
+
+  enough_m3s = river.bank_m3s / 10.0 - 2.0 * @reservoir.rounding_m3s()
+  for step in pool.steady_steps_of(@reservoir, @horizon) {
+    gain_m3s = @reservoir.over_banks(outflow_at(@reservoir, @pending, step.at))
+      - @reservoir.over_banks(outflow_at(@reservoir, revised, step.at))
+    if gain_m3s >= enough_m3s { return :meaningful }
+  }
+
+  :too_small
 }
 
 // The pool's level at one time, under each set of orders.
 data Levels { pending_m: F64, revised_m: F64 }
 
-fn Baseline.gain_of(self, revised: [Schedule], outlook: Outlook) -> Gain {
-  if rises.first_breach(@reservoir, revised, @start) is not none { return :no_better }
-  if not outlook.is_better_than(@outlook) { return :no_better }
+fn Baseline.pool_gain(
+  self,
+  bounds: Bounds,
+  revised: [Schedule],
+  new: Outlook,
+  as_is: Outlook,
+) -> Gain {
+  if as_is.is_better_than(new) { return :worse }
+  if not new.is_better_than(as_is) { return :no_better }
 
-  enough_m = least_gain(@reservoir) - outlook.rounding_m - @outlook.rounding_m
+  enough_m = least_gain(@reservoir) - new.rounding_m - as_is.rounding_m
   var levels = Levels { pending_m: @horizon.level_m, revised_m: @horizon.level_m }
-  var furthest_outside_m = @reservoir.miss(@horizon.level_m)
+  var furthest_outside_m = bounds.miss(@horizon.level_m)
   for step in pool.steady_steps_of(@reservoir, @horizon) {
     next = Levels {
       pending_m: levels.pending_m + step.rise(@reservoir, pool.spill_at(@pending, step.at)),
       revised_m: levels.revised_m + step.rise(@reservoir, pool.spill_at(revised, step.at)),
     }
 
-    if largest_gain(@reservoir, levels, next) >= enough_m { return :meaningful }
+    if largest_gain(bounds, levels, next) >= enough_m { return :meaningful }
 
-    furthest_outside_m = max(furthest_outside_m, @reservoir.miss(next.revised_m))
+    furthest_outside_m = max(furthest_outside_m, bounds.miss(next.revised_m))
     levels = next
   }
 
-  if furthest_outside_m <= outlook.rounding_m { :meaningful } else { :too_small }
+  if furthest_outside_m <= new.rounding_m { :meaningful } else { :too_small }
 }
 
 // Returns 1 cm, or the depth that all the gates pass in a quarter hour if that's less.
@@ -73,16 +138,16 @@ fn least_gain(reservoir: Reservoir) -> F64 {
   min(0.01, reservoir.capacity() * step_length.float_seconds() / reservoir.area_m2)
 }
 
-// Returns the most by which the revised level is less far outside the targets than the pending one,
+// Returns the most by which the revised level is less far outside the bounds than the pending one,
 // as both move on from `from` to `to` in straight lines. That's at the end, or on the way as the
-// revised level crosses a target.
-fn largest_gain(reservoir: Reservoir, from: Levels, to: Levels) -> F64 {
-  var largest = reservoir.miss(to.pending_m) - reservoir.miss(to.revised_m)
-  for target in [reservoir.low_m, reservoir.high_m] {
-    if (from.revised_m < target) == (to.revised_m < target) { continue }
-    share = (target - from.revised_m) / (to.revised_m - from.revised_m)
+// revised level crosses a bound.
+fn largest_gain(bounds: Bounds, from: Levels, to: Levels) -> F64 {
+  var largest = bounds.miss(to.pending_m) - bounds.miss(to.revised_m)
+  for bound in [bounds.low_m, bounds.high_m] {
+    if (from.revised_m < bound) == (to.revised_m < bound) { continue }
+    share = (bound - from.revised_m) / (to.revised_m - from.revised_m)
     pending_m = from.pending_m + share * (to.pending_m - from.pending_m)
-    largest = max(largest, reservoir.miss(pending_m))
+    largest = max(largest, bounds.miss(pending_m))
   }
 
   largest

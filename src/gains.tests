@@ -1,6 +1,8 @@
-import ./gates { Millimeters }
+import random
+import ./exact_pool { Case }
+import ./gates { Flow, Gate, Millimeters }
 import ./reservoirs { Area }
-import ./samples { horizon_of, left_gate, minute, schedule_with }
+import ./samples { forecast_of, horizon_of, left_gate, minute, schedule_with }
 
 // The one gate passes 4 m3/s for each 100 mm.
 fn gain_of(
@@ -11,7 +13,7 @@ fn gain_of(
 ) -> Gain {
   reservoir = Reservoir { area_m2, low_m: 100.0, high_m: 102.0, gates: [left_gate()] }
   Baseline.new(reservoir, horizon, [schedule_with(pending)], minute(0))
-    .judge([schedule_with(revised)]).1
+    .judge([schedule_with(revised)]).gain
 }
 
 // At the quarter hour, either change gains 3 mm. When the pool comes back to its target, the larger
@@ -46,4 +48,76 @@ test "a gain at one time that's lost again at another is no better, however it's
 test "the limit is what the gates pass in a quarter hour, however large the pool" {
   (opening, gain) = each((400, Gain.meaningful), (300, Gain.too_small))
   expect gain_of(each(4e6, 1e9, 1e12), horizon_of(103.0, [40.0]), [], [(15, opening)]) == gain
+}
+
+// ## With a river
+
+type Moves = List<(Int, Millimeters)>
+
+// The one gate has no hold, and passes 1 m3/s for each 25 mm. It's over the banks beyond 500 mm.
+fn with_river(rise_m3s: F64 = 40.0) -> Reservoir {
+  gate = Gate { ..left_gate(), band_mm: 25, hold_minutes: 0 }
+  river = River { rise_m3s, bank_m3s: 20.0, flood_top_m: 103.0 }
+  Reservoir { area_m2: 4e5, low_m: 100.0, high_m: 102.0, gates: [gate], river }
+}
+
+fn verdict(
+  horizon: Horizon,
+  pending: Moves,
+  revised: Moves,
+  rise_m3s: F64 = 40.0,
+) -> (Measure, Gain) {
+  reservoir = with_river(rise_m3s)
+  as_is = Baseline.new(reservoir, horizon, [schedule_with(pending, reservoir.gates[0])], minute(15))
+  judged = as_is.judge([schedule_with(revised, reservoir.gates[0])])
+  (judged.measure, judged.gain)
+}
+
+test "the flood top comes before the banks, and the banks before the targets" {
+  (at_banks, over): (Moves, Moves) = ([(-120, 500)], [(-120, 500), (15, 1000)])
+  expect verdict(horizon_of(102.9, [40.0, 40.0]), at_banks, over) == (:flood_top, :meaningful)
+  expect verdict(horizon_of(102.9, [40.0, 40.0]), over, at_banks) == (:flood_top, :worse)
+  expect verdict(horizon_of(101.9, [40.0, 40.0]), at_banks, over) == (:banks, :worse)
+  expect verdict(horizon_of(101.9, [40.0, 40.0]), over, at_banks) == (:banks, :meaningful)
+}
+
+test "the least gain for the river is a tenth of its banks, unless it's kept within them" {
+  (from, to, gain) =
+    each((1000, 950, Gain.meaningful), (1000, 975, Gain.too_small), (525, 500, Gain.meaningful))
+  expect verdict(horizon_of(101.0, [30.0]), [(-120, from)], [(-120, from), (15, to)])
+    == (:banks, gain)
+}
+
+test "orders that keep the rise limit replace any that don't, and never the other way" {
+  (sudden, shut): (Moves, Moves) = ([(15, 1000)], [])
+  flood = horizon_of(104.0, [40.0])
+  expect verdict(flood, sudden, shut, rise_m3s: 10.0) == (:rise_limit, :meaningful)
+  expect verdict(flood, shut, sudden, rise_m3s: 10.0) == (:rise_limit, :worse)
+}
+
+// The gate stood at 500 mm, and makes a few small moves about the banks.
+fn drawn_moves(edit rng: random.Rng) -> Moves {
+  var moves: Moves = [(-120, 500)]
+  for at in 15..120 by 15 {
+    opening = 425 + 25 * rng.below(8)
+    if rng.below(3) == 0 and opening != moves[moves.size - 1].1 { moves.push((at, opening)) }
+  }
+
+  moves
+}
+
+test "the three measures agree with exact arithmetic" (seed: u32) {
+  var rng = random.new(seed)
+  reservoir = with_river()
+  for _ in 0..20 {
+    level_m = [102.0, 103.0][rng.below(2)] + F64(rng.below(61) - 40) / 1000.0
+    inflows: List<Flow> = [F64(17 + rng.below(8)), F64(17 + rng.below(8))]
+    forecast = forecast_of(level_m, inflows, issued: -rng.below(15))
+    pending = [schedule_with(drawn_moves(edit rng), reservoir.gates[0])]
+    revised = [schedule_with(drawn_moves(edit rng), reservoir.gates[0])]
+    case = Case { reservoir, forecast, pending }
+    gain = Baseline.new(reservoir, case.horizon(), pending, minute(15)).judge(revised).gain
+    worth = case.worth(revised)
+    expect worth is :at_limit or (gain is :meaningful) == (worth is :meaningful)
+  }
 }

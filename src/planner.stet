@@ -194,8 +194,8 @@ fn follow(course: Course, guide: Guide, as_is: Baseline, start: Moment) -> Propo
     for edit draft in drafts { keep_later_orders(edit draft, course.horizon.ends_at()) }
   }
 
-  (outlook, gain) = as_is.judge(drafts.map(draft => draft.revised))
-  Proposal { drafts, outlook, gain }
+  judged = as_is.judge(drafts.map(draft => draft.revised))
+  Proposal { drafts, outlook: judged.outlook, gain: judged.gain }
 }
 
 // An earlier, longer forecast may have left orders beyond the horizon. They're kept, though one

@@ -1,6 +1,6 @@
 // The pool's water balance: where its level goes, given its inflow and the gates' orders.
 import ./horizons { Horizon }
-import ./reservoirs { Reservoir }
+import ./reservoirs { Bounds, Reservoir }
 import ./schedules { Schedule }
 
 // Orders fall on the quarter hours, so no opening changes within a step.
@@ -68,12 +68,22 @@ pub fn Outlook.is_better_than(self, other: Outlook) -> Bool {
 }
 
 pub fn outlook(reservoir: Reservoir, horizon: Horizon, schedules: [Schedule]) -> Outlook {
+  outlook_within(reservoir.targets(), reservoir, horizon, schedules)
+}
+
+// The same, with these bounds in place of the targets.
+pub fn outlook_within(
+  bounds: Bounds,
+  reservoir: Reservoir,
+  horizon: Horizon,
+  schedules: [Schedule],
+) -> Outlook {
   var level: F64 = horizon.level_m
   var seen = Outlook {
     lowest_m: level,
     highest_m: level,
     miss: 0.0,
-    rounding_m: F64.epsilon() * max(reservoir.low_m.abs(), reservoir.high_m.abs()),
+    rounding_m: F64.epsilon() * max(reservoir.low_m.abs(), bounds.high_m.abs()),
     miss_rounding: 0.0,
   }
 
@@ -82,12 +92,12 @@ pub fn outlook(reservoir: Reservoir, horizon: Horizon, schedules: [Schedule]) ->
     level += step.rise(reservoir, spill_m3s)
     seen.lowest_m = min(seen.lowest_m, level)
     seen.highest_m = max(seen.highest_m, level)
-    seen.miss += reservoir.miss(level).powi(2) * step.seconds
+    seen.miss += bounds.miss(level).powi(2) * step.seconds
 
     // A step rounds the level once, and the water that comes and goes a few times.
     moved_m3 = step.net_inflow_m3.abs() + (reservoir.other_outflow_m3s + spill_m3s) * step.seconds
     seen.rounding_m += F64.epsilon() * (level.abs() + 4.0 * moved_m3 / reservoir.area_m2)
-    seen.miss_rounding += 2.0 * reservoir.miss(level) * seen.rounding_m * step.seconds
+    seen.miss_rounding += 2.0 * bounds.miss(level) * seen.rounding_m * step.seconds
       + F64.epsilon() * seen.miss
   }
 

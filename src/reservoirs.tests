@@ -2,7 +2,7 @@ import ./samples { example_reservoir, reservoir_file }
 
 expect example_reservoir().capacity() == 100.0
 
-expect [99.5, 100.0, 102.0, 103.0].map(level => example_reservoir().miss(level))
+expect [99.5, 100.0, 102.0, 103.0].map(level => example_reservoir().targets().miss(level))
   == [0.5, 0.0, 0.0, 1.0]
 
 test "a reservoir that makes no sense is refused, with the reason" {

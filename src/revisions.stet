@@ -2,7 +2,7 @@
 import ./drafts { Decision, Draft, Outcome }
 import ./flooding { Flooding }
 import ./horizons { Horizon }
-import ./gains { Baseline, Gain }
+import ./gains { Baseline, Gain, Judgement, Measure }
 import ./planner
 import ./pool { Outlook, step_length }
 import ./reservoirs { Reservoir }
@@ -33,8 +33,22 @@ pub fn revise(
       and every i, schedule in revised { schedule.revises(pending[i], start) }
   }
 
-  claim if result.schedules is some(revised) {
+  claim if result.schedules is some(revised) and reservoir.river is none {
     pool.outlook(reservoir, horizon, revised).miss < pool.outlook(reservoir, horizon, pending).miss
+  }
+
+  // Unless the pending orders break the rise limit, new ones do better by the first of the flood
+  // top, the banks and the targets by which they differ by more than rounding.
+  claim if result.schedules is some(revised)
+      and rises.first_breach(reservoir, pending, start) is none
+      and Flooding.of(reservoir, horizon, revised, start) is some(new)
+      and Flooding.of(reservoir, horizon, pending, start) is some(as_was) {
+    new.top.is_better_than(as_was.top)
+      or (not as_was.top.is_better_than(new.top)
+        and not as_was.overflow.is_better_than(new.overflow)
+        and (new.overflow.is_better_than(as_was.overflow)
+          or pool.outlook(reservoir, horizon, revised).miss
+            < pool.outlook(reservoir, horizon, pending).miss))
   }
 
   claim if result.schedules is some(revised) {
@@ -54,39 +68,39 @@ pub fn revise(
   revised = proposal.schedules()
 
   // This is worked out afresh, so that the decision doesn't rest on the planner's word.
-  (outlook, gain) = as_is.judge(revised)
-  changes = proposal.drafts.flat_map(draft => changes_in(draft, gain))
-  if gain is :meaningful {
-    Revision {
-      schedules: revised,
-      changes,
-      outlook,
-      flooding: Flooding.of(reservoir, horizon, revised),
-    }
+  judged = as_is.judge(revised)
+  changes = proposal.drafts.flat_map(draft => changes_in(draft, judged))
+  if judged.gain is :meaningful {
+    Revision { schedules: revised, changes, outlook: judged.outlook, flooding: judged.flooding }
   } else {
-    Revision {
-      schedules: none,
-      changes,
-      outlook: as_is.outlook,
-      flooding: Flooding.of(reservoir, horizon, pending),
-    }
+    Revision { schedules: none, changes, outlook: as_is.outlook, flooding: as_is.flooding }
   }
 }
 
-table held_as(gain: Gain) -> Outcome? {
-  :no_better  => :no_gain
-  :too_small  => :small_gain
-  :meaningful => none
+// What becomes of the changes that a plan was able to make.
+table outcome_of(gain: Gain, measure: Measure) -> Outcome {
+  :meaningful | :rise_limit => :for_rise
+  :meaningful | :flood_top  => :for_top
+  :meaningful | :banks      => :for_banks
+  :meaningful | :targets    => :applied
+  :too_small  | :banks      => :small_river_gain
+  :too_small  | _           => :small_gain
+  :no_better  | _           => :no_gain
+  :worse      | :targets    => :no_gain
+  :worse      | _           => :riskier
 }
 
-fn changes_in(draft: Draft, gain: Gain) -> List<Change> {
+fn changes_in(draft: Draft, judged: Judgement) -> List<Change> {
+  outcome = outcome_of(judged.gain, judged.measure)
   var changes = List<Change>(), has_diverged = false
   for made in draft.decisions {
     // Once an unused draft has left the pending orders, its refusals are about moves that won't be
     // made either.
     has_diverged = has_diverged or made.ordered_mm != made.pending_mm
-    decision = if held_as(gain) is some(held) and has_diverged and made.outcome is not :below_band {
-      Decision { ..made, outcome: held, ordered_mm: made.pending_mm }
+    decision = if judged.gain is :meaningful {
+      if made.outcome is :applied { Decision { ..made, outcome } } else { made }
+    } else if has_diverged and made.outcome is not :below_band {
+      Decision { ..made, outcome, ordered_mm: made.pending_mm }
     } else {
       made
     }

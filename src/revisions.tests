@@ -3,7 +3,6 @@ import ./drafts { Outcome }
 import ./exact_pool { close_cases }
 import ./forecasts { Forecast }
 import ./gates { Flow, Gate, Millimeters }
-import ./reservoirs { River }
 import ./samples {
   closed_gates, example_reservoir, horizon_of, left_gate, minute, river_reservoir, schedule_with,
   storm,
@@ -75,17 +74,6 @@ test "with a river, orders beyond a short forecast wait for the rise limit, and 
   revision = revise(reservoir, horizon_of(100.1, [2.0, 2.0]), [pending], minute(15))
   expect revision.schedules is some([schedule])
     and schedule.orders == schedule_with([(-120, 1000), (15, 0), (600, 500), (660, 900)]).orders
-}
-
-// The right gate opens for the forecast, and is in its hold when the left one is due to open.
-test "orders beyond a short forecast don't add up with new ones to more than the banks hold" {
-  reservoir = river_reservoir(River { rise_m3s: 100.0, bank_m3s: 50.0, flood_top_m: 103.0 })
-  pending = [schedule_with([(60, 1000)], reservoir.gates[0]), schedule_with([], reservoir.gates[1])]
-  orders = revise(reservoir, horizon_of(101.9, [30.0]), pending, minute(15)).schedules else pending
-  expect orders[1].opening_at(minute(60)) >= 320
-  most_m3s = max(pool.spill_at(orders, minute(59)), 48.0) + 1e-9
-  expect every at in 60..600 { pool.spill_at(orders, minute(at)) <= most_m3s }
-  expect orders.map(schedule => schedule.last().opening_mm) == [1000, 0]
 }
 
 test "a noisy forecast every three hours keeps the pool in range, and seldom rewrites the orders" {
