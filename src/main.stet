@@ -2,8 +2,11 @@
 // spill-orders watch SITE
 import cli
 import io
+import logging
 import sockets
+import time
 import ./dispatch
+import ./rises
 import ./setup
 import ./sites { Site }
 import ./timekeeping { Timekeeper }
@@ -59,8 +62,13 @@ fn init(top: Path, positions: [Text]) {
 
 fn watch(top: Path) {
   site = Site.open(top)
-  _ = site.load_orders()  // A bad order file should show now, and not when a flood is forecast.
-  clock = site.load_timekeeper()
+
+  // A bad order file should show now, and not when a flood is forecast.
+  pending = site.load_orders()
+  var clock = site.load_timekeeper()
+  if rises.first_breach(site.reservoir, pending, clock.glance()) is some(at) {
+    logging.warn("the pending orders break the rise limit", [("from", "{time.Timestamp.of(at)}")])
+  }
 
   // A signal cancels the work, and any step of it is safe to stop at.
   (_, received) = sockets.until_signal([:int, :term, :hup], 5s, () => watcher.run(site, clock))
