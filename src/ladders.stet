@@ -1,0 +1,51 @@
+// The order in which the gates open for a flood. It keeps them near one share of their travel, and
+// passes through the openings that come nearest to filling the banks.
+import ./gates { Millimeters }
+import ./packing
+import ./reservoirs { Reservoir, River }
+
+// A gate with very fine notches takes at most this many steps to the banks, and as many beyond.
+const shares = 200
+
+// The first rung is shut and the last is fully open. Each opens one gate further than the last.
+pub type Ladder { pub readonly rungs: List<Rung>, pub readonly bankfull_m3s: F64 }
+
+pub data Rung { openings: List<Millimeters>, spill_m3s: F64 }
+
+pub fn Ladder.of(reservoir: Reservoir, river: River) -> Ladder {
+  shut: List<Millimeters> = reservoir.gates.map(_ => 0)
+  full = reservoir.gates.map(gate => gate.travel_mm)
+  room_m3s = river.bank_m3s - reservoir.other_outflow_m3s + reservoir.rounding_m3s() / 2.0
+  bankfull = packing.fullest(reservoir, shut, full, room_m3s)
+
+  var rungs: List<Rung> = [Rung { openings: shut, spill_m3s: 0.0 }]
+  climb(edit rungs, reservoir, bankfull)
+  climb(edit rungs, reservoir, full)
+  Ladder { rungs, bankfull_m3s: reservoir.spill(bankfull) }
+}
+
+fn climb(edit rungs: List<Rung>, reservoir: Reservoir, to: [Millimeters]) {
+  from = rungs[rungs.size - 1].openings
+  var openings = copy from
+  for share in 1..=shares {
+    for i, gate in reservoir.gates {
+      notch = gate.notch_within(from[i] + (to[i] - from[i]) * share / shares)
+      if notch == openings[i] { continue }
+      openings[i] = notch
+      rungs.push(Rung { openings, spill_m3s: reservoir.spill(openings) })
+    }
+  }
+}
+
+// A position says how to move from wherever the gates stand, which may be between rungs. It's 0 to
+// stay, `widest()` to open fully and `-widest()` to shut. No move both opens and closes gates,
+// since that would start needless holds.
+pub fn Ladder.widest(self) -> Int { @rungs.size - 1 }
+
+pub fn Ladder.opening(self, position: Int, gate: Size, standing_mm: Millimeters) -> Millimeters {
+  if position < 0 {
+    min(standing_mm, @rungs[@widest() + position].openings[gate])
+  } else {
+    max(standing_mm, @rungs[position].openings[gate])
+  }
+}
