@@ -8,12 +8,16 @@
 //
 // The rule doesn't foresee that a move starts a hold. So if all its plans take the pool outside its
 // targets, the planner searches for one that doesn't.
+//
+// Nor does it foresee a river's limits. Plans for those come from ./floods.
 import ./drafts { Draft }
+import ./flooding { Flooding }
+import ./floods { Flood, Wish }
 import ./gains { Baseline, Gain }
 import ./gates { Gate, Millimeters }
 import ./horizons { Horizon }
 import ./pool { Outlook, Step, step_length }
-import ./reservoirs { Reservoir }
+import ./reservoirs { Reservoir, River }
 import ./rises { Ramp }
 import ./schedules { Schedule }
 import ./search { Setting }
@@ -22,7 +26,7 @@ import ./search { Setting }
 data Rule { look_ahead: Duration, guard: Duration }
 
 // What a plan follows. `settings` has an entry for each step from the first that may be revised.
-type Guide = rule(Rule) | settings(List<Setting>)
+type Guide = rule(Rule) | settings(List<Setting>) | wishes(List<Wish>)
 
 const look_aheads = [24h, 12h, 8h, 4h, 2h]
 const guards = [12h, 4h, 1h]
@@ -30,7 +34,19 @@ const guards = [12h, 4h, 1h]
 // The corridor stays this share of the targets' range away from each, as room for forecast noise.
 const margin = 0.1
 
-pub data Proposal { drafts: List<Draft>, outlook: Outlook, gain: Gain }
+// A flood's plans follow these rules, and each is tried with and without that margin.
+const flood_rules = [
+  Rule { look_ahead: 12h, guard: 12h },
+  Rule { look_ahead: 4h, guard: 4h },
+  Rule { look_ahead: 2h, guard: 1h },
+]
+
+pub data Proposal { drafts: List<Draft>, outlook: Outlook, flooding: Flooding?, gain: Gain }
+
+// True if the plan stays within any river's banks, and keeps the pool at or under the flood top.
+pub fn Proposal.is_safe(self) -> Bool {
+  @flooding is not some(seen) or (not seen.is_over_top and seen.overflow.peak_m3s == 0.0)
+}
 
 pub fn Proposal.schedules(self) -> List<Schedule> { @drafts.map(draft => draft.revised) }
 
@@ -42,13 +58,39 @@ pub fn propose(
 ) -> Proposal {
   claim are_drafts_of(result.drafts, pending, start)
 
-  // No meaningful plan is passed over for one that would be held.
+  // No safe plan is passed over for one that isn't. Apart from that, no meaningful plan is passed
+  // over for one that would be held.
   claim after follow(_, _, _, _) returned tried {
-    if tried.gain is :meaningful { result.gain is :meaningful }
+    if tried.is_safe() { result.is_safe() }
+      and if tried.gain is :meaningful and tried.is_safe() == result.is_safe() {
+        result.gain is :meaningful
+      }
   }
 
   course = Course.new(reservoir, horizon)
   as_is = Baseline.new(reservoir, horizon, pending, start)
+  river = reservoir.river else return usual_plan(course, as_is, start)
+
+  // In a flood that isn't safe, a usual plan could do better just by overshooting the low target.
+  for_flood = flood_plan(course, river, as_is, start)
+  if not for_flood.is_safe() { return for_flood }
+
+  usual = usual_plan(course, as_is, start)
+  if for_flood.beats(usual) { for_flood } else { usual }
+}
+
+spec fn Proposal.is_no_worse_than(self, other: Proposal) -> Bool {
+  if @is_safe() == other.is_safe() {
+    @gain is :meaningful or other.gain is not :meaningful
+  } else {
+    @is_safe()
+  }
+}
+
+fn usual_plan(course: Course, as_is: Baseline, start: Moment) -> Proposal {
+  claim are_drafts_of(result.drafts, as_is.pending, start)
+  claim after follow(_, _, _, _) returned tried { result.is_no_worse_than(tried) }
+
   var best: Proposal? = none
   for look_ahead in look_aheads {
     for guard in guards {
@@ -60,7 +102,7 @@ pub fn propose(
   by_rule = best else panic("there's at least one rule")
   if not by_rule.outlook.is_outside_targets() { return by_rule }
 
-  settings = search.plan(reservoir, horizon, pending, start) else return by_rule
+  settings = search.plan(course.reservoir, course.horizon, as_is.pending, start) else return by_rule
   searched = follow(course, :settings(settings), as_is, start)
   if searched.rank() < by_rule.rank() { searched } else { by_rule }
 }
@@ -71,9 +113,11 @@ pub spec fn are_drafts_of(drafts: [Draft], pending: [Schedule], start: Moment) -
   }
 }
 
-fn Proposal.rank(self) -> (Bool, F64, Int) {
-  (@gain is not :meaningful, @outlook.miss, @drafts.sum(draft => draft.revised.orders.size))
+fn Proposal.rank(self) -> (Bool, Bool, F64, Int) {
+  (not @is_safe(), @gain is not :meaningful, @outlook.miss, @order_count())
 }
+
+fn Proposal.order_count(self) -> Int { @drafts.sum(draft => draft.revised.orders.size) }
 
 // What the operating rule needs to know of a horizon. `corridor` has an entry for the end of each
 // step, and `totals_m3` has the net inflow before each step and after the last.
@@ -162,6 +206,7 @@ fn Course.wanted_openings(
     }
     :settings(settings) =>
       settings[(@steps[i].at - start).seconds() / step_length.seconds()].openings
+    :wishes(wishes) => wishes[wishes.partition_point(wish => wish.at <= @steps[i].at) - 1].openings
   }
 }
 
@@ -195,7 +240,7 @@ fn follow(course: Course, guide: Guide, as_is: Baseline, start: Moment) -> Propo
   }
 
   judged = as_is.judge(drafts.map(draft => draft.revised))
-  Proposal { drafts, outlook: judged.outlook, gain: judged.gain }
+  Proposal { drafts, outlook: judged.outlook, flooding: judged.flooding, gain: judged.gain }
 }
 
 // An earlier, longer forecast may have left orders beyond the horizon. They're kept, though one
@@ -213,6 +258,55 @@ fn keep_later_orders(edit draft: Draft, end: Moment) {
 }
 
 // ## With a river
+
+fn flood_plan(course: Course, river: River, as_is: Baseline, start: Moment) -> Proposal {
+  claim are_drafts_of(result.drafts, as_is.pending, start)
+  claim after follow(_, _, _, _) returned tried { result.is_no_worse_than(tried) }
+
+  var best: Proposal? = none
+  for wishes in flood_guides(course, river, as_is.pending, start) {
+    other = follow(course, :wishes(wishes), as_is, start)
+    if best is none or (best is some(leader) and other.beats_or_is_calmer(leader)) { best = other }
+  }
+
+  best else panic("there's at least one rule")
+}
+
+fn flood_guides(
+  course: Course,
+  river: River,
+  pending: [Schedule],
+  start: Moment,
+) -> List<List<Wish>> {
+  flood = Flood.new(course.reservoir, river, course.horizon, pending, start)
+  first = course.steps.size - flood.quarters.size
+  var guides = List<List<Wish>>()
+  for room in [margin, floods.least_margin] {
+    for rule in flood_rules {
+      guides.push(flood.plan(room, (i, level_m) => course.wanted_flow(first + i, level_m, rule)))
+    }
+  }
+
+  guides
+}
+
+// Plans that pass the same water in different ways tie, whatever the rounding.
+fn Proposal.beats(self, other: Proposal) -> Bool {
+  if @is_safe() != other.is_safe() { return @is_safe() }
+  if (@gain is :meaningful) != (other.gain is :meaningful) { return @gain is :meaningful }
+  if @flooding is some(ours) and other.flooding is some(theirs) {
+    if ours.top.is_better_than(theirs.top) { return true }
+    if theirs.top.is_better_than(ours.top) { return false }
+    if ours.overflow.is_better_than(theirs.overflow) { return true }
+    if theirs.overflow.is_better_than(ours.overflow) { return false }
+  }
+
+  @outlook.is_better_than(other.outlook)
+}
+
+fn Proposal.beats_or_is_calmer(self, other: Proposal) -> Bool {
+  @beats(other) or (not other.beats(self) and @order_count() < other.order_count())
+}
 
 spec fn are_like(drafts: [Draft], earlier: [Draft]) -> Bool {
   drafts.size == earlier.size and every i, draft in drafts {

@@ -43,6 +43,29 @@ pub fn steady_steps_of(reservoir: Reservoir, horizon: Horizon) -> List<Step> {
   steps
 }
 
+// Returns the level that the pending orders leave at `start`, and the steady steps in each quarter
+// hour from then on.
+pub fn quarters_from(
+  reservoir: Reservoir,
+  horizon: Horizon,
+  pending: [Schedule],
+  start: Moment,
+) -> (F64, List<List<Step>>) {
+  var level_m: F64 = horizon.level_m
+  var quarters = List<List<Step>>()
+  for step in steady_steps_of(reservoir, horizon) {
+    if step.at < start {
+      level_m += step.rise(reservoir, spill_at(pending, step.at))
+    } else if step.at == step.at.round_down(step_length) {
+      quarters.push([step])
+    } else {
+      quarters[quarters.size - 1].push(step)
+    }
+  }
+
+  (level_m, quarters)
+}
+
 // Returns how many meters the pool rises in this step while the gates spill this flow.
 pub fn Step.rise(self, reservoir: Reservoir, spill_m3s: F64) -> F64 {
   (@net_inflow_m3 - spill_m3s * @seconds) / reservoir.area_m2

@@ -49,6 +49,19 @@ fn least_spill_at(schedules: [Schedule], time: Moment) -> F64 {
   })
 }
 
+// Returns how much the spill can be counted on to rise in each window, in whole notches.
+pub fn pace(reservoir: Reservoir) -> F64 {
+  river = reservoir.river else return F64.infinity()
+  var pace_m3s: F64 = river.rise_m3s
+  for gate in reservoir.gates {
+    notch_m3s = gate.flow(gate.band_mm)
+    pace_m3s =
+      min(pace_m3s, ((river.rise_m3s + reservoir.rounding_m3s()) / notch_m3s).floor() * notch_m3s)
+  }
+
+  pace_m3s
+}
+
 // A spill that a move ended.
 data Spell { spill_m3s: F64, until: Moment }
 
@@ -82,6 +95,12 @@ pub fn Ramp.allowed(self, at: Moment, wanted: [Millimeters]) -> List<Millimeters
 
   closed: List<Millimeters> = List.filled_by(wanted.size, i => min(wanted[i], @openings[i]))
   packing.fullest(@reservoir, closed, wanted, most_m3s)
+}
+
+// Returns when a spill that's kept from this time on will have been the least for a whole window.
+pub fn Ramp.settles_at(self, at: Moment, spill_m3s: F64) -> Moment {
+  if spill_m3s > @reservoir.spill(@openings) { return at + window }
+  (@spells.last_where(spell => spell.spill_m3s < spill_m3s) else return at).until + window
 }
 
 // Call this in order of time.

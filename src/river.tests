@@ -5,6 +5,7 @@ import json
 import system { Disks, FakeDisk, FakeLog }
 import tasks
 import ./dispatch
+import ./exact_pool { Case }
 import ./forecasts { Forecast }
 import ./gates { Flow }
 import ./reservoirs { Reservoir, River }
@@ -139,4 +140,62 @@ test "the least rise limit opens the gates by one notch of one gate at a time" {
   times = orders.flat_map(schedule => schedule.orders[1..].map(order => order.at)).sorted()
   expect every i in 1..times.size { times[i] - times[i - 1] >= 1h }
   expect outflows(1755, 1756) == [102.0]
+}
+
+// ## The banks
+
+const targets_warning = "warn: the pool will be outside its targets"
+
+// Uses the forecast, and returns the pool's level in each minute under the orders that result.
+fn levels_after(forecast: Forecast) -> List<F64> {
+  use(forecast)
+  site = Site.open("dam")
+  Case { reservoir: site.reservoir, forecast, pending: [] }.levels(site.load_orders())
+}
+
+fn are_between(levels: [F64], low_m: F64, high_m: F64) -> Bool {
+  levels.all(level => low_m <= level <= high_m)
+}
+
+test "the gates start to open early enough for the rise limit" {
+  init()
+  levels = levels_after(forecast_of(101.7, hours(4, 2.0) + hours(8, 66.0)))
+  expect not is_at_most(0, 240, 2.0) and is_at_most(0, 720, 70.0)
+  expect are_between(levels, 100.0, 102.0)
+  expect not was_logged(banks_warning) and not was_logged(targets_warning)
+}
+
+test "a flood is stored above the high target, to keep the river within its banks" {
+  init()
+  levels = levels_after(forecast_of(100.5, hours(6, 90.0) + hours(6, 20.0)))
+  expect is_at_most(0, 720, 70.0) and are_between(levels, 100.0, 103.0)
+  expect levels.any(level => level >= 102.48) and levels[720] <= 102.0
+  expect was_logged(targets_warning) and not was_logged(banks_warning) and not was_logged("error")
+}
+
+test "gates that are over the banks are closed, though the pool is fine as it is" {
+  init(left: 1000, right: 1500)
+  levels = levels_after(forecast_of(101.0, hours(4, 102.0)))
+  expect is_at_most(15, 240, 70.0) and 102.08 <= levels[240] <= 103.0
+  expect logged("info: applied", "reason")
+    == "it keeps the outflow within the banks, or nearer to that"
+  expect logged("info: orders revised", "highest_outflow_m3s") == "102.00"
+  expect logged(banks_warning, "from") == "2027-03-01T09:00:00Z"
+}
+
+test "orders that were planned without a river are revised to keep all of its limits" {
+  init(example_reservoir())
+  forecast = forecast_of(101.0, hours(12, 60.0))
+  use(forecast)
+  wait_until(2)
+  describe(river_reservoir())
+  expect are_between(levels_after(forecast), 100.0, 102.0) and was_logged("orders revised")
+  expect is_at_most(0, 75, 22.0) and is_at_most(0, 720, 70.0)
+}
+
+test "noise is held with a river too" {
+  init()
+  use(forecast_of(101.0, [3.0, 4.0, 3.0]))
+  expect was_logged("orders stand")
+  expect logged("info: held", "reason") == "it's less than the hysteresis band"
 }

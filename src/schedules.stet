@@ -61,6 +61,11 @@ fn Schedule.move_to(self, at: Moment, opening_mm: Millimeters) -> Order {
   Order { at, action: if opening_mm > @last().opening_mm { :open } else { :close }, opening_mm }
 }
 
+// Returns what the last order would be, if the gate were at this opening from this time.
+pub fn Schedule.last_after(self, at: Moment, opening_mm: Millimeters) -> Order {
+  if opening_mm == @last().opening_mm { @last() } else { @move_to(at, opening_mm) }
+}
+
 // True if the last order leaves the gate at this opening, or it may move there at this time.
 pub fn Schedule.may_be_at(self, at: Moment, opening_mm: Millimeters) -> Bool {
   opening_mm == @last().opening_mm or may_follow(@gate, @last(), @move_to(at, opening_mm))

@@ -29,18 +29,7 @@ pub fn plan(
   pending: [Schedule],
   start: Moment,
 ) -> List<Setting>? {
-  var level_m: F64 = horizon.level_m
-  var quarters = List<List<Step>>()
-  for step in pool.steady_steps_of(reservoir, horizon) {
-    if step.at < start {
-      level_m += step.rise(reservoir, pool.spill_at(pending, step.at))
-    } else if step.at == step.at.round_down(step_length) {
-      quarters.push([step])
-    } else {
-      quarters[quarters.size - 1].push(step)
-    }
-  }
-
+  (level_m, quarters) = pool.quarters_from(reservoir, horizon, pending, start)
   longest = reservoir.gates.map(gate => gate.hold()).max() else panic("a reservoir has a gate")
   hold = max(quarters_in(longest), 1)
   settings = settings_of(reservoir)

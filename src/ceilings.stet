@@ -1,0 +1,112 @@
+// Looks ahead from a move, to see whether the pool can still be kept under a ceiling and off a
+// floor.
+import ./moves { Move }
+import ./pool { Step }
+import ./reservoirs { Bounds, Reservoir }
+import ./rises
+
+// `caps_m3s` has the most that may be spilled in each quarter hour, and `highest_m` the highest
+// level at its start from which spilling that much is soon enough.
+pub type Ceiling {
+  reservoir: read Reservoir,
+  quarters: [List<Step>],
+  pace_m3s: F64,
+  pub readonly bounds: Bounds,
+  pub readonly caps_m3s: List<F64>,
+  highest_m: List<F64>,
+}
+
+pub fn Ceiling.new(
+  reservoir: Reservoir,
+  quarters: [List<Step>],
+  bounds: Bounds,
+  take caps_m3s: List<F64>,
+) -> Ceiling {
+  var highest_m = List.filled(quarters.size, 0.0), level_m = bounds.high_m
+  for quarter, steps in reverse quarters {
+    for step in reverse steps {
+      rise_m = step.rise(reservoir, caps_m3s[quarter])
+      level_m = min(level_m, bounds.high_m)
+      if rise_m < 0.0 { level_m = max(level_m, bounds.low_m) }
+      level_m -= rise_m
+    }
+
+    highest_m[quarter] = level_m
+  }
+
+  Ceiling { reservoir, quarters, pace_m3s: rises.pace(reservoir), bounds, caps_m3s, highest_m }
+}
+
+// True if, after this move, opening as fast as possible would keep the pool under the ceiling. It's
+// also true if that would first draw it down to the floor, since then more haste can't help. So a
+// plan that waits for as long as this allows has the gates well open just as the pool is emptiest.
+pub fn Ceiling.is_soon_enough(self, first: Size, from_m: F64, move: Move) -> Bool {
+  var level_m = from_m, spill_m3s = move.spill_m3s, rises_at = move.rises_at
+  for quarter in first..@quarters.size {
+    steps = @quarters[quarter]
+    if quarter > first {
+      (at, cap_m3s) = (steps[0].at, @caps_m3s[quarter])
+      if spill_m3s < cap_m3s and at >= rises_at {
+        wider_m3s = min(min(spill_m3s + @pace_m3s, cap_m3s), @most_spill(move, at))
+        if wider_m3s > spill_m3s { (spill_m3s, rises_at) = (wider_m3s, at + rises.window) }
+      }
+
+      if spill_m3s >= cap_m3s { return level_m <= @highest_m[quarter] }
+    }
+
+    for step in steps {
+      rise_m = step.rise(@reservoir, spill_m3s)
+      level_m += rise_m
+      if level_m > @bounds.high_m { return false }
+      if level_m <= @bounds.low_m and rise_m < 0.0 { return true }
+    }
+  }
+
+  true
+}
+
+// Returns what the gates could spill at this time, as far as their holds go.
+fn Ceiling.most_spill(self, move: Move, at: Moment) -> F64 {
+  var total_m3s = 0.0
+  for i, gate in move.gates {
+    total_m3s += if at < gate.opens_at { gate.spill_m3s } else { @reservoir.gates[i].full_flow_m3s }
+  }
+
+  total_m3s
+}
+
+// Returns the quarter hour in which this move draws the pool below the floor, though each gate
+// shuts as soon as its hold allows.
+pub fn Ceiling.drains_in(self, first: Size, from_m: F64, move: Move) -> Size? {
+  var level_m = from_m
+  for quarter in first..@quarters.size {
+    steps = @quarters[quarter]
+    spill_m3s = move.gates.sum(gate => {
+      if quarter == first or steps[0].at < gate.closes_at { gate.spill_m3s } else { 0.0 }
+    })
+
+    if spill_m3s == 0.0 { break }
+    for step in steps {
+      rise_m = step.rise(@reservoir, spill_m3s)
+      level_m += rise_m
+      if level_m < @bounds.low_m and rise_m < 0.0 { return quarter }
+    }
+  }
+
+  none
+}
+
+// True if a steady spill leaves the pool rising above the ceiling, by the end of quarter hour
+// `last`.
+pub fn Ceiling.is_topped_by(self, first: Size, last: Size, from_m: F64, spill_m3s: F64) -> Bool {
+  var level_m = from_m
+  for steps in @quarters[first..=last] {
+    for step in steps {
+      rise_m = step.rise(@reservoir, spill_m3s)
+      level_m += rise_m
+      if level_m > @bounds.high_m and rise_m > 0.0 { return true }
+    }
+  }
+
+  false
+}
