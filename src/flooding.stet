@@ -22,6 +22,11 @@ pub fn Overflow.is_better_than(self, other: Overflow) -> Bool {
   @miss < other.miss and other.miss - @miss > @miss_rounding + other.miss_rounding
 }
 
+// Two sets of openings that pass the same flow differ by far less than this.
+pub fn Overflow.has_lower_peak_than(self, other: Overflow) -> Bool {
+  @peak_m3s < other.peak_m3s * (1.0 - 1e-9)
+}
+
 // Returns none if the reservoir has no river.
 pub fn Flooding.of(
   reservoir: Reservoir,

@@ -49,3 +49,19 @@ pub fn Ladder.opening(self, position: Int, gate: Size, standing_mm: Millimeters)
     max(standing_mm, @rungs[position].openings[gate])
   }
 }
+
+// Returns the spill of the lowest rung that passes, or else of the highest.
+pub fn Ladder.lowest_spill_where(self, passes: fn(F64) -> Bool) -> F64 {
+  @rungs[first_where(0, @widest(), rung => passes(@rungs[rung].spill_m3s))].spill_m3s
+}
+
+// Returns the first number from `low` that passes, or else `high`. Any after that should pass too.
+pub fn first_where(low: Int, high: Int, passes: fn(Int) -> Bool) -> Int {
+  var from = low, to = high
+  while from < to {
+    middle = from + (to - from) / 2
+    if passes(middle) { to = middle } else { from = middle + 1 }
+  }
+
+  to
+}

@@ -1,7 +1,7 @@
 // The moves that the gates can make at one quarter hour of a flood's plan, given their holds and
 // the rise limit.
 import ./gates { Millimeters }
-import ./ladders { Ladder }
+import ./ladders { Ladder, first_where }
 import ./reservoirs { Reservoir }
 import ./rises { Ramp }
 import ./schedules { Schedule }
@@ -58,17 +58,6 @@ pub fn Spillway.nearest(self, at: Moment, spill_m3s: F64) -> Int {
   below = @widest_within(at, spill_m3s)
   above = min(below + 1, @ladder.widest())
   if spill_m3s - @spill_at(at, below) <= @spill_at(at, above) - spill_m3s { below } else { above }
-}
-
-// Returns the first number from `low` that passes, or else `high`. Any after that should pass too.
-pub fn first_where(low: Int, high: Int, passes: fn(Int) -> Bool) -> Int {
-  var from = low, to = high
-  while from < to {
-    middle = from + (to - from) / 2
-    if passes(middle) { to = middle } else { from = middle + 1 }
-  }
-
-  to
 }
 
 pub fn Spillway.move_to(self, at: Moment, position: Int) -> Move {

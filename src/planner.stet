@@ -263,31 +263,39 @@ fn flood_plan(course: Course, river: River, as_is: Baseline, start: Moment) -> P
   claim are_drafts_of(result.drafts, as_is.pending, start)
   claim after follow(_, _, _, _) returned tried { result.is_no_worse_than(tried) }
 
-  var best: Proposal? = none
-  for wishes in flood_guides(course, river, as_is.pending, start) {
-    other = follow(course, :wishes(wishes), as_is, start)
-    if best is none or (best is some(leader) and other.beats_or_is_calmer(leader)) { best = other }
-  }
+  flood = Flood.new(course.reservoir, river, course.horizon, as_is.pending, start)
+  roomy = plan_with_margin(course, flood, margin, as_is, start)
+  if roomy.is_safe() and not roomy.outlook.is_outside_targets() { return roomy }
 
-  best else panic("there's at least one rule")
+  tight = plan_with_margin(course, flood, floods.least_margin, as_is, start)
+  if tight.beats(roomy) { tight } else { roomy }
 }
 
-fn flood_guides(
+// A rule lowers the pool early, and so may leave no water with which to raise the outflow ahead of
+// a flood. The plan that follows none only moves the gates when it has to.
+fn plan_with_margin(
   course: Course,
-  river: River,
-  pending: [Schedule],
+  flood: Flood,
+  room: F64,
+  as_is: Baseline,
   start: Moment,
-) -> List<List<Wish>> {
-  flood = Flood.new(course.reservoir, river, course.horizon, pending, start)
-  first = course.steps.size - flood.quarters.size
-  var guides = List<List<Wish>>()
-  for room in [margin, floods.least_margin] {
-    for rule in flood_rules {
-      guides.push(flood.plan(room, (i, level_m) => course.wanted_flow(first + i, level_m, rule)))
-    }
+) -> Proposal {
+  claim are_drafts_of(result.drafts, as_is.pending, start)
+  claim after follow(_, _, _, _) returned tried { result.is_no_worse_than(tried) }
+
+  var best = follow(course, :wishes(flood.plan(room, (_, _) => none)), as_is, start)
+  for rule in flood_rules {
+    other = follow(course, :wishes(course.wishes_in(flood, room, rule)), as_is, start)
+    is_calmer = other.order_count() <= best.order_count() and not best.beats(other)
+    if other.beats(best) or is_calmer { best = other }
   }
 
-  guides
+  best
+}
+
+fn Course.wishes_in(self, flood: Flood, room: F64, rule: Rule) -> List<Wish> {
+  first = @steps.size - flood.quarters.size
+  flood.plan(room, (quarter, level_m) => @wanted_flow(first + quarter, level_m, rule))
 }
 
 // Plans that pass the same water in different ways tie, whatever the rounding.
@@ -297,15 +305,13 @@ fn Proposal.beats(self, other: Proposal) -> Bool {
   if @flooding is some(ours) and other.flooding is some(theirs) {
     if ours.top.is_better_than(theirs.top) { return true }
     if theirs.top.is_better_than(ours.top) { return false }
+    if ours.overflow.has_lower_peak_than(theirs.overflow) { return true }
+    if theirs.overflow.has_lower_peak_than(ours.overflow) { return false }
     if ours.overflow.is_better_than(theirs.overflow) { return true }
     if theirs.overflow.is_better_than(ours.overflow) { return false }
   }
 
   @outlook.is_better_than(other.outlook)
-}
-
-fn Proposal.beats_or_is_calmer(self, other: Proposal) -> Bool {
-  @beats(other) or (not other.beats(self) and @order_count() < other.order_count())
 }
 
 spec fn are_like(drafts: [Draft], earlier: [Draft]) -> Bool {

@@ -4,6 +4,7 @@ import io
 import json
 import system { Disks, FakeDisk, FakeLog }
 import tasks
+import time
 import ./dispatch
 import ./exact_pool { Case }
 import ./forecasts { Forecast }
@@ -198,4 +199,46 @@ test "noise is held with a river too" {
   use(forecast_of(101.0, [3.0, 4.0, 3.0]))
   expect was_logged("orders stand")
   expect logged("info: held", "reason") == "it's less than the hysteresis band"
+}
+
+// ## Over the banks
+
+fn highest_outflow(from: Int, until: Int) -> F64 {
+  outflows(from, until).max_by(each => each) else panic("there's at least a minute")
+}
+
+test "a flood that the pool can't store goes over the banks, with a low peak and a warning" {
+  init()
+  levels = levels_after(forecast_of(101.0, hours(8, 40.0) + hours(12, 110.0)))
+  expect are_between(levels, 100.0, 103.0) and not was_logged("error")
+  expect 82.0 < highest_outflow(0, 1200) <= 92.0
+  first = outflows(0, 1200).find_where(each => each > 70.0 + 1e-9) else panic("it's over 82")
+  expect logged(banks_warning, "from") == "{time.Timestamp.of(minute(first))}"
+}
+
+// Each has 27.8 m3/s of its inflow stored, and a notch passes up to 4. The plan is chosen for the
+// greatest flood, and may be a notch further from the best for another.
+test "a great flood doesn't take a lesser one over the banks, or to its own peak" {
+  init()
+  lull = hours(24, 40.0)
+  inflows = lull + hours(12, 120.0) + lull + hours(12, 90.0) + lull + hours(12, 102.0)
+  expect are_between(levels_after(forecast_of(101.0, inflows)), 100.0, 103.0)
+  expect 92.2 < highest_outflow(0, 60 * 48) <= 96.2
+  expect is_at_most(60 * 48, 60 * 84, 70.0)
+  expect 74.2 < highest_outflow(60 * 84, 60 * 108) <= 82.2
+}
+
+// At the banks, the pool rises 9 cm an hour.
+test "a flood that fills the pool exactly to its flood top stays within the banks" {
+  init(left: 500, right: 1200)
+  count = each(1..=20)
+  use(forecast_of(F64(103_000 - 90 * count) / 1000.0, hours(count, 80.0)))
+  expect was_logged("orders stand") and not was_logged(banks_warning) and not was_logged("error")
+}
+
+test "a flood that can't be held doesn't drain the pool first, and the river is spared after it" {
+  init()
+  levels = levels_after(forecast_of(101.0, hours(12, 30.0) + hours(6, 200.0) + hours(18, 30.0)))
+  expect are_between(levels, 100.0, 106.0) and levels[720] < 100.1 and was_logged(top_error)
+  expect highest_outflow(720, 780) >= 82.0 and is_at_most(60 * 24, 60 * 36, 70.0)
 }
