@@ -26,6 +26,7 @@ import ./search { Setting }
 data Rule { look_ahead: Duration, guard: Duration }
 
 // What a plan follows. `settings` has an entry for each step from the first that may be revised.
+// The pending orders are kept until the first of the `wishes`.
 type Guide = rule(Rule) | settings(List<Setting>) | wishes(List<Wish>)
 
 const look_aheads = [24h, 12h, 8h, 4h, 2h]
@@ -41,7 +42,15 @@ const flood_rules = [
   Rule { look_ahead: 2h, guard: 1h },
 ]
 
-pub data Proposal { drafts: List<Draft>, outlook: Outlook, flooding: Flooding?, gain: Gain }
+// `is_riskier` is true if the plan does worse than the pending orders by the flood top or the
+// banks.
+pub data Proposal {
+  drafts: List<Draft>,
+  outlook: Outlook,
+  flooding: Flooding?,
+  gain: Gain,
+  is_riskier: Bool,
+}
 
 // True if the plan stays within any river's banks, and keeps the pool at or under the flood top.
 pub fn Proposal.is_safe(self) -> Bool {
@@ -197,6 +206,7 @@ fn Course.wanted_openings(
   i: Size,
   level_m: F64,
   guide: Guide,
+  pending: [Schedule],
   start: Moment,
 ) -> List<Millimeters> {
   match guide {
@@ -206,7 +216,10 @@ fn Course.wanted_openings(
     }
     :settings(settings) =>
       settings[(@steps[i].at - start).seconds() / step_length.seconds()].openings
-    :wishes(wishes) => wishes[wishes.partition_point(wish => wish.at <= @steps[i].at) - 1].openings
+    :wishes(wishes) => match wishes.partition_point(wish => wish.at <= @steps[i].at) {
+      0 => pending.map(schedule => schedule.opening_at(@steps[i].at))
+      count => wishes[count - 1].openings
+    }
   }
 }
 
@@ -222,7 +235,7 @@ fn follow(course: Course, guide: Guide, as_is: Baseline, start: Moment) -> Propo
   var level: F64 = course.horizon.level_m
   for i, step in course.steps {
     if step.at >= start {
-      wanted = course.wanted_openings(i, level, guide, start)
+      wanted = course.wanted_openings(i, level, guide, as_is.pending, start)
       if edit ramp is some(limit) {
         steer_within(edit limit, edit drafts, step.at, wanted)
       } else {
@@ -240,7 +253,13 @@ fn follow(course: Course, guide: Guide, as_is: Baseline, start: Moment) -> Propo
   }
 
   judged = as_is.judge(drafts.map(draft => draft.revised))
-  Proposal { drafts, outlook: judged.outlook, flooding: judged.flooding, gain: judged.gain }
+  Proposal {
+    drafts,
+    outlook: judged.outlook,
+    flooding: judged.flooding,
+    gain: judged.gain,
+    is_riskier: judged.gain is :worse and judged.measure is not :targets,
+  }
 }
 
 // An earlier, longer forecast may have left orders beyond the horizon. They're kept, though one
@@ -268,7 +287,33 @@ fn flood_plan(course: Course, river: River, as_is: Baseline, start: Moment) -> P
   if roomy.is_safe() and not roomy.outlook.is_outside_targets() { return roomy }
 
   tight = plan_with_margin(course, flood, floods.least_margin, as_is, start)
-  if tight.beats(roomy) { tight } else { roomy }
+  fresh = if tight.beats(roomy) { tight } else { roomy }
+  if not fresh.is_riskier { return fresh }
+
+  later = handover_plan(course, river, as_is, start) else return fresh
+  if later.beats(fresh) { later } else { fresh }
+}
+
+// The pending orders may do better by the flood top or the banks than any fresh plan, as they do if
+// they drain the pool. That mustn't leave all of them standing. So this keeps them for as short a
+// time as will do no worse, and plans the rest afresh.
+fn handover_plan(course: Course, river: River, as_is: Baseline, start: Moment) -> Proposal? {
+  claim if result is some(plan) { are_drafts_of(plan.drafts, as_is.pending, start) }
+  claim after follow(_, _, _, _) returned tried {
+    result is some(plan) and plan.is_no_worse_than(tried)
+  }
+
+  var best: Proposal? = none
+  var from = start + step_length, to = course.horizon.ends_at().round_up(step_length)
+  while from < to {
+    handover = (from + (to - from) / 2).round_down(step_length)
+    flood = Flood.new(course.reservoir, river, course.horizon, as_is.pending, handover)
+    other = follow(course, :wishes(course.wishes_in(flood, margin, flood_rules[0])), as_is, start)
+    if other.is_riskier { from = handover + step_length } else { to = handover }
+    if best is none or (best is some(leader) and other.beats(leader)) { best = other }
+  }
+
+  best
 }
 
 // A rule lowers the pool early, and so may leave no water with which to raise the outflow ahead of

@@ -242,3 +242,12 @@ test "a flood that can't be held doesn't drain the pool first, and the river is 
   expect are_between(levels, 100.0, 106.0) and levels[720] < 100.1 and was_logged(top_error)
   expect highest_outflow(720, 780) >= 82.0 and is_at_most(60 * 24, 60 * 36, 70.0)
 }
+
+// Left as they are, the gates would drain the pool to 96.3 m, and so make room for all of the
+// flood. No plan that stays above the low target does as well by the river.
+test "pending orders that drain the pool are only kept for as long as the river gains by that" {
+  init(left: 500, right: 720)
+  levels = levels_after(forecast_of(100.6, hours(10, 3.0) + hours(8, 120.0) + hours(22, 3.0)))
+  expect was_logged("orders revised") and not was_logged(banks_warning) and not was_logged("error")
+  expect are_between(levels, 97.0, 103.0) and 100.0 <= levels[2400] <= 102.0
+}
