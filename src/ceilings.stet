@@ -7,10 +7,15 @@ import ./rises
 
 // `caps_m3s` has the most that may be spilled in each quarter hour, and `highest_m` the highest
 // level at its start from which spilling that much is soon enough.
+//
+// Gates may open a little slower than the pace. Where the cap can go no higher to make up for that,
+// the pool is aimed `spare_m` under the ceiling.
 pub type Ceiling {
   reservoir: read Reservoir,
   quarters: [List<Step>],
   pace_m3s: F64,
+  capacity_m3s: F64,
+  spare_m: F64,
   pub readonly bounds: Bounds,
   pub readonly caps_m3s: List<F64>,
   highest_m: List<F64>,
@@ -21,20 +26,26 @@ pub fn Ceiling.new(
   quarters: [List<Step>],
   bounds: Bounds,
   take caps_m3s: List<F64>,
+  spare_m: F64 = 0.0,
 ) -> Ceiling {
-  var highest_m = List.filled(quarters.size, 0.0), level_m = bounds.high_m
+  var ceiling = Ceiling { reservoir, quarters, pace_m3s: rises.pace(reservoir), capacity_m3s: reservoir.capacity(), spare_m, bounds, caps_m3s, highest_m: List.filled(quarters.size, 0.0) }
+  var level_m = bounds.high_m
   for quarter, steps in reverse quarters {
     for step in reverse steps {
-      rise_m = step.rise(reservoir, caps_m3s[quarter])
-      level_m = min(level_m, bounds.high_m)
+      rise_m = step.rise(reservoir, ceiling.caps_m3s[quarter])
+      level_m = min(level_m, ceiling.aim_in(quarter))
       if rise_m < 0.0 { level_m = max(level_m, bounds.low_m) }
       level_m -= rise_m
     }
 
-    highest_m[quarter] = level_m
+    ceiling.highest_m[quarter] = level_m
   }
 
-  Ceiling { reservoir, quarters, pace_m3s: rises.pace(reservoir), bounds, caps_m3s, highest_m }
+  ceiling
+}
+
+fn Ceiling.aim_in(self, quarter: Size) -> F64 {
+  if @caps_m3s[quarter] < @capacity_m3s { @bounds.high_m } else { @bounds.high_m - @spare_m }
 }
 
 // True if, after this move, opening as fast as possible would keep the pool under the ceiling. It's
@@ -57,7 +68,7 @@ pub fn Ceiling.is_soon_enough(self, first: Size, from_m: F64, move: Move) -> Boo
     for step in steps {
       rise_m = step.rise(@reservoir, spill_m3s)
       level_m += rise_m
-      if level_m > @bounds.high_m { return false }
+      if level_m > @aim_in(quarter) { return false }
       if level_m <= @bounds.low_m and rise_m < 0.0 { return true }
     }
   }

@@ -70,7 +70,7 @@ pub fn Flood.plan(self, margin: F64, rule: fn(Size, F64) -> F64?) -> List<Wish> 
   var caps_m3s = List.filled(@quarters.size, @ladder.bankfull_m3s), round = 0
   targets = Ceiling.new(@reservoir, @quarters, aims, caps_m3s)
   loop {
-    trial = @trial(targets, Ceiling.new(@reservoir, @quarters, storage, copy caps_m3s), rule)
+    trial = @trial(targets, Ceiling.new(@reservoir, @quarters, storage, copy caps_m3s, spare_m: margin * range_m), rule)
     if trial.shortfalls.is_empty() { return trial.wishes }
 
     round += 1
