@@ -14,6 +14,7 @@ pub type Ceiling {
   reservoir: read Reservoir,
   quarters: [List<Step>],
   pace_m3s: F64,
+  bankfull_m3s: F64,
   capacity_m3s: F64,
   spare_m: F64,
   pub readonly bounds: Bounds,
@@ -25,27 +26,50 @@ pub fn Ceiling.new(
   reservoir: Reservoir,
   quarters: [List<Step>],
   bounds: Bounds,
-  take caps_m3s: List<F64>,
+  bankfull_m3s: F64,
   spare_m: F64 = 0.0,
 ) -> Ceiling {
-  var ceiling = Ceiling { reservoir, quarters, pace_m3s: rises.pace(reservoir), capacity_m3s: reservoir.capacity(), spare_m, bounds, caps_m3s, highest_m: List.filled(quarters.size, 0.0) }
-  var level_m = bounds.high_m
-  for quarter, steps in reverse quarters {
-    for step in reverse steps {
-      rise_m = step.rise(reservoir, ceiling.caps_m3s[quarter])
-      level_m = min(level_m, ceiling.aim_in(quarter))
-      if rise_m < 0.0 { level_m = max(level_m, bounds.low_m) }
-      level_m -= rise_m
-    }
-
-    ceiling.highest_m[quarter] = level_m
+  var ceiling = Ceiling {
+    reservoir,
+    quarters,
+    pace_m3s: rises.pace(reservoir),
+    bankfull_m3s,
+    capacity_m3s: reservoir.capacity() - reservoir.rounding_m3s(),
+    spare_m,
+    bounds,
+    caps_m3s: List.filled(quarters.size, bankfull_m3s),
+    highest_m: List.filled(quarters.size + 1, bounds.high_m),
   }
 
+  ceiling.refresh(0, quarters.size - 1)
   ceiling
 }
 
+// Raises any lower caps in these quarter hours. Call `refresh` before they're planned again.
+pub fn Ceiling.raise(edit self, first: Size, last: Size, cap_m3s: F64) {
+  for edit old_m3s in @caps_m3s[first..=last] { old_m3s = max(old_m3s, cap_m3s) }
+}
+
+// Works out the highest levels for these quarter hours.
+pub fn Ceiling.refresh(edit self, first: Size, last: Int) {
+  for quarter in reverse first..=last {
+    var level_m = @highest_m[quarter + 1]
+    for step in reverse @quarters[quarter] {
+      rise_m = step.rise(@reservoir, @caps_m3s[quarter])
+      level_m = min(level_m, @aim_in(quarter))
+      if rise_m < 0.0 { level_m = max(level_m, @bounds.low_m) }
+      level_m -= rise_m
+    }
+
+    @highest_m[quarter] = level_m
+  }
+}
+
+// False if the gates may open fully.
+pub fn Ceiling.is_capped(self, quarter: Size) -> Bool { @caps_m3s[quarter] < @capacity_m3s }
+
 fn Ceiling.aim_in(self, quarter: Size) -> F64 {
-  if @caps_m3s[quarter] < @capacity_m3s { @bounds.high_m } else { @bounds.high_m - @spare_m }
+  if @is_capped(quarter) { @bounds.high_m } else { @bounds.high_m - @spare_m }
 }
 
 // True if, after this move, opening as fast as possible would keep the pool under the ceiling. It's
@@ -53,11 +77,15 @@ fn Ceiling.aim_in(self, quarter: Size) -> F64 {
 // plan that waits for as long as this allows has the gates well open just as the pool is emptiest.
 pub fn Ceiling.is_soon_enough(self, first: Size, from_m: F64, move: Move) -> Bool {
   var level_m = from_m, spill_m3s = move.spill_m3s, rises_at = move.rises_at
+
+  // Gates that close from over the banks mustn't have to open again in the same flood.
+  var is_easing = move.from_m3s > max(move.spill_m3s, @bankfull_m3s + @reservoir.rounding_m3s())
   for quarter in first..@quarters.size {
     steps = @quarters[quarter]
     if quarter > first {
       (at, cap_m3s) = (steps[0].at, @caps_m3s[quarter])
-      if spill_m3s < cap_m3s and at >= rises_at {
+      is_easing = is_easing and cap_m3s > @bankfull_m3s
+      if spill_m3s < cap_m3s and at >= rises_at and not is_easing {
         wider_m3s = min(min(spill_m3s + @pace_m3s, cap_m3s), @most_spill(move, at))
         if wider_m3s > spill_m3s { (spill_m3s, rises_at) = (wider_m3s, at + rises.window) }
       }

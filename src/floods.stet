@@ -5,9 +5,9 @@
 // If not, it opens them as little as will do: first for the high target, and then for the flood
 // top.
 //
-// Each quarter hour has a cap on its spill, which starts at the banks. Where a trial of the plan
-// takes the pool over the flood top, the caps are raised by the least that could prevent that, and
-// it's tried again. So each flood gets its own lowest peak.
+// Each quarter hour has a cap on its spill, which starts at the banks. Where the plan takes the
+// pool over the flood top, the caps are raised by the least that could prevent that, and that part
+// is planned again. So each flood gets its own lowest peak.
 import ./ceilings { Ceiling }
 import ./gates { Millimeters }
 import ./horizons { Horizon }
@@ -25,8 +25,8 @@ pub const least_margin = 0.001
 // A pool that's exactly at the flood top may be put over it by rounding, though by less than this.
 const rounding_m = 1e-9
 
-// After this many trials, each one raises the caps by twice as much as the last.
-const patient_rounds = 8
+// After this many tries at one flood, each makes room for twice as much water as the last.
+const patient_tries = 8
 
 // The openings that a plan wants from this time on. The holds and the rise limit still apply.
 pub data Wish { at: Moment, openings: List<Millimeters> }
@@ -67,91 +67,114 @@ pub fn Flood.plan(self, margin: F64, rule: fn(Size, F64) -> F64?) -> List<Wish> 
     high_m: @river.flood_top_m + rounding_m,
   }
 
-  var caps_m3s = List.filled(@quarters.size, @ladder.bankfull_m3s), round = 0
-  targets = Ceiling.new(@reservoir, @quarters, aims, caps_m3s)
-  loop {
-    trial = @trial(targets, Ceiling.new(@reservoir, @quarters, storage, copy caps_m3s, spare_m: margin * range_m), rule)
-    if trial.shortfalls.is_empty() { return trial.wishes }
-
-    round += 1
-    haste = 2.0.powi(max(round - patient_rounds, 0))
-    for shortfall in trial.shortfalls { @raise_caps(edit caps_m3s, shortfall, haste) }
-    @lead_up(edit caps_m3s)
+  targets = Ceiling.new(@reservoir, @quarters, aims, @ladder.bankfull_m3s)
+  var top =
+    Ceiling.new(@reservoir, @quarters, storage, @ladder.bankfull_m3s, spare_m: margin * range_m)
+  var trial = Trial {
+    spillway: Spillway.at(@reservoir, @ladder, @pending, @start),
+    marks: [Mark { level_m: @level_m, late_since: 0 }],
   }
+
+  var tries = 0, furthest = 0
+  while @go_on(edit trial, targets, top, rule) is some(shortfall) {
+    tries = if shortfall.first > furthest { 1 } else { tries + 1 }
+    furthest = max(furthest, shortfall.last)
+    raised = @raise_caps(edit top, shortfall, haste: 2.0.powi(max(tries - patient_tries, 0)))
+    from = trial.drawdown_before(raised)
+    top.refresh(from, shortfall.last)
+    trial.go_back(from, @quarters[from][0].at)
+  }
+
+  trial.wishes
 }
 
-// The water that didn't fit under the flood top, in a run of quarter hours for which the gates
-// couldn't open soon enough.
+// A plan in the making. `marks` has an entry for the start of each quarter hour that it has
+// reached.
+data Trial { spillway: Spillway, wishes: List<Wish> = [], marks: List<Mark> }
+
+// From the quarter hour `late_since` on, no move could open the gates soon enough for the flood
+// top.
+data Mark { level_m: F64, late_since: Size }
+
+// The water that didn't fit under the flood top in one such run of quarter hours.
 data Shortfall { first: Size, last: Size, lost_m3: F64 }
 
-// The wishes are only sound if there's no shortfall.
-data Trial { wishes: List<Wish> = [], shortfalls: List<Shortfall> = [] }
-
-// Where a higher cap might have kept water from passing the flood top, that water is taken out of
-// the pool. So one flood's shortfall doesn't count toward the next one's.
-fn Flood.trial(self, targets: Ceiling, top: Ceiling, rule: fn(Size, F64) -> F64?) -> Trial {
-  var spillway = Spillway.at(@reservoir, @ladder, @pending, @start)
-  var trial = Trial {}, level_m = @level_m, late_since = 0
-  for quarter, steps in @quarters {
-    turn = Turn { ladder: @ladder, spillway, quarter, at: steps[0].at, level_m }
-    position = turn.for_top(top, turn.for_targets(targets, @by_rule(turn, rule(quarter, level_m))))
-    (wanted, move) = (spillway.wanted(position), turn.move_to(position))
-    is_capped = turn.cap_m3s(top) < @reservoir.capacity()
-    if level_m > top.bounds.high_m or top.is_soon_enough(quarter, level_m, move) {
-      late_since = quarter + 1
+// Plans on to the end of the next shortfall, or else of the horizon. Where a higher cap might have
+// kept water from passing the flood top, that water is counted and taken out of the pool.
+fn Flood.go_on(
+  self,
+  edit trial: Trial,
+  targets: Ceiling,
+  top: Ceiling,
+  rule: fn(Size, F64) -> F64?,
+) -> Shortfall? {
+  var shortfall: Shortfall? = none
+  for quarter in trial.marks.size - 1..@quarters.size {
+    var mark = copy trial.marks[quarter]
+    at = @quarters[quarter][0].at
+    turn = Turn { ladder: @ladder, spillway: trial.spillway, quarter, at, level_m: mark.level_m }
+    by_rule = @by_rule(turn, rule(quarter, mark.level_m))
+    position = turn.for_top(top, turn.for_targets(targets, by_rule))
+    move = turn.move_to(position)
+    is_capped = mark.level_m <= top.bounds.high_m and top.is_capped(quarter)
+    if mark.level_m > top.bounds.high_m or top.is_soon_enough(quarter, mark.level_m, move) {
+      if shortfall is not none { break }
+      mark.late_since = quarter + 1
     }
 
-    if trial.wishes.last()?.openings != wanted {
-      trial.wishes.push(Wish { at: steps[0].at, openings: wanted })
-    }
-
-    spillway.make(steps[0].at, move)
-    for step in steps {
-      level_m += step.rise(@reservoir, move.spill_m3s)
-      if is_capped and level_m > top.bounds.high_m {
-        trial.lose(
-          min(late_since, quarter),
-          quarter,
-          (level_m - @river.flood_top_m) * @reservoir.area_m2,
-        )
-        level_m = @river.flood_top_m
+    for step in @quarters[quarter] {
+      mark.level_m += step.rise(@reservoir, move.spill_m3s)
+      if is_capped and mark.level_m > top.bounds.high_m {
+        lost_m3 =
+          (shortfall?.lost_m3 else 0.0) + (mark.level_m - @river.flood_top_m) * @reservoir.area_m2
+        shortfall = Shortfall { first: min(mark.late_since, quarter), last: quarter, lost_m3 }
+        mark.level_m = @river.flood_top_m
       }
     }
+
+    trial.make(at, position, move, mark)
   }
 
-  trial
+  shortfall
 }
 
-fn Trial.lose(edit self, first: Size, last: Size, lost_m3: F64) {
-  if @shortfalls.last()?.first != first {
-    @shortfalls.push(Shortfall { first, last, lost_m3: 0.0 })
-  }
-
-  edit shortfall = @shortfalls[@shortfalls.size - 1]
-  shortfall.last = last
-  shortfall.lost_m3 += lost_m3
+fn Trial.make(edit self, at: Moment, position: Int, move: Move, next: Mark) {
+  openings = @spillway.wanted(position)
+  if @wishes.last()?.openings != openings { @wishes.push(Wish { at, openings }) }
+  @spillway.make(at, move)
+  @marks.push(next)
 }
 
-// Raises a shortfall's caps to the lowest rung that could pass its water.
-fn Flood.raise_caps(self, edit caps_m3s: List<F64>, shortfall: Shortfall, haste: F64) {
-  edit raised = caps_m3s[shortfall.first..=shortfall.last]
-  least_m3s = @ladder.lowest_spill_where(spill_m3s => {
-    raised.sum(cap_m3s => max(spill_m3s - cap_m3s, 0.0)) * step_length.float_seconds()
-      >= shortfall.lost_m3 * haste
+// Returns when the pool began to fall toward this quarter hour. Higher caps may put that water to
+// better use.
+fn Trial.drawdown_before(self, quarter: Size) -> Size {
+  var first = quarter
+  while first > 0 and @marks[first - 1].level_m > @marks[first].level_m { first -= 1 }
+  first
+}
+
+fn Trial.go_back(edit self, quarter: Size, at: Moment) {
+  @wishes.truncate(@wishes.partition_point(wish => wish.at < at))
+  @spillway.go_back(at)
+  @marks.truncate(quarter + 1)
+}
+
+// Raises a shortfall's caps to the lowest rung that could pass its water, and those of the hours
+// before it so that the rise limit lets the gates get there. Returns the first that may have
+// changed.
+fn Flood.raise_caps(self, edit top: Ceiling, shortfall: Shortfall, haste: F64) -> Size {
+  var (first, last) = (shortfall.first, shortfall.last)
+  var cap_m3s = @ladder.lowest_spill_where(spill_m3s => {
+    more_m3s = top.caps_m3s[first..=last].sum(old_m3s => max(spill_m3s - old_m3s, 0.0))
+    more_m3s * step_length.float_seconds() >= shortfall.lost_m3 * haste
   })
 
-  for edit cap_m3s in raised { cap_m3s = max(cap_m3s, least_m3s) }
-}
-
-// Raises the caps in the hours before a high one, so that the rise limit lets the gates reach it.
-fn Flood.lead_up(self, edit caps_m3s: List<F64>) {
-  (pace_m3s, quarters) = (rises.pace(@reservoir), rises.window.seconds() / step_length.seconds())
-  for later in reverse 1..caps_m3s.size {
-    if caps_m3s[later] - pace_m3s <= @ladder.bankfull_m3s { continue }
-    least_m3s = @ladder.lowest_spill_where(spill_m3s => spill_m3s >= caps_m3s[later] - pace_m3s)
-    for edit cap_m3s in caps_m3s[max(later - quarters, 0)..later] {
-      cap_m3s = max(cap_m3s, least_m3s)
-    }
+  top.raise(first, last, cap_m3s)
+  loop {
+    cap_m3s -= rises.pace(@reservoir)
+    if first == 0 or cap_m3s <= @ladder.bankfull_m3s { return first }
+    (first, last) = (max(first - rises.window.seconds() / step_length.seconds(), 0), first - 1)
+    top.raise(first, last, @ladder.lowest_spill_where(spill_m3s => spill_m3s >= cap_m3s))
   }
 }
 
@@ -179,8 +202,10 @@ fn Turn.drains_in(self, ceiling: Ceiling, position: Int) -> Size? {
 // Returns the narrowest position from `least` on that opens soon enough, or else the widest
 // within the cap.
 fn Turn.soon_enough(self, ceiling: Ceiling, least: Int, cap_m3s: F64) -> Int {
+  if @spillway.is_within(@at, least, cap_m3s) and @is_soon_enough(ceiling, least) { return least }
+
   most = @spillway.widest_within(@at, cap_m3s)
-  if least >= most or @is_soon_enough(ceiling, least) { return min(least, most) }
+  if least >= most { return most }
   if least < 0 <= most and @is_soon_enough(ceiling, 0) { return 0 }
   if not @is_soon_enough(ceiling, most) { return most }
   first_where(least, most, position => @is_soon_enough(ceiling, position))

@@ -14,8 +14,9 @@ pub type Spillway {
   ramp: Ramp,
 }
 
-// What comes of asking for a position. The spill can rise again from `rises_at`.
-pub data Move { gates: List<Moved>, spill_m3s: F64, rises_at: Moment }
+// What comes of asking for a position. The spill was `from_m3s`, and can rise again from
+// `rises_at`.
+pub data Move { gates: List<Moved>, from_m3s: F64, spill_m3s: F64, rises_at: Moment }
 
 // One gate after a move, and when its hold next lets it go each way.
 pub data Moved { opening_mm: Millimeters, spill_m3s: F64, opens_at: Moment, closes_at: Moment }
@@ -26,8 +27,21 @@ pub fn Spillway.at(
   pending: [Schedule],
   start: Moment,
 ) -> Spillway {
-  ramp = Ramp.at(reservoir, pending, start) else panic("a flood is only planned for a river")
-  Spillway { reservoir, ladder, schedules: pending.map(schedule => schedule.before(start)), ramp }
+  schedules = pending.map(schedule => schedule.before(start))
+  Spillway { reservoir, ladder, ramp: ramp_at(reservoir, schedules, start), schedules }
+}
+
+fn ramp_at(reservoir: Reservoir, schedules: [Schedule], start: Moment) -> Ramp {
+  from reservoir
+
+  recent = schedules.map(schedule => schedule.since(start - rises.window))
+  Ramp.at(reservoir, recent, start) else panic("a flood is only planned for a river")
+}
+
+// Takes back the moves from this time on.
+pub fn Spillway.go_back(edit self, at: Moment) {
+  for edit schedule in @schedules { schedule.withdraw_from(at) }
+  @ramp = ramp_at(@reservoir, @schedules, at)
 }
 
 pub fn Spillway.standing_m3s(self) -> F64 { @reservoir.spill(@ramp.openings) }
@@ -47,11 +61,14 @@ fn Spillway.spill_at(self, at: Moment, position: Int) -> F64 {
   total_m3s
 }
 
+pub fn Spillway.is_within(self, at: Moment, position: Int, most_m3s: F64) -> Bool {
+  @spill_at(at, position) <= most_m3s + @reservoir.rounding_m3s() / 4.0
+}
+
 // Returns the widest position that spills no more than this, or else the narrowest of all.
 pub fn Spillway.widest_within(self, at: Moment, most_m3s: F64) -> Int {
-  limit_m3s = most_m3s + @reservoir.rounding_m3s() / 4.0
   widest = @ladder.widest()
-  first_where(-widest, widest, position => @spill_at(at, position + 1) > limit_m3s)
+  first_where(-widest, widest, position => not @is_within(at, position + 1, most_m3s))
 }
 
 pub fn Spillway.nearest(self, at: Moment, spill_m3s: F64) -> Int {
@@ -75,7 +92,7 @@ pub fn Spillway.move_to(self, at: Moment, position: Int) -> Move {
     }
   })
 
-  Move { gates, spill_m3s, rises_at: @ramp.settles_at(at, spill_m3s) }
+  Move { gates, from_m3s: @standing_m3s(), spill_m3s, rises_at: @ramp.settles_at(at, spill_m3s) }
 }
 
 pub fn Spillway.make(edit self, at: Moment, move: Move) {

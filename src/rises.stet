@@ -75,6 +75,8 @@ pub type Ramp {
 
 // Returns none if the reservoir has no river.
 pub fn Ramp.at(reservoir: Reservoir, pending: [Schedule], start: Moment) -> Ramp? {
+  from reservoir
+
   spells = move_times(pending)
     .filter(at => start - window < at < start)
     .map(at => Spell { spill_m3s: least_spill_at(pending, at - 1us), until: at })

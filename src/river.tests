@@ -207,6 +207,11 @@ fn highest_outflow(from: Int, until: Int) -> F64 {
   outflows(from, until).max_by(each => each) else panic("there's at least a minute")
 }
 
+fn never_falls(from: Int, until: Int) -> Bool {
+  flows = outflows(from, until)
+  every i in 1..flows.size { flows[i - 1] <= flows[i] }
+}
+
 test "a flood that the pool can't store goes over the banks, with a low peak and a warning" {
   init()
   levels = levels_after(forecast_of(101.0, hours(8, 40.0) + hours(12, 110.0)))
@@ -225,6 +230,7 @@ test "a great flood doesn't take a lesser one over the banks, or to its own peak
   expect are_between(levels_after(forecast_of(101.0, inflows)), 100.0, 103.0)
   expect 92.2 < highest_outflow(0, 60 * 48) <= 96.2
   expect is_at_most(60 * 48, 60 * 84, 70.0)
+  expect never_falls(60 * 24, 60 * 35) and never_falls(60 * 96, 60 * 107)
   expect 74.2 < highest_outflow(60 * 84, 60 * 108) <= 82.2
 }
 

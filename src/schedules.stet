@@ -120,6 +120,11 @@ pub fn Schedule.before(self, time: Moment) -> Schedule {
   Schedule { gate: @gate, orders: @orders[..count] }
 }
 
+// Does the same in place.
+pub fn Schedule.withdraw_from(edit self, time: Moment) {
+  @orders.truncate(max(@orders.partition_point(order => order.at < time), 1))
+}
+
 // True if both are for one gate, and differ only in their orders from `start` on.
 pub spec fn Schedule.revises(self, pending: Schedule, start: Moment) -> Bool {
   identical(@gate, pending.gate)

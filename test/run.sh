@@ -76,8 +76,8 @@ has_archived_all() { [ "$(ls dam/archive 2> /dev/null | wc -l)" = 20 ]; }
 wait_for has_archived_all
 
 # A forecast of a whole year.
-forecast 101 "$(seq 8760 | awk '{ printf "%s%d", (NR > 1 ? "," : ""), 50 + 45 * sin(NR / 9) }')" \
-  > dam/drop/year
+year=$(seq 8760 | awk '{ printf "%s%d", (NR > 1 ? "," : ""), 50 + 45 * sin(NR / 9) }')
+forecast 101 "$year" > dam/drop/year
 wait_for logged 'archived forecast="year"'
 
 # A bad file that can't go to rejected/ doesn't hold up a short forecast, which the rest of that
@@ -97,5 +97,16 @@ wait_for has_rejected_it
 kill -TERM $watcher
 status=0
 wait $watcher || status=$?
-trap - EXIT
 test $status = 143  # This is how the shell reports SIGTERM.
+
+# With a river, that year's pending orders rise too fast, and its floods go over the banks.
+sed -i 's/"gates"/"river": {"rise_m3s": 20, "bank_m3s": 70, "flood_top_m": 103}, "gates"/' \
+  dam/reservoir.json
+"$PROGRAM" watch dam 2> log &
+watcher=$!
+wait_for logged 'warn: the pending orders break the rise limit'
+forecast 101 "$year" > dam/drop/floods
+wait_for logged 'archived forecast="floods"'
+logged 'warn: the outflow will be over the banks'
+logged 'orders revised forecast="floods"'
+if logged error; then cat log; exit 1; fi
