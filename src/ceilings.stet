@@ -20,6 +20,7 @@ pub type Ceiling {
   pub readonly bounds: Bounds,
   pub readonly caps_m3s: List<F64>,
   highest_m: List<F64>,
+  droughts_m: List<F64>,
 }
 
 pub fn Ceiling.new(
@@ -39,10 +40,26 @@ pub fn Ceiling.new(
     bounds,
     caps_m3s: List.filled(quarters.size, bankfull_m3s),
     highest_m: List.filled(quarters.size + 1, bounds.high_m),
+    droughts_m: droughts_in(reservoir, quarters),
   }
 
   ceiling.refresh(0, quarters.size - 1)
   ceiling
+}
+
+// Returns how far the pool would fall from the start of each quarter hour, with the gates shut. No
+// more is kept for a drought than fits between the targets.
+fn droughts_in(reservoir: Reservoir, quarters: [List<Step>]) -> List<F64> {
+  var droughts_m = List.filled(quarters.size, 0.0), fall_m = 0.0
+  for quarter, steps in reverse quarters {
+    for step in reverse steps {
+      fall_m = (fall_m - step.rise(reservoir, 0.0)).clamp(0.0, reservoir.high_m - reservoir.low_m)
+    }
+
+    droughts_m[quarter] = fall_m
+  }
+
+  droughts_m
 }
 
 // Raises any lower caps in these quarter hours. Call `refresh` before they're planned again.
@@ -114,8 +131,8 @@ fn Ceiling.most_spill(self, move: Move, at: Moment) -> F64 {
   total_m3s
 }
 
-// Returns the quarter hour in which this move draws the pool below the floor, though each gate
-// shuts as soon as its hold allows.
+// Returns the quarter hour in which this move leaves the pool below the floor, or too low for
+// a drought, though each gate shuts as soon as its hold allows.
 pub fn Ceiling.drains_in(self, first: Size, from_m: F64, move: Move) -> Size? {
   var level_m = from_m
   for quarter in first..@quarters.size {
@@ -124,7 +141,12 @@ pub fn Ceiling.drains_in(self, first: Size, from_m: F64, move: Move) -> Size? {
       if quarter == first or steps[0].at < gate.closes_at { gate.spill_m3s } else { 0.0 }
     })
 
-    if spill_m3s == 0.0 { break }
+    if spill_m3s == 0.0 {
+      fall_m = @droughts_m[quarter]
+      is_short = quarter > first and fall_m > 0.0 and level_m - fall_m < @bounds.low_m
+      return if is_short { quarter } else { none }
+    }
+
     for step in steps {
       rise_m = step.rise(@reservoir, spill_m3s)
       level_m += rise_m

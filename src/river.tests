@@ -257,3 +257,11 @@ test "pending orders that drain the pool are only kept for as long as the river 
   expect was_logged("orders revised") and not was_logged(banks_warning) and not was_logged("error")
   expect are_between(levels, 97.0, 103.0) and 100.0 <= levels[2400] <= 102.0
 }
+
+// With the gates shut, the other outflow takes 54 cm from the pool in the drought.
+test "water is kept for a drought that follows a flood" {
+  init()
+  lead = hours(each(10, 14), each(20.0, 40.0))
+  levels = levels_after(forecast_of(101.0, lead + hours(8, each(100.0, 120.0)) + hours(30, 0.0)))
+  expect are_between(levels, 100.0, 103.0)
+}
