@@ -4,6 +4,7 @@ import ./forecasts { Forecast }
 import ./gates { Flow, Gate }
 import ./reservoirs { River }
 import ./revisions
+import ./rises
 import ./samples {
   closed_gates, example_reservoir, forecast_of, minute, river_reservoir, schedule_with, storm,
 }
@@ -207,4 +208,88 @@ test "orders beyond a short forecast don't add up with new ones to more than the
   rejoin_later_orders(reservoir, edit ramp, edit drafts, minute(60))
   expect drafts[0].revised.orders == schedule_with([(135, 1000)], left).orders
   expect drafts[1].revised.orders == schedule_with([(15, 800), (135, 0)], right).orders
+}
+
+// A storm of a drawn size and shape, on a pool of a drawn size. The gates are shut.
+fn drawn_storm(edit rng: random.Rng) -> Case {
+  reservoir = Reservoir { ..river_reservoir(), area_m2: [4e5, 1e6][rng.below(2)] }
+  (base, peak) = (F64(2 + rng.below(45)), F64(60 + rng.below(90)))
+  (lead, width) = (rng.below(20), 2 + rng.below(10))
+  var inflows = List<Flow>()
+  if rng.below(2) == 0 {
+    for (hours, flow) in [(lead, base), (width, peak), (12, base)] { inflows.grow_by(hours, flow) }
+  } else {
+    for flow in storm(base, peak, lead + 4, width / 2) { inflows.push(flow.round()) }
+  }
+
+  forecast = forecast_of(100.1 + F64(rng.below(19)) / 10.0, inflows)
+  Case { reservoir, forecast, pending: closed_gates(reservoir) }
+}
+
+// True if the flood can be held, with 20 cm to spare either way, by gates that stay shut for a time
+// and then raise the outflow by 19 m3/s an hour to this peak. They can close once the flood is
+// over.
+fn can_be_held_at(case: Case, peak_m3s: F64) -> Bool {
+  inflows = case.forecast.hourly_inflow_m3s
+  hours = (inflows.find_last_where(inflow => inflow >= 50.0) else 0) + 1
+  peak_hour = inflows.find_max_by(inflow => inflow) else panic("there's an hour")
+  any first in 1..=4 * hours {
+    var level_m: F64 = case.forecast.level_m, is_held = true
+    for quarter in 0..4 * hours {
+      steps = if quarter < first { 0 } else { 1 + (quarter - first) / 4 }
+      net_m3s = inflows[quarter / 4] - min(2.0 + 19.0 * F64(steps), peak_m3s)
+      level_m += net_m3s * 900.0 / case.reservoir.area_m2
+      has_peaked = quarter / 4 > peak_hour
+      is_held = is_held and level_m <= 102.8 and (has_peaked or net_m3s >= 0.0 or level_m >= 100.2)
+    }
+
+    is_held
+  }
+}
+
+test "a storm that a steady rise of the outflow would hold is held, with no higher a peak" (
+  seed: u32,
+) {
+  var rng = random.new(seed)
+  for _ in 0..5 {
+    case = drawn_storm(edit rng)
+    orders = orders_after(case)
+    expect case.levels(orders).all(level => level >= 100.0)
+
+    // Above the banks, a notch passes up to 5.6 m3/s.
+    peak_m3s =
+      [70.0, 78.0, 86.0, 94.0, 102.0].first_where(peak => can_be_held_at(case, peak)) else continue
+    most_m3s = if peak_m3s == 70.0 { 70.0 } else { peak_m3s + 5.6 }
+    expect case.levels(orders).all(level => level <= 103.0 + 1e-9)
+    expect every at in 0..48 * 4 {
+      2.0 + pool.spill_at(orders, minute(15 * at)) <= most_m3s + 1e-9
+    }
+  }
+}
+
+// The pending orders were planned for another storm, and may have been planned without the river.
+test "with a river, orders are only revised for a meaningful change, or to keep the rise limit" (
+  seed: u32,
+) {
+  var rng = random.new(seed)
+  for _ in 0..3 {
+    var earlier = drawn_storm(edit rng)
+    case = if rng.below(2) == 0 { drawn_storm(edit rng) } else { copy earlier }
+    if rng.below(3) == 0 { earlier.reservoir.river = none }
+    pending = orders_after(earlier)
+    revision = revisions.revise(case.reservoir, case.horizon(), pending, minute(15))
+    in_force = revision.schedules else pending
+    expect rises.first_breach(case.reservoir, in_force, minute(15)) is none
+    if revision.schedules is some(next)
+        and rises.first_breach(case.reservoir, pending, minute(15)) is none {
+      expect Case { ..case, pending }.worth(next) is :meaningful | :at_limit
+    }
+
+    for schedule in in_force {
+      for change in revision.changes.filter(each => each.gate == schedule.gate.name) {
+        expect change.first.ordered_mm == schedule.opening_at(change.first.at)
+        expect change.first.ordered_mm == schedule.opening_at(change.until - step_length)
+      }
+    }
+  }
 }
