@@ -228,6 +228,7 @@ fn Course.wanted_openings(
 fn follow(course: Course, guide: Guide, as_is: Baseline, start: Moment) -> Proposal {
   claim are_drafts_of(result.drafts, as_is.pending, start)
   claim (result.gain is :meaningful) == as_is.is_meaningful(result.schedules())
+  claim identical(result.flooding, as_is.judge(result.schedules()).flooding)
 
   reservoir = course.reservoir
   var drafts = as_is.pending.map(schedule => Draft.new(schedule, start))
