@@ -15,8 +15,8 @@ import ./ladders { Ladder, first_where }
 import ./moves { Move, Spillway }
 import ./pool { Step, step_length }
 import ./reservoirs { Bounds, Reservoir, River }
-import ./schedules { Schedule }
 import ./rises
+import ./schedules { Schedule }
 
 // To keep the flood top, the pool is drawn down to this share of the targets' range above the low
 // one.

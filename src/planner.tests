@@ -293,3 +293,16 @@ test "with a river, orders are only revised for a meaningful change, or to keep 
     }
   }
 }
+
+// The gate's last step is wider than the others, so it opens more slowly than its pace suggests.
+test "the gates don't wait so long that a flood which needs all of them goes over the flood top" {
+  gate = Gate { name: "a", travel_mm: 1000, band_mm: 80, hold_minutes: 120, full_flow_m3s: 104.0 }
+  reservoir = Reservoir { ..river_reservoir(), area_m2: 2e5, gates: [gate] }
+  rising = [
+    39, 39, 39, 39, 39, 39, 39, 39, 40, 40, 41, 43, 45, 49, 54, 61, 70, 80, 92, 104, 115, 124, 130,
+  ]
+  var inflows = List<Flow>()
+  for flow in rising[..] + [132] + rising.reversed() { inflows.push(F64(flow)) }
+  forecast = forecast_of(101.5, inflows, issued: -1)
+  expect from_closed(forecast, reservoir).outlook.highest_m <= 103.0
+}

@@ -102,6 +102,30 @@ test "a noisy forecast every three hours keeps the pool in range, and seldom rew
   expect rewrites <= 12  // There were 32 forecasts.
 }
 
+test "noisy forecasts of a storm that the pool can store never take the river over its banks" {
+  reservoir = river_reservoir()
+  truth = storm(10.0, 10.0) + storm(10.0, 110.0) + storm(10.0, 10.0)
+  var rng = random.new(each(1..=10)), pending = closed_gates(reservoir), level = 101.0, rewrites = 0
+  for hour in 0..96 by 3 {
+    var noisy = List<Flow>()
+    for flow in truth[hour..hour + 24] { noisy.push(flow * (0.9 + 0.2 * rng.float())) }
+    horizon = horizon_of(level, noisy, issued: 60 * hour)
+    if revise(reservoir, horizon, pending, minute(60 * hour + 15)).schedules is some(next) {
+      pending = next
+      rewrites += 1
+    }
+
+    for quarter in 4 * hour..4 * (hour + 3) {
+      outflow = 2.0 + pending.sum(schedule => schedule.flow_at(minute(15 * quarter)))
+      level += (truth[quarter / 4] - outflow) * 900.0 / 400_000.0
+      expect outflow <= 70.0 + 1e-9
+      expect 100.0 <= level <= 103.0
+    }
+  }
+
+  expect rewrites <= 12
+}
+
 test "orders are only revised for a change that's meaningful in exact arithmetic" (seed: u32) {
   for case in close_cases(seed, 20) {
     if revise(case.reservoir, case.horizon(), case.pending, minute(15)).schedules is some(next) {
