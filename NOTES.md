@@ -1,7 +1,8 @@
 # Notes
 
 ## Open questions
-None.
+- **Should pending orders that drain the pool outrank a plan that doesn't?** If the gates stand open through a dry spell, the pool may fall far below its low target, and so have room for a flood that no other plan keeps within the banks. Rule 12 then forbids closing in time. So the gates stay open for as long as the river gains by that, and the targets' warning gives the level.
+- **Does the lowest peak outrank a meaningful change?** The planner takes the lowest peak of its meaningful plans, as rule 7 asks. Rarely, a repeated forecast so swaps the pending orders for ones with a slightly higher peak that flood less overall.
 
 ## Rules that must always hold
 1. A pending opening is never changed by less than the gate's hysteresis band.
@@ -24,7 +25,7 @@ None.
 - The pool has one surface area, and a gate's flow is in proportion to its opening, whatever the level.
 - No flood overrides a gate's hold.
 - A hold counts from the order's time, so it should include the time that the gate takes to travel.
-- Orders fall on the quarter hours, and all gates aim for the same share of their travel.
+- Orders fall on the quarter hours. Without a river, all gates aim for the same share of their travel.
 - While the pending orders keep the pool between its targets, and keep any river's limits, every change is held, however large.
 - Doing better overall means a smaller sum, over time, of the squared distance outside the targets. That sum goes by the level at each quarter hour and at the end of each forecast hour that counts. The gain, "throughout" and the logged levels go by every moment.
 - "Throughout" includes the level that a forecast starts from. If that's even a millimeter outside the targets, new orders have to gain the limit in README.md.
@@ -54,10 +55,12 @@ None.
 - After a crash, a forecast may be used again. After a failed sync and a power loss, it may be archived twice.
 
 ## With a river
-- The outflow is the gates' flow plus the other outflow. Exactly reaching a limit is allowed, whatever the rounding.
-- Orders at one time count together for the rise, and so do past ones. Before `init`, the gates are taken to have stood as given. Falls aren't limited, and no flood overrides the limit.
-- A flood is stored in the pool up to the flood top. Beyond that, the outflow goes over the banks, with the lowest peak that's found. If no peak will do, the pool is kept as low as it can be.
-- A change has to be meaningful by the flood top, the banks or the targets, and no worse overall by an earlier one of those. The least gain for the banks is a tenth of `bank_m3s`.
-- Pending orders that break the rise limit get a warning at the start, and the next forecast revises those that can still change.
-- The log gives the highest outflow, a warning of when it first goes over the banks, and an error if the pool will be over the flood top.
-- A river is refused if its banks aren't above the other outflow, its flood top is below the high target, or its rise is less than some gate's step between two notches.
+- The gates open in a fixed order that stays near one share of their travel, but leaves it to get nearer to the banks or the rise limit.
+- Doing better overall by the flood top or the banks means a smaller sum, over time, of the squared excess. The least gain for the flood top is that for the targets.
+- The flood top's error counts the level that a forecast starts from. The banks' warning may give a time that's past, but none before the forecast's issue.
+- A plan goes over the banks as late as it can, and may then use all the room under the flood top. It keeps none for forecast noise.
+- To keep the flood top, a gate is opened even if its hold will take the pool below the low target after the peak.
+- The order file keeps the last hour's orders. If it was saved without a river, and doesn't say where a gate stood before it last opened, the rise counts from shut.
+- The warning at the start covers orders that are due within five minutes, though no forecast can revise them.
+- The gates go back together to any pending orders beyond the last hour that counts, within the rise limit. No gate opens over the banks for those while another is waiting to close.
+- If no fresh plan does as well as the pending orders by the flood top and the banks, they're kept for as short a time as does no worse, and the rest is planned afresh.

@@ -1,5 +1,5 @@
 # spill-orders
-Watches a folder for inflow forecasts, and revises a reservoir's pending spill orders to keep the pool between its target levels. It holds changes below a gate's hysteresis band, and never reverses a gate within its minimum hold. It runs on Linux.
+Watches a folder for inflow forecasts, and revises a reservoir's pending spill orders to keep the pool between its target levels. It holds changes below a gate's hysteresis band, and never reverses a gate within its minimum hold. It can also protect the river below the dam. It runs on Linux.
 
 ## Running it
 Build it with `stet build`. Then describe the reservoir, say where its gates stand, and start the watcher:
@@ -24,7 +24,7 @@ Standard error logs each change as `applied`, `held` or `refused`, with its reas
 
 | In the site's folder | What it is |
 |-|-|
-| reservoir.json | The pool's area and targets, and each gate's travel, band, hold and flow when fully open. It's read at the start |
+| reservoir.json | The pool's area and targets, each gate's travel, band, hold and flow when fully open, and any river's limits. It's read at the start |
 | drop/ | Where forecasts land |
 | desk/orders.json | Each gate's orders, in order of time |
 | archive/, rejected/ | Forecasts that were used, and files that couldn't be |
@@ -34,13 +34,40 @@ These folders have to be on one file system. A sender has to open its file afres
 
 **The desk** should read orders.json within the minute before each quarter hour, and move each gate to the `opening_mm` of the order that's due. A list begins with orders that are already past. The desk mustn't change or remove the file, which is also the program's record of the gates.
 
-**The order file is only rewritten for a meaningful change.** New orders have to do better by the pool overall, by more than rounding. If they keep the pool between its targets throughout, from the forecast's own level to the end of the last hour that counts, that's enough. Otherwise, at some time they also have to leave it at least **1 cm** less far outside its targets than the pending orders would. Where all the gates, fully open, pass less than 1 cm of the pool's depth in a quarter hour, that smaller depth is the limit. Any other change is logged as held, the logged levels and the warning are those of the orders that stand, and the forecast is archived.
+**The order file is only rewritten for a meaningful change.** Without a river, new orders have to do better by the pool overall, by more than rounding. If they keep the pool between its targets throughout, from the forecast's own level to the end of the last hour that counts, that's enough. Otherwise, at some time they also have to leave it at least **1 cm** less far outside its targets than the pending orders would. Where all the gates, fully open, pass less than 1 cm of the pool's depth in a quarter hour, that smaller depth is the limit. Any other change is logged as held, the logged levels and the warning are those of the orders that stand, and the forecast is archived.
 
 **Openings are notches:** the multiples of the gate's band, and its full travel. A multiple that's less than a band from the top is left out.
 
 **After a gate is moved by hand,** stop the watcher, remove desk/orders.json, run `init` again, and drop a new forecast, with the pool's present level. One that was issued over five minutes before `init` is rejected, since the program can't tell what the gates have spilled since then. Do the same if the watcher says that the orders don't fit an edited reservoir.json.
 
 **While the clock is over a minute behind** the latest time that the watcher has seen, forecasts wait, the order file is untouched, and each reading of drop/ logs an error with both times. The watcher remembers that time across restarts, and goes on once the clock has caught up. **After a clock that ran far ahead,** put it right, and then do as after a move by hand: a successful `init` starts this memory afresh. The program knows nothing of the time that passed while it was stopped, or of the desk's own clock. So if the clock is set back during a stop, but not to before that stop, an order that the desk has carried out can still be withdrawn.
+
+## Protecting the river
+Add the river to reservoir.json, with all three numbers, and start the watcher again:
+
+    "river": {"rise_m3s": 20, "bank_m3s": 70, "flood_top_m": 103}
+
+The outflow is the gates' flow plus the other outflow. It may reach a limit exactly. `init` and `watch` fail if `bank_m3s` isn't above the other outflow, if `flood_top_m` is below the high target, or if `rise_m3s` is less than some gate passes between two notches.
+
+**The rise.** New orders never raise the outflow to more than `rise_m3s` above its least in the 60 minutes before, whatever the flood. Orders at one time count together, and past ones count too. Before `init`, the gates are taken to have stood as given. Falls aren't limited. An opening that's delayed or cut short is logged as `refused`.
+
+**The banks.** Plans keep the outflow at or under `bank_m3s`, and store the rest of a flood in the pool, up to `flood_top_m`. If that isn't enough, the outflow goes over the banks, with the lowest peak that the planner finds will keep the pool at or under the flood top. If none will, the pool is kept as low as the planner can keep it. It isn't drawn below its low target on purpose.
+
+**A meaningful change** has three measures, in this order:
+1. The pool over `flood_top_m`.
+2. The outflow over `bank_m3s`, from the first quarter hour that can change.
+3. The pool outside its targets.
+
+New orders have to make a meaningful change by one measure, and do no worse overall by any earlier one. Each is judged as the targets are above, but the least gain for the outflow is a tenth of `bank_m3s`. The exception is pending orders that break the rise limit, as they may after an edit. The watcher warns of them as it starts, and the next forecast revises those that can still change, whatever that does to the three measures.
+
+**The log** gives `highest_outflow_m3s` with the levels. If the outflow will be over the banks, a warning says `from` when, so that people can be alerted. If the pool will be over the flood top, an error gives its highest level, and the forecast is still archived.
+
+**The planner may fail to keep these floods within the banks,** though some plan could. For the same reasons, it may choose a higher peak than it needs, or miss a plan that keeps the flood top.
+- One that only just fits: with the example's gates, within about 20 cm of the flood top or the low target, or within a notch of the banks.
+- One that needs the pool to be filled beforehand, so that there's water with which to raise the outflow ahead of it. This is likeliest with a small pool, a low rise limit, and a sudden flood after a dry spell.
+- One that comes just after the gates had to close to keep the low target, while they're in their holds.
+- One that needs a gate to close as another opens, or needs a gate with very few notches or a hold of many hours to move at just the right time.
+- One of several in the hours that count. The plan is chosen for the greatest, and may not suit the others as well.
 
 ## What's proved
 For every schedule that the program plans or accepts from the order file:
@@ -55,7 +82,7 @@ For every forecast:
 - A forecast is only planned for if those orders say where each gate has stood since five minutes after its issue, or earlier.
 - The plan is for the forecast's own level and hours, and then for what's recorded of earlier ones, for as long as that follows on.
 - A forecast is recorded once its orders are synced, and before it's archived. The record keeps all of its hours, and of earlier forecasts just the times that it doesn't cover, unless they were issued over 48 hours before it. The record reads back as it was saved.
-- The order file is only replaced after a revision, and with that revision's orders. It only leaves out orders that had been replaced, both by the clock and at the forecast's issue time.
+- The order file is only replaced after a revision, and with that revision's orders. It only leaves out orders that had been replaced, both by the clock and at the forecast's issue time. With a river, it also keeps those that were in force in the last hour.
 - The new file is only moved into place if, once it's written, the clock still shows at least a minute until any order that changed. If it no longer does once the file has been moved, an error is logged.
 - The forecast is archived only after any revised orders have been saved and synced. If the orders stand, they're synced first too.
 - A file is only taken from drop/ if it was seen to be whole JSON, or wasn't known to be open for writing. It has also just been read, or was unreadable for a reason that gets it rejected.
@@ -65,13 +92,21 @@ For every forecast:
 **Where the proofs stop.** They're about orders, and not about what a gate really does. They take it that the clock agrees with the desk's, and that nobody else edits the order file or changes a gate in reservoir.json. They say which file calls are made and in what order, and not what a crash leaves. Nothing limits how long the last rename itself takes: if a hung disk holds that up for over a minute, an order can be late. The log then has an error, and the gates should be checked against the order file.
 
 ## What's checked on every forecast
-A revision is only used if the program's model of the pool says that it does better than the pending orders, and that the change is meaningful. It's proved that this check decides, and that a plan which passes it is never passed over for one that doesn't.
+A revision is only used if the program's model of the pool says that it does better than the pending orders, and that the change is meaningful. It's proved that this check decides, and without a river, that a plan which passes it is never passed over for one that doesn't.
+
+With a river, it's proved that by the program's own checks:
+- A revision is only used if it keeps the rise limit, given the orders in the file.
+- Unless the pending orders break that limit, a revision does better by the first of the three measures by which it differs by more than rounding. So it's only worse overall for the river if it's better for the flood top.
+- If any plan that's tried is within the banks and keeps the pool at or under the flood top, so is the one that's proposed. Only that comes before being meaningful.
 
 The order file is checked against each gate's travel, band and hold whenever it's read.
 
 ## What's only tested
 - The model of the pool, and how well the plans keep it between its targets. On drawn cases, the planner keeps it between them whenever that can be done, with 1 cm to spare, by moving the gates together and a whole hold apart. It may miss a plan that moves them separately. If the pool can't be kept between its targets, the plan is a heuristic's, and with long holds it may be far from the best.
-- That the check for a meaningful change follows the rule above, and isn't swayed by rounding. It's compared with a model in exact arithmetic, on drawn cases.
+- How well the plans protect the river. On drawn storms with the example's gates, the planner stays within the banks whenever a steady rise of the outflow could, with 20 cm to spare. Otherwise its peak is at most a notch above one at which such a rise keeps the flood top, of peaks 8 m³/s apart.
+- That the check of the rise limit is right, and that the limit holds at the desk across revisions and restarts. That pending orders which break it are warned of and revised.
+- The refusals of a river, the logged outflow, the banks' warning and the flood top's error.
+- That the check for a meaningful change follows the rules above, and isn't swayed by rounding. It's compared with a model in exact arithmetic, on drawn cases.
 - That the logged levels and the warning follow from all the forecasts that count. Drawn runs of forecasts are compared with that model.
 - That the proved parts add up at the desk, that orders fall on the quarter hours, and the names in the order file. A test plays the desk against that file, over drawn forecasts and restarts.
 - That the latest time outlasts a restart or a full disk, and that `init` is the way out. A test moves the clock at random under the watcher.
