@@ -103,7 +103,7 @@ The order file is checked against each gate's travel, band and hold whenever it'
 
 ## What's only tested
 - The model of the pool, and how well the plans keep it between its targets. On drawn cases, the planner keeps it between them whenever that can be done, with 1 cm to spare, by moving the gates together and a whole hold apart. It may miss a plan that moves them separately. If the pool can't be kept between its targets, the plan is a heuristic's, and with long holds it may be far from the best.
-- How well the plans protect the river. On drawn storms with the example's gates, the planner stays within the banks whenever a steady rise of the outflow could, with 20 cm to spare. Otherwise its peak is at most a notch above one at which such a rise keeps the flood top, of peaks 8 m³/s apart.
+- How well the plans protect the river. On drawn storms with the example's gates, which start shut, the planner stays within the banks whenever a steady rise of the outflow could, with 20 cm to spare. Otherwise its peak is at most 14 m³/s above the lowest at which such a rise would keep the flood top.
 - That the check of the rise limit is right, and that the limit holds at the desk across revisions and restarts. That pending orders which break it are warned of and revised.
 - The refusals of a river, the logged outflow, the banks' warning and the flood top's error.
 - That the check for a meaningful change follows the rules above, and isn't swayed by rounding. It's compared with a model in exact arithmetic, on drawn cases.
