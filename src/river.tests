@@ -265,3 +265,66 @@ test "water is kept for a drought that follows a flood" {
   levels = levels_after(forecast_of(101.0, lead + hours(8, each(100.0, 120.0)) + hours(30, 0.0)))
   expect are_between(levels, 100.0, 103.0)
 }
+
+// ## Draining
+
+// Draining begins below 99.8 m.
+fn expect_flood_passed_without_draining(forecast: Forecast) {
+  expect are_between(levels_after(forecast), 99.8, 103.0)
+  expect 80.0 < highest_outflow(0, 60 * forecast.hourly_inflow_m3s.size) <= 92.0
+  expect was_logged(banks_warning) and not was_logged("error")
+}
+
+fn late_storm(level_m: F64) -> Forecast { forecast_of(level_m, hours(12, 10.0) + hours(12, 110.0)) }
+
+test "a storm that comes late doesn't leave the pending orders to drain the pool" {
+  init()
+  use(forecast_of(101.0, hours(24, 60.0)))
+  expect_flood_passed_without_draining(late_storm(101.0))
+  expect logged("info: applied", "reason") == "the pending orders drain the pool"
+
+  for _ in 0..2 { expect_flood_passed_without_draining(late_storm(101.0)) }
+}
+
+test "gates that stand open are closed before they drain the pool, though the banks lose by that" {
+  init(left: 700, right: 960)
+  expect_flood_passed_without_draining(forecast_of(101.0, hours(24, 10.0) + hours(36, 90.0)))
+}
+
+test "a drawdown that was planned from a higher level doesn't drain the pool" {
+  init()
+  use(late_storm(101.0))
+  expect are_between(levels_after(late_storm(100.4)), 99.8, 103.0)
+}
+
+test "draining that the flood top needs ends as soon as it can, though the banks lose by that" {
+  init()
+  use(forecast_of(101.0, hours(36, 60.0)))
+  levels = levels_after(forecast_of(101.0, hours(24, 10.0) + hours(12, 140.0)))
+  expect are_between(levels, 95.5, 103.0) and not is_at_most(0, 60 * 36, 70.0)
+  expect was_logged(banks_warning) and was_logged(targets_warning) and not was_logged("error")
+}
+
+fn dip_and_flood() -> List<Flow> { hours(2, 9.0) + hours(12, 98.5) }
+
+test "a dip that doesn't drain the pool stands, if it keeps the river within its banks" {
+  init(left: 500, right: 1200)
+  use(forecast_of(101.0, dip_and_flood()))
+  expect logged("info: orders stand", "lowest_m") == "99.90"
+  expect logged("info: orders stand", "highest_m") == "102.98" and not was_logged(banks_warning)
+}
+
+test "the gates may open while a low pool is rising" {
+  init()
+  levels = levels_after(forecast_of(98.0, hours(4, 10.0) + hours(22, 90.0)))
+  expect outflows(0, 60 * 26).find_where(each => each > 2.0) is some(first) and levels[first] < 99.8
+  expect are_between(levels, 98.0, 103.0) and is_at_most(0, 60 * 26, 70.0)
+}
+
+test "without a river, a storm that comes late is planned for by the targets" {
+  init(example_reservoir())
+  use(forecast_of(101.0, hours(24, 60.0)))
+  use(late_storm(101.0))
+  expect logged("info: orders revised", "lowest_m") == "100.19"
+  expect logged("info: orders revised", "highest_m") == "101.95"
+}
