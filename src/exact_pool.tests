@@ -76,6 +76,28 @@ pub fn Case.levels(self, orders: [Schedule]) -> List<F64> {
   @contents(orders).map(water => F64(water) / F64(drops(@reservoir.area_m2)))
 }
 
+// True if this gate is open in this minute by more than orders from minute 15 on could prevent.
+fn is_left_open(schedule: Schedule, time: Moment) -> Bool {
+  last = schedule.order_at(minute(14))
+  hold_ends = (last.at + 1m * schedule.gate.hold_minutes).round_up(15m)
+  is_held = time < minute(15) or (last.action is not :close and time < hold_ends)
+  schedule.opening_at(time) > if is_held { last.opening_mm } else { 0 }
+}
+
+// Returns the water that the pool loses while these orders drain it.
+pub fn Case.drained(self, orders: [Schedule]) -> Int {
+  (low, high) = (@drops_at(@reservoir.low_m), @drops_at(@reservoir.high_m))
+  contents = @contents(orders)
+  var lost = 0
+  for elapsed in 0..contents.size - 1 {
+    if orders.any(schedule => is_left_open(schedule, @forecast.issued_at + 1m * elapsed)) {
+      lost += max(min(contents[elapsed], low - (high - low) / 10) - contents[elapsed + 1], 0)
+    }
+  }
+
+  lost
+}
+
 data Targets { low: Int, high: Int }
 
 fn Targets.excess(self, water: Int) -> Int { max(max(water - @high, @low - water), 0) }

@@ -6,7 +6,8 @@ import ./reservoirs { River }
 import ./revisions
 import ./rises
 import ./samples {
-  closed_gates, example_reservoir, forecast_of, minute, river_reservoir, schedule_with, storm,
+  closed_gates, example_reservoir, forecast_of, minute, river_reservoir, schedule_with, standing_at,
+  storm,
 }
 
 fn from_closed(forecast: Forecast, reservoir: Reservoir = example_reservoir()) -> Proposal {
@@ -305,4 +306,56 @@ test "the gates don't wait so long that a flood which needs all of them goes ove
   for flow in rising[..] + [132] + rising.reversed() { inflows.push(F64(flow)) }
   forecast = forecast_of(101.5, inflows, issued: -1)
   expect from_closed(forecast, reservoir).outlook.highest_m <= 103.0
+}
+
+// ## Draining
+
+// A storm that comes after a dry spell. The gates have drawn holds and openings, and may have
+// orders for another storm or a steady flow.
+fn drawn_surprise(edit rng: random.Rng) -> Case {
+  var case = drawn_storm(edit rng)
+  var inflows = List<Flow>()
+  inflows.grow_by(rng.below(16), F64(rng.below(15)))
+  case.forecast.hourly_inflow_m3s = inflows + case.forecast.hourly_inflow_m3s
+  if rng.below(2) == 0 {
+    for edit gate in case.reservoir.gates { gate.hold_minutes = rng.below(600) }
+  }
+
+  case.pending = standing_at(case.reservoir, [100 * rng.below(11), 80 * rng.below(18)])
+  expected = match rng.below(3) {
+    0 => return case
+    1 => drawn_storm(edit rng).forecast
+    else => forecast_of(101.0, List.filled(48, F64(20 + rng.below(50))))
+  }
+
+  Case { ..case, pending: orders_after(Case { ..case, forecast: expected }) }
+}
+
+fn keeps_flood_top(case: Case, orders: [Schedule]) -> Bool {
+  case.levels(orders).all(level => level <= 103.0 + 1e-9)
+}
+
+// The same forecast is also planned for with nothing pending but to shut the gates. Pending orders
+// that drain the pool by less than 1 cm may stand.
+test "whatever is pending, the pool isn't drained for a flood that can be held without that" (
+  seed: u32,
+) {
+  var rng = random.new(seed)
+  for _ in 0..10 {
+    case = drawn_surprise(edit rng)
+    var shut = case.pending.map(schedule => schedule.before(minute(15)))
+    for edit schedule in shut {
+      if schedule.last().opening_mm > 0 { expect schedule.try_move(minute(15), 0) }
+    }
+
+    others = [copy shut, orders_after(Case { ..case, pending: shut })]
+    if not others.any(other => keeps_flood_top(case, other) and case.drained(other) == 0) {
+      continue
+    }
+
+    orders = orders_after(case)
+    is_too_small = orders == case.pending and case.levels(orders).all(level => level > 99.79)
+    expect case.drained(orders) == 0 or is_too_small
+    expect keeps_flood_top(case, orders)
+  }
 }
