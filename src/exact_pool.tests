@@ -24,7 +24,7 @@ pub type Worth = worse | no_better | too_small | at_limit | meaningful
 
 // Water is counted in drops. There are so many to a cubic meter that the example's gates pass a
 // whole number each second, at any opening.
-const drops_per_m3 = 3000
+pub const drops_per_m3 = 3000
 
 fn whole(number: F64) -> Int {
   expect (number - number.round()).abs() < 1e-6

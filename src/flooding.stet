@@ -1,4 +1,5 @@
 // What orders would do to the river below the dam, and to the pool as it stores a flood.
+import ./draining { Drain }
 import ./horizons { Horizon }
 import ./pool { Outlook }
 import ./reservoirs { Reservoir }
@@ -9,6 +10,7 @@ import ./schedules { Schedule }
 pub data Flooding {
   top: Outlook,
   is_over_top: Bool,
+  drain: Drain,
   highest_m3s: F64 = 0.0,
   over_banks_from: Moment? = none,
   overflow: Overflow = Overflow {},
@@ -36,7 +38,12 @@ pub fn Flooding.of(
 ) -> Flooding? {
   river = try reservoir.river
   top = pool.outlook_within(river.under_top(), reservoir, horizon, schedules)
-  var seen = Flooding { top, is_over_top: top.highest_m - river.flood_top_m > top.rounding_m }
+  var seen = Flooding {
+    top,
+    is_over_top: top.highest_m - river.flood_top_m > top.rounding_m,
+    drain: Drain.of(reservoir, horizon, schedules, start, top.rounding_m),
+  }
+
   for step in pool.steady_steps_of(reservoir, horizon) {
     outflow_m3s = outflow_at(reservoir, schedules, step.at)
     seen.highest_m3s = max(seen.highest_m3s, outflow_m3s)

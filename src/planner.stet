@@ -76,6 +76,13 @@ pub fn propose(
       }
   }
 
+  // The pool is only drained if no plan that's tried does as well by the flood top without that.
+  claim after follow(_, _, _, _) returned tried {
+    if result.flooding is some(ours) and tried.flooding is some(theirs) {
+      if ours.drain.is_any() and not theirs.drain.is_any() { ours.top.is_better_than(theirs.top) }
+    }
+  }
+
   course = Course.new(reservoir, horizon)
   as_is = Baseline.new(reservoir, horizon, pending, start)
   river = reservoir.river else return usual_plan(course, as_is, start)

@@ -1,5 +1,5 @@
 import random
-import ./exact_pool { Case, close_cases }
+import ./exact_pool { Case, close_cases, drops_per_m3 }
 import ./forecasts { Forecast }
 import ./gates { Flow, Gate }
 import ./reservoirs { River }
@@ -333,6 +333,17 @@ fn drawn_surprise(edit rng: random.Rng) -> Case {
 
 fn keeps_flood_top(case: Case, orders: [Schedule]) -> Bool {
   case.levels(orders).all(level => level <= 103.0 + 1e-9)
+}
+
+test "how far orders drain the pool agrees with exact arithmetic" (seed: u32) {
+  var rng = random.new(seed)
+  for _ in 0..5 {
+    case = drawn_surprise(edit rng)
+    seen = Flooding.of(case.reservoir, case.horizon(), case.pending, minute(15))
+      else panic("there's a river")
+    exact_m = F64(case.drained(case.pending)) / F64(drops_per_m3) / case.reservoir.area_m2
+    expect seen.drain.is_any() == (exact_m > 0.0) and (seen.drain.fall_m - exact_m).abs() < 1e-9
+  }
 }
 
 // The same forecast is also planned for with nothing pending but to shut the gates. Pending orders

@@ -51,6 +51,14 @@ pub fn revise(
             < pool.outlook(reservoir, horizon, pending).miss))
   }
 
+  // Nor do they drain a pool that the pending ones wouldn't, except to do better by the flood top.
+  claim if result.schedules is some(revised)
+      and rises.first_breach(reservoir, pending, start) is none
+      and Flooding.of(reservoir, horizon, revised, start) is some(new)
+      and Flooding.of(reservoir, horizon, pending, start) is some(as_was) {
+    if new.drain.is_any() and not as_was.drain.is_any() { new.top.is_better_than(as_was.top) }
+  }
+
   claim if result.schedules is some(revised) {
     rises.first_breach(reservoir, revised, start) is none
   }
