@@ -125,7 +125,12 @@ pub fn Case.worth(self, revised: [Schedule]) -> Worth {
   var worths: List<Worth> = [@worth_to_pool(targets, revised)]
   if @reservoir.river is some(river) {
     under_top = Targets { low: 0, high: @drops_at(river.flood_top_m) }
-    worths = [@worth_to_pool(under_top, revised), @worth_to_river(river, revised), worths[0]]
+    worths = [
+      @worth_to_pool(under_top, revised),
+      @worth_by_draining(targets, revised),
+      @worth_to_river(river, revised),
+      worths[0],
+    ]
   }
 
   counted = worths[..worths.find(:worse) else worths.size]
@@ -154,12 +159,22 @@ fn Case.worth_to_river(self, river: River, revised: [Schedule]) -> Worth {
   if any i, over in changed { 10 * (as_is[i] - over) >= bank } { :meaningful } else { :too_small }
 }
 
+fn Case.worth_by_draining(self, targets: Targets, revised: [Schedule]) -> Worth {
+  if @drained(revised) > @drained(@pending) { return :worse }
+  if @drained(revised) == @drained(@pending) { return :no_better }
+  @largest_gain(targets, @contents(@pending), @contents(revised))
+}
+
 fn Case.worth_to_pool(self, targets: Targets, revised: [Schedule]) -> Worth {
   (as_is, changed) = (@contents(@pending), @contents(revised))
   if @overall(targets, changed) > @overall(targets, as_is) { return :worse }
   if @overall(targets, changed) == @overall(targets, as_is) { return :no_better }
   if changed.all(water => targets.excess(water) == 0) { return :meaningful }
+  @largest_gain(targets, as_is, changed)
+}
 
+// Says whether the pool is less far outside the targets by the least gain, at any second.
+fn Case.largest_gain(self, targets: Targets, as_is: [Int], changed: [Int]) -> Worth {
   limit = min(@drops_at(0.01), 900 * @reservoir.gates.sum(gate => drops(gate.full_flow_m3s)))
   var worth: Worth = :too_small
   for i in 1..as_is.size {

@@ -1,4 +1,5 @@
 // Says whether new orders gain enough for the pool or the river to be worth the desk's time.
+import ./draining { Drain }
 import ./flooding { Flooding, Overflow, outflow_at }
 import ./horizons { Horizon }
 import ./pool { Outlook, step_length }
@@ -10,7 +11,7 @@ import ./schedules { Schedule }
 pub type Gain = worse | no_better | too_small | meaningful
 
 // What orders are judged by, in order of importance. Without a river, only the last applies.
-pub type Measure = rise_limit | flood_top | banks | targets
+pub type Measure = rise_limit | flood_top | draining | banks | targets
 
 // What orders would do, and what that gains by the measure that decides.
 pub data Judgement { outlook: Outlook, flooding: Flooding?, measure: Measure, gain: Gain }
@@ -72,13 +73,36 @@ fn Baseline.decide(
   by_top = @pool_gain(river.under_top(), revised, new.top, as_is.top)
   if by_top is :meaningful | :worse { return (:flood_top, by_top) }
 
+  by_drain = @drain_gain(revised, outlook, new.drain, as_is.drain)
+  if by_drain is :meaningful | :worse { return (:draining, by_drain) }
+
   by_banks = @river_gain(river, revised, new.overflow, as_is.overflow)
   if by_banks is :meaningful | :worse { return (:banks, by_banks) }
 
   if by_targets is :meaningful { return (:targets, by_targets) }
   if by_top is :too_small { return (:flood_top, by_top) }
+  if by_drain is :too_small { return (:draining, by_drain) }
   if by_banks is :too_small { return (:banks, by_banks) }
   (:targets, by_targets)
+}
+
+// Draining less has to make the least gain for the targets, though they may lose by it overall.
+fn Baseline.drain_gain(
+  self,
+  revised: [Schedule],
+  outlook: Outlook,
+  new: Drain,
+  as_is: Drain,
+) -> Gain {
+  if as_is.is_less_than(new) { return :worse }
+  if not new.is_less_than(as_is) { return :no_better }
+
+  rounding_m = outlook.rounding_m + @outlook.rounding_m
+  if @makes_least_gain(@reservoir.targets(), revised, rounding_m) {
+    :meaningful
+  } else {
+    :too_small
+  }
 }
 
 fn Baseline.river_gain(
@@ -102,9 +126,6 @@ fn Baseline.river_gain(
   :too_small
 }
 
-// The pool's level at one time, under each set of orders.
-data Levels { pending_m: F64, revised_m: F64 }
-
 fn Baseline.pool_gain(
   self,
   bounds: Bounds,
@@ -115,22 +136,35 @@ fn Baseline.pool_gain(
   if as_is.is_better_than(new) { return :worse }
   if not new.is_better_than(as_is) { return :no_better }
 
-  enough_m = least_gain(@reservoir) - new.rounding_m - as_is.rounding_m
+  if max(bounds.miss(new.lowest_m), bounds.miss(new.highest_m)) <= new.rounding_m {
+    return :meaningful
+  }
+
+  if @makes_least_gain(bounds, revised, new.rounding_m + as_is.rounding_m) {
+    :meaningful
+  } else {
+    :too_small
+  }
+}
+
+// The pool's level at one time, under each set of orders.
+data Levels { pending_m: F64, revised_m: F64 }
+
+// True if at some time the orders leave the pool less far outside the bounds by the least gain.
+fn Baseline.makes_least_gain(self, bounds: Bounds, revised: [Schedule], rounding_m: F64) -> Bool {
+  enough_m = least_gain(@reservoir) - rounding_m
   var levels = Levels { pending_m: @horizon.level_m, revised_m: @horizon.level_m }
-  var furthest_outside_m = bounds.miss(@horizon.level_m)
   for step in pool.steady_steps_of(@reservoir, @horizon) {
     next = Levels {
       pending_m: levels.pending_m + step.rise(@reservoir, pool.spill_at(@pending, step.at)),
       revised_m: levels.revised_m + step.rise(@reservoir, pool.spill_at(revised, step.at)),
     }
 
-    if largest_gain(bounds, levels, next) >= enough_m { return :meaningful }
-
-    furthest_outside_m = max(furthest_outside_m, bounds.miss(next.revised_m))
+    if largest_gain(bounds, levels, next) >= enough_m { return true }
     levels = next
   }
 
-  if furthest_outside_m <= new.rounding_m { :meaningful } else { :too_small }
+  false
 }
 
 // Returns 1 cm, or the depth that all the gates pass in a quarter hour if that's less.

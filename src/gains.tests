@@ -81,6 +81,27 @@ test "the flood top comes before the banks, and the banks before the targets" {
   expect verdict(horizon_of(101.9, [40.0, 40.0]), over, at_banks) == (:banks, :meaningful)
 }
 
+// With the gate open, the pool falls 9 cm an hour until the flood. Once it has shut, its outflow
+// has to go over the banks.
+test "the flood top comes before draining, and draining before the banks" {
+  (open, shut): (Moves, Moves) = ([(-120, 500)], [(-120, 500), (15, 0), (120, 1000)])
+  storm = horizon_of(99.9, [10.0, 10.0, 60.0])
+  expect verdict(storm, open, shut) == (:draining, :meaningful)
+  expect verdict(storm, shut, open) == (:draining, :worse)
+
+  later: Moves = [(-120, 500), (15, 0), (120, 500)]
+  flood = horizon_of(99.9, [10.0, 10.0, 375.0])
+  expect verdict(flood, open, later) == (:flood_top, :worse)
+  expect verdict(flood, later, open) == (:flood_top, :meaningful)
+}
+
+// Shutting the gate for the last quarter hour gains 9 mm, or 11 mm.
+test "draining less has to make the least gain for the targets" {
+  (opening, gain) = each((100, Gain.too_small), (125, Gain.meaningful))
+  expect verdict(horizon_of(99.0, [0.0]), [(-120, opening)], [(-120, opening), (45, 0)])
+    == (:draining, gain)
+}
+
 test "the least gain for the river is a tenth of its banks, unless it's kept within them" {
   (from, to, gain) =
     each((1000, 950, Gain.meaningful), (1000, 975, Gain.too_small), (525, 500, Gain.meaningful))
@@ -106,11 +127,11 @@ fn drawn_moves(edit rng: random.Rng) -> Moves {
   moves
 }
 
-test "the three measures agree with exact arithmetic" (seed: u32) {
+test "the four measures agree with exact arithmetic" (seed: u32) {
   var rng = random.new(seed)
   reservoir = with_river()
-  for _ in 0..20 {
-    level_m = [102.0, 103.0][rng.below(2)] + F64(rng.below(61) - 40) / 1000.0
+  for _ in 0..30 {
+    level_m = [99.8, 102.0, 103.0][rng.below(3)] + F64(rng.below(61) - 40) / 1000.0
     inflows: List<Flow> = [F64(17 + rng.below(8)), F64(17 + rng.below(8))]
     forecast = forecast_of(level_m, inflows, issued: -rng.below(15))
     pending = [schedule_with(drawn_moves(edit rng), reservoir.gates[0])]

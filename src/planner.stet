@@ -13,7 +13,7 @@
 import ./drafts { Draft }
 import ./flooding { Flooding }
 import ./floods { Flood, Wish }
-import ./gains { Baseline, Gain }
+import ./gains { Baseline, Gain, Judgement }
 import ./gates { Gate, Millimeters }
 import ./horizons { Horizon }
 import ./pool { Outlook, Step, step_length }
@@ -42,8 +42,8 @@ const flood_rules = [
   Rule { look_ahead: 2h, guard: 1h },
 ]
 
-// `is_riskier` is true if the plan does worse than the pending orders by the flood top or the
-// banks.
+// `is_riskier` is true if the plan does worse than the pending orders by the flood top, by
+// draining the pool or by the banks, and that isn't made up for by the flood top.
 pub data Proposal {
   drafts: List<Draft>,
   outlook: Outlook,
@@ -52,9 +52,13 @@ pub data Proposal {
   is_riskier: Bool,
 }
 
-// True if the plan stays within any river's banks, and keeps the pool at or under the flood top.
+pub fn Proposal.drains(self) -> Bool { @flooding is some(seen) and seen.drain.is_any() }
+
+// True if the plan stays within any river's banks, and keeps the pool at or under the flood top
+// without draining it.
 pub fn Proposal.is_safe(self) -> Bool {
-  @flooding is not some(seen) or (not seen.is_over_top and seen.overflow.peak_m3s == 0.0)
+  @flooding is not some(seen)
+    or (not seen.is_over_top and not seen.drain.is_any() and seen.overflow.peak_m3s == 0.0)
 }
 
 pub fn Proposal.schedules(self) -> List<Schedule> { @drafts.map(draft => draft.revised) }
@@ -266,8 +270,18 @@ fn follow(course: Course, guide: Guide, as_is: Baseline, start: Moment) -> Propo
     outlook: judged.outlook,
     flooding: judged.flooding,
     gain: judged.gain,
-    is_riskier: judged.gain is :worse and judged.measure is not :targets,
+    is_riskier: is_riskier(judged, as_is),
   }
+}
+
+// A plan that ends the draining is used whatever that does to the banks, but another may end it
+// and spare them too.
+fn is_riskier(judged: Judgement, as_is: Baseline) -> Bool {
+  if judged.gain is :worse { return judged.measure is not :targets }
+  judged.measure is :draining
+    and judged.flooding is some(new)
+    and as_is.flooding is some(as_was)
+    and as_was.overflow.is_better_than(new.overflow)
 }
 
 // An earlier, longer forecast may have left orders beyond the horizon. They're kept, though one
@@ -358,6 +372,8 @@ fn Proposal.beats(self, other: Proposal) -> Bool {
   if @flooding is some(ours) and other.flooding is some(theirs) {
     if ours.top.is_better_than(theirs.top) { return true }
     if theirs.top.is_better_than(ours.top) { return false }
+    if ours.drain.is_less_than(theirs.drain) { return true }
+    if theirs.drain.is_less_than(ours.drain) { return false }
     if ours.overflow.has_lower_peak_than(theirs.overflow) { return true }
     if theirs.overflow.has_lower_peak_than(ours.overflow) { return false }
     if ours.overflow.is_better_than(theirs.overflow) { return true }

@@ -38,13 +38,15 @@ pub fn revise(
   }
 
   // Unless the pending orders break the rise limit, new ones do better by the first of the flood
-  // top, the banks and the targets by which they differ by more than rounding.
+  // top, draining, the banks and the targets by which they differ by more than rounding.
   claim if result.schedules is some(revised)
       and rises.first_breach(reservoir, pending, start) is none
       and Flooding.of(reservoir, horizon, revised, start) is some(new)
       and Flooding.of(reservoir, horizon, pending, start) is some(as_was) {
     new.top.is_better_than(as_was.top)
+      or (not as_was.top.is_better_than(new.top) and new.drain.is_less_than(as_was.drain))
       or (not as_was.top.is_better_than(new.top)
+        and not as_was.drain.is_less_than(new.drain)
         and not as_was.overflow.is_better_than(new.overflow)
         and (new.overflow.is_better_than(as_was.overflow)
           or pool.outlook(reservoir, horizon, revised).miss
@@ -89,12 +91,14 @@ pub fn revise(
 table outcome_of(gain: Gain, measure: Measure) -> Outcome {
   :meaningful | :rise_limit => :for_rise
   :meaningful | :flood_top  => :for_top
+  :meaningful | :draining   => :for_draining
   :meaningful | :banks      => :for_banks
   :meaningful | :targets    => :applied
   :too_small  | :banks      => :small_river_gain
   :too_small  | _           => :small_gain
   :no_better  | _           => :no_gain
   :worse      | :targets    => :no_gain
+  :worse      | :draining   => :draining
   :worse      | _           => :riskier
 }
 

@@ -249,15 +249,6 @@ test "a flood that can't be held doesn't drain the pool first, and the river is 
   expect highest_outflow(720, 780) >= 82.0 and is_at_most(60 * 24, 60 * 36, 70.0)
 }
 
-// Left as they are, the gates would drain the pool to 96.3 m, and so make room for all of the
-// flood. No plan that stays above the low target does as well by the river.
-test "pending orders that drain the pool are only kept for as long as the river gains by that" {
-  init(left: 500, right: 720)
-  levels = levels_after(forecast_of(100.6, hours(10, 3.0) + hours(8, 120.0) + hours(22, 3.0)))
-  expect was_logged("orders revised") and not was_logged(banks_warning) and not was_logged("error")
-  expect are_between(levels, 97.0, 103.0) and 100.0 <= levels[2400] <= 102.0
-}
-
 // With the gates shut, the other outflow takes 54 cm from the pool in the drought.
 test "water is kept for a drought that follows a flood" {
   init()
@@ -297,6 +288,15 @@ test "a drawdown that was planned from a higher level doesn't drain the pool" {
   expect are_between(levels_after(late_storm(100.4)), 99.8, 103.0)
 }
 
+// Left as they are, the gates would drain the pool to 96.3 m, and so make room for all of the
+// flood. No plan that stays above the low target does as well by the river.
+test "pending orders that drain the pool aren't kept for the river's sake" {
+  init(left: 500, right: 720)
+  levels = levels_after(forecast_of(100.6, hours(10, 3.0) + hours(8, 120.0) + hours(22, 3.0)))
+  expect was_logged("orders revised") and was_logged(banks_warning) and not was_logged("error")
+  expect are_between(levels, 99.8, 103.0) and 100.0 <= levels[2400] <= 102.0
+}
+
 test "draining that the flood top needs ends as soon as it can, though the banks lose by that" {
   init()
   use(forecast_of(101.0, hours(36, 60.0)))
@@ -312,6 +312,14 @@ test "a dip that doesn't drain the pool stands, if it keeps the river within its
   use(forecast_of(101.0, dip_and_flood()))
   expect logged("info: orders stand", "lowest_m") == "99.90"
   expect logged("info: orders stand", "highest_m") == "102.98" and not was_logged(banks_warning)
+}
+
+// No fresh plan keeps this flood within the banks.
+test "such a dip is kept when the pending orders would go on to drain the pool after the flood" {
+  init(left: 500, right: 1200)
+  use(forecast_of(101.0, dip_and_flood() + hours(24, 9.0)))
+  expect logged("info: orders revised", "lowest_m") == "99.90"
+  expect is_at_most(0, 60 * 38, 70.0) and not was_logged("error")
 }
 
 test "the gates may open while a low pool is rising" {
