@@ -21,6 +21,7 @@ import ./reservoirs { Reservoir, River }
 import ./rises { Ramp }
 import ./schedules { Schedule }
 import ./search { Setting }
+import ./shortlists { Shortlist }
 
 // `look_ahead` is how far ahead the rule aims, and `guard` is how far it watches the corridor.
 data Rule { look_ahead: Duration, guard: Duration }
@@ -72,17 +73,21 @@ pub fn propose(
   claim are_drafts_of(result.drafts, pending, start)
 
   // No safe plan is passed over for one that isn't. Apart from that, no meaningful plan is passed
-  // over for one that would be held.
+  // over for one that would be held, unless it drains the pool.
   claim after follow(_, _, _, _) returned tried {
     if tried.is_safe() { result.is_safe() }
-      and if tried.gain is :meaningful and tried.is_safe() == result.is_safe() {
-        result.gain is :meaningful
-      }
+      and if tried.gain is :meaningful
+          and not tried.drains()
+          and tried.is_safe() == result.is_safe() {
+            result.gain is :meaningful
+          }
   }
 
   // The pool is only drained if no plan that's tried does as well by the flood top without that.
   claim after follow(_, _, _, _) returned tried {
-    if result.flooding is some(ours) and tried.flooding is some(theirs) {
+    if reservoir.river is not none
+        and result.flooding is some(ours)
+        and tried.flooding is some(theirs) {
       if ours.drain.is_any() and not theirs.drain.is_any() { ours.top.is_better_than(theirs.top) }
     }
   }
@@ -92,14 +97,17 @@ pub fn propose(
   river = reservoir.river else return usual_plan(course, as_is, start)
 
   // In a flood that isn't safe, a usual plan could do better just by overshooting the low target.
-  for_flood = flood_plan(course, river, as_is, start)
-  if not for_flood.is_safe() { return for_flood }
+  var plans = flood_plans(course, river, as_is, start)
+  if not plans.best().is_safe() {
+    if plans.draining is not none { add_usual_plans(edit plans, course, as_is, start) }
+    return plans.best()
+  }
 
   usual = usual_plan(course, as_is, start)
-  if for_flood.beats(usual) { for_flood } else { usual }
+  if plans.best().beats(usual) { plans.best() } else { usual }
 }
 
-spec fn Proposal.is_no_worse_than(self, other: Proposal) -> Bool {
+pub spec fn Proposal.is_no_worse_than(self, other: Proposal) -> Bool {
   if @is_safe() == other.is_safe() {
     @gain is :meaningful or other.gain is not :meaningful
   } else {
@@ -137,7 +145,7 @@ fn Proposal.rank(self) -> (Bool, Bool, F64, Int) {
   (not @is_safe(), @gain is not :meaningful, @outlook.miss, @order_count())
 }
 
-fn Proposal.order_count(self) -> Int { @drafts.sum(draft => draft.revised.orders.size) }
+pub fn Proposal.order_count(self) -> Int { @drafts.sum(draft => draft.revised.orders.size) }
 
 // What the operating rule needs to know of a horizon. `corridor` has an entry for the end of each
 // step, and `totals_m3` has the net inflow before each step and after the last.
@@ -300,64 +308,97 @@ fn keep_later_orders(edit draft: Draft, end: Moment) {
 
 // ## With a river
 
-fn flood_plan(course: Course, river: River, as_is: Baseline, start: Moment) -> Proposal {
-  claim are_drafts_of(result.drafts, as_is.pending, start)
-  claim after follow(_, _, _, _) returned tried { result.is_no_worse_than(tried) }
+fn flood_plans(course: Course, river: River, as_is: Baseline, start: Moment) -> Shortlist {
+  claim result.has_drafts_of(as_is.pending, start)
+  claim after follow(_, _, _, _) returned tried { result.covers(tried) }
 
   flood = Flood.new(course.reservoir, river, course.horizon, as_is.pending, start)
-  roomy = plan_with_margin(course, flood, margin, as_is, start)
-  if roomy.is_safe() and not roomy.outlook.is_outside_targets() { return roomy }
+  var plans = plans_with_margin(course, flood, margin, as_is, start)
+  if plans.best().is_safe() and not plans.best().outlook.is_outside_targets() { return plans }
 
-  tight = plan_with_margin(course, flood, floods.least_margin, as_is, start)
-  fresh = if tight.beats(roomy) { tight } else { roomy }
-  if not fresh.is_riskier { return fresh }
-
-  later = handover_plan(course, river, as_is, start) else return fresh
-  if later.beats(fresh) { later } else { fresh }
+  plans.add_all(plans_with_margin(course, flood, floods.least_margin, as_is, start))
+  if plans.best().is_riskier { add_handovers(edit plans, course, river, as_is, start) }
+  plans
 }
 
 // The pending orders may do better by the flood top or the banks than any fresh plan, as they do if
-// they drain the pool. That mustn't leave all of them standing. So this keeps them for as short a
-// time as will do no worse, and plans the rest afresh.
-fn handover_plan(course: Course, river: River, as_is: Baseline, start: Moment) -> Proposal? {
-  claim if result is some(plan) { are_drafts_of(plan.drafts, as_is.pending, start) }
-  claim after follow(_, _, _, _) returned tried {
-    result is some(plan) and plan.is_no_worse_than(tried)
+// they take the pool below its low target. That mustn't leave all of them standing. So this keeps
+// them for as short a time as will do no worse, and plans the rest afresh.
+fn add_handovers(
+  edit plans: Shortlist,
+  course: Course,
+  river: River,
+  as_is: Baseline,
+  start: Moment,
+) {
+  claim if (old plans).has_drafts_of(as_is.pending, start) {
+    plans.has_drafts_of(as_is.pending, start)
   }
 
-  var best: Proposal? = none
+  claim every plan: Proposal {
+    if (old plans).covers(plan) { plans.covers(plan) }
+  }
+
+  claim after follow(_, _, _, _) returned tried { plans.covers(tried) }
+
   var from = start + step_length, to = course.horizon.ends_at().round_up(step_length)
   while from < to {
     handover = (from + (to - from) / 2).round_down(step_length)
     flood = Flood.new(course.reservoir, river, course.horizon, as_is.pending, handover)
     other = follow(course, :wishes(course.wishes_in(flood, margin, flood_rules[0])), as_is, start)
     if other.is_riskier { from = handover + step_length } else { to = handover }
-    if best is none or (best is some(leader) and other.beats(leader)) { best = other }
+    plans.add(other)
   }
-
-  best
 }
 
 // A rule lowers the pool early, and so may leave no water with which to raise the outflow ahead of
 // a flood. The plan that follows none only moves the gates when it has to.
-fn plan_with_margin(
+fn plans_with_margin(
   course: Course,
   flood: Flood,
   room: F64,
   as_is: Baseline,
   start: Moment,
-) -> Proposal {
-  claim are_drafts_of(result.drafts, as_is.pending, start)
-  claim after follow(_, _, _, _) returned tried { result.is_no_worse_than(tried) }
+) -> Shortlist {
+  claim result.has_drafts_of(as_is.pending, start)
+  claim after follow(_, _, _, _) returned tried { result.covers(tried) }
 
-  var best = follow(course, :wishes(flood.plan(room, (_, _) => none)), as_is, start)
+  var plans = Shortlist()
+  plans.add(follow(course, :wishes(flood.plan(room, (_, _) => none)), as_is, start))
   for rule in flood_rules {
     other = follow(course, :wishes(course.wishes_in(flood, room, rule)), as_is, start)
-    is_calmer = other.order_count() <= best.order_count() and not best.beats(other)
-    if other.beats(best) or is_calmer { best = other }
+    plans.add(other, prefers_calm: true)
   }
 
-  best
+  plans
+}
+
+// One of the usual plans may do as well without draining the pool. Those that do drain it are left
+// out, since they could start to do so ahead of a flood.
+fn add_usual_plans(edit plans: Shortlist, course: Course, as_is: Baseline, start: Moment) {
+  claim if (old plans).has_drafts_of(as_is.pending, start) {
+    plans.has_drafts_of(as_is.pending, start)
+  }
+
+  claim every plan: Proposal {
+    if (old plans).covers(plan) { plans.covers(plan) }
+  }
+
+  claim after follow(_, _, _, _) returned tried { tried.drains() or plans.covers(tried) }
+
+  var guides = List<Guide>()
+  for look_ahead in look_aheads {
+    for guard in guards { guides.push(:rule(Rule { look_ahead, guard })) }
+  }
+
+  if search.plan(course.reservoir, course.horizon, as_is.pending, start) is some(settings) {
+    guides.push(:settings(settings))
+  }
+
+  for guide in guides {
+    other = follow(course, guide, as_is, start)
+    if not other.drains() { plans.add(other) }
+  }
 }
 
 fn Course.wishes_in(self, flood: Flood, room: F64, rule: Rule) -> List<Wish> {
@@ -366,7 +407,7 @@ fn Course.wishes_in(self, flood: Flood, room: F64, rule: Rule) -> List<Wish> {
 }
 
 // Plans that pass the same water in different ways tie, whatever the rounding.
-fn Proposal.beats(self, other: Proposal) -> Bool {
+pub fn Proposal.beats(self, other: Proposal) -> Bool {
   if @is_safe() != other.is_safe() { return @is_safe() }
   if (@gain is :meaningful) != (other.gain is :meaningful) { return @gain is :meaningful }
   if @flooding is some(ours) and other.flooding is some(theirs) {

@@ -370,3 +370,21 @@ test "whatever is pending, the pool isn't drained for a flood that can be held w
     expect keeps_flood_top(case, orders)
   }
 }
+
+// No fresh plan for a flood keeps the flood top here, but one of the usual plans does.
+test "the pool isn't drained if a usual plan keeps the flood top without that" {
+  var reservoir = river_reservoir(River { rise_m3s: 10.0, bank_m3s: 70.0, flood_top_m: 103.0 })
+  reservoir.area_m2 = 1e5
+  (reservoir.gates[0].hold_minutes, reservoir.gates[1].hold_minutes) = (540, 510)
+  var inflows = List<Flow>()
+  for (hours, flow) in [(12, 10.0), (4, 67.0)] { inflows.grow_by(hours, flow) }
+  earlier = Case {
+    reservoir,
+    forecast: forecast_of(101.1, inflows),
+    pending: standing_at(reservoir, [400, 560]),
+  }
+
+  case = Case { reservoir, forecast: forecast_of(100.6, inflows), pending: orders_after(earlier) }
+  expect case.drained(case.pending) > 0
+  expect stays_inside(case, orders_after(case), by_m: 0.0)
+}
