@@ -317,15 +317,28 @@ fn flood_plans(course: Course, river: River, as_is: Baseline, start: Moment) -> 
   if plans.best().is_safe() and not plans.best().outlook.is_outside_targets() { return plans }
 
   plans.add_all(plans_with_margin(course, flood, floods.least_margin, as_is, start))
-  if plans.best().is_riskier { add_handovers(edit plans, course, river, as_is, start) }
+  if not plans.best().is_riskier { return plans }
+
+  add_handovers(edit plans, :river, course, river, as_is, start)
+  if as_is.flooding is some(seen)
+      and seen.drain.is_any()
+      and (plans.best().drains() or plans.best().is_riskier) {
+    add_handovers(edit plans, :flood_top, course, river, as_is, start)
+  }
+
   plans
 }
+
+// What the pending orders are kept for. The river's sake may justify a dip, but only the flood
+// top's can justify draining the pool.
+type Sake = river | flood_top
 
 // The pending orders may do better by the flood top or the banks than any fresh plan, as they do if
 // they take the pool below its low target. That mustn't leave all of them standing. So this keeps
 // them for as short a time as will do no worse, and plans the rest afresh.
 fn add_handovers(
   edit plans: Shortlist,
+  sake: Sake,
   course: Course,
   river: River,
   as_is: Baseline,
@@ -345,10 +358,27 @@ fn add_handovers(
   while from < to {
     handover = (from + (to - from) / 2).round_down(step_length)
     flood = Flood.new(course.reservoir, river, course.horizon, as_is.pending, handover)
-    other = follow(course, :wishes(course.wishes_in(flood, margin, flood_rules[0])), as_is, start)
-    if other.is_riskier { from = handover + step_length } else { to = handover }
+
+    // A rule would refill the pool before the flood, and so need it to be drained for longer.
+    wishes = match sake {
+      :river => course.wishes_in(flood, margin, flood_rules[0])
+      :flood_top => flood.plan(margin, (_, _) => none)
+    }
+
+    other = follow(course, :wishes(wishes), as_is, start)
+    is_too_soon = match sake {
+      :river => other.is_riskier
+      :flood_top =>
+        other.is_worse_by_top(as_is.flooding) or other.is_worse_by_top(plans.draining?.flooding)
+    }
+
+    if is_too_soon { from = handover + step_length } else { to = handover }
     plans.add(other)
   }
+}
+
+fn Proposal.is_worse_by_top(self, other: Flooding?) -> Bool {
+  @flooding is some(ours) and other is some(theirs) and theirs.top.is_better_than(ours.top)
 }
 
 // A rule lowers the pool early, and so may leave no water with which to raise the outflow ahead of

@@ -2,6 +2,7 @@ import random
 import ./exact_pool { Case, close_cases, drops_per_m3 }
 import ./forecasts { Forecast }
 import ./gates { Flow, Gate }
+import ./ladders { first_where }
 import ./reservoirs { River }
 import ./revisions
 import ./rises
@@ -387,4 +388,51 @@ test "the pool isn't drained if a usual plan keeps the flood top without that" {
   case = Case { reservoir, forecast: forecast_of(100.6, inflows), pending: orders_after(earlier) }
   expect case.drained(case.pending) > 0
   expect stays_inside(case, orders_after(case), by_m: 0.0)
+}
+
+// Returns the lowest level if the outflow stays as it is until this quarter hour, the gates then
+// shut, and they raise it by 16 m3/s an hour once the flood has begun. Returns none unless that
+// keeps the flood top with 20 cm to spare.
+fn lowest_if_shut_at(case: Case, shut_at: Int, flood_at: Int) -> F64? {
+  inflows = case.forecast.hourly_inflow_m3s
+  var level_m: F64 = case.forecast.level_m, lowest_m = level_m
+  for quarter in 0..4 * inflows.size {
+    spill_m3s = if quarter < shut_at {
+      pool.spill_at(case.pending, minute(0))
+    } else if quarter < flood_at {
+      0.0
+    } else {
+      min(16.0 * F64(1 + (quarter - flood_at) / 4), 100.0)
+    }
+
+    level_m += (inflows[quarter / 4] - 2.0 - spill_m3s) * 900.0 / case.reservoir.area_m2
+    if level_m > 102.8 { return none }
+    lowest_m = min(lowest_m, level_m)
+  }
+
+  lowest_m
+}
+
+// Pending orders that pass the flood top may just give way to a fresh plan that does no worse.
+test "the pool is drained no further than by shutting the gates just in time for the flood top" (
+  seed: u32,
+) {
+  var rng = random.new(seed), tried = 0
+  while tried < 3 {
+    (reservoir, dry_hours) = (river_reservoir(), 16 + rng.below(16))
+    var inflows = List<Flow>()
+    inflows.grow_by(dry_hours, F64(2 + rng.below(20)))
+    inflows.grow_by(8 + rng.below(8), F64(135 + rng.below(25)))
+    pending = standing_at(reservoir, [100 * (4 + rng.below(7)), 80 * (6 + rng.below(12))])
+    case = Case { reservoir, forecast: forecast_of(101.0, inflows), pending }
+    if not keeps_flood_top(case, pending) { continue }
+
+    shut_at = first_where(1, 4 * dry_hours - 8, at => {
+      lowest_if_shut_at(case, at, 4 * dry_hours) is not none
+    })
+
+    lowest_m = lowest_if_shut_at(case, shut_at, 4 * dry_hours) else continue
+    expect case.levels(orders_after(case)).all(level => lowest_m - 1e-9 <= level <= 103.0 + 1e-9)
+    tried += 1
+  }
 }
