@@ -377,6 +377,12 @@ fn add_handovers(
   }
 }
 
+fn Proposal.drains_less_than(self, other: Proposal) -> Bool {
+  @flooding is some(ours)
+    and other.flooding is some(theirs)
+    and ours.drain.is_less_than(theirs.drain)
+}
+
 fn Proposal.is_worse_by_top(self, other: Flooding?) -> Bool {
   @flooding is some(ours) and other is some(theirs) and theirs.top.is_better_than(ours.top)
 }
@@ -403,8 +409,8 @@ fn plans_with_margin(
   plans
 }
 
-// One of the usual plans may do as well without draining the pool. Those that do drain it are left
-// out, since they could start to do so ahead of a flood.
+// One of the usual plans may do as well and drain the pool less, or not at all. The others are left
+// out, since they could do better just by starting to drain it ahead of a flood.
 fn add_usual_plans(edit plans: Shortlist, course: Course, as_is: Baseline, start: Moment) {
   claim if (old plans).has_drafts_of(as_is.pending, start) {
     plans.has_drafts_of(as_is.pending, start)
@@ -427,7 +433,7 @@ fn add_usual_plans(edit plans: Shortlist, course: Course, as_is: Baseline, start
 
   for guide in guides {
     other = follow(course, guide, as_is, start)
-    if not other.drains() { plans.add(other) }
+    if not other.drains() or other.drains_less_than(plans.best()) { plans.add(other) }
   }
 }
 

@@ -436,3 +436,15 @@ test "the pool is drained no further than by shutting the gates just in time for
     tried += 1
   }
 }
+
+// The flood top needs the gates opened, and their holds then drain the pool: to 93 m under the best
+// plan for a flood, and to 97.4 m under one of the usual plans.
+test "draining that a hold makes unavoidable is the least that any plan comes to" {
+  var reservoir = river_reservoir(River { rise_m3s: 50.0, bank_m3s: 70.0, flood_top_m: 103.0 })
+  reservoir.area_m2 = 1e5
+  (reservoir.gates[0].hold_minutes, reservoir.gates[1].hold_minutes) = (390, 450)
+  var inflows = List<Flow>()
+  for (hours, flow) in [(10, 7.0), (4, 62.0), (8, 10.0)] { inflows.grow_by(hours, flow) }
+  outlook = from_closed(forecast_of(100.8, inflows), reservoir).outlook
+  expect outlook.lowest_m >= 97.3 and outlook.highest_m <= 103.0
+}
