@@ -1,8 +1,7 @@
 # Notes
 
 ## Open questions
-- **Should pending orders that drain the pool outrank a plan that doesn't?** If the gates stand open through a dry spell, the pool may fall far below its low target, and so have room for a flood that no other plan keeps within the banks. Rule 12 then forbids closing in time. So the gates stay open for as long as the river gains by that, and the targets' warning gives the level.
-- **Does the lowest peak outrank a meaningful change?** The planner takes the lowest peak of its meaningful plans, as rule 7 asks. Rarely, a repeated forecast so swaps the pending orders for ones with a slightly higher peak that flood less overall.
+- **Should draining go on for longer than it takes to match the pending orders by the flood top?** If those would pass the flood top anyway, a fresh plan that does no worse replaces them, though draining the pool first might have kept the flood top. With the example's gates at 400 and 560 mm, level 101, 26 hours of inflow 17 and then 13 of 137, the pool stays above 100 m and reaches 104.21 m, with the error. I took more draining to be the program's own, which it mustn't start.
 
 ## Rules that must always hold
 1. A pending opening is never changed by less than the gate's hysteresis band.
@@ -16,8 +15,9 @@
 9. An order whose time the watcher has seen pass is never changed, whatever the clock does afterwards.
 10. A bad file is never lost, and never keeps a good forecast from being used.
 11. No new order raises the outflow by more than the rise limit within an hour, whatever is forecast, revised or restarted.
-12. New orders never do worse overall by the river than the pending ones, except to do better by the flood top or to keep the rise limit.
-13. The program never chooses a plan that goes over the banks if it has found one within them that keeps the pool at or under the flood top.
+12. New orders never do worse overall by the river than the pending ones, except to do better by the flood top, to keep the rise limit, or to drain the pool less.
+13. The program never chooses a plan that goes over the banks if it has found one within them that keeps the pool at or under the flood top without draining it.
+14. With a river, new orders never drain the pool, except as the flood top needs.
 
 ## Other rules
 - The desk is assumed to carry out every order on time, since it reports nothing back. A hold counts from the order's time even if a hung disk delivers that order late.
@@ -57,10 +57,15 @@
 ## With a river
 - The gates open in a fixed order that stays near one share of their travel, but leaves it to get nearer to the banks or the rise limit.
 - Doing better overall by the flood top or the banks means a smaller sum, over time, of the squared excess. The least gain for the flood top is that for the targets.
+- Draining less means a smaller total fall of the level while the pool is drained. The least gain for the targets may come at any time, on either side of them.
+- A plan whose draining isn't allowed is never used, however meaningful, even if the pending orders then stand.
+- A gate that's opened further during the hold of an order that can no longer change counts toward draining.
+- If new orders that end the draining also make a meaningful change by the flood top, the log gives the flood top as the reason.
+- Of the meaningful plans that do as well by the flood top and by draining, the one with the lowest peak is used. So a repeated forecast can, rarely, swap the pending orders for ones with a slightly higher peak that flood less overall.
 - The flood top's error counts the level that a forecast starts from. The banks' warning may give a time that's past, but none before the forecast's issue.
 - A plan goes over the banks as late as it can, and may then use all the room under the flood top. It keeps none for forecast noise.
-- To keep the flood top, a gate is opened even if its hold will take the pool below the low target after the peak.
+- To keep the flood top, a gate is opened even if its hold will take the pool below the low target after the peak, or drain it.
 - The order file keeps the last hour's orders. If it was saved without a river, and doesn't say where a gate stood before it last opened, the rise counts from shut.
 - The warning at the start covers orders that are due within five minutes, though no forecast can revise them.
 - The gates go back together to any pending orders beyond the last hour that counts, within the rise limit. No gate opens over the banks for those while another is waiting to close.
-- If no fresh plan does as well as the pending orders by the flood top and the banks, they're kept for as short a time as does no worse, and the rest is planned afresh.
+- If no fresh plan does as well as the pending orders by the flood top and the banks, they're kept for as short a time as does no worse, and the rest is planned afresh. If that would drain the pool, only the flood top counts, and once the draining has ended the gates may go on passing the inflow until the flood.

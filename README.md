@@ -51,18 +51,26 @@ The outflow is the gates' flow plus the other outflow. It may reach a limit exac
 
 **The rise.** New orders never raise the outflow to more than `rise_m3s` above its least in the 60 minutes before, whatever the flood. Orders at one time count together, and past ones count too. Before `init`, the gates are taken to have stood as given. Falls aren't limited. An opening that's delayed or cut short is logged as `refused`.
 
-**The banks.** Plans keep the outflow at or under `bank_m3s`, and store the rest of a flood in the pool, up to `flood_top_m`. If that isn't enough, the outflow goes over the banks, with the lowest peak that the planner finds will keep the pool at or under the flood top. If none will, the pool is kept as low as the planner can keep it. It isn't drawn below its low target on purpose.
+**The banks.** Plans keep the outflow at or under `bank_m3s`, and store the rest of a flood in the pool, up to `flood_top_m`. If that isn't enough, the outflow goes over the banks, with the lowest peak that the planner finds will keep the pool at or under the flood top. If none will, the pool is kept as low as the planner can keep it.
 
-**A meaningful change** has three measures, in this order:
+**Leave room for forecast error when you set `flood_top_m`,** since plans leave none. With forecasts about 10% out, the pool has been seen to pass it by 28 cm.
+
+**Draining.** Orders *drain* the pool if a gate is open while the pool is falling and is more than a tenth of the targets' range below its low target. What can no longer change doesn't count, including the hold after such an order. The flood top comes first, then not draining the pool, and then the banks.
+- Pending orders that drain the pool are revised, even if the outflow then has to go over the banks. The log's reason is `the pending orders drain the pool`.
+- Draining is only allowed if no plan that's found does as well by the flood top without it. It then ends as soon as the planner finds that the flood top and the holds allow, whatever that does to the banks.
+- The program doesn't itself start to drain the pool ahead of a flood, or draw it below its low target on purpose. But pending orders that only make it dip may be kept, if the river gains by that.
+
+**A meaningful change** has four measures, in this order:
 1. The pool over `flood_top_m`.
-2. The outflow over `bank_m3s`, from the first quarter hour that can change.
-3. The pool outside its targets.
+2. Draining the pool.
+3. The outflow over `bank_m3s`, from the first quarter hour that can change.
+4. The pool outside its targets.
 
-New orders have to make a meaningful change by one measure, and do no worse overall by any earlier one. Each is judged as the targets are above, but the least gain for the outflow is a tenth of `bank_m3s`. The exception is pending orders that break the rise limit, as they may after an edit. The watcher warns of them as it starts, and the next forecast revises those that can still change, whatever that does to the three measures.
+New orders have to make a meaningful change by one measure, and do no worse overall by any earlier one. Each is judged as the targets are above, but the least gain for the outflow is a tenth of `bank_m3s`, and draining less has to make the least gain for the targets at some time. The exception is pending orders that break the rise limit, as they may after an edit. The watcher warns of them as it starts, and the next forecast revises those that can still change, whatever that does to the four measures.
 
 **The log** gives `highest_outflow_m3s` with the levels. If the outflow will be over the banks, a warning says `from` when, so that people can be alerted. If the pool will be over the flood top, an error gives its highest level, and the forecast is still archived.
 
-**The planner may fail to keep these floods within the banks,** though some plan could. For the same reasons, it may choose a higher peak than it needs, or miss a plan that keeps the flood top.
+**The planner may fail to keep these floods within the banks,** though some plan could. For the same reasons, it may choose a higher peak than it needs, drain the pool further than it needs, or miss a plan that keeps the flood top.
 - One that only just fits: with the example's gates, within about 20 cm of the flood top or the low target, or within a notch of the banks.
 - One that needs the pool to be filled beforehand, so that there's water with which to raise the outflow ahead of it. This is likeliest with a small pool, a low rise limit, and a sudden flood after a dry spell.
 - One that comes just after the gates had to close to keep the low target, while they're in their holds.
@@ -96,14 +104,16 @@ A revision is only used if the program's model of the pool says that it does bet
 
 With a river, it's proved that by the program's own checks:
 - A revision is only used if it keeps the rise limit, given the orders in the file.
-- Unless the pending orders break that limit, a revision does better by the first of the three measures by which it differs by more than rounding. So it's only worse overall for the river if it's better for the flood top.
-- If any plan that's tried is within the banks and keeps the pool at or under the flood top, so is the one that's proposed. Only that comes before being meaningful.
+- Unless the pending orders break that limit, a revision does better by the first of the four measures by which it differs by more than rounding. So it's only worse overall for the river if it's better for the flood top or drains the pool less. And it only drains a pool that the pending orders wouldn't if it's better for the flood top.
+- If the plan that's proposed drains the pool, it does better by the flood top than every plan that's tried and doesn't.
+- If any plan that's tried is within the banks, keeps the pool at or under the flood top and doesn't drain it, so is the one that's proposed. Apart from that, a meaningful plan that doesn't drain the pool is never passed over for one that would be held.
 
 The order file is checked against each gate's travel, band and hold whenever it's read.
 
 ## What's only tested
 - The model of the pool, and how well the plans keep it between its targets. On drawn cases, the planner keeps it between them whenever that can be done, with 1 cm to spare, by moving the gates together and a whole hold apart. It may miss a plan that moves them separately. If the pool can't be kept between its targets, the plan is a heuristic's, and with long holds it may be far from the best.
 - How well the plans protect the river. On drawn storms with the example's gates, which start shut, the planner stays within the banks whenever a steady rise of the outflow could, with 20 cm to spare. Otherwise its peak is at most 14 m³/s above the lowest at which such a rise would keep the flood top.
+- That the check for draining is right, against exact arithmetic, and that pending orders which drain the pool are revised. On drawn storms, the pool isn't drained if the planner could have kept the flood top without that from shut gates. Where open gates have to drain it for a sudden flood, and would keep the flood top as they stand, it falls no lower than if they shut just in time, with 20 cm to spare.
 - That the check of the rise limit is right, and that the limit holds at the desk across revisions and restarts. That pending orders which break it are warned of and revised.
 - The refusals of a river, the logged outflow, the banks' warning and the flood top's error.
 - That the check for a meaningful change follows the rules above, and isn't swayed by rounding. It's compared with a model in exact arithmetic, on drawn cases.

@@ -9,7 +9,8 @@
 // The rule doesn't foresee that a move starts a hold. So if all its plans take the pool outside its
 // targets, the planner searches for one that doesn't.
 //
-// Nor does it foresee a river's limits. Plans for those come from ./floods.
+// Nor does it foresee a river's limits. Plans for those come from ./floods, and ./shortlists
+// chooses among them.
 import ./drafts { Draft }
 import ./flooding { Flooding }
 import ./floods { Flood, Wish }

@@ -34,7 +34,7 @@ pub spec fn Shortlist.covers(self, plan: Proposal) -> Bool {
   }
 }
 
-// If neither does better, the earlier plan stays, unless `prefers_calm` and it has no fewer orders.
+// A tie goes to the earlier plan, or with `prefers_calm`, to this one if it has no more orders.
 pub fn Shortlist.add(edit self, take plan: Proposal, prefers_calm: Bool = false) {
   claim @covers(old plan)
   claim every other: Proposal {
