@@ -6,8 +6,7 @@ import ./samples { example_reservoir, horizon_of, left_gate, minute, schedule_wi
 fn drained_mm(horizon: Horizon, moves: [(Int, Millimeters)]) -> F64 {
   reservoir = Reservoir { ..example_reservoir(), gates: [left_gate()] }
   orders = [schedule_with(moves)]
-  rounding_m = pool.outlook(reservoir, horizon, orders).rounding_m
-  drain = Drain.of(reservoir, horizon, orders, minute(15), rounding_m)
+  drain = Drain.of(reservoir, horizon, orders, minute(15), pool.outlook(reservoir, horizon, orders))
   if drain.is_any() { max((drain.fall_m * 1000.0).round(), 1.0) } else { 0.0 }
 }
 

@@ -41,7 +41,7 @@ pub fn Flooding.of(
   var seen = Flooding {
     top,
     is_over_top: top.highest_m - river.flood_top_m > top.rounding_m,
-    drain: Drain.of(reservoir, horizon, schedules, start, top.rounding_m),
+    drain: Drain.of(reservoir, horizon, schedules, start, top),
   }
 
   for step in pool.steady_steps_of(reservoir, horizon) {
