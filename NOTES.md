@@ -1,7 +1,7 @@
 # Notes
 
 ## Open questions
-- **Should draining go on for longer than it takes to match the pending orders by the flood top?** If those would pass the flood top anyway, a fresh plan that does no worse replaces them, though draining the pool first might have kept the flood top. With the example's gates at 400 and 560 mm, level 101, 26 hours of inflow 17 and then 13 of 137, the pool stays above 100 m and reaches 104.21 m, with the error. I took more draining to be the program's own, which it mustn't start.
+- **What should give way when putting orders off clashes with a hold or the rise limit?** The ticket has one order as the gate is freed, and all the others staying. I kept rules 2 and 11 instead, on just those inputs. A later order that would reverse within the new order's hold waits for it. A freed gate that would raise the outflow too fast opens in stages, around the other gates' orders. Another gate's opening is only cut short if it would break the limit all the same, as when it counted on the locked gate's closing.
 
 ## Rules that must always hold
 1. A pending opening is never changed by less than the gate's hysteresis band.
@@ -9,15 +9,17 @@
 3. Every ordered opening lies between zero and the gate's full travel.
 4. The revised order file is written before its forecast is archived, and no forecast is lost.
 5. An order that the desk may already be carrying out is never changed, and no order is forgotten until a later one has replaced it.
-6. The order file is rewritten only for a meaningful change, as README.md defines it, and never for a difference in rounding. The exception is pending orders that break the rise limit.
+6. The order file is rewritten only for a meaningful change, as README.md defines it, and never for a difference in rounding. The exceptions are pending orders that break the rise limit, and putting off a locked gate's orders.
 7. A meaningful change that the program finds is never held as too small.
 8. A forecast that's been used is never forgotten for a time that no later one covers, until one issued over 48 hours after it is used.
 9. An order whose time the watcher has seen pass is never changed, whatever the clock does afterwards.
 10. A bad file is never lost, and never keeps a good forecast from being used.
 11. No new order raises the outflow by more than the rise limit within an hour, whatever is forecast, revised or restarted.
-12. New orders never do worse overall by the river than the pending ones, except to do better by the flood top, to keep the rise limit, or to drain the pool less.
+12. New orders never do worse overall by the river than the pending ones, except to do better by the flood top, to keep the rise limit, to drain the pool less, or to put off a locked gate's orders.
 13. The program never chooses a plan that goes over the banks if it has found one within them that keeps the pool at or under the flood top without draining it.
-14. With a river, new orders never drain the pool, except as the flood top needs.
+14. With a river, new orders never drain the pool, except as the flood top needs, or by putting off a locked gate's orders. A locked gate's opening never counts as draining.
+15. No order that can still change moves a gate while it's locked, whatever is forecast or restarted.
+16. Without a lock, every answer is as it was before there were locks.
 
 ## Other rules
 - The desk is assumed to carry out every order on time, since it reports nothing back. A hold counts from the order's time even if a hung disk delivers that order late.
@@ -25,7 +27,7 @@
 - The pool has one surface area, and a gate's flow is in proportion to its opening, whatever the level.
 - No flood overrides a gate's hold.
 - A hold counts from the order's time, so it should include the time that the gate takes to travel.
-- Orders fall on the quarter hours. Without a river, all gates aim for the same share of their travel.
+- Orders fall on the quarter hours. Without a river, all gates that are free aim for the same share of their travel.
 - While the pending orders keep the pool between its targets, and keep any river's limits, every change is held, however large.
 - Doing better overall means a smaller sum, over time, of the squared distance outside the targets. That sum goes by the level at each quarter hour and at the end of each forecast hour that counts. The gain, "throughout" and the logged levels go by every moment.
 - "Throughout" includes the level that a forecast starts from. If that's even a millimeter outside the targets, new orders have to gain the limit in README.md.
@@ -68,4 +70,13 @@
 - The order file keeps the last hour's orders. If it was saved without a river, and doesn't say where a gate stood before it last opened, the rise counts from shut.
 - The warning at the start covers orders that are due within five minutes, though no forecast can revise them.
 - The gates go back together to any pending orders beyond the last hour that counts, within the rise limit. No gate opens over the banks for those while another is waiting to close.
+- If the pending orders drain the pool and would pass the flood top anyway, a fresh plan that does no worse replaces them, though draining first might have kept the flood top.
 - If no fresh plan does as well as the pending orders by the flood top and the banks, they're kept for as short a time as does no worse, and the rest is planned afresh. If that would drain the pool, only the flood top counts, and once the draining has ended the gates may go on passing the inflow until the flood.
+
+## With a lock
+- `"locked_until": null` is refused, like any other value that isn't a time.
+- An order that's due just as the gate is freed is merged with those that are put off.
+- If orders can't be put off at the start, because the clock is behind or the disk fails, that's tried again at each reading of drop/, and forecasts wait. Each try warns of the orders that can no longer change.
+- Putting orders off forgets no past order.
+- If the pending orders already break the rise limit, putting off leaves the other gates' orders for the next forecast to revise.
+- A plan asks nothing of a locked gate, so no change is logged for it until it's free.
