@@ -16,9 +16,10 @@ pub data Gate {
   band_mm: Millimeters,
   hold_minutes: HoldMinutes,
   full_flow_m3s: FullFlow,
+  locked_until: Moment? = none,  // A crew has locked the gate where it stands.
 } where 1 <= band_mm <= travel_mm, "band_mm must be from 1 to travel_mm"
 
-pub Gate is Json
+pub Gate is Json { null_is_none = false }
 
 pub fn Gate.hold(self) -> Duration { 1m * @hold_minutes }
 pub fn Gate.is_below_band(self, change_mm: Int) -> Bool { change_mm.abs() < @band_mm }

@@ -739,3 +739,37 @@ test "orders that break the limit stand once they're nearly due, and get no warn
     expect openings_at(15) == [600, 880] and openings_at(700) == [600, 880]
   })
 }
+
+// ## Locks
+
+// `until` is JSON. It goes before the gate's name, so an error in it comes before that's been read.
+fn describe_lock(until: Str, gate: Str = "left") {
+  name = "\"name\": \"{gate}\""
+  write_file(
+    "dam/reservoir.json",
+    reservoir_file.replace(name, "\"locked_until\": {until}, {name}"),
+  )
+}
+
+test "init and watch refuse a lock that isn't a time, and name the gate" with scenarios {
+  with_idle_site(() => {
+    command = each("init dam left=0 right=0", "watch dam")
+    if command.starts_with("init") { remove_file("dam/desk/orders.json") }
+    at_the_desk = read_file("dam/desk/orders.json")
+
+    gate = each("left", "right")
+    describe_lock(each(`"soon"`, "5", "null", `"2027-03-01"`, `{"hours": 1}`), gate)
+    result = run_command(command)
+    expect result.exit_code == 1
+      and result.stderr.starts_with("error: reservoir.json: gate {gate}: ")
+    expect result.stderr.contains("locked_until")
+    expect read_file("dam/desk/orders.json") == at_the_desk
+  })
+}
+
+test "init takes a lock that's written as a forecast's issue time is" with scenarios {
+  with_site(() => {
+    describe_lock(each(`"2027-03-01T12:50:00Z"`, `"2027-03-01T13:50:00.5+01:00"`))
+    expect run_command("init dam left=300 right=0") == CommandResult {}
+  })
+}

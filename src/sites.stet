@@ -21,7 +21,12 @@ pub type Site { top: Path, pub readonly reservoir: Reservoir, lock: io.Lock }
 pub fn Site.open(top: Path) -> Site {
   claim never uses files except [files.read, io.make_folders, io.lock]
 
-  reservoir = json.decode_strict<Reservoir>(io.read("{top}/reservoir.json")) catch json.Error(e) {
+  description = io.read("{top}/reservoir.json")
+  reservoir = json.decode_strict<Reservoir>(description) catch e {
+    if gate_with_lock_at(e.path, description) is some(name) {
+      fail error.other("reservoir.json: gate {name}: {e}")
+    }
+
     fail error.other("reservoir.json: {e}")
   }
 
@@ -39,6 +44,13 @@ pub fn Site.open(top: Path) -> Site {
 
   io.make_folders("{top}/desk")
   Site { top, reservoir, lock }
+}
+
+// Returns the name of the gate, if this is the path of a gate's `locked_until`.
+fn gate_with_lock_at(path: Str, description: [u8]) -> Text? {
+  index = try (try (try path.strip_prefix("gates[")).strip_suffix("].locked_until")).to_int()
+  doc = json.parse(description) catch _ { return none }
+  try doc.at("gates").item(index).at("name").as_text()
 }
 
 // ## Orders
