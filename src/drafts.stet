@@ -37,6 +37,7 @@ pub type Draft {
   pub readonly decisions: List<Decision> = [],
 }
   claim @revised.revises(@pending, @start)
+  claim @revised.keeps_lock(@start)
 
 pub fn Draft.new(pending: Schedule, start: Moment) -> Draft {
   claim identical(result.pending, pending) and result.start == start
@@ -54,6 +55,8 @@ pub fn Draft.steer(edit self, at: Moment, wanted_mm: Millimeters) {
     identical(@revised.orders, old @revised.orders)
       or @revised.last().opening_mm == @pending.opening_at(at)
   }
+
+  if @pending.gate.is_locked_at(at) { return }
 
   pending_mm = @pending.opening_at(at)
   target = @target(pending_mm, wanted_mm)

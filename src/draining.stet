@@ -38,7 +38,7 @@ pub fn Drain.of(
     is_falling = spill_m3s - step.net_inflow_m3 / step.seconds > reservoir.rounding_m3s()
     if step.at < start or not is_falling or floor_m - level_m <= outlook.rounding_m { continue }
 
-    // A gate doesn't count as far as the hold after a fixed order keeps it open.
+    // A gate doesn't count as far as its lock, or the hold after a fixed order, keeps it open.
     at = step.at.round_down(step_length)
     if any i, schedule in schedules { schedule.opening_at(at) > fixed[i].reachable(at, 0) } {
       drain.fall_m += from_m - level_m

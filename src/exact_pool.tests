@@ -80,7 +80,8 @@ pub fn Case.levels(self, orders: [Schedule]) -> List<F64> {
 fn is_left_open(schedule: Schedule, time: Moment) -> Bool {
   last = schedule.order_at(minute(14))
   hold_ends = (last.at + 1m * schedule.gate.hold_minutes).round_up(15m)
-  is_held = time < minute(15) or (last.action is not :close and time < hold_ends)
+  is_locked = schedule.gate.locked_until is some(until) and time.round_down(15m) < until
+  is_held = time < minute(15) or is_locked or (last.action is not :close and time < hold_ends)
   schedule.opening_at(time) > if is_held { last.opening_mm } else { 0 }
 }
 

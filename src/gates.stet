@@ -3,6 +3,7 @@
 // Those openings are notches, a hysteresis band apart. With free openings, a gate could be left a
 // sliver from closed or from fully open, and the band would then forbid the rest of the way.
 import json { Json }
+import ./pool { step_length }
 
 // These ranges are far beyond any real gate's. They catch a wrong unit or a stray digit.
 pub type Millimeters = Int where 0 <= it <= 100_000
@@ -23,6 +24,16 @@ pub Gate is Json { null_is_none = false }
 
 pub fn Gate.hold(self) -> Duration { 1m * @hold_minutes }
 pub fn Gate.is_below_band(self, change_mm: Int) -> Bool { change_mm.abs() < @band_mm }
+
+// A locked gate is free again from the first quarter hour at or after its lock ends.
+pub fn Gate.free_at(self) -> Moment? { @locked_until?.round_up(step_length) }
+
+pub fn Gate.is_locked_at(self, time: Moment) -> Bool {
+  claim if @locked_until is some(until) and time < until { result }
+  claim if result { @locked_until is some(until) and time - until < 15m }
+
+  @free_at() is some(free) and time < free
+}
 
 // The notches are the multiples of the band, and full travel. Where the band doesn't divide the
 // travel, the last multiple is left out, since it's less than a band from the top.

@@ -448,3 +448,34 @@ test "draining that a hold makes unavoidable is the least that any plan comes to
   outlook = from_closed(forecast_of(100.8, inflows), reservoir).outlook
   expect outlook.lowest_m >= 97.3 and outlook.highest_m <= 103.0
 }
+
+// ## Locks
+
+// Locks each gate until a drawn minute, or leaves it free. The gates stand at drawn openings.
+fn with_drawn_locks(edit rng: random.Rng, take case: Case) -> Case {
+  for edit gate in case.reservoir.gates {
+    if rng.below(3) > 0 { gate.locked_until = minute(rng.below(40 * 60)) }
+  }
+
+  case.pending = standing_at(case.reservoir, [100 * rng.below(11), 80 * rng.below(18)])
+  case
+}
+
+test "whatever the storm, no plan moves a locked gate, or counts it as draining the pool" (
+  seed: u32,
+) {
+  var rng = random.new(seed)
+  for _ in 0..3 {
+    var case = with_drawn_locks(edit rng, drawn_surprise(edit rng))
+    if rng.below(3) == 0 { case.reservoir.river = none }
+    orders = orders_after(case)
+    for schedule in orders {
+      until = schedule.gate.locked_until else continue
+      expect schedule.orders[1..].all(order => order.at >= until)
+    }
+
+    seen = Flooding.of(case.reservoir, case.horizon(), orders, minute(15)) else continue
+    exact_m = F64(case.drained(orders)) / F64(drops_per_m3) / case.reservoir.area_m2
+    expect seen.drain.is_any() == (exact_m > 0.0) and (seen.drain.fall_m - exact_m).abs() < 1e-9
+  }
+}

@@ -33,6 +33,10 @@ pub fn revise(
       and every i, schedule in revised { schedule.revises(pending[i], start) }
   }
 
+  claim if result.schedules is some(revised) {
+    every schedule in revised { schedule.keeps_lock(start) }
+  }
+
   claim if result.schedules is some(revised) and reservoir.river is none {
     pool.outlook(reservoir, horizon, revised).miss < pool.outlook(reservoir, horizon, pending).miss
   }

@@ -11,7 +11,7 @@ import ./forecasts { Forecast }
 import ./gates { Flow }
 import ./reservoirs { Reservoir, River }
 import ./samples {
-  example_reservoir, example_river, forecast_of, minute, river_reservoir, standing_at,
+  example_reservoir, example_river, forecast_of, minute, river_reservoir, standing_at, with_lock,
 }
 import ./sites { Site }
 
@@ -335,4 +335,23 @@ test "without a river, a storm that comes late is planned for by the targets" {
   use(late_storm(101.0))
   expect logged("info: orders revised", "lowest_m") == "100.19"
   expect logged("info: orders revised", "highest_m") == "101.95"
+}
+
+// ## Locks
+
+const tomorrow = 24 * 60
+
+test "with every gate locked, the orders stand, and the warning gives the level" {
+  init(with_lock(with_lock(each(example_reservoir(), river_reservoir()), 0, tomorrow), 1, tomorrow))
+  use(forecast_of(101.0, hours(12, 22.0)))
+  expect was_logged("orders stand") and logged(targets_warning, "highest_m") == "103.16"
+}
+
+test "a gate that's locked open doesn't count as draining the pool, and closes as it's freed" {
+  init(with_lock(river_reservoir(), 0, 720), left: 500)
+  use(forecast_of(100.5, hours(24, 10.0)))
+  [left, right] = Site.open("dam").load_orders() else panic("there are two gates")
+  expect left.orders[1].at == minute(720) and left.orders[1].action is :close
+  expect right.orders[1..].all(order => order.at >= minute(720))
+  expect logged("info: orders revised", "lowest_m") == "99.20"
 }

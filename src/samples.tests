@@ -19,6 +19,12 @@ pub fn river_reservoir(river: River = example_river) -> Reservoir {
   Reservoir { ..example_reservoir(), river }
 }
 
+// Locks one gate until this minute.
+pub fn with_lock(take reservoir: Reservoir, gate: Size, until: Int) -> Reservoir {
+  reservoir.gates[gate].locked_until = minute(until)
+  reservoir
+}
+
 pub fn left_gate() -> Gate {
   Gate { name: "left", travel_mm: 1000, band_mm: 100, hold_minutes: 60, full_flow_m3s: 40.0 }
 }

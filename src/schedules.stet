@@ -66,12 +66,17 @@ pub fn Schedule.last_after(self, at: Moment, opening_mm: Millimeters) -> Order {
   if opening_mm == @last().opening_mm { @last() } else { @move_to(at, opening_mm) }
 }
 
-// True if the last order leaves the gate at this opening, or it may move there at this time.
-pub fn Schedule.may_be_at(self, at: Moment, opening_mm: Millimeters) -> Bool {
-  opening_mm == @last().opening_mm or may_follow(@gate, @last(), @move_to(at, opening_mm))
+// A lock only applies to new orders, since the gate may have moved before the crew came.
+fn Schedule.may_add(self, order: Order) -> Bool {
+  not @gate.is_locked_at(order.at) and may_follow(@gate, @last(), order)
 }
 
-// Returns this opening, or the one that the gate's hold keeps it at.
+// True if the last order leaves the gate at this opening, or it may move there at this time.
+pub fn Schedule.may_be_at(self, at: Moment, opening_mm: Millimeters) -> Bool {
+  opening_mm == @last().opening_mm or @may_add(@move_to(at, opening_mm))
+}
+
+// Returns this opening, or the one that the gate's hold or lock keeps it at.
 pub fn Schedule.reachable(self, at: Moment, opening_mm: Millimeters) -> Millimeters {
   if @may_be_at(at, opening_mm) { opening_mm } else { @last().opening_mm }
 }
@@ -82,12 +87,13 @@ pub fn Schedule.try_move(edit self, at: Moment, opening_mm: Millimeters) -> Bool
   claim identical(@gate, old @gate)
   claim @orders == if result { old @orders + [@last()] } else { old @orders }
   claim if result { @last().at == at and @last().opening_mm == opening_mm }
+  claim if @gate.is_locked_at(at) { not result }
 
-  // Nothing is refused once the hold is over.
-  claim if at - (old self).last().at > @gate.hold() { result }
+  // Nothing is refused once the hold and any lock are over.
+  claim if at - (old self).last().at > @gate.hold() and not @gate.is_locked_at(at) { result }
 
   order = @move_to(at, opening_mm)
-  if not may_follow(@gate, @last(), order) { return false }
+  if not @may_add(order) { return false }
   @orders.push(order)
   true
 }
@@ -137,6 +143,13 @@ pub spec fn Schedule.revises(self, pending: Schedule, start: Moment) -> Bool {
     }
 }
 
+// True if no order from `start` on moves the gate while it's locked.
+pub spec fn Schedule.keeps_lock(self, start: Moment) -> Bool {
+  every i in 1..@orders.size {
+    @orders[i].at < start or not @gate.is_locked_at(@orders[i].at)
+  }
+}
+
 // The proofs below word the rules as the spec does, by openings and times alone.
 
 pub proof fn stays_within_travel(schedule: Schedule) {
@@ -173,6 +186,13 @@ pub proof fn revising_leaves_the_past(
 ) {
   require revised.revises(pending, start) and time < start
   claim revised.order_at(time) == pending.order_at(time)
+}
+
+// While the crew is at work, the gate stays where the orders that can no longer change leave it.
+pub proof fn stands_still_while_locked(schedule: Schedule, start: Moment, time: Moment) {
+  require schedule.keeps_lock(start)
+  require schedule.gate.locked_until is some(until) and start <= time < until
+  claim schedule.opening_at(time) == schedule.before(start).last().opening_mm
 }
 
 pub proof fn reverses_only_after_the_hold(schedule: Schedule, i: Size) {

@@ -47,3 +47,11 @@ test "orders that break a rule aren't a schedule" {
   )
   expect Schedule.of(left_gate(), [first, broken]) is none
 }
+
+test "a locked gate may move from the first quarter hour at or after its lock ends" {
+  (until, free) = each((minute(45) + 1us, 60), (minute(60), 60), (minute(60) + 1us, 75))
+  var schedule = schedule_with([], Gate { ..left_gate(), locked_until: until })
+  expect schedule.reachable(minute(free) - 1us, 300) == 0
+  expect not schedule.try_move(minute(free) - 1us, 300)
+  expect schedule.try_move(minute(free), 300)
+}
