@@ -93,7 +93,7 @@ pub fn propose(
     }
   }
 
-  course = Course.new(reservoir, horizon)
+  course = Course.new(reservoir, horizon, pending)
   as_is = Baseline.new(reservoir, horizon, pending, start)
   river = reservoir.river else return usual_plan(course, as_is, start)
 
@@ -160,16 +160,17 @@ type Course {
 
 data Levels { floor_m: F64, aim_m: F64, ceiling_m: F64 }
 
-fn Course.new(reservoir: Reservoir, horizon: Horizon) -> Course {
+fn Course.new(reservoir: Reservoir, horizon: Horizon, pending: [Schedule]) -> Course {
   steps = pool.steps_of(reservoir, horizon)
   var totals_m3: List<F64> = [0.0]
   for i, step in steps { totals_m3.push(totals_m3[i] + step.net_inflow_m3) }
-  Course { reservoir, horizon, corridor: corridor_of(reservoir, steps), steps, totals_m3 }
+  Course { reservoir, horizon, corridor: corridor_of(reservoir, steps, pending), steps, totals_m3 }
 }
 
 // The ceiling drops before a flood that's more than the gates can pass, and the floor rises before
-// the pool would drain with them closed. The aim is midway between the targets, where those allow.
-fn corridor_of(reservoir: Reservoir, steps: [Step]) -> List<Levels> {
+// the pool would drain with all closed that can be. The aim is midway between the targets, where
+// those allow.
+fn corridor_of(reservoir: Reservoir, steps: [Step], pending: [Schedule]) -> List<Levels> {
   room = (reservoir.high_m - reservoir.low_m) * margin
   bottom = reservoir.low_m + room
   top = reservoir.high_m - room
@@ -177,8 +178,10 @@ fn corridor_of(reservoir: Reservoir, steps: [Step]) -> List<Levels> {
   for step in reverse steps {
     aim_m = ((bottom + top) / 2.0).clamp(floor_m, ceiling_m)
     corridor.push(Levels { floor_m, aim_m, ceiling_m })
-    ceiling_m = (ceiling_m - step.rise(reservoir, reservoir.capacity())).clamp(bottom, top)
-    floor_m = (floor_m - step.rise(reservoir, 0.0)).clamp(bottom, ceiling_m)
+    least_m3s = pool.locked_spill_at(pending, step.at)
+    most_m3s = least_m3s + reservoir.free_capacity(step.at)
+    ceiling_m = (ceiling_m - step.rise(reservoir, most_m3s)).clamp(bottom, top)
+    floor_m = (floor_m - step.rise(reservoir, least_m3s)).clamp(bottom, ceiling_m)
   }
 
   corridor.reversed()
@@ -215,7 +218,7 @@ fn Course.wanted_flow(self, i: Size, level_m: F64, rule: Rule) -> F64 {
   steady.clamp(least, most)
 }
 
-// Every gate opens by the same share of its travel, as far as it can.
+// Every gate that's free opens by the same share of its travel, as far as it can.
 fn opening_for(gate: Gate, flow: F64, capacity: F64) -> Millimeters {
   (flow / capacity * F64(gate.travel_mm)).round().to_int_clamped(0, gate.travel_mm)
 }
@@ -231,8 +234,14 @@ fn Course.wanted_openings(
 ) -> List<Millimeters> {
   match guide {
     :rule(rule) => {
-      flow = @wanted_flow(i, level_m, rule)
-      @reservoir.gates.map(gate => opening_for(gate, flow, @reservoir.capacity()))
+      at = @steps[i].at
+      flow = @wanted_flow(i, level_m, rule) - pool.locked_spill_at(pending, at)
+      capacity = @reservoir.free_capacity(at)
+      pending.map(schedule => if schedule.gate.is_locked_at(at) {
+        schedule.opening_at(at)
+      } else {
+        opening_for(schedule.gate, flow, capacity)
+      })
     }
     :settings(settings) =>
       settings[(@steps[i].at - start).seconds() / step_length.seconds()].openings

@@ -8,7 +8,7 @@ import ./revisions
 import ./rises
 import ./samples {
   closed_gates, example_reservoir, forecast_of, minute, river_reservoir, schedule_with, standing_at,
-  storm,
+  storm, with_lock,
 }
 
 fn from_closed(forecast: Forecast, reservoir: Reservoir = example_reservoir()) -> Proposal {
@@ -71,7 +71,7 @@ test "the pool stays between its targets in each of these storms that leaves roo
 
 // Returns the plan of each operating rule.
 fn plans_for(case: Case) -> List<Proposal> {
-  course = Course.new(case.reservoir, case.horizon())
+  course = Course.new(case.reservoir, case.horizon(), case.pending)
   as_is = Baseline.new(case.reservoir, case.horizon(), case.pending, minute(15))
   var plans = List<Proposal>()
   for look_ahead in look_aheads {
@@ -146,7 +146,7 @@ fn drawn_gate(edit rng: random.Rng, like: Gate) -> Gate {
   Gate { ..like, band_mm: 20 + rng.below(480), hold_minutes: rng.below(600) }
 }
 
-// Returns orders that move the gates together every so often, from this minute on.
+// Returns orders that move the free gates together every so often, from this minute on.
 fn drawn_orders(edit rng: random.Rng, standing: [Schedule], from: Int) -> List<Schedule> {
   hold = standing.map(schedule => schedule.gate.hold_minutes).max() else panic("there are gates")
   var orders = copy standing, at = from + hold.round_up(15) + 15 * rng.below(8)
@@ -154,6 +154,7 @@ fn drawn_orders(edit rng: random.Rng, standing: [Schedule], from: Int) -> List<S
     tenths = rng.below(11)
     for edit schedule in orders {
       notch = schedule.gate.nearest_notch(schedule.gate.travel_mm * tenths / 10)
+      if schedule.gate.locked_until is some(until) and minute(at) < until { continue }
       if notch != schedule.last().opening_mm { expect schedule.try_move(minute(at), notch) }
     }
 
@@ -477,5 +478,41 @@ test "whatever the storm, no plan moves a locked gate, or counts it as draining 
     seen = Flooding.of(case.reservoir, case.horizon(), orders, minute(15)) else continue
     exact_m = F64(case.drained(orders)) / F64(drops_per_m3) / case.reservoir.area_m2
     expect seen.drain.is_any() == (exact_m > 0.0) and (seen.drain.fall_m - exact_m).abs() < 1e-9
+  }
+}
+
+// Right has to pass twice its share of the inflow.
+test "a free gate makes up for a locked one with one move" {
+  proposal =
+    from_closed(forecast_of(101.0, storm(30.0, 30.0)), with_lock(example_reservoir(), 0, 2880))
+  expect proposal.outlook.miss == 0.0
+  expect proposal.schedules().map(schedule => schedule.orders.size) == [1, 2]
+}
+
+test "the pool is drawn down before a flood that only the locked gate could have helped to pass" {
+  reservoir = with_lock(example_reservoir(), 0, 2880)
+  case = Case {
+    reservoir,
+    forecast: forecast_of(101.8, storm(30.0, 90.0)),
+    pending: closed_gates(reservoir),
+  }
+
+  expect plans_for(case).any(plan => plan.outlook.miss == 0.0 and plan.outlook.lowest_m < 100.7)
+}
+
+test "the pool is kept between its targets if moving the free gates together can do that" (
+  seed: u32,
+) {
+  var rng = random.new(seed), tried = 0
+  while tried < 5 {
+    gates = example_reservoir().gates.map(gate => drawn_gate(edit rng, gate))
+    plain = Reservoir { ..example_reservoir(), area_m2: 1e5 * F64(1 + rng.below(4)), gates }
+    reservoir = with_lock(plain, rng.below(2), rng.below(1800))
+    pending = standing_at(reservoir, gates.map(gate => Int(gate.nearest_notch(rng.below(1000)))))
+    answer = drawn_orders(edit rng, pending, from: 15)
+    case = Case { reservoir, forecast: forecast_to_suit(edit rng, reservoir, answer), pending }
+    if not stays_inside(case, answer, by_m: 0.01) { continue }
+    expect stays_inside(case, orders_after(case), by_m: 0.0)
+    tried += 1
   }
 }

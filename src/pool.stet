@@ -77,6 +77,11 @@ pub fn spill_at(schedules: [Schedule], time: Moment) -> F64 {
   schedules.sum(schedule => schedule.flow_at(time))
 }
 
+// Returns the part of that which passes through locked gates.
+pub fn locked_spill_at(schedules: [Schedule], time: Moment) -> F64 {
+  schedules.sum(each => if each.gate.is_locked_at(time) { each.flow_at(time) } else { 0.0 })
+}
+
 // `miss` is 0 if the pool stays between its targets. Otherwise it grows with the time that's spent
 // beyond them, and with the square of the distance, so that a high peak counts most.
 //

@@ -35,6 +35,20 @@ fn has_unique_names(list: [Gate]) -> Bool {
 // Returns the flow through the gates when they're all fully open.
 pub fn Reservoir.capacity(self) -> F64 { @gates.sum(gate => gate.full_flow_m3s) }
 
+// The same, for the gates that aren't locked at this time.
+pub fn Reservoir.free_capacity(self, time: Moment) -> F64 {
+  @gates.sum(gate => if gate.is_locked_at(time) { 0.0 } else { gate.full_flow_m3s })
+}
+
+// Returns `start`, and each later time at which a gate is freed, in order.
+pub fn Reservoir.stages_from(self, start: Moment) -> List<Moment> {
+  var times = @gates.filter_map(gate => gate.free_at()).filter(free => free > start)
+  times.push(start)
+  times.sort()
+  times.dedup()
+  times
+}
+
 // Returns the flow through the gates at these openings.
 pub fn Reservoir.spill(self, openings: [Millimeters]) -> F64 {
   var total_m3s = 0.0

@@ -341,6 +341,12 @@ test "without a river, a storm that comes late is planned for by the targets" {
 
 const tomorrow = 24 * 60
 
+test "right alone keeps the pool between its targets while left is locked" {
+  init(with_lock(each(example_reservoir(), river_reservoir()), 0, tomorrow))
+  expect are_between(levels_after(forecast_of(101.0, hours(24, 50.0))), 100.0, 102.0)
+  expect Site.open("dam").load_orders()[0].orders.size == 1 and is_at_most(0, tomorrow, 70.0)
+}
+
 test "with every gate locked, the orders stand, and the warning gives the level" {
   init(with_lock(with_lock(each(example_reservoir(), river_reservoir()), 0, tomorrow), 1, tomorrow))
   use(forecast_of(101.0, hours(12, 22.0)))

@@ -81,6 +81,11 @@ pub fn Schedule.reachable(self, at: Moment, opening_mm: Millimeters) -> Millimet
   if @may_be_at(at, opening_mm) { opening_mm } else { @last().opening_mm }
 }
 
+// Returns this opening, or the one that the gate is locked at.
+pub fn Schedule.unless_locked(self, at: Moment, opening_mm: Millimeters) -> Millimeters {
+  if @gate.is_locked_at(at) { @last().opening_mm } else { opening_mm }
+}
+
 // Adds a move to this notch and returns true, or returns false if the gate may not make it yet.
 pub fn Schedule.try_move(edit self, at: Moment, opening_mm: Millimeters) -> Bool {
   require @gate.is_notch(opening_mm) and opening_mm != @last().opening_mm

@@ -1,9 +1,9 @@
 // Searches for a plan that keeps the pool between its targets, with the holds and notches in mind.
 //
-// It covers the plans that move all the gates to one share of their travel, and then leave them for
-// the longest of their holds. Going back from the horizon's end, it finds the levels from which
-// such a move can save the pool at each quarter hour. Going forward, it then makes each move as
-// late as it can.
+// It covers the plans that move all the free gates to one share of their travel, and then leave
+// them for the longest of their holds. Going back from the horizon's end, it finds the levels from
+// which such a move can save the pool at each quarter hour. Going forward, it then makes each move
+// as late as it can.
 import ./gates { Millimeters }
 import ./horizons { Horizon }
 import ./pool { Step, step_length }
@@ -19,8 +19,9 @@ const margins = [0.1, 0.05, 0.02, 0.001]
 // Going back and going forward round a level differently, though by far less than this.
 const rounding_m = 1e-7
 
-// An opening for each gate, and what they spill together.
-pub data Setting { openings: List<Millimeters>, flow: F64 }
+// An opening for each gate, and what they spill together. Any locks allow it from the quarter hour
+// `first` on.
+pub data Setting { openings: List<Millimeters>, flow: F64, first: Int = 0 }
 
 // Returns a setting for each quarter hour from `start` on, or none if no such plan will do.
 pub fn plan(
@@ -30,10 +31,11 @@ pub fn plan(
   start: Moment,
 ) -> List<Setting>? {
   (level_m, quarters) = pool.quarters_from(reservoir, horizon, pending, start)
-  longest = reservoir.gates.map(gate => gate.hold()).max() else panic("a reservoir has a gate")
-  hold = max(quarters_in(longest), 1)
-  settings = settings_of(reservoir)
-  choices = first_choices(pending.map(schedule => schedule.before(start)), start, settings, hold)
+  past = pending.map(schedule => schedule.before(start))
+  movable = past.filter(schedule => not schedule.gate.is_locked_at(horizon.ends_at() - 1us))
+  hold = max(quarters_in(try movable.map(schedule => schedule.gate.hold()).max()), 1)
+  settings = settings_of(reservoir, past, start)
+  choices = first_choices(past, movable, start, settings, hold)
   for margin in margins {
     room = (reservoir.high_m - reservoir.low_m) * margin
     allowed = Range { low_m: reservoir.low_m + room, high_m: reservoir.high_m - room }
@@ -46,13 +48,19 @@ pub fn plan(
 
 fn quarters_in(span: Duration) -> Int { span.micros().ceil_div(step_length.micros()) }
 
-fn settings_of(reservoir: Reservoir) -> List<Setting> {
+fn settings_of(reservoir: Reservoir, past: [Schedule], start: Moment) -> List<Setting> {
   var settings = List<Setting>()
-  for share in 0..=shares {
-    openings = reservoir.gates.map(gate => gate.nearest_notch(gate.travel_mm * share / shares))
-    var flow = 0.0
-    for i, gate in reservoir.gates { flow += gate.flow(openings[i]) }
-    settings.push_unique(Setting { openings, flow })
+  for from in reservoir.stages_from(start) {
+    for share in 0..=shares {
+      openings = past.map(schedule => {
+        gate = schedule.gate
+        schedule.unless_locked(from, gate.nearest_notch(gate.travel_mm * share / shares))
+      })
+
+      if settings.any(setting => setting.openings == openings) { continue }
+      first = quarters_in(from - start)
+      settings.push(Setting { openings, flow: reservoir.spill(openings), first })
+    }
   }
 
   settings
@@ -63,9 +71,15 @@ data Choice { setting: Setting, quarters: Int }
 
 // At the start, the gates may wait where they are for their holds to end, or make any move that
 // those holds allow.
-fn first_choices(past: [Schedule], start: Moment, settings: [Setting], hold: Int) -> List<Choice> {
+fn first_choices(
+  past: [Schedule],
+  movable: [Schedule],
+  start: Moment,
+  settings: [Setting],
+  hold: Int,
+) -> List<Choice> {
   var wait = 1
-  for schedule in past {
+  for schedule in movable {
     wait = max(wait, quarters_in(schedule.last().at + schedule.gate.hold() - start))
   }
 
@@ -152,7 +166,7 @@ fn Search.savable_levels(self) -> List<List<Range>> {
 
       // These are the moves whose holds end now. The horizon's end cuts the last ones short.
       last = if at == end { end - 1 } else { at - @hold }
-      for moved in max(at - @hold, 0)..=last {
+      for moved in max(at - @hold, setting.first)..=last {
         savable[moved].append(@back_from(safe[i], setting.flow, moved, at))
       }
     }
@@ -189,6 +203,8 @@ fn Search.longest_stretch(
   from_m: F64,
   savable: [List<Range>],
 ) -> Stretch? {
+  if first < choice.setting.first { return none }
+
   earliest = min(first + choice.quarters, @quarters.size)
   var longest: (Int, F64)? = none, level_m = from_m
   for end in first + 1..=@quarters.size {
