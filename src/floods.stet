@@ -8,10 +8,10 @@
 // Each quarter hour has a cap on its spill, which starts at the banks. Where the plan takes the
 // pool over the flood top, the caps are raised by the least that could prevent that, and that part
 // is planned again. So each flood gets its own lowest peak.
-import ./ceilings { Ceiling }
+import ./ceilings { Ceiling, Reach }
 import ./gates { Millimeters }
 import ./horizons { Horizon }
-import ./ladders { Ladder, first_where }
+import ./ladders { Ladder, Ladders, first_where }
 import ./moves { Move, Spillway }
 import ./pool { Step, step_length }
 import ./reservoirs { Bounds, Reservoir, River }
@@ -35,7 +35,8 @@ pub data Wish { at: Moment, openings: List<Millimeters> }
 pub type Flood {
   reservoir: read Reservoir,
   river: River,
-  ladder: Ladder,
+  ladders: Ladders,
+  reaches: List<Reach>,
   pending: [Schedule],
   start: Moment,
   level_m: F64,
@@ -50,7 +51,9 @@ pub fn Flood.new(
   start: Moment,
 ) -> Flood {
   (level_m, quarters) = pool.quarters_from(reservoir, horizon, pending, start)
-  Flood { reservoir, river, ladder: Ladder.of(reservoir, river), pending, start, level_m, quarters }
+  ladders = Ladders.of(reservoir, river, pending, start)
+  reaches = ceilings.reaches_in(reservoir, ladders, quarters)
+  Flood { reservoir, river, ladders, reaches, pending, start, level_m, quarters }
 }
 
 // The plan aims to stay `margin` of the targets' range inside each. `rule` gives the flow that the
@@ -67,11 +70,10 @@ pub fn Flood.plan(self, margin: F64, rule: fn(Size, F64) -> F64?) -> List<Wish> 
     high_m: @river.flood_top_m + rounding_m,
   }
 
-  targets = Ceiling.new(@reservoir, @quarters, aims, @ladder.bankfull_m3s)
-  var top =
-    Ceiling.new(@reservoir, @quarters, storage, @ladder.bankfull_m3s, spare_m: margin * range_m)
+  targets = Ceiling.new(@reservoir, @quarters, aims, @reaches)
+  var top = Ceiling.new(@reservoir, @quarters, storage, @reaches, spare_m: margin * range_m)
   var trial = Trial {
-    spillway: Spillway.at(@reservoir, @ladder, @pending, @start),
+    spillway: Spillway.at(@reservoir, @ladders, @pending, @start),
     marks: [Mark { level_m: @level_m, late_since: 0 }],
   }
 
@@ -112,7 +114,8 @@ fn Flood.go_on(
   for quarter in trial.marks.size - 1..@quarters.size {
     var mark = copy trial.marks[quarter]
     at = @quarters[quarter][0].at
-    turn = Turn { ladder: @ladder, spillway: trial.spillway, quarter, at, level_m: mark.level_m }
+    ladder = @ladders.at(at)
+    turn = Turn { ladder, spillway: trial.spillway, quarter, at, level_m: mark.level_m }
     by_rule = @by_rule(turn, rule(quarter, mark.level_m))
     position = turn.for_top(top, turn.for_targets(targets, by_rule))
     move = turn.move_to(position)
@@ -139,7 +142,7 @@ fn Flood.go_on(
 }
 
 fn Trial.make(edit self, at: Moment, position: Int, move: Move, next: Mark) {
-  openings = @spillway.wanted(position)
+  openings = @spillway.wanted(at, position)
   if @wishes.last()?.openings != openings { @wishes.push(Wish { at, openings }) }
   @spillway.make(at, move)
   @marks.push(next)
@@ -164,25 +167,29 @@ fn Trial.go_back(edit self, quarter: Size, at: Moment) {
 // changed.
 fn Flood.raise_caps(self, edit top: Ceiling, shortfall: Shortfall, haste: F64) -> Size {
   var (first, last) = (shortfall.first, shortfall.last)
-  var cap_m3s = @ladder.lowest_spill_where(spill_m3s => {
-    more_m3s = top.caps_m3s[first..=last].sum(old_m3s => max(spill_m3s - old_m3s, 0.0))
-    more_m3s * step_length.float_seconds() >= shortfall.lost_m3 * haste
+  var cap_m3s = @ladder_in(last).lowest_spill_where(spill_m3s => {
+    top.gain_m3s(first, last, spill_m3s) * step_length.float_seconds() >= shortfall.lost_m3 * haste
   })
 
   top.raise(first, last, cap_m3s)
   loop {
-    cap_m3s -= rises.pace(@reservoir)
-    if first == 0 or cap_m3s <= @ladder.bankfull_m3s { return first }
+    cap_m3s -= @reaches[first].pace_m3s
+    if first == 0 or cap_m3s <= @reaches[first - 1].bankfull_m3s { return first }
     (first, last) = (max(first - rises.window.seconds() / step_length.seconds(), 0), first - 1)
-    top.raise(first, last, @ladder.lowest_spill_where(spill_m3s => spill_m3s >= cap_m3s))
+    top.raise(first, last, @ladder_in(last).lowest_spill_where(spill_m3s => spill_m3s >= cap_m3s))
   }
 }
+
+fn Flood.ladder_in(self, quarter: Size) -> read Ladder { @ladders.at(@quarters[quarter][0].at) }
 
 // The gates stay while the rule's flow is less than a band away, as they do without a river.
 fn Flood.by_rule(self, turn: Turn, wanted: F64?) -> Int {
   wanted_m3s = wanted else return 0
-  share = (wanted_m3s - turn.spillway.standing_m3s()).abs() / @reservoir.capacity()
-  is_below_band = @reservoir.gates.all(gate => share * F64(gate.travel_mm) < F64(gate.band_mm))
+  share = (wanted_m3s - turn.spillway.standing_m3s()).abs() / @reservoir.free_capacity(turn.at)
+  is_below_band = @reservoir.gates.all(gate => {
+    gate.is_locked_at(turn.at) or share * F64(gate.travel_mm) < F64(gate.band_mm)
+  })
+
   if is_below_band { 0 } else { turn.spillway.nearest(turn.at, wanted_m3s) }
 }
 

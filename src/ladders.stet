@@ -3,25 +3,47 @@
 import ./gates { Millimeters }
 import ./packing
 import ./reservoirs { Reservoir, River }
+import ./schedules { Schedule }
 
 // A gate with very fine notches takes at most this many steps to the banks, and as many beyond.
 const shares = 200
 
-// The first rung is shut and the last is fully open. Each opens one gate further than the last.
-pub type Ladder { pub readonly rungs: List<Rung>, pub readonly bankfull_m3s: F64 }
+// The first rung is shut and the last is fully open, but for the gates that are locked at the time
+// `from`. Each opens one gate further than the last.
+pub type Ladder { from: Moment, pub readonly rungs: List<Rung>, pub readonly bankfull_m3s: F64 }
 
 pub data Rung { openings: List<Millimeters>, spill_m3s: F64 }
 
-pub fn Ladder.of(reservoir: Reservoir, river: River) -> Ladder {
-  shut: List<Millimeters> = reservoir.gates.map(_ => 0)
-  full = reservoir.gates.map(gate => gate.travel_mm)
+// A plan goes on to a new ladder whenever a gate is freed.
+pub type Ladders { stages: List<Ladder> }
+
+pub fn Ladders.of(
+  reservoir: Reservoir,
+  river: River,
+  pending: [Schedule],
+  start: Moment,
+) -> Ladders {
+  past = pending.map(schedule => schedule.before(start))
+  Ladders {
+    stages: reservoir.stages_from(start).map(from => Ladder.of(reservoir, river, past, from)),
+  }
+}
+
+pub fn Ladders.at(self, time: Moment) -> read Ladder {
+  @stages.last_where(ladder => ladder.from <= time)
+    else panic("nothing is planned before the start")
+}
+
+fn Ladder.of(reservoir: Reservoir, river: River, past: [Schedule], from: Moment) -> Ladder {
+  shut = past.map(schedule => schedule.unless_locked(from, 0))
+  full = past.map(schedule => schedule.unless_locked(from, schedule.gate.travel_mm))
   room_m3s = river.bank_m3s - reservoir.other_outflow_m3s + reservoir.rounding_m3s() / 2.0
   bankfull = packing.fullest(reservoir, shut, full, room_m3s)
 
-  var rungs: List<Rung> = [Rung { openings: shut, spill_m3s: 0.0 }]
+  var rungs: List<Rung> = [Rung { openings: shut, spill_m3s: reservoir.spill(shut) }]
   climb(edit rungs, reservoir, bankfull)
   climb(edit rungs, reservoir, full)
-  Ladder { rungs, bankfull_m3s: reservoir.spill(bankfull) }
+  Ladder { from, rungs, bankfull_m3s: reservoir.spill(bankfull) }
 }
 
 fn climb(edit rungs: List<Rung>, reservoir: Reservoir, to: [Millimeters]) {

@@ -1,15 +1,15 @@
-// The moves that the gates can make at one quarter hour of a flood's plan, given their holds and
-// the rise limit.
+// The moves that the gates can make at one quarter hour of a flood's plan, given their holds,
+// their locks and the rise limit.
 import ./gates { Millimeters }
-import ./ladders { Ladder, first_where }
+import ./ladders { Ladders, first_where }
 import ./reservoirs { Reservoir }
 import ./rises { Ramp }
 import ./schedules { Schedule }
 
-// The gates, as the plan has left them so far. Positions are those of the ladder.
+// The gates, as the plan has left them so far. Positions are those of the ladder for the time.
 pub type Spillway {
   reservoir: read Reservoir,
-  ladder: read Ladder,
+  ladders: read Ladders,
   schedules: List<Schedule>,
   ramp: Ramp,
 }
@@ -18,17 +18,17 @@ pub type Spillway {
 // `rises_at`.
 pub data Move { gates: List<Moved>, from_m3s: F64, spill_m3s: F64, rises_at: Moment }
 
-// One gate after a move, and when its hold next lets it go each way.
+// One gate after a move, and when its hold and any lock next let it go each way.
 pub data Moved { opening_mm: Millimeters, spill_m3s: F64, opens_at: Moment, closes_at: Moment }
 
 pub fn Spillway.at(
   reservoir: Reservoir,
-  ladder: Ladder,
+  ladders: Ladders,
   pending: [Schedule],
   start: Moment,
 ) -> Spillway {
   schedules = pending.map(schedule => schedule.before(start))
-  Spillway { reservoir, ladder, ramp: ramp_at(reservoir, schedules, start), schedules }
+  Spillway { reservoir, ladders, ramp: ramp_at(reservoir, schedules, start), schedules }
 }
 
 fn ramp_at(reservoir: Reservoir, schedules: [Schedule], start: Moment) -> Ramp {
@@ -46,12 +46,12 @@ pub fn Spillway.go_back(edit self, at: Moment) {
 
 pub fn Spillway.standing_m3s(self) -> F64 { @reservoir.spill(@ramp.openings) }
 
-pub fn Spillway.wanted(self, position: Int) -> List<Millimeters> {
-  List.filled_by(@schedules.size, i => @ladder.opening(position, i, @ramp.openings[i]))
+pub fn Spillway.wanted(self, at: Moment, position: Int) -> List<Millimeters> {
+  List.filled_by(@schedules.size, i => @ladders.at(at).opening(position, i, @ramp.openings[i]))
 }
 
 fn Spillway.reachable(self, at: Moment, position: Int, gate: Size) -> Millimeters {
-  @schedules[gate].reachable(at, @ladder.opening(position, gate, @ramp.openings[gate]))
+  @schedules[gate].reachable(at, @ladders.at(at).opening(position, gate, @ramp.openings[gate]))
 }
 
 // Returns what the gates would spill at this position, but for the rise limit.
@@ -67,13 +67,13 @@ pub fn Spillway.is_within(self, at: Moment, position: Int, most_m3s: F64) -> Boo
 
 // Returns the widest position that spills no more than this, or else the narrowest of all.
 pub fn Spillway.widest_within(self, at: Moment, most_m3s: F64) -> Int {
-  widest = @ladder.widest()
+  widest = @ladders.at(at).widest()
   first_where(-widest, widest, position => not @is_within(at, position + 1, most_m3s))
 }
 
 pub fn Spillway.nearest(self, at: Moment, spill_m3s: F64) -> Int {
   below = @widest_within(at, spill_m3s)
-  above = min(below + 1, @ladder.widest())
+  above = min(below + 1, @ladders.at(at).widest())
   if spill_m3s - @spill_at(at, below) <= @spill_at(at, above) - spill_m3s { below } else { above }
 }
 
@@ -84,11 +84,12 @@ pub fn Spillway.move_to(self, at: Moment, position: Int) -> Move {
   gates = List.filled_by(openings.size, i => {
     gate = @reservoir.gates[i]
     last = @schedules[i].last_after(at, openings[i])
+    free_at = gate.free_at() else at
     Moved {
       opening_mm: openings[i],
       spill_m3s: gate.flow(openings[i]),
-      opens_at: if last.action is :open { at } else { last.at + gate.hold() },
-      closes_at: if last.action is :close { at } else { last.at + gate.hold() },
+      opens_at: max(free_at, if last.action is :open { at } else { last.at + gate.hold() }),
+      closes_at: max(free_at, if last.action is :close { at } else { last.at + gate.hold() }),
     }
   })
 

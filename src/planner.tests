@@ -516,3 +516,29 @@ test "the pool is kept between its targets if moving the free gates together can
     tried += 1
   }
 }
+
+// Returns the case with a locked gate left out, and its flow counted as other outflow.
+fn without_gate(case: Case, locked: Size) -> Case {
+  var other = copy case
+  other.reservoir.other_outflow_m3s += case.pending[locked].flow_at(minute(0)).round()
+  other.reservoir.gates = [case.reservoir.gates[1 - locked]]
+  other.pending = [case.pending[1 - locked]]
+  other
+}
+
+test "with a gate that's locked throughout, a storm is held as well as if that weren't a gate" (
+  seed: u32,
+) {
+  var rng = random.new(seed)
+  for _ in 0..3 {
+    var case = drawn_storm(edit rng)
+    locked = rng.below(2)
+    case.reservoir = with_lock(case.reservoir, locked, 3000)
+    case.pending = standing_at(case.reservoir, [100 * rng.below(11), 400 * rng.below(4)])
+    if rng.below(3) == 0 { case.reservoir.river = none }
+
+    other = without_gate(case, locked)
+    (levels, others) = (case.levels(orders_after(case)), other.levels(orders_after(other)))
+    expect every i, level in levels { (level - others[i]).abs() < 1e-9 }
+  }
+}

@@ -49,11 +49,13 @@ fn least_spill_at(schedules: [Schedule], time: Moment) -> F64 {
   })
 }
 
-// Returns how much the spill can be counted on to rise in each window, in whole notches.
-pub fn pace(reservoir: Reservoir) -> F64 {
+// Returns how much the spill can be counted on to rise in each window, in whole notches of the
+// gates that are free at this time.
+pub fn pace(reservoir: Reservoir, time: Moment) -> F64 {
   river = reservoir.river else return F64.infinity()
   var pace_m3s: F64 = river.rise_m3s
   for gate in reservoir.gates {
+    if gate.is_locked_at(time) { continue }
     notch_m3s = gate.flow(gate.band_mm)
     pace_m3s =
       min(pace_m3s, ((river.rise_m3s + reservoir.rounding_m3s()) / notch_m3s).floor() * notch_m3s)
