@@ -11,7 +11,7 @@
 import ./ceilings { Ceiling, Reach }
 import ./gates { Millimeters }
 import ./horizons { Horizon }
-import ./ladders { Ladder, Ladders, first_where }
+import ./ladders { Joining, Ladder, Ladders, first_where }
 import ./moves { Move, Spillway }
 import ./pool { Step, step_length }
 import ./reservoirs { Bounds, Reservoir, River }
@@ -49,9 +49,10 @@ pub fn Flood.new(
   horizon: Horizon,
   pending: [Schedule],
   start: Moment,
+  joining: Joining = :evenly,
 ) -> Flood {
   (level_m, quarters) = pool.quarters_from(reservoir, horizon, pending, start)
-  ladders = Ladders.of(reservoir, river, pending, start)
+  ladders = Ladders.of(reservoir, river, pending, start, joining)
   reaches = ceilings.reaches_in(reservoir, ladders, quarters)
   Flood { reservoir, river, ladders, reaches, pending, start, level_m, quarters }
 }

@@ -10,23 +10,37 @@ const shares = 200
 
 // The first rung is shut and the last is fully open, but for the gates that are locked at the time
 // `from`. Each opens one gate further than the last.
-pub type Ladder { from: Moment, pub readonly rungs: List<Rung>, pub readonly bankfull_m3s: F64 }
+pub type Ladder {
+  from: Moment,
+  bankfull: List<Millimeters>,
+  pub readonly rungs: List<Rung>,
+  pub readonly bankfull_m3s: F64,
+}
 
 pub data Rung { openings: List<Millimeters>, spill_m3s: F64 }
 
 // A plan goes on to a new ladder whenever a gate is freed.
 pub type Ladders { stages: List<Ladder> }
 
+// How a freed gate joins the others: with an even share, or only once they've opened as far within
+// the banks as they could without it.
+pub type Joining = evenly | last
+
 pub fn Ladders.of(
   reservoir: Reservoir,
   river: River,
   pending: [Schedule],
   start: Moment,
+  joining: Joining = :evenly,
 ) -> Ladders {
   past = pending.map(schedule => schedule.before(start))
-  Ladders {
-    stages: reservoir.stages_from(start).map(from => Ladder.of(reservoir, river, past, from)),
+  var stages = List<Ladder>()
+  for from in reservoir.stages_from(start) {
+    through = if joining is :last { stages.last()?.bankfull } else { none }
+    stages.push(Ladder.of(reservoir, river, past, from, through))
   }
+
+  Ladders { stages }
 }
 
 pub fn Ladders.at(self, time: Moment) -> read Ladder {
@@ -34,16 +48,30 @@ pub fn Ladders.at(self, time: Moment) -> read Ladder {
     else panic("nothing is planned before the start")
 }
 
-fn Ladder.of(reservoir: Reservoir, river: River, past: [Schedule], from: Moment) -> Ladder {
+// The ladder passes `through` any openings that are given, if they're within the banks.
+fn Ladder.of(
+  reservoir: Reservoir,
+  river: River,
+  past: [Schedule],
+  from: Moment,
+  through: List<Millimeters>? = none,
+) -> Ladder {
   shut = past.map(schedule => schedule.unless_locked(from, 0))
   full = past.map(schedule => schedule.unless_locked(from, schedule.gate.travel_mm))
   room_m3s = river.bank_m3s - reservoir.other_outflow_m3s + reservoir.rounding_m3s() / 2.0
-  bankfull = packing.fullest(reservoir, shut, full, room_m3s)
+  midway = if through is some(openings) and reservoir.spill(openings) <= room_m3s {
+    openings
+  } else {
+    shut
+  }
+
+  bankfull = packing.fullest(reservoir, midway, full, room_m3s)
 
   var rungs: List<Rung> = [Rung { openings: shut, spill_m3s: reservoir.spill(shut) }]
+  climb(edit rungs, reservoir, midway)
   climb(edit rungs, reservoir, bankfull)
   climb(edit rungs, reservoir, full)
-  Ladder { from, rungs, bankfull_m3s: reservoir.spill(bankfull) }
+  Ladder { from, bankfull, rungs, bankfull_m3s: reservoir.spill(bankfull) }
 }
 
 fn climb(edit rungs: List<Rung>, reservoir: Reservoir, to: [Millimeters]) {

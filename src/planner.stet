@@ -327,6 +327,15 @@ fn flood_plans(course: Course, river: River, as_is: Baseline, start: Moment) -> 
   if plans.best().is_safe() and not plans.best().outlook.is_outside_targets() { return plans }
 
   plans.add_all(plans_with_margin(course, flood, floods.least_margin, as_is, start))
+
+  // A gate that's freed in a flood finds the others open by more than their share.
+  is_any_freed =
+    course.reservoir.stages_from(start).any(at => start < at < course.horizon.ends_at())
+  if is_any_freed and not plans.best().is_safe() {
+    lopsided = Flood.new(course.reservoir, river, course.horizon, as_is.pending, start, :last)
+    plans.add_all(plans_with_margin(course, lopsided, floods.least_margin, as_is, start))
+  }
+
   if not plans.best().is_riskier { return plans }
 
   add_handovers(edit plans, :river, course, river, as_is, start)

@@ -230,23 +230,40 @@ fn drawn_storm(edit rng: random.Rng) -> Case {
 }
 
 // True if the flood can be held, with 20 cm to spare either way, by gates that stay shut for a time
-// and then raise the outflow by 19 m3/s an hour to this peak. They can close once the flood is
-// over.
+// and then raise the outflow by 19 m3/s an hour to this peak, as far as any locks allow. They can
+// close once the flood is over.
 fn can_be_held_at(case: Case, peak_m3s: F64) -> Bool {
   inflows = case.forecast.hourly_inflow_m3s
-  hours = (inflows.find_last_where(inflow => inflow >= 50.0) else 0) + 1
+  wet_hours = (inflows.find_last_where(inflow => inflow >= 50.0) else 0) + 1
+  locks = case.reservoir.gates.filter_map(gate => gate.locked_until)
+  hours = if locks.is_empty() { wet_hours } else { inflows.size }
   peak_hour = inflows.find_max_by(inflow => inflow) else panic("there's an hour")
   any first in 1..=4 * hours {
-    var level_m: F64 = case.forecast.level_m, is_held = true
+    var level_m: F64 = case.forecast.level_m, is_held = true, outflow_m3s = 2.0
     for quarter in 0..4 * hours {
-      steps = if quarter < first { 0 } else { 1 + (quarter - first) / 4 }
-      net_m3s = inflows[quarter / 4] - min(2.0 + 19.0 * F64(steps), peak_m3s)
+      if quarter >= first and (quarter - first) % 4 == 0 {
+        free_m3s = case.reservoir.free_capacity(minute(15 * quarter))
+        outflow_m3s = min(outflow_m3s + 19.0, min(peak_m3s, 2.0 + free_m3s))
+      }
+
+      net_m3s = inflows[quarter / 4] - outflow_m3s
       level_m += net_m3s * 900.0 / case.reservoir.area_m2
       has_peaked = quarter / 4 > peak_hour
       is_held = is_held and level_m <= 102.8 and (has_peaked or net_m3s >= 0.0 or level_m >= 100.2)
     }
 
     is_held
+  }
+}
+
+fn expect_peak_of_steady_rise(case: Case, orders: [Schedule]) {
+  // Above the banks, a notch passes up to 5.6 m3/s.
+  peak_m3s =
+    [70.0, 78.0, 86.0, 94.0, 102.0].first_where(peak => can_be_held_at(case, peak)) else return
+  most_m3s = if peak_m3s == 70.0 { 70.0 } else { peak_m3s + 5.6 }
+  expect case.levels(orders).all(level => level <= 103.0 + 1e-9)
+  expect every at in 0..48 * 4 {
+    2.0 + pool.spill_at(orders, minute(15 * at)) <= most_m3s + 1e-9
   }
 }
 
@@ -258,15 +275,7 @@ test "a storm that a steady rise of the outflow would hold is held, with no high
     case = drawn_storm(edit rng)
     orders = orders_after(case)
     expect case.levels(orders).all(level => level >= 100.0)
-
-    // Above the banks, a notch passes up to 5.6 m3/s.
-    peak_m3s =
-      [70.0, 78.0, 86.0, 94.0, 102.0].first_where(peak => can_be_held_at(case, peak)) else continue
-    most_m3s = if peak_m3s == 70.0 { 70.0 } else { peak_m3s + 5.6 }
-    expect case.levels(orders).all(level => level <= 103.0 + 1e-9)
-    expect every at in 0..48 * 4 {
-      2.0 + pool.spill_at(orders, minute(15 * at)) <= most_m3s + 1e-9
-    }
+    expect_peak_of_steady_rise(case, orders)
   }
 }
 
@@ -540,5 +549,26 @@ test "with a gate that's locked throughout, a storm is held as well as if that w
     other = without_gate(case, locked)
     (levels, others) = (case.levels(orders_after(case)), other.levels(orders_after(other)))
     expect every i, level in levels { (level - others[i]).abs() < 1e-9 }
+  }
+}
+
+// A steady rise to 86 m3/s would do. Right is fully open by the time that left is free.
+test "a gate that's freed in a flood doesn't take it to a needless peak" {
+  reservoir = with_lock(river_reservoir(), 0, 200)
+  var inflows = List<Flow>()
+  for (hours, flow) in [(7, 45.0), (10, 101.0), (12, 45.0)] { inflows.grow_by(hours, flow) }
+  expect from_closed(forecast_of(101.9, inflows), reservoir).flooding is some(seen)
+    and not seen.is_over_top
+    and seen.highest_m3s <= 86.0
+}
+
+test "a storm that a steady rise would hold, as the gates are freed, is held with no higher a peak" (
+  seed: u32,
+) {
+  var rng = random.new(seed)
+  for _ in 0..3 {
+    var case = with_drawn_locks(edit rng, drawn_storm(edit rng))
+    case.pending = closed_gates(case.reservoir)
+    expect_peak_of_steady_rise(case, orders_after(case))
   }
 }
