@@ -1,6 +1,7 @@
 // A revision of one gate's schedule, in the making. The planner says what opening it wants at each
 // time, and the draft decides what the gate is really ordered to do.
 import ./gates { Millimeters }
+import ./pool { step_length }
 import ./schedules { Schedule }
 
 pub table Outcome  | verdict: LogLine | reason: Str {
@@ -105,4 +106,22 @@ pub fn Draft.cut_short(edit self, at: Moment, wanted_mm: Millimeters, ordered_mm
 
   pending_mm = @pending.opening_at(at)
   @decisions.push(Decision { at, outcome: :too_fast, pending_mm, wanted_mm, ordered_mm })
+}
+
+// Returns the first time after `at` when the gate may have to move to follow its pending orders.
+pub fn Draft.next_turn(self, at: Moment) -> Moment? {
+  next = if @pending.gate.is_locked_at(at) {
+    try @pending.gate.free_at()
+  } else if @revised.last().opening_mm != @pending.opening_at(at) {
+    at.round_down(step_length) + step_length
+  } else {
+    (try @pending.order_after(at)).at
+  }
+
+  // A lock may last until the last Moment that there is.
+  if next > at { next } else { none }
+}
+
+pub fn next_turn(drafts: [Draft], at: Moment) -> Moment? {
+  drafts.filter_map(draft => draft.next_turn(at)).min()
 }

@@ -37,6 +37,15 @@ pub fn schedule_with(moves: [(Int, Millimeters)], gate: Gate = left_gate()) -> S
   schedule
 }
 
+// Returns a schedule for each gate, with moves that were ordered before any lock.
+pub fn with_moves(reservoir: Reservoir, moves: [List<(Int, Millimeters)>]) -> List<Schedule> {
+  List.filled_by(moves.size, i => {
+    gate = reservoir.gates[i]
+    orders = schedule_with(moves[i], Gate { ..gate, locked_until: none }).orders
+    Schedule.of(gate, orders) else panic("a lock doesn't rule out old orders")
+  })
+}
+
 pub fn forecast_of(level_m: Level, hourly_inflow_m3s: Inflows, issued: Int = 0) -> Forecast {
   Forecast { issued_at: minute(issued), level_m, hourly_inflow_m3s }
 }

@@ -56,6 +56,7 @@ fn Schedule.position_at(self, time: Moment) -> Size {
 pub fn Schedule.order_at(self, time: Moment) -> Order { @orders[@position_at(time)] }
 pub fn Schedule.opening_at(self, time: Moment) -> Millimeters { @order_at(time).opening_mm }
 pub fn Schedule.flow_at(self, time: Moment) -> F64 { @gate.flow(@opening_at(time)) }
+pub fn Schedule.order_after(self, time: Moment) -> Order? { @orders.get(@position_at(time) + 1) }
 
 fn Schedule.move_to(self, at: Moment, opening_mm: Millimeters) -> Order {
   Order { at, action: if opening_mm > @last().opening_mm { :open } else { :close }, opening_mm }
