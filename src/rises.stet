@@ -86,15 +86,20 @@ pub fn Ramp.at(reservoir: Reservoir, pending: [Schedule], start: Moment) -> Ramp
   Ramp { reservoir, rise_m3s: (try reservoir.river).rise_m3s, openings, spells }
 }
 
-// Returns the openings nearest to those wanted that keep the limit. Only openings are cut short.
-pub fn Ramp.allowed(self, at: Moment, wanted: [Millimeters]) -> List<Millimeters> {
+// Returns the most that the limit lets the gates spill at this time.
+pub fn Ramp.most_m3s(self, at: Moment) -> F64 {
   standing_m3s = @reservoir.spill(@openings)
   var least_m3s = standing_m3s
   for spell in @spells {
     if spell.until > at - window { least_m3s = min(least_m3s, spell.spill_m3s) }
   }
 
-  most_m3s = max(least_m3s + @rise_m3s, standing_m3s) + @reservoir.rounding_m3s()
+  max(least_m3s + @rise_m3s, standing_m3s) + @reservoir.rounding_m3s()
+}
+
+// Returns the openings nearest to those wanted that keep the limit. Only openings are cut short.
+pub fn Ramp.allowed(self, at: Moment, wanted: [Millimeters]) -> List<Millimeters> {
+  most_m3s = @most_m3s(at)
   if @reservoir.spill(wanted) <= most_m3s { return wanted }
 
   closed: List<Millimeters> = List.filled_by(wanted.size, i => min(wanted[i], @openings[i]))
