@@ -1,21 +1,28 @@
-// Takes one forecast from its file to the control desk's orders, and on to the archive.
+// Takes one forecast from its file to the control desk's orders, and on to the archive. Before any
+// forecast, it puts off the orders of locked gates.
 import io
 import json
 import logging
 import time
+import ./drafts { Draft }
 import ./forecasts { Forecast }
 import ./horizons { Horizon }
+import ./locks
 import ./pool { step_length }
-import ./revisions { Revision }
+import ./revisions { Change, Revision }
 import ./rises
+import ./schedules { Schedule }
 import ./sites { Site, shows_bad_file }
-import ./timekeeping { Timekeeper }
+import ./timekeeping { ClockBehind, Timekeeper }
 
 // Orders that are due sooner than this are left as they are.
 const notice = 5m
 
 // A new order file is in place at least this long before the first order that it changes.
 const desk_reading_time = 1m
+
+// Returns the first time at which an order can still change.
+fn start_from(now: Moment) -> Moment { (now + notice).round_up(step_length) }
 
 // If this fails, the forecast stays where it is, and it's safe to try again.
 pub fn use_forecast(site: Site, name: Str, edit clock: Timekeeper) {
@@ -98,6 +105,12 @@ pub fn use_forecast(site: Site, name: Str, edit clock: Timekeeper) {
       }
   }
 
+  // None of the orders that are saved moves a locked gate, unless it could no longer change.
+  claim before Site.save_orders(_, saved, _, _, _) {
+    last revisions.revise(_, _, _, from) returned _
+      and every schedule in saved { schedule.keeps_lock(from) }
+  }
+
   // The deadline for saving is at least a minute before any order that may have changed.
   claim before Site.save_orders(_, _, _, deadline, _) {
     last revisions.revise(_, _, _, from) returned _ and deadline <= from - 1m
@@ -111,7 +124,7 @@ pub fn use_forecast(site: Site, name: Str, edit clock: Timekeeper) {
   }
 
   pending = site.load_orders()
-  start = (now + notice).round_up(step_length)
+  start = start_from(now)
   if forecast.unfit(now, start, site.latest_issue(), pending) is some(unfit) {
     return reject(site, name, unfit.reason)
   }
@@ -130,7 +143,8 @@ pub fn use_forecast(site: Site, name: Str, edit clock: Timekeeper) {
     site.sync_orders()
   }
 
-  log_revision(name, revision)
+  log_changes(revision.changes)
+  log_outlook(name, revision)
 
   // This comes after the orders, since a forecast whose orders fail may yet be rejected.
   site.save_timeline(timeline)
@@ -166,8 +180,8 @@ pub fn try_rejecting(site: Site, kept_as: Str) {
   }
 }
 
-fn log_revision(name: Str, revision: Revision) {
-  for change in revision.changes {
+fn log_changes(changes: [Change]) {
+  for change in changes {
     decision = change.first
     logging.log(
       if decision.outcome is :within_hold | :too_fast { :warn } else { :info },
@@ -185,8 +199,6 @@ fn log_revision(name: Str, revision: Revision) {
       ],
     )
   }
-
-  log_outlook(name, revision)
 }
 
 fn log_outlook(name: Str, revision: Revision) {
@@ -210,4 +222,78 @@ fn log_outlook(name: Str, revision: Revision) {
     fields.push(("from", "{time.Timestamp.of(from)}"))
     logging.warn("the outflow will be over the banks", fields)
   }
+}
+
+// ## Locks
+
+// If this fails, it's safe to try again.
+pub fn put_off_orders(site: Site, edit clock: Timekeeper) {
+  // Afterwards, no order that can still change moves a locked gate, and that's been synced.
+  claim if succeeds {
+    Site.sync_orders returned _
+      and last Site.load_orders returned pending
+      and last Timekeeper.now returned time_now
+      and (Site.save_orders returned _
+        or every schedule in pending { schedule.keeps_lock(start_from(time_now)) })
+  }
+
+  // The order file is only written if there's something to put off. No order is changed that's due
+  // within five minutes, or whose time has been seen to pass.
+  claim before Site.save_orders(_, saved, _, deadline, _) {
+    last Site.load_orders returned pending
+      and last Timekeeper.now returned time_now
+      and Timekeeper.save returned _
+      and start_from(time_now) >= time_now + 5m
+      and start_from(time_now) >= (old clock).latest + 4m
+      and deadline <= start_from(time_now) - 1m
+      and any schedule in pending { not schedule.keeps_lock(start_from(time_now)) }
+      and saved.size == pending.size
+      and every i, schedule in saved {
+        schedule.revises(pending[i], start_from(time_now))
+          and schedule.keeps_lock(start_from(time_now))
+      }
+  }
+
+  pending = site.load_orders()
+  now = clock.now() catch ClockBehind(behind) {
+    warn_crews(pending, behind.now, start_from(behind.latest))
+    fail behind
+  }
+
+  start = start_from(now)
+  warn_crews(pending, now, start)
+
+  // An earlier try may have been killed before it synced the orders.
+  if not pending.any(schedule => locks.has_orders_to_put_off(schedule, start)) {
+    return site.sync_orders()
+  }
+
+  clock.save()
+  drafts = locks.put_off(site.reservoir, pending, start)
+  revised = drafts.map(draft => draft.revised)
+  site.save_orders(revised, now, deadline: start - desk_reading_time, edit clock)
+  for draft in drafts { log_putting_off(draft) }
+}
+
+// Warns of the orders that are still to move a locked gate, since they're due before `start`.
+fn warn_crews(pending: [Schedule], now: Moment, start: Moment) {
+  for schedule in pending {
+    for order in locks.orders_in_lock(schedule, now).filter(order => order.at < start) {
+      logging.warn("an order that can no longer change will move a locked gate", [
+        ("gate", "{schedule.gate.name}"),
+        ("at", "{time.Timestamp.of(order.at)}"),
+      ])
+    }
+  }
+}
+
+fn log_putting_off(draft: Draft) {
+  gate = draft.pending.gate
+  if locks.has_orders_to_put_off(draft.pending, draft.start) and gate.free_at() is some(free) {
+    logging.info("put off", [("gate", "{gate.name}"), ("until", "{time.Timestamp.of(free)}")])
+  }
+
+  var refusals = List<Change>()
+  for decision in draft.decisions { revisions.add_decision(edit refusals, gate.name, decision) }
+  log_changes(refusals)
 }

@@ -12,10 +12,10 @@ import ./sites { Site }
 import ./timekeeping { Timekeeper }
 import ./watcher
 
-// The claims on `use_forecast` cover every archiving and every revision, since nothing else does
-// them.
+// The claims on `use_forecast` and `put_off_orders` cover every archiving and every revision, since
+// nothing else does them.
 claim never uses Site.archive except [dispatch.use_forecast]
-claim never uses Site.save_orders except [dispatch.use_forecast]
+claim never uses Site.save_orders except [dispatch.use_forecast, dispatch.put_off_orders]
 claim never uses Site.save_timeline except [dispatch.use_forecast]
 claim never uses Site.set_aside except [dispatch.use_forecast]
 claim never uses Site.reject except [dispatch.try_rejecting]
@@ -64,14 +64,17 @@ fn watch(top: Path) {
   site = Site.open(top)
 
   // A bad order file should show now, and not when a flood is forecast.
-  pending = site.load_orders()
+  _ = site.load_orders()
   var clock = site.load_timekeeper()
+  has_put_off = watcher.try_putting_off(site, edit clock)
+  pending = site.load_orders()
   if rises.first_breach(site.reservoir, pending, clock.glance()) is some(at) {
     logging.warn("the pending orders break the rise limit", [("from", "{time.Timestamp.of(at)}")])
   }
 
   // A signal cancels the work, and any step of it is safe to stop at.
-  (_, received) = sockets.until_signal([:int, :term, :hup], 5s, () => watcher.run(site, clock))
+  (_, received) =
+    sockets.until_signal([:int, :term, :hup], 5s, () => watcher.run(site, clock, has_put_off))
   if received is some(signal) { Signals.exit_with_signal(signal) }
 }
 

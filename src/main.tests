@@ -9,9 +9,12 @@ import io
 import json
 import random
 import ./forecasts { Forecast }
+import ./gates { Millimeters }
 import ./order_file
 import ./reservoirs { Level }
-import ./samples { example_reservoir, minute, reservoir_file, closed_gates, forecast_of, storm }
+import ./samples {
+  example_reservoir, minute, reservoir_file, closed_gates, forecast_of, storm, with_moves,
+}
 import ./schedules { Schedule }
 import ./timelines { Timeline }
 
@@ -771,5 +774,151 @@ test "init takes a lock that's written as a forecast's issue time is" with scena
   with_site(() => {
     describe_lock(each(`"2027-03-01T12:50:00Z"`, `"2027-03-01T13:50:00.5+01:00"`))
     expect run_command("init dam left=300 right=0") == CommandResult {}
+  })
+}
+
+type Moves = List<(Int, Millimeters)>
+
+fn write_orders(left: Moves, right: Moves = []) {
+  pending = with_moves(example_reservoir(), [left, right])
+  write_file("dam/desk/orders.json", order_file.encode(pending, minute(0)))
+}
+
+fn has_orders(left: Moves, right: Moves = []) -> Bool {
+  orders() == with_moves(example_reservoir(), [left, right])
+}
+
+// Starts the watcher, and returns what it logs at once.
+fn start_log() -> List<Text> {
+  since = checkpoint()
+  start(["watch", "dam"])
+  wait(1s)
+  since.log_lines().filter(line => not line.starts_with("info: watching"))
+}
+
+const one_pm = `"2027-03-01T13:00:00Z"`
+const put_off_line = `info: put off gate="left" until="2027-03-01T13:00:00Z"`
+
+const crew_warning = `warn: an order that can no longer change will move a locked gate gate="left" `
+  + `at="2027-03-01T10:00:00Z"`
+
+test "a locked gate's orders are put off at the start, once, and aren't brought back"
+    with scenarios {
+  with_site(() => {
+    write_orders([(60, 300), (120, 500), (420, 200)], [(60, 400)])
+    describe_lock(`"2027-03-01T12:50:00Z"`)
+    expect start_log() == [put_off_line]
+    expect has_orders([(240, 500), (420, 200)], [(60, 400)])
+
+    at_the_desk = read_file("dam/desk/orders.json")
+    power_loss()
+    if each(false, true) { write_file("dam/reservoir.json", reservoir_file) }
+    expect start_log() == [] and read_file("dam/desk/orders.json") == at_the_desk
+  })
+}
+
+test "a gate that would open and close again during its lock is left with no orders"
+    with scenarios {
+  with_site(() => {
+    write_orders([(60, 300), (180, 0)])
+    describe_lock(one_pm)
+    expect start_log() == [put_off_line] and has_orders([])
+  })
+}
+
+test "with nothing to put off, the order file is untouched" with scenarios {
+  with_site(() => {
+    write_orders([(60, 300), (180, 0)])
+    at_the_desk = read_file("dam/desk/orders.json")
+    describe_lock(each(`"2027-03-01T10:00:00Z"`, `"2027-02-28T13:00:00Z"`))
+    expect start_log() == [] and read_file("dam/desk/orders.json") == at_the_desk
+  })
+}
+
+test "an order that can no longer change stays, with one warning if it's still to come"
+    with scenarios {
+  with_site(() => {
+    write_orders([(60, 300), (120, 500)])
+    describe_lock(one_pm)
+    at = each(54, 57, 61)
+    wait(1m * at)
+    expect start_log() == if at == 57 { [crew_warning, put_off_line] } else { [put_off_line] }
+    expect has_orders(if at < 55 { [(240, 500)] } else { [(60, 300), (240, 500)] })
+
+    since = checkpoint()
+    wait(2m)
+    expect since.log_lines().is_empty()
+  })
+}
+
+test "the crew is warned even if there's nothing to put off" with scenarios {
+  with_site(() => {
+    write_orders([(60, 300)])
+    describe_lock(one_pm)
+    wait(57m)
+    expect start_log() == [crew_warning] and has_orders([(60, 300)])
+  })
+}
+
+test "an order that has to wait for the new one's hold is logged as refused" with scenarios {
+  with_site(() => {
+    write_orders([(60, 500), (255, 200)])
+    describe_lock(one_pm)
+    expect start_log() == [
+      put_off_line,
+      `warn: refused gate="left" from="2027-03-01T13:15:00Z" until="2027-03-01T14:00:00Z" `
+        + `reason="the gate would reverse within its minimum hold" `
+        + `pending_mm=200 wanted_mm=200 ordered_mm=500`,
+    ]
+    expect has_orders([(240, 500), (300, 200)])
+  })
+}
+
+test "while the clock is behind, the crew is warned, and putting off waits for it" with scenarios {
+  with_site(() => {
+    write_orders([(60, 300), (120, 500)])
+    start(["watch", "dam"])
+    wait(61m)
+    send_sigterm()
+    move_clock(-20m)
+    describe_lock(one_pm)
+    expect start_log().first() == crew_warning
+    expect consistently(18m, () => has_orders([(60, 300), (120, 500)]))
+    expect becomes_true(2m, () => has_orders([(60, 300), (240, 500)]))
+  })
+}
+
+// The forecast is too short to change the orders, which would stand.
+test "orders that a full disk kept from being put off go before any forecast" with scenarios {
+  with_site(() => {
+    write_orders([(120, 500)])
+    _ = start_log()
+    send_sigterm()
+    describe_lock(one_pm)
+    write_file("dam/drop/calm", json.encode(forecast_of(101.0, [2.0])))
+    set_disk_fault(:full)
+    expect start_log().any(line => line.contains("will try again")) and has_orders([(120, 500)])
+
+    set_disk_fault(:ok)
+    expect becomes_true(32s, () => names_in("archive").size == 1) and has_orders([(240, 500)])
+  })
+}
+
+test "whatever fails, no forecast is archived until a locked gate's orders are put off for good"
+    with scenarios {
+  with_site(() => {
+    write_orders([(120, 500)])
+    describe_lock(one_pm)
+    write_file("dam/drop/calm", json.encode(forecast_of(101.0, [2.0])))
+    main_host().edit_disk(disk => disk.restart(0))
+    simulate(() => {
+      start(["watch", "dam"])
+      wait(2s)
+    })
+
+    power_loss()
+    expect has_orders([(240, 500)]) or (has_orders([(120, 500)]) and names_in("archive").is_empty())
+    _ = start_log()
+    expect has_orders([(240, 500)])
   })
 }

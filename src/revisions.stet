@@ -121,15 +121,20 @@ fn changes_in(draft: Draft, judged: Judgement) -> List<Change> {
       made
     }
 
-    until = decision.at + step_length
-    if changes.last() is some(last) and last.is_continued_by(decision) {
-      changes[changes.size - 1].until = until
-    } else {
-      changes.push(Change { gate: draft.pending.gate.name, first: decision, until })
-    }
+    add_decision(edit changes, draft.pending.gate.name, decision)
   }
 
   changes
+}
+
+// Adds to one gate's changes. Call this in order of time.
+pub fn add_decision(edit changes: List<Change>, gate: Str, decision: Decision) {
+  until = decision.at + step_length
+  if changes.last() is some(last) and last.is_continued_by(decision) {
+    changes[changes.size - 1].until = until
+  } else {
+    changes.push(Change { gate, first: decision, until })
+  }
 }
 
 fn Change.is_continued_by(self, next: Decision) -> Bool {
