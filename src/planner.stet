@@ -11,7 +11,7 @@
 //
 // Nor does it foresee a river's limits. Plans for those come from ./floods, and ./shortlists
 // chooses among them.
-import ./drafts { Draft }
+import ./drafts { Draft, next_turn }
 import ./flooding { Flooding }
 import ./floods { Flood, Wish }
 import ./gains { Baseline, Gain, Judgement }
@@ -312,7 +312,7 @@ fn keep_later_orders(edit draft: Draft, end: Moment) {
   var at = first.at
   while at < until {
     draft.steer(at, draft.pending.opening_at(at))
-    at += step_length
+    at = draft.next_turn(at) else return
   }
 }
 
@@ -523,7 +523,7 @@ fn rejoin_later_orders(
     }
 
     steer_within(edit ramp, edit drafts, at, wanted)
-    at += step_length
+    at = next_turn(drafts, at) else return
   }
 }
 

@@ -5,7 +5,7 @@ import ./forecasts { Forecast }
 import ./gates { Flow, Gate, Millimeters }
 import ./samples {
   closed_gates, example_reservoir, horizon_of, left_gate, minute, river_reservoir, schedule_with,
-  storm,
+  storm, with_moves,
 }
 
 fn one_gate() -> Reservoir { Reservoir { ..example_reservoir(), gates: [left_gate()] } }
@@ -74,6 +74,18 @@ test "with a river, orders beyond a short forecast wait for the rise limit, and 
   revision = revise(reservoir, horizon_of(100.1, [2.0, 2.0]), [pending], minute(15))
   expect revision.schedules is some([schedule])
     and schedule.orders == schedule_with([(-120, 1000), (15, 0), (600, 500), (660, 900)]).orders
+}
+
+// A lock with no real end leaves such an order, which stays once the lock is removed.
+test "an order that was put off for thousands of years is kept, without a walk through them" {
+  far = 7000 * 365 * 24 * 60
+  var reservoir = each(example_reservoir(), river_reservoir())
+  is_locked = each(false, true)
+  if is_locked { reservoir.gates[0].locked_until = minute(far) }
+  left: List<(Int, Millimeters)> = if is_locked { [(far, 500)] } else { [(600, 100), (far, 500)] }
+  pending = with_moves(reservoir, [left, [(600, 80)]])
+  expect revise(reservoir, horizon_of(102.5, [45.0]), pending, minute(15)).schedules is some(next)
+    and next[0].last() == pending[0].last()
 }
 
 test "a noisy forecast every three hours keeps the pool in range, and seldom rewrites the orders" {
