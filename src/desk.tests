@@ -12,6 +12,7 @@ import ./reservoirs { Reservoir, River }
 import ./samples { left_gate, minute }
 import ./setup
 import ./sites { Site }
+import ./watcher
 
 with Fs, Disk, Disks, FileInfo, FileControl = FakeDisk.new(), Log = FakeLog.new()
 
@@ -27,14 +28,22 @@ fn Column.due(self, time: Moment) -> Int? {
   @orders.last_where(line => line.at <= time)?.opening_mm
 }
 
-// A real gate. `direction` is 0 until it first moves, and `moved` is then the time of `init`.
-data Machine { gate: Gate, opening_mm: Int, direction: Int = 0, moved: Moment }
+// A real gate. `direction` is 0 until it first moves, and `moved` is then the time of `init`. A
+// crew is at work on it from `crew_from` until its lock ends.
+data Machine {
+  gate: Gate,
+  opening_mm: Int,
+  direction: Int = 0,
+  moved: Moment,
+  crew_from: Moment = Moment.epoch(),
+}
 
 fn Machine.carry_out(edit self, column: Column, time: Moment) {
   ordered = column.due(time) else panic("a list begins with an order that's past")
   expect 0 <= ordered <= @gate.travel_mm
   if ordered == @opening_mm { return }
 
+  if @gate.locked_until is some(until) { expect time < @crew_from or time >= until }
   direction = (ordered - @opening_mm).sign()
   expect direction == @direction or time - @moved >= 1m * @gate.hold_minutes
   (@opening_mm, @direction, @moved) = (ordered, direction, time)
@@ -87,7 +96,22 @@ fn drawn_reservoir(edit rng: random.Rng) -> Reservoir {
   Reservoir { area_m2: 100_000.0, low_m: 100.0, high_m: 102.0, gates }
 }
 
-fn desk_after_forecasts(edit rng: random.Rng, reservoir: Reservoir) -> Desk {
+// Locks one gate for up to three hours, or removes its lock. The crew waits out the next five
+// minutes.
+fn Desk.change_lock(edit self, edit rng: random.Rng, reservoir: Reservoir) {
+  edit machine = @machines[rng.below(2)]
+  until = Clock.now() + 1s * rng.below(10_800)
+  machine.gate.locked_until = if rng.below(4) > 0 { until } else { none }
+  machine.crew_from = Clock.now() + 5m
+  described = Reservoir { ..reservoir, gates: @machines.map(each => each.gate) }
+  Fs.files["dam/reservoir.json"] = json.encode(described).into_bytes()
+}
+
+fn desk_after_forecasts(
+  edit rng: random.Rng,
+  reservoir: Reservoir,
+  has_locks: Bool = false,
+) -> Desk {
   gates = reservoir.gates
   Fs.files["dam/reservoir.json"] = json.encode(reservoir).into_bytes()
   Site.open("dam")
@@ -98,10 +122,15 @@ fn desk_after_forecasts(edit rng: random.Rng, reservoir: Reservoir) -> Desk {
   for _ in 0..20 {
     desk.work_until(Clock.now() + 1s * rng.below(2400))
     (now, was) = (Clock.now(), read_sheet())
-    io.save("dam/work/taken/latest", json.encode(drawn_forecast(edit rng, now)))
+    if has_locks and rng.below(4) == 0 { desk.change_lock(edit rng, reservoir) }
     site = Site.open("dam")
     var clock = site.load_timekeeper()
-    dispatch.use_forecast(site, "latest", edit clock)
+    expect watcher.try_putting_off(site, edit clock)
+    if not has_locks or rng.below(3) > 0 {
+      io.save("dam/work/taken/latest", json.encode(drawn_forecast(edit rng, now)))
+      dispatch.use_forecast(site, "latest", edit clock)
+    }
+
     for i, column in read_sheet().gates {
       expect_fair_revision(gates[i], was.gates[i], column, now)
     }
@@ -118,8 +147,7 @@ test "whatever forecasts arrive and when, the desk's gates keep their rules" (se
   _ = desk_after_forecasts(edit rng, reservoir)
 }
 
-test "whatever forecasts arrive and when, the river never rises too fast" (seed: u32) {
-  var rng = random.new(seed)
+fn expect_slow_rises(edit rng: random.Rng, has_locks: Bool) {
   plain = drawn_reservoir(edit rng)
   river = River {
     rise_m3s: plain.gates.sum(gate => gate.last_step_m3s()) + F64(rng.below(10)),
@@ -127,9 +155,21 @@ test "whatever forecasts arrive and when, the river never rises too fast" (seed:
     flood_top_m: 102.0 + F64(rng.below(10)) / 10.0,
   }
 
-  spills = desk_after_forecasts(edit rng, Reservoir { ..plain, river }).spills
+  spills = desk_after_forecasts(edit rng, Reservoir { ..plain, river }, has_locks).spills
   for i in 4..spills.size {
     expect spills[i] <= spills[i - 1] + 1e-9
       or spills[i - 4..i].all(earlier => spills[i] - earlier <= river.rise_m3s + 1e-9)
   }
+}
+
+test "whatever forecasts arrive and when, the river never rises too fast" (seed: u32) {
+  var rng = random.new(seed)
+  expect_slow_rises(edit rng, has_locks: false)
+}
+
+test "as locks come and go, no gate moves under its crew, and the other rules hold" (seed: u32) {
+  var rng = random.new(seed)
+  if rng.below(2) == 0 { return expect_slow_rises(edit rng, has_locks: true) }
+  reservoir = drawn_reservoir(edit rng)
+  _ = desk_after_forecasts(edit rng, reservoir, has_locks: true)
 }

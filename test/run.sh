@@ -110,3 +110,16 @@ wait_for logged 'archived forecast="floods"'
 logged 'warn: the outflow will be over the banks'
 logged 'orders revised forecast="floods"'
 if logged error; then cat log; exit 1; fi
+
+# A lock puts off a month of those orders, and the year is then planned around it.
+kill -TERM $watcher
+wait $watcher || true
+free=$(date -u -d '30 days' +%FT%H:00:00Z)
+sed -i "s/\"name\"/\"locked_until\": \"$free\", \"name\"/" dam/reservoir.json
+"$PROGRAM" watch dam 2> log &
+watcher=$!
+wait_for logged "info: put off gate=\"main\" until=\"$free\""
+forecast 101 "$year" > dam/drop/locked
+wait_for logged 'archived forecast="locked"'
+logged 'error: the pool will be over its flood top'
+if grep -qF "\"at\": \"$(date -u -d '15 days' +%F)" dam/desk/orders.json; then exit 1; fi
