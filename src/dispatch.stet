@@ -237,6 +237,8 @@ pub fn put_off_orders(site: Site, edit clock: Timekeeper) {
         or every schedule in pending { schedule.keeps_lock(start_from(time_now)) })
   }
 
+  claim if succeeds { Timekeeper.now never failed }
+
   // The order file is only written if there's something to put off. No order is changed that's due
   // within five minutes, or whose time has been seen to pass.
   claim before Site.save_orders(_, saved, _, deadline, _) {
