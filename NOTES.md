@@ -76,7 +76,8 @@
 ## With a lock
 - `"locked_until": null` is refused, like any other value that isn't a time.
 - An order that's due just as the gate is freed is merged with those that are put off.
-- If orders can't be put off at the start, because the clock is behind or the disk fails, that's tried again at each reading of drop/, and forecasts wait. Each try warns of the orders that can no longer change.
+- If orders can't be put off at the start, because the clock is behind or the disk fails, that's tried again at each reading of drop/, and forecasts wait. The start, and each try that isn't refused for the clock, warns of the orders that can no longer change.
 - Putting orders off forgets no past order.
 - If the pending orders already break the rise limit, putting off leaves the other gates' orders for the next forecast to revise.
 - A plan asks nothing of a locked gate, so no change is logged for it until it's free.
+- A lock may end at any time, however far off. One that ends in the last quarter hour of the year 9999, or later, gives the desk an order whose year is written as `+010000`.

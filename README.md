@@ -1,5 +1,5 @@
 # spill-orders
-Watches a folder for inflow forecasts, and revises a reservoir's pending spill orders to keep the pool between its target levels. It holds changes below a gate's hysteresis band, and never reverses a gate within its minimum hold. It can also protect the river below the dam. It runs on Linux.
+Watches a folder for inflow forecasts, and revises a reservoir's pending spill orders to keep the pool between its target levels. It holds changes below a gate's hysteresis band, and never reverses a gate within its minimum hold. It can also protect the river below the dam, and plan around a gate that's locked for a crew. It runs on Linux.
 
 ## Running it
 Build it with `stet build`. Then describe the reservoir, say where its gates stand, and start the watcher:
@@ -24,7 +24,7 @@ Standard error logs each change as `applied`, `held` or `refused`, with its reas
 
 | In the site's folder | What it is |
 |-|-|
-| reservoir.json | The pool's area and targets, each gate's travel, band, hold and flow when fully open, and any river's limits. It's read at the start |
+| reservoir.json | The pool's area and targets, each gate's travel, band, hold, flow when fully open and any lock, and any river's limits. It's read at the start |
 | drop/ | Where forecasts land |
 | desk/orders.json | Each gate's orders, in order of time |
 | archive/, rejected/ | Forecasts that were used, and files that couldn't be |
@@ -41,6 +41,21 @@ These folders have to be on one file system. A sender has to open its file afres
 **After a gate is moved by hand,** stop the watcher, remove desk/orders.json, run `init` again, and drop a new forecast, with the pool's present level. One that was issued over five minutes before `init` is rejected, since the program can't tell what the gates have spilled since then. Do the same if the watcher says that the orders don't fit an edited reservoir.json.
 
 **While the clock is over a minute behind** the latest time that the watcher has seen, forecasts wait, the order file is untouched, and each reading of drop/ logs an error with both times. The watcher remembers that time across restarts, and goes on once the clock has caught up. **After a clock that ran far ahead,** put it right, and then do as after a move by hand: a successful `init` starts this memory afresh. The program knows nothing of the time that passed while it was stopped, or of the desk's own clock. So if the clock is set back during a stop, but not to before that stop, an order that the desk has carried out can still be withdrawn.
+
+## Locking a gate
+Before a crew works on a gate, add the end of its lock to that gate in reservoir.json, and start the watcher again:
+
+    "locked_until": "2027-03-01T12:50:00Z"
+
+The gate is *free* from the first quarter hour at or after that time. `init` and `watch` fail if the value isn't a time, and name the gate.
+
+**As it starts, the watcher puts off the gate's orders** that are due before it's free, and logs `put off` with the gate and that time. In their place the gate gets one order as it's freed, to the opening that it would have had by then, or none if it already stands there. That's a meaningful change, whatever it does to the pool or the banks, so drop a forecast next to have the other gates make up for it. The other orders stay, except to keep these two rules, and then the log says `refused`:
+- A later order that would reverse within the new order's hold waits for that.
+- With a river, the freed gate opens in stages if the rise limit needs that, and gives way to the other gates' orders. Another gate's opening is cut short if it would still break the limit, as when it counted on the locked gate's closing.
+
+**Read the log before the crew goes in.** An order that's due within five minutes can no longer change, and nor can any while the clock is behind or the disk is failing. An order that's too near to change gets a warning with the gate and its time, and a failure gets an error, `will try again`.
+
+**Forecasts are planned with the gate standing still** until it's free, and the other gates make up for it as well as the planner can. A locked gate's opening never counts as draining the pool. Once the lock is past or removed, the gate is planned as any other. Orders that were put off aren't brought back, and the one that took their place stays pending until a forecast revises it.
 
 ## Protecting the river
 Add the river to reservoir.json, with all three numbers, and start the watcher again:
@@ -84,13 +99,19 @@ For every schedule that the program plans or accepts from the order file:
 - A gate never reverses within its hold after its last move. That includes the oldest order in the file: the forgotten orders and any revision of the kept ones keep the rules together.
 - The order file's text reads back as the very orders that were saved. So a hold outlasts revisions and restarts.
 
+For a locked gate:
+- No revision for a forecast, and no putting off, saves an order that can still change and that moves the gate while it's locked. Under such orders, the gate stands still until `locked_until`.
+- Once putting off has succeeded, the order file has no such order, and is synced. It's only replaced if it had one.
+- Putting off changes no order that's due in less than five minutes, or whose time the watcher has seen pass, and forgets none of those.
+- A reading of drop/ uses no forecast while putting off is still to be done. Keeping track of that from the watcher's start is only tested.
+
 For every forecast:
 - A revision starts from the orders in the file, and neither adds nor changes one that's due in less than five minutes by the clock. Whatever the clock shows, it never reaches back to the latest time that the watcher has seen.
 - A file is only judged, and the order file only replaced, if the clock is at most a minute behind that latest time. The time is saved before a file is judged.
 - A forecast is only planned for if those orders say where each gate has stood since five minutes after its issue, or earlier.
 - The plan is for the forecast's own level and hours, and then for what's recorded of earlier ones, for as long as that follows on.
 - A forecast is recorded once its orders are synced, and before it's archived. The record keeps all of its hours, and of earlier forecasts just the times that it doesn't cover, unless they were issued over 48 hours before it. The record reads back as it was saved.
-- The order file is only replaced after a revision, and with that revision's orders. It only leaves out orders that had been replaced, both by the clock and at the forecast's issue time. With a river, it also keeps those that were in force in the last hour.
+- Apart from putting off, the order file is only replaced after a revision, and with that revision's orders. It only leaves out orders that had been replaced, both by the clock and at the forecast's issue time. With a river, it also keeps those that were in force in the last hour.
 - The new file is only moved into place if, once it's written, the clock still shows at least a minute until any order that changed. If it no longer does once the file has been moved, an error is logged.
 - The forecast is archived only after any revised orders have been saved and synced. If the orders stand, they're synced first too.
 - A file is only taken from drop/ if it was seen to be whole JSON, or wasn't known to be open for writing. It has also just been read, or was unreadable for a reason that gets it rejected.
@@ -115,6 +136,9 @@ The order file is checked against each gate's travel, band and hold whenever it'
 - How well the plans protect the river. On drawn storms with the example's gates, which start shut, the planner stays within the banks whenever a steady rise of the outflow could, with 20 cm to spare. Otherwise its peak is at most 14 m³/s above the lowest at which such a rise would keep the flood top.
 - That the check for draining is right, against exact arithmetic, and that pending orders which drain the pool are revised. On drawn storms, the pool isn't drained if the planner could have kept the flood top without that from shut gates. Where open gates have to drain it for a sudden flood, and would keep the flood top as they stand, it falls no lower than if they shut just in time, with 20 cm to spare.
 - That the check of the rise limit is right, and that the limit holds at the desk across revisions and restarts. That pending orders which break it are warned of and revised.
+- Which orders take the place of those that are put off, that they keep the rise limit, the crew's warning and the refusals of a lock. The test that plays the desk also does so as locks come and go.
+- How well the other gates make up for a locked one. On drawn storms, a gate that's locked throughout gives the same levels as if its flow were other outflow. With one that's freed on the way, the planner does as well as above, by moving the free gates together or by a steady rise.
+- That every answer without a lock is as it was. The earlier tests are unchanged in what they expect.
 - The refusals of a river, the logged outflow, the banks' warning and the flood top's error.
 - That the check for a meaningful change follows the rules above, and isn't swayed by rounding. It's compared with a model in exact arithmetic, on drawn cases.
 - That the logged levels and the warning follow from all the forecasts that count. Drawn runs of forecasts are compared with that model.
