@@ -562,7 +562,7 @@ test "a gate that's freed in a flood doesn't take it to a needless peak" {
     and seen.highest_m3s <= 86.0
 }
 
-test "a storm that a steady rise would hold, as the gates are freed, is held with no higher a peak" (
+test "a storm that a steady rise would hold as gates are freed is held, with no higher a peak" (
   seed: u32,
 ) {
   var rng = random.new(seed)
