@@ -93,6 +93,8 @@ New orders have to make a meaningful change by one measure, and do no worse over
 - One of several in the hours that count. The plan is chosen for the greatest, and may not suit the others as well.
 
 ## What's proved
+The *cutoff* is the first time at which an order can still change: the first quarter hour that's at least five minutes away. It's proved to be at least five minutes away. That it's no later than that quarter hour is only tested.
+
 For every schedule that the program plans or accepts from the order file:
 - Every opening lies between zero and the gate's full travel.
 - A gate's opening at any time either stays as it was, or changes by at least its band.
@@ -100,15 +102,15 @@ For every schedule that the program plans or accepts from the order file:
 - The order file's text reads back as the very orders that were saved. So a hold outlasts revisions and restarts.
 
 For a locked gate:
-- No revision for a forecast, and no putting off, saves an order that can still change and that moves the gate while it's locked. Under such orders, the gate stands still until `locked_until`.
-- Once putting off has succeeded, the order file has no such order, and is synced. It's only replaced if it had one.
+- Whenever a forecast or putting off saves new orders, the gate stands still from the cutoff until `locked_until`. An order before the cutoff can still move it.
+- Once putting off has succeeded, the order file is synced, and has no order from the cutoff on that moves the locked gate. The file is only replaced if it had one.
 - Putting off changes no order that's due in less than five minutes, or whose time the watcher has seen pass, and forgets none of those.
-- A reading of drop/ uses no forecast while putting off is still to be done. Keeping track of that from the watcher's start is only tested.
+- No forecast is used while putting off is marked as still to be done. That the watcher marks this rightly from its start is only tested.
 
 For every forecast:
 - A revision starts from the orders in the file, and neither adds nor changes one that's due in less than five minutes by the clock. Whatever the clock shows, it never reaches back to the latest time that the watcher has seen.
 - A file is only judged, and the order file only replaced, if the clock is at most a minute behind that latest time. The time is saved before a file is judged.
-- A forecast is only planned for if those orders say where each gate has stood since five minutes after its issue, or earlier.
+- A forecast is only planned for if the orders in the file say where each gate has stood since five minutes after its issue, or earlier.
 - The plan is for the forecast's own level and hours, and then for what's recorded of earlier ones, for as long as that follows on.
 - A forecast is recorded once its orders are synced, and before it's archived. The record keeps all of its hours, and of earlier forecasts just the times that it doesn't cover, unless they were issued over 48 hours before it. The record reads back as it was saved.
 - Apart from putting off, the order file is only replaced after a revision, and with that revision's orders. It only leaves out orders that had been replaced, both by the clock and at the forecast's issue time. With a river, it also keeps those that were in force in the last hour.
@@ -118,13 +120,13 @@ For every forecast:
 - Once the use of a forecast fails, that reading of drop/ takes and uses no other. A failure to move a bad file to rejected/ is only logged, and fails nothing.
 - The watcher removes no file but its draft of the orders, and replaces none but the order file, work/latest-issue, work/latest-time and work/timeline. `init` removes only work/latest-time and work/latest-issue, and only once it has written the order file.
 
-**Where the proofs stop.** They're about orders, and not about what a gate really does. They take it that the clock agrees with the desk's, and that nobody else edits the order file or changes a gate in reservoir.json. They say which file calls are made and in what order, and not what a crash leaves. Nothing limits how long the last rename itself takes: if a hung disk holds that up for over a minute, an order can be late. The log then has an error, and the gates should be checked against the order file.
+**Where the proofs stop.** They're about orders, and not about what a gate really does. They start from the values that the program has read, so reading reservoir.json, its locks and the forecasts is only tested. So is that a good forecast gets used, and isn't rejected or left waiting. The proofs take it that the clock agrees with the desk's, and that nobody else edits the order file or changes a gate in reservoir.json. They say which file calls are made and in what order, and not what a crash leaves. Nothing limits how long the last rename itself takes: if a hung disk holds that up for over a minute, an order can be late. The log then has an error, and the gates should be checked against the order file.
 
 ## What's checked on every forecast
-A revision is only used if the program's model of the pool says that it does better than the pending orders, and that the change is meaningful. It's proved that this check decides, and without a river, that a plan which passes it is never passed over for one that doesn't.
+The planner tries several plans, and proposes one. That's only used if the program's model of the pool and the river says that it's a meaningful change. Otherwise the pending orders stand. It's proved that this check decides, and without a river, that a plan which passes it is never passed over for one that doesn't. How good the plans are is only tested.
 
 With a river, it's proved that by the program's own checks:
-- A revision is only used if it keeps the rise limit, given the orders in the file.
+- A forecast's revision is only used if it keeps the rise limit, given the orders in the file. For putting off, that's only tested.
 - Unless the pending orders break that limit, a revision does better by the first of the four measures by which it differs by more than rounding. So it's only worse overall for the river if it's better for the flood top or drains the pool less. And it only drains a pool that the pending orders wouldn't if it's better for the flood top.
 - If the plan that's proposed drains the pool, it does better by the flood top than every plan that's tried and doesn't.
 - If any plan that's tried is within the banks, keeps the pool at or under the flood top and doesn't drain it, so is the one that's proposed. Apart from that, a meaningful plan that doesn't drain the pool is never passed over for one that would be held.
@@ -132,7 +134,7 @@ With a river, it's proved that by the program's own checks:
 The order file is checked against each gate's travel, band and hold whenever it's read.
 
 ## What's only tested
-- The model of the pool, and how well the plans keep it between its targets. On drawn cases, the planner keeps it between them whenever that can be done, with 1 cm to spare, by moving the gates together and a whole hold apart. It may miss a plan that moves them separately. If the pool can't be kept between its targets, the plan is a heuristic's, and with long holds it may be far from the best.
+- The model of the pool, and how well the plans keep it between its targets. On drawn cases, the planner keeps it between them whenever that can be done, with 1 cm to spare, by moving the gates together and a whole hold apart. It may miss a plan that moves them separately. If the pool can't be kept between its targets, even if it only starts a little outside them, the plan is a heuristic's. With long holds, that may miss the targets by meters where one order would bring the pool back.
 - How well the plans protect the river. On drawn storms with the example's gates, which start shut, the planner stays within the banks whenever a steady rise of the outflow could, with 20 cm to spare. Otherwise its peak is at most 14 m³/s above the lowest at which such a rise would keep the flood top.
 - That the check for draining is right, against exact arithmetic, and that pending orders which drain the pool are revised. On drawn storms, the pool isn't drained if the planner could have kept the flood top without that from shut gates. Where open gates have to drain it for a sudden flood, and would keep the flood top as they stand, it falls no lower than if they shut just in time, with 20 cm to spare.
 - That the check of the rise limit is right, and that the limit holds at the desk across revisions and restarts. That pending orders which break it are warned of and revised.
