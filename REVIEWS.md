@@ -36,3 +36,46 @@ README.md or NOTES.md allows each of these, but each could hurt. The worst is fi
 5. **Waiting forecasts are used in the order of their files' times, and not of their issue.** With the watcher stopped, copy in a calm three-hour update, and then the 18-hour flood forecast from half an hour before it. The flood is rejected as superseded, and no gate opens. Should those that wait together be used in order of issue?
 6. **A lock "until further notice" gives the desk a date that it may not be able to read.** With `9999-12-31T23:59:59Z` and an opening to put off, the order file has `+010000-01-01T00:00:00.000Z`, which isn't RFC 3339. It's still there after the lock is removed and a forecast is used. Should such a lock be refused?
 7. **A sender that keeps its file open loses forecasts in silence.** I wrote a calm forecast, and then a flood through the same open file. The flood was never used, and nothing was logged. Should a file that's known to be open for writing get a warning?
+
+## 2027-01-07, second review, at 28c6cc6
+This looks where the review above didn't, and its bug is still open. All of it was run on the built program. Inputs use the example reservoir with its own holds, which are over, and with no river or pending orders unless they say otherwise. A forecast is issued on a quarter hour, and dropped within ten minutes. "The river" is as above.
+
+### What I tried
+- A failing disk: about 390 runs with a river and a lock, in each of which a file call was made to fail, followed by a restart if need be. Each forecast was archived once, with sound orders and the lock kept. This led to bug 2.
+- 1,000 runs of ten noisy forecasts each, in which the pool followed the program's own orders through storms. Plans that missed a limit were compared with simple ones that keep the same holds and rise limit. This led to bug 1.
+- About 9,000 forecasts on 800 extreme sites: one to eight gates of 2 to 100,001 notches, holds from none to a day, tiny and huge pools, rivers at their least rise limit, locks, and forecasts that were hours old. None panicked, hung, or broke a notch, hold, lock or rise rule.
+- Each of drop/, desk/, work/ and archive/ as a link, on the same file system and on another. An order file that's a link, or has its own group and mode. `nohup`, and SIGTERM during a sync.
+- File names that aren't UTF-8, repeated, unknown and null fields, and a correction whose issue time has nanoseconds.
+
+I didn't try a power loss or a real network share.
+
+### Bugs
+**1. With no river, open gates are shut just as a flood arrives, and their holds then keep them shut.** This happens when the pool is near its low target, which is where the program's own plans put it ahead of a flood. In both cases below, the program shuts both gates fully at the first quarter hour that can change. It opens left fully an hour later, and right after two.
+
+| | First case | Second case |
+|-|-|-|
+| The gates stand at | left 800, right 1200 | left 1000, right 1500 |
+| `level_m` | 99.9 | 100.18 |
+| Hourly inflow | 2 hours of 100, 10 of 120, 12 of 60 | 56, 70, 86, 103, 119, 133, 143, 148, 147, 142, 132, 118, 104, 88, 74, 61, 50, 41, 33, 27, 22, 19, 16, 14 |
+| The program's plan gives | 99.90 to **102.97** | 100.08 to **103.20** |
+| A better plan | Open both fully. After 12 hours, close to 600 and 880 | Close to 200 and 1360 for two hours, and then open both fully. After 17 hours, close to 300 and 480 |
+| That gives | 99.90 to 101.53 | 100.01 to 102.43 |
+
+The right answer is a plan like the better ones, since SPEC.md asks for the openings that keep the pool between its targets. Their levels are the program's own, with those orders pending. In the first case the pool is already rising with the gates as they stand, and need never pass the high target. From 99.95, that forecast gets a plan that peaks at 101.99. Dropping it again at 99.9 leaves the bad plan standing.
+
+In the runs of noisy forecasts, 5 of about 1,100 on the example without a river left orders that were over 20 cm worse than a simple plan's. The log does warn of the targets, and README.md says that such a plan "is a heuristic's", but it only expects a large miss with long holds. No owner would accept shutting the spillway against an inflow of 100 m³/s.
+
+The bug in the review above doesn't need long holds either. With `area_m2` 200000, shut gates, level 102.3 and 24 hours of inflow 3, both gates open fully and the pool falls to **99.46**. Right at 800 mm for two hours leaves it no lower than 101.19.
+
+**2. If a sync fails just after the order file is replaced, the change is never logged, and the log says that the orders stand.** With shut gates, drop level 101.5 with twelve hours of inflow 90, and have the sync of desk/ fail once. I used `strace -f -e trace=fsync -e inject=fsync:error=EIO:when=12 tmp/main watch dam`, though the number may vary.
+- The desk's file now opens the gates to 900 and 1360 mm. The log has `will try again`, and then only `held`, `orders stand` and `archived`.
+- The same goes for a lock (`when=10`). Left's opening was put off, and its closing was delayed by 45 minutes for the hold. The log had `will try again`, and never `put off` or `refused`.
+
+The right answer is that the log tells of each change that the desk got, as README.md and the ticket say. An operator who reads it would think that no gate is about to open. The orders themselves were right.
+
+### For the owner to decide
+README.md or NOTES.md allows each of these, but each could hurt. The worst is first.
+
+1. **A forecast that's sent again undoes its own correction.** With shut gates and level 101.5, drop twelve hours of inflow 5, and then a correction to 90 with the same issue time. Then drop the first again, as a sender that retries might. The flood's orders are withdrawn, with no warning. Should a copy of a forecast that's since been corrected be rejected?
+2. **The banks' warning can give a past time, and hide the flood that's to come.** With the river, both gates were fully open, and closed to 0 and 400 mm an hour before the first quarter hour that can change. Drop a forecast that was issued an hour before they closed, with level 101.5 and 2 hours of inflow 90, 16 of 20, 10 of 110 and 8 of 20. The plan goes over the banks again in 16 hours, but the one warning gives only the forecast's issue time. Should it also give the next time that the outflow goes over?
+3. **A pool that's over the flood top, and already falling, sends the river over its banks.** With the river, the gates stand at 500 and 1200 mm, which just fills the banks. Level 103.2 with 24 hours of inflow 60 raises the outflow to 90. With `area_m2` 3000000, shut gates and an inflow of only 5, it goes to 82. Both are warned of. Is getting under the flood top sooner worth a flood downstream?
