@@ -198,6 +198,47 @@ test "the pool is kept between its targets if moving the gates together can do t
   }
 }
 
+// ## A pool that's outside its targets, or has to go outside them
+
+fn expect_levels_within(case: Case, lowest_m: F64, highest_m: F64) {
+  levels = case.levels(orders_after(case))
+  expect levels.min_by(level => level) is some(lowest) and lowest >= lowest_m
+  expect levels.max_by(level => level) is some(highest) and highest <= highest_m
+}
+
+test "open gates aren't shut against a flood, when the pool is just below its low target" {
+  reservoir = example_reservoir()
+  var inflows = List<Flow>()
+  for (hours, flow) in [(2, 100.0), (10, 120.0), (12, 60.0)] { inflows.grow_by(hours, flow) }
+  pending = standing_at(reservoir, [800, 1200])
+  case = Case { reservoir, forecast: forecast_of(99.9, inflows), pending }
+  expect_levels_within(case, 99.8, 102.25)
+}
+
+test "open gates aren't shut against a flood, when the pool is just above its low target" {
+  reservoir = example_reservoir()
+  forecast = forecast_of(100.18, [
+    56.0, 70.0, 86.0, 103.0, 119.0, 133.0, 143.0, 148.0, 147.0, 142.0, 132.0, 118.0, 104.0, 88.0,
+    74.0, 61.0, 50.0, 41.0, 33.0, 27.0, 22.0, 19.0, 16.0, 14.0,
+  ])
+  case = Case { reservoir, forecast, pending: standing_at(reservoir, [1000, 1500]) }
+  expect_levels_within(case, 99.8, 102.65)
+}
+
+test "on a calm day, a pool that's a little high is neither left to rise nor drained" {
+  var reservoir = example_reservoir()
+  (holds, area_m2, level_m, inflow) = each(
+    ([360, 360], 4e5, 102.1, 10.0),
+    ([360, 360], 4e5, 102.1, 20.0),
+    ([240, 240], 4e5, 102.3, 10.0),
+    ([60, 120], 2e5, 102.3, 3.0),
+  )
+  reservoir.area_m2 = area_m2
+  for i, edit gate in reservoir.gates { gate.hold_minutes = holds[i] }
+  forecast = forecast_of(level_m, List.filled(24, inflow))
+  expect_levels_within(Case { reservoir, forecast, pending: closed_gates(reservoir) }, 99.8, 102.35)
+}
+
 // ## With a river
 
 // The right gate opens for the forecast, and is in its hold when the left one is due to open.
