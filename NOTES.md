@@ -27,14 +27,14 @@
 - The pool has one surface area, and a gate's flow is in proportion to its opening, whatever the level.
 - No flood overrides a gate's hold.
 - A hold counts from the order's time, so it should include the time that the gate takes to travel.
-- Orders fall on the quarter hours. Without a river, all gates that are free aim for the same share of their travel.
+- Orders fall on the quarter hours. Without a river, all gates that are free aim for the same share of their travel. A plan that clearly beats the usual one may leave that share, to pass a flow between two others.
 - While the pending orders keep the pool between its targets, and keep any river's limits, every change is held, however large.
 - Doing better overall means a smaller sum, over time, of the squared distance outside the targets. That sum goes by the level at each quarter hour and at the end of each forecast hour that counts. The gain, "throughout" and the logged levels go by every moment.
 - "Throughout" includes the level that a forecast starts from. If that's even a millimeter outside the targets, new orders have to gain the limit in README.md.
 - Of the plans that the planner tries, it uses the best that's meaningful, even if one that gains too little does better overall.
 - A repeated forecast is judged like any other, so it can still revise the orders.
 - A pool that's outside its targets only by rounding gets no warning. Nor does one that starts outside them and is back by the first quarter hour.
-- A plan aims to stay a tenth of the range inside each target, and goes nearer if the holds or the notches leave no other way. It doesn't draw the pool below the low target on purpose, even before a flood that can't be held.
+- A plan aims to stay a tenth of the range inside each target, and goes nearer if the holds or the notches leave no other way, or to clearly beat a plan that doesn't. It doesn't draw the pool below the low target on purpose, even before a flood that can't be held. The exception is a plan that clearly beats one which goes at least as low. It's then sought with no dip first, and then with one of 20, 40, 80 cm and so on.
 - After `init`, a gate waits for its hold before it moves either way, since its last move is unknown.
 - A forecast from before `init` is rejected even if no gate has moved since its issue.
 - A gate stays at its last opening until a new order. Pending orders beyond the last hour that counts are kept.

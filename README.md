@@ -36,6 +36,12 @@ These folders have to be on one file system. A sender has to open its file afres
 
 **The order file is only rewritten for a meaningful change.** Without a river, new orders have to do better by the pool overall, by more than rounding. If they keep the pool between its targets throughout, from the forecast's own level to the end of the last hour that counts, that's enough. Otherwise, at some time they also have to leave it at least **1 cm** less far outside its targets than the pending orders would. Where all the gates, fully open, pass less than 1 cm of the pool's depth in a quarter hour, that smaller depth is the limit. Any other change is logged as held, the logged levels and the warning are those of the orders that stand, and the forecast is archived.
 
+**Without a river, no simple plan should clearly beat the program's,** even if the pool starts outside its targets or can't be kept between them. A *simple* plan moves the gates at the same times, to any notches, with the longest of their holds between moves. It *clearly beats* another if it does better overall, goes no further outside either target, and goes at least 20 cm less far outside one. The planner searches for such a plan, and uses the best that it finds. That may take the pool right to a target, with no room for forecast error. It may still miss:
+- A plan that isn't simple, such as one that moves a gate with a short hold more often than the others.
+- One that gains less than 20 cm at the pool's highest and lowest, however much better it is at other times. So a pool that starts high and hardly rises may stay high, and the greatest flood in the hours that count may hide a poor plan for a lesser one.
+- One that goes further outside one target, however much it gains at the other.
+- One that only just qualifies, since the search tells apart only about 500 levels and 128 flows. It tells fewer apart in a forecast of over about four days, and in one of a year, about 80 and 20 with the example's holds. With holds of days as well, it may then miss by meters.
+
 **Openings are notches:** the multiples of the gate's band, and its full travel. A multiple that's less than a band from the top is left out.
 
 **After a gate is moved by hand,** stop the watcher, remove desk/orders.json, run `init` again, and drop a new forecast, with the pool's present level. One that was issued over five minutes before `init` is rejected, since the program can't tell what the gates have spilled since then. Do the same if the watcher says that the orders don't fit an edited reservoir.json.
@@ -134,7 +140,8 @@ With a river, it's proved that by the program's own checks:
 The order file is checked against each gate's travel, band and hold whenever it's read.
 
 ## What's only tested
-- The model of the pool, and how well the plans keep it between its targets. On drawn cases, the planner keeps it between them whenever that can be done, with 1 cm to spare, by moving the gates together and a whole hold apart. It may miss a plan that moves them separately. If the pool can't be kept between its targets, even if it only starts a little outside them, the plan is a heuristic's. With long holds, that may miss the targets by meters where one order would bring the pool back.
+- The model of the pool, and how well the plans keep it between its targets. On drawn cases, the planner keeps it between them whenever that can be done, with 1 cm to spare, by moving the gates together and a whole hold apart.
+- That no simple plan clearly beats the program's. Drawn forecasts of a day, for the example's gates with holds of up to six hours, are compared with every simple plan. On those, the search only replaces a plan with one that clearly beats it.
 - How well the plans protect the river. On drawn storms with the example's gates, which start shut, the planner stays within the banks whenever a steady rise of the outflow could, with 20 cm to spare. Otherwise its peak is at most 14 m³/s above the lowest at which such a rise would keep the flood top.
 - That the check for draining is right, against exact arithmetic, and that pending orders which drain the pool are revised. On drawn storms, the pool isn't drained if the planner could have kept the flood top without that from shut gates. Where open gates have to drain it for a sudden flood, and would keep the flood top as they stand, it falls no lower than if they shut just in time, with 20 cm to spare.
 - That the check of the rise limit is right, and that the limit holds at the desk across revisions and restarts. That pending orders which break it are warned of and revised.

@@ -222,13 +222,14 @@ test "a flood that's forecast again leaves the orders alone, if new ones would g
   expect names_in("archive").size == 2
 }
 
-test "a flood that's forecast again leaves the orders alone, if new ones would gain 1.8 mm" {
+test "a flood that's forecast again leaves the orders alone, if new ones would gain under 1 cm" {
   site = open_site()
+  (level_m, calm_hours, reason) = each((100.5, 7, no_gain), (100.6, 5, small_gain))
   forecast =
-    forecast_of(100.5, [20.0, 20.0, 20.0, 20.0, 20.0, 20.0, 20.0, 180.0, 180.0, 180.0, 180.0, 20.0])
+    forecast_of(level_m, List.filled(calm_hours, 20.0) + [180.0, 180.0, 180.0, 180.0, 20.0])
   use_next(site, "first", forecast)
   expect was_logged("orders revised")
-  expect_held(site, forecast, small_gain)
+  expect_held(site, forecast, reason)
 }
 
 test "orders that bring the pool back sooner are used, though its highest level is the same" {

@@ -7,7 +7,8 @@
 // before any that isn't, since that one would be held.
 //
 // The rule doesn't foresee that a move starts a hold. So if all its plans take the pool outside its
-// targets, the planner searches for one that doesn't.
+// targets, the planner searches for one that doesn't. Failing that, it has ./rescue look for one
+// that goes clearly less far outside them.
 //
 // Nor does it foresee a river's limits. Plans for those come from ./floods, and ./shortlists
 // chooses among them.
@@ -18,7 +19,8 @@ import ./gains { Baseline, Gain, Judgement }
 import ./gates { Gate, Millimeters }
 import ./horizons { Horizon }
 import ./pool { Outlook, Step, step_length }
-import ./reservoirs { Reservoir, River }
+import ./rescue
+import ./reservoirs { Bounds, Reservoir, River }
 import ./rises { Ramp }
 import ./schedules { Schedule }
 import ./search { Setting }
@@ -36,6 +38,9 @@ const guards = [12h, 4h, 1h]
 
 // The corridor stays this share of the targets' range away from each, as room for forecast noise.
 const margin = 0.1
+
+// A plan that goes outside the targets gives way to one that goes this much less far.
+const clear_gain_m = 0.2
 
 // A flood's plans follow these rules, and each is tried with and without that margin.
 const flood_rules = [
@@ -95,7 +100,8 @@ pub fn propose(
 
   course = Course.new(reservoir, horizon, pending)
   as_is = Baseline.new(reservoir, horizon, pending, start)
-  river = reservoir.river else return usual_plan(course, as_is, start)
+  river =
+    reservoir.river else return rescued(usual_plan(course, as_is, start), course, as_is, start)
 
   // In a flood that isn't safe, a usual plan could do better just by overshooting the low target.
   var plans = flood_plans(course, river, as_is, start)
@@ -134,6 +140,65 @@ fn usual_plan(course: Course, as_is: Baseline, start: Moment) -> Proposal {
   settings = search.plan(course.reservoir, course.horizon, as_is.pending, start) else return by_rule
   searched = follow(course, :settings(settings), as_is, start)
   if searched.rank() < by_rule.rank() { searched } else { by_rule }
+}
+
+// Returns this plan, unless one is found that does better overall within narrower levels.
+fn rescued(take usual: Proposal, course: Course, as_is: Baseline, start: Moment) -> Proposal {
+  proved require are_drafts_of(usual.drafts, as_is.pending, start)
+  claim are_drafts_of(result.drafts, as_is.pending, start)
+  claim result.is_no_worse_than(old usual)
+  claim after follow(_, _, _, _) returned tried { result.is_no_worse_than(tried) }
+
+  var best = usual
+  loop {
+    best = rescue_of(best, course, as_is, start) else return best
+  }
+}
+
+fn rescue_of(plan: Proposal, course: Course, as_is: Baseline, start: Moment) -> Proposal? {
+  claim if result is some(better) {
+    are_drafts_of(better.drafts, as_is.pending, start) and better.beats(plan)
+  }
+
+  claim after follow(_, _, _, _) returned tried { (result else plan).is_no_worse_than(tried) }
+
+  reservoir = course.reservoir
+  margin_m = (reservoir.high_m - reservoir.low_m) * margin
+
+  // A plan that would be held leaves the pending orders in force.
+  to_beat = if plan.gain is :meaningful { plan.outlook } else { as_is.outlook }
+  for within in narrower_levels(reservoir, to_beat) {
+    settings =
+      rescue.plan(reservoir, course.horizon, as_is.pending, start, within, margin_m) else continue
+    other = follow(course, :settings(settings), as_is, start)
+    if other.beats(plan) { return other }
+  }
+
+  none
+}
+
+// Returns levels that go no further outside either target than this outlook does, and clearly less
+// far outside one. A plan would use any room below the low target to draw the pool down ahead of a
+// flood, so the levels that leave it the least come first.
+fn narrower_levels(reservoir: Reservoir, outlook: Outlook) -> List<Bounds> {
+  dip_m = max(reservoir.low_m - outlook.lowest_m, 0.0)
+  high_m = max(outlook.highest_m, reservoir.high_m)
+  var narrower = List<Bounds>(), room_m = 0.0
+  while room_m < dip_m - clear_gain_m {
+    narrower.push(Bounds { low_m: reservoir.low_m - room_m, high_m })
+    room_m = max(2.0 * room_m, clear_gain_m)
+  }
+
+  low_m = reservoir.low_m - dip_m
+  if dip_m >= clear_gain_m {
+    narrower.push(Bounds { low_m: low_m + clear_gain_m, high_m })
+  }
+
+  if high_m - reservoir.high_m >= clear_gain_m {
+    narrower.push(Bounds { low_m, high_m: high_m - clear_gain_m })
+  }
+
+  narrower
 }
 
 pub spec fn are_drafts_of(drafts: [Draft], pending: [Schedule], start: Moment) -> Bool {

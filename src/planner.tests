@@ -6,9 +6,10 @@ import ./ladders { first_where }
 import ./reservoirs { River }
 import ./revisions
 import ./rises
+import ./simple_plans { drawn_case }
 import ./samples {
   closed_gates, example_reservoir, forecast_of, minute, river_reservoir, schedule_with, standing_at,
-  storm, with_lock,
+  storm, with_lock, with_moves,
 }
 
 fn from_closed(forecast: Forecast, reservoir: Reservoir = example_reservoir()) -> Proposal {
@@ -83,6 +84,15 @@ fn plans_for(case: Case) -> List<Proposal> {
   plans
 }
 
+fn usual_plan_for(case: Case) -> Proposal {
+  course = Course.new(case.reservoir, case.horizon(), case.pending)
+  usual_plan(
+    course,
+    Baseline.new(case.reservoir, case.horizon(), case.pending, minute(15)),
+    minute(15),
+  )
+}
+
 fn move_count(plan: Proposal) -> Int { plan.schedules().sum(schedule => schedule.orders.size) }
 
 test "of the plans that keep the pool between its targets, the one with fewest moves is used" {
@@ -106,10 +116,17 @@ test "a meaningful plan is used, though one that gains too little does better ov
   reservoir = example_reservoir()
   var inflows = List<Flow>()
   for (hours, flow) in [(7, 10.0), (6, 200.0), (5, 20.0)] { inflows.grow_by(hours, flow) }
-  pending = from_closed(forecast_of(101.2, inflows)).schedules()
+  first = Case {
+    reservoir,
+    forecast: forecast_of(101.2, inflows),
+    pending: closed_gates(reservoir),
+  }
+
+  pending = usual_plan_for(first).schedules()
   case = Case { reservoir, forecast: forecast_of(101.204, inflows), pending }
   expect plans_for(case).min_by(plan => plan.outlook.miss) is some(best)
     and case.worth(best.schedules()) is :too_small
+  expect case.worth(usual_plan_for(case).schedules()) is :meaningful
   expect revisions.revise(reservoir, case.horizon(), pending, minute(15)).schedules is some(next)
     and case.worth(next) is :meaningful
 }
@@ -237,6 +254,46 @@ test "on a calm day, a pool that's a little high is neither left to rise nor dra
   for i, edit gate in reservoir.gates { gate.hold_minutes = holds[i] }
   forecast = forecast_of(level_m, List.filled(24, inflow))
   expect_levels_within(Case { reservoir, forecast, pending: closed_gates(reservoir) }, 99.8, 102.35)
+}
+
+// Returns how far the pool goes below its low target, and how far above its high one.
+fn excesses(case: Case, orders: [Schedule]) -> (F64, F64) {
+  var below_m = 0.0, above_m = 0.0
+  for level in case.levels(orders) {
+    (below_m, above_m) = (max(below_m, 100.0 - level), max(above_m, level - 102.0))
+  }
+
+  (below_m, above_m)
+}
+
+test "the usual plan only gives way to one that clearly beats it" (seed: u32) {
+  var rng = random.new(seed)
+  holds = [[60, 120], [240, 240], [360, 360]][rng.below(3)]
+  case = drawn_case(edit rng, holds)
+  usual = usual_plan_for(case)
+  as_was = if usual.gain is :meaningful { usual.schedules() } else { copy case.pending }
+  orders = orders_after(case)
+  if orders == as_was { return }
+
+  expect Case { ..case, pending: as_was }.worth(orders) is :meaningful
+  ((below_m, above_m), (was_below_m, was_above_m)) =
+    (excesses(case, orders), excesses(case, as_was))
+  expect below_m <= was_below_m + 1e-6 and above_m <= was_above_m + 1e-6
+  expect max(was_below_m - below_m, was_above_m - above_m) >= 0.2 - 1e-6
+}
+
+// The pending orders draw the pool down to 98.59 m, and then shut left in the flood. A plan that
+// went down to 98.8 m would do better still.
+test "a dip in the pending orders is no reason to draw the pool down nearly as far" {
+  reservoir = example_reservoir()
+  var inflows = List<Flow>()
+  for (hours, flow) in [(4, 60.0), (6, 200.0), (6, 60.0)] { inflows.grow_by(hours, flow) }
+  pending = with_moves(reservoir, [[(-600, 1000), (480, 0)], [(-600, 1500)]])
+  expect_levels_within(
+    Case { reservoir, forecast: forecast_of(100.1, inflows), pending },
+    99.19,
+    104.6,
+  )
 }
 
 // ## With a river

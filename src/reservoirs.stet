@@ -81,6 +81,8 @@ pub data Bounds { low_m: F64, high_m: F64 }
 pub fn Reservoir.targets(self) -> Bounds { Bounds { low_m: @low_m, high_m: @high_m } }
 pub fn River.under_top(self) -> Bounds { Bounds { low_m: -F64.infinity(), high_m: @flood_top_m } }
 
+pub fn Bounds.has(self, level: F64) -> Bool { @low_m <= level <= @high_m }
+
 // Returns how many meters the level is beyond the bounds, or 0 if it's between them.
 pub fn Bounds.miss(self, level: F64) -> F64 {
   if level > @high_m { level - @high_m } else if level < @low_m { @low_m - level } else { 0.0 }

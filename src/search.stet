@@ -17,7 +17,7 @@ const shares = 20
 const margins = [0.1, 0.05, 0.02, 0.001]
 
 // Going back and going forward round a level differently, though by far less than this.
-const rounding_m = 1e-7
+pub const rounding_m = 1e-7
 
 // An opening for each gate, and what they spill together. Any locks allow it from the quarter hour
 // `first` on.
@@ -32,8 +32,8 @@ pub fn plan(
 ) -> List<Setting>? {
   (level_m, quarters) = pool.quarters_from(reservoir, horizon, pending, start)
   past = pending.map(schedule => schedule.before(start))
-  movable = past.filter(schedule => not schedule.gate.is_locked_at(horizon.ends_at() - 1us))
-  hold = max(quarters_in(try movable.map(schedule => schedule.gate.hold()).max()), 1)
+  movable = movable_in(past, horizon)
+  hold = try longest_hold(movable)
   settings = settings_of(reservoir, past, start)
   choices = first_choices(past, movable, start, settings, hold)
   for margin in margins {
@@ -46,7 +46,17 @@ pub fn plan(
   none
 }
 
-fn quarters_in(span: Duration) -> Int { span.micros().ceil_div(step_length.micros()) }
+// Leaves out the gates that are locked throughout.
+pub fn movable_in(past: [Schedule], horizon: Horizon) -> List<Schedule> {
+  past.filter(schedule => not schedule.gate.is_locked_at(horizon.ends_at() - 1us))
+}
+
+// Returns the quarter hours between two moves of these gates, or none if there are no gates.
+pub fn longest_hold(movable: [Schedule]) -> Int? {
+  max(quarters_in(try movable.map(schedule => schedule.gate.hold()).max()), 1)
+}
+
+pub fn quarters_in(span: Duration) -> Int { span.micros().ceil_div(step_length.micros()) }
 
 fn settings_of(reservoir: Reservoir, past: [Schedule], start: Moment) -> List<Setting> {
   var settings = List<Setting>()

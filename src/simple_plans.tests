@@ -38,7 +38,7 @@ fn flows_at(case: Case, quarter: Int) -> List<Int> {
 }
 
 // Returns the least sum of squared excesses of any simple plan that keeps the pool within these
-// levels, or infinity if none does. The forecast is issued at minute 0, and no gate is in its hold.
+// levels, or infinity if none does. The forecast is issued at minute 0.
 fn least_miss(case: Case, lowest_m: F64, highest_m: F64) -> F64 {
   if not lowest_m <= case.forecast.level_m <= highest_m { return F64.infinity() }
 
@@ -51,13 +51,15 @@ fn least_miss(case: Case, lowest_m: F64, highest_m: F64) -> F64 {
 
   standing = units(case.pending.sum(schedule => schedule.flow_at(minute(0))))
   hold = case.reservoir.gates.map(gate => gate.hold_minutes / 15).max() else panic("it has gates")
+  stood = (minute(0) - case.pending[0].orders[0].at).seconds() / 900
+  first_move = max(hold - stood, 1)
 
   // By the quarter hour of a move, and then by the units that were spilled before it.
   var least = List.filled(end + 1, List.filled(125 * end + 1, F64.infinity()))
   least[0][0] = 0.0
   for moved in 0..end {
     (flows, wait) = if moved == 0 {
-      ([standing].sorted(), 1)
+      ([standing].sorted(), first_move)
     } else {
       (flows_at(case, moved), hold)
     }
@@ -114,9 +116,10 @@ fn drawn_inflows(edit rng: random.Rng) -> List<Flow> {
   inflows[..24]
 }
 
-// The pool often starts near or beyond a target. A gate may be locked for some of the day, and the
-// pending orders may be those for another forecast.
-fn drawn_case(edit rng: random.Rng, holds: [Int]) -> Case {
+// The pool often starts near or beyond a target. A gate may be locked for some of the day, the
+// gates may be in the hold that follows init, and the pending orders may be those for another
+// forecast.
+pub fn drawn_case(edit rng: random.Rng, holds: [Int]) -> Case {
   var reservoir = example_reservoir()
   reservoir.area_m2 = [2e5, 4e5][rng.below(2)]
   for i, edit gate in reservoir.gates { gate.hold_minutes = holds[i] }
@@ -130,6 +133,14 @@ fn drawn_case(edit rng: random.Rng, holds: [Int]) -> Case {
     reservoir,
     forecast: forecast_of(level_m, drawn_inflows(edit rng)),
     pending: standing_at(reservoir, openings),
+  }
+
+  if rng.below(4) == 0 {
+    since = minute(-15 * rng.below(8))
+    for edit schedule in case.pending {
+      schedule = Schedule.standing(schedule.gate, schedule.last().opening_mm, since)
+        else panic("it stood there")
+    }
   }
 
   if rng.below(4) == 0 {

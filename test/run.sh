@@ -123,3 +123,16 @@ forecast 101 "$year" > dam/drop/locked
 wait_for logged 'archived forecast="locked"'
 logged 'error: the pool will be over its flood top'
 if grep -qF "\"at\": \"$(date -u -d '15 days' +%F)" dam/desk/orders.json; then exit 1; fi
+
+# With no river, long holds and a pool that starts too high, the whole year is searched for a plan.
+kill -TERM $watcher
+wait $watcher || true
+sed -i -e 's/"river": {[^}]*}, //' -e 's/"locked_until": "[^"]*", //' \
+  -e 's/"hold_minutes": 60/"hold_minutes": 360/' dam/reservoir.json
+rm dam/desk/orders.json
+"$PROGRAM" init dam main=100
+"$PROGRAM" watch dam 2> log &
+watcher=$!
+forecast 102.3 "$(seq 8760 | sed 's/.*/10/' | paste -sd,)" > dam/drop/high
+wait_for logged 'archived forecast="high"'
+grep -q 'orders revised forecast="high" lowest_m="10[01]\..." highest_m="102.30"' log
