@@ -1,10 +1,11 @@
 import file_details
 import system { Disks, FakeDisk, FakeLog }
 import tasks
-import ./gates { Millimeters }
-import ./reservoirs { Area, Reservoir }
+import ./gates { Flow, Millimeters }
+import ./reservoirs { Area, Level, Reservoir }
 import ./samples {
-  closed_gates, forecast_of, left_gate, minute, reservoir_file, schedule_with, storm,
+  closed_gates, example_reservoir, forecast_of, left_gate, minute, reservoir_file, river_reservoir,
+  schedule_with, storm,
 }
 import ./setup
 
@@ -186,6 +187,54 @@ test "forecasts of one name, however long, are all kept" {
   name = each("latest.json", "n".repeat(255))
   for _ in 0..3 { use(site, name, flood()) }
   expect names_in("archive").size == 3
+}
+
+// ## A failed gauge
+
+fn twelve_hours(level_m: Level, inflow: Flow, issued: Int = 0) -> Forecast {
+  forecast_of(level_m, List.filled(12, inflow), issued)
+}
+
+test "a level from a failed gauge is rejected, and neither withdraws orders nor supersedes" {
+  site = open_site()
+  use(site, "flood", twelve_hours(101.5, 90.0))
+  expect site.load_orders().all(schedule => schedule.opening_at(minute(15)) > 0)
+  (orders, timeline) = (order_text(), io.read("dam/work/timeline"))
+
+  level = each("0", "333", "-9999")
+  Log.lines.clear()
+  contents = json.encode(twelve_hours(101.5, 90.0, issued: 2)).replace("101.5", level)
+  io.save("dam/work/taken/bad", contents)
+  use_taken(site, "bad")
+  expect Log.lines is [line]
+    and line.starts_with("warn: rejected")
+    and line.contains("is {level} m")
+  expect order_text() == orders and io.read("dam/work/timeline") == timeline
+
+  use(site, "good", twelve_hours(101.5, 90.0, issued: 1))
+  expect names_in("archive").size == 2 and names_in("rejected").size == 1
+}
+
+fn is_used(reservoir: Reservoir, level_m: Level) -> Bool {
+  Fs.files["dam/reservoir.json"] = json.encode(reservoir).into_bytes()
+  site = Site.open("dam")
+  site.create_orders(closed_gates(reservoir), minute(0))
+  use(site, "a", twelve_hours(level_m, 5.0))
+  expect was_logged("info: archived") != was_logged("warn: rejected")
+  was_logged("info: archived")
+}
+
+test "a level may be 10 m below the low target, or 10 m above the high one or any flood top" {
+  (reservoir, level_m, expected) = each(
+    (example_reservoir(), 90.0, true),
+    (example_reservoir(), 112.0, true),
+    (example_reservoir(), 89.99, false),
+    (example_reservoir(), 112.01, false),
+    (river_reservoir(), 113.0, true),
+    (river_reservoir(), 113.01, false),
+    (river_reservoir(), 89.99, false),
+  )
+  expect is_used(reservoir, level_m) == expected
 }
 
 // ## Meaningful changes
