@@ -62,6 +62,11 @@ pub fn use_forecast(site: Site, name: Str, edit clock: Timekeeper) {
 
   claim before Site.archive(_, _) { Site.save_timeline returned _ }
 
+  // A level that's beyond belief changes no order, and its forecast never counts or supersedes.
+  claim before revisions.revise(_, _, _, _) { has_read_a_believable_level(site) }
+  claim before Site.save_latest_issue(_, _) { has_read_a_believable_level(site) }
+  claim before Site.save_timeline(_, _) { has_read_a_believable_level(site) }
+
   // The revision starts from what the desk has, and leaves it five minutes' notice.
   claim before revisions.revise(_, _, pending, from) {
     (last Site.load_orders returned loaded and identical(loaded, pending))
@@ -150,6 +155,13 @@ pub fn use_forecast(site: Site, name: Str, edit clock: Timekeeper) {
   site.save_timeline(timeline)
   site.archive(name)
   logging.info("archived", [("forecast", "{name}")])
+}
+
+// The limit is 10 m, and the micrometer is for rounding.
+spec fn has_read_a_believable_level(site: Site) -> Bool {
+  last read_forecast returned used
+    and site.reservoir.low_m - used.level_m < 10.000001
+    and used.level_m - (site.reservoir.river?.flood_top_m else site.reservoir.high_m) < 10.000001
 }
 
 // Something is wrong with the file itself, so another try wouldn't help.

@@ -1,11 +1,12 @@
 import file_details
+import random
 import system { Disks, FakeDisk, FakeLog }
 import tasks
 import ./gates { Flow, Millimeters }
-import ./reservoirs { Area, Level, Reservoir }
+import ./reservoirs { Area, Level, Reservoir, River }
 import ./samples {
-  closed_gates, example_reservoir, forecast_of, left_gate, minute, reservoir_file, river_reservoir,
-  schedule_with, storm,
+  closed_gates, example_reservoir, example_river, forecast_of, left_gate, minute, reservoir_file,
+  river_reservoir, schedule_with, storm,
 }
 import ./setup
 
@@ -235,6 +236,29 @@ test "a level may be 10 m below the low target, or 10 m above the high one or an
     (river_reservoir(), 89.99, false),
   )
   expect is_used(reservoir, level_m) == expected
+}
+
+// Few of these levels are exact in binary, and the gap between two may not come out as 10.
+test "whatever the targets, a level is used up to exactly 10 m beyond them, and no further" (
+  seed: u32,
+) {
+  var rng = random.new(seed)
+  low_cm = rng.below([4000, 14_000, 800_000][rng.below(3)]) - 2000
+  var top_cm = low_cm + 1 + rng.below(1500)
+  var reservoir = Reservoir {
+    ..example_reservoir(),
+    low_m: F64(low_cm) / 100.0,
+    high_m: F64(top_cm) / 100.0,
+  }
+
+  if rng.below(2) == 0 {
+    top_cm += rng.below(300)
+    reservoir.river = River { ..example_river, flood_top_m: F64(top_cm) / 100.0 }
+  }
+
+  beyond_cm = [1000, 1000, 1001, rng.below(2000)][rng.below(4)]
+  level_cm = if rng.below(2) == 0 { low_cm - beyond_cm } else { top_cm + beyond_cm }
+  expect is_used(reservoir, F64(level_cm) / 100.0) == (beyond_cm <= 1000)
 }
 
 // ## Meaningful changes
