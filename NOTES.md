@@ -20,6 +20,7 @@
 14. With a river, new orders never drain the pool, except as the flood top needs, or by putting off a locked gate's orders. A locked gate's opening never counts as draining.
 15. No order that can still change moves a gate while it's locked, whatever is forecast or restarted.
 16. Without a lock, every answer is as it was before there were locks.
+17. A forecast with a level beyond the limit in README.md never changes an order.
 
 ## Other rules
 - The desk is assumed to carry out every order on time, since it reports nothing back. A hold counts from the order's time even if a hung disk delivers that order late.

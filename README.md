@@ -18,6 +18,8 @@ Drop a forecast. It gives the pool's level at its issue time, and the mean inflo
     sleep 1
     cat dam/desk/orders.json
 
+**A forecast is rejected if its level is more than 10 m** below the low target, or more than 10 m above the high target, as from a failed gauge. With a river, that counts from the flood top in place of the high target. The log gives the level, and the orders are untouched. A smaller error is believed, and can withdraw a flood's orders or open the gates.
+
 **A forecast replaces only the times that it covers.** After its end, the inflow at each moment is that of the last forecast used that covers that moment, if that was issued at most 48 hours before the new one. The plan, the logged levels and the warning run to the end of the last hour that counts. What's been forecast outlasts restarts and `init`, and doesn't depend on archive/.
 
 Standard error logs each change as `applied`, `held` or `refused`, with its reason, and warns if the pool will be outside its targets. SIGTERM or Ctrl-C stops the watcher.
@@ -117,6 +119,7 @@ For every forecast:
 - A revision starts from the orders in the file, and neither adds nor changes one that's due in less than five minutes by the clock. Whatever the clock shows, it never reaches back to the latest time that the watcher has seen.
 - A file is only judged, and the order file only replaced, if the clock is at most a minute behind that latest time. The time is saved before a file is judged.
 - A forecast is only planned for if the orders in the file say where each gate has stood since five minutes after its issue, or earlier.
+- A forecast whose level is beyond the 10 m limit, by a micrometer or more, is never planned for or recorded. So it changes no order, never counts, and supersedes no other.
 - The plan is for the forecast's own level and hours, and then for what's recorded of earlier ones, for as long as that follows on.
 - A forecast is recorded once its orders are synced, and before it's archived. The record keeps all of its hours, and of earlier forecasts just the times that it doesn't cover, unless they were issued over 48 hours before it. The record reads back as it was saved.
 - Apart from putting off, the order file is only replaced after a revision, and with that revision's orders. It only leaves out orders that had been replaced, both by the clock and at the forecast's issue time. With a river, it also keeps those that were in force in the last hour.

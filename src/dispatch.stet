@@ -128,6 +128,10 @@ pub fn use_forecast(site: Site, name: Str, edit clock: Timekeeper) {
     return reject(site, name, unusable.reason)
   }
 
+  if forecast.misreading(site.reservoir) is some(wrong) {
+    return reject(site, name, "its level is {forecast.level_m} m, which is {wrong.reason}")
+  }
+
   pending = site.load_orders()
   start = start_from(now)
   if forecast.unfit(now, start, site.latest_issue(), pending) is some(unfit) {
@@ -173,8 +177,21 @@ fn read_forecast(site: Site, name: Str) -> Forecast {
     fail Unusable { reason: "{e.reason}" }
   }
 
-  // The log would escape the quotes around a field's name.
-  json.decode<Forecast>(contents) catch e { fail Unusable { reason: "{e}".replace("\"", "") } }
+  json.decode<Forecast>(contents) catch e {
+    // The log would escape the quotes around a field's name.
+    var reason = "{e}".replace("\"", "")
+    if e.path == "level_m" and level_in(contents) is some(level) {
+      reason.add(", and is {level} m")
+    }
+
+    fail Unusable { reason }
+  }
+}
+
+// Returns the level even if no reservoir could have it, such as -9999.
+fn level_in(contents: [u8]) -> F64? {
+  doc = json.parse(contents) catch _ { return none }
+  doc.at("level_m").as_float()
 }
 
 fn reject(site: Site, name: Str, reason: Str) {

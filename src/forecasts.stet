@@ -1,11 +1,15 @@
 // An inflow forecast, and whether it's fit to use.
 import json { Json }
 import ./gates { Flow }
-import ./reservoirs { Level }
+import ./reservoirs { Level, Reservoir }
 import ./schedules { Schedule }
 
 // How far the forecaster's clock may be ahead of ours.
 pub const max_clock_skew = 5m
+
+// How far a level may be beyond the targets or the flood top. The nanometer is for rounding, since
+// exactly 10 m is believed.
+const max_excess_m = 10.0 + 1e-9
 
 pub data Forecast {
   issued_at: Moment,
@@ -22,6 +26,24 @@ pub table Unfit   | reason: Str {
   superseded      | "a later forecast has already been used"
   expired         | "it ends before a new order could take effect"
   before_init     | "it was issued before init, and where the gates stood until then isn't known"
+}
+
+// A level that only a failed gauge or a wrong unit would give.
+pub table Misreading | reason: Str {
+  below_low          | "more than 10 m below the low target"
+  above_high         | "more than 10 m above the high target"
+  above_top          | "more than 10 m above the flood top"
+}
+
+pub fn Forecast.misreading(self, reservoir: Reservoir) -> Misreading? {
+  if reservoir.low_m - @level_m > max_excess_m { return :below_low }
+  if reservoir.river is some(river) {
+    if @level_m - river.flood_top_m > max_excess_m { return :above_top }
+  } else if @level_m - reservoir.high_m > max_excess_m {
+    return :above_high
+  }
+
+  none
 }
 
 pub fn Forecast.ends_at(self) -> Moment { @issued_at + 1h * @hourly_inflow_m3s.size }
