@@ -13,7 +13,8 @@ import ./gates { Millimeters }
 import ./order_file
 import ./reservoirs { Level }
 import ./samples {
-  example_reservoir, minute, reservoir_file, closed_gates, forecast_of, storm, with_moves,
+  example_reservoir, minute, reservoir_file, closed_gates, forecast_of, river_reservoir, storm,
+  with_lock, with_moves,
 }
 import ./schedules { Schedule }
 import ./timelines { Timeline }
@@ -871,6 +872,31 @@ test "an order that has to wait for the new one's hold is logged as refused" wit
         + `pending_mm=200 wanted_mm=200 ordered_mm=500`,
     ]
     expect has_orders([(240, 500), (300, 200)])
+  })
+}
+
+// Left was to close at 10:00 as right opens, and is locked open until 21:00.
+fn describe_swap(left_mm: Millimeters, right_mm: Millimeters) {
+  write_orders([(-600, left_mm), (60, 0)], [(60, right_mm)])
+  write_file("dam/reservoir.json", json.encode(with_lock(river_reservoir(), 0, 720)))
+}
+
+const swap_warning = `warn: the outflow will be over the banks highest_outflow_m3s="96.40" `
+  + `from="2027-03-01T11:00:00Z"`
+
+test "orders that are put off warn of an outflow over the banks, with no forecast" with scenarios {
+  with_site(() => {
+    describe_swap(1000, 1360)
+    expect start_log().filter(line => line.contains("banks")) == [swap_warning]
+    expect has_orders([(-600, 1000), (720, 0)], [(60, 480), (120, 960), (180, 1360)])
+  })
+}
+
+test "putting off gives no warning of an outflow that just reaches the banks" with scenarios {
+  with_site(() => {
+    describe_swap(900, 800)
+    expect not start_log().any(line => line.contains("banks"))
+    expect has_orders([(-600, 900), (720, 0)], [(60, 480), (120, 800)])
   })
 }
 
