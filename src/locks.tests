@@ -4,7 +4,7 @@ import ./samples {
   example_reservoir, example_river, minute, river_reservoir, with_lock, with_moves,
 }
 
-type Moves = List<(Int, Millimeters)>
+pub type Moves = List<(Int, Millimeters)>
 
 fn moves_of(schedule: Schedule) -> Moves {
   schedule.orders[1..].map(order => ((order.at - minute(0)).seconds() / 60, order.opening_mm))
@@ -78,7 +78,7 @@ test "another gate's orders that already broke the limit stay" {
 }
 
 // Draws a day's orders that keep the holds and any rise limit.
-fn drawn_moves(edit rng: random.Rng, reservoir: Reservoir) -> List<Moves> {
+pub fn drawn_moves(edit rng: random.Rng, reservoir: Reservoir) -> List<Moves> {
   var orders = with_moves(reservoir, reservoir.gates.map(_ => Moves()))
   for at in -120..1440 by 15 {
     var next = copy orders

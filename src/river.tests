@@ -2,6 +2,7 @@
 // the operators get.
 import io
 import json
+import random
 import system { Disks, FakeDisk, FakeLog }
 import tasks
 import time
@@ -9,9 +10,11 @@ import ./dispatch
 import ./exact_pool { Case }
 import ./forecasts { Forecast }
 import ./gates { Flow }
+import ./locks { drawn_moves }
 import ./reservoirs { Reservoir, River }
 import ./samples {
   example_reservoir, example_river, forecast_of, minute, river_reservoir, standing_at, with_lock,
+  with_moves,
 }
 import ./sites { Site }
 
@@ -361,3 +364,36 @@ test "a gate that's locked open doesn't count as draining the pool, and closes a
   expect right.orders[1..].all(order => order.at >= minute(720))
   expect logged("info: orders revised", "lowest_m") == "99.20"
 }
+
+// Returns the outflow in each quarter hour from minute 15 until well after the last order.
+fn outflows_at_the_desk() -> List<F64> {
+  orders = Site.open("dam").load_orders()
+  List.filled_by(300, quarter => {
+    2.0 + F64(orders.sum(each => each.opening_at(minute(15 + 15 * quarter)))) / 25.0
+  })
+}
+
+test "whatever is put off, the warning says when and how far the outflow is over the banks" (
+  seed: u32,
+) {
+  var rng = random.new(seed)
+  river = River { ..example_river, bank_m3s: F64(30 + rng.below(75)) }
+  moves = drawn_moves(edit rng, river_reservoir(river))
+  reservoir = with_lock(river_reservoir(river), rng.below(2), rng.below(1800))
+  describe(reservoir)
+  pending = with_moves(reservoir, moves)
+  Site.open("dam").create_orders(pending, minute(0))
+
+  var clock = Site.open("dam").load_timekeeper()
+  dispatch.put_off_orders(Site.open("dam"), edit clock)
+  if Site.open("dam").load_orders() == pending { return expect_no_banks_warning() }
+
+  outflows = outflows_at_the_desk()
+  first = outflows.find_where(outflow => outflow > river.bank_m3s + 1e-9)
+    else return expect_no_banks_warning()
+  expect logged(banks_warning, "from") == "{time.Timestamp.of(minute(15 + 15 * first))}"
+  expect logged(banks_warning, "highest_outflow_m3s")
+    == outflows[first..].max_by(outflow => outflow)?.to_fixed(2)
+}
+
+fn expect_no_banks_warning() { expect not was_logged(banks_warning) }
