@@ -1,7 +1,7 @@
 # Notes
 
 ## Open questions
-- **What should give way when putting orders off clashes with a hold or the rise limit?** The ticket has one order as the gate is freed, and all the others staying. I kept rules 2 and 11 instead, on just those inputs. A later order that would reverse within the new order's hold waits for it. A freed gate that would raise the outflow too fast opens in stages, around the other gates' orders. Another gate's opening is only cut short if it would break the limit all the same, as when it counted on the locked gate's closing.
+None.
 
 ## Rules that must always hold
 1. A pending opening is never changed by less than the gate's hysteresis band.
@@ -21,6 +21,7 @@
 15. No order that can still change moves a gate while it's locked, whatever is forecast or restarted.
 16. Without a lock, every answer is as it was before there were locks.
 17. A forecast with a level beyond the limit in README.md never changes an order.
+18. Putting off never leaves the outflow over the banks without a warning.
 
 ## Other rules
 - The desk is assumed to carry out every order on time, since it reports nothing back. A hold counts from the order's time even if a hung disk delivers that order late.
@@ -76,9 +77,11 @@
 
 ## With a lock
 - `"locked_until": null` is refused, like any other value that isn't a time.
+- The hold and the rise limit win over putting off.
 - An order that's due just as the gate is freed is merged with those that are put off.
 - If orders can't be put off at the start, because the clock is behind or the disk fails, that's tried again at each reading of drop/, and forecasts wait. The start, and each try that isn't refused for the clock, warns of the orders that can no longer change.
 - Putting orders off forgets no past order.
+- Putting off warns of the banks even if the outflow would have been over them anyway. A start that puts nothing off gives no such warning.
 - If the pending orders already break the rise limit, putting off leaves the other gates' orders for the next forecast to revise.
 - A plan asks nothing of a locked gate, so no change is logged for it until it's free.
 - A lock may end at any time, however far off. One that ends in the last quarter hour of the year 9999, or later, gives the desk an order whose year is written as `+010000`.

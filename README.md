@@ -61,6 +61,8 @@ The gate is *free* from the first quarter hour at or after that time. `init` and
 - A later order that would reverse within the new order's hold waits for that.
 - With a river, the freed gate opens in stages if the rise limit needs that, and gives way to the other gates' orders. Another gate's opening is cut short if it would still break the limit, as when it counted on the locked gate's closing.
 
+**If the outflow will then be over the banks,** at any time from the first quarter hour that can change, putting off gives the banks' warning. It says `from` the first such time, and gives `highest_outflow_m3s` from then on. This needs no forecast.
+
 **Read the log before the crew goes in.** An order that's due within five minutes can no longer change, and nor can any while the clock is behind or the disk is failing. An order that's too near to change gets a warning with the gate and its time, and a failure gets an error, `will try again`.
 
 **Forecasts are planned with the gate standing still** until it's free, and the other gates make up for it as well as the planner can. A locked gate's opening never counts as draining the pool. Once the lock is past or removed, the gate is planned as any other. Orders that were put off aren't brought back, and the one that took their place stays pending until a forecast revises it.
@@ -148,7 +150,7 @@ The order file is checked against each gate's travel, band and hold whenever it'
 - How well the plans protect the river. On drawn storms with the example's gates, which start shut, the planner stays within the banks whenever a steady rise of the outflow could, with 20 cm to spare. Otherwise its peak is at most 14 m³/s above the lowest at which such a rise would keep the flood top.
 - That the check for draining is right, against exact arithmetic, and that pending orders which drain the pool are revised. On drawn storms, the pool isn't drained if the planner could have kept the flood top without that from shut gates. Where open gates have to drain it for a sudden flood, and would keep the flood top as they stand, it falls no lower than if they shut just in time, with 20 cm to spare.
 - That the check of the rise limit is right, and that the limit holds at the desk across revisions and restarts. That pending orders which break it are warned of and revised.
-- Which orders take the place of those that are put off, that they keep the rise limit, the crew's warning and the refusals of a lock. The test that plays the desk also does so as locks come and go.
+- Which orders take the place of those that are put off, that they keep the rise limit, the crew's warning, the banks' warning and the refusals of a lock. The test that plays the desk also does so as locks come and go.
 - How well the other gates make up for a locked one. On drawn storms, a gate that's locked throughout gives the same levels as if its flow were other outflow. With one that's freed on the way, the planner does as well as above, by moving the free gates together or by a steady rise.
 - That every answer without a lock is as it was. The earlier tests are unchanged in what they expect.
 - The refusals of a river, the logged outflow, the banks' warning and the flood top's error.

@@ -5,6 +5,7 @@ import json
 import logging
 import time
 import ./drafts { Draft }
+import ./flooding { OverBanks }
 import ./forecasts { Forecast }
 import ./horizons { Horizon }
 import ./locks
@@ -247,10 +248,12 @@ fn log_outlook(name: Str, revision: Revision) {
 
   flooding = revision.flooding else return
   if flooding.is_over_top { logging.error("the pool will be over its flood top", fields) }
-  if flooding.over_banks_from is some(from) {
-    fields.push(("from", "{time.Timestamp.of(from)}"))
-    logging.warn("the outflow will be over the banks", fields)
-  }
+  if flooding.over_banks_from is some(from) { warn_of_banks(fields, from) }
+}
+
+fn warn_of_banks(take fields: List<(LogLine, LogLine)>, from: Moment) {
+  fields.push(("from", "{time.Timestamp.of(from)}"))
+  logging.warn("the outflow will be over the banks", fields)
 }
 
 // ## Locks
@@ -304,6 +307,9 @@ pub fn put_off_orders(site: Site, edit clock: Timekeeper) {
   revised = drafts.map(draft => draft.revised)
   site.save_orders(revised, now, deadline: start - desk_reading_time, edit clock)
   for draft in drafts { log_putting_off(draft) }
+  if OverBanks.of(site.reservoir, revised, start) is some(over) {
+    warn_of_banks([("highest_outflow_m3s", "{over.highest_m3s.to_fixed(2)}")], over.from)
+  }
 }
 
 // Warns of the orders that are still to move a locked gate, since they're due before `start`.

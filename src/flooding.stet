@@ -62,6 +62,18 @@ pub fn Flooding.of(
   seen
 }
 
+// The first time that the outflow is over the banks, and the highest outflow from then on.
+pub data OverBanks { from: Moment, highest_m3s: F64 }
+
+// Goes by the orders alone, from `start` until the last of them. Returns none if they keep within
+// any river's banks.
+pub fn OverBanks.of(reservoir: Reservoir, schedules: [Schedule], start: Moment) -> OverBanks? {
+  times = schedules.flat_map(schedule => schedule.orders.map(order => max(order.at, start)))
+  over = times.filter(at => reservoir.over_banks(outflow_at(reservoir, schedules, at)) > 0.0)
+  outflows = over.map(at => outflow_at(reservoir, schedules, at))
+  OverBanks { from: try over.min(), highest_m3s: try outflows.max_by(outflow => outflow) }
+}
+
 pub fn outflow_at(reservoir: Reservoir, schedules: [Schedule], time: Moment) -> F64 {
   pool.spill_at(schedules, time) + reservoir.other_outflow_m3s
 }
