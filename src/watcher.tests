@@ -1,6 +1,10 @@
 import json
 import system { Disks, FakeDisk, FakeLog }
-import ./samples { closed_gates, forecast_of, minute, reservoir_file }
+import ./reservoirs { Reservoir }
+import ./samples {
+  closed_gates, example_reservoir, forecast_of, minute, reservoir_file, with_lock, with_moves,
+}
+import ./schedules { Schedule }
 
 with Fs, Disk, Disks, FileInfo, FileControl = FakeDisk.new(), Log = FakeLog.new()
 
@@ -54,4 +58,57 @@ test "a file that the disk can't read stays in drop/, and holds up no other" {
   sweep_after(site, edit arrivals, 5m, failing_reads: 2)
   expect io.list_names("dam/drop") == ["a"] and io.list_names("dam/archive").size == 1
   expect Log.lines[0].starts_with(`error: can't take a forecast forecast="a"`)
+}
+
+// ## The log, when the disk fails
+
+fn site_with(reservoir: Reservoir, pending: [Schedule]) -> Site {
+  Fs.files["dam/reservoir.json"] = json.encode(reservoir).into_bytes()
+  site = Site.open("dam")
+  site.create_orders(pending, minute(0))
+  io.make_folders("dam/drop")
+  site
+}
+
+fn drop_flood() {
+  io.save("dam/drop/a", json.encode(forecast_of(101.5, List.filled(12, 90.0))))
+}
+
+fn count_logged(start: Str) -> Int { Log.lines.count(line => line.starts_with(start)) }
+
+// Reads drop/ once. Its syncs fail once so many have worked.
+fn read_drop(site: Site, edit has_put_off: Bool, good_syncs: Int? = none) {
+  var arrivals = Inbox.new(site.drop_folder()), clock = site.load_timekeeper()
+  Fs.syncs_before_failure = good_syncs
+  try_sweep(site, edit arrivals, edit clock, edit has_put_off)
+}
+
+const desk_failure = `error: will try again reason="dam/desk/orders.json"`
+
+test "new orders are logged once though their sync fails, and the forecast waits for a good one" {
+  site = site_with(example_reservoir(), closed_gates(example_reservoir()))
+  drop_flood()
+  var has_put_off = true
+  read_drop(site, edit has_put_off, good_syncs: 10)
+  expect count_logged(desk_failure) == 1 and site.taken_names() == ["a"]
+  expect site.load_orders().map(schedule => schedule.last().opening_mm) == [900, 1360]
+
+  read_drop(site, edit has_put_off)
+  for start in [`applied gate="left"`, `applied gate="right"`, "orders revised", "archived"] {
+    expect count_logged("info: {start}") == 1
+  }
+
+  expect io.list_names("dam/archive").size == 1
+}
+
+test "putting off is logged once, though its sync fails" {
+  reservoir = with_lock(example_reservoir(), 0, 240)
+  site = site_with(reservoir, with_moves(reservoir, [[(60, 300)], []]))
+  var has_put_off = false
+  read_drop(site, edit has_put_off, good_syncs: 5)
+  expect count_logged(desk_failure) == 1 and not has_put_off
+
+  read_drop(site, edit has_put_off)
+  expect has_put_off and count_logged("info: put off") == 1
+  expect count_logged(`info: put off gate="left" until="2027-03-01T13:00:00Z"`) == 1
 }
