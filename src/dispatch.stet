@@ -10,6 +10,7 @@ import ./forecasts { Forecast }
 import ./horizons { Horizon }
 import ./locks
 import ./pool { step_length }
+import ./reservoirs { Reservoir }
 import ./revisions { Change, Revision }
 import ./rises
 import ./schedules { Schedule }
@@ -120,6 +121,14 @@ pub fn use_forecast(site: Site, name: Str, edit clock: Timekeeper) {
   // The deadline for saving is at least a minute before any order that may have changed.
   claim before Site.save_orders(_, _, _, deadline, _) {
     last revisions.revise(_, _, _, from) returned _ and deadline <= from - 1m
+  }
+
+  // Whatever fails afterwards, orders that are saved are logged once. No others are logged as made.
+  claim after Site.save_orders returned _ { log_changes called and log_outlook called }
+  claim log_changes.calls.size <= 1 and log_outlook.calls.size <= 1
+  claim before log_changes(_) {
+    last revisions.revise returned revision
+      and (revision.schedules is none or Site.save_orders returned _)
   }
 
   now = clock.now()
@@ -288,6 +297,11 @@ pub fn put_off_orders(site: Site, edit clock: Timekeeper) {
       }
   }
 
+  // Whatever fails afterwards, orders that are put off are logged once, and only once they're saved.
+  claim after Site.save_orders returned _ { log_putting_off called }
+  claim log_putting_off.calls.size <= 1
+  claim before log_putting_off(_, _, _) { Site.save_orders returned _ }
+
   pending = site.load_orders()
   now = clock.now() catch ClockBehind(behind) {
     warn_crews(pending, behind.now, start_from(behind.latest))
@@ -306,10 +320,7 @@ pub fn put_off_orders(site: Site, edit clock: Timekeeper) {
   drafts = locks.put_off(site.reservoir, pending, start)
   revised = drafts.map(draft => draft.revised)
   site.save_orders(revised, now, deadline: start - desk_reading_time, edit clock)
-  for draft in drafts { log_putting_off(draft) }
-  if OverBanks.of(site.reservoir, revised, start) is some(over) {
-    warn_of_banks([("highest_outflow_m3s", "{over.highest_m3s.to_fixed(2)}")], over.from)
-  }
+  log_putting_off(site.reservoir, drafts, start)
 }
 
 // Warns of the orders that are still to move a locked gate, since they're due before `start`.
@@ -324,7 +335,14 @@ fn warn_crews(pending: [Schedule], now: Moment, start: Moment) {
   }
 }
 
-fn log_putting_off(draft: Draft) {
+fn log_putting_off(reservoir: Reservoir, drafts: [Draft], start: Moment) {
+  for draft in drafts { log_delays(draft) }
+  if OverBanks.of(reservoir, drafts.map(draft => draft.revised), start) is some(over) {
+    warn_of_banks([("highest_outflow_m3s", "{over.highest_m3s.to_fixed(2)}")], over.from)
+  }
+}
+
+fn log_delays(draft: Draft) {
   gate = draft.pending.gate
   if locks.has_orders_to_put_off(draft.pending, draft.start) and gate.free_at() is some(free) {
     logging.info("put off", [("gate", "{gate.name}"), ("until", "{time.Timestamp.of(free)}")])

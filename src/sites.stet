@@ -113,6 +113,9 @@ pub fn Site.save_orders(
     io.rename returned _ and after io.rename returned _ { Site.sync_orders returned _ }
   }
 
+  // Failure means that the desk has its old orders, so that a caller has no change to log.
+  claim if fails { io.rename never returned _ }
+
   // The clock is read once the draft is written, and the rename then waits for no sync.
   claim before io.rename(_, _, waits_for_sync) {
     not waits_for_sync and io.stage returned _ and after io.stage returned _ {

@@ -2,7 +2,8 @@ import json
 import system { Disks, FakeDisk, FakeLog }
 import ./reservoirs { Reservoir }
 import ./samples {
-  closed_gates, example_reservoir, forecast_of, minute, reservoir_file, with_lock, with_moves,
+  closed_gates, example_reservoir, forecast_of, minute, reservoir_file, river_reservoir, with_lock,
+  with_moves,
 }
 import ./schedules { Schedule }
 
@@ -111,4 +112,42 @@ test "putting off is logged once, though its sync fails" {
   read_drop(site, edit has_put_off)
   expect has_put_off and count_logged("info: put off") == 1
   expect count_logged(`info: put off gate="left" until="2027-03-01T13:00:00Z"`) == 1
+}
+
+// Left is locked open as right is to open, and a flood is forecast. Returns the log of three
+// readings of drop/ in a new site, in which one file call fails after so many.
+fn log_of_lock_and_flood(good_calls: Int?) -> List<Text> {
+  io.remove_tree("dam")
+  reservoir = with_lock(river_reservoir(), 0, 720)
+  site = site_with(reservoir, with_moves(reservoir, [[(-600, 1000), (60, 0)], [(60, 1360)]]))
+  drop_flood()
+  var arrivals = Inbox.new(site.drop_folder()), clock = site.load_timekeeper(), has_put_off = false
+  Log.lines.clear()
+  earlier_renames = Fs.rename.calls.size
+  if good_calls is some(count) { Fs.failing_calls = [count] }
+  for _ in 0..3 {
+    try_sweep(site, edit arrivals, edit clock, edit has_put_off)
+
+    // Only the order file is put in place by `Fs.rename`.
+    replaced = Fs.rename.calls[earlier_renames..].count(call => call.result is :done)
+    expect count_logged("info: put off") + count_logged("info: orders revised") == replaced
+  }
+
+  Log.lines
+}
+
+fn is_of_a_change(line: Str) -> Bool {
+  ["put off", "applied", "orders revised"].any(start => line.starts_with("info: {start}"))
+}
+
+test "whichever file call fails, the log tells once of each change that the desk gets" {
+  usual = log_of_lock_and_flood(none)
+  expect usual.any(line => line.starts_with("info: applied"))
+
+  // The readings make fewer calls than this.
+  (most_calls, good_calls) = (300, each(0..=300))
+  lines = log_of_lock_and_flood(good_calls)
+  if good_calls == most_calls { expect not Fs.failing_calls.is_empty() }
+  expect lines.filter(line => is_of_a_change(line)) == usual.filter(line => is_of_a_change(line))
+  expect usual.all(line => lines.has(line) or line.starts_with("info: archived"))
 }
