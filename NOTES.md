@@ -22,6 +22,7 @@ None.
 16. Without a lock, every answer is as it was before there were locks.
 17. A forecast with a level beyond the limit in README.md never changes an order.
 18. Putting off never leaves the outflow over the banks without a warning.
+19. While the watcher runs, the log tells of every change that the desk gets.
 
 ## Other rules
 - The desk is assumed to carry out every order on time, since it reports nothing back. A hold counts from the order's time even if a hung disk delivers that order late.
@@ -56,6 +57,7 @@ None.
 - If the disk fails, or the order file or a record in work/ is damaged, while the watcher runs, it logs the error and tries again at each reading of drop/. Later forecasts wait their turn.
 - Forecasts also wait while the time can't be saved. If work/latest-time is damaged, the watcher won't start until it's removed, as `init` does.
 - A kept file's name is the time, a number and the last 200 bytes of its own name. Nothing in archive/ or rejected/ is ever replaced or removed.
+- A forecast that's tried again after its orders reached the desk is judged like a repeated one. So `orders revised` and `will try again` may be followed by `orders stand`, with that line's warnings.
 - After a crash, a forecast may be used again. After a failed sync and a power loss, it may be archived twice.
 
 ## With a river

@@ -22,7 +22,7 @@ Drop a forecast. It gives the pool's level at its issue time, and the mean inflo
 
 **A forecast replaces only the times that it covers.** After its end, the inflow at each moment is that of the last forecast used that covers that moment, if that was issued at most 48 hours before the new one. The plan, the logged levels and the warning run to the end of the last hour that counts. What's been forecast outlasts restarts and `init`, and doesn't depend on archive/.
 
-Standard error logs each change as `applied`, `held` or `refused`, with its reason, and warns if the pool will be outside its targets. SIGTERM or Ctrl-C stops the watcher.
+Standard error logs each change as `applied`, `held` or `refused`, with its reason, and warns if the pool will be outside its targets. A change is logged once, as soon as the desk has it, even if the disk then fails. Only a kill at that very moment can lose those lines. SIGTERM or Ctrl-C stops the watcher.
 
 | In the site's folder | What it is |
 |-|-|
@@ -114,6 +114,7 @@ For every schedule that the program plans or accepts from the order file:
 For a locked gate:
 - Whenever a forecast or putting off saves new orders, the gate stands still from the cutoff until `locked_until`. An order before the cutoff can still move it.
 - Once putting off has succeeded, the order file is synced, and has no order from the cutoff on that moves the locked gate. The file is only replaced if it had one.
+- Once putting off has replaced the order file, it logs that once, whatever fails afterwards. It logs nothing as put off otherwise.
 - Putting off changes no order that's due in less than five minutes, or whose time the watcher has seen pass, and forgets none of those.
 - No forecast is used while putting off is marked as still to be done. That the watcher marks this rightly from its start is only tested.
 
@@ -126,6 +127,7 @@ For every forecast:
 - A forecast is recorded once its orders are synced, and before it's archived. The record keeps all of its hours, and of earlier forecasts just the times that it doesn't cover, unless they were issued over 48 hours before it. The record reads back as it was saved.
 - Apart from putting off, the order file is only replaced after a revision, and with that revision's orders. It only leaves out orders that had been replaced, both by the clock and at the forecast's issue time. With a river, it also keeps those that were in force in the last hour.
 - The new file is only moved into place if, once it's written, the clock still shows at least a minute until any order that changed. If it no longer does once the file has been moved, an error is logged.
+- Once a revision has replaced the order file, it's logged once, whatever fails afterwards. New orders that weren't saved aren't logged. What the lines say is only tested.
 - The forecast is archived only after any revised orders have been saved and synced. If the orders stand, they're synced first too.
 - A file is only taken from drop/ if it was seen to be whole JSON, or wasn't known to be open for writing. It has also just been read, or was unreadable for a reason that gets it rejected.
 - Once the use of a forecast fails, that reading of drop/ takes and uses no other. A failure to move a bad file to rejected/ is only logged, and fails nothing.
@@ -160,5 +162,6 @@ The order file is checked against each gate's travel, band and hold whenever it'
 - That the latest time outlasts a restart or a full disk, and that `init` is the way out. A test moves the clock at random under the watcher.
 - That `init` records the given openings and the time, from which the first hold counts.
 - That slow syncs can't deliver an order late, and that a kill, a power loss or a disk fault loses no forecast and archives none ahead of its orders.
+- That a retry doesn't log a change again. A test fails each file call in turn, and compares the log with the usual one.
 - That a bad file is never used, lost or in the way of a good forecast, and gets to rejected/ once it can.
 - Noticing files, the five minutes' wait for a half-written one, putting back one that's overwritten as it's taken, rejecting unfit ones, which folder each goes to, and the log.

@@ -33,11 +33,8 @@ pub fn use_forecast(site: Site, name: Str, edit clock: Timekeeper) {
   claim before Site.archive(_, archived) {
     archived == name
       and last revisions.revise returned revision
-      and if revision.schedules is none {
-        Site.sync_orders returned _
-      } else {
-        Site.save_orders returned _
-      }
+      and (revision.schedules is none or Site.save_orders returned _)
+      and are_orders_synced()
   }
 
   // Every forecast is archived or set aside, and none is set aside once it's been planned for.
@@ -56,7 +53,7 @@ pub fn use_forecast(site: Site, name: Str, edit clock: Timekeeper) {
 
   // A forecast is added to the timeline once its orders are in force, and before it's archived.
   claim before Site.save_timeline(_, saved) {
-    Site.sync_orders returned _
+    are_orders_synced()
       and last read_forecast returned used
       and last Site.load_timeline returned earlier
       and identical(saved, earlier.updated(used))
@@ -124,10 +121,11 @@ pub fn use_forecast(site: Site, name: Str, edit clock: Timekeeper) {
   }
 
   // Whatever fails afterwards, orders that are saved are logged once. No others are logged as made.
-  claim after Site.save_orders returned _ { log_changes called and log_outlook called }
-  claim log_changes.calls.size <= 1 and log_outlook.calls.size <= 1
-  claim before log_changes(_) {
+  claim after Site.save_orders returned _ { log_revision called }
+  claim log_revision.calls.size <= 1
+  claim before log_revision(_, logged) {
     last revisions.revise returned revision
+      and identical(logged, revision)
       and (revision.schedules is none or Site.save_orders returned _)
   }
 
@@ -158,17 +156,23 @@ pub fn use_forecast(site: Site, name: Str, edit clock: Timekeeper) {
     needed_from = if site.reservoir.river is none { now } else { now - rises.window }
     kept = revised.map(schedule => schedule.since(min(needed_from, forecast.issued_at)))
     site.save_orders(kept, now, deadline: start - desk_reading_time, edit clock)
+
+    // The desk has the new orders even if the sync fails, and another try would find them standing.
+    log_revision(name, revision)
+    site.sync_orders()
   } else {
     site.sync_orders()
+    log_revision(name, revision)
   }
-
-  log_changes(revision.changes)
-  log_outlook(name, revision)
 
   // This comes after the orders, since a forecast whose orders fail may yet be rejected.
   site.save_timeline(timeline)
   site.archive(name)
   logging.info("archived", [("forecast", "{name}")])
+}
+
+spec fn are_orders_synced() -> Bool {
+  Site.sync_orders returned _ and after Site.save_orders returned _ { Site.sync_orders returned _ }
 }
 
 // The limit is 10 m, and the micrometer is for rounding.
@@ -240,7 +244,9 @@ fn log_changes(changes: [Change]) {
   }
 }
 
-fn log_outlook(name: Str, revision: Revision) {
+fn log_revision(name: Str, revision: Revision) {
+  log_changes(revision.changes)
+
   var fields: List<(LogLine, LogLine)> = [
     ("forecast", "{name}"),
     ("lowest_m", "{revision.outlook.lowest_m.to_fixed(2)}"),
@@ -271,7 +277,7 @@ fn warn_of_banks(take fields: List<(LogLine, LogLine)>, from: Moment) {
 pub fn put_off_orders(site: Site, edit clock: Timekeeper) {
   // Afterwards, no order that can still change moves a locked gate, and that's been synced.
   claim if succeeds {
-    Site.sync_orders returned _
+    are_orders_synced()
       and last Site.load_orders returned pending
       and last Timekeeper.now returned time_now
       and (Site.save_orders returned _
@@ -297,7 +303,8 @@ pub fn put_off_orders(site: Site, edit clock: Timekeeper) {
       }
   }
 
-  // Whatever fails afterwards, orders that are put off are logged once, and only once they're saved.
+  // Whatever fails afterwards, orders that are put off are logged once, and only once they're
+  // saved.
   claim after Site.save_orders returned _ { log_putting_off called }
   claim log_putting_off.calls.size <= 1
   claim before log_putting_off(_, _, _) { Site.save_orders returned _ }
@@ -311,7 +318,7 @@ pub fn put_off_orders(site: Site, edit clock: Timekeeper) {
   start = start_from(now)
   warn_crews(pending, now, start)
 
-  // An earlier try may have been killed before it synced the orders.
+  // An earlier try may have ended before it synced the orders.
   if not pending.any(schedule => locks.has_orders_to_put_off(schedule, start)) {
     return site.sync_orders()
   }
@@ -321,6 +328,7 @@ pub fn put_off_orders(site: Site, edit clock: Timekeeper) {
   revised = drafts.map(draft => draft.revised)
   site.save_orders(revised, now, deadline: start - desk_reading_time, edit clock)
   log_putting_off(site.reservoir, drafts, start)
+  site.sync_orders()
 }
 
 // Warns of the orders that are still to move a locked gate, since they're due before `start`.

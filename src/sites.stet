@@ -90,7 +90,7 @@ pub fn Site.load_orders(self) -> List<Schedule> {
 
 // Replaces the order file in one step. If the disk is so slow that the deadline passes first, the
 // desk may have begun an order that these would withdraw, so the old file stays. It also stays if
-// the clock has been set back meanwhile.
+// the clock has been set back meanwhile. The caller logs the change, and then calls `sync_orders`.
 pub fn Site.save_orders(
   self,
   revised: [Schedule],
@@ -98,7 +98,7 @@ pub fn Site.save_orders(
   deadline: Moment,
   edit clock: Timekeeper,
 ) {
-  claim never uses files except [io.remove, io.stage, io.rename, Site.sync_orders]
+  claim never uses files except [io.remove, io.stage, io.rename]
   claim before io.remove(path, _) { path == @draft_path() }
 
   // What replaces the order file is a draft of these orders, and nothing else.
@@ -108,12 +108,8 @@ pub fn Site.save_orders(
 
   claim before io.rename(from, to, _) { from == @draft_path() and to == @orders_path() }
 
-  // Success means that the file has been replaced, and that's been synced.
-  claim if succeeds {
-    io.rename returned _ and after io.rename returned _ { Site.sync_orders returned _ }
-  }
-
-  // Failure means that the desk has its old orders, so that a caller has no change to log.
+  // It succeeds if the file has been replaced, and only then, so a caller knows what to log.
+  claim if succeeds { io.rename returned _ }
   claim if fails { io.rename never returned _ }
 
   // The clock is read once the draft is written, and the rename then waits for no sync.
@@ -123,11 +119,9 @@ pub fn Site.save_orders(
     }
   }
 
-  // If the rename itself outlasts the deadline, that's reported before anything else can fail.
-  claim before Site.sync_orders(_) {
-    after io.rename returned _ {
-      last Clock.now returned time_now and (time_now <= deadline or logging.error called)
-    }
+  // If the rename itself outlasts the deadline, that's reported.
+  claim after io.rename returned _ {
+    last Clock.now returned time_now and (time_now <= deadline or logging.error called)
   }
 
   draft = @draft_path()
@@ -142,12 +136,10 @@ pub fn Site.save_orders(
       ("deadline", "{time.Timestamp.of(deadline)}"),
     ])
   }
-
-  @sync_orders()
 }
 
 // Makes the latest replacement of the order file durable. That's also needed when the orders stand,
-// since an earlier try may have been killed just before this.
+// since an earlier try may have failed at this, or been killed just before it.
 pub fn Site.sync_orders(self) {
   claim never uses files except [io.sync_parent]
   claim if succeeds { io.sync_parent(@orders_path()) returned _ }
