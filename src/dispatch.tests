@@ -62,6 +62,15 @@ test "a forecast whose orders can't be written stays for another try" {
   expect order_text() != before_flood and names_in("archive").size == 1
 }
 
+// The fake's failure leaves the order file alone, so here that holds the new orders beforehand.
+test "a rename that reports a failure counts as made if the desk has the new orders" {
+  site = open_site()
+  var clock = site.load_timekeeper()
+  Fs.rename.answer_next(:failed(:missing))
+  site.save_orders(site.load_orders(), minute(-20_000), deadline: minute(14), edit clock)
+  expect was_logged("error: the order file was replaced, despite a failure")
+}
+
 // The clock is read for the plan, and just before and after the rename. The orders are for 09:15.
 test "orders that a slow rename delivers after their deadline are reported" {
   site = open_site()
