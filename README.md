@@ -22,7 +22,7 @@ Drop a forecast. It gives the pool's level at its issue time, and the mean inflo
 
 **A forecast replaces only the times that it covers.** After its end, the inflow at each moment is that of the last forecast used that covers that moment, if that was issued at most 48 hours before the new one. The plan, the logged levels and the warning run to the end of the last hour that counts. What's been forecast outlasts restarts and `init`, and doesn't depend on archive/.
 
-Standard error logs each change as `applied`, `held` or `refused`, with its reason, and warns if the pool will be outside its targets. A change is logged once, as soon as the desk has it, even if the disk then fails. Only a kill at that very moment can lose those lines. SIGTERM or Ctrl-C stops the watcher.
+Standard error logs each change as `applied`, `held` or `refused`, with its reason, and warns if the pool will be outside its targets. A change is logged once, as soon as the desk has it, even if the disk then fails. A kill at that very moment can still lose those lines. So can a network share that replaces the order file, reports that it failed to, and then can't be read. SIGTERM or Ctrl-C stops the watcher.
 
 | In the site's folder | What it is |
 |-|-|
@@ -133,7 +133,7 @@ For every forecast:
 - Once the use of a forecast fails, that reading of drop/ takes and uses no other. A failure to move a bad file to rejected/ is only logged, and fails nothing.
 - The watcher removes no file but its draft of the orders, and replaces none but the order file, work/latest-issue, work/latest-time and work/timeline. `init` removes only work/latest-time and work/latest-issue, and only once it has written the order file.
 
-**Where the proofs stop.** They're about orders, and not about what a gate really does. They start from the values that the program has read, so reading reservoir.json, its locks and the forecasts is only tested. So is that a good forecast gets used, and isn't rejected or left waiting. The proofs take it that the clock agrees with the desk's, and that nobody else edits the order file or changes a gate in reservoir.json. They say which file calls are made and in what order, and not what a crash leaves. Nothing limits how long the last rename itself takes: if a hung disk holds that up for over a minute, an order can be late. The log then has an error, and the gates should be checked against the order file.
+**Where the proofs stop.** They're about orders, and not about what a gate really does. They start from the values that the program has read, so reading reservoir.json, its locks and the forecasts is only tested. So is that a good forecast gets used, and isn't rejected or left waiting. The proofs take it that the clock agrees with the desk's, and that nobody else edits the order file or changes a gate in reservoir.json. They say which file calls are made and in what order, and not what a crash leaves. That a rename which reports a failure counts as made, if the order file then holds the new orders, is only tested. Nothing limits how long the last rename itself takes: if a hung disk holds that up for over a minute, an order can be late. The log then has an error, and the gates should be checked against the order file.
 
 ## What's checked on every forecast
 The planner tries several plans, and proposes one. That's only used if the program's model of the pool and the river says that it's a meaningful change. Otherwise the pending orders stand. It's proved that this check decides, and without a river, that a plan which passes it is never passed over for one that doesn't. How good the plans are is only tested.

@@ -98,7 +98,7 @@ pub fn Site.save_orders(
   deadline: Moment,
   edit clock: Timekeeper,
 ) {
-  claim never uses files except [io.remove, io.stage, io.rename]
+  claim never uses files except [files.read, io.remove, io.stage, io.rename]
   claim before io.remove(path, _) { path == @draft_path() }
 
   // What replaces the order file is a draft of these orders, and nothing else.
@@ -109,7 +109,13 @@ pub fn Site.save_orders(
   claim before io.rename(from, to, _) { from == @draft_path() and to == @orders_path() }
 
   // It succeeds if the file has been replaced, and only then, so a caller knows what to log.
-  claim if succeeds { io.rename returned _ }
+  claim if succeeds {
+    io.rename returned _
+      or last io.read(path, _) returned contents
+        and path == @orders_path()
+        and contents == order_file.encode(revised, now).bytes
+  }
+
   claim if fails { io.rename never returned _ }
 
   // The clock is read once the draft is written, and the rename then waits for no sync.
@@ -126,11 +132,18 @@ pub fn Site.save_orders(
 
   draft = @draft_path()
   io.remove(draft)
-  io.stage(@orders_path(), order_file.encode(revised, now), at: draft)
+  text = order_file.encode(revised, now)
+  io.stage(@orders_path(), text, at: draft)
   if clock.now() > deadline { fail error.other("the orders took too long to write") }
 
   // A durable rename would first sync the draft again, and that could outlast the deadline.
-  io.rename(draft, @orders_path(), durable: false)
+  io.rename(draft, @orders_path(), durable: false) catch e {
+    // A network share may report a failure after it has made the move.
+    at_the_desk = io.read(@orders_path()) catch _ { fail e }
+    if at_the_desk != text.bytes { fail e }
+    logging.error("the order file was replaced, despite a failure", [("reason", "{e}")])
+  }
+
   if clock.glance() > deadline {
     logging.error("the desk may have got the new orders late", [
       ("deadline", "{time.Timestamp.of(deadline)}"),
