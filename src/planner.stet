@@ -100,8 +100,7 @@ pub fn propose(
 
   course = Course.new(reservoir, horizon, pending)
   as_is = Baseline.new(reservoir, horizon, pending, start)
-  river =
-    reservoir.river else return rescued(usual_plan(course, as_is, start), course, as_is, start)
+  river = reservoir.river else return plan_without_river(course, as_is, start)
 
   // In a flood that isn't safe, a usual plan could do better just by overshooting the low target.
   var plans = flood_plans(course, river, as_is, start)
@@ -142,14 +141,12 @@ fn usual_plan(course: Course, as_is: Baseline, start: Moment) -> Proposal {
   if searched.rank() < by_rule.rank() { searched } else { by_rule }
 }
 
-// Returns this plan, unless one is found that does better overall within narrower levels.
-fn rescued(take usual: Proposal, course: Course, as_is: Baseline, start: Moment) -> Proposal {
-  proved require are_drafts_of(usual.drafts, as_is.pending, start)
+// Returns the usual plan, unless one is found that does better overall within narrower levels.
+fn plan_without_river(course: Course, as_is: Baseline, start: Moment) -> Proposal {
   claim are_drafts_of(result.drafts, as_is.pending, start)
-  claim result.is_no_worse_than(old usual)
   claim after follow(_, _, _, _) returned tried { result.is_no_worse_than(tried) }
 
-  var best = usual
+  var best = usual_plan(course, as_is, start)
   loop {
     best = rescue_of(best, course, as_is, start) else return best
   }

@@ -46,9 +46,8 @@ pub fn plan(
   if not corridor[0].has(level_m) { return none }
 
   cells = count_of(most_levels * fineness)
-  Rescue { reservoir, quarters, settings, hold, allowed, corridor, cells, margin_m }.plan_from(
-    level_m
-  )
+  rescue = Rescue { reservoir, quarters, settings, hold, allowed, corridor, cells, margin_m }
+  rescue.plan_from(level_m)
 }
 
 fn count_of(number: F64) -> Int {
