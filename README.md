@@ -38,7 +38,7 @@ These folders have to be on one file system. A sender has to open its file afres
 
 **The order file is only rewritten for a meaningful change.** Without a river, new orders have to do better by the pool overall, by more than rounding. If they keep the pool between its targets throughout, from the forecast's own level to the end of the last hour that counts, that's enough. Otherwise, at some time they also have to leave it at least **1 cm** less far outside its targets than the pending orders would. Where all the gates, fully open, pass less than 1 cm of the pool's depth in a quarter hour, that smaller depth is the limit. Any other change is logged as held, the logged levels and the warning are those of the orders that stand, and the forecast is archived.
 
-**Without a river, no simple plan should clearly beat the program's,** even if the pool starts outside its targets or can't be kept between them. A *simple* plan moves the gates at the same times, to any notches, with the longest of their holds between moves. It *clearly beats* another if it does better overall, goes no further outside either target, and goes at least 20 cm less far outside one. The planner searches for such a plan, and uses the best that it finds. That may take the pool right to a target, with no room for forecast error. It may still miss:
+**Without a river, no simple plan should clearly beat the program's,** even if the pool starts outside its targets or can't be kept between them. A *simple* plan moves the gates at the same times, to any notches, with the longest of their holds between moves. It *clearly beats* another if it does better overall, goes no further outside either target, and goes at least 20 cm less far outside one. The planner searches for such a plan, and uses any that it finds. That may take the pool right to a target, with no room for forecast error. It may still miss:
 - A plan that isn't simple, such as one that moves a gate with a short hold more often than the others.
 - One that gains less than 20 cm at the pool's highest and lowest, however much better it is at other times. So a pool that starts high and hardly rises may stay high, and the greatest flood in the hours that count may hide a poor plan for a lesser one.
 - One that goes further outside one target, however much it gains at the other.
@@ -114,7 +114,7 @@ For every schedule that the program plans or accepts from the order file:
 For a locked gate:
 - Whenever a forecast or putting off saves new orders, the gate stands still from the cutoff until `locked_until`. An order before the cutoff can still move it.
 - Once putting off has succeeded, the order file is synced, and has no order from the cutoff on that moves the locked gate. The file is only replaced if it had one.
-- Once putting off has replaced the order file, it logs that once, whatever fails afterwards. It logs nothing as put off otherwise.
+- A try at putting off that replaces the order file logs that once, whatever fails afterwards, and no other try logs it. What the lines say is only tested.
 - Putting off changes no order that's due in less than five minutes, or whose time the watcher has seen pass, and forgets none of those.
 - No forecast is used while putting off is marked as still to be done. That the watcher marks this rightly from its start is only tested.
 
@@ -127,7 +127,7 @@ For every forecast:
 - A forecast is recorded once its orders are synced, and before it's archived. The record keeps all of its hours, and of earlier forecasts just the times that it doesn't cover, unless they were issued over 48 hours before it. The record reads back as it was saved.
 - Apart from putting off, the order file is only replaced after a revision, and with that revision's orders. It only leaves out orders that had been replaced, both by the clock and at the forecast's issue time. With a river, it also keeps those that were in force in the last hour.
 - The new file is only moved into place if, once it's written, the clock still shows at least a minute until any order that changed. If it no longer does once the file has been moved, an error is logged.
-- Once a revision has replaced the order file, it's logged once, whatever fails afterwards. New orders that weren't saved aren't logged. What the lines say is only tested.
+- A try that replaces the order file logs its revision once, whatever fails afterwards. New orders that weren't saved aren't logged. What the lines say is only tested.
 - The forecast is archived only after any revised orders have been saved and synced. If the orders stand, they're synced first too.
 - A file is only taken from drop/ if it was seen to be whole JSON, or wasn't known to be open for writing. It has also just been read, or was unreadable for a reason that gets it rejected.
 - Once the use of a forecast fails, that reading of drop/ takes and uses no other. A failure to move a bad file to rejected/ is only logged, and fails nothing.

@@ -1,4 +1,5 @@
 # Reviews
+The bugs below have since been fixed. So have the first review's questions 2 and 3, and the owner has settled the other questions as built.
 
 ## 2027-01-07, at f09640a
 All of this was run on the built program. Inputs use the example reservoir, with shut gates whose holds are over, unless they say otherwise. "The river" is `{"rise_m3s": 20, "bank_m3s": 70, "flood_top_m": 103}`.
