@@ -154,7 +154,6 @@ The order file is checked against each gate's travel, band and hold whenever it'
 - That the check of the rise limit is right, and that the limit holds at the desk across revisions and restarts. That pending orders which break it are warned of and revised.
 - Which orders take the place of those that are put off, that they keep the rise limit, the crew's warning, the banks' warning and the refusals of a lock. The test that plays the desk also does so as locks come and go.
 - How well the other gates make up for a locked one. On drawn storms, a gate that's locked throughout gives the same levels as if its flow were other outflow. With one that's freed on the way, the planner does as well as above, by moving the free gates together or by a steady rise.
-- That every answer without a lock is as it was. The earlier tests are unchanged in what they expect.
 - The refusals of a river, the logged outflow, the banks' warning and the flood top's error.
 - That the check for a meaningful change follows the rules above, and isn't swayed by rounding. It's compared with a model in exact arithmetic, on drawn cases.
 - That the logged levels and the warning follow from all the forecasts that count. Drawn runs of forecasts are compared with that model.
