@@ -56,7 +56,6 @@ README.md defines the terms.
 - Folders, links, pipes and names that begin with a dot or end in ~ stay in drop/.
 - A file that isn't whole JSON, or may not be read, is rejected once it has been unchanged for 5 minutes and isn't known to be open for writing. That's only known on a local disk, and for the program's own user's files unless it runs as root.
 - A file that the disk fails to read stays in drop/ and holds up no other. After those 5 minutes, an error is logged at each try.
-- A whole file is taken even if it's still open. Whatever is written to it later overwrites the archived forecast, and is never used.
 - A file that turns out to be half written once it's in work/taken/ goes back to drop/ to wait. If a newer file has its name there, it's rejected at once.
 - A bad file that can't go to rejected/ is tried again at each reading of drop/ that isn't refused for the clock, with an error each time.
 - If the disk fails, even just to save the time, or the order file or a record in work/ is damaged, a running watcher logs the error and tries again at each reading of drop/. Later forecasts wait their turn.
@@ -75,14 +74,14 @@ README.md defines the terms.
 - If no fresh plan does as well as the pending orders by the flood top and the banks, they're kept for as short a time as does no worse, and the rest is planned afresh. If that would drain the pool, only the flood top counts, and once the draining has ended the gates may go on passing the inflow until the flood.
 - Of the meaningful plans that do as well by the flood top and by draining, the one with the lowest peak is used. So a repeated forecast can, rarely, swap the pending orders for ones with a slightly higher peak that flood less overall.
 - A plan goes over the banks as late as it can.
-- The flood top's error counts the level that a forecast starts from. The banks' warning may give a time that's past, but none before the forecast's issue.
+- The flood top's error counts the level that a forecast starts from.
 - If the order file was saved without a river, and doesn't say where a gate stood before it last opened, the rise counts from shut.
 - The rise limit's warning at the start covers orders that are due within five minutes, though no forecast can revise them.
 - The gates go back together to any pending orders beyond the last hour that counts, within the rise limit. No gate opens over the banks for those while another is waiting to close.
 
 ### With a lock
 - `"locked_until": null` is refused, like any other value that isn't a time.
-- A lock may end at any time, however far off. One that ends in the last quarter hour of the year 9999, or later, gives the desk an order whose year is written as `+010000`.
+- A lock may end at any time, however far off.
 - An order that's due just as the gate is freed is merged with those that are put off.
 - If orders can't be put off at the start, because the clock is behind or the disk fails, that's tried again at each reading of drop/, and forecasts wait. The start, and each try that isn't refused for the clock, warns of the orders that can no longer change.
 - Putting off warns of the banks even if the outflow would have been over them anyway. A start that puts nothing off gives no such warning.

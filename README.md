@@ -32,7 +32,7 @@ Standard error logs each change as `applied`, `held` or `refused`, with its reas
 | archive/, rejected/ | Forecasts that were used, and files that couldn't be |
 | work/ | The program's own files. A bad file waits in work/set-aside/ for as long as rejected/ can't be used |
 
-These folders have to be on one file system. A sender has to open its file afresh for each forecast.
+These folders have to be on one file system.
 
 **The desk** should read orders.json within the minute before each quarter hour, and move each gate to the `opening_mm` of the order that's due. A list begins with orders that are already past. The desk mustn't change or remove the file, which is also the program's record of the gates.
 
@@ -101,6 +101,16 @@ New orders have to make a meaningful change by one measure, and do no worse over
 - One that comes just after the gates had to close to keep the low target, while they're in their holds.
 - One that needs a gate to close as another opens, or needs a gate with very few notches or a hold of many hours to move at just the right time.
 - One of several in the hours that count. The plan is chosen for the greatest, and may not suit the others as well.
+
+## Known limits
+- Nothing warns when forecasts stop, and the gates stay at their last opening.
+- A forecast that's sent again undoes its own correction, since the two have the same issue time.
+- Waiting forecasts are used in the order of their files' times, and not of their issue. So a long forecast is rejected if a short, later one was copied in first.
+- A sender that keeps its file open loses later forecasts in silence, since they overwrite the one in archive/. It has to open the file afresh for each.
+- The banks' warning gives only the first time that the outflow is over them. That may be past, as early as the forecast's issue, and hide a second flood.
+- A pool that's over the flood top sends the river over its banks, even if it's already falling.
+- With a river, a long lock on one gate can bring back another's withdrawn opening, beyond the last hour that counts.
+- A lock that ends in the last quarter hour of 9999, or later, gives the desk an order with the year `+010000`.
 
 ## What's proved
 The *cutoff* is the first time at which an order can still change: the first quarter hour that's at least five minutes away. It's proved to be at least five minutes away. That it's no later than that quarter hour is only tested.
