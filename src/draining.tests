@@ -1,9 +1,8 @@
-import ./gates { Millimeters }
-import ./samples { example_reservoir, horizon_of, left_gate, minute, schedule_with }
+import ./samples { Moves, example_reservoir, horizon_of, left_gate, minute, schedule_with }
 
 // The one gate passes 4 m3/s for each 100 mm, and the pool falls 9 mm an hour for each m3/s that it
 // loses. Draining begins below 99.8 m.
-fn drained_mm(horizon: Horizon, moves: [(Int, Millimeters)]) -> F64 {
+fn drained_mm(horizon: Horizon, moves: Moves) -> F64 {
   reservoir = Reservoir { ..example_reservoir(), gates: [left_gate()] }
   orders = [schedule_with(moves)]
   drain = Drain.of(reservoir, horizon, orders, minute(15), pool.outlook(reservoir, horizon, orders))

@@ -2,15 +2,10 @@ import random
 import ./exact_pool { Case }
 import ./gates { Flow, Gate, Millimeters }
 import ./reservoirs { Area }
-import ./samples { forecast_of, horizon_of, left_gate, minute, schedule_with }
+import ./samples { Moves, forecast_of, horizon_of, left_gate, minute, schedule_with }
 
 // The one gate passes 4 m3/s for each 100 mm.
-fn gain_of(
-  area_m2: Area,
-  horizon: Horizon,
-  pending: [(Int, Millimeters)],
-  revised: [(Int, Millimeters)],
-) -> Gain {
+fn gain_of(area_m2: Area, horizon: Horizon, pending: Moves, revised: Moves) -> Gain {
   reservoir = Reservoir { area_m2, low_m: 100.0, high_m: 102.0, gates: [left_gate()] }
   Baseline.new(reservoir, horizon, [schedule_with(pending)], minute(0))
     .judge([schedule_with(revised)]).gain
@@ -38,8 +33,8 @@ test "orders that bring the pool exactly to a target keep it between them, howev
 
 test "a gain at one time that's lost again at another is no better, however it's rounded" {
   horizon = horizon_of(103.0 + F64(each(0..20)) / 7.0, [20.0, 20.0, 20.0, 20.0, 20.0])
-  early: List<(Int, Millimeters)> = [(-60, 500), (0, 600), (60, 400), (120, 500)]
-  late: List<(Int, Millimeters)> = [(-60, 500), (180, 600), (240, 400), (300, 500)]
+  early: Moves = [(-60, 500), (0, 600), (60, 400), (120, 500)]
+  late: Moves = [(-60, 500), (180, 600), (240, 400), (300, 500)]
   expect gain_of(4e5, horizon, early, late) is :no_better
   expect gain_of(4e5, horizon, late, early) is :no_better
 }
@@ -51,8 +46,6 @@ test "the limit is what the gates pass in a quarter hour, however large the pool
 }
 
 // ## With a river
-
-type Moves = List<(Int, Millimeters)>
 
 // The one gate has no hold, and passes 1 m3/s for each 25 mm. It's over the banks beyond 500 mm.
 fn with_river(rise_m3s: F64 = 40.0) -> Reservoir {

@@ -1,10 +1,8 @@
 import random
 import ./reservoirs { River }
 import ./samples {
-  example_reservoir, example_river, minute, river_reservoir, with_lock, with_moves,
+  Moves, example_reservoir, example_river, minute, river_reservoir, with_lock, with_moves,
 }
-
-pub type Moves = List<(Int, Millimeters)>
 
 fn moves_of(schedule: Schedule) -> Moves {
   schedule.orders[1..].map(order => ((order.at - minute(0)).seconds() / 60, order.opening_mm))

@@ -13,8 +13,8 @@ import ./gates { Millimeters }
 import ./order_file
 import ./reservoirs { Level }
 import ./samples {
-  example_reservoir, minute, reservoir_file, closed_gates, forecast_of, river_reservoir, storm,
-  with_lock, with_moves,
+  Moves, closed_gates, example_reservoir, forecast_of, minute, reservoir_file, river_reservoir,
+  storm, with_lock, with_moves,
 }
 import ./schedules { Schedule }
 import ./timelines { Timeline }
@@ -777,8 +777,6 @@ test "init takes a lock that's written as a forecast's issue time is" with scena
     expect run_command("init dam left=300 right=0") == CommandResult {}
   })
 }
-
-type Moves = List<(Int, Millimeters)>
 
 fn write_orders(left: Moves, right: Moves = []) {
   pending = with_moves(example_reservoir(), [left, right])

@@ -6,11 +6,12 @@ import ./ladders { first_where }
 import ./reservoirs { River }
 import ./revisions
 import ./rises
-import ./simple_plans { drawn_case }
 import ./samples {
-  closed_gates, example_reservoir, forecast_of, minute, river_reservoir, schedule_with, standing_at,
-  storm, with_lock, with_moves,
+  closed_gates, example_reservoir, forecast_of, hours, minute, river_reservoir, schedule_with,
+  standing_at, storm, with_lock, with_moves,
 }
+import ./simple_plans { drawn_case }
+import ./trials { orders_after }
 
 fn from_closed(forecast: Forecast, reservoir: Reservoir = example_reservoir()) -> Proposal {
   propose(reservoir, Horizon.of(forecast), closed_gates(reservoir), minute(15))
@@ -114,8 +115,7 @@ test "the orders only stand if no rule's plan is meaningful in exact arithmetic"
 
 test "a meaningful plan is used, though one that gains too little does better overall" {
   reservoir = example_reservoir()
-  var inflows = List<Flow>()
-  for (hours, flow) in [(7, 10.0), (6, 200.0), (5, 20.0)] { inflows.grow_by(hours, flow) }
+  inflows = hours(7, 10.0) + hours(6, 200.0) + hours(5, 20.0)
   first = Case {
     reservoir,
     forecast: forecast_of(101.2, inflows),
@@ -135,11 +135,6 @@ test "a meaningful plan is used, though one that gains too little does better ov
 
 fn stays_inside(case: Case, orders: [Schedule], by_m: F64) -> Bool {
   case.levels(orders).all(level => 100.0 + by_m <= level <= 102.0 - by_m)
-}
-
-fn orders_after(case: Case) -> List<Schedule> {
-  revisions.revise(case.reservoir, case.horizon(), case.pending, minute(15)).schedules
-    else case.pending
 }
 
 test "a short flood doesn't leave the gates held open until the pool has drained" {
@@ -225,8 +220,7 @@ fn expect_levels_within(case: Case, lowest_m: F64, highest_m: F64) {
 
 test "open gates aren't shut against a flood, when the pool is just below its low target" {
   reservoir = example_reservoir()
-  var inflows = List<Flow>()
-  for (hours, flow) in [(2, 100.0), (10, 120.0), (12, 60.0)] { inflows.grow_by(hours, flow) }
+  inflows = hours(2, 100.0) + hours(10, 120.0) + hours(12, 60.0)
   pending = standing_at(reservoir, [800, 1200])
   case = Case { reservoir, forecast: forecast_of(99.9, inflows), pending }
   expect_levels_within(case, 99.8, 102.25)
@@ -286,8 +280,7 @@ test "the usual plan only gives way to one that clearly beats it" (seed: u32) {
 // went down to 98.8 m would do better still.
 test "a dip in the pending orders is no reason to draw the pool down nearly as far" {
   reservoir = example_reservoir()
-  var inflows = List<Flow>()
-  for (hours, flow) in [(4, 60.0), (6, 200.0), (6, 60.0)] { inflows.grow_by(hours, flow) }
+  inflows = hours(4, 60.0) + hours(6, 200.0) + hours(6, 60.0)
   pending = with_moves(reservoir, [[(-600, 1000), (480, 0)], [(-600, 1500)]])
   expect_levels_within(
     Case { reservoir, forecast: forecast_of(100.1, inflows), pending },
@@ -318,7 +311,7 @@ fn drawn_storm(edit rng: random.Rng) -> Case {
   (lead, width) = (rng.below(20), 2 + rng.below(10))
   var inflows = List<Flow>()
   if rng.below(2) == 0 {
-    for (hours, flow) in [(lead, base), (width, peak), (12, base)] { inflows.grow_by(hours, flow) }
+    inflows = hours(lead, base) + hours(width, peak) + hours(12, base)
   } else {
     for flow in storm(base, peak, lead + 4, width / 2) { inflows.push(flow.round()) }
   }
@@ -334,11 +327,11 @@ fn can_be_held_at(case: Case, peak_m3s: F64) -> Bool {
   inflows = case.forecast.hourly_inflow_m3s
   wet_hours = (inflows.find_last_where(inflow => inflow >= 50.0) else 0) + 1
   locks = case.reservoir.gates.filter_map(gate => gate.locked_until)
-  hours = if locks.is_empty() { wet_hours } else { inflows.size }
+  quarters = 4 * if locks.is_empty() { wet_hours } else { inflows.size }
   peak_hour = inflows.find_max_by(inflow => inflow) else panic("there's an hour")
-  any first in 1..=4 * hours {
+  any first in 1..=quarters {
     var level_m: F64 = case.forecast.level_m, is_held = true, outflow_m3s = 2.0
-    for quarter in 0..4 * hours {
+    for quarter in 0..quarters {
       if quarter >= first and (quarter - first) % 4 == 0 {
         free_m3s = case.reservoir.free_capacity(minute(15 * quarter))
         outflow_m3s = min(outflow_m3s + 19.0, min(peak_m3s, 2.0 + free_m3s))
@@ -423,9 +416,8 @@ test "the gates don't wait so long that a flood which needs all of them goes ove
 // orders for another storm or a steady flow.
 fn drawn_surprise(edit rng: random.Rng) -> Case {
   var case = drawn_storm(edit rng)
-  var inflows = List<Flow>()
-  inflows.grow_by(rng.below(16), F64(rng.below(15)))
-  case.forecast.hourly_inflow_m3s = inflows + case.forecast.hourly_inflow_m3s
+  dry_spell = hours(rng.below(16), F64(rng.below(15)))
+  case.forecast.hourly_inflow_m3s = dry_spell + case.forecast.hourly_inflow_m3s
   if rng.below(2) == 0 {
     for edit gate in case.reservoir.gates { gate.hold_minutes = rng.below(600) }
   }
@@ -485,8 +477,7 @@ test "the pool isn't drained if a usual plan keeps the flood top without that" {
   var reservoir = river_reservoir(River { rise_m3s: 10.0, bank_m3s: 70.0, flood_top_m: 103.0 })
   reservoir.area_m2 = 1e5
   (reservoir.gates[0].hold_minutes, reservoir.gates[1].hold_minutes) = (540, 510)
-  var inflows = List<Flow>()
-  for (hours, flow) in [(12, 10.0), (4, 67.0)] { inflows.grow_by(hours, flow) }
+  inflows = hours(12, 10.0) + hours(4, 67.0)
   earlier = Case {
     reservoir,
     forecast: forecast_of(101.1, inflows),
@@ -528,9 +519,8 @@ test "the pool is drained no further than by shutting the gates just in time for
   var rng = random.new(seed), tried = 0
   while tried < 3 {
     (reservoir, dry_hours) = (river_reservoir(), 16 + rng.below(16))
-    var inflows = List<Flow>()
-    inflows.grow_by(dry_hours, F64(2 + rng.below(20)))
-    inflows.grow_by(8 + rng.below(8), F64(135 + rng.below(25)))
+    dry_spell = hours(dry_hours, F64(2 + rng.below(20)))
+    inflows = dry_spell + hours(8 + rng.below(8), F64(135 + rng.below(25)))
     pending = standing_at(reservoir, [100 * (4 + rng.below(7)), 80 * (6 + rng.below(12))])
     case = Case { reservoir, forecast: forecast_of(101.0, inflows), pending }
     if not keeps_flood_top(case, pending) { continue }
@@ -551,8 +541,7 @@ test "draining that a hold makes unavoidable is the least that any plan comes to
   var reservoir = river_reservoir(River { rise_m3s: 50.0, bank_m3s: 70.0, flood_top_m: 103.0 })
   reservoir.area_m2 = 1e5
   (reservoir.gates[0].hold_minutes, reservoir.gates[1].hold_minutes) = (390, 450)
-  var inflows = List<Flow>()
-  for (hours, flow) in [(10, 7.0), (4, 62.0), (8, 10.0)] { inflows.grow_by(hours, flow) }
+  inflows = hours(10, 7.0) + hours(4, 62.0) + hours(8, 10.0)
   outlook = from_closed(forecast_of(100.8, inflows), reservoir).outlook
   expect outlook.lowest_m >= 97.3 and outlook.highest_m <= 103.0
 }
@@ -653,8 +642,7 @@ test "with a gate that's locked throughout, a storm is held as well as if that w
 // A steady rise to 86 m3/s would do. Right is fully open by the time that left is free.
 test "a gate that's freed in a flood doesn't take it to a needless peak" {
   reservoir = with_lock(river_reservoir(), 0, 200)
-  var inflows = List<Flow>()
-  for (hours, flow) in [(7, 45.0), (10, 101.0), (12, 45.0)] { inflows.grow_by(hours, flow) }
+  inflows = hours(7, 45.0) + hours(10, 101.0) + hours(12, 45.0)
   expect from_closed(forecast_of(101.9, inflows), reservoir).flooding is some(seen)
     and not seen.is_over_top
     and seen.highest_m3s <= 86.0

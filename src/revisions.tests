@@ -4,13 +4,13 @@ import ./exact_pool { close_cases }
 import ./forecasts { Forecast }
 import ./gates { Flow, Gate, Millimeters }
 import ./samples {
-  closed_gates, example_reservoir, horizon_of, left_gate, minute, river_reservoir, schedule_with,
-  storm, with_moves,
+  Moves, closed_gates, example_reservoir, horizon_of, left_gate, minute, river_reservoir,
+  schedule_with, storm, with_moves,
 }
 
 fn one_gate() -> Reservoir { Reservoir { ..example_reservoir(), gates: [left_gate()] } }
 
-fn revised(horizon: Horizon, moves: [(Int, Millimeters)]) -> Revision {
+fn revised(horizon: Horizon, moves: Moves) -> Revision {
   revise(one_gate(), horizon, [schedule_with(moves)], minute(15))
 }
 
@@ -82,7 +82,7 @@ test "an order that was put off for thousands of years is kept, without a walk t
   var reservoir = each(example_reservoir(), river_reservoir())
   is_locked = each(false, true)
   if is_locked { reservoir.gates[0].locked_until = minute(far) }
-  left: List<(Int, Millimeters)> = if is_locked { [(far, 500)] } else { [(600, 100), (far, 500)] }
+  left: Moves = if is_locked { [(far, 500)] } else { [(600, 100), (far, 500)] }
   pending = with_moves(reservoir, [left, [(600, 80)]])
   expect revise(reservoir, horizon_of(102.5, [45.0]), pending, minute(15)).schedules is some(next)
     and next[0].last() == pending[0].last()

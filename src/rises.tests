@@ -1,8 +1,6 @@
 import ./gates { Gate }
 import ./reservoirs { River }
-import ./samples { example_river, left_gate, minute, river_reservoir, schedule_with }
-
-type Moves = List<(Int, Millimeters)>
+import ./samples { Moves, example_river, left_gate, minute, river_reservoir, schedule_with }
 
 // Each of these gates passes 4 m3/s for each 100 mm, and has no hold. The limit is 20 m3/s.
 fn twin_gates() -> Reservoir {

@@ -13,8 +13,8 @@ import ./gates { Flow }
 import ./locks { drawn_moves }
 import ./reservoirs { Reservoir, River }
 import ./samples {
-  example_reservoir, example_river, forecast_of, minute, river_reservoir, standing_at, with_lock,
-  with_moves,
+  example_reservoir, example_river, forecast_of, hours, minute, river_reservoir, standing_at,
+  with_lock, with_moves,
 }
 import ./sites { Site }
 
@@ -40,7 +40,6 @@ fn use(forecast: Forecast) {
   expect was_logged("info: archived")
 }
 
-fn hours(count: Size, inflow: Flow) -> List<Flow> { List.filled(count, inflow) }
 fn was_logged(text: Str) -> Bool { Log.lines.any(line => line.contains(text)) }
 
 fn logged(message: Str, field: Str) -> Text? {

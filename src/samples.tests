@@ -29,16 +29,18 @@ pub fn left_gate() -> Gate {
   Gate { name: "left", travel_mm: 1000, band_mm: 100, hold_minutes: 60, full_flow_m3s: 40.0 }
 }
 
-// Returns the schedule of a gate that has long been closed, and then makes these moves. Each is a
-// minute and an opening.
-pub fn schedule_with(moves: [(Int, Millimeters)], gate: Gate = left_gate()) -> Schedule {
+// One gate's moves. Each is a minute and an opening.
+pub type Moves = List<(Int, Millimeters)>
+
+// Returns the schedule of a gate that has long been closed, and then makes these moves.
+pub fn schedule_with(moves: Moves, gate: Gate = left_gate()) -> Schedule {
   var schedule = Schedule.standing(gate, 0, minute(-20_000)) else panic("closed is a notch")
   for (at, opening) in moves { expect schedule.try_move(minute(at), opening) }
   schedule
 }
 
 // Returns a schedule for each gate, with moves that were ordered before any lock.
-pub fn with_moves(reservoir: Reservoir, moves: [List<(Int, Millimeters)>]) -> List<Schedule> {
+pub fn with_moves(reservoir: Reservoir, moves: [Moves]) -> List<Schedule> {
   List.filled_by(moves.size, i => {
     gate = reservoir.gates[i]
     orders = schedule_with(moves[i], Gate { ..gate, locked_until: none }).orders
@@ -53,6 +55,9 @@ pub fn forecast_of(level_m: Level, hourly_inflow_m3s: Inflows, issued: Int = 0) 
 pub fn horizon_of(level_m: Level, hourly_inflow_m3s: Inflows, issued: Int = 0) -> Horizon {
   Horizon.of(forecast_of(level_m, hourly_inflow_m3s, issued))
 }
+
+// Returns so many hours of one inflow. Add these up for an inflow in steps.
+pub fn hours(count: Size, inflow: Flow) -> List<Flow> { List.filled(count, inflow) }
 
 // Returns two days of inflows, which rise from `base` to `peak` at that hour and fall back.
 pub fn storm(base: F64, peak: F64, hour: Int = 14, width: Int = 4) -> List<Flow> {

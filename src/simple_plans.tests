@@ -4,9 +4,9 @@
 import random
 import ./exact_pool { Case }
 import ./gates { Flow, Gate }
-import ./revisions
 import ./samples { example_reservoir, forecast_of, minute, standing_at, storm, with_lock }
 import ./schedules { Schedule }
+import ./trials { orders_after }
 
 // At any notches, these gates pass a multiple of this flow.
 const unit_m3s = 0.8
@@ -94,11 +94,6 @@ fn is_clearly_beaten(case: Case, orders: [Schedule]) -> Bool {
 
   (lowest_m <= 99.8 and least_miss(case, lowest_m + 0.2, highest_m) < miss)
     or (highest_m >= 102.2 and least_miss(case, lowest_m, highest_m - 0.2) < miss)
-}
-
-fn orders_after(case: Case) -> List<Schedule> {
-  revisions.revise(case.reservoir, case.horizon(), case.pending, minute(15)).schedules
-    else case.pending
 }
 
 // Returns a day of calm, of steps or of a storm.
