@@ -6,6 +6,7 @@ import random
 import system { Disks, FakeDisk, FakeLog }
 import tasks
 import ./dispatch
+import ./fake_site { describe, site_with }
 import ./forecasts { Forecast }
 import ./gates { Flow, Gate }
 import ./reservoirs { Reservoir, River }
@@ -103,8 +104,7 @@ fn Desk.change_lock(edit self, edit rng: random.Rng, reservoir: Reservoir) {
   until = Clock.now() + 1s * rng.below(10_800)
   machine.gate.locked_until = if rng.below(4) > 0 { until } else { none }
   machine.crew_from = Clock.now() + 5m
-  described = Reservoir { ..reservoir, gates: @machines.map(each => each.gate) }
-  Fs.files["dam/reservoir.json"] = json.encode(described).into_bytes()
+  describe(Reservoir { ..reservoir, gates: @machines.map(each => each.gate) })
 }
 
 fn desk_after_forecasts(
@@ -113,9 +113,7 @@ fn desk_after_forecasts(
   has_locks: Bool = false,
 ) -> Desk {
   gates = reservoir.gates
-  Fs.files["dam/reservoir.json"] = json.encode(reservoir).into_bytes()
-  Site.open("dam")
-    .create_orders(setup.standing_schedules(gates, ["a=0", "b=0"], minute(0)), minute(0))
+  _ = site_with(reservoir, setup.standing_schedules(gates, ["a=0", "b=0"], minute(0)))
 
   machines = gates.map(gate => Machine { gate, opening_mm: 0, moved: minute(0) })
   var desk = Desk { machines, next_quarter: minute(15) }

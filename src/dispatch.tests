@@ -2,6 +2,7 @@ import file_details
 import random
 import system { Disks, FakeDisk, FakeLog }
 import tasks
+import ./fake_site { idle_site, names_in, site_with, use, use_taken, was_logged }
 import ./gates { Flow, Millimeters }
 import ./reservoirs { Area, Level, Reservoir, River }
 import ./samples {
@@ -12,33 +13,14 @@ import ./setup
 
 with Fs, Disk, Disks, FileInfo, FileControl = FakeDisk.new(), Log = FakeLog.new()
 
-fn open_site() -> Site {
-  Fs.files["dam/reservoir.json"] = copy reservoir_file
-  site = Site.open("dam")
-  site.create_orders(closed_gates(site.reservoir), minute(-20_000))
-  site
-}
-
-fn use_taken(site: Site, name: Str) {
-  var clock = site.load_timekeeper()
-  use_forecast(site, name, edit clock)
-}
-
-fn use(site: Site, name: Str, forecast: Forecast) {
-  io.save("dam/work/taken/{name}", json.encode(forecast))
-  use_taken(site, name)
-}
-
 fn flood(issued: Int = 0) -> Forecast { forecast_of(101.8, storm(90.0, 90.0), issued) }
-fn was_logged(text: Str) -> Bool { Log.lines.any(line => line.contains(text)) }
 
 fn order_text() -> Text { io.read_text("dam/desk/orders.json") }
-fn names_in(folder: Str) -> List<Text> { io.list_names("dam/{folder}") }
 
 // Only the order file is put in place by `Fs.rename`, and only forecasts are moved by
 // `rename_new_in`.
 test "the order file is written before its forecast is archived" {
-  site = open_site()
+  site = idle_site()
   use(site, "flood.json", flood())
   expect before FileControl.rename_new_in(_, from, _, _) {
     from != "flood.json".bytes or Fs.rename returned :done
@@ -52,7 +34,7 @@ test "the order file is written before its forecast is archived" {
 }
 
 test "a forecast whose orders can't be written stays for another try" {
-  site = open_site()
+  site = idle_site()
   before_flood = order_text()
   Fs.rename.answer_next(:failed(:full))
   expect use(site, "a", flood()) fails io.Error { reason: :full, .. }
@@ -64,16 +46,16 @@ test "a forecast whose orders can't be written stays for another try" {
 
 // The fake's failure leaves the order file alone, so here that holds the new orders beforehand.
 test "a rename that reports a failure counts as made if the desk has the new orders" {
-  site = open_site()
+  site = idle_site()
   var clock = site.load_timekeeper()
   Fs.rename.answer_next(:failed(:missing))
-  site.save_orders(site.load_orders(), minute(-20_000), deadline: minute(14), edit clock)
+  site.save_orders(site.load_orders(), minute(0), deadline: minute(14), edit clock)
   expect was_logged("error: the order file was replaced, despite a failure")
 }
 
 // The clock is read for the plan, and just before and after the rename. The orders are for 09:15.
 test "orders that a slow rename delivers after their deadline are reported" {
-  site = open_site()
+  site = idle_site()
   io.save("dam/work/taken/a", json.encode(flood()))
   (delivered, is_late) = each((minute(14), false), (minute(14) + 1s, true))
   for reading in [minute(0), minute(0), delivered] { Clock.now.answer_next(reading) }
@@ -84,7 +66,7 @@ test "orders that a slow rename delivers after their deadline are reported" {
 
 // The clock is read for the plan at 09:05, and again once the orders are written.
 test "the order file is untouched if the clock is set back over a minute during the planning" {
-  site = open_site()
+  site = idle_site()
   before_flood = order_text()
   io.save("dam/work/taken/a", json.encode(flood()))
   for reading in [minute(5), minute(4) - 1us] { Clock.now.answer_next(reading) }
@@ -93,14 +75,14 @@ test "the order file is untouched if the clock is set back over a minute during 
 }
 
 test "a forecast that changes nothing is archived, and the order file isn't written" {
-  site = open_site()
+  site = idle_site()
   use(site, "a", forecast_of(101.0, [3.0]))
   expect Fs.rename never called
   expect names_in("archive").size == 1 and was_logged(`orders stand forecast="a"`)
 }
 
 test "applied, refused and held changes are logged with their reasons" {
-  site = open_site()
+  site = idle_site()
   use(site, "a", forecast_of(101.0, [3.0]))
   expect Log.lines[0]
     == `info: held gate="left" from="2027-03-01T09:15:00Z" until="2027-03-01T10:00:00Z" `
@@ -121,7 +103,7 @@ test "applied, refused and held changes are logged with their reasons" {
 }
 
 test "an order that's due within five minutes isn't withdrawn" {
-  site = open_site()
+  site = idle_site()
   use(site, "a", flood())
   (pause, opening) = each((9m, 0), (11m, 1000))
   _ = tasks.sleep(pause)
@@ -130,7 +112,7 @@ test "an order that's due within five minutes isn't withdrawn" {
 }
 
 test "old orders are forgotten, apart from those that a later forecast may need" {
-  site = open_site()
+  site = idle_site()
   use(site, "a", flood())
   _ = tasks.sleep(12h)
   use(site, "b", forecast_of(102.0, storm(100.0, 100.0), issued: 60))
@@ -139,7 +121,7 @@ test "old orders are forgotten, apart from those that a later forecast may need"
 
 // The second forecast is used at 09:14:59 or 09:15:01, and the first one's orders are due at 09:15.
 test "an order is only forgotten once it's replaced, both now and at the forecast's issue" {
-  site = open_site()
+  site = idle_site()
   use(site, "a", flood())
   (pause, issued, oldest) = each(
     (15m - 1s, minute(15) - 1s, minute(-20_000)),
@@ -154,7 +136,7 @@ test "an order is only forgotten once it's replaced, both now and at the forecas
 }
 
 test "an unfit forecast is rejected with the reason, and changes nothing" {
-  site = open_site()
+  site = idle_site()
   use(site, "calm", forecast_of(101.0, [2.0, 2.0, 2.0], issued: -120))
   (contents, reason) = each(
     (json.encode(flood(issued: -121)), "a later forecast has already been used"),
@@ -172,7 +154,7 @@ test "an unfit forecast is rejected with the reason, and changes nothing" {
 }
 
 test "a file of 1 MiB is used, and one that's a byte larger is rejected" {
-  site = open_site()
+  site = idle_site()
   (size, folder) = each((1 << 20, "archive"), ((1 << 20) + 1, "rejected"))
   io.save("dam/work/taken/a", json.encode(flood()).pad_end(size))
   use_taken(site, "a")
@@ -180,7 +162,7 @@ test "a file of 1 MiB is used, and one that's a byte larger is rejected" {
 }
 
 test "a file that may not be read is rejected, so that it holds up no other" {
-  site = open_site()
+  site = idle_site()
   io.save("dam/work/taken/a", json.encode(flood()))
   file_details.chmod("dam/work/taken/a", 0)
   use_taken(site, "a")
@@ -188,12 +170,12 @@ test "a file that may not be read is rejected, so that it holds up no other" {
 }
 
 test "a long name is kept by its end" {
-  use(open_site(), "n".repeat(250) + ".json", flood())
+  use(idle_site(), "n".repeat(250) + ".json", flood())
   expect names_in("archive") == ["2027-03-01T090000Z-1-{"n".repeat(195)}.json"]
 }
 
 test "forecasts of one name, however long, are all kept" {
-  site = open_site()
+  site = idle_site()
   name = each("latest.json", "n".repeat(255))
   for _ in 0..3 { use(site, name, flood()) }
   expect names_in("archive").size == 3
@@ -206,7 +188,7 @@ fn twelve_hours(level_m: Level, inflow: Flow, issued: Int = 0) -> Forecast {
 }
 
 test "a level from a failed gauge is rejected, and neither withdraws orders nor supersedes" {
-  site = open_site()
+  site = idle_site()
   use(site, "flood", twelve_hours(101.5, 90.0))
   expect site.load_orders().all(schedule => schedule.opening_at(minute(15)) > 0)
   (orders, timeline) = (order_text(), io.read("dam/work/timeline"))
@@ -226,10 +208,7 @@ test "a level from a failed gauge is rejected, and neither withdraws orders nor 
 }
 
 fn is_used(reservoir: Reservoir, level_m: Level) -> Bool {
-  Fs.files["dam/reservoir.json"] = json.encode(reservoir).into_bytes()
-  site = Site.open("dam")
-  site.create_orders(closed_gates(reservoir), minute(0))
-  use(site, "a", twelve_hours(level_m, 5.0))
+  use(idle_site(reservoir), "a", twelve_hours(level_m, 5.0))
   expect was_logged("info: archived") != was_logged("warn: rejected")
   was_logged("info: archived")
 }
@@ -292,7 +271,7 @@ const no_gain = "it wouldn't keep the pool any closer to its targets"
 const small_gain = "it would gain too little for the pool to be worth new orders"
 
 test "a flood that's forecast again leaves the orders alone, if new ones would gain nothing" {
-  site = open_site()
+  site = idle_site()
   forecast = forecast_of(101.5, [
     10.0, 10.0, 10.0, 10.0, 10.0, 10.0, 10.0, 10.0, 180.0, 180.0, 180.0, 10.0, 10.0, 10.0,
   ])
@@ -305,7 +284,7 @@ test "a flood that's forecast again leaves the orders alone, if new ones would g
 }
 
 test "a flood that's forecast again leaves the orders alone, if new ones would gain under 1 cm" {
-  site = open_site()
+  site = idle_site()
   (level_m, calm_hours, reason) = each((100.5, 7, no_gain), (100.6, 5, small_gain))
   forecast =
     forecast_of(level_m, List.filled(calm_hours, 20.0) + [180.0, 180.0, 180.0, 180.0, 20.0])
@@ -315,48 +294,42 @@ test "a flood that's forecast again leaves the orders alone, if new ones would g
 }
 
 test "orders that bring the pool back sooner are used, though its highest level is the same" {
-  site = open_site()
+  site = idle_site()
   use_next(site, "a", forecast_of(102.5, [2.0, 2.0, 2.0, 2.0, 2.0, 2.0]))
   expect was_logged("orders revised") and was_logged(`highest_m="102.50"`)
   expect site.load_orders().all(schedule => schedule.order_at(minute(15)).action is :open)
 }
 
 test "orders that keep the pool between its targets are used, though they gain only 8 mm" {
-  site = open_site()
+  site = idle_site()
   use_next(site, "a", forecast_of(101.99, [3.0, 3.0]))
   expect was_logged("orders revised") and not was_logged("outside its targets")
 }
 
 // Shut gates bring the pool exactly to its high target, which the sum of its steps overshoots.
 test "a pool that's only outside its targets by rounding gets no new orders, and no warning" {
-  expect_held(open_site(), forecast_of(101.982, [3.0, 3.0]), no_gain)
+  expect_held(idle_site(), forecast_of(101.982, [3.0, 3.0]), no_gain)
   expect not was_logged("outside its targets")
 }
 
 test "a pool that is 2 mm outside its targets for an hour gets a warning" {
-  use_next(open_site(), "a", forecast_of(99.998, [2.0, 30.0]))
+  use_next(idle_site(), "a", forecast_of(99.998, [2.0, 30.0]))
   expect was_logged("the pool will be outside its targets")
 }
 
-fn open_one_gate_site(area_m2: Area, opening_mm: Millimeters) -> Site {
+fn one_gate_site(area_m2: Area, opening_mm: Millimeters) -> Site {
   reservoir = Reservoir { area_m2, low_m: 100.0, high_m: 102.0, gates: [left_gate()] }
-  Fs.files["dam/reservoir.json"] = json.encode(reservoir).into_bytes()
-  site = Site.open("dam")
-  site.create_orders(
-    [schedule_with(if opening_mm > 0 { [(-120, opening_mm)] } else { [] })],
-    minute(0),
-  )
-  site
+  site_with(reservoir, [schedule_with(if opening_mm > 0 { [(-120, opening_mm)] } else { [] })])
 }
 
 test "a gain of 9 mm is held, and the logged level is that of the orders that stand" {
-  expect_held(open_one_gate_site(1_200_000.0, 900), forecast_of(103.0, [40.0]), small_gain)
+  expect_held(one_gate_site(1_200_000.0, 900), forecast_of(103.0, [40.0]), small_gain)
   expect was_logged(`orders stand forecast="held" lowest_m="103.00" highest_m="103.01"`)
 }
 
 test "a gain of 10.8 mm is used, and so is one of 5.4 mm where the limit is 1.8 mm" {
   (area_m2, opening_mm) = each((1_000_000.0, 900), (20_000_000.0, 0))
-  site = open_one_gate_site(area_m2, opening_mm)
+  site = one_gate_site(area_m2, opening_mm)
   use_next(site, "a", forecast_of(103.0, [40.0]))
   expect site.load_orders()[0].last().at == minute(15)
   expect site.load_orders()[0].last().opening_mm == 1000
@@ -366,20 +339,20 @@ test "a gain of 10.8 mm is used, and so is one of 5.4 mm where the limit is 1.8 
 // These forecasts' inflow stops at 09:53. The pool is between its targets at 09:45 and at 10:00.
 
 test "a brief peak that the gate could prevent gets new orders" {
-  site = open_one_gate_site(400_000.0, 500)
+  site = one_gate_site(400_000.0, 500)
   use_next(site, "a", forecast_of(101.658, [60.0, 0.0], issued: -7))
   expect was_logged("orders revised") and not was_logged("outside its targets")
 }
 
 test "a brief peak that can't be prevented gets a warning, with its true level" {
-  use_next(open_one_gate_site(400_000.0, 1000), "a", forecast_of(101.32, [120.0, 0.0], issued: -7))
+  use_next(one_gate_site(400_000.0, 1000), "a", forecast_of(101.32, [120.0, 0.0], issued: -7))
   expect was_logged(`outside its targets forecast="a" lowest_m="101.32" highest_m="102.04"`)
 }
 
 // ## Short forecasts
 
 test "a forecast whose orders failed, and that's rejected at its next try, doesn't count" {
-  site = open_site()
+  site = idle_site()
   Fs.rename.answer_next(:failed(:full))
   expect use(site, "flood", flood()) fails io.Error { reason: :full, .. }
 
@@ -396,7 +369,7 @@ test "a forecast whose orders failed, and that's rejected at its next try, doesn
 }
 
 test "a short calm forecast doesn't withdraw the orders for the rest of a flood" {
-  site = open_site()
+  site = idle_site()
   use(site, "flood", forecast_of(101.0, List.filled(12, 60.0)))
   expect site.load_orders().map(schedule => schedule.opening_at(minute(15))) == [600, 880]
 
@@ -416,7 +389,7 @@ test "a short calm forecast doesn't withdraw the orders for the rest of a flood"
 
 // The clock was a day ahead for the second forecast, which covers none of the first one's hours.
 test "a forecast from a clock that ran ahead makes the program forget no other" {
-  site = open_site()
+  site = idle_site()
   use(site, "rain", forecast_of(101.0, [2.0, 2.0, 12.0]))
   Clock.now.answer_next(minute(24 * 60))
   use(site, "ahead", forecast_of(101.0, [22.0], issued: 24 * 60))
@@ -426,7 +399,7 @@ test "a forecast from a clock that ran ahead makes the program forget no other" 
 }
 
 test "an earlier forecast counts if it was issued at most 48 hours before the new one" {
-  site = open_site()
+  site = idle_site()
   use(site, "long", forecast_of(101.0, List.filled(59, 2.0) + [12.0]))
   (age, highest) = each((48h, "101.09"), (48h + 1us, "101.00"), (48h + 15m, "101.00"))
   _ = tasks.sleep(age - 1m)

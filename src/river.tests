@@ -1,13 +1,12 @@
 // Uses forecasts at a site with a river, with a restart before each, and reads what the desk and
 // the operators get.
-import io
-import json
 import random
 import system { Disks, FakeDisk, FakeLog }
 import tasks
 import time
 import ./dispatch
 import ./exact_pool { Case }
+import ./fake_site { describe, logged, saved_orders, site_with, use_after_restart, was_logged }
 import ./forecasts { Forecast }
 import ./gates { Flow }
 import ./locks { drawn_moves }
@@ -20,31 +19,9 @@ import ./sites { Site }
 
 with Fs, Disk, Disks, FileInfo, FileControl = FakeDisk.new(), Log = FakeLog.new()
 
-fn describe(reservoir: Reservoir) {
-  Fs.files["dam/reservoir.json"] = json.encode(reservoir).into_bytes()
-}
-
 // The gates have long stood at these openings.
 fn init(reservoir: Reservoir = river_reservoir(), left: Int = 0, right: Int = 0) {
-  describe(reservoir)
-  Site.open("dam").create_orders(standing_at(reservoir, [left, right]), minute(0))
-}
-
-// The log then shows only what this forecast did.
-fn use(forecast: Forecast) {
-  Log.lines.clear()
-  io.save("dam/work/taken/a", json.encode(forecast))
-  site = Site.open("dam")
-  var clock = site.load_timekeeper()
-  dispatch.use_forecast(site, "a", edit clock)
-  expect was_logged("info: archived")
-}
-
-fn was_logged(text: Str) -> Bool { Log.lines.any(line => line.contains(text)) }
-
-fn logged(message: Str, field: Str) -> Text? {
-  line = try Log.lines.first_where(each => each.starts_with(message))
-  (try line.cut_text(" {field}=\"").1).cut('"').0
+  _ = site_with(reservoir, standing_at(reservoir, [left, right]))
 }
 
 const banks_warning = "warn: the outflow will be over the banks"
@@ -54,7 +31,7 @@ const top_error = "error: the pool will be over its flood top"
 
 test "a flood that can't be held is logged with its highest outflow and level, and archived" {
   init(left: 1000, right: 1500)
-  use(forecast_of(103.0, hours(2, 202.0)))
+  use_after_restart(forecast_of(103.0, hours(2, 202.0)))
   expect logged("info: orders stand", "highest_outflow_m3s") == "102.00"
   expect logged(banks_warning, "from") == "2027-03-01T09:00:00Z"
   expect logged(top_error, "highest_m") == "104.80"
@@ -62,7 +39,7 @@ test "a flood that can't be held is logged with its highest outflow and level, a
 
 test "without a river, the log says nothing of one" {
   init(example_reservoir(), left: 1000, right: 1500)
-  use(forecast_of(103.0, hours(2, 202.0)))
+  use_after_restart(forecast_of(103.0, hours(2, 202.0)))
   expect Log.lines[..2] == [
     `info: orders stand forecast="a" lowest_m="103.00" highest_m="104.80"`,
     `warn: the pool will be outside its targets forecast="a" lowest_m="103.00" highest_m="104.80"`,
@@ -78,14 +55,14 @@ test "an outflow that's exactly at the banks gets no warning, however it's round
     100 * left,
     80 * right,
   )
-  use(forecast_of(101.0, hours(2, F64(tenths) / 10.0)))
+  use_after_restart(forecast_of(101.0, hours(2, F64(tenths) / 10.0)))
   expect was_logged("orders stand") and not was_logged("warn")
 }
 
 test "a pool that's exactly at its flood top gets no error, however it's rounded" {
   init(left: 1000, right: 1500)
   count = each(1..=20)
-  use(forecast_of(F64(103_000 - 9 * count) / 1000.0, hours(count, 103.0)))
+  use_after_restart(forecast_of(F64(103_000 - 9 * count) / 1000.0, hours(count, 103.0)))
   expect logged("info: orders stand", "highest_m") == "103.00" and not was_logged("error")
 }
 
@@ -93,7 +70,7 @@ test "a pool that's exactly at its flood top gets no error, however it's rounded
 
 // Returns the outflow in each of these minutes, under the orders in the file.
 fn outflows(from: Int, until: Int) -> List<F64> {
-  orders = Site.open("dam").load_orders()
+  orders = saved_orders()
   List.filled_by(until - from, i => 2.0 + orders.sum(each => each.flow_at(minute(from + i))))
 }
 
@@ -105,7 +82,7 @@ fn wait_until(number: Int) { _ = tasks.sleep(minute(number) - Clock.now()) }
 
 test "in the worst of floods, the gates open as fast as the rise limit allows, and no faster" {
   init()
-  use(forecast_of(104.0, hours(12, 150.0)))
+  use_after_restart(forecast_of(104.0, hours(12, 150.0)))
   expect outflows(14, 16)[0] == 2.0 and outflows(14, 16)[1] > 2.0
   expect every hour in 1..=4 { is_at_most(0, 15 + 60 * hour, 2.0 + 20.0 * F64(hour)) }
   expect outflows(315, 316) == [102.0]
@@ -117,28 +94,28 @@ test "in the worst of floods, the gates open as fast as the rise limit allows, a
 
 test "a rise that's been made still counts after a revision and a restart" {
   init()
-  use(forecast_of(104.0, hours(12, 150.0)))
+  use_after_restart(forecast_of(104.0, hours(12, 150.0)))
   wait_until(20)
-  use(forecast_of(101.0, hours(12, 20.0), issued: 20))
+  use_after_restart(forecast_of(101.0, hours(12, 20.0), issued: 20))
   expect was_logged("orders revised")
 
   wait_until(35)
-  use(forecast_of(104.0, hours(12, 150.0), issued: 35))
+  use_after_restart(forecast_of(104.0, hours(12, 150.0), issued: 35))
   expect is_at_most(35, 75, 22.0) and not is_at_most(75, 76, 22.0)
 }
 
 test "the last hour's orders are kept, so that a rise may go on from what was really spilled" {
   init(left: 500, right: 720)
-  use(forecast_of(104.0, hours(12, 150.0)))
+  use_after_restart(forecast_of(104.0, hours(12, 150.0)))
   wait_until(20)
-  use(forecast_of(101.0, hours(12, 20.0), issued: 20))
-  expect Site.open("dam").load_orders().all(schedule => schedule.orders[0].action is :stand)
+  use_after_restart(forecast_of(101.0, hours(12, 20.0), issued: 20))
+  expect saved_orders().all(schedule => schedule.orders[0].action is :stand)
 }
 
 test "the least rise limit opens the gates by one notch of one gate at a time" {
   init(river_reservoir(River { ..example_river, rise_m3s: 5.6 }))
-  use(forecast_of(104.0, hours(48, 150.0)))
-  orders = Site.open("dam").load_orders()
+  use_after_restart(forecast_of(104.0, hours(48, 150.0)))
+  orders = saved_orders()
   expect orders.map(schedule => schedule.orders.size - 1) == [10, 18]  // all of their notches
   times = orders.flat_map(schedule => schedule.orders[1..].map(order => order.at)).sorted()
   expect every i in 1..times.size { times[i] - times[i - 1] >= 1h }
@@ -151,7 +128,7 @@ const targets_warning = "warn: the pool will be outside its targets"
 
 // Uses the forecast, and returns the pool's level in each minute under the orders that result.
 fn levels_after(forecast: Forecast) -> List<F64> {
-  use(forecast)
+  use_after_restart(forecast)
   site = Site.open("dam")
   Case { reservoir: site.reservoir, forecast, pending: [] }.levels(site.load_orders())
 }
@@ -189,7 +166,7 @@ test "gates that are over the banks are closed, though the pool is fine as it is
 test "orders that were planned without a river are revised to keep all of its limits" {
   init(example_reservoir())
   forecast = forecast_of(101.0, hours(12, 60.0))
-  use(forecast)
+  use_after_restart(forecast)
   wait_until(2)
   describe(river_reservoir())
   expect are_between(levels_after(forecast), 100.0, 102.0) and was_logged("orders revised")
@@ -198,7 +175,7 @@ test "orders that were planned without a river are revised to keep all of its li
 
 test "noise is held with a river too" {
   init()
-  use(forecast_of(101.0, [3.0, 4.0, 3.0]))
+  use_after_restart(forecast_of(101.0, [3.0, 4.0, 3.0]))
   expect was_logged("orders stand")
   expect logged("info: held", "reason") == "it's less than the hysteresis band"
 }
@@ -240,7 +217,7 @@ test "a great flood doesn't take a lesser one over the banks, or to its own peak
 test "a flood that fills the pool exactly to its flood top stays within the banks" {
   init(left: 500, right: 1200)
   count = each(1..=20)
-  use(forecast_of(F64(103_000 - 90 * count) / 1000.0, hours(count, 80.0)))
+  use_after_restart(forecast_of(F64(103_000 - 90 * count) / 1000.0, hours(count, 80.0)))
   expect was_logged("orders stand") and not was_logged(banks_warning) and not was_logged("error")
 }
 
@@ -272,7 +249,7 @@ fn late_storm(level_m: F64) -> Forecast { forecast_of(level_m, hours(12, 10.0) +
 
 test "a storm that comes late doesn't leave the pending orders to drain the pool" {
   init()
-  use(forecast_of(101.0, hours(24, 60.0)))
+  use_after_restart(forecast_of(101.0, hours(24, 60.0)))
   expect_flood_passed_without_draining(late_storm(101.0))
   expect logged("info: applied", "reason") == "the pending orders drain the pool"
 
@@ -286,7 +263,7 @@ test "gates that stand open are closed before they drain the pool, though the ba
 
 test "a drawdown that was planned from a higher level doesn't drain the pool" {
   init()
-  use(late_storm(101.0))
+  use_after_restart(late_storm(101.0))
   expect are_between(levels_after(late_storm(100.4)), 99.8, 103.0)
 }
 
@@ -301,7 +278,7 @@ test "pending orders that drain the pool aren't kept for the river's sake" {
 
 test "draining that the flood top needs ends as soon as it can, though the banks lose by that" {
   init()
-  use(forecast_of(101.0, hours(36, 60.0)))
+  use_after_restart(forecast_of(101.0, hours(36, 60.0)))
   levels = levels_after(forecast_of(101.0, hours(24, 10.0) + hours(12, 140.0)))
   expect are_between(levels, 95.5, 103.0) and not is_at_most(0, 60 * 36, 70.0)
   expect was_logged(banks_warning) and was_logged(targets_warning) and not was_logged("error")
@@ -311,7 +288,7 @@ fn dip_and_flood() -> List<Flow> { hours(2, 9.0) + hours(12, 98.5) }
 
 test "a dip that doesn't drain the pool stands, if it keeps the river within its banks" {
   init(left: 500, right: 1200)
-  use(forecast_of(101.0, dip_and_flood()))
+  use_after_restart(forecast_of(101.0, dip_and_flood()))
   expect logged("info: orders stand", "lowest_m") == "99.90"
   expect logged("info: orders stand", "highest_m") == "102.98" and not was_logged(banks_warning)
 }
@@ -319,7 +296,7 @@ test "a dip that doesn't drain the pool stands, if it keeps the river within its
 // No fresh plan keeps this flood within the banks.
 test "such a dip is kept when the pending orders would go on to drain the pool after the flood" {
   init(left: 500, right: 1200)
-  use(forecast_of(101.0, dip_and_flood() + hours(24, 9.0)))
+  use_after_restart(forecast_of(101.0, dip_and_flood() + hours(24, 9.0)))
   expect logged("info: orders revised", "lowest_m") == "99.90"
   expect is_at_most(0, 60 * 38, 70.0) and not was_logged("error")
 }
@@ -333,8 +310,8 @@ test "the gates may open while a low pool is rising" {
 
 test "without a river, a storm that comes late is planned for by the targets" {
   init(example_reservoir())
-  use(forecast_of(101.0, hours(24, 60.0)))
-  use(late_storm(101.0))
+  use_after_restart(forecast_of(101.0, hours(24, 60.0)))
+  use_after_restart(late_storm(101.0))
   expect logged("info: orders revised", "lowest_m") == "100.19"
   expect logged("info: orders revised", "highest_m") == "101.95"
 }
@@ -346,19 +323,19 @@ const tomorrow = 24 * 60
 test "right alone keeps the pool between its targets while left is locked" {
   init(with_lock(each(example_reservoir(), river_reservoir()), 0, tomorrow))
   expect are_between(levels_after(forecast_of(101.0, hours(24, 50.0))), 100.0, 102.0)
-  expect Site.open("dam").load_orders()[0].orders.size == 1 and is_at_most(0, tomorrow, 70.0)
+  expect saved_orders()[0].orders.size == 1 and is_at_most(0, tomorrow, 70.0)
 }
 
 test "with every gate locked, the orders stand, and the warning gives the level" {
   init(with_lock(with_lock(each(example_reservoir(), river_reservoir()), 0, tomorrow), 1, tomorrow))
-  use(forecast_of(101.0, hours(12, 22.0)))
+  use_after_restart(forecast_of(101.0, hours(12, 22.0)))
   expect was_logged("orders stand") and logged(targets_warning, "highest_m") == "103.16"
 }
 
 test "a gate that's locked open doesn't count as draining the pool, and closes as it's freed" {
   init(with_lock(river_reservoir(), 0, 720), left: 500)
-  use(forecast_of(100.5, hours(24, 10.0)))
-  [left, right] = Site.open("dam").load_orders() else panic("there are two gates")
+  use_after_restart(forecast_of(100.5, hours(24, 10.0)))
+  [left, right] = saved_orders() else panic("there are two gates")
   expect left.orders[1].at == minute(720) and left.orders[1].action is :close
   expect right.orders[1..].all(order => order.at >= minute(720))
   expect logged("info: orders revised", "lowest_m") == "99.20"
@@ -366,7 +343,7 @@ test "a gate that's locked open doesn't count as draining the pool, and closes a
 
 // Returns the outflow in each quarter hour from minute 15 until well after the last order.
 fn outflows_at_the_desk() -> List<F64> {
-  orders = Site.open("dam").load_orders()
+  orders = saved_orders()
   List.filled_by(300, quarter => {
     2.0 + F64(orders.sum(each => each.opening_at(minute(15 + 15 * quarter)))) / 25.0
   })
@@ -379,13 +356,12 @@ test "whatever is put off, the warning says when and how far the outflow is over
   river = River { ..example_river, bank_m3s: F64(30 + rng.below(75)) }
   moves = drawn_moves(edit rng, river_reservoir(river))
   reservoir = with_lock(river_reservoir(river), rng.below(2), rng.below(1800))
-  describe(reservoir)
   pending = with_moves(reservoir, moves)
-  Site.open("dam").create_orders(pending, minute(0))
+  _ = site_with(reservoir, pending)
 
   var clock = Site.open("dam").load_timekeeper()
   dispatch.put_off_orders(Site.open("dam"), edit clock)
-  if Site.open("dam").load_orders() == pending { return expect_no_banks_warning() }
+  if saved_orders() == pending { return expect_no_banks_warning() }
 
   outflows = outflows_at_the_desk()
   first = outflows.find_where(outflow => outflow > river.bank_m3s + 1e-9)

@@ -1,29 +1,16 @@
 // Uses a run of forecasts, with a restart before each, and checks what comes of each against the
 // exact model of the pool. That model keeps every forecast that was used, whole.
-import io
-import json
 import random
 import system { Disks, FakeDisk, FakeLog }
 import tasks
-import ./dispatch
 import ./exact_pool { Case }
+import ./fake_site { idle_site, saved_orders, use_after_restart, was_logged }
 import ./forecasts { Forecast }
 import ./gates { Flow }
 import ./samples { closed_gates, example_reservoir, minute, reservoir_file }
 import ./schedules { Schedule }
-import ./sites { Site }
 
 with Fs, Disk, Disks, FileInfo, FileControl = FakeDisk.new(), Log = FakeLog.new()
-
-fn use(forecast: Forecast) {
-  Log.lines.clear()
-  io.save("dam/work/taken/latest", json.encode(forecast))
-  site = Site.open("dam")
-  var clock = site.load_timekeeper()
-  dispatch.use_forecast(site, "latest", edit clock)
-}
-
-fn was_logged(text: Str) -> Bool { Log.lines.any(line => line.contains(text)) }
 
 fn logged_level(name: Str) -> F64 {
   line = Log.lines.first_where(each => each.contains(name)) else panic("both levels are logged")
@@ -59,22 +46,21 @@ fn expect_judged_by_all_that_counts(case: Case, in_force: [Schedule]) {
 }
 
 test "the inflow at each moment is that of the last forecast used that covers it" (seed: u32) {
-  Fs.files["dam/reservoir.json"] = copy reservoir_file
   reservoir = example_reservoir()
-  Site.open("dam").create_orders(closed_gates(reservoir), minute(0))
+  _ = idle_site(reservoir)
 
   var rng = random.new(seed), used = List<Forecast>()
   for _ in 0..8 {
     forecast = drawn_forecast(edit rng, drawn_issue(edit rng, used))
     _ = tasks.sleep(forecast.issued_at - Clock.now())
-    pending = Site.open("dam").load_orders()
-    use(forecast)
+    pending = saved_orders()
+    use_after_restart(forecast)
     case = Case { reservoir, forecast, pending, earlier: used }
-    expect_judged_by_all_that_counts(case, Site.open("dam").load_orders())
+    expect_judged_by_all_that_counts(case, saved_orders())
     used.push(forecast)
 
     // One that's superseded, or from the future, never counts.
-    use(drawn_forecast(edit rng, forecast.issued_at + [-1m, 6m, 49h][rng.below(3)]))
-    expect was_logged("warn: rejected")
+    untimely = drawn_forecast(edit rng, forecast.issued_at + [-1m, 6m, 49h][rng.below(3)])
+    use_after_restart(untimely, outcome: "warn: rejected")
   }
 }

@@ -1,19 +1,15 @@
 import json
 import system { Disks, FakeDisk, FakeLog }
-import ./reservoirs { Reservoir }
+import ./fake_site { count_logged, idle_site, site_with }
 import ./samples {
   closed_gates, example_reservoir, forecast_of, minute, reservoir_file, river_reservoir, with_lock,
   with_moves,
 }
-import ./schedules { Schedule }
 
 with Fs, Disk, Disks, FileInfo, FileControl = FakeDisk.new(), Log = FakeLog.new()
 
 fn site_with_two_forecasts() -> Site {
-  Fs.files["dam/reservoir.json"] = copy reservoir_file
-  site = Site.open("dam")
-  site.create_orders(closed_gates(site.reservoir), minute(0))
-  io.make_folders("dam/drop")
+  site = idle_site()
   for name in ["a", "b"] {
     io.save("dam/drop/{name}", json.encode(forecast_of(101.0, [3.0])))
   }
@@ -63,19 +59,9 @@ test "a file that the disk can't read stays in drop/, and holds up no other" {
 
 // ## The log, when the disk fails
 
-fn site_with(reservoir: Reservoir, pending: [Schedule]) -> Site {
-  Fs.files["dam/reservoir.json"] = json.encode(reservoir).into_bytes()
-  site = Site.open("dam")
-  site.create_orders(pending, minute(0))
-  io.make_folders("dam/drop")
-  site
-}
-
 fn drop_flood() {
   io.save("dam/drop/a", json.encode(forecast_of(101.5, List.filled(12, 90.0))))
 }
-
-fn count_logged(start: Str) -> Int { Log.lines.count(line => line.starts_with(start)) }
 
 // Reads drop/ once. Its syncs fail once so many have worked.
 fn read_drop(site: Site, edit has_put_off: Bool, good_syncs: Int? = none) {

@@ -1,0 +1,64 @@
+// A site in dam/ on a fake disk, and a fake log. A file that uses them needs this `with` line too.
+import io
+import json
+import system { Disks, FakeDisk, FakeLog }
+import ./dispatch
+import ./forecasts { Forecast }
+import ./reservoirs { Reservoir }
+import ./samples { closed_gates, example_reservoir, minute }
+import ./schedules { Schedule }
+import ./sites { Site }
+
+with Fs, Disk, Disks, FileInfo, FileControl = FakeDisk.new(), Log = FakeLog.new()
+
+pub fn describe(reservoir: Reservoir) {
+  Fs.files["dam/reservoir.json"] = json.encode(reservoir).into_bytes()
+}
+
+pub fn site_with(reservoir: Reservoir, pending: [Schedule]) -> Site {
+  describe(reservoir)
+  site = Site.open("dam")
+  site.create_orders(pending, minute(0))
+  io.make_folders("dam/drop")
+  site
+}
+
+// The gates have long been shut.
+pub fn idle_site(reservoir: Reservoir = example_reservoir()) -> Site {
+  site_with(reservoir, closed_gates(reservoir))
+}
+
+pub fn names_in(folder: Str) -> List<Text> { io.list_names("dam/{folder}") }
+
+pub fn use_taken(site: Site, name: Str) {
+  var clock = site.load_timekeeper()
+  dispatch.use_forecast(site, name, edit clock)
+}
+
+pub fn use(site: Site, name: Str, forecast: Forecast) {
+  io.save("dam/work/taken/{name}", json.encode(forecast))
+  use_taken(site, name)
+}
+
+// ## Between restarts
+// These open the site afresh, so the test mustn't be holding it.
+
+// The log then shows only what this forecast did.
+pub fn use_after_restart(forecast: Forecast, outcome: Str = "info: archived") {
+  Log.lines.clear()
+  use(Site.open("dam"), "a", forecast)
+  expect was_logged(outcome)
+}
+
+pub fn saved_orders() -> List<Schedule> { Site.open("dam").load_orders() }
+
+// ## The log
+
+pub fn was_logged(text: Str) -> Bool { Log.lines.any(line => line.contains(text)) }
+pub fn count_logged(start: Str) -> Int { Log.lines.count(line => line.starts_with(start)) }
+
+// Returns a field of the first line that starts with this message.
+pub fn logged(message: Str, field: Str) -> Text? {
+  line = try Log.lines.first_where(each => each.starts_with(message))
+  (try line.cut_text(" {field}=\"").1).cut('"').0
+}
