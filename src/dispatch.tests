@@ -2,12 +2,14 @@ import file_details
 import random
 import system { Disks, FakeDisk, FakeLog }
 import tasks
-import ./fake_site { idle_site, names_in, site_with, use, use_taken, was_logged }
+import ./fake_site {
+  count_logged, idle_site, logged, names_in, site_with, use, use_taken, was_logged,
+}
 import ./gates { Flow, Millimeters }
 import ./reservoirs { Area, Level, Reservoir, River }
 import ./samples {
-  closed_gates, example_reservoir, example_river, forecast_of, left_gate, minute, reservoir_file,
-  river_reservoir, schedule_with, storm,
+  example_reservoir, example_river, forecast_of, hours, left_gate, minute, river_reservoir,
+  schedule_with, storm, with_moves,
 }
 import ./setup
 
@@ -79,6 +81,14 @@ test "a forecast that changes nothing is archived, and the order file isn't writ
   use(site, "a", forecast_of(101.0, [3.0]))
   expect Fs.rename never called
   expect names_in("archive").size == 1 and was_logged(`orders stand forecast="a"`)
+}
+
+test "a field that a forecast doesn't need is ignored" {
+  site = idle_site()
+  contents = json.encode(forecast_of(101.0, [2.0])).replace(`{`, `{"station": "north", `)
+  io.save("dam/work/taken/a", contents)
+  use_taken(site, "a")
+  expect was_logged("info: orders stand") and names_in("archive").size == 1
 }
 
 test "applied, refused and held changes are logged with their reasons" {
@@ -317,6 +327,14 @@ test "a pool that is 2 mm outside its targets for an hour gets a warning" {
   expect was_logged("the pool will be outside its targets")
 }
 
+test "a pool that starts too low gets no warning if it's back by the first quarter hour" {
+  (level_m, is_warned_of) = each((99.99, false), (99.97, true))
+  use(idle_site(), "a", forecast_of(level_m, [12.0]))
+  expect logged("info: orders stand", "lowest_m") == "{level_m}"
+  expect count_logged("warn") == if is_warned_of { 1 } else { 0 }
+  expect was_logged("warn: the pool will be outside its targets") == is_warned_of
+}
+
 fn one_gate_site(area_m2: Area, opening_mm: Millimeters) -> Site {
   reservoir = Reservoir { area_m2, low_m: 100.0, high_m: 102.0, gates: [left_gate()] }
   site_with(reservoir, [schedule_with(if opening_mm > 0 { [(-120, opening_mm)] } else { [] })])
@@ -405,4 +423,34 @@ test "an earlier forecast counts if it was issued at most 48 hours before the ne
   _ = tasks.sleep(age - 1m)
   use_next(site, "short", Forecast { ..forecast_of(101.0, [2.0]), issued_at: minute(0) + age })
   expect was_logged("orders stand") and was_logged("highest_m=\"{highest}\"")
+}
+
+test "no earlier forecast counts once work/timeline is removed" {
+  site = idle_site()
+  use(site, "rain", forecast_of(101.0, [2.0, 2.0, 12.0]))
+  use_next(site, "short", forecast_of(101.0, [2.0]))
+  expect logged("info: orders stand", "highest_m") == "101.09"
+
+  io.remove("dam/work/timeline")
+  use_next(site, "short", forecast_of(101.0, [2.0]))
+  expect logged("info: orders stand", "highest_m") == "101.00"
+}
+
+test "a forecast that's sent again undoes its own correction" {
+  site = idle_site()
+  use(site, "first", forecast_of(101.5, hours(12, 5.0)))
+  expect was_logged("info: orders stand")
+  use_next(site, "correction", forecast_of(101.5, hours(12, 90.0)))
+  expect was_logged("info: orders revised")
+
+  use_next(site, "first", forecast_of(101.5, hours(12, 5.0)))
+  expect was_logged(`info: orders revised forecast="first" lowest_m="101.49" highest_m="101.51"`)
+  expect site.load_orders() == with_moves(site.reservoir, [[], [(15, 80)]])
+  expect names_in("archive").size == 3
+}
+
+test "the gates stay at their last opening when the forecasts run out" {
+  site = idle_site()
+  use(site, "a", forecast_of(101.5, hours(3, 90.0)))
+  expect site.load_orders() == with_moves(site.reservoir, [[(15, 900)], [(15, 1360)]])
 }

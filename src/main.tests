@@ -501,6 +501,21 @@ test "a time that was seen while the disk was full isn't forgotten" with scenari
   })
 }
 
+test "the watcher won't start until a damaged record of the time is removed" with scenarios {
+  with_watcher(() => {
+    send_sigterm()
+    at_the_desk = read_file("dam/desk/orders.json")
+    write_file("dam/work/latest-time", "damaged")
+    fails_with("watch dam", `"dam/work/latest-time" doesn't hold a time`)
+    expect read_file("dam/desk/orders.json") == at_the_desk
+
+    remove_file("dam/work/latest-time")
+    since = checkpoint()
+    start(["watch", "dam"])
+    expect becomes_true(2s, () => since.was_logged("info: watching"))
+  })
+}
+
 const minutes_in_a_year = 365 * 24 * 60
 
 test "a successful init is the way out after a clock that ran far ahead" with scenarios {

@@ -66,6 +66,13 @@ test "a pool that's exactly at its flood top gets no error, however it's rounded
   expect logged("info: orders stand", "highest_m") == "103.00" and not was_logged("error")
 }
 
+test "a pool that starts over its flood top gets the error, though it only falls" {
+  init(left: 500, right: 1200)
+  use_after_restart(forecast_of(103.01, [60.0]))
+  expect was_logged("info: orders stand") and not was_logged(banks_warning)
+  expect logged(top_error, "highest_m") == "103.01"
+}
+
 // ## The rise
 
 // Returns the outflow in each of these minutes, under the orders in the file.
