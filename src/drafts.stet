@@ -2,6 +2,7 @@
 // time, and the draft decides what the gate is really ordered to do.
 import ./gates { Millimeters }
 import ./pool { step_length }
+import ./rises { Ramp }
 import ./schedules { Schedule }
 
 pub table Outcome  | verdict: LogLine | reason: Str {
@@ -120,6 +121,50 @@ pub fn Draft.next_turn(self, at: Moment) -> Moment? {
 
   // A lock may last until the last Moment that there is.
   if next > at { next } else { none }
+}
+
+// ## A draft for each gate
+
+pub spec fn are_drafts_of(drafts: [Draft], pending: [Schedule], start: Moment) -> Bool {
+  drafts.size == pending.size and every i, draft in drafts {
+    identical(draft.pending, pending[i]) and draft.start == start
+  }
+}
+
+pub spec fn are_like(drafts: [Draft], earlier: [Draft]) -> Bool {
+  drafts.size == earlier.size and every i, draft in drafts {
+    identical(draft.pending, earlier[i].pending) and draft.start == earlier[i].start
+  }
+}
+
+// Steers each gate, and cuts short any openings that would raise the outflow too fast.
+pub fn steer_within(edit ramp: Ramp, edit drafts: List<Draft>, at: Moment, wanted: [Millimeters]) {
+  claim are_like(drafts, old drafts)
+
+  reachable = List.filled_by(drafts.size, i => drafts[i].reachable(at, wanted[i]))
+  allowed = ramp.allowed(at, reachable)
+  ramp.record(at, allowed)
+  steer_or_cut_short(edit drafts, at, wanted, reachable, allowed)
+}
+
+// `reachable` is where `steer` would leave each gate, and `allowed` is as much of that as the rise
+// limit has room for.
+pub fn steer_or_cut_short(
+  edit drafts: List<Draft>,
+  at: Moment,
+  wanted: [Millimeters],
+  reachable: [Millimeters],
+  allowed: [Millimeters],
+) {
+  claim are_like(drafts, old drafts)
+
+  for i, edit draft in drafts {
+    if allowed[i] == reachable[i] {
+      draft.steer(at, wanted[i])
+    } else {
+      draft.cut_short(at, wanted[i], allowed[i])
+    }
+  }
 }
 
 pub fn next_turn(drafts: [Draft], at: Moment) -> Moment? {

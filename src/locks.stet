@@ -1,8 +1,7 @@
 // Puts off the orders that would move a gate while a crew has it locked.
-import ./drafts { Draft, next_turn }
+import ./drafts { Draft, are_drafts_of, next_turn, steer_or_cut_short }
 import ./gates { Millimeters }
 import ./packing
-import ./planner { are_drafts_of }
 import ./pool { step_length }
 import ./reservoirs { Reservoir }
 import ./rises { Ramp }
@@ -62,14 +61,7 @@ fn resume_in_stages(reservoir: Reservoir, pending: [Schedule], start: Moment) ->
       packing.fullest(reservoir, least, reachable, room_m3s(ramp, pending, is_put_off, at))
     if was_within_limit { allowed = ramp.allowed(at, allowed) }
     ramp.record(at, allowed)
-    for i, edit draft in drafts {
-      if allowed[i] == reachable[i] {
-        draft.steer(at, wanted[i])
-      } else {
-        draft.cut_short(at, wanted[i], allowed[i])
-      }
-    }
-
+    steer_or_cut_short(edit drafts, at, wanted, reachable, allowed)
     at = next_turn(drafts, at) else return drafts
   }
 }

@@ -12,7 +12,7 @@
 //
 // Nor does it foresee a river's limits. Plans for those come from ./floods, and ./shortlists
 // chooses among them.
-import ./drafts { Draft, next_turn }
+import ./drafts { Draft, are_drafts_of, are_like, next_turn, steer_within }
 import ./flooding { Flooding }
 import ./floods { Flood, Wish }
 import ./gains { Baseline, Gain, Judgement }
@@ -196,12 +196,6 @@ fn narrower_levels(reservoir: Reservoir, outlook: Outlook) -> List<Bounds> {
   }
 
   narrower
-}
-
-pub spec fn are_drafts_of(drafts: [Draft], pending: [Schedule], start: Moment) -> Bool {
-  drafts.size == pending.size and every i, draft in drafts {
-    identical(draft.pending, pending[i]) and draft.start == start
-  }
 }
 
 fn Proposal.rank(self) -> (Bool, Bool, F64, Int) {
@@ -539,28 +533,6 @@ pub fn Proposal.beats(self, other: Proposal) -> Bool {
   }
 
   @outlook.is_better_than(other.outlook)
-}
-
-spec fn are_like(drafts: [Draft], earlier: [Draft]) -> Bool {
-  drafts.size == earlier.size and every i, draft in drafts {
-    identical(draft.pending, earlier[i].pending) and draft.start == earlier[i].start
-  }
-}
-
-// Steers each gate, and cuts short any openings that would raise the outflow too fast.
-fn steer_within(edit ramp: Ramp, edit drafts: List<Draft>, at: Moment, wanted: [Millimeters]) {
-  claim are_like(drafts, old drafts)
-
-  reachable = List.filled_by(drafts.size, i => drafts[i].reachable(at, wanted[i]))
-  allowed = ramp.allowed(at, reachable)
-  ramp.record(at, allowed)
-  for i, edit draft in drafts {
-    if allowed[i] == reachable[i] {
-      draft.steer(at, wanted[i])
-    } else {
-      draft.cut_short(at, wanted[i], allowed[i])
-    }
-  }
 }
 
 // Keeps the orders beyond the horizon. The gates go back to their pending openings together, since

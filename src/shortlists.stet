@@ -3,7 +3,8 @@
 // A plan may only drain the pool if it does better by the flood top than every plan that doesn't,
 // even one that gains too little to be used. No ranking of two plans can tell that, so the best of
 // each kind is kept until all have been tried.
-import ./planner { Proposal, are_drafts_of }
+import ./drafts { are_drafts_of }
+import ./planner { Proposal }
 import ./pool { Outlook }
 import ./schedules { Schedule }
 
