@@ -13,12 +13,12 @@
 // Nor does it foresee a river's limits. Plans for those come from ./floods, and ./shortlists
 // chooses among them.
 import ./drafts { Draft, are_drafts_of, are_like, next_turn, steer_within }
-import ./flooding { Flooding }
 import ./floods { Flood, Wish }
 import ./gains { Baseline, Gain, Judgement }
 import ./gates { Gate, Millimeters }
 import ./horizons { Horizon }
 import ./pool { Outlook, Step, step_length }
+import ./proposals { Proposal }
 import ./rescue
 import ./reservoirs { Bounds, Reservoir, River }
 import ./rises { Ramp }
@@ -48,27 +48,6 @@ const flood_rules = [
   Rule { look_ahead: 4h, guard: 4h },
   Rule { look_ahead: 2h, guard: 1h },
 ]
-
-// `is_riskier` is true if the plan does worse than the pending orders by the flood top, by
-// draining the pool or by the banks, and that isn't made up for by the flood top.
-pub data Proposal {
-  drafts: List<Draft>,
-  outlook: Outlook,
-  flooding: Flooding?,
-  gain: Gain,
-  is_riskier: Bool,
-}
-
-pub fn Proposal.drains(self) -> Bool { @flooding is some(seen) and seen.drain.is_any() }
-
-// True if the plan stays within any river's banks, and keeps the pool at or under the flood top
-// without draining it.
-pub fn Proposal.is_safe(self) -> Bool {
-  @flooding is not some(seen)
-    or (not seen.is_over_top and not seen.drain.is_any() and seen.overflow.peak_m3s == 0.0)
-}
-
-pub fn Proposal.schedules(self) -> List<Schedule> { @drafts.map(draft => draft.revised) }
 
 pub fn propose(
   reservoir: Reservoir,
@@ -111,14 +90,6 @@ pub fn propose(
 
   usual = usual_plan(course, as_is, start)
   if plans.best().beats(usual) { plans.best() } else { usual }
-}
-
-pub spec fn Proposal.is_no_worse_than(self, other: Proposal) -> Bool {
-  if @is_safe() == other.is_safe() {
-    @gain is :meaningful or other.gain is not :meaningful
-  } else {
-    @is_safe()
-  }
 }
 
 fn usual_plan(course: Course, as_is: Baseline, start: Moment) -> Proposal {
@@ -197,12 +168,6 @@ fn narrower_levels(reservoir: Reservoir, outlook: Outlook) -> List<Bounds> {
 
   narrower
 }
-
-fn Proposal.rank(self) -> (Bool, Bool, F64, Int) {
-  (not @is_safe(), @gain is not :meaningful, @outlook.miss, @order_count())
-}
-
-pub fn Proposal.order_count(self) -> Int { @drafts.sum(draft => draft.revised.orders.size) }
 
 // What the operating rule needs to know of a horizon. `corridor` has an entry for the end of each
 // step, and `totals_m3` has the net inflow before each step and after the last.
@@ -338,24 +303,7 @@ fn follow(course: Course, guide: Guide, as_is: Baseline, start: Moment) -> Propo
     for edit draft in drafts { keep_later_orders(edit draft, course.horizon.ends_at()) }
   }
 
-  judged = as_is.judge(drafts.map(draft => draft.revised))
-  Proposal {
-    drafts,
-    outlook: judged.outlook,
-    flooding: judged.flooding,
-    gain: judged.gain,
-    is_riskier: is_riskier(judged, as_is),
-  }
-}
-
-// A plan that ends the draining is used whatever that does to the banks, but another may end it
-// and spare them too.
-fn is_riskier(judged: Judgement, as_is: Baseline) -> Bool {
-  if judged.gain is :worse { return judged.measure is not :targets }
-  judged.measure is :draining
-    and judged.flooding is some(new)
-    and as_is.flooding is some(as_was)
-    and as_was.overflow.is_better_than(new.overflow)
+  Proposal.of(drafts, as_is)
 }
 
 // An earlier, longer forecast may have left orders beyond the horizon. They're kept, though one
@@ -452,16 +400,6 @@ fn add_handovers(
   }
 }
 
-fn Proposal.drains_less_than(self, other: Proposal) -> Bool {
-  @flooding is some(ours)
-    and other.flooding is some(theirs)
-    and ours.drain.is_less_than(theirs.drain)
-}
-
-fn Proposal.is_worse_by_top(self, other: Flooding?) -> Bool {
-  @flooding is some(ours) and other is some(theirs) and theirs.top.is_better_than(ours.top)
-}
-
 // A rule lowers the pool early, and so may leave no water with which to raise the outflow ahead of
 // a flood. The plan that follows none only moves the gates when it has to.
 fn plans_with_margin(
@@ -515,24 +453,6 @@ fn add_usual_plans(edit plans: Shortlist, course: Course, as_is: Baseline, start
 fn Course.wishes_in(self, flood: Flood, room: F64, rule: Rule) -> List<Wish> {
   first = @steps.size - flood.quarters.size
   flood.plan(room, (quarter, level_m) => @wanted_flow(first + quarter, level_m, rule))
-}
-
-// Plans that pass the same water in different ways tie, whatever the rounding.
-pub fn Proposal.beats(self, other: Proposal) -> Bool {
-  if @is_safe() != other.is_safe() { return @is_safe() }
-  if (@gain is :meaningful) != (other.gain is :meaningful) { return @gain is :meaningful }
-  if @flooding is some(ours) and other.flooding is some(theirs) {
-    if ours.top.is_better_than(theirs.top) { return true }
-    if theirs.top.is_better_than(ours.top) { return false }
-    if ours.drain.is_less_than(theirs.drain) { return true }
-    if theirs.drain.is_less_than(ours.drain) { return false }
-    if ours.overflow.has_lower_peak_than(theirs.overflow) { return true }
-    if theirs.overflow.has_lower_peak_than(ours.overflow) { return false }
-    if ours.overflow.is_better_than(theirs.overflow) { return true }
-    if theirs.overflow.is_better_than(ours.overflow) { return false }
-  }
-
-  @outlook.is_better_than(other.outlook)
 }
 
 // Keeps the orders beyond the horizon. The gates go back to their pending openings together, since

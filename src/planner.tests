@@ -1,5 +1,6 @@
 import random
 import ./exact_pool { Case, close_cases, drops_per_m3 }
+import ./flooding { Flooding }
 import ./forecasts { Forecast }
 import ./gates { Flow, Gate }
 import ./ladders { first_where }

@@ -4,8 +4,8 @@
 // even one that gains too little to be used. No ranking of two plans can tell that, so the best of
 // each kind is kept until all have been tried.
 import ./drafts { are_drafts_of }
-import ./planner { Proposal }
 import ./pool { Outlook }
+import ./proposals { Proposal }
 import ./schedules { Schedule }
 
 // `tops` says how each plan that doesn't drain the pool did by the flood top.
