@@ -1,10 +1,7 @@
 // Works out the openings that keep the pool between its targets.
 //
-// The operating rule is to spill the mean inflow of the coming hours, plus what would bring the
-// pool to its aim in that time, but only as far as that keeps the pool inside a safe corridor. A
-// long view gives few moves, and a short one follows a sharp flood. So the planner tries several,
-// and takes the calmest of those that do best by the pool. A plan that's a meaningful change goes
-// before any that isn't, since that one would be held.
+// It tries several forms of the operating rule, and takes the calmest plan of those that do best by
+// the pool.
 //
 // The rule doesn't foresee that a move starts a hold. So if all its plans take the pool outside its
 // targets, the planner searches for one that doesn't. Failing that, it has ./rescue look for one
@@ -17,6 +14,7 @@ import ./floods { Flood, Wish }
 import ./gains { Baseline, Gain, Judgement }
 import ./gates { Gate, Millimeters }
 import ./horizons { Horizon }
+import ./operating_rule { Course, Rule, margin, usual_rules }
 import ./pool { Outlook, Step, step_length }
 import ./proposals { Proposal }
 import ./rescue
@@ -26,18 +24,9 @@ import ./schedules { Schedule }
 import ./search { Setting }
 import ./shortlists { Shortlist }
 
-// `look_ahead` is how far ahead the rule aims, and `guard` is how far it watches the corridor.
-data Rule { look_ahead: Duration, guard: Duration }
-
 // What a plan follows. `settings` has an entry for each step from the first that may be revised.
 // The pending orders are kept until the first of the `wishes`.
 type Guide = rule(Rule) | settings(List<Setting>) | wishes(List<Wish>)
-
-const look_aheads = [24h, 12h, 8h, 4h, 2h]
-const guards = [12h, 4h, 1h]
-
-// The corridor stays this share of the targets' range away from each, as room for forecast noise.
-const margin = 0.1
 
 // A plan that goes outside the targets gives way to one that goes this much less far.
 const clear_gain_m = 0.2
@@ -97,11 +86,9 @@ fn usual_plan(course: Course, as_is: Baseline, start: Moment) -> Proposal {
   claim after follow(_, _, _, _) returned tried { result.is_no_worse_than(tried) }
 
   var best: Proposal? = none
-  for look_ahead in look_aheads {
-    for guard in guards {
-      other = follow(course, :rule(Rule { look_ahead, guard }), as_is, start)
-      if best is none or (best is some(leader) and other.rank() < leader.rank()) { best = other }
-    }
+  for rule in usual_rules {
+    other = follow(course, :rule(rule), as_is, start)
+    if best is none or (best is some(leader) and other.rank() < leader.rank()) { best = other }
   }
 
   by_rule = best else panic("there's at least one rule")
@@ -169,105 +156,34 @@ fn narrower_levels(reservoir: Reservoir, outlook: Outlook) -> List<Bounds> {
   narrower
 }
 
-// What the operating rule needs to know of a horizon. `corridor` has an entry for the end of each
-// step, and `totals_m3` has the net inflow before each step and after the last.
-type Course {
-  reservoir: Reservoir,
-  horizon: Horizon,
-  steps: List<Step>,
-  corridor: List<Levels>,
-  totals_m3: List<F64>,
-}
-
-data Levels { floor_m: F64, aim_m: F64, ceiling_m: F64 }
-
-fn Course.new(reservoir: Reservoir, horizon: Horizon, pending: [Schedule]) -> Course {
-  steps = pool.steps_of(reservoir, horizon)
-  var totals_m3: List<F64> = [0.0]
-  for i, step in steps { totals_m3.push(totals_m3[i] + step.net_inflow_m3) }
-  Course { reservoir, horizon, corridor: corridor_of(reservoir, steps, pending), steps, totals_m3 }
-}
-
-// The ceiling drops before a flood that's more than the gates can pass, and the floor rises before
-// the pool would drain with all closed that can be. The aim is midway between the targets, where
-// those allow.
-fn corridor_of(reservoir: Reservoir, steps: [Step], pending: [Schedule]) -> List<Levels> {
-  room = (reservoir.high_m - reservoir.low_m) * margin
-  bottom = reservoir.low_m + room
-  top = reservoir.high_m - room
-  var corridor = List<Levels>(), ceiling_m = top, floor_m = bottom
-  for step in reverse steps {
-    aim_m = ((bottom + top) / 2.0).clamp(floor_m, ceiling_m)
-    corridor.push(Levels { floor_m, aim_m, ceiling_m })
-    least_m3s = pool.locked_spill_at(pending, step.at)
-    most_m3s = least_m3s + reservoir.free_capacity(step.at)
-    ceiling_m = (ceiling_m - step.rise(reservoir, most_m3s)).clamp(bottom, top)
-    floor_m = (floor_m - step.rise(reservoir, least_m3s)).clamp(bottom, ceiling_m)
-  }
-
-  corridor.reversed()
-}
-
-// Returns the last of the steps that lie within `span` of step `first`.
-fn Course.last_step(self, first: Size, span: Duration) -> Size {
-  min(first + span.seconds() / step_length.seconds(), @steps.size) - 1
-}
-
-// Returns the steady spill from step `first` through `last` that lowers the pool by `drop_m`.
-fn Course.flow_to_drop(self, first: Size, last: Size, drop_m: F64) -> F64 {
-  seconds = (@steps[last].at - @steps[first].at).float_seconds() + @steps[last].seconds
-  (@totals_m3[last + 1] - @totals_m3[first] + drop_m * @reservoir.area_m2) / seconds
-}
-
-// Returns the flow that the operating rule would spill in step `i`, from this level.
-fn Course.wanted_flow(self, i: Size, level_m: F64, rule: Rule) -> F64 {
-  last = @last_step(i, rule.look_ahead)
-  excess_m3 = (level_m - @corridor[last].aim_m) * @reservoir.area_m2
-  steady = @flow_to_drop(i, last, 0.0) + excess_m3 / rule.look_ahead.float_seconds()
-
-  // Narrow the flows to those that stay in the corridor, for as long as any one flow does.
-  var least = -F64.infinity(), most = F64.infinity()
-  for j in i..=@last_step(i, rule.guard) {
-    needed = @flow_to_drop(i, j, level_m - @corridor[j].ceiling_m)
-    allowed = @flow_to_drop(i, j, level_m - @corridor[j].floor_m)
-    if needed > most { return most }
-    if allowed < least { return least }
-    least = max(least, needed)
-    most = min(most, allowed)
-  }
-
-  steady.clamp(least, most)
-}
-
 // Every gate that's free opens by the same share of its travel, as far as it can.
 fn opening_for(gate: Gate, flow: F64, capacity: F64) -> Millimeters {
   (flow / capacity * F64(gate.travel_mm)).round().to_int_clamped(0, gate.travel_mm)
 }
 
 // Returns the opening that the guide wants of each gate in step `i`, from this level.
-fn Course.wanted_openings(
+fn Guide.wanted_openings(
   self,
+  course: Course,
   i: Size,
   level_m: F64,
-  guide: Guide,
   pending: [Schedule],
   start: Moment,
 ) -> List<Millimeters> {
-  match guide {
+  at = course.steps[i].at
+  match self {
     :rule(rule) => {
-      at = @steps[i].at
-      flow = @wanted_flow(i, level_m, rule) - pool.locked_spill_at(pending, at)
-      capacity = @reservoir.free_capacity(at)
+      flow = course.wanted_flow(i, level_m, rule) - pool.locked_spill_at(pending, at)
+      capacity = course.reservoir.free_capacity(at)
       pending.map(schedule => if schedule.gate.is_locked_at(at) {
         schedule.opening_at(at)
       } else {
         opening_for(schedule.gate, flow, capacity)
       })
     }
-    :settings(settings) =>
-      settings[(@steps[i].at - start).seconds() / step_length.seconds()].openings
-    :wishes(wishes) => match wishes.partition_point(wish => wish.at <= @steps[i].at) {
-      0 => pending.map(schedule => schedule.opening_at(@steps[i].at))
+    :settings(settings) => settings[(at - start).seconds() / step_length.seconds()].openings
+    :wishes(wishes) => match wishes.partition_point(wish => wish.at <= at) {
+      0 => pending.map(schedule => schedule.opening_at(at))
       count => wishes[count - 1].openings
     }
   }
@@ -286,7 +202,7 @@ fn follow(course: Course, guide: Guide, as_is: Baseline, start: Moment) -> Propo
   var level: F64 = course.horizon.level_m
   for i, step in course.steps {
     if step.at >= start {
-      wanted = course.wanted_openings(i, level, guide, as_is.pending, start)
+      wanted = guide.wanted_openings(course, i, level, as_is.pending, start)
       if edit ramp is some(limit) {
         steer_within(edit limit, edit drafts, step.at, wanted)
       } else {
@@ -384,7 +300,7 @@ fn add_handovers(
 
     // A rule would refill the pool before the flood, and so need it to be drained for longer.
     wishes = match sake {
-      :river => course.wishes_in(flood, margin, flood_rules[0])
+      :river => wishes_by_rule(course, flood, margin, flood_rules[0])
       :flood_top => flood.plan(margin, (_, _) => none)
     }
 
@@ -415,7 +331,7 @@ fn plans_with_margin(
   var plans = Shortlist()
   plans.add(follow(course, :wishes(flood.plan(room, (_, _) => none)), as_is, start))
   for rule in flood_rules {
-    other = follow(course, :wishes(course.wishes_in(flood, room, rule)), as_is, start)
+    other = follow(course, :wishes(wishes_by_rule(course, flood, room, rule)), as_is, start)
     plans.add(other, prefers_calm: true)
   }
 
@@ -435,11 +351,7 @@ fn add_usual_plans(edit plans: Shortlist, course: Course, as_is: Baseline, start
 
   claim after follow(_, _, _, _) returned tried { tried.drains() or plans.covers(tried) }
 
-  var guides = List<Guide>()
-  for look_ahead in look_aheads {
-    for guard in guards { guides.push(:rule(Rule { look_ahead, guard })) }
-  }
-
+  var guides = usual_rules.map(rule => Guide.rule(rule))
   if search.plan(course.reservoir, course.horizon, as_is.pending, start) is some(settings) {
     guides.push(:settings(settings))
   }
@@ -450,9 +362,9 @@ fn add_usual_plans(edit plans: Shortlist, course: Course, as_is: Baseline, start
   }
 }
 
-fn Course.wishes_in(self, flood: Flood, room: F64, rule: Rule) -> List<Wish> {
-  first = @steps.size - flood.quarters.size
-  flood.plan(room, (quarter, level_m) => @wanted_flow(first + quarter, level_m, rule))
+fn wishes_by_rule(course: Course, flood: Flood, room: F64, rule: Rule) -> List<Wish> {
+  first = course.steps.size - flood.quarters.size
+  flood.plan(room, (quarter, level_m) => course.wanted_flow(first + quarter, level_m, rule))
 }
 
 // Keeps the orders beyond the horizon. The gates go back to their pending openings together, since

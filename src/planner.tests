@@ -76,14 +76,7 @@ test "the pool stays between its targets in each of these storms that leaves roo
 fn plans_for(case: Case) -> List<Proposal> {
   course = Course.new(case.reservoir, case.horizon(), case.pending)
   as_is = Baseline.new(case.reservoir, case.horizon(), case.pending, minute(15))
-  var plans = List<Proposal>()
-  for look_ahead in look_aheads {
-    for guard in guards {
-      plans.push(follow(course, :rule(Rule { look_ahead, guard }), as_is, minute(15)))
-    }
-  }
-
-  plans
+  usual_rules.map(rule => follow(course, :rule(rule), as_is, minute(15)))
 }
 
 fn usual_plan_for(case: Case) -> Proposal {
