@@ -13,9 +13,10 @@ import ./drafts { Draft, are_drafts_of, are_like, next_turn, steer_within }
 import ./floods { Flood, Wish }
 import ./gains { Baseline, Gain, Judgement }
 import ./gates { Gate, Millimeters }
+import ./guides { Guide, follow }
 import ./horizons { Horizon }
 import ./operating_rule { Course, Rule, margin, usual_rules }
-import ./pool { Outlook, Step, step_length }
+import ./pool { Outlook, step_length }
 import ./proposals { Proposal }
 import ./rescue
 import ./reservoirs { Bounds, Reservoir, River }
@@ -23,10 +24,6 @@ import ./rises { Ramp }
 import ./schedules { Schedule }
 import ./search { Setting }
 import ./shortlists { Shortlist }
-
-// What a plan follows. `settings` has an entry for each step from the first that may be revised.
-// The pending orders are kept until the first of the `wishes`.
-type Guide = rule(Rule) | settings(List<Setting>) | wishes(List<Wish>)
 
 // A plan that goes outside the targets gives way to one that goes this much less far.
 const clear_gain_m = 0.2
@@ -154,86 +151,6 @@ fn narrower_levels(reservoir: Reservoir, outlook: Outlook) -> List<Bounds> {
   }
 
   narrower
-}
-
-// Every gate that's free opens by the same share of its travel, as far as it can.
-fn opening_for(gate: Gate, flow: F64, capacity: F64) -> Millimeters {
-  (flow / capacity * F64(gate.travel_mm)).round().to_int_clamped(0, gate.travel_mm)
-}
-
-// Returns the opening that the guide wants of each gate in step `i`, from this level.
-fn Guide.wanted_openings(
-  self,
-  course: Course,
-  i: Size,
-  level_m: F64,
-  pending: [Schedule],
-  start: Moment,
-) -> List<Millimeters> {
-  at = course.steps[i].at
-  match self {
-    :rule(rule) => {
-      flow = course.wanted_flow(i, level_m, rule) - pool.locked_spill_at(pending, at)
-      capacity = course.reservoir.free_capacity(at)
-      pending.map(schedule => if schedule.gate.is_locked_at(at) {
-        schedule.opening_at(at)
-      } else {
-        opening_for(schedule.gate, flow, capacity)
-      })
-    }
-    :settings(settings) => settings[(at - start).seconds() / step_length.seconds()].openings
-    :wishes(wishes) => match wishes.partition_point(wish => wish.at <= at) {
-      0 => pending.map(schedule => schedule.opening_at(at))
-      count => wishes[count - 1].openings
-    }
-  }
-}
-
-// Follows the guide step by step. The level follows what the gates are really ordered to do, so a
-// rule's later steps make up for a change that was held or refused.
-fn follow(course: Course, guide: Guide, as_is: Baseline, start: Moment) -> Proposal {
-  claim are_drafts_of(result.drafts, as_is.pending, start)
-  claim (result.gain is :meaningful) == as_is.is_meaningful(result.schedules())
-  claim identical(result.flooding, as_is.judge(result.schedules()).flooding)
-
-  reservoir = course.reservoir
-  var drafts = as_is.pending.map(schedule => Draft.new(schedule, start))
-  var ramp = Ramp.at(reservoir, as_is.pending, start)
-  var level: F64 = course.horizon.level_m
-  for i, step in course.steps {
-    if step.at >= start {
-      wanted = guide.wanted_openings(course, i, level, as_is.pending, start)
-      if edit ramp is some(limit) {
-        steer_within(edit limit, edit drafts, step.at, wanted)
-      } else {
-        for number, edit draft in drafts { draft.steer(step.at, wanted[number]) }
-      }
-    }
-
-    level += step.rise(reservoir, drafts.sum(draft => draft.revised.flow_at(step.at)))
-  }
-
-  if edit ramp is some(limit) {
-    rejoin_later_orders(reservoir, edit limit, edit drafts, course.horizon.ends_at())
-  } else {
-    for edit draft in drafts { keep_later_orders(edit draft, course.horizon.ends_at()) }
-  }
-
-  Proposal.of(drafts, as_is)
-}
-
-// An earlier, longer forecast may have left orders beyond the horizon. They're kept, though one
-// may now have to wait for a hold.
-fn keep_later_orders(edit draft: Draft, end: Moment) {
-  claim identical(draft.pending, old draft.pending) and draft.start == old draft.start
-
-  first = draft.pending.orders.first_where(order => order.at >= end) else return
-  until = draft.pending.last().at + draft.pending.gate.hold() + step_length
-  var at = first.at
-  while at < until {
-    draft.steer(at, draft.pending.opening_at(at))
-    at = draft.next_turn(at) else return
-  }
 }
 
 // ## With a river
@@ -365,37 +282,4 @@ fn add_usual_plans(edit plans: Shortlist, course: Course, as_is: Baseline, start
 fn wishes_by_rule(course: Course, flood: Flood, room: F64, rule: Rule) -> List<Wish> {
   first = course.steps.size - flood.quarters.size
   flood.plan(room, (quarter, level_m) => course.wanted_flow(first + quarter, level_m, rule))
-}
-
-// Keeps the orders beyond the horizon. The gates go back to their pending openings together, since
-// one's old opening and another's new one could add up to more than the banks hold.
-fn rejoin_later_orders(
-  reservoir: Reservoir,
-  edit ramp: Ramp,
-  edit drafts: List<Draft>,
-  end: Moment,
-) {
-  claim are_like(drafts, old drafts)
-
-  firsts =
-    drafts.filter_map(draft => draft.pending.orders.first_where(order => order.at >= end)?.at)
-  var at = firsts.min() else return
-  while drafts.any(draft => at <= settled_at(draft)) {
-    var wanted = drafts.map(draft => draft.pending.opening_at(at))
-    reachable = List.filled_by(drafts.size, i => drafts[i].reachable(at, wanted[i]))
-    is_held_open = any i, opening in reachable { opening > wanted[i] }
-    if is_held_open and reservoir.over_banks(reservoir.outflow(reachable)) > 0.0 {
-      for i, edit opening in wanted { opening = min(opening, ramp.openings[i]) }
-    }
-
-    steer_within(edit ramp, edit drafts, at, wanted)
-    at = next_turn(drafts, at) else return
-  }
-}
-
-// Returns when the gate has no order left to follow, and no hold or rise to wait for.
-fn settled_at(draft: Draft) -> Moment {
-  max(draft.pending.last().at, draft.revised.last().at)
-    + max(draft.pending.gate.hold(), rises.window)
-    + step_length
 }
