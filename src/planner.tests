@@ -4,6 +4,8 @@ import ./flooding { Flooding }
 import ./forecasts { Forecast }
 import ./gates { Flow, Gate }
 import ./ladders { first_where }
+import ./operating_rule { usual_rules }
+import ./pool { step_length }
 import ./reservoirs { River }
 import ./revisions
 import ./rises
@@ -12,6 +14,7 @@ import ./samples {
   standing_at, storm, with_lock, with_moves,
 }
 import ./simple_plans { drawn_case }
+import ./target_plans { usual_plan }
 import ./trials { orders_after }
 
 fn from_closed(forecast: Forecast, reservoir: Reservoir = example_reservoir()) -> Proposal {
