@@ -9,7 +9,7 @@ import ./pool { step_length }
 import ./proposals { Proposal }
 import ./rises { Ramp }
 import ./schedules { Schedule }
-import ./search { Setting }
+import ./searching { Setting }
 
 // What a plan follows. `settings` has an entry for each step from the first that may be revised.
 // The pending orders are kept until the first of the `wishes`.

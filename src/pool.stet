@@ -6,6 +6,9 @@ import ./schedules { Schedule }
 // Orders fall on the quarter hours, so no opening changes within a step.
 pub const step_length = 15m
 
+// Returns how many quarter hours it takes to cover this span.
+pub fn quarters_in(span: Duration) -> Int { span.micros().ceil_div(step_length.micros()) }
+
 // `net_inflow_m3` is what the pool would gain with its gates closed.
 pub data Step { at: Moment, seconds: F64, net_inflow_m3: F64 }
 

@@ -3,11 +3,11 @@
 import ./floods { Flood, Wish }
 import ./gains { Baseline }
 import ./guides { Guide, follow }
+import ./no_miss_search
 import ./operating_rule { Course, Rule, margin, usual_rules }
 import ./pool { step_length }
 import ./proposals { Proposal }
 import ./reservoirs { River }
-import ./search
 import ./shortlists { Shortlist }
 import ./target_plans { usual_plan }
 
@@ -144,7 +144,7 @@ fn add_usual_plans(edit plans: Shortlist, course: Course, as_is: Baseline, start
   claim after follow(_, _, _, _) returned tried { tried.drains() or plans.covers(tried) }
 
   var guides = usual_rules.map(rule => Guide.rule(rule))
-  if search.plan(course.reservoir, course.horizon, as_is.pending, start) is some(settings) {
+  if no_miss_search.plan(course.reservoir, course.horizon, as_is.pending, start) is some(settings) {
     guides.push(:settings(settings))
   }
 

@@ -2,10 +2,10 @@
 // one share of their travel does, which counts when a flow has to be kept for many hours.
 import ./gates { Millimeters }
 import ./horizons { Horizon }
-import ./pool { step_length }
+import ./pool { quarters_in, step_length }
 import ./reservoirs { Reservoir }
 import ./schedules { Schedule }
-import ./search { Setting }
+import ./searching { Setting, movable_in }
 
 // Returns the setting that the gates stand at, and then about one for each of `flows` equal steps
 // of their flow. Each is allowed from the first quarter hour that the locks and holds in `past` let
@@ -18,7 +18,7 @@ pub fn settings(
   flows: Int,
 ) -> List<Setting> {
   standing = past.map(schedule => schedule.last().opening_mm)
-  step_m3s = search.movable_in(past, horizon).sum(each => each.gate.full_flow_m3s) / F64(flows)
+  step_m3s = movable_in(past, horizon).sum(each => each.gate.full_flow_m3s) / F64(flows)
   hold_ends =
     past.map(each => max((each.last().at + each.gate.hold()).round_up(step_length), start))
 
@@ -37,7 +37,7 @@ pub fn settings(
       steps.add(step)
     }
 
-    first = search.quarters_in(from - start)
+    first = quarters_in(from - start)
     for openings in offered {
       found.push(Setting { openings, flow: reservoir.spill(openings), first })
     }

@@ -2,12 +2,12 @@
 import ./drafts { are_drafts_of }
 import ./gains { Baseline }
 import ./guides { follow }
+import ./least_miss_search
+import ./no_miss_search
 import ./operating_rule { Course, margin, usual_rules }
 import ./pool { Outlook }
 import ./proposals { Proposal }
-import ./rescue
 import ./reservoirs { Bounds, Reservoir }
-import ./search
 
 // A plan that goes outside the targets gives way to one that goes this much less far.
 const clear_gain_m = 0.2
@@ -19,7 +19,7 @@ pub fn plan_without_river(course: Course, as_is: Baseline, start: Moment) -> Pro
 
   var best = usual_plan(course, as_is, start)
   loop {
-    best = rescue_of(best, course, as_is, start) else return best
+    best = clearly_better_plan(best, course, as_is, start) else return best
   }
 }
 
@@ -38,12 +38,18 @@ pub fn usual_plan(course: Course, as_is: Baseline, start: Moment) -> Proposal {
   by_rule = best else panic("there's at least one rule")
   if not by_rule.outlook.is_outside_targets() { return by_rule }
 
-  settings = search.plan(course.reservoir, course.horizon, as_is.pending, start) else return by_rule
+  settings =
+    no_miss_search.plan(course.reservoir, course.horizon, as_is.pending, start) else return by_rule
   searched = follow(course, :settings(settings), as_is, start)
   if searched.rank() < by_rule.rank() { searched } else { by_rule }
 }
 
-fn rescue_of(plan: Proposal, course: Course, as_is: Baseline, start: Moment) -> Proposal? {
+fn clearly_better_plan(
+  plan: Proposal,
+  course: Course,
+  as_is: Baseline,
+  start: Moment,
+) -> Proposal? {
   claim if result is some(better) {
     are_drafts_of(better.drafts, as_is.pending, start) and better.beats(plan)
   }
@@ -56,8 +62,9 @@ fn rescue_of(plan: Proposal, course: Course, as_is: Baseline, start: Moment) -> 
   // A plan that would be held leaves the pending orders in force.
   to_beat = if plan.gain is :meaningful { plan.outlook } else { as_is.outlook }
   for within in narrower_levels(reservoir, to_beat) {
-    settings =
-      rescue.plan(reservoir, course.horizon, as_is.pending, start, within, margin_m) else continue
+    settings = least_miss_search.plan(
+      reservoir, course.horizon, as_is.pending, start, within, margin_m,
+    ) else continue
     other = follow(course, :settings(settings), as_is, start)
     if other.beats(plan) { return other }
   }

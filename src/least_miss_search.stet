@@ -8,7 +8,7 @@ import ./horizons { Horizon }
 import ./pool { Step }
 import ./reservoirs { Bounds, Reservoir }
 import ./schedules { Schedule }
-import ./search { Setting, rounding_m }
+import ./searching { Setting, longest_hold, movable_in, rounding_m }
 import ./spreads
 
 // The search tells this many flows apart, and this many levels. It makes do with fewer where it
@@ -37,7 +37,7 @@ pub fn plan(
 
   (level_m, quarters) = pool.quarters_from(reservoir, horizon, pending, start)
   past = pending.map(schedule => schedule.before(start))
-  hold = try search.longest_hold(search.movable_in(past, horizon))
+  hold = try longest_hold(movable_in(past, horizon))
   full_work = most_flows * most_levels * F64(quarters.size) * F64(min(hold, quarters.size) + 8)
   fineness = min((most_work / full_work).sqrt(), 1.0)
   settings = spreads.settings(reservoir, past, start, horizon, count_of(most_flows * fineness))
@@ -46,8 +46,18 @@ pub fn plan(
   if not corridor[0].has(level_m) { return none }
 
   cells = count_of(most_levels * fineness)
-  rescue = Rescue { reservoir, quarters, settings, hold, allowed, corridor, cells, margin_m }
-  rescue.plan_from(level_m)
+  search = LeastMissSearch {
+    reservoir,
+    quarters,
+    settings,
+    hold,
+    allowed,
+    corridor,
+    cells,
+    margin_m,
+  }
+
+  search.plan_from(level_m)
 }
 
 fn count_of(number: F64) -> Int {
@@ -84,7 +94,7 @@ fn corridor_of(
 
 // The allowed levels are cut into `cells`. `hold` is in quarter hours, and the first setting is the
 // one that the gates stand at.
-type Rescue {
+type LeastMissSearch {
   reservoir: read Reservoir,
   quarters: [List<Step>],
   settings: [Setting],
@@ -117,7 +127,7 @@ data Rise { total_m: F64, seconds: F64 }
 // from those in `free_from`.
 data Stretch { rises: List<Rise>, rise_m: F64, from: Bounds, free_from: Bounds }
 
-fn Rescue.plan_from(self, level_m: F64) -> List<Setting>? {
+fn LeastMissSearch.plan_from(self, level_m: F64) -> List<Setting>? {
   end = @quarters.size
   var lanes = @settings.map(_ => Lane { plans: List.filled(@cells + 1, no_plan) })
   lanes[0].plans[@cell(level_m)] = Plan { ..no_plan, level_m, cost: 0.0 }
@@ -153,16 +163,16 @@ fn Rescue.plan_from(self, level_m: F64) -> List<Setting>? {
   chosen.map(i => @settings[i])
 }
 
-fn Rescue.cell_m(self) -> F64 { (@allowed.high_m - @allowed.low_m) / F64(@cells) }
+fn LeastMissSearch.cell_m(self) -> F64 { (@allowed.high_m - @allowed.low_m) / F64(@cells) }
 
 // Returns a place in a ring that has one more than the cells. Their edges are offset by an odd
 // amount, so that rounding doesn't decide which side of one a round level is on.
-fn Rescue.cell(self, level_m: F64) -> Int {
+fn LeastMissSearch.cell(self, level_m: F64) -> Int {
   place = (level_m - @allowed.low_m) / @cell_m() + 0.381966
   (place.floor().to_int() else panic("the level is within a few rings")).floor_mod(@cells + 1)
 }
 
-fn Rescue.stretch(self, setting: Setting, first: Int, end: Int) -> Stretch {
+fn LeastMissSearch.stretch(self, setting: Setting, first: Int, end: Int) -> Stretch {
   var rises = List<Rise>(), rise_m = 0.0, least_m = F64.infinity(), most_m = -F64.infinity()
   for steps in @quarters[first..end] {
     for step in steps {
@@ -187,7 +197,7 @@ fn Rescue.stretch(self, setting: Setting, first: Int, end: Int) -> Stretch {
 }
 
 // Returns the `miss` that an Outlook would have for this stretch, and a little for the margin.
-fn Rescue.cost(self, stretch: Stretch, from_m: F64) -> F64 {
+fn LeastMissSearch.cost(self, stretch: Stretch, from_m: F64) -> F64 {
   if stretch.free_from.has(from_m) { return 0.0 }
 
   weight = no_margin_m / @margin_m
@@ -202,7 +212,7 @@ fn Rescue.cost(self, stretch: Stretch, from_m: F64) -> F64 {
   cost
 }
 
-fn Rescue.keep_setting(self, edit lane: Lane, stretch: Stretch) {
+fn LeastMissSearch.keep_setting(self, edit lane: Lane, stretch: Stretch) {
   ring_m = @cell_m() * F64(@cells + 1)
   lane.drift_m -= stretch.rise_m
   lane.drift_m -= (lane.drift_m / ring_m).floor() * ring_m
@@ -219,7 +229,7 @@ fn Rescue.keep_setting(self, edit lane: Lane, stretch: Stretch) {
 
 // Adds the plans that moved to the lane's setting at the quarter hour `moved`, and are free at
 // `at`.
-fn Rescue.join(self, edit lane: Lane, setting: Int, leaders: [Plan], moved: Int, at: Int) {
+fn LeastMissSearch.join(self, edit lane: Lane, setting: Int, leaders: [Plan], moved: Int, at: Int) {
   stretch = @stretch(@settings[setting], moved, at)
   for earlier, leader in leaders {
     if not stretch.from.has(leader.level_m) { continue }
@@ -240,7 +250,7 @@ fn Rescue.join(self, edit lane: Lane, setting: Int, leaders: [Plan], moved: Int,
   }
 }
 
-fn Rescue.leaders_of(self, lanes: [Lane]) -> List<Plan> {
+fn LeastMissSearch.leaders_of(self, lanes: [Lane]) -> List<Plan> {
   var best = List.filled(@cells + 1, no_plan)
   for lane in lanes {
     for plan in lane.plans {

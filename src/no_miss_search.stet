@@ -4,24 +4,17 @@
 // them for the longest of their holds. Going back from the horizon's end, it finds the levels from
 // which such a move can save the pool at each quarter hour. Going forward, it then makes each move
 // as late as it can.
-import ./gates { Millimeters }
 import ./horizons { Horizon }
-import ./pool { Step, step_length }
+import ./pool { Step, quarters_in }
 import ./reservoirs { Reservoir }
 import ./schedules { Schedule }
+import ./searching { Setting, longest_hold, movable_in, rounding_m }
 
 // The gates open in twentieths of their travel, or as near to that as their notches are.
 const shares = 20
 
 // The plan stays the first of these shares of the targets' range inside each target that it can.
 const margins = [0.1, 0.05, 0.02, 0.001]
-
-// Going back and going forward round a level differently, though by far less than this.
-pub const rounding_m = 1e-7
-
-// An opening for each gate, and what they spill together. Any locks allow it from the quarter hour
-// `first` on.
-pub data Setting { openings: List<Millimeters>, flow: F64, first: Int = 0 }
 
 // Returns a setting for each quarter hour from `start` on, or none if no such plan will do.
 pub fn plan(
@@ -39,24 +32,12 @@ pub fn plan(
   for margin in margins {
     room = (reservoir.high_m - reservoir.low_m) * margin
     allowed = Range { low_m: reservoir.low_m + room, high_m: reservoir.high_m - room }
-    search = Search { reservoir, quarters, settings, hold, allowed }
+    search = NoMissSearch { reservoir, quarters, settings, hold, allowed }
     if search.plan_from(level_m, choices) is some(found) { return found }
   }
 
   none
 }
-
-// Leaves out the gates that are locked throughout.
-pub fn movable_in(past: [Schedule], horizon: Horizon) -> List<Schedule> {
-  past.filter(schedule => not schedule.gate.is_locked_at(horizon.ends_at() - 1us))
-}
-
-// Returns the quarter hours between two moves of these gates, or none if there are no gates.
-pub fn longest_hold(movable: [Schedule]) -> Int? {
-  max(quarters_in(try movable.map(schedule => schedule.gate.hold()).max()), 1)
-}
-
-pub fn quarters_in(span: Duration) -> Int { span.micros().ceil_div(step_length.micros()) }
 
 fn settings_of(reservoir: Reservoir, past: [Schedule], start: Moment) -> List<Setting> {
   var settings = List<Setting>()
@@ -128,7 +109,7 @@ fn merge(edit ranges: List<Range>) {
 }
 
 // `hold` is in quarter hours. The pool has to be in `allowed` at the end of every step.
-type Search {
+type NoMissSearch {
   reservoir: read Reservoir,
   quarters: [List<Step>],
   settings: [Setting],
@@ -138,7 +119,7 @@ type Search {
 
 // Returns the levels from which this flow takes the pool to one of `ends`, over these quarter
 // hours. Slivers are left out, since there could be any number of them.
-fn Search.back_from(self, ends: [Range], flow: F64, first: Int, end: Int) -> List<Range> {
+fn NoMissSearch.back_from(self, ends: [Range], flow: F64, first: Int, end: Int) -> List<Range> {
   sliver_m = (@allowed.high_m - @allowed.low_m) / 1000.0
   var rise_m = 0.0, low_m = -F64.infinity(), high_m = F64.infinity()
   for steps in @quarters[first..end] {
@@ -160,7 +141,7 @@ fn Search.back_from(self, ends: [Range], flow: F64, first: Int, end: Int) -> Lis
 
 // Returns, for each quarter hour and for the horizon's end, the levels from which a move then can
 // keep the pool in range for the rest of the horizon.
-fn Search.savable_levels(self) -> List<List<Range>> {
+fn NoMissSearch.savable_levels(self) -> List<List<Range>> {
   end = @quarters.size
   var savable = List.filled(end, List<Range>())
   savable.push([@allowed])
@@ -188,7 +169,7 @@ fn Search.savable_levels(self) -> List<List<Range>> {
 // A setting that's kept until the quarter hour `end`, and the level that it leaves.
 data Stretch { setting: Setting, end: Int, level_m: F64 }
 
-fn Search.plan_from(self, level_m: F64, first_choices: [Choice]) -> List<Setting>? {
+fn NoMissSearch.plan_from(self, level_m: F64, first_choices: [Choice]) -> List<Setting>? {
   savable = @savable_levels()
   middle_m = (@allowed.low_m + @allowed.high_m) / 2.0
   later_choices = @settings.map(setting => Choice { setting, quarters: @hold })
@@ -206,7 +187,7 @@ fn Search.plan_from(self, level_m: F64, first_choices: [Choice]) -> List<Setting
 }
 
 // Returns the longest that this choice can be kept, and still leave a pool that can be saved.
-fn Search.longest_stretch(
+fn NoMissSearch.longest_stretch(
   self,
   choice: Choice,
   first: Int,
