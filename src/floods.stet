@@ -23,7 +23,7 @@ import ./schedules { Schedule }
 pub const least_margin = 0.001
 
 // A pool that's exactly at the flood top may be put over it by rounding, though by less than this.
-const rounding_m = 1e-9
+const top_overshoot_m = 1e-9
 
 // After this many tries at one flood, each makes room for twice as much water as the last.
 const patient_tries = 8
@@ -68,7 +68,7 @@ pub fn Flood.plan(self, margin: F64, rule: fn(Size, F64) -> F64?) -> List<Wish> 
 
   storage = Bounds {
     low_m: @reservoir.low_m + least_margin * range_m,
-    high_m: @river.flood_top_m + rounding_m,
+    high_m: @river.flood_top_m + top_overshoot_m,
   }
 
   targets = Ceiling.new(@reservoir, @quarters, aims, @reaches)

@@ -148,14 +148,14 @@ fn Baseline.pool_gain(
 }
 
 // The pool's level at one time, under each set of orders.
-data Levels { pending_m: F64, revised_m: F64 }
+data LevelPair { pending_m: F64, revised_m: F64 }
 
 // True if at some time the orders leave the pool less far outside the bounds by the least gain.
 fn Baseline.makes_least_gain(self, bounds: Bounds, revised: [Schedule], rounding_m: F64) -> Bool {
   enough_m = least_gain(@reservoir) - rounding_m
-  var levels = Levels { pending_m: @horizon.level_m, revised_m: @horizon.level_m }
+  var levels = LevelPair { pending_m: @horizon.level_m, revised_m: @horizon.level_m }
   for step in pool.steady_steps_of(@reservoir, @horizon) {
-    next = Levels {
+    next = LevelPair {
       pending_m: levels.pending_m + step.rise(@reservoir, pool.spill_at(@pending, step.at)),
       revised_m: levels.revised_m + step.rise(@reservoir, pool.spill_at(revised, step.at)),
     }
@@ -175,7 +175,7 @@ fn least_gain(reservoir: Reservoir) -> F64 {
 // Returns the most by which the revised level is less far outside the bounds than the pending one,
 // as both move on from `from` to `to` in straight lines. That's at the end, or on the way as the
 // revised level crosses a bound.
-fn largest_gain(bounds: Bounds, from: Levels, to: Levels) -> F64 {
+fn largest_gain(bounds: Bounds, from: LevelPair, to: LevelPair) -> F64 {
   var largest = bounds.miss(to.pending_m) - bounds.miss(to.revised_m)
   for bound in [bounds.low_m, bounds.high_m] {
     if (from.revised_m < bound) == (to.revised_m < bound) { continue }

@@ -8,7 +8,7 @@ import ./horizons { Horizon }
 import ./pool { Step }
 import ./reservoirs { Bounds, Reservoir }
 import ./schedules { Schedule }
-import ./searching { Setting, longest_hold, movable_in, rounding_m }
+import ./searching { Setting, longest_hold, movable_in, with_slack }
 import ./spreads
 
 // The search tells this many flows apart, and this many levels. It makes do with fewer where it
@@ -32,7 +32,7 @@ pub fn plan(
   within: Bounds,
   margin_m: F64,
 ) -> List<Setting>? {
-  allowed = Bounds { low_m: within.low_m - rounding_m, high_m: within.high_m + rounding_m }
+  allowed = with_slack(within)
   if not allowed.has(horizon.level_m) { return none }
 
   (level_m, quarters) = pool.quarters_from(reservoir, horizon, pending, start)
@@ -42,20 +42,11 @@ pub fn plan(
   fineness = min((most_work / full_work).sqrt(), 1.0)
   settings = spreads.settings(reservoir, past, start, horizon, count_of(most_flows * fineness))
 
-  corridor = try corridor_of(reservoir, quarters, settings, allowed)
-  if not corridor[0].has(level_m) { return none }
+  viable = try viable_levels(reservoir, quarters, settings, allowed)
+  if not viable[0].has(level_m) { return none }
 
   cells = count_of(most_levels * fineness)
-  search = LeastMissSearch {
-    reservoir,
-    quarters,
-    settings,
-    hold,
-    allowed,
-    corridor,
-    cells,
-    margin_m,
-  }
+  search = LeastMissSearch { reservoir, quarters, settings, hold, allowed, viable, cells, margin_m }
 
   search.plan_from(level_m)
 }
@@ -66,13 +57,13 @@ fn count_of(number: F64) -> Int {
 
 // Returns the levels from which gates with no holds could keep the pool in `allowed`, as each
 // quarter hour begins and after the last. Returns none if at some time there are none.
-fn corridor_of(
+fn viable_levels(
   reservoir: Reservoir,
   quarters: [List<Step>],
   settings: [Setting],
   allowed: Bounds,
 ) -> List<Bounds>? {
-  var corridor: List<Bounds> = [allowed], levels = allowed
+  var viable: List<Bounds> = [allowed], levels = allowed
   for at, steps in reverse quarters {
     var least_m3s = F64.infinity(), most_m3s = 0.0
     for setting in settings {
@@ -86,10 +77,10 @@ fn corridor_of(
       if levels.low_m > levels.high_m { return none }
     }
 
-    corridor.push(levels)
+    viable.push(levels)
   }
 
-  corridor.reversed()
+  viable.reversed()
 }
 
 // The allowed levels are cut into `cells`. `hold` is in quarter hours, and the first setting is the
@@ -100,7 +91,7 @@ type LeastMissSearch {
   settings: [Setting],
   hold: Int,
   allowed: Bounds,
-  corridor: [Bounds],
+  viable: [Bounds],
   cells: Int,
   margin_m: F64,
 }
@@ -186,8 +177,8 @@ fn LeastMissSearch.stretch(self, setting: Setting, first: Int, end: Int) -> Stre
     rises,
     rise_m,
     from: Bounds {
-      low_m: max(@allowed.low_m - least_m, @corridor[end].low_m - rise_m),
-      high_m: min(@allowed.high_m - most_m, @corridor[end].high_m - rise_m),
+      low_m: max(@allowed.low_m - least_m, @viable[end].low_m - rise_m),
+      high_m: min(@allowed.high_m - most_m, @viable[end].high_m - rise_m),
     },
     free_from: Bounds {
       low_m: @reservoir.low_m + @margin_m - least_m,

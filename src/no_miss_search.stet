@@ -6,9 +6,9 @@
 // as late as it can.
 import ./horizons { Horizon }
 import ./pool { Step, quarters_in }
-import ./reservoirs { Reservoir }
+import ./reservoirs { Bounds, Reservoir }
 import ./schedules { Schedule }
-import ./searching { Setting, longest_hold, movable_in, rounding_m }
+import ./searching { Setting, longest_hold, movable_in, with_slack }
 
 // The gates open in twentieths of their travel, or as near to that as their notches are.
 const shares = 20
@@ -31,7 +31,7 @@ pub fn plan(
   choices = first_choices(past, movable, start, settings, hold)
   for margin in margins {
     room = (reservoir.high_m - reservoir.low_m) * margin
-    allowed = Range { low_m: reservoir.low_m + room, high_m: reservoir.high_m - room }
+    allowed = Bounds { low_m: reservoir.low_m + room, high_m: reservoir.high_m - room }
     search = NoMissSearch { reservoir, quarters, settings, hold, allowed }
     if search.plan_from(level_m, choices) is some(found) { return found }
   }
@@ -89,14 +89,10 @@ fn first_choices(
   choices
 }
 
-data Range { low_m: F64, high_m: F64 }
-
-fn Range.has(self, level_m: F64) -> Bool { @low_m - rounding_m <= level_m <= @high_m + rounding_m }
-
 // Joins the ranges that overlap.
-fn merge(edit ranges: List<Range>) {
+fn merge(edit ranges: List<Bounds>) {
   ranges.sort_by(range => range.low_m)
-  var apart = List<Range>()
+  var apart = List<Bounds>()
   for range in ranges {
     if apart.last() is some(last) and range.low_m <= last.high_m {
       apart[apart.size - 1].high_m = max(last.high_m, range.high_m)
@@ -114,12 +110,12 @@ type NoMissSearch {
   quarters: [List<Step>],
   settings: [Setting],
   hold: Int,
-  allowed: Range,
+  allowed: Bounds,
 }
 
 // Returns the levels from which this flow takes the pool to one of `ends`, over these quarter
 // hours. Slivers are left out, since there could be any number of them.
-fn NoMissSearch.back_from(self, ends: [Range], flow: F64, first: Int, end: Int) -> List<Range> {
+fn NoMissSearch.back_from(self, ends: [Bounds], flow: F64, first: Int, end: Int) -> List<Bounds> {
   sliver_m = (@allowed.high_m - @allowed.low_m) / 1000.0
   var rise_m = 0.0, low_m = -F64.infinity(), high_m = F64.infinity()
   for steps in @quarters[first..end] {
@@ -132,7 +128,7 @@ fn NoMissSearch.back_from(self, ends: [Range], flow: F64, first: Int, end: Int) 
   }
 
   ends
-    .map(range => Range {
+    .map(range => Bounds {
       low_m: max(range.low_m - rise_m, low_m),
       high_m: min(range.high_m - rise_m, high_m),
     })
@@ -141,13 +137,13 @@ fn NoMissSearch.back_from(self, ends: [Range], flow: F64, first: Int, end: Int) 
 
 // Returns, for each quarter hour and for the horizon's end, the levels from which a move then can
 // keep the pool in range for the rest of the horizon.
-fn NoMissSearch.savable_levels(self) -> List<List<Range>> {
+fn NoMissSearch.savable_levels(self) -> List<List<Bounds>> {
   end = @quarters.size
-  var savable = List.filled(end, List<Range>())
+  var savable = List.filled(end, List<Bounds>())
   savable.push([@allowed])
 
   // For each setting, the levels that are safe at the time in hand, if no hold is left by then.
-  var safe = List.filled(@settings.size, List<Range>())
+  var safe = List.filled(@settings.size, List<Bounds>())
   for at in reverse 0..=end {
     merge(edit savable[at])
     for i, setting in @settings {
@@ -167,7 +163,7 @@ fn NoMissSearch.savable_levels(self) -> List<List<Range>> {
 }
 
 // A setting that's kept until the quarter hour `end`, and the level that it leaves.
-data Stretch { setting: Setting, end: Int, level_m: F64 }
+data Leg { setting: Setting, end: Int, level_m: F64 }
 
 fn NoMissSearch.plan_from(self, level_m: F64, first_choices: [Choice]) -> List<Setting>? {
   savable = @savable_levels()
@@ -176,9 +172,8 @@ fn NoMissSearch.plan_from(self, level_m: F64, first_choices: [Choice]) -> List<S
   var planned = List<Setting>(), reached_m = level_m
   while planned.size < @quarters.size {
     choices = if planned.is_empty() { first_choices } else { later_choices[..] }
-    stretches =
-      choices.filter_map(choice => @longest_stretch(choice, planned.size, reached_m, savable))
-    best = try stretches.max_by(stretch => (stretch.end, -(stretch.level_m - middle_m).abs()))
+    legs = choices.filter_map(choice => @longest_leg(choice, planned.size, reached_m, savable))
+    best = try legs.max_by(leg => (leg.end, -(leg.level_m - middle_m).abs()))
     planned.grow_to(best.end, best.setting)
     reached_m = best.level_m
   }
@@ -187,13 +182,13 @@ fn NoMissSearch.plan_from(self, level_m: F64, first_choices: [Choice]) -> List<S
 }
 
 // Returns the longest that this choice can be kept, and still leave a pool that can be saved.
-fn NoMissSearch.longest_stretch(
+fn NoMissSearch.longest_leg(
   self,
   choice: Choice,
   first: Int,
   from_m: F64,
-  savable: [List<Range>],
-) -> Stretch? {
+  savable: [List<Bounds>],
+) -> Leg? {
   if first < choice.setting.first { return none }
 
   earliest = min(first + choice.quarters, @quarters.size)
@@ -202,14 +197,14 @@ fn NoMissSearch.longest_stretch(
     var is_allowed = true
     for step in @quarters[end - 1] {
       level_m += step.rise(@reservoir, choice.setting.flow)
-      is_allowed = is_allowed and @allowed.has(level_m)
+      is_allowed = is_allowed and with_slack(@allowed).has(level_m)
     }
 
     if not is_allowed { break }
-    if end >= earliest and savable[end].any(range => range.has(level_m)) {
+    if end >= earliest and savable[end].any(range => with_slack(range).has(level_m)) {
       longest = (end, level_m)
     }
   }
 
-  longest.map(((end, left_m)) => Stretch { setting: choice.setting, end, level_m: left_m })
+  longest.map(((end, left_m)) => Leg { setting: choice.setting, end, level_m: left_m })
 }

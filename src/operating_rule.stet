@@ -25,11 +25,12 @@ pub type Course {
   pub readonly reservoir: Reservoir,
   pub readonly horizon: Horizon,
   pub readonly steps: List<Step>,
-  corridor: List<Levels>,
+  corridor: List<Waypoint>,
   totals_m3: List<F64>,
 }
 
-data Levels { floor_m: F64, aim_m: F64, ceiling_m: F64 }
+// The corridor at one time.
+data Waypoint { floor_m: F64, aim_m: F64, ceiling_m: F64 }
 
 pub fn Course.new(reservoir: Reservoir, horizon: Horizon, pending: [Schedule]) -> Course {
   steps = pool.steps_of(reservoir, horizon)
@@ -41,14 +42,14 @@ pub fn Course.new(reservoir: Reservoir, horizon: Horizon, pending: [Schedule]) -
 // The ceiling drops before a flood that's more than the gates can pass, and the floor rises before
 // the pool would drain with all closed that can be. The aim is midway between the targets, where
 // those allow.
-fn corridor_of(reservoir: Reservoir, steps: [Step], pending: [Schedule]) -> List<Levels> {
+fn corridor_of(reservoir: Reservoir, steps: [Step], pending: [Schedule]) -> List<Waypoint> {
   room = (reservoir.high_m - reservoir.low_m) * margin
   bottom = reservoir.low_m + room
   top = reservoir.high_m - room
-  var corridor = List<Levels>(), ceiling_m = top, floor_m = bottom
+  var corridor = List<Waypoint>(), ceiling_m = top, floor_m = bottom
   for step in reverse steps {
     aim_m = ((bottom + top) / 2.0).clamp(floor_m, ceiling_m)
-    corridor.push(Levels { floor_m, aim_m, ceiling_m })
+    corridor.push(Waypoint { floor_m, aim_m, ceiling_m })
     least_m3s = pool.locked_spill_at(pending, step.at)
     most_m3s = least_m3s + reservoir.free_capacity(step.at)
     ceiling_m = (ceiling_m - step.rise(reservoir, most_m3s)).clamp(bottom, top)

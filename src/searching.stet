@@ -7,9 +7,14 @@ import ./gates { Millimeters }
 import ./horizons { Horizon }
 import ./pool { quarters_in }
 import ./schedules { Schedule }
+import ./reservoirs
 
 // Going back and going forward round a level differently, though by far less than this.
-pub const rounding_m = 1e-7
+const slack_m = 1e-7
+
+pub fn with_slack(levels: reservoirs.Bounds) -> reservoirs.Bounds {
+  reservoirs.Bounds { low_m: levels.low_m - slack_m, high_m: levels.high_m + slack_m }
+}
 
 // An opening for each gate, and what they spill together. Any locks allow it from the quarter hour
 // `first` on.
