@@ -2,7 +2,7 @@
 // floor.
 import ./ladders { Ladders }
 import ./moves { Move }
-import ./pool { Step, step_length }
+import ./pool { Step }
 import ./reservoirs { Bounds, Reservoir }
 import ./rises
 
@@ -17,7 +17,7 @@ pub fn reaches_in(reservoir: Reservoir, ladders: Ladders, quarters: [List<Step>]
     pace_m3s = rises.pace(reservoir, steps[0].at)
     var most_m3s = ladder.rungs[ladder.widest()].spill_m3s
     if quarter > 0 {
-      earlier = reaches[max(quarter - rises.window.seconds() / step_length.seconds(), 0)]
+      earlier = reaches[max(quarter - rises.window_quarters, 0)]
       most_m3s = min(most_m3s, earlier.most_m3s + pace_m3s)
     }
 
@@ -176,7 +176,7 @@ fn Ceiling.most_spill(self, move: Move, at: Moment) -> F64 {
 
 // Returns the quarter hour in which this move leaves the pool below the floor, or too low for
 // a drought, though each gate shuts as soon as its hold and any lock allow.
-pub fn Ceiling.drains_in(self, first: Size, from_m: F64, move: Move) -> Size? {
+pub fn Ceiling.goes_below_floor_in(self, first: Size, from_m: F64, move: Move) -> Size? {
   var level_m = from_m
   for quarter in first..@quarters.size {
     steps = @quarters[quarter]

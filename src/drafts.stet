@@ -5,20 +5,22 @@ import ./pool { step_length }
 import ./rises { Ramp }
 import ./schedules { Schedule }
 
-pub table Outcome  | verdict: LogLine | reason: Str {
-  applied          | "applied"        | "it keeps the pool closer to its targets"
-  for_rise         | "applied"        | "the pending orders break the rise limit"
-  for_top          | "applied"        | "it keeps the pool under its flood top, or nearer to that"
-  for_draining     | "applied"        | "the pending orders drain the pool"
-  for_banks        | "applied"        | "it keeps the outflow within the banks, or nearer to that"
-  below_band       | "held"           | "it's less than the hysteresis band"
-  no_gain          | "held"           | "it wouldn't keep the pool any closer to its targets"
-  small_gain       | "held"           | "it would gain too little for the pool to be worth new orders"
-  small_river_gain | "held"           | "it would gain too little for the river to be worth new orders"
-  riskier          | "held"           | "it would do worse by the flood top or by the river"
-  draining         | "held"           | "it would drain the pool more than the pending orders"
-  within_hold      | "refused"        | "the gate would reverse within its minimum hold"
-  too_fast         | "refused"        | "the outflow would rise by more than its limit in an hour"
+// A draft takes each change that it applies to be `for_targets`. ./revisions puts in the real
+// reason once the whole plan has been judged.
+pub table Outcome   | verdict: LogLine | reason: Str {
+  for_targets       | "applied"        | "it keeps the pool closer to its targets"
+  for_rise          | "applied"        | "the pending orders break the rise limit"
+  for_top           | "applied"        | "it keeps the pool under its flood top, or nearer to that"
+  for_less_draining | "applied"        | "the pending orders drain the pool"
+  for_banks         | "applied"        | "it keeps the outflow within the banks, or nearer to that"
+  below_band        | "held"           | "it's less than the hysteresis band"
+  no_gain           | "held"           | "it wouldn't keep the pool any closer to its targets"
+  small_gain        | "held"           | "it would gain too little for the pool to be worth new orders"
+  small_river_gain  | "held"           | "it would gain too little for the river to be worth new orders"
+  riskier           | "held"           | "it would do worse by the flood top or by the river"
+  drains_more       | "held"           | "it would drain the pool more than the pending orders"
+  within_hold       | "refused"        | "the gate would reverse within its minimum hold"
+  too_fast          | "refused"        | "the outflow would rise by more than its limit in an hour"
 }
 
 // What became of a wish for another opening than the pending one, or of a pending one that the gate
@@ -70,7 +72,7 @@ pub fn Draft.steer(edit self, at: Moment, wanted_mm: Millimeters) {
   } else if @pending.gate.is_below_band(wanted_mm - pending_mm) {
     :below_band
   } else {
-    :applied
+    :for_targets
   }
 
   ordered_mm = @revised.last().opening_mm

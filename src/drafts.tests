@@ -10,7 +10,7 @@ test "a change just below the band is held, and one of a whole band is applied" 
   wanted = each(400, 600)
   draft.steer(minute(15), wanted)
   expect draft.revised.opening_at(minute(15)) == wanted
-  expect outcomes(draft) == [:below_band, :applied]
+  expect outcomes(draft) == [:below_band, :for_targets]
 }
 
 test "a held change leaves a pending move in place" {
@@ -23,7 +23,7 @@ test "a held change leaves a pending move in place" {
 test "a reversal is refused until the hold of a move already made is over" {
   var draft = Draft.new(schedule_with([(-30, 500)]), minute(0))
   for at in [0, 15, 30] { draft.steer(minute(at), 200) }
-  expect outcomes(draft) == [:within_hold, :within_hold, :applied]
+  expect outcomes(draft) == [:within_hold, :within_hold, :for_targets]
   expect draft.revised.orders == schedule_with([(-30, 500), (30, 200)]).orders
 }
 

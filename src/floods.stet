@@ -176,7 +176,7 @@ fn Flood.raise_caps(self, edit top: Ceiling, shortfall: Shortfall, haste: F64) -
   loop {
     cap_m3s -= @reaches[first].pace_m3s
     if first == 0 or cap_m3s <= @reaches[first - 1].bankfull_m3s { return first }
-    (first, last) = (max(first - rises.window.seconds() / step_length.seconds(), 0), first - 1)
+    (first, last) = (max(first - rises.window_quarters, 0), first - 1)
     top.raise(first, last, @ladder_in(last).lowest_spill_where(spill_m3s => spill_m3s >= cap_m3s))
   }
 }
@@ -203,8 +203,8 @@ fn Turn.is_soon_enough(self, ceiling: Ceiling, position: Int) -> Bool {
   ceiling.is_soon_enough(@quarter, @level_m, @move_to(position))
 }
 
-fn Turn.drains_in(self, ceiling: Ceiling, position: Int) -> Size? {
-  ceiling.drains_in(@quarter, @level_m, @move_to(position))
+fn Turn.goes_below_floor_in(self, ceiling: Ceiling, position: Int) -> Size? {
+  ceiling.goes_below_floor_in(@quarter, @level_m, @move_to(position))
 }
 
 // Returns the narrowest position from `least` on that opens soon enough, or else the widest
@@ -219,10 +219,10 @@ fn Turn.soon_enough(self, ceiling: Ceiling, least: Int, cap_m3s: F64) -> Int {
   first_where(least, most, position => @is_soon_enough(ceiling, position))
 }
 
-// Returns the widest position in this range that doesn't drain the pool, or else `least`.
+// Returns the widest position in this range that keeps the pool off the floor, or else `least`.
 fn Turn.off_the_floor(self, ceiling: Ceiling, least: Int, most: Int) -> Int {
-  if least == most or @drains_in(ceiling, most) is none { return most }
-  first_where(least, most, position => @drains_in(ceiling, position + 1) is not none)
+  if least == most or @goes_below_floor_in(ceiling, most) is none { return most }
+  first_where(least, most, position => @goes_below_floor_in(ceiling, position + 1) is not none)
 }
 
 fn Turn.for_targets(self, targets: Ceiling, by_rule: Int) -> Int {
@@ -241,7 +241,7 @@ fn Turn.for_top(self, top: Ceiling, for_targets: Int) -> Int {
   harmless = @off_the_floor(top, min(for_targets, needed), needed)
   if harmless == needed { return needed }
 
-  last = @drains_in(top, harmless + 1) else return harmless
+  last = @goes_below_floor_in(top, harmless + 1) else return harmless
   first_where(harmless, needed, position => {
     not top.is_topped_by(@quarter, last, @level_m, @move_to(position).spill_m3s)
   })

@@ -70,7 +70,7 @@ fn resume_in_stages(reservoir: Reservoir, pending: [Schedule], start: Moment) ->
 // open as ordered in the coming hour.
 fn room_m3s(ramp: Ramp, pending: [Schedule], is_put_off: [Bool], at: Moment) -> F64 {
   var room = ramp.most_m3s(at)
-  for quarters in 1..rises.window.seconds() / step_length.seconds() {
+  for quarters in 1..rises.window_quarters {
     later = at + step_length * quarters
     var rise_m3s = 0.0
     for i, schedule in pending {

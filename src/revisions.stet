@@ -95,14 +95,14 @@ pub fn revise(
 table outcome_of(gain: Gain, measure: Measure) -> Outcome {
   :meaningful | :rise_limit => :for_rise
   :meaningful | :flood_top  => :for_top
-  :meaningful | :draining   => :for_draining
+  :meaningful | :draining   => :for_less_draining
   :meaningful | :banks      => :for_banks
-  :meaningful | :targets    => :applied
+  :meaningful | :targets    => :for_targets
   :too_small  | :banks      => :small_river_gain
   :too_small  | _           => :small_gain
   :no_better  | _           => :no_gain
   :worse      | :targets    => :no_gain
-  :worse      | :draining   => :draining
+  :worse      | :draining   => :drains_more
   :worse      | _           => :riskier
 }
 
@@ -114,7 +114,7 @@ fn changes_in(draft: Draft, judged: Judgement) -> List<Change> {
     // made either.
     has_diverged = has_diverged or made.ordered_mm != made.pending_mm
     decision = if judged.gain is :meaningful {
-      if made.outcome is :applied { Decision { ..made, outcome } } else { made }
+      if made.outcome is :for_targets { Decision { ..made, outcome } } else { made }
     } else if has_diverged and made.outcome is not :below_band {
       Decision { ..made, outcome, ordered_mm: made.pending_mm }
     } else {

@@ -43,7 +43,7 @@ test "a large change is held while the pending orders keep the pool between its 
 
 test "a gate that has just closed waits for its hold, even before a flood" {
   revision = revised(horizon_of(101.9, storm(45.0, 45.0)), [(-120, 500), (0, 0)])
-  expect outcomes(revision) == [:within_hold, :applied] and revision.outlook.highest_m > 102.0
+  expect outcomes(revision) == [:within_hold, :for_targets] and revision.outlook.highest_m > 102.0
   expect revision.schedules is some([schedule])
     and schedule.orders == schedule_with([(-120, 500), (0, 0), (60, 1000)]).orders
 }
@@ -167,7 +167,7 @@ test "every change is logged with the opening that's really ordered" (seed: u32)
       for change in revision.changes.filter(each => each.gate == schedule.gate.name) {
         expect change.first.ordered_mm == schedule.opening_at(change.first.at)
         expect change.first.ordered_mm == schedule.opening_at(change.until - step_length)
-        if revision.schedules is none { expect change.first.outcome is not :applied }
+        if revision.schedules is none { expect change.first.outcome is not :for_targets }
       }
     }
   }

@@ -8,6 +8,7 @@ import ./schedules { Schedule }
 
 // A rise is measured from the least outflow in this long before it.
 pub const window = 1h
+pub const window_quarters = pool.quarters_in(window)
 
 // Returns the time of the first orders, from `from` on, that raise the outflow too far.
 pub fn first_breach(reservoir: Reservoir, schedules: [Schedule], from: Moment) -> Moment? {
