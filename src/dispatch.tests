@@ -1,4 +1,5 @@
 import file_details
+import io
 import random
 import system { Disks, FakeDisk, FakeLog }
 import tasks
