@@ -1,25 +1,14 @@
-// Takes one forecast from its file to the control desk's orders, and on to the archive. Before any
-// forecast, it puts off the orders of locked gates.
+// Takes one forecast from its file to the control desk's orders, and on to the archive.
 import json
 import logging
+import ./cutoffs { desk_reading_time, start_from }
 import ./forecasts { Forecast }
 import ./horizons { Horizon }
-import ./locks
-import ./log_lines { log_putting_off, log_revision, warn_crews }
-import ./pool { step_length }
+import ./log_lines { log_revision }
 import ./revisions
 import ./rises
-import ./sites { Site, shows_bad_file }
-import ./timekeeping { ClockBehind, Timekeeper }
-
-// Orders that are due sooner than this are left as they are.
-const notice = 5m
-
-// A new order file is in place at least this long before the first order that it changes.
-const desk_reading_time = 1m
-
-// Returns the first time at which an order can still change.
-fn start_from(now: Moment) -> Moment { (now + notice).round_up(step_length) }
+import ./sites { Site, are_orders_synced, shows_bad_file }
+import ./timekeeping { Timekeeper }
 
 // If this fails, the forecast stays where it is, and it's safe to try again.
 pub fn use_forecast(site: Site, name: Str, edit clock: Timekeeper) {
@@ -166,10 +155,6 @@ pub fn use_forecast(site: Site, name: Str, edit clock: Timekeeper) {
   logging.info("archived", [("forecast", "{name}")])
 }
 
-spec fn are_orders_synced() -> Bool {
-  Site.sync_orders returned _ and after Site.save_orders returned _ { Site.sync_orders returned _ }
-}
-
 // The limit is 10 m, and the micrometer is for rounding.
 spec fn has_read_a_believable_level(site: Site) -> Bool {
   last read_forecast returned used
@@ -216,64 +201,4 @@ pub fn try_rejecting(site: Site, kept_as: Str) {
   site.reject(kept_as) catch e {
     logging.error("can't move a file to rejected/", [("file", "{kept_as}"), ("reason", "{e}")])
   }
-}
-
-// ## Locks
-
-// If this fails, it's safe to try again.
-pub fn put_off_orders(site: Site, edit clock: Timekeeper) {
-  // Afterwards, no order that can still change moves a locked gate, and that's been synced.
-  claim if succeeds {
-    are_orders_synced()
-      and last Site.load_orders returned pending
-      and last Timekeeper.now returned time_now
-      and (Site.save_orders returned _
-        or every schedule in pending { schedule.keeps_lock(start_from(time_now)) })
-  }
-
-  claim if succeeds { Timekeeper.now never failed }
-
-  // The order file is only written if there's something to put off. No order is changed that's due
-  // within five minutes, or whose time has been seen to pass.
-  claim before Site.save_orders(_, saved, _, deadline, _) {
-    last Site.load_orders returned pending
-      and last Timekeeper.now returned time_now
-      and Timekeeper.save returned _
-      and start_from(time_now) >= time_now + 5m
-      and start_from(time_now) >= (old clock).latest + 4m
-      and deadline <= start_from(time_now) - 1m
-      and any schedule in pending { not schedule.keeps_lock(start_from(time_now)) }
-      and saved.size == pending.size
-      and every i, schedule in saved {
-        schedule.revises(pending[i], start_from(time_now))
-          and schedule.keeps_lock(start_from(time_now))
-      }
-  }
-
-  // Whatever fails afterwards, orders that are put off are logged once, and only once they're
-  // saved.
-  claim after Site.save_orders returned _ { log_putting_off called }
-  claim log_putting_off.calls.size <= 1
-  claim before log_putting_off(_, _, _) { Site.save_orders returned _ }
-
-  pending = site.load_orders()
-  now = clock.now() catch ClockBehind(behind) {
-    warn_crews(pending, behind.now, start_from(behind.latest))
-    fail behind
-  }
-
-  start = start_from(now)
-  warn_crews(pending, now, start)
-
-  // An earlier try may have ended before it synced the orders.
-  if not pending.any(schedule => locks.has_orders_to_put_off(schedule, start)) {
-    return site.sync_orders()
-  }
-
-  clock.save()
-  drafts = locks.put_off(site.reservoir, pending, start)
-  revised = drafts.map(draft => draft.revised)
-  site.save_orders(revised, now, deadline: start - desk_reading_time, edit clock)
-  log_putting_off(site.reservoir, drafts, start)
-  site.sync_orders()
 }

@@ -1,4 +1,4 @@
-// Puts off the orders that would move a gate while a crew has it locked.
+// Works out what takes the place of the orders that would move a gate while a crew has it locked.
 import ./drafts { Draft, are_drafts_of, next_turn, steer_or_cut_short }
 import ./gates { Millimeters }
 import ./packing

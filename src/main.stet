@@ -6,6 +6,7 @@ import logging
 import sockets
 import time
 import ./dispatch
+import ./putting_off
 import ./rises
 import ./setup
 import ./sites { Site }
@@ -15,7 +16,7 @@ import ./watcher
 // The claims on `use_forecast` and `put_off_orders` cover every archiving and every revision, since
 // nothing else does them.
 claim never uses Site.archive except [dispatch.use_forecast]
-claim never uses Site.save_orders except [dispatch.use_forecast, dispatch.put_off_orders]
+claim never uses Site.save_orders except [dispatch.use_forecast, putting_off.put_off_orders]
 claim never uses Site.save_timeline except [dispatch.use_forecast]
 claim never uses Site.set_aside except [dispatch.use_forecast]
 claim never uses Site.reject except [dispatch.try_rejecting]

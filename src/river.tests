@@ -4,12 +4,12 @@ import random
 import system { Disks, FakeDisk, FakeLog }
 import tasks
 import time
-import ./dispatch
 import ./exact_pool { Case }
 import ./fake_site { describe, logged, saved_orders, site_with, use_after_restart, was_logged }
 import ./forecasts { Forecast }
 import ./gates { Flow }
 import ./locks { drawn_moves }
+import ./putting_off
 import ./reservoirs { Reservoir, River }
 import ./samples {
   example_reservoir, example_river, forecast_of, hours, minute, river_reservoir, standing_at,
@@ -367,7 +367,7 @@ test "whatever is put off, the warning says when and how far the outflow is over
   _ = site_with(reservoir, pending)
 
   var clock = Site.open("dam").load_timekeeper()
-  dispatch.put_off_orders(Site.open("dam"), edit clock)
+  putting_off.put_off_orders(Site.open("dam"), edit clock)
   if saved_orders() == pending { return expect_no_banks_warning() }
 
   outflows = outflows_at_the_desk()

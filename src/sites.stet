@@ -160,6 +160,10 @@ pub fn Site.sync_orders(self) {
   io.sync_parent(@orders_path())
 }
 
+pub spec fn are_orders_synced() -> Bool {
+  Site.sync_orders returned _ and after Site.save_orders returned _ { Site.sync_orders returned _ }
+}
+
 // ## Forecasts
 // A forecast is renamed from drop/ to work/taken/, and from there to archive/, or by way of
 // work/set-aside/ to rejected/. So it's always in one of them, and a newer file of the same name is

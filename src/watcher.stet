@@ -5,6 +5,7 @@ import logging
 import tasks
 import ./dispatch
 import ./inbox { Inbox }
+import ./putting_off
 import ./sites { Site }
 import ./timekeeping { Timekeeper }
 
@@ -18,12 +19,12 @@ const settling_time = 100ms
 // Returns false if orders may be left to put off.
 pub fn try_putting_off(site: Site, edit clock: Timekeeper) -> Bool {
   claim if result {
-    dispatch.put_off_orders returned _
+    putting_off.put_off_orders returned _
       or every gate in site.reservoir.gates { gate.locked_until is none }
   }
 
   if site.reservoir.gates.all(gate => gate.locked_until is none) { return true }
-  dispatch.put_off_orders(site, edit clock) catch e {
+  putting_off.put_off_orders(site, edit clock) catch e {
     report("will try again", "{e}")
     return false
   }
@@ -91,16 +92,16 @@ fn sweep(site: Site, edit arrivals: Inbox, edit clock: Timekeeper, edit has_put_
 
   // No forecast is used until the locked gates' orders have been put off.
   claim before dispatch.use_forecast(_, _, _) {
-    old has_put_off or dispatch.put_off_orders returned _
+    old has_put_off or putting_off.put_off_orders returned _
   }
 
-  claim if has_put_off { old has_put_off or dispatch.put_off_orders returned _ }
+  claim if has_put_off { old has_put_off or putting_off.put_off_orders returned _ }
 
   _ = clock.now()
   for kept_as in site.set_aside_names() { dispatch.try_rejecting(site, kept_as) }
 
   if not has_put_off {
-    dispatch.put_off_orders(site, edit clock)
+    putting_off.put_off_orders(site, edit clock)
     has_put_off = true
   }
 
