@@ -1,13 +1,13 @@
 // Takes one forecast from its file to the control desk's orders, and on to the archive.
-import json
 import logging
 import ./cutoffs { desk_reading_time, start_from }
-import ./forecasts { Forecast }
+import ./forecasts { Rejection }
 import ./horizons { Horizon }
+import ./intake { read_forecast, reject }
 import ./log_lines { log_revision }
 import ./revisions
 import ./rises
-import ./sites { Site, are_orders_synced, shows_bad_file }
+import ./sites { Site, are_orders_synced }
 import ./timekeeping { Timekeeper }
 
 // If this fails, the forecast stays where it is, and it's safe to try again.
@@ -116,18 +116,18 @@ pub fn use_forecast(site: Site, name: Str, edit clock: Timekeeper) {
   now = clock.now()
   clock.save()
 
-  forecast = read_forecast(site, name) catch Unusable(unusable) {
-    return reject(site, name, unusable.reason)
+  forecast = read_forecast(site, name) catch Rejection(rejection) {
+    return reject(site, name, rejection)
   }
 
-  if forecast.misreading(site.reservoir) is some(wrong) {
-    return reject(site, name, "its level is {forecast.level_m} m, which is {wrong.reason}")
+  if forecast.rejection_by_level(site.reservoir) is some(rejection) {
+    return reject(site, name, rejection)
   }
 
   pending = site.load_orders()
   start = start_from(now)
-  if forecast.unfit(now, start, site.latest_issue(), pending) is some(unfit) {
-    return reject(site, name, unfit.reason)
+  if forecast.rejection_by_time(now, start, site.latest_issue(), pending) is some(rejection) {
+    return reject(site, name, rejection)
   }
 
   timeline = site.load_timeline().updated(forecast)
@@ -160,45 +160,4 @@ spec fn has_read_a_believable_level(site: Site) -> Bool {
   last read_forecast returned used
     and site.reservoir.low_m - used.level_m < 10.000001
     and used.level_m - (site.reservoir.river?.flood_top_m else site.reservoir.high_m) < 10.000001
-}
-
-// Something is wrong with the file itself, so another try wouldn't help.
-data Unusable { reason: Text }
-
-fn read_forecast(site: Site, name: Str) -> Forecast {
-  contents = site.read_taken(name) catch e {
-    if not shows_bad_file(e) { fail e }
-    fail Unusable { reason: "{e.reason}" }
-  }
-
-  json.decode<Forecast>(contents) catch e {
-    // The log would escape the quotes around a field's name.
-    var reason = "{e}".replace("\"", "")
-    if e.path == "level_m" and level_in(contents) is some(level) {
-      reason.add(", and is {level} m")
-    }
-
-    fail Unusable { reason }
-  }
-}
-
-// Returns the level even if no reservoir could have it, such as -9999.
-fn level_in(contents: [u8]) -> F64? {
-  doc = json.parse(contents) catch _ { return none }
-  doc.at("level_m").as_float()
-}
-
-fn reject(site: Site, name: Str, reason: Str) {
-  logging.warn("rejected", [("forecast", "{name}"), ("reason", "{reason}")])
-  try_rejecting(site, site.set_aside(name))
-}
-
-// Moves a file that was set aside on to rejected/. If that can't be done yet, nothing waits for it.
-pub fn try_rejecting(site: Site, kept_as: Str) {
-  claim succeeds
-  claim Site.reject returned _ or logging.error called
-
-  site.reject(kept_as) catch e {
-    logging.error("can't move a file to rejected/", [("file", "{kept_as}"), ("reason", "{e}")])
-  }
 }

@@ -1,11 +1,13 @@
 import file_details
 import io
+import json
 import random
 import system { Disks, FakeDisk, FakeLog }
 import tasks
 import ./fake_site {
   count_logged, idle_site, logged, names_in, site_with, use, use_taken, was_logged,
 }
+import ./forecasts { Forecast }
 import ./gates { Flow, Millimeters }
 import ./reservoirs { Area, Level, Reservoir, River }
 import ./samples {

@@ -21,26 +21,41 @@ pub Forecast is Json
 
 pub type Inflows = List<Flow> where it.size > 0, "can't be empty"
 
-pub table Unfit   | reason: Str {
-  from_the_future | "its issue time is in the future"
-  superseded      | "a later forecast has already been used"
-  expired         | "it ends before a new order could take effect"
-  before_init     | "it was issued before init, and where the gates stood until then isn't known"
+// Why a file isn't used.
+pub type Rejection =
+  | unreadable(reason: Text)
+  | far_below_low(Level)
+  | far_above_high(Level)
+  | far_above_top(Level)
+  | from_the_future
+  | superseded
+  | expired
+  | before_init
+
+pub fn Rejection.reason(self) -> Text {
+  match self {
+    :unreadable(reason) => reason
+    :far_below_low(level_m) => level_reason(level_m, "below the low target")
+    :far_above_high(level_m) => level_reason(level_m, "above the high target")
+    :far_above_top(level_m) => level_reason(level_m, "above the flood top")
+    :from_the_future => "its issue time is in the future"
+    :superseded => "a later forecast has already been used"
+    :expired => "it ends before a new order could take effect"
+    :before_init => "it was issued before init, and where the gates stood until then isn't known"
+  }
 }
 
-// A level that only a failed gauge or a wrong unit would give.
-pub table Misreading | reason: Str {
-  below_low          | "more than 10 m below the low target"
-  above_high         | "more than 10 m above the high target"
-  above_top          | "more than 10 m above the flood top"
+fn level_reason(level_m: Level, beyond: Str) -> Text {
+  "its level is {level_m} m, which is more than 10 m {beyond}"
 }
 
-pub fn Forecast.misreading(self, reservoir: Reservoir) -> Misreading? {
-  if reservoir.low_m - @level_m > max_excess_m { return :below_low }
+// Rejects a level that only a failed gauge or a wrong unit would give.
+pub fn Forecast.rejection_by_level(self, reservoir: Reservoir) -> Rejection? {
+  if reservoir.low_m - @level_m > max_excess_m { return :far_below_low(@level_m) }
   if reservoir.river is some(river) {
-    if @level_m - river.flood_top_m > max_excess_m { return :above_top }
+    if @level_m - river.flood_top_m > max_excess_m { return :far_above_top(@level_m) }
   } else if @level_m - reservoir.high_m > max_excess_m {
-    return :above_high
+    return :far_above_high(@level_m)
   }
 
   none
@@ -54,13 +69,13 @@ pub spec fn Forecast.covers(self, time: Moment) -> Bool {
 
 // `start` is the earliest time for a new order, and `latest` is the issue time of the last forecast
 // that was used. One with that same time is a correction, or is being retried after a crash.
-pub fn Forecast.unfit(
+pub fn Forecast.rejection_by_time(
   self,
   now: Moment,
   start: Moment,
   latest: Moment?,
   pending: [Schedule],
-) -> Unfit? {
+) -> Rejection? {
   if @issued_at > now + max_clock_skew { return :from_the_future }
   if latest is some(used) and @issued_at < used { return :superseded }
   if @ends_at() <= start { return :expired }

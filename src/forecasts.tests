@@ -25,17 +25,18 @@ test "no part of a forecast passes for a whole one" {
 
 test "a forecast is fit from just before its issue until it ends or a later one is used" {
   forecast = two_hours()
-  expect forecast.unfit(minute(-6), minute(0), none, []) == :from_the_future
-  expect forecast.unfit(minute(-5) - 1us, minute(0), none, []) == :from_the_future
-  expect forecast.unfit(minute(-5), minute(0), none, []) is none
-  expect forecast.unfit(minute(100), minute(105), minute(0), []) is none
-  expect forecast.unfit(minute(100), minute(105), minute(1), []) == :superseded
-  expect forecast.unfit(minute(110), minute(120), none, []) == :expired
+  expect forecast.rejection_by_time(minute(-6), minute(0), none, []) == :from_the_future
+  expect forecast.rejection_by_time(minute(-5) - 1us, minute(0), none, []) == :from_the_future
+  expect forecast.rejection_by_time(minute(-5), minute(0), none, []) is none
+  expect forecast.rejection_by_time(minute(100), minute(105), minute(0), []) is none
+  expect forecast.rejection_by_time(minute(100), minute(105), minute(1), []) == :superseded
+  expect forecast.rejection_by_time(minute(110), minute(120), none, []) == :expired
 }
 
 test "a forecast is unfit if it was issued over five minutes before any gate's first order" {
   (first_order, expected) =
-    each<(Moment, Unfit?)>((minute(5), none), (minute(5) + 1us, :before_init))
+    each<(Moment, Rejection?)>((minute(5), none), (minute(5) + 1us, :before_init))
   standing = Schedule.standing(left_gate(), 0, first_order) else panic("closed is a notch")
-  expect two_hours().unfit(minute(10), minute(15), none, [schedule_with([]), standing]) == expected
+  expect two_hours().rejection_by_time(minute(10), minute(15), none, [schedule_with([]), standing])
+    == expected
 }

@@ -6,6 +6,7 @@ import logging
 import sockets
 import time
 import ./dispatch
+import ./intake
 import ./putting_off
 import ./rises
 import ./setup
@@ -19,7 +20,7 @@ claim never uses Site.archive except [dispatch.use_forecast]
 claim never uses Site.save_orders except [dispatch.use_forecast, putting_off.put_off_orders]
 claim never uses Site.save_timeline except [dispatch.use_forecast]
 claim never uses Site.set_aside except [dispatch.use_forecast]
-claim never uses Site.reject except [dispatch.try_rejecting]
+claim never uses Site.reject except [intake.try_rejecting]
 claim never uses sites.file_away except [Site.archive, Site.set_aside, Site.reject]
 claim never uses Site.create_orders except [init]
 claim never uses Site.restart_time except [init]

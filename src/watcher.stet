@@ -5,6 +5,7 @@ import logging
 import tasks
 import ./dispatch
 import ./inbox { Inbox }
+import ./intake
 import ./putting_off
 import ./sites { Site }
 import ./timekeeping { Timekeeper }
@@ -98,7 +99,7 @@ fn sweep(site: Site, edit arrivals: Inbox, edit clock: Timekeeper, edit has_put_
   claim if has_put_off { old has_put_off or putting_off.put_off_orders returned _ }
 
   _ = clock.now()
-  for kept_as in site.set_aside_names() { dispatch.try_rejecting(site, kept_as) }
+  for kept_as in site.set_aside_names() { intake.try_rejecting(site, kept_as) }
 
   if not has_put_off {
     putting_off.put_off_orders(site, edit clock)
