@@ -5,15 +5,14 @@ import json { Json }
 import random
 import system { Disks, FakeDisk, FakeLog }
 import tasks
-import ./dispatch
-import ./fake_site { describe, site_with }
+import ./fake_site { describe, site_with, use }
 import ./forecasts { Forecast }
 import ./gates { Flow, Gate }
 import ./reservoirs { Reservoir, River }
 import ./samples { left_gate, minute }
 import ./setup
 import ./sites { Site }
-import ./watcher
+import ./watcher { Watcher }
 
 with Fs, Disk, Disks, FileInfo, FileControl = FakeDisk.new(), Log = FakeLog.new()
 
@@ -122,12 +121,8 @@ fn desk_after_forecasts(
     (now, was) = (Clock.now(), read_sheet())
     if has_locks and rng.below(4) == 0 { desk.change_lock(edit rng, reservoir) }
     site = Site.open("dam")
-    var clock = site.load_timekeeper()
-    expect watcher.try_putting_off(site, edit clock)
-    if not has_locks or rng.below(3) > 0 {
-      io.save("dam/work/taken/latest", json.encode(drawn_forecast(edit rng, now)))
-      dispatch.use_forecast(site, "latest", edit clock)
-    }
+    expect Watcher.start(site).has_put_off
+    if not has_locks or rng.below(3) > 0 { use(site, "latest", drawn_forecast(edit rng, now)) }
 
     for i, column in read_sheet().gates {
       expect_fair_revision(gates[i], was.gates[i], column, now)

@@ -1,4 +1,4 @@
-// Words what the log says of a revision, and of putting off.
+// Words what the log says of the orders, and of their changes.
 import logging
 import time
 import ./drafts { Draft }
@@ -6,6 +6,7 @@ import ./flooding { OverBanks }
 import ./locks
 import ./reservoirs { Reservoir }
 import ./revisions { Change, Revision }
+import ./rises
 import ./schedules { Schedule }
 
 pub fn log_revision(name: Str, revision: Revision) {
@@ -58,6 +59,11 @@ pub fn warn_crews(pending: [Schedule], now: Moment, start: Moment) {
       ])
     }
   }
+}
+
+pub fn warn_of_rise(reservoir: Reservoir, pending: [Schedule], now: Moment) {
+  at = rises.first_breach(reservoir, pending, now) else return
+  logging.warn("the pending orders break the rise limit", [("from", "{time.Timestamp.of(at)}")])
 }
 
 fn log_changes(changes: [Change]) {

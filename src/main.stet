@@ -2,17 +2,14 @@
 // spill-orders watch SITE
 import cli
 import io
-import logging
 import sockets
-import time
 import ./dispatch
 import ./intake
 import ./putting_off
-import ./rises
 import ./setup
 import ./sites { Site }
 import ./timekeeping { Timekeeper }
-import ./watcher
+import ./watcher { Watcher }
 
 // The claims on `use_forecast` and `put_off_orders` cover every archiving and every revision, since
 // nothing else does them.
@@ -64,19 +61,10 @@ fn init(top: Path, positions: [Text]) {
 
 fn watch(top: Path) {
   site = Site.open(top)
-
-  // A bad order file should show now, and not when a flood is forecast.
-  _ = site.load_orders()
-  var clock = site.load_timekeeper()
-  has_put_off = watcher.try_putting_off(site, edit clock)
-  pending = site.load_orders()
-  if rises.first_breach(site.reservoir, pending, clock.glance()) is some(at) {
-    logging.warn("the pending orders break the rise limit", [("from", "{time.Timestamp.of(at)}")])
-  }
+  var watcher = Watcher.start(site)
 
   // A signal cancels the work, and any step of it is safe to stop at.
-  (_, received) =
-    sockets.until_signal([:int, :term, :hup], 5s, () => watcher.run(site, clock, has_put_off))
+  (_, received) = sockets.until_signal([:int, :term, :hup], 5s, () => watcher.run())
   if received is some(signal) { Signals.exit_with_signal(signal) }
 }
 

@@ -19,9 +19,9 @@ fn site_with_two_forecasts() -> Site {
 
 test "a file that can't be moved holds up no other" {
   site = site_with_two_forecasts()
-  var arrivals = Inbox.new(site.drop_folder()), clock = site.load_timekeeper(), has_put_off = true
+  var watcher = Watcher.new(site)
   FileControl.rename_new_in.answer_next(:failed(:denied))
-  sweep(site, edit arrivals, edit clock, edit has_put_off)
+  watcher.sweep()
   expect io.list_names("dam/drop") == ["a"] and io.list_names("dam/archive").size == 1
   expect Log.lines[0].starts_with(`error: can't take a forecast forecast="a"`)
 }
@@ -29,30 +29,29 @@ test "a file that can't be moved holds up no other" {
 // The first sync is of the file, before it's moved. The next is of the folder that it's moved to.
 test "a file whose move fails partway keeps its turn" {
   site = site_with_two_forecasts()
-  var arrivals = Inbox.new(site.drop_folder()), clock = site.load_timekeeper(), has_put_off = true
+  var watcher = Watcher.new(site)
   Fs.syncs_before_failure = 1
-  expect sweep(site, edit arrivals, edit clock, edit has_put_off) fails _
+  expect watcher.sweep() fails _
   expect site.taken_names() == ["a"] and io.list_names("dam/drop") == ["b"]
 
   Fs.syncs_before_failure = none
-  sweep(site, edit arrivals, edit clock, edit has_put_off)
+  watcher.sweep()
   expect io.list_names("dam/archive").size == 2
 }
 
 // Reads drop/ after this pause, and the disk fails so many reads of files.
-fn sweep_after(site: Site, edit arrivals: Inbox, pause: Duration, failing_reads: Int) {
+fn Watcher.sweep_after(edit self, pause: Duration, failing_reads: Int) {
   _ = tasks.sleep(pause)
-  var clock = site.load_timekeeper(), has_put_off = true
   for _ in 0..failing_reads { Fs.read.answer_next(:failed(:other)) }
-  try_sweep(site, edit arrivals, edit clock, edit has_put_off)
+  @try_sweep()
 }
 
 // In work/taken/, it would be tried again forever, ahead of every later forecast.
 test "a file that the disk can't read stays in drop/, and holds up no other" {
   site = site_with_two_forecasts()
-  var arrivals = Inbox.new(site.drop_folder())
-  sweep_after(site, edit arrivals, 0s, failing_reads: 2)
-  sweep_after(site, edit arrivals, 5m, failing_reads: 2)
+  var watcher = Watcher.new(site)
+  watcher.sweep_after(0s, failing_reads: 2)
+  watcher.sweep_after(5m, failing_reads: 2)
   expect io.list_names("dam/drop") == ["a"] and io.list_names("dam/archive").size == 1
   expect Log.lines[0].starts_with(`error: can't take a forecast forecast="a"`)
 }
@@ -64,23 +63,28 @@ fn drop_flood() {
 }
 
 // Reads drop/ once. Its syncs fail once so many have worked.
-fn read_drop(site: Site, edit has_put_off: Bool, good_syncs: Int? = none) {
-  var arrivals = Inbox.new(site.drop_folder()), clock = site.load_timekeeper()
+fn Watcher.read_drop(edit self, good_syncs: Int? = none) {
   Fs.syncs_before_failure = good_syncs
-  try_sweep(site, edit arrivals, edit clock, edit has_put_off)
+  @try_sweep()
 }
+
+// The next two tests fail the sync of desk/ that follows a new order file. The fake can only count
+// syncs, so these are the ones that come before it. If they change, `desk_failure` isn't logged.
+const syncs_to_take = 3    // the forecast, work/taken/ and drop/
+const syncs_to_record = 2  // work/latest-time or work/latest-issue, and its folder
+const syncs_to_draft = 3   // work/ once any old draft is removed, the new draft, and work/ again
 
 const desk_failure = `error: will try again reason="dam/desk/orders.json"`
 
 test "new orders are logged once though their sync fails, and the forecast waits for a good one" {
   site = site_with(example_reservoir(), closed_gates(example_reservoir()))
   drop_flood()
-  var has_put_off = true
-  read_drop(site, edit has_put_off, good_syncs: 10)
+  var watcher = Watcher.new(site)
+  watcher.read_drop(good_syncs: syncs_to_take + 2 * syncs_to_record + syncs_to_draft)
   expect count_logged(desk_failure) == 1 and site.taken_names() == ["a"]
   expect site.load_orders().map(schedule => schedule.last().opening_mm) == [900, 1360]
 
-  read_drop(site, edit has_put_off)
+  watcher.read_drop()
   for start in [`applied gate="left"`, `applied gate="right"`, "orders revised", "archived"] {
     expect count_logged("info: {start}") == 1
   }
@@ -91,12 +95,12 @@ test "new orders are logged once though their sync fails, and the forecast waits
 test "putting off is logged once, though its sync fails" {
   reservoir = with_lock(example_reservoir(), 0, 240)
   site = site_with(reservoir, with_moves(reservoir, [[(60, 300)], []]))
-  var has_put_off = false
-  read_drop(site, edit has_put_off, good_syncs: 5)
-  expect count_logged(desk_failure) == 1 and not has_put_off
+  var watcher = Watcher.new(site)
+  watcher.read_drop(good_syncs: syncs_to_record + syncs_to_draft)
+  expect count_logged(desk_failure) == 1 and not watcher.has_put_off
 
-  read_drop(site, edit has_put_off)
-  expect has_put_off and count_logged("info: put off") == 1
+  watcher.read_drop()
+  expect watcher.has_put_off and count_logged("info: put off") == 1
   expect count_logged(`info: put off gate="left" until="2027-03-01T13:00:00Z"`) == 1
 }
 
@@ -107,12 +111,12 @@ fn log_of_lock_and_flood(good_calls: Int?) -> List<Text> {
   reservoir = with_lock(river_reservoir(), 0, 720)
   site = site_with(reservoir, with_moves(reservoir, [[(-600, 1000), (60, 0)], [(60, 1360)]]))
   drop_flood()
-  var arrivals = Inbox.new(site.drop_folder()), clock = site.load_timekeeper(), has_put_off = false
+  var watcher = Watcher.new(site)
   Log.lines.clear()
   earlier_renames = Fs.rename.calls.size
   if good_calls is some(count) { Fs.failing_calls = [count] }
   for _ in 0..3 {
-    try_sweep(site, edit arrivals, edit clock, edit has_put_off)
+    watcher.try_sweep()
 
     // Only the order file is put in place by `Fs.rename`.
     replaced = Fs.rename.calls[earlier_renames..].count(call => call.result is :done)
