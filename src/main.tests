@@ -1,44 +1,23 @@
-// These tests run the real main on a simulated machine.
-import server/scenarios {
-  CommandResult, becomes_true, check_all_or_nothing, check_concurrent, checkpoint, consistently,
-  main_host, move_clock, power_loss, read_file, read_file_bytes, remove_file, run_command,
-  send_sigterm, set_disk_fault, start, wait, write_file,
-}
+// Tests of `init`, and of what keeps either command from starting.
 import bytes
-import io
 import json
 import random
-import ./forecasts { Forecast }
+import server/scenarios {
+  CommandResult, becomes_true, check_concurrent, checkpoint, consistently, main_host, move_clock,
+  power_loss, read_file, read_file_bytes, remove_file, run_command, send_sigterm, set_disk_fault,
+  start, wait, write_file,
+}
 import ./gates { Millimeters }
 import ./order_file
-import ./reservoirs { Level }
 import ./samples {
-  Moves, closed_gates, example_reservoir, forecast_of, minute, reservoir_file, river_reservoir,
-  storm, with_lock, with_moves,
+  Moves, example_reservoir, forecast_of, minute, reservoir_file, river_reservoir, storm, with_lock,
+  with_moves,
 }
-import ./schedules { Schedule }
+import ./scenes {
+  drought, expect_orders_stand, fails_with, flood, names_in, now, openings_at, orders, steady,
+  with_idle_site, with_site, with_watcher,
+}
 import ./timelines { Timeline }
-
-fn with_site(scene: fn()) {
-  scenarios.run(main, autostart: false, () => {
-    write_file("dam/reservoir.json", reservoir_file)
-    scene()
-  })
-}
-
-fn orders() -> List<Schedule> {
-  order_file.decode(read_file("dam/desk/orders.json") else "", example_reservoir().gates)
-}
-
-fn openings_at(number: Int) -> List<Int> {
-  orders().map(schedule => Int(schedule.opening_at(minute(number))))
-}
-
-fn now() -> Moment { Moment.from_ms(checkpoint().at) }
-
-fn fails_with(arguments: Str, message: Str) {
-  expect run_command(arguments) == CommandResult { exit_code: 1, stderr: "error: {message}\n" }
-}
 
 test "init records where the gates stand, and never replaces an order file" with scenarios {
   with_site(() => {
@@ -73,128 +52,6 @@ test "two inits at once act as if one ran after the other" with scenarios {
   with_site(() => check_concurrent("init dam left=0 right=0", "init dam left=100 right=0", busy: [
     "another spill-orders",
   ]))
-}
-
-// Starts with closed gates whose holds are over, at minute 0.
-fn with_idle_site(scene: fn()) {
-  with_site(() => {
-    write_file(
-      "dam/desk/orders.json",
-      order_file.encode(closed_gates(example_reservoir()), minute(0)),
-    )
-    scene()
-  })
-}
-
-fn with_watcher(scene: fn()) {
-  with_idle_site(() => {
-    start(["watch", "dam"])
-    wait(1s)
-    scene()
-  })
-}
-
-fn flood(issued: Int = 0) -> Text { json.encode(forecast_of(101.8, storm(90.0, 90.0), issued)) }
-fn drought(issued: Int = 0) -> Text { json.encode(forecast_of(100.3, storm(2.0, 2.0), issued)) }
-
-fn names_in(folder: Str) -> List<Text> {
-  var names = List<Text>()
-  main_host().edit_disk(disk => {
-    for path, _ in disk.files {
-      if path.strip_prefix("dam/{folder}/") is some(name) { names.push(name) }
-    }
-  })
-
-  names.sorted()
-}
-
-test "a forecast that lands is used at once" with scenarios {
-  with_watcher(() => {
-    contents = each("", "\u{feff}") + flood()  // Some Windows programs add a byte-order mark.
-    write_file("dam/drop/flood.json", contents)
-    expect becomes_true(2s, () => names_in("archive").size == 1)
-    expect openings_at(15) == [1000, 1500] and names_in("drop").is_empty()
-    expect read_file("dam/archive/{names_in("archive")[0]}") == contents
-  })
-}
-
-test "waiting forecasts are used at the start, and the latest issue wins" with scenarios {
-  with_idle_site(() => {
-    (first, second) = each(("a", "b"), ("b", "a"))
-    write_file("dam/drop/{first}", flood(issued: -10))
-    write_file("dam/drop/{second}", drought())
-    start(["watch", "dam"])
-    wait(5s)
-    expect openings_at(15) == [0, 0]
-    expect names_in("archive").size + names_in("rejected").size == 2
-  })
-}
-
-test "a forecast that's half written is left until it's whole" with scenarios {
-  with_watcher(() => {
-    write_file("dam/drop/slow", flood()[..60])
-    wait(4m)
-    write_file("dam/drop/slow", flood()[..70])
-    wait(4m)
-    expect names_in("drop") == ["slow"]
-    write_file("dam/drop/slow", flood())
-    expect becomes_true(2s, () => names_in("archive").size == 1)
-  })
-}
-
-// The slow disk widens the gap between the watcher's look at a file and its move.
-test "a forecast that begins to overwrite a whole one as that's taken is waited for"
-    with scenarios {
-  with_watcher(() => {
-    write_file("dam/drop/latest", drought(issued: -1))
-    set_disk_fault(:slow(1s))
-    wait(500ms)
-    main_host().run_function(() => {
-      sender = io.open_to_write("dam/drop/latest")
-      sender.resize(0)
-      sender.add(flood()[..60])
-      wait(10m)
-      sender.add(flood()[60..])
-    })
-
-    expect becomes_true(1m, () => names_in("archive").size == 1)
-    expect openings_at(30) == [1000, 1500] and names_in("rejected").is_empty()
-  })
-}
-
-test "a half-written file that a crash left taken is waited for, unless it's been replaced"
-    with scenarios {
-  with_idle_site(() => {
-    is_replaced = each(false, true)
-    write_file("dam/work/taken/latest", drought()[..60])
-    if is_replaced { write_file("dam/drop/latest", flood()) }
-    start(["watch", "dam"])
-    wait(4m)
-    expect ["drop", "archive", "rejected"].map(folder => names_in(folder).size)
-      == if is_replaced { [0, 1, 1] } else { [1, 0, 0] }
-    wait(2m)
-    expect names_in("rejected").size == 1
-  })
-}
-
-test "a file that never becomes a forecast is rejected, and holds up no other" with scenarios {
-  with_watcher(() => {
-    write_file("dam/drop/a-photo", each("", "not JSON"))
-    for name in [".hidden", "backup~", "folder/inside"] { write_file("dam/drop/{name}", drought()) }
-    write_file("dam/drop/flood", flood())
-    expect becomes_true(2s, () => names_in("archive").size == 1)
-    wait(6m)
-    expect names_in("rejected").size == 1
-    expect names_in("drop") == [".hidden", "backup~", "folder/inside"]
-  })
-}
-
-test "a forecast that the system doesn't report is found within half a minute" with scenarios {
-  with_watcher(() => {
-    main_host().edit_disk(disk => disk.files["dam/drop/remote"] = copy flood().bytes)
-    expect consistently(10s, () => names_in("archive").is_empty())
-    expect becomes_true(22s, () => names_in("archive").size == 1)
-  })
 }
 
 test "a hold outlasts a restart" with scenarios {
@@ -380,38 +237,7 @@ test "however slow the disk, no order reaches the desk less than a minute before
   })
 }
 
-test "a forecast that replaces another of its name at any moment is used too" with scenarios {
-  with_watcher(() => {
-    write_file("dam/drop/latest", drought(issued: -1))
-    wait(1ms * each(0..40) * 8)
-    write_file("dam/drop/latest", flood())
-    wait(2s)
-    expect openings_at(15) == [1000, 1500] and names_in("drop").is_empty()
-    expect names_in("archive").any(name => read_file("dam/archive/{name}") == flood())
-  })
-}
-
-test "forecasts are still used when the system has no watches left" with scenarios {
-  with_idle_site(() => {
-    since = checkpoint()
-    main_host().edit_disk(disk => disk.max_watches = 0)
-    start(["watch", "dam"])
-    wait(1s)
-    write_file("dam/drop/flood", flood())
-    expect becomes_true(32s, () => names_in("archive").size == 1)
-    expect since.was_logged("can't watch the drop folder")
-  })
-}
-
 // ## Short forecasts
-
-fn expect_orders_stand(forecast: Forecast, highest_m: Str) {
-  since = checkpoint()
-  write_file("dam/drop/latest", json.encode(forecast))
-  wait(2s)
-  expect since.log_lines()
-    .any(line => line.contains("orders stand") and line.contains("highest_m=\"{highest_m}\""))
-}
 
 // The last forecast is followed by an inflow of 22 from 11:00 to 11:30, and 12 from 13:00 to 15:00.
 test "what's been forecast outlasts a restart, a crash, init and an emptied archive"
@@ -436,11 +262,6 @@ test "what's been forecast outlasts a restart, a crash, init and an emptied arch
 }
 
 // ## A clock that's wrong
-
-// Six hours in which the pool stays at this level, if the gates are shut.
-fn steady(level_m: Level, issued: Int) -> Text {
-  json.encode(forecast_of(level_m, List.filled(6, 2.0), issued))
-}
 
 test "a clock that's set back doesn't withdraw an order that was carried out" with scenarios {
   with_watcher(() => {
@@ -607,75 +428,6 @@ test "whatever the clock does, an order whose time has been seen to pass is neve
     }
 
     expect names_in("rejected").is_empty()
-  })
-}
-
-// ## An unusable rejected/
-
-fn contents_of(folder: Str) -> List<Text> {
-  names_in(folder).map(name => read_file("dam/{folder}/{name}") else panic("it's listed")).sorted()
-}
-
-test "a bad file that can't go to rejected/ holds up no forecast, even one of its name"
-    with scenarios {
-  with_watcher(() => {
-    // The second would be fit by the time that rejected/ can be used.
-    bad = each(`{"hello": 1}`, drought(issued: 6))
-    since = checkpoint()
-    write_file("dam/rejected", "")
-    write_file("dam/drop/latest.json", bad)
-    wait(2s)
-    write_file("dam/drop/latest.json", steady(102.5, issued: 0))
-    wait(2s)
-    expect contents_of("archive") == [steady(102.5, issued: 0)]
-    expect openings_at(15) == [1000, 1500] and since.was_logged("error: ")
-
-    if each(false, true) {
-      power_loss()
-      start(["watch", "dam"])
-    }
-
-    later = checkpoint()
-    wait(2m + 5s)  // This has four readings of drop/.
-    expect later.log_lines().count(line => line.starts_with("error: ")) >= 4
-
-    remove_file("dam/rejected")
-    expect becomes_true(32s, () => contents_of("rejected") == [bad])
-    expect names_in("rejected")[0].ends_with("Z-1-latest.json")
-    expect names_in("archive").size == 1 and openings_at(15) == [1000, 1500]
-  })
-}
-
-// There's one of each kind that's rejected. The last is from the future, but only for a minute.
-fn bad_files(number: Int) -> List<Text> {
-  [
-    "not JSON {number}",
-    "[{number}]",
-    steady(101.0, issued: -400 - number),
-    json.encode(Forecast { ..forecast_of(103.0, [90.0]), issued_at: now() + 6m }),
-  ]
-}
-
-test "whatever bad files come, each good one is used at once, and none is lost" (seed: u32)
-    with scenarios {
-  with_watcher(() => {
-    var rng = random.new(seed), good = List<Text>(), bad = List<Text>()
-    for number in 0..12 {
-      is_usable = rng.below(3) == 0
-      main_host().edit_disk(disk => disk.denied = if is_usable { [] } else { ["dam/rejected"] })
-      if rng.below(4) == 0 {
-        power_loss()
-        start(["watch", "dam"])
-      }
-
-      is_good = rng.below(2) == 0
-      contents = if is_good { steady(101.0, issued: 0) } else { bad_files(number)[rng.below(4)] }
-      if is_good { good.push(contents) } else { bad.push(contents) }
-      write_file("dam/drop/{["a", "1-a", "n".repeat(255)][rng.below(3)]}", contents)
-      wait(if contents.starts_with("not JSON") { 6m } else { 32s })
-      expect names_in("drop").is_empty() and contents_of("archive") == good
-      if is_usable { expect contents_of("rejected") == bad.sorted() }
-    }
   })
 }
 
