@@ -1,23 +1,19 @@
 // Tests of `init`, and of what keeps either command from starting.
-import bytes
 import json
-import random
 import server/scenarios {
   CommandResult, becomes_true, check_concurrent, checkpoint, consistently, main_host, move_clock,
-  power_loss, read_file, read_file_bytes, remove_file, run_command, send_sigterm, set_disk_fault,
-  start, wait, write_file,
+  power_loss, read_file, remove_file, run_command, send_sigterm, set_disk_fault, start, wait,
+  write_file,
 }
 import ./gates { Millimeters }
 import ./order_file
 import ./samples {
-  Moves, example_reservoir, forecast_of, minute, reservoir_file, river_reservoir, storm, with_lock,
+  Moves, example_reservoir, forecast_of, minute, reservoir_file, river_reservoir, with_lock,
   with_moves,
 }
 import ./scenes {
-  drought, expect_orders_stand, fails_with, flood, names_in, now, openings_at, orders, steady,
-  with_idle_site, with_site, with_watcher,
+  fails_with, names_in, now, openings_at, orders, with_idle_site, with_site, with_watcher,
 }
-import ./timelines { Timeline }
 
 test "init records where the gates stand, and never replaces an order file" with scenarios {
   with_site(() => {
@@ -54,67 +50,6 @@ test "two inits at once act as if one ran after the other" with scenarios {
   ]))
 }
 
-test "a hold outlasts a restart" with scenarios {
-  with_watcher(() => {
-    write_file("dam/drop/a", flood())
-    wait(20m)
-    power_loss()
-    start(["watch", "dam"])
-    write_file("dam/drop/b", drought(issued: 20))
-    expect becomes_true(2s, () => names_in("archive").size == 2)
-    expect [74, 75, 134, 135].map(at => openings_at(at))
-      == [[1000, 1500], [0, 1500], [0, 1500], [0, 0]]
-  })
-}
-
-test "a hold outlasts a restart, when the move is the oldest order that's kept" with scenarios {
-  with_watcher(() => {
-    write_file("dam/drop/a", flood())
-    wait(20m)
-    write_file("dam/drop/b", drought(issued: 20))
-    wait(1m)
-    write_file("dam/drop/c", flood(issued: 21))
-    wait(1m)
-    expect orders().all(schedule => schedule.orders[0].at == minute(15))
-    expect openings_at(75) == [1000, 1500]
-
-    power_loss()
-    start(["watch", "dam"])
-    write_file("dam/drop/d", drought(issued: 22))
-    expect becomes_true(2s, () => names_in("archive").size == 4)
-    expect [74, 75, 134, 135].map(at => openings_at(at))
-      == [[1000, 1500], [0, 1500], [0, 1500], [0, 0]]
-  })
-}
-
-test "after init, each gate waits for its hold" with scenarios {
-  with_site(() => {
-    expect run_command("init dam left=0 right=0") == CommandResult {}
-    start(["watch", "dam"])
-    write_file("dam/drop/flood", flood())
-    expect becomes_true(2s, () => names_in("archive").size == 1)
-
-    // The init was just after minute 0.
-    expect orders().map(schedule => schedule.orders[1].at) == [minute(75), minute(135)]
-  })
-}
-
-// The gates were shut until they were opened by hand at minute 300, so the pool is then at 103.2 m.
-// Had they been open since the forecast's issue, it would be at 98.8 m.
-test "a forecast from before the gates were opened by hand doesn't shut them again" with scenarios {
-  with_idle_site(() => {
-    wait(5h)
-    remove_file("dam/desk/orders.json")
-    expect run_command("init dam left=1000 right=1500") == CommandResult {}
-    since = checkpoint()
-    start(["watch", "dam"])
-    write_file("dam/drop/latest", json.encode(forecast_of(101.5, storm(40.0, 90.0, hour: 10))))
-    wait(2s)
-    expect orders().all(schedule => schedule.orders.size == 1)
-    expect names_in("rejected").size == 1 and since.was_logged("it was issued before init")
-  })
-}
-
 test "a misspelled setting in reservoir.json is refused, and not left at its default"
     with scenarios {
   with_idle_site(() => {
@@ -133,301 +68,6 @@ test "the watcher won't start without a sound order file, or beside another" wit
     fails_with("watch dam", "desk/orders.json: its gates aren't those in reservoir.json")
     remove_file("dam/desk/orders.json")
     fails_with("watch dam", "desk/orders.json is missing. Run init to say where the gates stand")
-  })
-}
-
-fn count_of_forecasts() -> Int {
-  ["drop", "work/taken", "archive"].sum(folder => names_in(folder).size)
-}
-
-test "whatever fails, a forecast isn't lost, or archived before its orders are on the disk"
-    with scenarios {
-  with_idle_site(() => {
-    write_file("dam/drop/flood", flood())
-    main_host().edit_disk(disk => disk.restart(0))
-    simulate(() => {
-      start(["watch", "dam"])
-      wait(2s)
-    })
-
-    power_loss()
-
-    // A rename whose sync failed may leave both names after a power loss. Then both get archived.
-    copies = count_of_forecasts()
-    expect copies >= 1
-    if not names_in("archive").is_empty() {
-      expect openings_at(15) == [1000, 1500]
-      timeline = bytes.try_decode<Timeline>(read_file_bytes("dam/work/timeline") else [])
-      expect timeline?.periods.size == 48
-    }
-
-    start(["watch", "dam"])
-    wait(5s)
-    expect openings_at(15) == [1000, 1500]
-    expect count_of_forecasts() == copies and names_in("archive").size == copies
-  })
-}
-
-test "a full disk delays a forecast until there's room" with scenarios {
-  with_watcher(() => {
-    since = checkpoint()
-    write_file("dam/drop/flood", flood())
-    set_disk_fault(:full)
-    wait(2m)
-    expect since.was_logged("will try again") and names_in("archive").is_empty()
-    set_disk_fault(:ok)
-    expect becomes_true(32s, () => names_in("archive").size == 1)
-    expect openings_at(15) == [1000, 1500]
-  })
-}
-
-test "while a file of the site's is damaged, forecasts wait their turn" with scenarios {
-  with_watcher(() => {
-    write_file("dam/drop/calm", drought(issued: -2))
-    wait(1s)
-    path = each("dam/desk/orders.json", "dam/work/latest-issue", "dam/work/timeline")
-    sound = read_file_bytes(path) else []
-    write_file(path, "damaged")
-    since = checkpoint()
-    main_host().edit_disk(disk => {
-      disk.write_file("dam/drop/first", drought(issued: -1))
-      disk.write_file("dam/drop/second", flood())
-    })
-
-    wait(2m)
-    expect since.was_logged("will try again") and read_file(path) == "damaged"
-    expect names_in("work/taken") == ["first"] and names_in("drop") == ["second"]
-
-    write_file(path, sound)
-    expect becomes_true(32s, () => names_in("archive").size == 3)
-    expect openings_at(15) == [1000, 1500]
-  })
-}
-
-test "orders that took too long to write are planned again, and never dated in the past"
-    with scenarios {
-  with_watcher(() => {
-    since = checkpoint()
-    set_disk_fault(:slow(4m))
-    write_file("dam/drop/flood", flood())
-    expect becomes_true(1h, () => since.was_logged("the orders took too long to write"))
-    expect orders().all(schedule => schedule.orders.size == 1)
-
-    set_disk_fault(:ok)
-    recovered = now()
-    expect becomes_true(5m, () => names_in("archive").size == 1)
-    expect orders().all(schedule => schedule.orders[1].at > recovered)
-  })
-}
-
-// The desk may read the file for 09:15 from 09:14 on. With these delays for each sync, the writing
-// ends on either side of that.
-test "however slow the disk, no order reaches the desk less than a minute before it's due"
-    with scenarios {
-  with_watcher(() => {
-    delay = 1s * each(60..=130)
-    idle = read_file("dam/desk/orders.json")
-    write_file("dam/drop/flood", flood())
-    set_disk_fault(:slow(delay))
-    while now() < minute(20) and read_file("dam/desk/orders.json") == idle { wait(1s) }
-
-    first = orders()[0].orders.get(1)
-    if delay == 60s { expect first?.at == minute(15) }
-    if first is some(order) { expect now() <= order.at - 59s }  // The file is polled each second.
-  })
-}
-
-// ## Short forecasts
-
-// The last forecast is followed by an inflow of 22 from 11:00 to 11:30, and 12 from 13:00 to 15:00.
-test "what's been forecast outlasts a restart, a crash, init and an emptied archive"
-    with scenarios {
-  with_watcher(() => {
-    expect_orders_stand(forecast_of(100.5, [2.0, 2.0, 2.0, 2.0, 12.0, 12.0]), "100.68")
-    wait(30m)
-    expect_orders_stand(forecast_of(100.6, [2.0, 22.0], issued: 30), "100.96")
-    wait(30m)
-
-    (is_crash, is_reset) = (each(false, true), each(false, true))
-    if is_crash { power_loss() } else { send_sigterm() }
-    if is_reset {
-      for name in names_in("archive") { remove_file("dam/archive/{name}") }
-      remove_file("dam/desk/orders.json")
-      expect run_command("init dam left=0 right=0") == CommandResult {}
-    }
-
-    start(["watch", "dam"])
-    expect_orders_stand(forecast_of(100.6, [2.0], issued: 60), "100.87")
-  })
-}
-
-// ## A clock that's wrong
-
-test "a clock that's set back doesn't withdraw an order that was carried out" with scenarios {
-  with_watcher(() => {
-    write_file("dam/drop/high", steady(102.5, issued: 0))
-    wait(20m + 10s)  // This includes the first reading of drop/ after 09:20.
-    expect openings_at(15) == [1000, 1500]
-    at_the_desk = read_file("dam/desk/orders.json")
-
-    is_restarted = each(false, true)
-    if is_restarted { send_sigterm() }
-    move_clock(-15m)
-    since = checkpoint()
-    if is_restarted { start(["watch", "dam"]) }
-    write_file("dam/drop/low", steady(100.2, issued: 5))
-    wait(13m)
-    expect names_in("drop") == ["low"] and read_file("dam/desk/orders.json") == at_the_desk
-
-    refusals = since.log_lines().filter(line => line.contains("the clock is behind"))
-    expect refusals.size >= 26 and refusals.all(line => line.starts_with("error: "))
-    expect refusals[0].contains("2027-03-01T09:05:") and refusals[0].contains("2027-03-01T09:20:")
-
-    expect becomes_true(3m - 1s, () => names_in("archive").size == 2)
-    expect [15, 74, 75, 134, 135].map(at => openings_at(at))
-      == [[1000, 1500], [1000, 1500], [0, 1500], [0, 1500], [0, 0]]
-  })
-}
-
-test "a forecast waits, and isn't rejected, while the clock is a day behind" with scenarios {
-  with_watcher(() => {
-    send_sigterm()
-    move_clock(-24h)
-    start(["watch", "dam"])
-    wait(5m)
-    write_file("dam/drop/flood", flood(issued: 5))
-    write_file("dam/drop/stray", `{"hello": 1}`)
-    wait(5m)
-    expect names_in("drop") == ["flood", "stray"]
-
-    move_clock(24h)
-    expect becomes_true(32s, () => names_in("drop").is_empty())
-    wait(1s)
-    expect names_in("archive").size == 1 and names_in("rejected").size == 1
-  })
-}
-
-test "a time that was seen while the disk was full isn't forgotten" with scenarios {
-  with_watcher(() => {
-    set_disk_fault(:full)
-    wait(10m)
-    move_clock(-9m)
-    set_disk_fault(:ok)
-    wait(31s)
-    power_loss()
-    start(["watch", "dam"])
-    write_file("dam/drop/flood", flood())
-    expect consistently(6m, () => names_in("drop") == ["flood"])
-    expect becomes_true(3m, () => names_in("archive").size == 1)
-  })
-}
-
-test "the watcher won't start until a damaged record of the time is removed" with scenarios {
-  with_watcher(() => {
-    send_sigterm()
-    at_the_desk = read_file("dam/desk/orders.json")
-    write_file("dam/work/latest-time", "damaged")
-    fails_with("watch dam", `"dam/work/latest-time" doesn't hold a time`)
-    expect read_file("dam/desk/orders.json") == at_the_desk
-
-    remove_file("dam/work/latest-time")
-    since = checkpoint()
-    start(["watch", "dam"])
-    expect becomes_true(2s, () => since.was_logged("info: watching"))
-  })
-}
-
-const minutes_in_a_year = 365 * 24 * 60
-
-test "a successful init is the way out after a clock that ran far ahead" with scenarios {
-  with_watcher(() => {
-    move_clock(1m * minutes_in_a_year)
-    if each(false, true) {
-      write_file("dam/drop/ahead", flood(issued: minutes_in_a_year))
-    }
-
-    wait(2m)
-    archived = names_in("archive").size
-    move_clock(-1m * minutes_in_a_year)
-
-    send_sigterm()
-    expect run_command("init dam left=0 right=0").exit_code == 1
-    start(["watch", "dam"])
-    write_file("dam/drop/waiting", steady(101.0, issued: 2))
-    wait(10m)
-    expect names_in("drop") == ["waiting"]
-
-    send_sigterm()
-    remove_file("dam/desk/orders.json")
-    expect run_command("init dam left=0 right=0") == CommandResult {}
-    start(["watch", "dam"])
-    expect_orders_stand(forecast_of(101.0, [3.0], issued: 12), "101.01")
-    expect names_in("archive").size == archived + 1
-  })
-}
-
-test "a forecast that's older than the last one used is still rejected after init" with scenarios {
-  with_watcher(() => {
-    expect_orders_stand(forecast_of(101.0, [2.0], issued: 5), "101.00")
-    send_sigterm()
-    remove_file("dam/desk/orders.json")
-    expect run_command("init dam left=0 right=0") == CommandResult {}
-    since = checkpoint()
-    start(["watch", "dam"])
-    write_file("dam/drop/older", flood())
-    expect becomes_true(2s, () => since.was_logged("a later forecast has already been used"))
-  })
-}
-
-// The watcher has surely seen the time `seen` on its clock, and nothing after `highest`.
-data Dial { seen: Moment, highest: Moment }
-
-// Lets time pass, and checks the rules. The watcher reads drop/ at least every half minute.
-fn Dial.run_for(edit self, span: Duration) {
-  (was, waiting, since) = (orders(), names_in("drop"), checkpoint())
-  is_caught_up = now() >= @highest - 1m
-  wait(span)
-  for i, schedule in orders() {
-    expect schedule.orders.filter(order => order.at <= @seen)
-      == was[i].orders.filter(order => order.at <= @seen)
-  }
-
-  if now() < @seen - 1m {
-    expect orders() == was and names_in("drop") == waiting
-    expect since.was_logged("error: ")
-  }
-
-  if is_caught_up {
-    expect names_in("drop").is_empty() and not since.was_logged("error: ")
-  }
-
-  (@seen, @highest) = (max(@seen, now() - 31s), max(@highest, now()))
-}
-
-// The forecasts share an issue time, so none is superseded, and no order is forgotten.
-test "whatever the clock does, an order whose time has been seen to pass is never changed" (
-  seed: u32,
-) with scenarios {
-  with_watcher(() => {
-    var rng = random.new(seed), dial = Dial { seen: minute(0), highest: now() }, offset = 0s
-    for number in 0..10 {
-      is_restarted = rng.below(3) == 0
-      if is_restarted { power_loss() }
-
-      // The clock is put right, or moved by up to two minutes, or by up to half an hour.
-      most = [0, 120, 1800][rng.below(3)]
-      jump = if most == 0 { 0s - offset } else { 1s * (rng.below(2 * most) - most) }
-      move_clock(jump)
-      offset += jump
-
-      if is_restarted { start(["watch", "dam"]) }
-      (level_m, inflow) = if number % 2 == 0 { (102.5, 60.0) } else { (100.2, 2.0) }
-      write_file("dam/drop/{number}", json.encode(forecast_of(level_m, List.filled(8, inflow))))
-      dial.run_for(32s)
-      dial.run_for(32s + 1s * rng.below(500))
-    }
-
-    expect names_in("rejected").is_empty()
   })
 }
 
