@@ -54,6 +54,10 @@ pub fn saved_orders() -> List<Schedule> { Site.open("dam").load_orders() }
 
 // ## The log
 
+pub const targets_warning = "warn: the pool will be outside its targets"
+pub const banks_warning = "warn: the outflow will be over the banks"
+pub const top_error = "error: the pool will be over its flood top"
+
 pub fn was_logged(text: Str) -> Bool { Log.lines.any(line => line.contains(text)) }
 pub fn count_logged(start: Str) -> Int { Log.lines.count(line => line.starts_with(start)) }
 

@@ -1,19 +1,19 @@
 // Uses forecasts at a site with a river, with a restart before each, and reads what the desk and
 // the operators get.
-import random
 import system { Disks, FakeDisk, FakeLog }
 import tasks
 import time
 import ./exact_pool { Case }
-import ./fake_site { describe, logged, saved_orders, site_with, use_after_restart, was_logged }
+import ./fake_site {
+  banks_warning, describe, logged, saved_orders, site_with, targets_warning, top_error,
+  use_after_restart, was_logged,
+}
 import ./forecasts { Forecast }
 import ./gates { Flow }
-import ./locks { drawn_moves }
-import ./putting_off
 import ./reservoirs { Reservoir, River }
 import ./samples {
   example_reservoir, example_river, forecast_of, hours, minute, river_reservoir, standing_at,
-  with_lock, with_moves,
+  with_lock,
 }
 import ./sites { Site }
 
@@ -23,9 +23,6 @@ with Fs, Disk, Disks, FileInfo, FileControl = FakeDisk.new(), Log = FakeLog.new(
 fn init(reservoir: Reservoir = river_reservoir(), left: Int = 0, right: Int = 0) {
   _ = site_with(reservoir, standing_at(reservoir, [left, right]))
 }
-
-const banks_warning = "warn: the outflow will be over the banks"
-const top_error = "error: the pool will be over its flood top"
 
 // ## The log
 
@@ -130,8 +127,6 @@ test "the least rise limit opens the gates by one notch of one gate at a time" {
 }
 
 // ## The banks
-
-const targets_warning = "warn: the pool will be outside its targets"
 
 // Uses the forecast, and returns the pool's level in each minute under the orders that result.
 fn levels_after(forecast: Forecast) -> List<F64> {
@@ -347,35 +342,3 @@ test "a gate that's locked open doesn't count as draining the pool, and closes a
   expect right.orders[1..].all(order => order.at >= minute(720))
   expect logged("info: orders revised", "lowest_m") == "99.20"
 }
-
-// Returns the outflow in each quarter hour from minute 15 until well after the last order.
-fn outflows_at_the_desk() -> List<F64> {
-  orders = saved_orders()
-  List.filled_by(300, quarter => {
-    2.0 + F64(orders.sum(each => each.opening_at(minute(15 + 15 * quarter)))) / 25.0
-  })
-}
-
-test "whatever is put off, the warning says when and how far the outflow is over the banks" (
-  seed: u32,
-) {
-  var rng = random.new(seed)
-  river = River { ..example_river, bank_m3s: F64(30 + rng.below(75)) }
-  moves = drawn_moves(edit rng, river_reservoir(river))
-  reservoir = with_lock(river_reservoir(river), rng.below(2), rng.below(1800))
-  pending = with_moves(reservoir, moves)
-  _ = site_with(reservoir, pending)
-
-  var clock = Site.open("dam").load_timekeeper()
-  putting_off.put_off_orders(Site.open("dam"), edit clock)
-  if saved_orders() == pending { return expect_no_banks_warning() }
-
-  outflows = outflows_at_the_desk()
-  first = outflows.find_where(outflow => outflow > river.bank_m3s + 1e-9)
-    else return expect_no_banks_warning()
-  expect logged(banks_warning, "from") == "{time.Timestamp.of(minute(15 + 15 * first))}"
-  expect logged(banks_warning, "highest_outflow_m3s")
-    == outflows[first..].max_by(outflow => outflow)?.to_fixed(2)
-}
-
-fn expect_no_banks_warning() { expect not was_logged(banks_warning) }

@@ -77,3 +77,21 @@ pub fn expect_orders_stand(forecast: Forecast, highest_m: Str) {
   expect since.log_lines()
     .any(line => line.contains("orders stand") and line.contains("highest_m=\"{highest_m}\""))
 }
+
+// ## Edits of reservoir.json
+
+pub fn describe_river(fields: Str = `"rise_m3s": 20, "bank_m3s": 70, "flood_top_m": 103`) {
+  write_file(
+    "dam/reservoir.json",
+    reservoir_file.replace(`"gates"`, "\"river\": \{{fields}}, \"gates\""),
+  )
+}
+
+// `until` is JSON. It goes before the gate's name, so an error in it comes before that's been read.
+pub fn describe_lock(until: Str, gate: Str = "left") {
+  name = "\"name\": \"{gate}\""
+  write_file(
+    "dam/reservoir.json",
+    reservoir_file.replace(name, "\"locked_until\": {until}, {name}"),
+  )
+}
