@@ -3,9 +3,10 @@ import io
 import json
 import system { Disks, FakeDisk, FakeLog }
 import ./dispatch
+import ./exact_pool { Case }
 import ./forecasts { Forecast }
 import ./reservoirs { Reservoir }
-import ./samples { closed_gates, example_reservoir, minute }
+import ./samples { closed_gates, example_reservoir, minute, river_reservoir, standing_at }
 import ./schedules { Schedule }
 import ./sites { Site }
 
@@ -43,6 +44,11 @@ pub fn use(site: Site, name: Str, forecast: Forecast) {
 // ## Between restarts
 // These open the site afresh, so the test mustn't be holding it.
 
+// The gates have long stood at these openings.
+pub fn init(reservoir: Reservoir = river_reservoir(), left: Int = 0, right: Int = 0) {
+  _ = site_with(reservoir, standing_at(reservoir, [left, right]))
+}
+
 // The log then shows only what this forecast did.
 pub fn use_after_restart(forecast: Forecast, outcome: Str = "info: archived") {
   Log.lines.clear()
@@ -51,6 +57,27 @@ pub fn use_after_restart(forecast: Forecast, outcome: Str = "info: archived") {
 }
 
 pub fn saved_orders() -> List<Schedule> { Site.open("dam").load_orders() }
+
+// Uses the forecast, and returns the pool's level in each minute under the orders that result.
+pub fn levels_after(forecast: Forecast) -> List<F64> {
+  use_after_restart(forecast)
+  site = Site.open("dam")
+  Case { reservoir: site.reservoir, forecast, pending: [] }.levels(site.load_orders())
+}
+
+pub fn are_between(levels: [F64], low_m: F64, high_m: F64) -> Bool {
+  levels.all(level => low_m <= level <= high_m)
+}
+
+// Returns the outflow in each of these minutes, under the orders in the file.
+pub fn outflows(from: Int, until: Int) -> List<F64> {
+  orders = saved_orders()
+  List.filled_by(until - from, i => 2.0 + orders.sum(each => each.flow_at(minute(from + i))))
+}
+
+pub fn is_at_most(from: Int, until: Int, outflow_m3s: F64) -> Bool {
+  outflows(from, until).all(each => each <= outflow_m3s + 1e-9)
+}
 
 // ## The log
 

@@ -3,26 +3,16 @@
 import system { Disks, FakeDisk, FakeLog }
 import tasks
 import time
-import ./exact_pool { Case }
 import ./fake_site {
-  banks_warning, describe, logged, saved_orders, site_with, targets_warning, top_error,
-  use_after_restart, was_logged,
+  are_between, banks_warning, describe, init, is_at_most, levels_after, logged, outflows,
+  saved_orders, targets_warning, top_error, use_after_restart, was_logged,
 }
 import ./forecasts { Forecast }
 import ./gates { Flow }
-import ./reservoirs { Reservoir, River }
-import ./samples {
-  example_reservoir, example_river, forecast_of, hours, minute, river_reservoir, standing_at,
-  with_lock,
-}
-import ./sites { Site }
+import ./reservoirs { River }
+import ./samples { example_reservoir, example_river, forecast_of, hours, minute, river_reservoir }
 
 with Fs, Disk, Disks, FileInfo, FileControl = FakeDisk.new(), Log = FakeLog.new()
-
-// The gates have long stood at these openings.
-fn init(reservoir: Reservoir = river_reservoir(), left: Int = 0, right: Int = 0) {
-  _ = site_with(reservoir, standing_at(reservoir, [left, right]))
-}
 
 // ## The log
 
@@ -72,16 +62,6 @@ test "a pool that starts over its flood top gets the error, though it only falls
 
 // ## The rise
 
-// Returns the outflow in each of these minutes, under the orders in the file.
-fn outflows(from: Int, until: Int) -> List<F64> {
-  orders = saved_orders()
-  List.filled_by(until - from, i => 2.0 + orders.sum(each => each.flow_at(minute(from + i))))
-}
-
-fn is_at_most(from: Int, until: Int, outflow_m3s: F64) -> Bool {
-  outflows(from, until).all(each => each <= outflow_m3s + 1e-9)
-}
-
 fn wait_until(number: Int) { _ = tasks.sleep(minute(number) - Clock.now()) }
 
 test "in the worst of floods, the gates open as fast as the rise limit allows, and no faster" {
@@ -127,17 +107,6 @@ test "the least rise limit opens the gates by one notch of one gate at a time" {
 }
 
 // ## The banks
-
-// Uses the forecast, and returns the pool's level in each minute under the orders that result.
-fn levels_after(forecast: Forecast) -> List<F64> {
-  use_after_restart(forecast)
-  site = Site.open("dam")
-  Case { reservoir: site.reservoir, forecast, pending: [] }.levels(site.load_orders())
-}
-
-fn are_between(levels: [F64], low_m: F64, high_m: F64) -> Bool {
-  levels.all(level => low_m <= level <= high_m)
-}
 
 test "the gates start to open early enough for the rise limit" {
   init()
@@ -316,29 +285,4 @@ test "without a river, a storm that comes late is planned for by the targets" {
   use_after_restart(late_storm(101.0))
   expect logged("info: orders revised", "lowest_m") == "100.19"
   expect logged("info: orders revised", "highest_m") == "101.95"
-}
-
-// ## Locks
-
-const tomorrow = 24 * 60
-
-test "right alone keeps the pool between its targets while left is locked" {
-  init(with_lock(each(example_reservoir(), river_reservoir()), 0, tomorrow))
-  expect are_between(levels_after(forecast_of(101.0, hours(24, 50.0))), 100.0, 102.0)
-  expect saved_orders()[0].orders.size == 1 and is_at_most(0, tomorrow, 70.0)
-}
-
-test "with every gate locked, the orders stand, and the warning gives the level" {
-  init(with_lock(with_lock(each(example_reservoir(), river_reservoir()), 0, tomorrow), 1, tomorrow))
-  use_after_restart(forecast_of(101.0, hours(12, 22.0)))
-  expect was_logged("orders stand") and logged(targets_warning, "highest_m") == "103.16"
-}
-
-test "a gate that's locked open doesn't count as draining the pool, and closes as it's freed" {
-  init(with_lock(river_reservoir(), 0, 720), left: 500)
-  use_after_restart(forecast_of(100.5, hours(24, 10.0)))
-  [left, right] = saved_orders() else panic("there are two gates")
-  expect left.orders[1].at == minute(720) and left.orders[1].action is :close
-  expect right.orders[1..].all(order => order.at >= minute(720))
-  expect logged("info: orders revised", "lowest_m") == "99.20"
 }
