@@ -6,7 +6,9 @@ import ./dispatch
 import ./exact_pool { Case }
 import ./forecasts { Forecast }
 import ./reservoirs { Reservoir }
-import ./samples { closed_gates, example_reservoir, minute, river_reservoir, standing_at }
+import ./samples {
+  closed_gates, example_reservoir, forecast_of, minute, river_reservoir, standing_at, storm,
+}
 import ./schedules { Schedule }
 import ./sites { Site }
 
@@ -29,6 +31,9 @@ pub fn idle_site(reservoir: Reservoir = example_reservoir()) -> Site {
   site_with(reservoir, closed_gates(reservoir))
 }
 
+pub fn flood(issued: Int = 0) -> Forecast { forecast_of(101.8, storm(90.0, 90.0), issued) }
+
+pub fn order_text() -> Text { io.read_text("dam/desk/orders.json") }
 pub fn names_in(folder: Str) -> List<Text> { io.list_names("dam/{folder}") }
 
 pub fn use_taken(site: Site, name: Str) {
