@@ -1,15 +1,18 @@
 # spill-orders
-Watches a folder for inflow forecasts, and revises a reservoir's pending spill orders to keep the pool between its target levels. It holds changes below a gate's hysteresis band, and never reverses a gate within its minimum hold. It can also protect the river below the dam, and plan around a gate that's locked for a crew. It runs on Linux.
+This Linux program plans how far a small reservoir's spillway gates should open. It watches a folder for inflow forecasts. When one lands, it works out the openings that keep the pool between its low and high target levels, and writes them to an order file for the control desk.
 
-## Running it
-Build it with `stet build`. Then describe the reservoir, say where its gates stand, and start the watcher:
+So that the gates don't hunt back and forth on forecast noise, it only rewrites the orders when that's worth doing and is safe for the machinery. It can also protect the river below the dam, and plan around a gate that's locked for a crew.
 
+An operator will most often need [What an operator has to do](#what-an-operator-has-to-do).
+
+## Trying it
+All of one reservoir's files are in one folder, its *site*. From the top of this project, these commands build the program, make a site called dam, and give it a forecast of a storm:
+
+    stet build
     mkdir -p dam/drop
     cp example/reservoir.json dam/
     tmp/main init dam left=0 right=0
     tmp/main watch dam &
-
-Drop a forecast. It gives the pool's level at its issue time, and the mean inflow in each hour from then on.
 
     cat > dam/drop/storm.json <<END
     {"issued_at": "$(date -u +%FT%TZ)", "level_m": 101.2,
@@ -17,90 +20,128 @@ Drop a forecast. It gives the pool's level at its issue time, and the mean inflo
     END
     sleep 1
     cat dam/desk/orders.json
+    kill $!
 
-**A forecast is rejected if its level is more than 10 m** below the low target, or more than 10 m above the high target, as from a failed gauge. With a river, that counts from the flood top in place of the high target. The log gives the level, and the orders are untouched. A smaller error is believed, and can withdraw a flood's orders or open the gates.
+`init` records where each gate stands, in millimeters, so here both are shut. `watch` starts the *watcher*, which runs until SIGTERM or Ctrl-C, and logs to standard error.
 
-**A forecast replaces only the times that it covers.** After its end, the inflow at each moment is that of the last forecast used that covers that moment, if that was issued at most 48 hours before the new one. The plan, the logged levels and the warning run to the end of the last hour that counts. What's been forecast outlasts restarts and `init`, and doesn't depend on archive/.
+The order file now opens both gates for the storm, and closes them partway as it passes. The log ends with `orders revised`, which gives the pool's lowest and highest levels, and `archived`, since the forecast has moved to dam/archive/. The levels depend on when you run it, but are between the example's targets of 100 and 102 m.
 
-Standard error logs each change as `applied`, `held` or `refused`, with its reason, and warns if the pool will be outside its targets. A change is logged once, as soon as the desk has it, even if the disk then fails. A kill at that very moment can still lose those lines. So can a network share that replaces the order file, reports that it failed to, and then can't be read. SIGTERM or Ctrl-C stops the watcher.
+The left gate doesn't open for an hour, nor the right for two, and the log says that earlier openings were `refused`. That's because each gate has a *hold*, a time after a move during which it may not reverse. The program doesn't know which way a gate last moved before `init`, so it waits for a whole hold before it moves that gate either way.
 
-| In the site's folder | What it is |
+## The site's files
+These all have to be on one file system.
+
+| In the site | What it's for |
 |-|-|
-| reservoir.json | The pool's area and targets, each gate's travel, band, hold, flow when fully open and any lock, and any river's limits. It's read at the start |
-| drop/ | Where forecasts land |
-| desk/orders.json | Each gate's orders, in order of time |
-| archive/, rejected/ | Forecasts that were used, and files that couldn't be |
-| work/ | The program's own files. A bad file waits in work/set-aside/ for as long as rejected/ can't be used |
+| reservoir.json | You describe the reservoir here. The watcher reads it as it starts, so restart that after an edit. |
+| drop/ | Forecasts land here. |
+| desk/orders.json | The control desk reads its orders here. |
+| archive/ | Forecasts go here once they're used. |
+| rejected/ | Files that can't be used go here. They wait in work/set-aside/ if this folder is unusable. |
+| work/ | The program keeps its own records here. |
 
-These folders have to be on one file system.
+### reservoir.json
+[example/reservoir.json](example/reservoir.json) shows its form. Levels are in meters above any datum, and flows are in cubic meters a second. A field that isn't listed here is refused.
 
-**The desk** should read orders.json within the minute before each quarter hour, and move each gate to the `opening_mm` of the order that's due. A list begins with orders that are already past. The desk mustn't change or remove the file, which is also the program's record of the gates.
+| Field | What it gives |
+|-|-|
+| `area_m2` | The pool's surface area. |
+| `low_m`, `high_m` | The low and high targets. |
+| `other_outflow_m3s` | What leaves by other ways than the gates. It's 0 if it's left out. |
+| `gates` | A list of at least one gate. |
+| `river` | The limits of the river below the dam, if you want them kept. |
 
-**The order file is only rewritten for a meaningful change.** Without a river, new orders have to do better by the pool overall, by more than rounding. If they keep the pool between its targets throughout, from the forecast's own level to the end of the last hour that counts, that's enough. Otherwise, at some time they also have to leave it at least **1 cm** less far outside its targets than the pending orders would. Where all the gates, fully open, pass less than 1 cm of the pool's depth in a quarter hour, that smaller depth is the limit. Any other change is logged as held, the logged levels and the warning are those of the orders that stand, and the forecast is archived.
+| A gate's field | What it gives |
+|-|-|
+| `name` | A name that no other gate has. |
+| `travel_mm` | Its opening when it's fully open. |
+| `band_mm` | Its hysteresis *band*, the least by which an opening may change. |
+| `hold_minutes` | Its hold. That counts from an order's time, so include the time that the gate takes to travel. |
+| `full_flow_m3s` | What it passes when it's fully open. |
+| `locked_until` | The end of a crew's lock, if it has one. |
 
-**Without a river, no simple plan should clearly beat the program's,** even if the pool starts outside its targets or can't be kept between them. A *simple* plan moves the gates at the same times, to any notches, with the longest of their holds between moves. It *clearly beats* another if it does better overall, goes no further outside either target, and goes at least 20 cm less far outside one. The planner searches for such a plan, and uses any that it finds. That may take the pool right to a target, with no room for forecast error. It may still miss:
-- A plan that isn't simple, such as one that moves a gate with a short hold more often than the others.
-- One that gains less than 20 cm at the pool's highest and lowest, however much better it is at other times. So a pool that starts high and hardly rises may stay high, and the greatest flood in the hours that count may hide a poor plan for a lesser one.
-- One that goes further outside one target, however much it gains at the other.
-- One that only just qualifies, since the search tells apart only about 500 levels and 128 flows. It tells fewer apart in a forecast of over about four days, and in one of a year, about 80 and 20 with the example's holds. With holds of days as well, it may then miss by meters.
+A gate is only ever ordered to a *notch*. Those are its full travel, and the multiples of its band that are at least a band short of that.
 
-**Openings are notches:** the multiples of the gate's band, and its full travel. A multiple that's less than a band from the top is left out.
+| The river's field | What it gives |
+|-|-|
+| `rise_m3s` | The *rise limit*, the most by which the outflow may rise in an hour. The *outflow* is the gates' flow plus the other outflow. The limit can't be less than any gate passes between two of its notches. |
+| `bank_m3s` | The most outflow that the river's *banks* hold. It has to be above the other outflow. |
+| `flood_top_m` | The *flood top*, the level up to which the pool may store a flood to spare the river. It can't be below the high target. |
 
-**After a gate is moved by hand,** stop the watcher, remove desk/orders.json, run `init` again, and drop a new forecast, with the pool's present level. One that was issued over five minutes before `init` is rejected, since the program can't tell what the gates have spilled since then. Do the same if the watcher says that the orders don't fit an edited reservoir.json.
+### A forecast
+A forecast is a JSON file like storm.json above. `level_m` is the pool's level at the time `issued_at`, and `hourly_inflow_m3s` has the mean inflow in each hour from then on. Other fields are ignored.
 
-**While the clock is over a minute behind** the latest time that the watcher has seen, forecasts wait, the order file is untouched, and each reading of drop/ logs an error with both times. The watcher remembers that time across restarts, and goes on once the clock has caught up. **After a clock that ran far ahead,** put it right, and then do as after a move by hand: a successful `init` starts this memory afresh. The program knows nothing of the time that passed while it was stopped, or of the desk's own clock. So if the clock is set back during a stop, but not to before that stop, an order that the desk has carried out can still be withdrawn.
+A forecast replaces only the times that it covers. After its end, the inflow at each moment is that of the last forecast used that covers that moment, if that was issued at most 48 hours before the new one. Together these are the hours that *count*, and the plan and the logged levels run to the end of them.
 
-## Locking a gate
-Before a crew works on a gate, add the end of its lock to that gate in reservoir.json, and start the watcher again:
+A forecast is rejected if its level is more than 10 m below the low target or above the high one, as from a failed gauge. With a river, the flood top takes the place of the high target. A smaller error is believed, and can withdraw a flood's orders or open the gates. [NOTES.md](NOTES.md) gives the other reasons for rejection.
 
-    "locked_until": "2027-03-01T12:50:00Z"
+### The order file
+It lists each gate's orders in order of time. This one is shortened:
 
-The gate is *free* from the first quarter hour at or after that time. `init` and `watch` fail if the value isn't a time, and name the gate.
+    {"revised_at": "2027-03-01T09:02:10.250731Z",
+     "gates": [
+       {"name": "left", "orders": [
+         {"at": "2027-03-01T09:02:09.120468Z", "action": "stand", "opening_mm": 0},
+         {"at": "2027-03-01T10:15:00.000Z", "action": "open", "opening_mm": 500},
+         {"at": "2027-03-01T16:45:00.000Z", "action": "close", "opening_mm": 200}]},
+       {"name": "right", "orders": [
+         {"at": "2027-03-01T09:02:09.120468Z", "action": "stand", "opening_mm": 0}]}]}
 
-**As it starts, the watcher puts off the gate's orders** that are due before it's free, and logs `put off` with the gate and that time. In their place the gate gets one order as it's freed, to the opening that it would have had by then, or none if it already stands there. That's a meaningful change, whatever it does to the pool or the banks, so drop a forecast next to have the other gates make up for it. The other orders stay, except to keep these two rules, and then the log says `refused`:
-- A later order that would reverse within the new order's hold waits for that.
-- With a river, the freed gate opens in stages if the rise limit needs that, and gives way to the other gates' orders. Another gate's opening is cut short if it would still break the limit, as when it counted on the locked gate's closing.
+`revised_at` is when the file was written. An order moves its gate to `opening_mm` at the time `at`, which is a quarter hour in UTC. Its `action` says which way that is, and `stand` only records where the gate was at `init`. A list begins with orders that are past, and those still to come are *pending*. An order can only change from the *cutoff* on, which is the first quarter hour that's at least five minutes away.
 
-**If the outflow will then be over the banks,** at any time from the first quarter hour that can change, putting off gives the banks' warning. It says `from` the first such time, and gives `highest_outflow_m3s` from then on. This needs no forecast.
+## What an operator has to do
+### Carry out the orders
+The desk should read orders.json within the minute before each quarter hour, and carry out the orders that are due. It mustn't change or remove the file, which is also the program's record of the gates.
 
-**Read the log before the crew goes in.** An order that's due within five minutes can no longer change, and nor can any while the clock is behind or the disk is failing. An order that's too near to change gets a warning with the gate and its time, and a failure gets an error, `will try again`.
+### Keep forecasts coming, and read the log
+Each change of an opening is logged as `applied`, as `held` if it isn't worth making, or as `refused` if a hold or the rise limit forbids it. Each forecast that's used then gets `orders revised` or `orders stand`, with the levels and any river's highest outflow under the orders now in force. These lines need you:
 
-**Forecasts are planned with the gate standing still** until it's free, and the other gates make up for it as well as the planner can. A locked gate's opening never counts as draining the pool. Once the lock is past or removed, the gate is planned as any other. Orders that were put off aren't brought back, and the one that took their place stays pending until a forecast revises it.
+| The log says | What to do |
+|-|-|
+| `the pool will be outside its targets`, or `over its flood top` | Prepare for the levels that it gives. |
+| `the outflow will be over the banks` | Alert the people downstream. It says `from` when. |
+| `rejected` | Read the reason, and send a good forecast. The orders are untouched. |
+| `will try again` | Put right what the reason names, such as a full disk. Forecasts wait until then. |
+| `the pending orders break the rise limit` | Drop a forecast, which revises those that can still change. |
+| `the desk may have got the new orders late` | Check the gates against the order file. |
 
-## Protecting the river
-Add the river to reservoir.json, with all three numbers, and start the watcher again:
+### After a gate is moved by hand
+1. Stop the watcher, and remove desk/orders.json.
+2. Run `init` with each gate's opening, and start the watcher.
+3. Drop a new forecast, with the pool's present level. One that was issued over five minutes before `init` is rejected.
+
+Do the same if the watcher says that the orders don't fit an edited reservoir.json.
+
+### Before a crew works on a gate
+1. Add the end of the lock to that gate in reservoir.json, as in `"locked_until": "2027-03-01T12:50:00Z"`. The gate is *free* from the first quarter hour at or after that.
+2. Restart the watcher. It *puts off* the gate's orders that are due before it's free, and logs `put off` if there are any. In their place the gate gets one order as it's freed, to the opening that it would have had by then, unless it already stands there.
+3. **Read the log before the crew goes in.** An order that's due within five minutes will still move the gate, and gets a warning with its time. After the error `will try again`, the orders may not have been put off yet.
+4. Drop a forecast, so that the other gates make up for the locked one. Orders are put off whatever that does to the pool or the banks.
+
+Once the lock is past or removed, the gate is planned like any other. The orders that were put off aren't brought back, and the one that took their place stays until a forecast revises it.
+
+### To protect the river
+Add all three of its numbers to reservoir.json, and restart the watcher:
 
     "river": {"rise_m3s": 20, "bank_m3s": 70, "flood_top_m": 103}
 
-The outflow is the gates' flow plus the other outflow. It may reach a limit exactly. `init` and `watch` fail if `bank_m3s` isn't above the other outflow, if `flood_top_m` is below the high target, or if `rise_m3s` is less than some gate passes between two notches.
-
-**The rise.** New orders never raise the outflow to more than `rise_m3s` above its least in the 60 minutes before, whatever the flood. Orders at one time count together, and past ones count too. Before `init`, the gates are taken to have stood as given. Falls aren't limited. An opening that's delayed or cut short is logged as `refused`.
-
-**The banks.** Plans keep the outflow at or under `bank_m3s`, and store the rest of a flood in the pool, up to `flood_top_m`. If that isn't enough, the outflow goes over the banks, with the lowest peak that the planner finds will keep the pool at or under the flood top. If none will, the pool is kept as low as the planner can keep it.
+New orders then keep the rise limit, whatever the flood. They keep the outflow within the banks, and store the rest in the pool, up to the flood top. If that isn't enough, the outflow goes over the banks, with the lowest peak that the program finds will keep the flood top. If none will, the pool is kept as low as the program can keep it.
 
 **Leave room for forecast error when you set `flood_top_m`,** since plans leave none. With forecasts about 10% out, the pool has been seen to pass it by 28 cm.
 
-**Draining.** Orders *drain* the pool if a gate is open while the pool is falling and is more than a tenth of the targets' range below its low target. What can no longer change doesn't count, including the hold after such an order. The flood top comes first, then not draining the pool, and then the banks.
-- Pending orders that drain the pool are revised, even if the outflow then has to go over the banks. The log's reason is `the pending orders drain the pool`.
-- Draining is only allowed if no plan that's found does as well by the flood top without it. It then ends as soon as the planner finds that the flood top and the holds allow, whatever that does to the banks.
-- The program doesn't itself start to drain the pool ahead of a flood, or draw it below its low target on purpose. But pending orders that only make it dip may be kept, if the river gains by that.
+### If the clock was wrong
+While the clock is over a minute behind the latest time that the watcher has seen, even before a restart, forecasts wait and the log has errors that give both times. The watcher goes on once the clock has caught up. If the clock had run far ahead, put it right, and then do as after a move by hand, since `init` forgets that latest time.
 
-**A meaningful change** has four measures, in this order:
-1. The pool over `flood_top_m`.
-2. Draining the pool.
-3. The outflow over `bank_m3s`, from the first quarter hour that can change.
-4. The pool outside its targets.
+## When the orders change
+A forecast only gets new orders for a *meaningful* change. First, they have to do better *overall* than the pending ones. That means a smaller sum, over time, of the squared distance by which the pool is outside its targets. Second, they have to keep the pool between its targets throughout, or else at some time leave it at least 1 cm less far outside them.
 
-New orders have to make a meaningful change by one measure, and do no worse overall by any earlier one. Each is judged as the targets are above, but the least gain for the outflow is a tenth of `bank_m3s`, and draining less has to make the least gain for the targets at some time. The exception is pending orders that break the rise limit, as they may after an edit. The watcher warns of them as it starts, and the next forecast revises those that can still change, whatever that does to the four measures.
+With a river, there are four measures, in this order:
+1. How far the pool is over the flood top.
+2. How far the orders *drain* the pool. They do if a gate is open while the pool is falling and is more than a tenth of the targets' range below its low target.
+3. How far the outflow is over the banks, from the cutoff on.
+4. How far the pool is outside its targets.
 
-**The log** gives `highest_outflow_m3s` with the levels. If the outflow will be over the banks, a warning says `from` when, so that people can be alerted. If the pool will be over the flood top, an error gives its highest level, and the forecast is still archived.
-
-**The planner may fail to keep these floods within the banks,** though some plan could. For the same reasons, it may choose a higher peak than it needs, drain the pool further than it needs, or miss a plan that keeps the flood top.
-- One that only just fits: with the example's gates, within about 20 cm of the flood top or the low target, or within a notch of the banks.
-- One that needs the pool to be filled beforehand, so that there's water with which to raise the outflow ahead of it. This is likeliest with a small pool, a low rise limit, and a sudden flood after a dry spell.
-- One that comes just after the gates had to close to keep the low target, while they're in their holds.
-- One that needs a gate to close as another opens, or needs a gate with very few notches or a hold of many hours to move at just the right time.
-- One of several in the hours that count. The plan is chosen for the greatest, and may not suit the others as well.
+New orders have to make a meaningful change by one measure, and do no worse overall by any earlier one, unless the pending orders break the rise limit. [NOTES.md](NOTES.md) has the fine points of these rules, and of all the others.
 
 ## Known limits
 - Nothing warns when forecasts stop, and the gates stay at their last opening.
@@ -111,66 +152,58 @@ New orders have to make a meaningful change by one measure, and do no worse over
 - A pool that's over the flood top sends the river over its banks, even if it's already falling.
 - With a river, a long lock on one gate can bring back another's withdrawn opening, beyond the last hour that counts.
 - A lock that ends in the last quarter hour of 9999, or later, gives the desk an order with the year `+010000`.
+- The program doesn't always find the best plan. NOTES.md lists those that it may miss.
 
 ## What's proved
-The *cutoff* is the first time at which an order can still change: the first quarter hour that's at least five minutes away. It's proved to be at least five minutes away. That it's no later than that quarter hour is only tested.
-
-For every schedule that the program plans or accepts from the order file:
+**The gates.** These hold for all orders that the program plans, or accepts from the order file, which it checks at every reading:
 - Every opening lies between zero and the gate's full travel.
 - A gate's opening at any time either stays as it was, or changes by at least its band.
-- A gate never reverses within its hold after its last move. That includes the oldest order in the file: the forgotten orders and any revision of the kept ones keep the rules together.
-- The order file's text reads back as the very orders that were saved. So a hold outlasts revisions and restarts.
+- A gate never reverses within its hold. That outlasts revisions and restarts, since the order file reads back as the very orders that were saved.
+- Whenever the watcher saves new orders, a locked gate stands still from the cutoff until `locked_until`. The same is true once putting off has succeeded, which only replaces the file if it has to.
 
-For a locked gate:
-- Whenever a forecast or putting off saves new orders, the gate stands still from the cutoff until `locked_until`. An order before the cutoff can still move it.
-- Once putting off has succeeded, the order file is synced, and has no order from the cutoff on that moves the locked gate. The file is only replaced if it had one.
-- A try at putting off that replaces the order file logs that once, whatever fails afterwards, and no other try logs it. What the lines say is only tested.
-- Putting off changes no order that's due in less than five minutes, or whose time the watcher has seen pass, and forgets none of those.
-- No forecast is used while putting off is marked as still to be done. That the watcher marks this rightly from its start is only tested.
+**The desk.**
+- No order is added or changed that's due less than five minutes after the planning began, or whose time the watcher has seen pass.
+- No file is judged, and the order file isn't replaced, while the clock is over a minute behind the latest time seen.
+- New orders are only moved into place if, once they're written, the clock still shows at least a minute until any that changed. If it no longer does after the move, an error is logged.
+- A revision starts from the orders in the file, and only forgets past ones that have been replaced.
+- A try that replaces the order file logs that once, whatever fails afterwards. New orders that weren't saved aren't logged.
 
-For every forecast:
-- A revision starts from the orders in the file, and neither adds nor changes one that's due in less than five minutes by the clock. Whatever the clock shows, it never reaches back to the latest time that the watcher has seen.
-- A file is only judged, and the order file only replaced, if the clock is at most a minute behind that latest time. The time is saved before a file is judged.
-- A forecast is only planned for if the orders in the file say where each gate has stood since five minutes after its issue, or earlier.
-- A forecast whose level is beyond the 10 m limit, by a micrometer or more, is never planned for or recorded. So it changes no order, never counts, and supersedes no other.
-- The plan is for the forecast's own level and hours, and then for what's recorded of earlier ones, for as long as that follows on.
-- A forecast is recorded once its orders are synced, and before it's archived. The record keeps all of its hours, and of earlier forecasts just the times that it doesn't cover, unless they were issued over 48 hours before it. The record reads back as it was saved.
-- Apart from putting off, the order file is only replaced after a revision, and with that revision's orders. It only leaves out orders that had been replaced, both by the clock and at the forecast's issue time. With a river, it also keeps those that were in force in the last hour.
-- The new file is only moved into place if, once it's written, the clock still shows at least a minute until any order that changed. If it no longer does once the file has been moved, an error is logged.
-- A try that replaces the order file logs its revision once, whatever fails afterwards. New orders that weren't saved aren't logged. What the lines say is only tested.
-- The forecast is archived only after any revised orders have been saved and synced. If the orders stand, they're synced first too.
-- A file is only taken from drop/ if it was seen to be whole JSON, or wasn't known to be open for writing. It has also just been read, or was unreadable for a reason that gets it rejected.
-- Once the use of a forecast fails, that reading of drop/ takes and uses no other. A failure to move a bad file to rejected/ is only logged, and fails nothing.
-- The watcher removes no file but its draft of the orders, and replaces none but the order file, work/latest-issue, work/latest-time and work/timeline. `init` removes only work/latest-time and work/latest-issue, and only once it has written the order file.
+**The forecasts.**
+- A forecast is only archived once its orders have been saved and synced, and its hours have been recorded.
+- A forecast is never planned for or recorded if its level is beyond the 10 m limit by a micrometer or more. Nor is it planned for if it was issued over five minutes before a gate's first order in the file.
+- A plan is for the forecast's own level and hours, and then for what's recorded of earlier ones, for as long as that follows on. The record keeps just the times of those that the new one doesn't cover, unless they were issued over 48 hours before it, and it reads back as it was saved.
+- A file is only taken from drop/ if it was seen to be whole JSON, or wasn't known to be open for writing.
+- Once the use of a forecast fails, that reading of drop/ takes and uses no other. A failure to move a bad file to rejected/ fails nothing.
+- The watcher removes no file but its draft of the orders, and replaces none but the order file and its three records in work/. `init` removes only work/latest-time and work/latest-issue.
 
-**Where the proofs stop.** They're about orders, and not about what a gate really does. They start from the values that the program has read, so reading reservoir.json, its locks and the forecasts is only tested. So is that a good forecast gets used, and isn't rejected or left waiting. The proofs take it that the clock agrees with the desk's, and that nobody else edits the order file or changes a gate in reservoir.json. They say which file calls are made and in what order, and not what a crash leaves. That a rename which reports a failure counts as made, if the order file then holds the new orders, is only tested. Nothing limits how long the last rename itself takes: if a hung disk holds that up for over a minute, an order can be late. The log then has an error, and the gates should be checked against the order file.
+The proofs are about orders, and not about what a gate really does. They start from the values that the program has read. They take it that the clock agrees with the desk's, and that nobody else edits the order file or changes a gate in reservoir.json. They say which file calls are made and in what order, and not what a crash leaves or how long a call takes.
 
 ## What's checked on every forecast
-The planner tries several plans, and proposes one. That's only used if the program's model of the pool and the river says that it's a meaningful change. Otherwise the pending orders stand. It's proved that this check decides, and without a river, that a plan which passes it is never passed over for one that doesn't. How good the plans are is only tested.
-
-With a river, it's proved that by the program's own checks:
-- A forecast's revision is only used if it keeps the rise limit, given the orders in the file. For putting off, that's only tested.
-- Unless the pending orders break that limit, a revision does better by the first of the four measures by which it differs by more than rounding. So it's only worse overall for the river if it's better for the flood top or drains the pool less. And it only drains a pool that the pending orders wouldn't if it's better for the flood top.
-- If the plan that's proposed drains the pool, it does better by the flood top than every plan that's tried and doesn't.
-- If any plan that's tried is within the banks, keeps the pool at or under the flood top and doesn't drain it, so is the one that's proposed. Apart from that, a meaningful plan that doesn't drain the pool is never passed over for one that would be held.
-
-The order file is checked against each gate's travel, band and hold whenever it's read.
+The program tries several plans and proposes one, which it then checks against its own model of the pool and the river. It's proved that these checks decide, but that they're right is only tested. By those checks:
+- A plan is only used if it's a meaningful change and keeps any rise limit. Without a river, no meaningful plan that's tried is passed over for one that would be held.
+- Unless the pending orders break the rise limit, new ones do better by the first of the four measures by which they differ by more than rounding.
+- With a river, the proposed plan only drains the pool if it does better by the flood top than every plan that's tried and doesn't.
+- If any plan that's tried stays within the banks and the flood top without draining the pool, so does the one that's proposed.
 
 ## What's only tested
-- The model of the pool, and how well the plans keep it between its targets. On drawn cases, the planner keeps it between them whenever that can be done, with 1 cm to spare, by moving the gates together and a whole hold apart.
-- That no simple plan clearly beats the program's. Drawn forecasts of a day, for the example's gates with holds of up to six hours, are compared with every simple plan. On those, the search only replaces a plan with one that clearly beats it.
-- How well the plans protect the river. On drawn storms with the example's gates, which start shut, the planner stays within the banks whenever a steady rise of the outflow could, with 20 cm to spare. Otherwise its peak is at most 14 m³/s above the lowest at which such a rise would keep the flood top.
-- That the check for draining is right, against exact arithmetic, and that pending orders which drain the pool are revised. On drawn storms, the pool isn't drained if the planner could have kept the flood top without that from shut gates. Where open gates have to drain it for a sudden flood, and would keep the flood top as they stand, it falls no lower than if they shut just in time, with 20 cm to spare.
-- That the check of the rise limit is right, and that the limit holds at the desk across revisions and restarts. That pending orders which break it are warned of and revised.
-- Which orders take the place of those that are put off, that they keep the rise limit, the crew's warning, the banks' warning and the refusals of a lock. The test that plays the desk also does so as locks come and go.
-- How well the other gates make up for a locked one. On drawn storms, a gate that's locked throughout gives the same levels as if its flow were other outflow. With one that's freed on the way, the planner does as well as above, by moving the free gates together or by a steady rise.
-- The refusals of a river, the logged outflow, the banks' warning and the flood top's error.
-- That the check for a meaningful change follows the rules above, and isn't swayed by rounding. It's compared with a model in exact arithmetic, on drawn cases.
-- That the logged levels and the warning follow from all the forecasts that count. Drawn runs of forecasts are compared with that model.
-- That the proved parts add up at the desk, that orders fall on the quarter hours, and the names in the order file. A test plays the desk against that file, over drawn forecasts and restarts.
-- That the latest time outlasts a restart or a full disk, and that `init` is the way out. A test moves the clock at random under the watcher.
-- That `init` records the given openings and the time, from which the first hold counts.
-- That slow syncs can't deliver an order late, and that a kill, a power loss or a disk fault loses no forecast and archives none ahead of its orders.
-- That a retry doesn't log a change again. A test fails each file call in turn, and compares the log with the usual one.
-- That a bad file is never used, lost or in the way of a good forecast, and gets to rejected/ once it can.
-- Noticing files, the five minutes' wait for a half-written one, putting back one that's overwritten as it's taken, rejecting unfit ones, which folder each goes to, and the log.
+- The model of the pool, the logged levels, and the checks for a meaningful change and for draining are compared with exact arithmetic on drawn cases. The check of the rise limit is tested on examples.
+- Without a river, plans are compared with every *simple* plan, one that moves the gates at the same times, to any notches, with the longest of their holds between moves. On drawn forecasts of a day, none *clearly beats* the program's. To do so, it would have to do better overall, go no further outside either target, and go at least 20 cm less far outside one.
+- With a river, plans for drawn storms are compared with a steady rise of the outflow from shut gates. They stay within the banks whenever that could with 20 cm to spare, and otherwise peak at most 14 m³/s higher than it needs to. Other drawn storms test that the pool isn't drained needlessly, and that free gates make up for a locked one.
+- A test plays the desk over drawn forecasts, locks and restarts. It checks that the proved parts add up, that orders fall on the quarter hours, and that the rise limit holds, even after putting off.
+- Simulations check that a kill, a power loss or a failing disk loses no forecast and archives none ahead of its orders. They also check that slow syncs deliver no order late, that the latest time seen outlasts a restart, and that a retry doesn't log a change again.
+- Examples and drawn cases test the rest. That includes reading reservoir.json and the forecasts, `init`, noticing and rejecting files, and what the log's lines and warnings say. It also includes that a good forecast gets used, that the cutoff is no later than it should be, that putting off comes before any forecast, and which orders take the place of those that are put off.
+
+## Working on the code
+Run `stet test` as you work. A change has to pass `stet prove --thorough`, and then `stet test --thorough --scripts`, which also runs test/run.sh on the built program.
+
+| For | Start in src/ at | Its main tests |
+|-|-|-|
+| The commands and the event loop | main, watcher | main, watcher, arrivals, restarts, disk_faults, wrong_clock |
+| Using or rejecting a forecast | dispatch, intake, log_lines | dispatch, intake, bad_files, succession |
+| The gates' rules | gates, schedules, drafts | gates, schedules, drafts, desk |
+| Whether a change is meaningful | revisions, gains | revisions, gains |
+| Planning | planner, target_plans, searching | target_plans, simple_plans |
+| The river | river_plans, floods, rises | river, river_plans, rises, added_river |
+| Locks | putting_off, locks | putting_off, locks, locked_plans |
+
+The tests share their helpers in samples, fake_site, scenes and trials. The models in exact_pool, simple_plans and desk check the program's code, so don't merge them with it. The same goes for `rises.first_breach`, which checks `Ramp`.

@@ -1,10 +1,30 @@
-// Tests of `init`, and of what keeps either command from starting.
+// Tests of README.md's example, of `init`, and of what keeps either command from starting.
+import json
 import server/scenarios {
-  CommandResult, check_concurrent, read_file, remove_file, run_command, send_sigterm, write_file,
+  CommandResult, check_concurrent, checkpoint, read_file, remove_file, run_command, send_sigterm,
+  start, wait, write_file,
 }
-import ./samples { reservoir_file }
+import ./samples { forecast_of, minute, reservoir_file }
 import ./scenes {
-  describe_lock, describe_river, fails_with, openings_at, with_idle_site, with_site, with_watcher,
+  describe_lock, describe_river, fails_with, openings_at, orders, with_idle_site, with_site,
+  with_watcher,
+}
+
+test "the example in README.md does as it says, at any minute of a quarter hour" with scenarios {
+  with_site(() => {
+    at = each(0..15)
+    wait(1m * at)
+    expect run_command("init dam left=0 right=0") == CommandResult {}
+    since = checkpoint()
+    start(["watch", "dam"])
+    storm = forecast_of(101.2, [10.0, 15.0, 30.0, 60.0, 90.0, 90.0, 70.0, 40.0, 20.0, 10.0], at)
+    write_file("dam/drop/storm.json", json.encode(storm))
+    wait(1s)
+    for text in ["refused", "orders revised", "archived"] { expect since.was_logged(text) }
+    expect not since.was_logged("outside its targets")
+    expect orders().map(schedule => schedule.orders[1].at) == [minute(75), minute(135)]
+    expect orders().all(each => each.last().action is :close and each.last().opening_mm > 0)
+  })
 }
 
 test "init records where the gates stand, and never replaces an order file" with scenarios {
